@@ -1,0 +1,65 @@
+// The routes that open and list contracts.
+import error
+import json { Json }
+import server/http { Created, Reply, Request, Response, SignedIn }
+import server/private_rows { Private }
+import server/verbs { Verbs }
+import ./access { Side }
+import ./state { database, Seat, State, Title }
+
+pub fn add_routes(edit router: http.Router<Text>) {
+  router.write("POST /contracts", open)
+  router.read("GET /contracts", list)
+  router.read("GET /contracts/:id", show)
+}
+
+data ContractReply is Json { id: Text, title: Text, other_side: Text }
+
+fn describe(side: Side) -> ContractReply {
+  ContractReply { id: side.contract, title: side.seat.title, other_side: side.seat.other_name }
+}
+
+data NewContract is Json { title: Title, other_side: Text }
+
+fn open(caller: SignedIn<Text>, request: Request, new: NewContract) -> Response {
+  members = database.members()
+  opener = error.found(members.get(caller.id))
+  other = error.check_field("other_side", members.by_name(new.other_side), "isn't a member's name")
+  error.check(other.id != opener.id, "the other side has to be someone else", code: "same_side")
+
+  database.write(request, caller, (state, tx) => {
+    id = tx.new_id()
+    for (holder, across) in [(opener, other), (other, opener)] {
+      seat = Seat {
+        title: new.title,
+        opened_by: opener.id,
+        other_id: across.id,
+        other_name: across.name,
+      }
+
+      state.seats.insert((holder.id, id), Private(holder.id, seat))
+    }
+
+    Created(describe(access.side_for(state, caller, id))).respond()
+  })
+}
+
+pub type PageSize = Int where 1 <= it <= 200
+pub data PageWanted is http.Query { from: Text = "", limit: PageSize = 50 }
+
+data ContractsReply { contracts: List<ContractReply>, next: Text? }
+ContractsReply is Json { writes_null = true }
+
+fn list(caller: SignedIn<Text>, request: Request, wanted: PageWanted) -> ContractsReply {
+  database.read(request, state => {
+    page = state.seats.all().under(caller.id).page(wanted.from, wanted.limit, ((_, id), _) => {
+      describe(access.side_for(state, caller, id))
+    })
+
+    ContractsReply { contracts: page.items, next: page.next }
+  })
+}
+
+fn show(caller: SignedIn<Text>, request: Request, id: Str) -> ContractReply {
+  database.read(request, state => describe(access.side_for(state, caller, id)))
+}
