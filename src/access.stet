@@ -2,26 +2,39 @@
 import error
 import server/http
 import server/private_rows { Private, Reader }
-import ./state { Seat, State }
+import ./state { Comment, Draft, Seat, State }
 
 // A member who has a seat in a contract. The reader is private, so that a handler can't turn it on
 // another row.
-pub check Side {
-  pub readonly member: Text,
-  pub readonly contract: Text,
-  pub readonly seat: Seat,
-  own: Reader,
-}
+pub check Side { pub readonly contract: Text, pub readonly seat: Seat, own: Reader }
 
 // A contract in which the caller has no seat gets 404, as if it didn't exist.
 pub fn side_for(state: State, caller: http.SignedIn<Text>, contract: Str) -> Side {
   claim if succeeds { state.seats.has((caller.id, contract)) }
-  claim if succeeds { result.member == caller.id and result.own.owner == caller.id }
+  claim if succeeds { result.member() == caller.id }
 
   own = private_rows.read_as(caller.id)
   stored = error.found(state.seats.get((caller.id, contract)))
-  Side { member: caller.id, contract, seat: error.found(stored.read(own)), own }
+  Side { contract, seat: error.found(stored.read(own)), own }
 }
 
+pub fn Side.member(self) -> Str { @own.owner }
+
 // The key of this side's own rows in the contract.
-pub fn Side.key(self) -> (Text, Text) { (@member, @contract) }
+pub fn Side.key(self) -> (Text, Text) { (@member(), @contract) }
+
+pub fn Side.comment_key(self, id: Str) -> (Text, Text, Text) { (@member(), @contract, id) }
+
+pub fn Side.draft(self, state: State) -> Draft? {
+  claim if result is not none {
+    state.drafts.get(@key()) is some(stored) and stored.owner == @member()
+  }
+
+  (try state.drafts.get(@key())).read(@own)
+}
+
+pub fn Side.read_comment(self, stored: Private<Comment>) -> Comment? {
+  claim (result is not none) == (stored.owner == @member())
+
+  stored.read(@own)
+}

@@ -13,6 +13,7 @@ import server/saved_state
 import ./access
 import ./accounts
 import ./contracts
+import ./drafts
 import ./state { database }
 
 // A saved row can only be read through a Side, which takes a seat in its contract.
@@ -21,6 +22,7 @@ claim never uses private_rows.read_as except [access.side_for]
 fn add_routes(edit router: http.Router<Text>) {
   accounts.add_routes(edit router)
   contracts.add_routes(edit router)
+  drafts.add_routes(edit router)
   router.health("/healthz", () => true)
 }
 

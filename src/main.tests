@@ -3,6 +3,7 @@ import json
 import server/access_test { Customer }
 import server/request_search
 import server/scenarios { Reply, TestClient, anonymous, as_user, day, kill, start, wait }
+import server/two_worlds
 
 fn with_server(scenario: fn()) { scenarios.run(main, scenario) }
 
@@ -41,10 +42,53 @@ test "a contract is seen by its two sides alone, and survives a crash" with scen
   })
 }
 
+fn save_draft(side: TestClient, contract: Str, text: Str) -> Reply {
+  side.put("{contract}/draft", json.object().put("text", text).finish())
+}
+
+fn add_comment(side: TestClient, contract: Str, text: Str) -> Reply {
+  side.post("{contract}/comments", json.object().put("text", text).finish())
+}
+
+test "each side has its own draft and comments" with scenarios {
+  with_server(() => {
+    (ann, bo) = (sign_up("ann"), sign_up("bo"))
+    lease = open(ann, bo)
+    expect save_draft(ann, lease, "Rent is $900.").int_at("revision") == 1
+    expect save_draft(ann, lease, "Rent is $950.").int_at("revision") == 2
+    expect bo.get("{lease}/draft").status() == 404
+    expect save_draft(bo, lease, "Rent is $700.").int_at("revision") == 1
+    expect ann.get("{lease}/draft").text_at("text") == "Rent is $950."
+    expect save_draft(ann, lease, "\n".repeat(20_000)).status() == 400
+
+    comment = "{lease}/comments/{add_comment(ann, lease, "We'd take $800.").text_at("id")}"
+    expect bo.get("{lease}/comments").int_at("comments.size") == 0
+    expect bo.delete(comment).status() == 404
+    expect ann.get("{lease}/comments").text_at("comments.0.text") == "We'd take $800."
+    expect ann.delete(comment).status() == 204 and ann.delete(comment).status() == 404
+  })
+}
+
+// This runs in two worlds, and Ann does her private work in only one. Then Bo and a guest try every
+// route, and the test fails if they're sent anything different.
+test "the other side can't tell that there's a draft or a comment" with scenarios {
+  set_time_limit(3m)
+  two_worlds.run(with_server, worlds => {
+    (ann, bo) = (sign_up("ann"), sign_up("bo"))
+    lease = open(ann, bo)
+    _ = worlds.secretly(owner: ann, outsiders: [bo, anonymous()], () => {
+      _ = add_comment(ann, lease, "We'd take $800.")
+      save_draft(ann, lease, "Rent is $850.")
+    })
+  })
+}
+
 // A customer is a member, who negotiates with a partner of their own.
 fn set_up_customer(name: Str) -> Customer {
   (owner, partner, spare) = (sign_up(name), sign_up("{name}-partner"), log_in(name))
-  _ = open(owner, partner)
+  lease = open(owner, partner)
+  _ = save_draft(owner, lease, "{name} pays $900.")
+  _ = add_comment(owner, lease, "{name} would pay more.")
   Customer {
     people: [owner, partner],
     leavers: [(spare, spare.new_request("POST", "/logout", ""))],

@@ -5,11 +5,23 @@ import server/saved_state { Tx }
 import server/store
 
 const max_opened_contracts = 5_000
+const max_comments = 10_000
+const max_stored_bytes = 100_000_000
 
 pub type Title = Text where not it.is_blank() and it.size <= 300, "must be 1 to 300 bytes of text"
+pub type CommentText = Text where 1 <= it.size <= 8_000, "must be 1 to 8,000 bytes"
+
+pub type ContractText = Text
+  where it.size <= 500_000 and it.count("\n") < 20_000,
+    "must be at most 500,000 bytes and 20,000 lines"
 
 // One member's place in a contract. Having a seat is what makes them one of its two sides.
 pub data Seat { title: Title, opened_by: Text, other_id: Text, other_name: Text }
+
+// Each save has the next revision, so that a release can name the very wording that was approved.
+pub data Draft { revision: Int, text: ContractText }
+
+pub data Comment { text: CommentText, written_at: Moment }
 
 data SeatIndexes { opened_by: store.Index<Text> }
 
@@ -19,11 +31,24 @@ SeatIndexes is store.Indexes<(Text, Text), Private<Seat>> {
   }
 }
 
+data DraftIndexes { bytes: store.Index<Text> }
+
+DraftIndexes is store.Indexes<(Text, Text), Private<Draft>> {
+  fn add_keys(edit self, _key: (Text, Text), stored: Private<Draft>) {
+    @bytes.add_amount(stored.owner, stored.read_for_index(@bytes).text.size)
+  }
+}
+
 // Any module can find, count, save and remove a `Private` row, but can only look inside one through
 // access.stet.
 pub type State {
   // By member and contract.
   pub seats: store.Table<(Text, Text), Private<Seat>, store.InMemory, SeatIndexes> = store.Table(),
+  pub drafts: store.Table<(Text, Text), Private<Draft>, store.InMemory, DraftIndexes> =
+    store.Table(),
+
+  // By member, contract and id. They're kept apart from the draft, so a release can't carry one.
+  pub comments: store.Table<(Text, Text, Text), Private<Comment>> = store.Table(),
 }
 
 pub State is store.Tables
@@ -32,9 +57,14 @@ pub const database = saved_state.Database<State>.new()
 
 // Deletes a removed member's rows. The library calls it as that member.
 pub fn State.remove_member(edit self, edit tx: Tx, _member_id: Str) {
-  State { seats: _ } = self  // A new table won't compile until it's listed here.
+  // A new table won't compile until it's listed here.
+  State { seats: _, drafts: _, comments: _ } = self
   _ = @seats.remove_range(:under(tx.user_id))
+  _ = @drafts.remove_range(:under(tx.user_id))
+  _ = @comments.remove_range(:under(tx.user_id))
 }
+
+fn State.bytes_stored_by(self, member: Str) -> Int { @drafts.sum_by(it => it.bytes, member) }
 
 fn State.seats_opened_by(self, member: Str) -> Int { @seats.count_by(it => it.opened_by, member) }
 
@@ -43,7 +73,7 @@ pub State is saved_state.Stored {
 
   // This runs after every change, whichever route made it. If a rule is broken, nothing is saved.
   fn rules(before: State, after: State, edit tx: Tx) {
-    State { seats } = after  // A new table won't compile until it's listed here.
+    State { seats, drafts, comments } = after  // A new table won't compile until it's listed here.
 
     seated_at_opening = seats.all_changes(before.seats, ((member, contract), old_seat, _) => {
       own_seat = (tx.user_id, contract)
@@ -59,12 +89,35 @@ pub State is saved_state.Stored {
       seated_at_opening,
     )
 
+    // A row's owner decides who can read it.
+    own_drafts = drafts.all_changes(before.drafts, ((member, _), _, draft) => {
+      member == tx.user_id and (draft?.owner else member) == member
+    })
+
+    own_comments = comments.all_changes(before.comments, ((member, _, _), _, comment) => {
+      member == tx.user_id and (comment?.owner else member) == member
+    })
+
+    tx.guard_rule("drafts and comments belong to whoever writes them", own_drafts and own_comments)
+
     // A request may go over a quota, so each has a message, which the client gets with a 409.
     opened = after.seats_opened_by(tx.user_id)
     tx.guard_rule(
       "a member opens a limited number of contracts",
       opened <= 2 * max_opened_contracts or opened <= before.seats_opened_by(tx.user_id),
       message: "You have opened too many contracts.",
+    )
+
+    tx.guard_rule(
+      "a member has a limited number of comments",
+      comments.count_under(tx.user_id) <= max_comments,
+      message: "You have too many comments.",
+    )
+
+    tx.guard_rule(
+      "a member stores a limited amount of text",
+      after.bytes_stored_by(tx.user_id) <= max_stored_bytes,
+      message: "You have stored too much text.",
     )
   }
 }

@@ -5,6 +5,11 @@
 fn with_lease() -> State {
   var state = State {}
   open_contract(edit state, "lease")
+  for member in ["ann", "bo"] {
+    add_draft(edit state, member, "lease", "")
+    add_comment(edit state, member, "0")
+  }
+
   state
 }
 
@@ -26,6 +31,39 @@ fn open_contract(edit state: State, contract: Str) {
   add_seat(edit state, "bo", contract, "ann")
 }
 
+fn add_draft(edit state: State, member: Str, contract: Str, text: Str) {
+  state.drafts.put((member, contract), Private(member, Draft { revision: 1, text }))
+}
+
+fn add_comment(edit state: State, member: Str, id: Str) {
+  comment = Comment { text: "Hold firm.", written_at: Moment.epoch() }
+  state.comments.put((member, "lease", id), Private(member, comment))
+}
+
+test "drafts and comments belong to whoever writes them" {
+  expect is_allowed("ann", state => add_draft(edit state, "ann", "lease", "new"))
+  expect not is_allowed("bo", state => add_draft(edit state, "ann", "lease", "new"))
+  expect not is_allowed("bo", state => state.comments.remove(("ann", "lease", "0")))
+
+  readable_by_bo = Private("bo", Draft { revision: 2, text: "" })
+  expect not is_allowed("ann", state => state.drafts.put(("ann", "lease"), readable_by_bo))
+}
+
+test "a member has at most 10,000 comments and 100 MB of text" {
+  expect is_allowed("ann", state => for i in 1..10_000 { add_comment(edit state, "ann", "{i}") })
+  expect not is_allowed(
+    "ann",
+    state => for i in 1..10_001 { add_comment(edit state, "ann", "{i}") },
+  )
+
+  text = "a".repeat(500_000)
+  expect is_allowed("ann", state => for i in 0..200 { add_draft(edit state, "ann", "{i}", text) })
+  expect not is_allowed(
+    "ann",
+    state => for i in 0..201 { add_draft(edit state, "ann", "{i}", text) },
+  )
+}
+
 test "a side can't seat a third member, or unseat the other side" {
   expect is_allowed("ann", state => open_contract(edit state, "sale"))
   expect is_allowed("ann", state => state.seats.remove(("ann", "lease")))
@@ -42,4 +80,6 @@ test "a removed member's rows are deleted, and nobody else's are" {
   var state = with_lease(), tx = saved_state.fake_tx("ann", Moment.epoch())
   state.remove_member(edit tx, "ann")
   expect state.seats.all().keys() == [("bo", "lease")]
+  expect state.drafts.all().keys() == [("bo", "lease")]
+  expect state.comments.all().keys() == [("bo", "lease", "0")]
 }

@@ -1,0 +1,83 @@
+// The routes for what a side keeps to itself: its draft and its comments.
+import error
+import json { Json }
+import server/http { Created, Reply, Request, Response, SignedIn }
+import server/private_rows { Private }
+import server/verbs { Verbs }
+import ./access
+import ./contracts { PageWanted }
+import ./state { Comment, CommentText, ContractText, database, Draft }
+
+// JSON can take six bytes to write one byte of a text.
+pub const whole_text = http.Options { max_body: 3_100_000 }
+
+pub fn add_routes(edit router: http.Router<Text>) {
+  router.with(whole_text, group => group.write("PUT /contracts/:id/draft", save_draft))
+  router.read("GET /contracts/:id/draft", show_draft)
+  router.write("POST /contracts/:id/comments", add_comment)
+  router.read("GET /contracts/:id/comments", list_comments)
+  router.write("DELETE /contracts/:id/comments/:comment", delete_comment)
+}
+
+data NewDraft is Json { text: ContractText }
+data SavedReply is Json { revision: Int }
+data DraftReply is Json { revision: Int, text: Text }
+
+fn save_draft(caller: SignedIn<Text>, request: Request, id: Str, new: NewDraft) -> Response {
+  database.write(request, caller, (state, _) => {
+    side = access.side_for(state, caller, id)
+    revision = (side.draft(state)?.revision else 0) + 1
+    state.drafts.put(side.key(), Private(side.member(), Draft { revision, text: new.text }))
+    http.json_of(200, SavedReply { revision })
+  })
+}
+
+fn show_draft(caller: SignedIn<Text>, request: Request, id: Str) -> DraftReply {
+  database.read(request, state => {
+    draft = error.found(access.side_for(state, caller, id).draft(state))
+    DraftReply { revision: draft.revision, text: draft.text }
+  })
+}
+
+data NewComment is Json { text: CommentText }
+data CommentReply is Json { id: Text, text: Text, written_at: Moment }
+
+data CommentsReply { comments: List<CommentReply>, next: Text? }
+CommentsReply is Json { writes_null = true }
+
+fn add_comment(caller: SignedIn<Text>, request: Request, id: Str, new: NewComment) -> Response {
+  database.write(request, caller, (state, tx) => {
+    side = access.side_for(state, caller, id)
+    comment_id = tx.new_id()
+    comment = Comment { text: new.text, written_at: tx.now }
+    state.comments.insert(side.comment_key(comment_id), Private(side.member(), comment))
+    Created(CommentReply { id: comment_id, text: new.text, written_at: tx.now }).respond()
+  })
+}
+
+fn list_comments(
+  caller: SignedIn<Text>,
+  request: Request,
+  id: Str,
+  wanted: PageWanted,
+) -> CommentsReply {
+  database.read(request, state => {
+    side = access.side_for(state, caller, id)
+    rows = state.comments.all().under(side.key())
+    page = rows.page(wanted.from, wanted.limit, ((_, _, comment_id), stored) => {
+      comment = try side.read_comment(stored)
+      CommentReply { id: comment_id, text: comment.text, written_at: comment.written_at }
+    })
+
+    CommentsReply { comments: page.items, next: page.next }
+  })
+}
+
+fn delete_comment(caller: SignedIn<Text>, request: Request, id: Str, comment: Str) -> Response {
+  database.write(request, caller, (state, _) => {
+    key = access.side_for(state, caller, id).comment_key(comment)
+    if not state.comments.has(key) { fail error.not_found() }
+    state.comments.remove(key)
+    http.empty(204)
+  })
+}
