@@ -2,20 +2,23 @@
 import error
 import server/http
 import server/private_rows { Private, Reader }
-import ./state { Comment, Draft, Seat, State }
+import ./state { Comment, Draft, Release, Seat, State }
 
-// A member who has a seat in a contract. The reader is private, so that a handler can't turn it on
-// another row.
-pub check Side { pub readonly contract: Text, pub readonly seat: Seat, own: Reader }
+// A member who has a seat in a contract. The readers are private, so that a handler can't turn one
+// on another row.
+pub check Side { pub readonly contract: Text, pub readonly seat: Seat, own: Reader, both: Reader }
 
 // A contract in which the caller has no seat gets 404, as if it didn't exist.
 pub fn side_for(state: State, caller: http.SignedIn<Text>, contract: Str) -> Side {
   claim if succeeds { state.seats.has((caller.id, contract)) }
-  claim if succeeds { result.member() == caller.id }
+  claim if succeeds {
+    result.member() == caller.id and result.both.owner == contract
+  }
 
   own = private_rows.read_as(caller.id)
   stored = error.found(state.seats.get((caller.id, contract)))
-  Side { contract, seat: error.found(stored.read(own)), own }
+  seat = error.found(stored.read(own))
+  Side { contract, seat, own, both: private_rows.read_as(contract) }
 }
 
 pub fn Side.member(self) -> Str { @own.owner }
@@ -37,4 +40,21 @@ pub fn Side.read_comment(self, stored: Private<Comment>) -> Comment? {
   claim (result is not none) == (stored.owner == @member())
 
   stored.read(@own)
+}
+
+// Whether the other side has left the contract.
+pub fn Side.is_alone(self, state: State) -> Bool {
+  not state.seats.has((@seat.other_id, @contract))
+}
+
+// The newest version, or 0 if nothing has been released.
+pub fn Side.latest(self, state: State) -> Int { state.releases.count_under(@contract) }
+
+pub fn Side.release(self, state: State, version: Int) -> Release? {
+  (try state.releases.get((@contract, version))).read(@both)
+}
+
+// Version 0 is the empty text that every contract starts from.
+pub fn Side.text_of(self, state: State, version: Int) -> Text {
+  if version == 0 { "" } else { error.found(@release(state, version)).text }
 }

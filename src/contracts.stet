@@ -1,4 +1,4 @@
-// The routes that open and list contracts.
+// The routes that open, list and leave contracts.
 import error
 import json { Json }
 import server/http { Created, Reply, Request, Response, SignedIn }
@@ -11,12 +11,27 @@ pub fn add_routes(edit router: http.Router<Text>) {
   router.write("POST /contracts", open)
   router.read("GET /contracts", list)
   router.read("GET /contracts/:id", show)
+  router.write("DELETE /contracts/:id", leave)
 }
 
-data ContractReply is Json { id: Text, title: Text, other_side: Text }
+data ContractReply is Json {
+  id: Text,
+  title: Text,
+  other_side: Text,
+  other_side_left: Bool,
+  latest: Int,
+  last_read: Int,
+}
 
-fn describe(side: Side) -> ContractReply {
-  ContractReply { id: side.contract, title: side.seat.title, other_side: side.seat.other_name }
+fn describe(state: State, side: Side) -> ContractReply {
+  ContractReply {
+    id: side.contract,
+    title: side.seat.title,
+    other_side: side.seat.other_name,
+    other_side_left: side.is_alone(state),
+    latest: side.latest(state),
+    last_read: side.seat.last_read,
+  }
 }
 
 data NewContract is Json { title: Title, other_side: Text }
@@ -40,7 +55,7 @@ fn open(caller: SignedIn<Text>, request: Request, new: NewContract) -> Response 
       state.seats.insert((holder.id, id), Private(holder.id, seat))
     }
 
-    Created(describe(access.side_for(state, caller, id))).respond()
+    Created(describe(state, access.side_for(state, caller, id))).respond()
   })
 }
 
@@ -53,7 +68,7 @@ ContractsReply is Json { writes_null = true }
 fn list(caller: SignedIn<Text>, request: Request, wanted: PageWanted) -> ContractsReply {
   database.read(request, state => {
     page = state.seats.all().under(caller.id).page(wanted.from, wanted.limit, ((_, id), _) => {
-      describe(access.side_for(state, caller, id))
+      describe(state, access.side_for(state, caller, id))
     })
 
     ContractsReply { contracts: page.items, next: page.next }
@@ -61,5 +76,13 @@ fn list(caller: SignedIn<Text>, request: Request, wanted: PageWanted) -> Contrac
 }
 
 fn show(caller: SignedIn<Text>, request: Request, id: Str) -> ContractReply {
-  database.read(request, state => describe(access.side_for(state, caller, id)))
+  database.read(request, state => describe(state, access.side_for(state, caller, id)))
+}
+
+fn leave(caller: SignedIn<Text>, request: Request, id: Str) -> Response {
+  database.write(request, caller, (state, tx) => {
+    side = access.side_for(state, caller, id)
+    state.leave(tx.user_id, side.contract)
+    http.empty(204)
+  })
 }

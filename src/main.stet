@@ -14,6 +14,7 @@ import ./access
 import ./accounts
 import ./contracts
 import ./drafts
+import ./releases
 import ./state { database }
 
 // A saved row can only be read through a Side, which takes a seat in its contract.
@@ -23,6 +24,7 @@ fn add_routes(edit router: http.Router<Text>) {
   accounts.add_routes(edit router)
   contracts.add_routes(edit router)
   drafts.add_routes(edit router)
+  releases.add_routes(edit router)
   router.health("/healthz", () => true)
 }
 

@@ -1,5 +1,6 @@
 // These tests run the real server on a simulated network, disk and clock.
 import json
+import tasks
 import server/access_test { Customer }
 import server/request_search
 import server/scenarios { Reply, TestClient, anonymous, as_user, day, kill, start, wait }
@@ -76,6 +77,7 @@ test "the other side can't tell that there's a draft or a comment" with scenario
   two_worlds.run(with_server, worlds => {
     (ann, bo) = (sign_up("ann"), sign_up("bo"))
     lease = open(ann, bo)
+    _ = release(ann, lease, "Rent is $900.")
     _ = worlds.secretly(owner: ann, outsiders: [bo, anonymous()], () => {
       _ = add_comment(ann, lease, "We'd take $800.")
       save_draft(ann, lease, "Rent is $850.")
@@ -83,11 +85,95 @@ test "the other side can't tell that there's a draft or a comment" with scenario
   })
 }
 
+fn release_revision(side: TestClient, contract: Str, revision: Int) -> Reply {
+  side.post("{contract}/versions", json.object().put("revision", revision).finish())
+}
+
+fn release(side: TestClient, contract: Str, text: Str) -> Reply {
+  release_revision(side, contract, save_draft(side, contract, text).int_at("revision"))
+}
+
+fn mark_read(side: TestClient, contract: Str, version: Int) -> Reply {
+  side.put("{contract}/last-read", json.object().put("version", version).finish())
+}
+
+test "a release has the wording that its author approved, and no later one" with scenarios {
+  with_server(() => {
+    (ann, bo) = (sign_up("ann"), sign_up("bo"))
+    lease = open(ann, bo)
+    expect release_revision(ann, lease, 1).text_at("error") == "no_draft"
+    expect release(ann, lease, "Rent is $900.").int_at("version") == 1
+    expect release_revision(ann, lease, 1).text_at("error") == "unchanged"
+
+    _ = save_draft(ann, lease, "Rent is $800.")
+    expect release_revision(ann, lease, 1).text_at("error") == "draft_changed"
+    expect bo.get("{lease}/versions/1").text_at("text") == "Rent is $900."
+    expect bo.get("{lease}/versions/2").status() == 404
+  })
+}
+
+test "a side reads the latest version before it releases its own" with scenarios {
+  with_server(() => {
+    (ann, bo) = (sign_up("ann"), sign_up("bo"))
+    lease = open(ann, bo)
+    _ = release(ann, lease, "Rent is $900.")
+    _ = bo.get("{lease}/versions/1")
+    expect release(bo, lease, "Rent is $700.").text_at("error") == "unread_version"
+    expect mark_read(bo, lease, 2).status() == 404 and mark_read(bo, lease, 1).status() == 200
+    expect release(bo, lease, "Rent is $700.").int_at("version") == 2
+    expect mark_read(bo, lease, 1).int_at("version") == 2
+    expect ann.get(lease).int_at("last_read") == 1 and ann.get(lease).int_at("latest") == 2
+  })
+}
+
+test "when both sides release at once, only one succeeds" with scenarios {
+  with_server(() => {
+    sides = [sign_up("ann"), sign_up("bo")]
+    lease = open(sides[0], sides[1])
+    for side in sides { _ = save_draft(side, lease, "{side.name} pays nothing.") }
+    statuses = simulate(
+      only: [],
+      () => tasks.map_index(2, i => release_revision(sides[i], lease, 1).status()),
+    )
+    expect statuses.sorted() == [201, 409]
+  })
+}
+
+// This runs many times, each with a different crash, power loss or disk fault.
+test "whatever fails, an acknowledged release is kept and a retry doesn't repeat it"
+    with scenarios {
+  with_server(() => {
+    (ann, bo) = (sign_up("ann"), sign_up("bo"))
+    lease = open(ann, bo)
+    _ = save_draft(ann, lease, "Rent is $900.")
+    sender = ann.with_header("idempotency-key", "first")
+    reply = simulate(() => release_revision(sender, lease, 1))
+    if reply.end is :status(201) { expect bo.get(lease).int_at("latest") == 1 }
+    expect release_revision(sender, lease, 1).int_at("version") == 1
+    expect bo.get(lease).int_at("latest") == 1
+  })
+}
+
+test "a side that leaves can't take back what it released" with scenarios {
+  with_server(() => {
+    (ann, bo) = (sign_up("ann"), sign_up("bo"))
+    lease = open(ann, bo)
+    _ = release(ann, lease, "Rent is $900.")
+    expect ann.delete(lease).status() == 204 and ann.get("{lease}/versions/1").status() == 404
+    expect bo.get("{lease}/versions/1").text_at("text") == "Rent is $900."
+    _ = mark_read(bo, lease, 1)
+    expect release(bo, lease, "Rent is $700.").text_at("error") == "other_side_left"
+  })
+}
+
 // A customer is a member, who negotiates with a partner of their own.
 fn set_up_customer(name: Str) -> Customer {
   (owner, partner, spare) = (sign_up(name), sign_up("{name}-partner"), log_in(name))
   lease = open(owner, partner)
-  _ = save_draft(owner, lease, "{name} pays $900.")
+  _ = release(partner, lease, "{name} pays $950.")
+  _ = mark_read(owner, lease, 1)
+  _ = release(owner, lease, "{name} pays $900.")
+  _ = save_draft(owner, lease, "{name} pays $925.")
   _ = add_comment(owner, lease, "{name} would pay more.")
   Customer {
     people: [owner, partner],

@@ -15,18 +15,30 @@ pub type ContractText = Text
   where it.size <= 500_000 and it.count("\n") < 20_000,
     "must be at most 500,000 bytes and 20,000 lines"
 
+// Releases are numbered from 1, and 0 stands for the time before the first.
+pub type Version = Int where it >= 0
+
 // One member's place in a contract. Having a seat is what makes them one of its two sides.
-pub data Seat { title: Title, opened_by: Text, other_id: Text, other_name: Text }
+pub data Seat {
+  title: Title,
+  opened_by: Text,
+  other_id: Text,
+  other_name: Text,
+  last_read: Version = 0,
+}
 
 // Each save has the next revision, so that a release can name the very wording that was approved.
 pub data Draft { revision: Int, text: ContractText }
 
 pub data Comment { text: CommentText, written_at: Moment }
 
-data SeatIndexes { opened_by: store.Index<Text> }
+pub data Release { author: Text, text: ContractText, released_at: Moment }
+
+data SeatIndexes { contract: store.Index<Text>, opened_by: store.Index<Text> }
 
 SeatIndexes is store.Indexes<(Text, Text), Private<Seat>> {
-  fn add_keys(edit self, _key: (Text, Text), stored: Private<Seat>) {
+  fn add_keys(edit self, key: (Text, Text), stored: Private<Seat>) {
+    @contract.add(key.1)
     @opened_by.add(stored.read_for_index(@opened_by).opened_by)
   }
 }
@@ -36,6 +48,15 @@ data DraftIndexes { bytes: store.Index<Text> }
 DraftIndexes is store.Indexes<(Text, Text), Private<Draft>> {
   fn add_keys(edit self, _key: (Text, Text), stored: Private<Draft>) {
     @bytes.add_amount(stored.owner, stored.read_for_index(@bytes).text.size)
+  }
+}
+
+data ReleaseIndexes { bytes: store.Index<Text> }
+
+ReleaseIndexes is store.Indexes<(Text, Int), Private<Release>> {
+  fn add_keys(edit self, _key: (Text, Int), stored: Private<Release>) {
+    release = stored.read_for_index(@bytes)
+    @bytes.add_amount(release.author, release.text.size)
   }
 }
 
@@ -49,22 +70,40 @@ pub type State {
 
   // By member, contract and id. They're kept apart from the draft, so a release can't carry one.
   pub comments: store.Table<(Text, Text, Text), Private<Comment>> = store.Table(),
+
+  // By contract and version. A release's owner is its contract, so both sides can read it.
+  pub releases: store.Table<(Text, Int), Private<Release>, store.InMemory, ReleaseIndexes> =
+    store.Table(),
 }
 
 pub State is store.Tables
 
 pub const database = saved_state.Database<State>.new()
 
-// Deletes a removed member's rows. The library calls it as that member.
-pub fn State.remove_member(edit self, edit tx: Tx, _member_id: Str) {
+// Deletes what the member kept in a contract. Its releases stay for as long as either side does.
+pub fn State.leave(edit self, member: Str, contract: Str) {
   // A new table won't compile until it's listed here.
-  State { seats: _, drafts: _, comments: _ } = self
-  _ = @seats.remove_range(:under(tx.user_id))
-  _ = @drafts.remove_range(:under(tx.user_id))
-  _ = @comments.remove_range(:under(tx.user_id))
+  State { seats: _, drafts: _, comments: _, releases: _ } = self
+
+  key = (copy member, copy contract)
+  @seats.remove(key)
+  @drafts.remove(key)
+  _ = @comments.remove_range(:under(key))
+  if @is_deserted(contract) { _ = @releases.remove_range(:under(contract)) }
 }
 
-fn State.bytes_stored_by(self, member: Str) -> Int { @drafts.sum_by(it => it.bytes, member) }
+// The library calls this as the member who was removed.
+pub fn State.remove_member(edit self, edit tx: Tx, _member_id: Str) {
+  for (_, contract) in @seats.all().under(tx.user_id).keys() { @leave(tx.user_id, contract) }
+}
+
+fn State.is_deserted(self, contract: Str) -> Bool {
+  @seats.count_by(it => it.contract, contract) == 0
+}
+
+fn State.bytes_stored_by(self, member: Str) -> Int {
+  @drafts.sum_by(it => it.bytes, member) + @releases.sum_by(it => it.bytes, member)
+}
 
 fn State.seats_opened_by(self, member: Str) -> Int { @seats.count_by(it => it.opened_by, member) }
 
@@ -73,7 +112,8 @@ pub State is saved_state.Stored {
 
   // This runs after every change, whichever route made it. If a rule is broken, nothing is saved.
   fn rules(before: State, after: State, edit tx: Tx) {
-    State { seats, drafts, comments } = after  // A new table won't compile until it's listed here.
+    // A new table won't compile until it's listed here.
+    State { seats, drafts, comments, releases } = after
 
     seated_at_opening = seats.all_changes(before.seats, ((member, contract), old_seat, _) => {
       own_seat = (tx.user_id, contract)
@@ -99,6 +139,16 @@ pub State is saved_state.Stored {
     })
 
     tx.guard_rule("drafts and comments belong to whoever writes them", own_drafts and own_comments)
+
+    releases_stay = releases.all_changes(before.releases, ((contract, _), old_release, release) => {
+      match (old_release, release) {
+        (none, some(added)) => added.owner == contract and before.seats.has((tx.user_id, contract))
+        (some(_), none) => after.is_deserted(contract)
+        else => false
+      }
+    })
+
+    tx.guard_rule("only a side can release, and a release never changes", releases_stay)
 
     // A request may go over a quota, so each has a message, which the client gets with a 409.
     opened = after.seats_opened_by(tx.user_id)

@@ -10,6 +10,7 @@ fn with_lease() -> State {
     add_comment(edit state, member, "0")
   }
 
+  add_release(edit state, 1, "Rent is $900.")
   state
 }
 
@@ -38,6 +39,18 @@ fn add_draft(edit state: State, member: Str, contract: Str, text: Str) {
 fn add_comment(edit state: State, member: Str, id: Str) {
   comment = Comment { text: "Hold firm.", written_at: Moment.epoch() }
   state.comments.put((member, "lease", id), Private(member, comment))
+}
+
+fn add_release(edit state: State, version: Int, text: Str) {
+  release = Release { author: "bo", text, released_at: Moment.epoch() }
+  state.releases.put(("lease", version), Private("lease", release))
+}
+
+test "only a side can release, and a release never changes" {
+  expect is_allowed("bo", state => add_release(edit state, 2, "Rent is $950."))
+  expect not is_allowed("cy", state => add_release(edit state, 2, "Rent is $950."))
+  expect not is_allowed("bo", state => add_release(edit state, 1, "Rent is $950."))
+  expect not is_allowed("bo", state => state.releases.remove(("lease", 1)))
 }
 
 test "drafts and comments belong to whoever writes them" {
@@ -82,4 +95,8 @@ test "a removed member's rows are deleted, and nobody else's are" {
   expect state.seats.all().keys() == [("bo", "lease")]
   expect state.drafts.all().keys() == [("bo", "lease")]
   expect state.comments.all().keys() == [("bo", "lease", "0")]
+  expect state.releases.size() == 1
+
+  state.leave("bo", "lease")
+  expect state.releases.size() == 0
 }

@@ -1,0 +1,94 @@
+// The routes that release a draft, show released versions and record which one a side has read.
+import error
+import json { Json }
+import server/http { Created, Reply, Request, Response, SignedIn }
+import server/private_rows { Private }
+import server/verbs { Verbs }
+import ./access { Side }
+import ./state { database, Release, Seat, State, Version }
+
+const max_versions = 1_000
+
+pub fn add_routes(edit router: http.Router<Text>) {
+  router.write("POST /contracts/:id/versions", release)
+  router.read("GET /contracts/:id/versions/:version", show_version)
+  router.write("PUT /contracts/:id/last-read", mark_read)
+}
+
+data NewRelease is Json { revision: Int }
+data ReleasedReply is Json { version: Int }
+
+fn release(caller: SignedIn<Text>, request: Request, id: Str, new: NewRelease) -> Response {
+  database.write(request, caller, (state, tx) => {
+    side = access.side_for(state, caller, id)
+    version = side.latest(state) + 1
+    text = text_to_release(state, side, new.revision)
+    released = Release { author: side.member(), text, released_at: tx.now }
+    state.releases.insert((side.contract, version), Private(side.contract, released))
+    set_last_read(edit state, side, version)
+    Created(ReleasedReply { version }).respond()
+  })
+}
+
+// Returns the side's draft, or fails with the reason that it can't be released.
+fn text_to_release(state: State, side: Side, revision: Int) -> Text {
+  // Wording that was saved after the author approved the draft is never released.
+  claim if succeeds {
+    side.draft(state) is some(draft) and draft.revision == revision and result == draft.text
+  }
+
+  draft =
+    side.draft(state) else fail error.conflict("there is no draft to release", code: "no_draft")
+  latest = side.latest(state)
+  if draft.revision != revision {
+    fail error.conflict("the draft is now at revision {draft.revision}", code: "draft_changed")
+  }
+
+  if side.is_alone(state) {
+    fail error.conflict("the other side has left", code: "other_side_left")
+  }
+
+  // Otherwise this would undo the other side's changes without its author knowing of them.
+  if side.seat.last_read != latest {
+    fail error.conflict("version {latest} has to be marked as read first", code: "unread_version")
+  }
+
+  if draft.text == side.text_of(state, latest) {
+    fail error.conflict("the draft has no changes", code: "unchanged")
+  }
+
+  if latest >= max_versions {
+    fail error.conflict("the contract has too many versions", code: "too_many_versions")
+  }
+
+  draft.text
+}
+
+data VersionReply is Json { version: Int, is_yours: Bool, released_at: Moment, text: Text }
+
+fn show_version(caller: SignedIn<Text>, request: Request, id: Str, version: Int) -> VersionReply {
+  database.read(request, state => {
+    side = access.side_for(state, caller, id)
+    Release { author, text, released_at } = error.found(side.release(state, version))
+    VersionReply { version, is_yours: author == side.member(), released_at, text }
+  })
+}
+
+// It names a version, so that one which arrives while the reader is listening stays unread.
+data LastRead is Json { version: Version }
+
+fn mark_read(caller: SignedIn<Text>, request: Request, id: Str, read: LastRead) -> Response {
+  database.write(request, caller, (state, _) => {
+    side = access.side_for(state, caller, id)
+    if read.version > side.latest(state) { fail error.not_found("there is no such version") }
+
+    // A late or repeated request doesn't move the mark back.
+    version = max(read.version, side.seat.last_read)
+    set_last_read(edit state, side, version)
+    http.json_of(200, LastRead { version })
+  })
+}
+
+fn set_last_read(edit state: State, side: Side, version: Version) {
+  state.seats.put(side.key(), Private(side.member(), Seat { ..side.seat, last_read: version }))
+}
