@@ -1,0 +1,126 @@
+// Recognizes the changes that a listener has to hear first. The vocabulary is English.
+import json { Json }
+import unicode
+import ./words { Word }
+
+pub type Topic = amount | date | negation
+pub Topic is Json
+
+fn word_set(list: Str) -> Set<Text> { Set.of(list.words().map(word => copy word)) }
+
+const number_words = word_set("""
+  zero one two three four five six seven eight nine ten eleven twelve thirteen fourteen fifteen
+  sixteen seventeen eighteen nineteen twenty thirty forty fifty sixty seventy eighty ninety hundred
+  thousand million billion trillion half quarter first second third fourth fifth sixth seventh eighth
+  ninth tenth eleventh twelfth fifteenth twentieth thirtieth double triple once twice
+  """)
+
+const unit_words = word_set("""
+  % percent dollar dollars cent cents euro euros pound pounds pence yen usd eur gbp jpy chf cad aud cny
+  """)
+
+const date_words = word_set("""
+  january february march april june july august september october november december
+  jan feb mar apr jun jul aug sep sept oct nov dec
+  monday tuesday wednesday thursday friday saturday sunday noon midnight
+  minute minutes hour hours day days week weeks month months year years anniversary
+  hourly daily weekly monthly quarterly annual annually yearly immediately perpetual perpetuity
+  """)
+
+// These can stand between a number and its unit of time, as in "ten business days".
+const period_words = word_set("business calendar working consecutive full ( ) -")
+
+const negation_words = word_set("""
+  no not non never none nor neither nothing nobody cannot without unless except excluding
+  """)
+
+const negating_prefixes: List<Text> = ["un", "non", "in", "im", "il", "ir", "dis"]
+
+const reference_words =
+  word_set("section sections clause clauses article paragraph schedule exhibit §")
+
+// The topics of a change from `before` to `after`.
+pub fn of_change(before: Passage, after: Passage) -> List<Topic> {
+  var found = Set<Topic>()
+  for passage in [before, after] {
+    for at in passage.start..passage.end {
+      if topic_at(passage.clause, at) is some(topic) { found.add(topic) }
+    }
+  }
+
+  (old_words, new_words) = (before.plain_words(), after.plain_words())
+  if negates(old_words, new_words) or negates(new_words, old_words) { found.add(:negation) }
+  Topic.all.filter(topic => found.has(topic))
+}
+
+// Some of a clause's words. The others are there because they say what a number measures.
+pub data Passage { clause: [Word], start: Int, end: Int }
+
+fn Passage.plain_words(self) -> Set<Text> {
+  Set.of(@clause[@start..@end].map(word => words.plain(word.text)))
+}
+
+// Whether one of `negated` is one of `roots` with a prefix, as "unlimited" is to "limited".
+fn negates(negated: Set<Text>, roots: Set<Text>) -> Bool {
+  negated.any(word => negating_prefixes.any(prefix => {
+    word.strip_prefix(prefix) is some(root) and root.size > 3 and roots.has(root)
+  }))
+}
+
+pub fn topic_at(clause: [Word], at: Int) -> Topic? {
+  word = plain_at(clause, at)
+  previous = plain_at(clause, at - 1)
+  if negation_words.has(word) or word.ends_with("n't") { return :negation }
+  if is_date_word(clause, at) { return :date }
+  if is_unit(word) { return :amount }
+  if period_words.has(word) and not words.is_mark(word) and is_date_word(clause, at + 1) {
+    return :date
+  }
+
+  if not is_number(word) or reference_words.has(previous) { return none }
+  if is_in_date(clause, at) { :date } else { :amount }
+}
+
+// Returns "" for a position outside the clause.
+fn plain_at(clause: [Word], at: Int) -> Text { words.plain(clause.get(at)?.text else "") }
+
+fn is_number(word: Str) -> Bool {
+  number_words.has(word)
+    or word.char_list().any(c => unicode.is_digit(c) or unicode.category(c) is :other_number)
+}
+
+fn is_unit(word: Str) -> Bool {
+  unit_words.has(word) or word.char_list().any(c => unicode.category(c) is :currency_symbol)
+}
+
+// The month of May is told from the verb by its capital.
+fn is_date_word(clause: [Word], at: Int) -> Bool {
+  date_words.has(plain_at(clause, at)) or clause.get(at)?.text == "May"
+}
+
+// Whether the number at `at` is part of a date, or of a length of time.
+fn is_in_date(clause: [Word], at: Int) -> Bool {
+  word = plain_at(clause, at)
+  if is_unit(plain_at(clause, at - 1)) or is_unit(plain_at(clause, at + 1)) { return false }
+  if word.size == 4 and word.to_int() is some(1900..=2199) { return true }
+  if is_date_word(clause, at - 1) { return true }
+
+  // It's one of the three numbers in 2027-01-08 or 1/8/27.
+  for start in [at - 4, at - 2, at] {
+    separator = plain_at(clause, start + 1)
+    if separator is "-" | "/"
+        and plain_at(clause, start + 3) == separator
+        and [0, 2, 4].all(offset => plain_at(clause, start + offset).to_int() is not none) {
+      return true
+    }
+  }
+
+  // A unit of time follows, as in "forty-five (45) business days".
+  for next in at + 1..at + 9 {
+    if is_date_word(clause, next) { return true }
+    following = plain_at(clause, next)
+    if not period_words.has(following) and not is_number(following) { break }
+  }
+
+  false
+}

@@ -1,0 +1,98 @@
+// Splits text into the words that are compared. A punctuation mark or a symbol is a word too, so
+// that all of a text but its spacing is in some word.
+import unicode
+
+// `start` is a byte offset in the text that was split.
+pub data Word { text: Str, start: Size }
+
+pub fn Word.end(self) -> Int { @start + @text.size }
+
+pub fn split(text: Str) -> List<Word> {
+  var found = List<Word>(), at = 0
+  while at < text.size {
+    first = char_at(text, at)
+    var end = at + first.utf8_size()
+    if is_word_part(first) {
+      while end < text.size and continues_word(text, end) { end += char_at(text, end).utf8_size() }
+    }
+
+    if not is_space(first) { found.push(Word { text: text[at..end], start: at }) }
+    at = end
+  }
+
+  found
+}
+
+fn char_at(text: Str, at: Int) -> Char {
+  (text.decode_char(at) else panic("a character starts here")).0
+}
+
+fn is_space(c: Char) -> Bool {
+  c is ' ' | '\t'..='\r'
+    or (Int(c) > 127
+      and unicode.category(c) is :space_separator | :line_separator | :paragraph_separator)
+}
+
+// Scripts of wide characters are written without spaces, so each of those stands alone.
+fn is_word_part(c: Char) -> Bool {
+  if Int(c) < 128 { return c is 'a'..='z' | 'A'..='Z' | '0'..='9' }
+  if unicode.is_default_ignorable(c) or unicode.category(c) is :nonspacing_mark | :spacing_mark {
+    return true
+  }
+
+  (unicode.is_letter(c) or unicode.is_digit(c)) and unicode.char_width(c) < 2
+}
+
+// "10,000.50" and "can't" are each one word, but "Seller's" has the word "Seller" in it.
+fn continues_word(text: Str, at: Int) -> Bool {
+  match char_at(text, at) {
+    '.' | ',' => text[at - 1].is_digit() and text.get(at + 1) is some('0'..='9')
+    '\'' | '’' => {
+      text[at - 1] is 'n' | 'N' and text.get(at + char_at(text, at).utf8_size()) is some('t' | 'T')
+    }
+    c => is_word_part(c)
+  }
+}
+
+// Whether the word is a punctuation mark or a symbol.
+pub fn is_mark(word: Str) -> Bool {
+  not word.is_empty() and unicode.is_punctuation_or_symbol(char_at(word, 0))
+}
+
+pub fn is_capitalized(word: Str) -> Bool {
+  not word.is_empty() and unicode.is_upper(char_at(word, 0))
+}
+
+// The words with one space between each two, so that equal phrases differ at most in spacing.
+pub fn phrase(words: [Word]) -> Text { words.map(word => word.text).join(" ") }
+
+// The word without what a listener can't hear: its case, invisible characters and ligatures.
+pub fn plain(word: Str) -> Text {
+  if word.is_ascii() { return word.lower_ascii() }
+
+  var visible = ""
+  for c in unicode.nfkc(word).chars {
+    if not unicode.is_default_ignorable(c) {
+      visible.push_char(if c == '’' { '\'' } else { c })
+    }
+  }
+
+  unicode.lower(visible)
+}
+
+expect phrase(split("Seller's fee (US$10,000.50) can’t\u{a0}rise."))
+  == "Seller ' s fee ( US $ 10,000.50 ) can’t rise ."
+
+expect phrase(split("卖方 café")) == "卖 方 café"
+expect plain("Ｎo\u{200b}T") == "not"
+
+test "nothing but spacing lies between the words" (text: Text) {
+  var at = 0
+  for word in split(text) {
+    expect text[at..word.start].char_list().all(c => is_space(c))
+    expect text[word.start..word.end()] == word.text
+    at = word.end()
+  }
+
+  expect text[at..].char_list().all(c => is_space(c))
+}
