@@ -1,0 +1,129 @@
+// Everything that differs between two versions, before it's put into sentences.
+import ./clauses { Clause }
+import ./edits { Addition, Edit, Removal }
+import ./hunks { Hunk }
+import ./matching { Pair }
+import ./words { Word }
+
+pub data Comparison {
+  rewordings: List<Rewording> = [],  // In the released order.
+  moves: List<MovedClause> = [],
+  added: List<LoneClause> = [],
+  removed: List<LoneClause> = [],
+  respaced: List<Text> = [],  // The names of the clauses whose spacing changed.
+  spacing: List<Edit> = [],   // The edits to that spacing, and to blank lines.
+}
+
+// One changed place in a clause that's in both versions.
+pub data Rewording { before: read Clause, after: read Clause, hunk: Hunk, exact: Edit }
+
+pub fn Rewording.old_words(self) -> [Word] { @hunk.before.of(@before) }
+
+pub fn Rewording.new_words(self) -> [Word] { @hunk.after.of(@after) }
+
+// `follows` is the name of the clause that's now before it.
+pub data MovedClause { before: read Clause, after: read Clause, follows: Text? }
+
+// A clause that's in only one version.
+pub data LoneClause { clause: read Clause }
+
+pub data Version { lines: List<Str>, clauses: List<Clause> }
+
+pub fn Version.new(text: Str) -> Version {
+  Version { lines: text.split('\n').list(), clauses: clauses.read(text) }
+}
+
+pub fn compare(earlier: Version, released: Version) -> Comparison {
+  pairs = matching.pair_clauses(
+    earlier.clauses,
+    released.clauses,
+    List.filled(released.clauses.size, false),
+  )
+  var found = Comparison { spacing: blank_line_edits(earlier, released, pairs) }
+  for pair in pairs {
+    before = earlier.clauses[pair.before]
+    after = released.clauses[pair.after]
+    if pair.is_moved {
+      follows = released.clauses.get(pair.after - 1).map(clause => copy clause.name)
+      found.moves.push(MovedClause { before, after, follows })
+    }
+
+    if before.text == after.text { continue }
+    changed = hunks.find(before, after)
+    for at, exact in hunks.rewrites(before, after, changed) {
+      found.rewordings.push(Rewording { before, after, hunk: changed[at], exact })
+    }
+
+    respacings = hunks.respacings(before, after, changed)
+    if not respacings.is_empty() { found.respaced.push(after.name) }
+    found.spacing.append(respacings)
+  }
+
+  found.removed = unpaired(earlier.clauses, Set.of(pairs.map(pair => pair.before)))
+  found.added = unpaired(released.clauses, Set.of(pairs.map(pair => pair.after)))
+  found
+}
+
+fn unpaired(all: [Clause], paired: Set<Size>) -> List<LoneClause> {
+  from all
+
+  var found = List<LoneClause>()
+  for at, clause in all {
+    if not paired.has(at) { found.push(LoneClause { clause }) }
+  }
+
+  found
+}
+
+// Between each two clauses that stayed put, the blank lines are kept for as long as they match.
+fn blank_line_edits(earlier: Version, released: Version, pairs: [Pair]) -> List<Edit> {
+  var ends = pairs
+    .filter(pair => not pair.is_moved)
+    .map(pair => (earlier.clauses[pair.before].line, released.clauses[pair.after].line))
+  ends.push((earlier.lines.size, released.lines.size))
+
+  var found = List<Edit>(), start: (Size, Size) = (0, 0)
+  for end in ends {
+    (old_blanks, new_blanks) = (earlier.blanks(start.0, end.0), released.blanks(start.1, end.1))
+    var kept = 0
+    while kept < min(old_blanks.size, new_blanks.size)
+        and earlier.lines[old_blanks[kept]] == released.lines[new_blanks[kept]] {
+      kept += 1
+    }
+
+    for line in old_blanks[kept..] {
+      found.push(:remove(Removal { line, text: earlier.lines[line] }))
+    }
+
+    for to_line in new_blanks[kept..] {
+      found.push(:add(Addition { to_line, text: released.lines[to_line] }))
+    }
+
+    start = end
+  }
+
+  found
+}
+
+fn Version.blanks(self, start: Size, end: Size) -> List<Size> {
+  var found = List<Size>(), next = @clauses.partition_point(clause => clause.line < start)
+  for line in start..end {
+    if @clauses.get(next)?.line == line { next += 1 } else { found.push(line) }
+  }
+
+  found
+}
+
+test "each kind of difference is found" {
+  earlier = Version(
+    "Rent is $900 a month.\n\nNo pets.\nKeys are returned.\nThe tenant may not smoke indoors."
+  )
+  released =
+    Version("No  pets.\nKeys are returned.\nRent is $950 a month.\nLaw of Ohio applies here.")
+  found = compare(earlier, released)
+  expect found.rewordings.map(it => words.phrase(it.new_words())) == ["950"]
+  expect found.moves.map(it => (it.before.line, it.after.line)) == [(0, 2)]
+  expect found.removed.map(it => it.clause.line) == [4]
+    and found.added.map(it => it.clause.line) == [3]
+  expect found.respaced == ["paragraph 1"] and found.spacing.size == 2
+}
