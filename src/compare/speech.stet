@@ -6,6 +6,7 @@ import ./hunks { Span }
 import ./words { Word }
 
 const context_words = 3
+const max_named_places = 4
 
 // A change of up to this many words and marks has its punctuation named.
 const max_short_change = 4
@@ -178,7 +179,19 @@ pub fn list(items: [Text]) -> Text {
   "{items[..items.size - 1].join(", ")} and {items[items.size - 1]}"
 }
 
+// Names the first few of some clauses, and counts the rest.
+pub fn places(names: [Text]) -> Text {
+  distinct = Set.of(names).keys()
+  if distinct.size <= max_named_places + 1 { return list(distinct) }
+  "{distinct[..max_named_places].join(", ")} and {distinct.size - max_named_places} other clauses"
+}
+
 pub fn capitalized(text: Str) -> Text {
   first = text.first_chars(1)
   first.upper_ascii() + text[first.size..]
+}
+
+// Adds a period, unless a quotation has just ended with one.
+pub fn ended(sentence: Str) -> Text {
+  if sentence.ends_with(".”") { sentence } else { "{sentence}." }
 }

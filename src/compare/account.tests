@@ -1,0 +1,98 @@
+const lease = """
+  1. Tenant shall pay $900 to Landlord within 10 days of each invoice.
+  2. Tenant shall keep the garden tidy.
+  3. Landlord is liable for damage from leaks.
+  4. All keys are returned when the lease ends.
+  """
+
+// The lines of the script that are about a change, without their numbers.
+fn heard(earlier: Str, released: Str) -> List<Text> {
+  of_changes(earlier, released)
+    .script()
+    .filter_map(line => { copy try (try line.strip_prefix("Change ")).cut_text(". ").1 })
+}
+
+test "amounts, dates and negations are heard before other wording" {
+  released = lease
+    .replace("tidy", "neat")
+    .replace("is liable", "is not liable")
+    .replace("10 days", "5 days")
+    .replace("900", "950")
+  expect heard(lease, released) == [
+    "Amount. In clause 1, “900” becomes “950”. It now reads “shall pay $950 to Landlord within”.",
+    "Date. In clause 1, “10” becomes “5”. It now reads “to Landlord within 5 days of each”.",
+    "Negation. In clause 3, “not” is added. It now reads “3. Landlord is not liable for damage”.",
+    "In clause 2, “tidy” becomes “neat”. It now reads “keep the garden neat.”",
+  ]
+}
+
+test "a moved clause is one change, and an edit inside it is another" {
+  [rent, garden, leaks, keys] = lease.lines()[..] else panic("the lease has four clauses")
+  released = [
+    garden.replace("2.", "1."),
+    leaks.replace("3.", "2."),
+    keys.replace("4.", "3."),
+    rent.replace("1.", "4.").replace("900", "990"),
+  ].join("\n")
+  expect heard(lease, released) == [
+    "Amount. In clause 4, “900” becomes “990”. It now reads “shall pay $990 to Landlord within”.",
+    "The former clause 1 has moved, and now follows clause 3. It begins “Tenant shall pay $990 to”.",
+    "3 clauses are renumbered in step, from clause 2, now clause 1, to clause 4, now clause 3.",
+    "The former clause 1 is now numbered “4.”",
+  ]
+}
+
+test "a new or a removed clause is read in full" {
+  expect heard(lease, "{lease}\n\n5. A late fee of 5% applies.") == [
+    "Amount. Clause 5 is new. It reads “5. A late fee of 5% applies.”",
+    "The blank lines have changed.",
+  ]
+
+  expect heard(lease, lease.cut_last('\n').0)
+    == ["The former clause 4 is removed. It read “4. All keys are returned when the lease ends.”"]
+}
+
+test "a first version, an unchanged one and a respaced one each have a short account" {
+  expect heard("", lease) == ["The whole text is new to you. It has 4 paragraphs to read."]
+  expect of_changes(lease, lease).script() == ["Nothing has changed."]
+  expect heard(lease, lease.replace("the garden", "the  garden"))
+    == ["The spacing has changed in clause 2."]
+}
+
+test "the changes between any two texts make the second" (earlier: Text, released: Text) {
+  expect edits.apply(earlier, all_edits(of_changes(earlier, released).changes)) == released
+}
+
+type Piece = Int where 0 <= it < 16
+
+// Texts made of these have clauses in common, which random ones don't.
+fn text_of(picks: [Piece]) -> Text {
+  pieces: List<Text> = [
+    "\n",
+    "\n1. ",
+    "\n2. ",
+    "\r\n(a) ",
+    " ",
+    ", ",
+    "Seller ",
+    "Vendor ",
+    "seller ",
+    "not ",
+    "30 ",
+    "days ",
+    "\nBuyer pays the price on delivery ",
+    "\nOhio law governs this sale ",
+    "\nRisk passes at the dock ",
+    "\n \n",
+  ]
+
+  picks.map(pick => pieces[pick][..]).join("")
+}
+
+test "the changes between two related texts make the second" (
+  before: List<Piece>,
+  after: List<Piece>,
+) {
+  (earlier, released) = (text_of(before), text_of(after))
+  expect edits.apply(earlier, all_edits(of_changes(earlier, released).changes)) == released
+}

@@ -1,0 +1,168 @@
+// Turns each difference into a change: its sentences, and the exact edits that they describe.
+import json { Json }
+import ./comparison { Comparison, LoneClause, MovedClause, Rewording }
+import ./edits { Addition, Edit, Move, Removal }
+import ./speech
+import ./topics { Passage, Topic }
+
+pub type Kind = reworded | added | removed | moved | renumbered | respaced | first_version
+
+pub data Change is Json {
+  kind: Kind,
+  topics: List<Topic> = [],
+  sentences: List<Text>,
+  edits: List<Edit>,
+}
+
+// Returns the changes by kind, and within a kind in the order of the contract.
+pub fn describe(found: Comparison) -> List<Change> {
+  var all = found.rewordings.filter(it => not it.hunk.is_label).map(it => reworded(it))
+  all.append(found.added.map(it => added(it)))
+  all.append(found.removed.map(it => removed(it)))
+  all.append(found.moves.map(it => moved(it)))
+  all.append(renumbering_runs(found.rewordings).map(run => renumbered(run)))
+  if not found.spacing.is_empty() { all.push(respaced(found)) }
+  all
+}
+
+fn reworded(place: Rewording) -> Change {
+  (before, after) = (place.old_words(), place.new_words())
+  var sentences: List<Text> = ["In {place.after.name}, {what_happened(place)}."]
+  sentences.append(speech.unheard_differences(before, after))
+  sentences.push(speech.ended("It now reads {speech.in_context(place.after, place.hunk.after)}"))
+  Change { kind: :reworded, topics: topics_of(place), sentences, edits: [place.exact] }
+}
+
+fn what_happened(place: Rewording) -> Text {
+  (before, after) = (place.old_words(), place.new_words())
+  if before.is_empty() { return "{speech.wording(after)} is added" }
+  if after.is_empty() { return "{speech.wording(before)} is removed" }
+  "{speech.wording(before)} becomes {speech.wording(after)}"
+}
+
+fn topics_of(place: Rewording) -> List<Topic> {
+  (before, after) = (place.hunk.before, place.hunk.after)
+  topics.of_change(
+    Passage { clause: place.before.words, start: before.start, end: before.end },
+    Passage { clause: place.after.words, start: after.start, end: after.end },
+  )
+}
+
+fn topics_in(lone: LoneClause) -> List<Topic> {
+  clause = lone.clause
+  body = Passage { clause: clause.words, start: clause.label_size, end: clause.words.size }
+  topics.of_change(Passage { ..body, end: body.start }, body)
+}
+
+// A whole clause is read in full, since a shortened one could hide what matters.
+fn added(lone: LoneClause) -> Change {
+  clause = lone.clause
+  Change {
+    kind: :added,
+    topics: topics_in(lone),
+    sentences: [
+      "{speech.capitalized(clause.name)} is new.",
+      speech.ended("It reads {speech.quote(clause.words)}"),
+    ],
+    edits: [:add(Addition { to_line: clause.line, text: clause.text })],
+  }
+}
+
+fn removed(lone: LoneClause) -> Change {
+  clause = lone.clause
+  Change {
+    kind: :removed,
+    topics: topics_in(lone),
+    sentences: [
+      "The former {clause.name} is removed.",
+      speech.ended("It read {speech.quote(clause.words)}"),
+    ],
+    edits: [:remove(Removal { line: clause.line, text: clause.text })],
+  }
+}
+
+fn moved(clause: MovedClause) -> Change {
+  place = clause.follows.map(name => "follows {name}") else "comes first"
+  Change {
+    kind: :moved,
+    sentences: [
+      "The former {clause.before.name} has moved, and now {place}.",
+      speech.ended("It begins {speech.opening(clause.after)}"),
+    ],
+    edits: [:move(Move { line: clause.before.line, to_line: clause.after.line })],
+  }
+}
+
+// Groups the labels that shift by the same step, as all those after a new clause do.
+fn renumbering_runs(rewordings: [Rewording]) -> List<List<Rewording>> {
+  var runs = List<List<Rewording>>(), last_step: List<Int>? = none
+  for place in rewordings {
+    if not place.hunk.is_label { continue }
+    step = step_of(place)
+    if step is none or step != last_step { runs.push([]) }
+    runs[runs.size - 1].push(place)
+    last_step = step
+  }
+
+  runs
+}
+
+// From 4.1 to 5.1 is a step of [1], and to 4.3 is [0, 2]. Returns none if more than a number
+// changed.
+fn step_of(place: Rewording) -> List<Int>? {
+  (before, after) = (place.old_words(), place.new_words())
+  if before.size != after.size { return none }
+
+  var step = List<Int>()
+  for at, word in before {
+    if word.text == after[at].text { continue }
+    (old_parts, new_parts) = (word.text.split('.').list(), after[at].text.split('.').list())
+    if old_parts.size != new_parts.size { return none }
+    for i, part in old_parts {
+      step.push((try position(new_parts[i])) - (try position(part)))
+    }
+  }
+
+  while step.last() == 0 { _ = step.pop() }
+  step
+}
+
+// The "3" in "3.1", or the "c" in "(c)".
+fn position(part: Str) -> Int? {
+  if part.size == 1 and part[0].is_letter() { Int(part[0]) } else { part.to_int() }
+}
+
+fn renumbered(run: [Rewording]) -> Change {
+  (first, last) = (run[0], run[run.size - 1])
+  sentence = if run.size > 1 {
+    "{run.size} clauses are renumbered in step, from {first.before.name}, now {first.after.name}, to {last.before.name}, now {last.after.name}."
+  } else if first.new_words().is_empty() {
+    "The former {first.before.name} has lost its number."
+  } else {
+    speech.ended("The former {first.before.name} is now numbered {speech.quote(first.new_words())}")
+  }
+
+  Change { kind: :renumbered, sentences: [sentence], edits: run.map(place => place.exact) }
+}
+
+fn respaced(found: Comparison) -> Change {
+  sentence = if found.respaced.is_empty() {
+    "The blank lines have changed."
+  } else {
+    "The spacing has changed in {speech.places(found.respaced)}."
+  }
+
+  Change { kind: :respaced, sentences: [sentence], edits: found.spacing }
+}
+
+// With nothing to compare it to, a version is one change.
+pub fn first_version(found: Comparison) -> Change {
+  Change {
+    kind: :first_version,
+    sentences: [
+      "The whole text is new to you.",
+      "It has {found.added.size.with_noun("paragraph", "paragraphs")} to read.",
+    ],
+    edits: found.added.flat_map(it => added(it).edits) + found.spacing,
+  }
+}
