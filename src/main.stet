@@ -14,6 +14,7 @@ import ./access
 import ./accounts
 import ./contracts
 import ./drafts
+import ./listening
 import ./releases
 import ./state { database }
 
@@ -25,6 +26,7 @@ fn add_routes(edit router: http.Router<Text>) {
   contracts.add_routes(edit router)
   drafts.add_routes(edit router)
   releases.add_routes(edit router)
+  listening.add_routes(edit router)
   router.health("/healthz", () => true)
 }
 

@@ -166,6 +166,38 @@ test "a side that leaves can't take back what it released" with scenarios {
   })
 }
 
+fn heard(side: TestClient, contract: Str) -> List<Text> {
+  side.get("{contract}/changes/spoken").body.lines().map(line => copy line)
+}
+
+test "the changes are counted from the version that the recipient last read" with scenarios {
+  with_server(() => {
+    (ann, bo) = (sign_up("ann"), sign_up("bo"))
+    lease = open(ann, bo)
+    expect heard(bo, lease) == ["Nothing has been released yet."]
+    _ = release(ann, lease, "Rent is $900.")
+    _ = mark_read(bo, lease, 1)
+    for rent in ["925", "950"] { _ = release(ann, lease, "Rent is ${rent}.") }
+    _ = save_draft(ann, lease, "Rent is $800.")
+
+    expect heard(bo, lease) == [
+      "Version 3, compared with version 1.",
+      "1 change.",
+      "Change 1. Amount. In paragraph 1, “900” becomes “950”. It now reads “Rent is $950.”",
+      "End of changes.",
+    ]
+
+    expect bo.get("{lease}/changes").json_at("changes.0.edits")
+      == `[{"type":"rewrite","line":0,"at":9,"before":"900","after":"950","to_at":9}]`
+    expect bo.get("{lease}/changes?from=2").text_at("changes.0.edits.0.before") == "925"
+    expect bo.get("{lease}/changes?to=4").status() == 404
+    expect bo.get("{lease}/changes?from=3&to=2").status() == 400
+
+    _ = mark_read(bo, lease, 3)
+    expect heard(bo, lease) == ["Version 3, compared with version 3.", "Nothing has changed."]
+  })
+}
+
 // A customer is a member, who negotiates with a partner of their own.
 fn set_up_customer(name: Str) -> Customer {
   (owner, partner, spare) = (sign_up(name), sign_up("{name}-partner"), log_in(name))
@@ -174,6 +206,7 @@ fn set_up_customer(name: Str) -> Customer {
   _ = mark_read(owner, lease, 1)
   _ = release(owner, lease, "{name} pays $900.")
   _ = save_draft(owner, lease, "{name} pays $925.")
+  for route in ["changes", "changes/spoken"] { _ = owner.get("{lease}/{route}?from=1&to=2") }
   _ = add_comment(owner, lease, "{name} would pay more.")
   Customer {
     people: [owner, partner],

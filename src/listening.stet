@@ -1,0 +1,62 @@
+// The routes that give an account of the changes between two versions.
+import error
+import json { Json }
+import server/http { Request, Response, SignedIn }
+import server/verbs { Verbs }
+import ./access
+import ./compare/account { Account }
+import ./compare/changes { Change }
+import ./state { database, Version }
+
+// Comparing two of the largest texts takes longer than a request is usually given.
+pub const comparing = http.Options { cpu: 10s }
+
+pub fn add_routes(edit router: http.Router<Text>) {
+  router.with(comparing, group => {
+    group.read("GET /contracts/:id/changes", show_changes)
+    group.read("GET /contracts/:id/changes/spoken", speak_changes)
+  })
+}
+
+// Without these, it's from the version that the caller last read to the latest.
+data Wanted is http.Query { from: Version? = none, to: Version? = none }
+
+data Compared { from: Int, to: Int, account: Account }
+
+fn compare_versions(caller: SignedIn<Text>, request: Request, id: Str, wanted: Wanted) -> Compared {
+  database.read(request, state => {
+    side = access.side_for(state, caller, id)
+    (start, end) = (wanted.from else side.seat.last_read, wanted.to else side.latest(state))
+    (earlier, released) = (side.text_of(state, start), side.text_of(state, end))
+    error.check(start <= end, "from can't be later than to", code: "versions_out_of_order")
+    Compared { from: start, to: end, account: account.of_changes(earlier, released) }
+  })
+}
+
+fn Compared.script(self) -> List<Text> {
+  if @to == 0 { return ["Nothing has been released yet."] }
+
+  heading = if @from == 0 {
+    "Version {@to}."
+  } else {
+    "Version {@to}, compared with version {@from}."
+  }
+
+  [heading] + @account.script()
+}
+
+data ChangesReply is Json { from: Int, to: Int, script: List<Text>, changes: List<Change> }
+
+fn show_changes(caller: SignedIn<Text>, request: Request, id: Str, wanted: Wanted) -> ChangesReply {
+  compared = compare_versions(caller, request, id, wanted)
+  ChangesReply {
+    from: compared.from,
+    to: compared.to,
+    script: compared.script(),
+    changes: compared.account.changes,
+  }
+}
+
+fn speak_changes(caller: SignedIn<Text>, request: Request, id: Str, wanted: Wanted) -> Response {
+  http.text(200, compare_versions(caller, request, id, wanted).script().join("\n") + "\n")
+}
