@@ -10,7 +10,7 @@ pub fn of_changes(earlier: Str, released: Str) -> Account {
   claim edits.apply(earlier, all_edits(result.changes)) is some(text) and text == released
 
   (before, after) = (Version(earlier), Version(released))
-  found = comparison.compare(before, after)
+  found = comparison.compare(before, after, List.filled(after.clauses.size, false))
   is_first = earlier.is_empty() and not released.is_empty()
   listed =
     urgent_first(if is_first { [changes.first_version(found)] } else { changes.describe(found) })

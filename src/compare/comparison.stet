@@ -15,17 +15,28 @@ pub data Comparison {
 }
 
 // One changed place in a clause that's in both versions.
-pub data Rewording { before: read Clause, after: read Clause, hunk: Hunk, exact: Edit }
+pub data Rewording {
+  before: read Clause,
+  after: read Clause,
+  hunk: Hunk,
+  exact: Edit,
+  is_declared: Bool = false,
+}
 
 pub fn Rewording.old_words(self) -> [Word] { @hunk.before.of(@before) }
 
 pub fn Rewording.new_words(self) -> [Word] { @hunk.after.of(@after) }
 
 // `follows` is the name of the clause that's now before it.
-pub data MovedClause { before: read Clause, after: read Clause, follows: Text? }
+pub data MovedClause {
+  before: read Clause,
+  after: read Clause,
+  follows: Text?,
+  is_declared: Bool = false,
+}
 
 // A clause that's in only one version.
-pub data LoneClause { clause: read Clause }
+pub data LoneClause { clause: read Clause, is_declared: Bool = false }
 
 pub data Version { lines: List<Str>, clauses: List<Clause> }
 
@@ -33,12 +44,10 @@ pub fn Version.new(text: Str) -> Version {
   Version { lines: text.split('\n').list(), clauses: clauses.read(text) }
 }
 
-pub fn compare(earlier: Version, released: Version) -> Comparison {
-  pairs = matching.pair_clauses(
-    earlier.clauses,
-    released.clauses,
-    List.filled(released.clauses.size, false),
-  )
+pub fn compare(earlier: Version, released: Version, was_said_to_move: [Bool]) -> Comparison {
+  from earlier, released
+
+  pairs = matching.pair_clauses(earlier.clauses, released.clauses, was_said_to_move)
   var found = Comparison { spacing: blank_line_edits(earlier, released, pairs) }
   for pair in pairs {
     before = earlier.clauses[pair.before]
@@ -120,7 +129,7 @@ test "each kind of difference is found" {
   )
   released =
     Version("No  pets.\nKeys are returned.\nRent is $950 a month.\nLaw of Ohio applies here.")
-  found = compare(earlier, released)
+  found = compare(earlier, released, [false; 4])
   expect found.rewordings.map(it => words.phrase(it.new_words())) == ["950"]
   expect found.moves.map(it => (it.before.line, it.after.line)) == [(0, 2)]
   expect found.removed.map(it => it.clause.line) == [4]

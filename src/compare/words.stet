@@ -66,6 +66,19 @@ pub fn is_capitalized(word: Str) -> Bool {
 // The words with one space between each two, so that equal phrases differ at most in spacing.
 pub fn phrase(words: [Word]) -> Text { words.map(word => word.text).join(" ") }
 
+// How many words the two begin with in common.
+pub fn shared_start(a: [Word], b: [Word]) -> Size {
+  var count: Size = 0
+  while count < min(a.size, b.size) and a[count].text == b[count].text { count += 1 }
+  count
+}
+
+pub fn starts_with(whole: [Word], start: [Word]) -> Bool {
+  shared_start(whole, start) == start.size
+}
+
+pub fn are_same(a: [Word], b: [Word]) -> Bool { a.size == b.size and starts_with(a, b) }
+
 // The word without what a listener can't hear: its case, invisible characters and ligatures.
 pub fn plain(word: Str) -> Text {
   if word.is_ascii() { return word.lower_ascii() }

@@ -1,0 +1,270 @@
+// The changes that a side admits to, and which differences they account for.
+import json { Json }
+import ./clauses { Clause }
+import ./comparison { Comparison, LoneClause, Rewording }
+import ./words { Word }
+
+pub type Wording = Text
+  where not it.has('\n') and not words.split(it).is_empty(), "must be some words from one clause"
+
+// Each covers one place, apart from `renumber` and a replacement that says `everywhere`. A move
+// quotes the start of its clause.
+pub type Declaration =
+  | replace(Replacement)
+  | add(Quotation)
+  | remove(Quotation)
+  | move(Quotation)
+  | renumber
+
+pub Declaration is Json { tag = :member("type") }
+
+pub data Replacement { before: Wording, after: Wording, everywhere: Bool = false }
+pub data Quotation { text: Wording }
+
+// A replacement, an addition or a removal, as the words before and after it.
+pub data Admission { before: List<Word>, after: List<Word>, everywhere: Bool = false }
+
+pub fn admissions(declared: [Declaration]) -> List<Admission> {
+  var found = List<Admission>()
+  for declaration in declared {
+    match declaration {
+      :replace(it) => found.push(Admission {
+        before: words.split(it.before),
+        after: words.split(it.after),
+        everywhere: it.everywhere,
+      })
+      :add(it) => found.push(Admission { before: [], after: words.split(it.text) })
+      :remove(it) => found.push(Admission { before: words.split(it.text), after: [] })
+      :move(_) | :renumber => {}
+    }
+  }
+
+  found
+}
+
+// The openings of the clauses that are said to have moved.
+pub fn moves(declared: [Declaration]) -> List<List<Word>> {
+  var found = List<List<Word>>()
+  for declaration in declared {
+    if declaration is :move(it) { found.push(words.split(it.text)) }
+  }
+
+  found
+}
+
+pub fn opens(opening: [Word], clause: Clause) -> Bool {
+  words.starts_with(clause.words, opening) or words.starts_with(clause.body(), opening)
+}
+
+// What was declared, but isn't among the differences.
+pub data Unfound { admissions: List<Admission>, moves: List<List<Word>> }
+
+// Marks the differences that were declared. `declared` may span several releases, oldest first.
+pub fn mark(edit found: Comparison, declared: [Declaration]) -> Unfound {
+  from declared
+
+  if declared.has(:renumber) {
+    for edit place in found.rewordings {
+      if place.hunk.is_label { place.is_declared = true }
+    }
+  }
+
+  var unfound_moves = List<List<Word>>()
+  for opening in moves(declared) {
+    match found.moves.find_where(
+      it => not it.is_declared and (opens(opening, it.before) or opens(opening, it.after))
+    ) {
+      some(at) => found.moves[at].is_declared = true
+      none => unfound_moves.push(opening)
+    }
+  }
+
+  // Only admissions that fit nowhere are chained, or two true ones could cover a third edit.
+  unplaced = mark_admitted(edit found, admissions(declared))
+  Unfound { admissions: mark_admitted(edit found, chained(unplaced)), moves: unfound_moves }
+}
+
+// A change from A to B and a later one from B to C admit a change from A to C.
+fn chained(admitted: [Admission]) -> List<Admission> {
+  var joined = List<Admission>(), by_outcome = Map<Text, Size>()
+  for admission in admitted {
+    var at = joined.size
+    if not admission.before.is_empty()
+        and by_outcome.swap_remove(words.phrase(admission.before)) is some(first) {
+      at = first
+      joined[at].after = admission.after
+      joined[at].everywhere = joined[at].everywhere and admission.everywhere
+    } else {
+      joined.push(admission)
+    }
+
+    by_outcome[words.phrase(admission.after)] = at
+  }
+
+  joined.filter(it => not words.are_same(it.before, it.after))
+}
+
+// Returns the admissions that fit nowhere, in their order.
+fn mark_admitted(edit found: Comparison, admitted: [Admission]) -> List<Admission> {
+  from admitted
+
+  var is_placed = mark_whole_clauses(edit found, admitted)
+  var by_word = Map<Text, List<Size>>()
+  for at, place in found.rewordings {
+    for word in Set.of(
+      place.old_words().map(it => it.text) + place.new_words().map(it => it.text)
+    ) {
+      by_word.get_or_insert(word, []).push(at)
+    }
+  }
+
+  // Those that could fit the most places go last, so that they don't take another's only one.
+  order = List
+    .filled_by(admitted.size, at => at)
+    .sorted_by(
+      at => (not admitted[at].everywhere, -admitted[at].before.size - admitted[at].after.size)
+    )
+  for at in order {
+    admission = admitted[at]
+    if is_placed[at] and not admission.everywhere { continue }
+
+    // The first place that it covers has one of the first two words that differ in it.
+    shared = words.shared_start(admission.before, admission.after)
+    var starts = List<Size>()
+    for side in [admission.before[shared..], admission.after[shared..]] {
+      if side.first() is some(word) and by_word.get(word.text) is some(places) {
+        starts.extend(places)
+      }
+    }
+
+    for start in starts.sorted() {
+      end = end_of_cover(found.rewordings, start, admission, shared) else continue
+      is_placed[at] = true
+      if found.rewordings[start..end].all(it => it.is_declared) { continue }
+      for i in start..end { found.rewordings[i].is_declared = true }
+      if not admission.everywhere { break }
+    }
+  }
+
+  var unplaced = List<Admission>()
+  for at, admission in admitted {
+    if not is_placed[at] { unplaced.push(admission) }
+  }
+
+  unplaced
+}
+
+// Adding "costs," before "fees" can be found as adding ", costs" a word sooner. This is how far
+// such a change may have slid.
+const max_slide = 12
+
+// If making the admitted change, and nothing else, has the same effect as the rewordings from
+// `start` up to some end, returns that end.
+fn end_of_cover(places: [Rewording], start: Size, admission: Admission, shared: Int) -> Size? {
+  first = places[start]
+  (before, after) = (first.before.words, first.after.words)
+  growth = admission.after.size - admission.before.size
+  shift = first.hunk.after.start - first.hunk.before.start
+  slide = if growth == 0 { 0 } else { max_slide }
+  expected = first.hunk.before.start - shared
+  for i in max(expected - slide, max(0, -shift))..=min(
+    expected + slide,
+    min(before.size, after.size - shift),
+  ) {
+    if not words.starts_with(before[i..], admission.before) { continue }
+    if not words.starts_with(after[i + shift..], admission.after) { continue }
+    if not is_unchanged(first, i, first.hunk.before.start, shift) { continue }
+
+    quote_end = i + admission.before.size
+    for at in start..places.size {
+      last = places[at].hunk
+      if places[at].after.line != first.after.line or last.before.start > quote_end + slide {
+        break
+      }
+
+      if last.after.end - last.before.end == shift + growth
+          and is_unchanged(first, quote_end, last.before.end, shift + growth) {
+        return at + 1
+      }
+    }
+  }
+
+  none
+}
+
+// Whether the earlier words between `a` and `b` are in the released clause, `shift` words further
+// on.
+fn is_unchanged(place: Rewording, a: Int, b: Int, shift: Int) -> Bool {
+  (start, end) = (min(a, b), max(a, b))
+  words.are_same(place.before.words[start..end], place.after.words[start + shift..end + shift])
+}
+
+// Marks the clauses that were admitted to be added, removed or replaced whole. Returns which of the
+// admissions that took.
+fn mark_whole_clauses(edit found: Comparison, admitted: [Admission]) -> List<Bool> {
+  (removed, added) = (by_wording(found.removed), by_wording(found.added))
+  var is_placed = List.filled(admitted.size, false)
+  for at, admission in admitted {
+    gone = undeclared(found.removed, removed, admission.before)
+    come = undeclared(found.added, added, admission.after)
+    if (gone is none) != admission.before.is_empty()
+        or (come is none) != admission.after.is_empty() {
+      continue
+    }
+
+    if gone is some(i) { found.removed[i].is_declared = true }
+    if come is some(j) { found.added[j].is_declared = true }
+    is_placed[at] = true
+  }
+
+  // One clause may have been removed and another added that's enough like it to be paired with it.
+  var removals = Map<Text, Size>(), additions = Map<Text, Size>()
+  for at, admission in admitted {
+    if is_placed[at] { continue }
+    if admission.after.is_empty() { removals[words.phrase(admission.before)] = at }
+    if admission.before.is_empty() { additions[words.phrase(admission.after)] = at }
+  }
+
+  var line: Size? = none, is_swapped = false
+  for edit place in found.rewordings {
+    if place.after.line != line {
+      line = place.after.line
+      is_swapped = false
+      if quoting(removals, place.before) is some(i)
+          and quoting(additions, place.after) is some(j)
+          and not is_placed[i]
+          and not is_placed[j] {
+        is_swapped = true
+        is_placed[i] = true
+        is_placed[j] = true
+      }
+    }
+
+    if is_swapped and not place.hunk.is_label { place.is_declared = true }
+  }
+
+  is_placed
+}
+
+// A clause can be quoted with its label or without.
+fn wordings(clause: Clause) -> List<Text> {
+  [words.phrase(clause.words), words.phrase(clause.body())]
+}
+
+fn quoting(admitted: Map<Text, Size>, clause: Clause) -> Size? {
+  wordings(clause).filter_map(wording => admitted.get(wording)).first()
+}
+
+fn by_wording(lone: [LoneClause]) -> Map<Text, List<Size>> {
+  var index = Map<Text, List<Size>>()
+  for at, it in lone {
+    for wording in wordings(it.clause) { index.get_or_insert(wording, []).push(at) }
+  }
+
+  index
+}
+
+fn undeclared(lone: [LoneClause], index: Map<Text, List<Size>>, quoted: [Word]) -> Size? {
+  if quoted.is_empty() { return none }
+  (try index.get(words.phrase(quoted))).first_where(at => not lone[at].is_declared)
+}

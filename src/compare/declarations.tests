@@ -1,0 +1,116 @@
+import ./comparison { Version }
+
+fn replacing(before: Str, after: Str, everywhere: Bool = false) -> Declaration {
+  :replace(Replacement { before, after, everywhere })
+}
+
+fn adding(text: Str) -> Declaration { :add(Quotation { text }) }
+
+fn removing(text: Str) -> Declaration { :remove(Quotation { text }) }
+
+// Lists what's left undeclared, a rewording by its line and new words, and then what wasn't found.
+fn left_over(earlier: Str, released: Str, declared: [Declaration]) -> List<Text> {
+  (before, after) = (Version(earlier), Version(released))
+  var found = comparison.compare(before, after, List.filled(after.clauses.size, false))
+  unfound = mark(edit found, declared)
+  found.rewordings
+      .filter(it => not it.is_declared)
+      .map(it => "{it.after.line}:{words.phrase(it.new_words())}")
+    + found.added.filter(it => not it.is_declared).map(_ => "added")
+    + found.removed.filter(it => not it.is_declared).map(_ => "removed")
+    + found.moves.filter(it => not it.is_declared).map(_ => "moved")
+    + unfound.admissions.map(_ => "unfound")
+    + unfound.moves.map(_ => "unfound")
+}
+
+const terms = "Buyer pays within 30 days.\nEither side may end this on 30 days of notice."
+
+test "a declaration covers one place, unless it says everywhere" {
+  released = terms.replace("30", "45")
+  expect left_over(terms, released, []) == ["0:45", "1:45"]
+  expect left_over(terms, released, [replacing("30", "45")]) == ["1:45"]
+  expect left_over(terms, released, [replacing("30", "45", true)]) == []
+  expect left_over(terms, released, [replacing("30", "45"), replacing("within 30", "within 45")])
+    == []
+}
+
+test "a declaration doesn't cover another place, another value, or more than it quotes" {
+  notice = terms.replace("on 30", "on 45")
+  expect left_over(terms, notice, [replacing("within 30 days", "within 45 days")])
+    == ["1:45", "unfound"]
+  expect left_over(terms, notice, [replacing("30", "4")]) == ["1:45", "unfound"]
+  expect left_over("It is late.", "It is not very late.", [adding("very")])
+    == ["0:not very", "unfound"]
+}
+
+test "a declaration can span several changed places" {
+  released = terms.replace("Buyer pays within 30", "Seller pays within 45")
+  expect left_over(terms, released, [replacing("Buyer pays within 30", "Seller pays within 45")])
+    == []
+}
+
+test "an addition or a removal is matched wherever the comparison drew its edges" {
+  (short, long) = ("Pay fees, costs and tax.", "Pay fees, fines, costs and tax.")
+  quoted = each("fines,", ", fines")
+  expect left_over(short, long, [adding(quoted)]) == []
+    and left_over(long, short, [removing(quoted)]) == []
+
+  sentence = "The Seller tells the Buyer."
+  expect left_over("It ships. The Buyer pays.", "It ships. {sentence} The Buyer pays.", [
+    adding(sentence),
+  ]) == []
+}
+
+test "a whole clause is covered only by all of its words" {
+  released = "{terms}\n3. Ohio law applies, and no jury."
+  expect left_over(terms, released, [
+    adding(each("Ohio law applies, and no jury.", "3. Ohio law applies, and no jury.")),
+  ]) == []
+  expect left_over(terms, released, [adding("Ohio law applies")]) == ["added", "unfound"]
+  expect left_over(released, terms, [removing("Ohio law applies, and no jury.")]) == []
+}
+
+test "a clause that's swapped for another can be declared either way" {
+  old_clause = "Ohio law applies to this sale."
+  new_clause = each("Texas law applies to this deal.", "All disputes go before an arbitrator.")
+  expect left_over(old_clause, new_clause, [replacing(old_clause, new_clause)]) == []
+  expect left_over(old_clause, new_clause, [removing(old_clause), adding(new_clause)]) == []
+}
+
+test "moving and renumbering are declared apart, and neither covers a rewording" {
+  earlier = "1. Rent is $900 a month.\n2. No pets.\n3. Keys are returned."
+  released = "1. No pets.\n2. Keys are returned.\n3. Rent is $950 a month."
+  expect left_over(earlier, released, [:renumber]) == ["2:950", "moved"]
+  expect left_over(earlier, released, [:renumber, :move(Quotation { text: "Rent is" })])
+    == ["2:950"]
+}
+
+test "declarations from successive releases are chained, but can't then be used twice" {
+  steps = [replacing("30", "45"), replacing("45", "60")]
+  expect left_over("Pay in 30 days.", "Pay in 60 days.", steps) == []
+  expect left_over("Pay 30 now or 45 soon or 30 late.", "Pay 45 now or 60 soon or 60 late.", steps)
+    == ["0:60"]
+}
+
+type Letter = Int where 0 <= it < 4
+
+fn spelled(letters: [Letter]) -> Text { letters.map(at => ["aa", "bb", "cc", ","][at]).join(" ") }
+
+// The plain model: a clause is wholly declared only if making the one admitted change gives it.
+test "nothing rides along with a declaration" (
+  start: List<Letter>,
+  before: List<Letter>,
+  after: List<Letter>,
+  end: List<Letter>,
+  slipped: Letter,
+  at: u8,
+) {
+  honest = start + after + end
+  var actual = copy honest
+  actual.insert(at % (actual.size + 1), slipped)
+  declared = replacing("{spelled(before)} x", "{spelled(after)} y")
+  earlier = "Terms {spelled(start)} {spelled(before)} x {spelled(end)}"
+  cut = start.size + after.size
+  released = "Terms {spelled(actual[..cut])} y {spelled(actual[cut..])}"
+  expect left_over(earlier, released, [declared]).any(it => it != "unfound")
+}
