@@ -6,15 +6,18 @@ import server/verbs { Verbs }
 import ./access
 import ./compare/account { Account }
 import ./compare/changes { Change }
-import ./state { database, Version }
+import ./compare/declarations { Declaration }
+import ./state { database, Declared, Version }
 
-// Comparing two of the largest texts takes longer than a request is usually given.
-pub const comparing = http.Options { cpu: 10s }
+// Comparing two of the largest texts takes longer than a request is usually given, and a list of
+// declarations can be as large as a text.
+pub const comparing = http.Options { cpu: 10s, max_body: 3_200_000 }
 
 pub fn add_routes(edit router: http.Router<Text>) {
   router.with(comparing, group => {
     group.read("GET /contracts/:id/changes", show_changes)
     group.read("GET /contracts/:id/changes/spoken", speak_changes)
+    group.read("POST /contracts/:id/draft/preview", preview)
   })
 }
 
@@ -29,7 +32,13 @@ fn compare_versions(caller: SignedIn<Text>, request: Request, id: Str, wanted: W
     (start, end) = (wanted.from else side.seat.last_read, wanted.to else side.latest(state))
     (earlier, released) = (side.text_of(state, start), side.text_of(state, end))
     error.check(start <= end, "from can't be later than to", code: "versions_out_of_order")
-    Compared { from: start, to: end, account: account.of_changes(earlier, released) }
+
+    var declared = List<Declaration>()
+    for version in start + 1..=end {
+      declared.extend(error.found(side.release(state, version)).declared)
+    }
+
+    Compared { from: start, to: end, account: account.of_changes(earlier, released, declared) }
   })
 }
 
@@ -59,4 +68,23 @@ fn show_changes(caller: SignedIn<Text>, request: Request, id: Str, wanted: Wante
 
 fn speak_changes(caller: SignedIn<Text>, request: Request, id: Str, wanted: Wanted) -> Response {
   http.text(200, compare_versions(caller, request, id, wanted).script().join("\n") + "\n")
+}
+
+data Rehearsal is Json { declared: Declared }
+data PreviewReply is Json { revision: Int, script: List<Text>, changes: List<Change> }
+
+// What the draft would sound like to someone who has read the latest version. It saves nothing.
+fn preview(
+  caller: SignedIn<Text>,
+  request: Request,
+  id: Str,
+  rehearsal: Rehearsal,
+) -> PreviewReply {
+  database.read(request, state => {
+    side = access.side_for(state, caller, id)
+    draft = error.found(side.draft(state))
+    heard =
+      account.of_changes(side.text_of(state, side.latest(state)), draft.text, rehearsal.declared)
+    PreviewReply { revision: draft.revision, script: heard.script(), changes: heard.changes }
+  })
 }

@@ -85,12 +85,12 @@ test "the other side can't tell that there's a draft or a comment" with scenario
   })
 }
 
-fn release_revision(side: TestClient, contract: Str, revision: Int) -> Reply {
-  side.post("{contract}/versions", json.object().put("revision", revision).finish())
+fn release_revision(side: TestClient, contract: Str, revision: Int, declared: Str = "[]") -> Reply {
+  side.post("{contract}/versions", "\{\"revision\":{revision},\"declared\":{declared}\}")
 }
 
-fn release(side: TestClient, contract: Str, text: Str) -> Reply {
-  release_revision(side, contract, save_draft(side, contract, text).int_at("revision"))
+fn release(side: TestClient, contract: Str, text: Str, declared: Str = "[]") -> Reply {
+  release_revision(side, contract, save_draft(side, contract, text).int_at("revision"), declared)
 }
 
 fn mark_read(side: TestClient, contract: Str, version: Int) -> Reply {
@@ -182,8 +182,8 @@ test "the changes are counted from the version that the recipient last read" wit
 
     expect heard(bo, lease) == [
       "Version 3, compared with version 1.",
-      "1 change.",
-      "Change 1. Amount. In paragraph 1, “900” becomes “950”. It now reads “Rent is $950.”",
+      "1 change, 1 undeclared.",
+      "Change 1. Undeclared. Amount. In paragraph 1, “900” becomes “950”. It now reads “Rent is $950.”",
       "End of changes.",
     ]
 
@@ -198,14 +198,75 @@ test "the changes are counted from the version that the recipient last read" wit
   })
 }
 
+fn replacing(before: Str, after: Str) -> Text {
+  "[{json.object().put("type", "replace").put("before", before).put("after", after).finish()}]"
+}
+
+test "what was declared in each unread release counts, and nothing older does" with scenarios {
+  with_server(() => {
+    (ann, bo) = (sign_up("ann"), sign_up("bo"))
+    lease = open(ann, bo)
+    _ = release(ann, lease, "Rent is $900.")
+    _ = release(ann, lease, "Rent is $925.", replacing("$900", "$925"))
+    _ = release(ann, lease, "Rent is $950.", replacing("$925", "$950"))
+    _ = mark_read(bo, lease, 1)
+    expect heard(bo, lease)[1] == "1 change, none undeclared."
+
+    _ = release(ann, lease, "Rent is $925.", replacing("$950", "$925"))
+    _ = mark_read(bo, lease, 4)
+    _ = release(ann, lease, "Rent is $950.")
+    expect heard(bo, lease)[1] == "1 change, 1 undeclared."
+  })
+}
+
+test "a declaration can't give away wording that wasn't released" with scenarios {
+  with_server(() => {
+    (ann, bo) = (sign_up("ann"), sign_up("bo"))
+    lease = open(ann, bo)
+    _ = release(ann, lease, "Rent is $900.")
+    for stale in [
+      replacing("900", "910"),
+      replacing("910", "950"),
+      `[{"type":"add","text":"95"}]`,
+    ] {
+      expect release(ann, lease, "Rent is $950.", stale).text_at("error") == "misquoted"
+    }
+
+    expect release(ann, lease, "Rent is $950.", `[{"type":"add","text":" "}]`).status() == 400
+    expect bo.get(lease).int_at("latest") == 1
+  })
+}
+
+test "a side can hear its draft before it releases it" with scenarios {
+  with_server(() => {
+    (ann, bo) = (sign_up("ann"), sign_up("bo"))
+    lease = open(ann, bo)
+    _ = release(ann, lease, "Rent is $900.")
+    _ = save_draft(ann, lease, "Rent is $950.")
+    body = "\{\"declared\":{replacing("900", "950")}\}"
+    expect ann.post("{lease}/draft/preview", body).text_at("script.0")
+      == "1 change, none undeclared."
+    expect bo.post("{lease}/draft/preview", body).status() == 404
+  })
+}
+
 // A customer is a member, who negotiates with a partner of their own.
 fn set_up_customer(name: Str) -> Customer {
   (owner, partner, spare) = (sign_up(name), sign_up("{name}-partner"), log_in(name))
   lease = open(owner, partner)
   _ = release(partner, lease, "{name} pays $950.")
   _ = mark_read(owner, lease, 1)
-  _ = release(owner, lease, "{name} pays $900.")
+  _ = release(
+    owner,
+    lease,
+    "{name} pays $900.",
+    """
+      [\{"type":"replace","before":"950","after":"900","everywhere":true\}, \{"type":"renumber"\},
+       \{"type":"add","text":"900"\}, \{"type":"remove","text":"950"\}, \{"type":"move","text":"pays"\}]
+      """,
+  )
   _ = save_draft(owner, lease, "{name} pays $925.")
+  _ = owner.post("{lease}/draft/preview", `{"declared":[]}`)
   for route in ["changes", "changes/spoken"] { _ = owner.get("{lease}/{route}?from=1&to=2") }
   _ = add_comment(owner, lease, "{name} would pay more.")
   Customer {

@@ -5,25 +5,50 @@ import server/http { Created, Reply, Request, Response, SignedIn }
 import server/private_rows { Private }
 import server/verbs { Verbs }
 import ./access { Side }
-import ./state { database, Release, Seat, State, Version }
+import ./compare/declarations { Declaration }
+import ./listening { comparing }
+import ./state { database, Declared, Release, Seat, State, Version }
 
 const max_versions = 1_000
 
 pub fn add_routes(edit router: http.Router<Text>) {
-  router.write("POST /contracts/:id/versions", release)
+  router.with(comparing, group => group.write("POST /contracts/:id/versions", release))
   router.read("GET /contracts/:id/versions/:version", show_version)
   router.write("PUT /contracts/:id/last-read", mark_read)
 }
 
-data NewRelease is Json { revision: Int }
+data NewRelease is Json { revision: Int, declared: Declared }
 data ReleasedReply is Json { version: Int }
 
 fn release(caller: SignedIn<Text>, request: Request, id: Str, new: NewRelease) -> Response {
+  // Searching the texts is slow, so it's done before the change, which other writers wait for.
+  (searched_version, searched_revision, misquoted) = database.read(request, state => {
+    side = access.side_for(state, caller, id)
+    (latest, draft) = (side.latest(state), side.draft(state))
+    (
+      latest,
+      draft?.revision,
+      declarations.first_misquoted(new.declared, side.text_of(state, latest), draft?.text else ""),
+    )
+  })
+
   database.write(request, caller, (state, tx) => {
     side = access.side_for(state, caller, id)
     version = side.latest(state) + 1
     text = text_to_release(state, side, new.revision)
-    released = Release { author: side.member(), text, released_at: tx.now }
+    if searched_version != version - 1 or searched_revision != new.revision {
+      fail error.conflict("the contract changed during the release", code: "contract_changed")
+    }
+
+    if misquoted is some(at) {
+      fail error.new(
+        422,
+        "declared[{at}] quotes wording that isn't in its version",
+        code: "misquoted",
+      )
+    }
+
+    released = Release { author: side.member(), text, declared: new.declared, released_at: tx.now }
     state.releases.insert((side.contract, version), Private(side.contract, released))
     set_last_read(edit state, side, version)
     Created(ReleasedReply { version }).respond()
@@ -64,13 +89,19 @@ fn text_to_release(state: State, side: Side, revision: Int) -> Text {
   draft.text
 }
 
-data VersionReply is Json { version: Int, is_yours: Bool, released_at: Moment, text: Text }
+data VersionReply is Json {
+  version: Int,
+  is_yours: Bool,
+  released_at: Moment,
+  text: Text,
+  declared: List<Declaration>,
+}
 
 fn show_version(caller: SignedIn<Text>, request: Request, id: Str, version: Int) -> VersionReply {
   database.read(request, state => {
     side = access.side_for(state, caller, id)
-    Release { author, text, released_at } = error.found(side.release(state, version))
-    VersionReply { version, is_yours: author == side.member(), released_at, text }
+    Release { author, text, declared, released_at } = error.found(side.release(state, version))
+    VersionReply { version, is_yours: author == side.member(), released_at, text, declared }
   })
 }
 

@@ -3,10 +3,12 @@
 import server/private_rows { Private }
 import server/saved_state { Tx }
 import server/store
+import ./compare/declarations { Declaration }
 
 const max_opened_contracts = 5_000
 const max_comments = 10_000
 const max_stored_bytes = 100_000_000
+const declaration_overhead = 100  // The bytes that one takes, beyond what it quotes.
 
 pub type Title = Text where not it.is_blank() and it.size <= 300, "must be 1 to 300 bytes of text"
 pub type CommentText = Text where 1 <= it.size <= 8_000, "must be 1 to 8,000 bytes"
@@ -32,7 +34,11 @@ pub data Draft { revision: Int, text: ContractText }
 
 pub data Comment { text: CommentText, written_at: Moment }
 
-pub data Release { author: Text, text: ContractText, released_at: Moment }
+pub type Declared = List<Declaration>
+  where it.size <= 500 and it.sum(each_one => each_one.size()) <= 500_000,
+    "must be at most 500 changes, which quote at most 500,000 bytes"
+
+pub data Release { author: Text, text: ContractText, declared: Declared, released_at: Moment }
 
 data SeatIndexes { contract: store.Index<Text>, opened_by: store.Index<Text> }
 
@@ -56,7 +62,10 @@ data ReleaseIndexes { bytes: store.Index<Text> }
 ReleaseIndexes is store.Indexes<(Text, Int), Private<Release>> {
   fn add_keys(edit self, _key: (Text, Int), stored: Private<Release>) {
     release = stored.read_for_index(@bytes)
-    @bytes.add_amount(release.author, release.text.size)
+    @bytes.add_amount(
+      release.author,
+      release.text.size + release.declared.sum(it => it.size() + declaration_overhead),
+    )
   }
 }
 

@@ -42,7 +42,7 @@ fn add_comment(edit state: State, member: Str, id: Str) {
 }
 
 fn add_release(edit state: State, version: Int, text: Str) {
-  release = Release { author: "bo", text, released_at: Moment.epoch() }
+  release = Release { author: "bo", text, declared: [], released_at: Moment.epoch() }
   state.releases.put(("lease", version), Private("lease", release))
 }
 

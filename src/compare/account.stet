@@ -1,16 +1,21 @@
 // The account of what changed from one version of a contract to another.
 import ./changes { Change }
 import ./comparison { Version }
+import ./declarations { Declaration }
 import ./edits { Edit }
 import ./speech
 
-pub data Account { changes: List<Change> }
+// `not_found` has a sentence for each declared change that wasn't made as declared.
+pub data Account { changes: List<Change>, not_found: List<Text> }
 
-pub fn of_changes(earlier: Str, released: Str) -> Account {
+pub fn of_changes(earlier: Str, released: Str, declared: [Declaration]) -> Account {
   claim edits.apply(earlier, all_edits(result.changes)) is some(text) and text == released
 
   (before, after) = (Version(earlier), Version(released))
-  found = comparison.compare(before, after, List.filled(after.clauses.size, false))
+  openings = declarations.moves(declared)
+  was_said_to_move = after.clauses.map(clause => openings.any(it => declarations.opens(it, clause)))
+  var found = comparison.compare(before, after, was_said_to_move)
+  unfound = declarations.mark(edit found, declared)
   is_first = earlier.is_empty() and not released.is_empty()
   listed =
     urgent_first(if is_first { [changes.first_version(found)] } else { changes.describe(found) })
@@ -20,12 +25,12 @@ pub fn of_changes(earlier: Str, released: Str) -> Account {
     panic("the changes don't make the released text")
   }
 
-  Account { changes: listed }
+  Account { changes: listed, not_found: if is_first { [] } else { changes.not_found(unfound) } }
 }
 
 pub fn all_edits(listed: [Change]) -> List<Edit> { listed.flat_map(change => change.edits) }
 
-spec fn is_urgent(change: Change) -> Bool { change.topics.size > 0 }
+spec fn is_urgent(change: Change) -> Bool { change.is_undeclared or change.topics.size > 0 }
 
 fn urgent_first(listed: [Change]) -> List<Change> {
   claim is_permutation(result, listed)
@@ -35,23 +40,37 @@ fn urgent_first(listed: [Change]) -> List<Change> {
     }
   }
 
-  listed.sorted_by(change => change.topics.is_empty())
+  listed.sorted_by(change => rank(change.is_undeclared, not change.topics.is_empty()))
+}
+
+table rank(is_undeclared: Bool, has_topic: Bool) -> Int {
+  true  | true  => 0
+  true  | false => 1
+  false | true  => 2
+  false | false => 3
 }
 
 // The account as it's read aloud, with a line for each change.
 pub fn Account.script(self) -> List<Text> {
-  if @changes.is_empty() { return ["Nothing has changed."] }
+  if @changes.is_empty() { return ["Nothing has changed."] + @not_found }
+  if @changes[0].kind is :first_version { return [@changes[0].sentences.join(" ")] }
 
-  var lines: List<Text> = ["{@changes.size.with_noun("change", "changes")}."]
+  undeclared = @changes.count(change => change.is_undeclared)
+  var lines: List<Text> = [
+    "{@changes.size.with_noun("change", "changes")}, {if undeclared == 0 { "none" } else { "{undeclared}" }} undeclared.",
+  ]
   for at, change in @changes {
-    lines.push("Change {at + 1}. {warning(change)}{change.sentences.join(" ")}")
+    lines.push(
+      "Change {at + 1}. {if change.is_undeclared { "Undeclared. " } else { "" }}{topic_names(change)}{change.sentences.join(" ")}"
+    )
   }
 
+  lines.extend(@not_found)
   lines.push("End of changes.")
   lines
 }
 
-fn warning(change: Change) -> Text {
+fn topic_names(change: Change) -> Text {
   if change.topics.is_empty() { return "" }
   "{speech.capitalized(speech.list(change.topics.map(topic => copy topic.name)))}. "
 }

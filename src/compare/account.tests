@@ -1,3 +1,5 @@
+import ./declarations { Quotation, Replacement }
+
 const lease = """
   1. Tenant shall pay $900 to Landlord within 10 days of each invoice.
   2. Tenant shall keep the garden tidy.
@@ -5,11 +7,43 @@ const lease = """
   4. All keys are returned when the lease ends.
   """
 
-// The lines of the script that are about a change, without their numbers.
+fn replacing(before: Str, after: Str, everywhere: Bool = false) -> Declaration {
+  :replace(Replacement { before, after, everywhere })
+}
+
+// The lines of the script that are about a change, without their numbers or "Undeclared".
 fn heard(earlier: Str, released: Str) -> List<Text> {
-  of_changes(earlier, released)
-    .script()
-    .filter_map(line => { copy try (try line.strip_prefix("Change ")).cut_text(". ").1 })
+  of_changes(earlier, released, []).changes
+    .map(change => topic_names(change) + change.sentences.join(" "))
+}
+
+test "undeclared edits are heard first, then declared amounts, and then the rest" {
+  released = lease
+    .replace("900", "950")
+    .replace("garden", "yard")
+    .replace("is liable", "is not liable")
+    .replace("are returned", "are kept")
+  declared = [
+    replacing("garden", "yard"),
+    replacing("$900", "$950"),
+    :remove(Quotation { text: "tidy" }),
+  ]
+  expect of_changes(lease, released, declared).script() == [
+    "4 changes, 2 undeclared.",
+    "Change 1. Undeclared. Negation. In clause 3, “not” is added. It now reads “3. Landlord is not liable for damage”.",
+    "Change 2. Undeclared. In clause 4, “returned” becomes “kept”. It now reads “All keys are kept when the lease”.",
+    "Change 3. Amount. In clause 1, “900” becomes “950”. It now reads “shall pay $950 to Landlord within”.",
+    "Change 4. In clause 2, “garden” becomes “yard”. It now reads “shall keep the yard tidy.”",
+    "Declared, but not found: “tidy” is removed.",
+    "End of changes.",
+  ]
+}
+
+test "when two clauses change places, declaring either as the one that moved is enough" {
+  moved = Declaration.move(Quotation { text: each("No pets", "Keys are") })
+  expect of_changes("No pets.\nKeys are returned.", "Keys are returned.\nNo pets.", [moved])
+      .script()[0]
+    == "1 change, none undeclared."
 }
 
 test "amounts, dates and negations are heard before other wording" {
@@ -54,13 +88,13 @@ test "a new or a removed clause is read in full" {
 
 test "a first version, an unchanged one and a respaced one each have a short account" {
   expect heard("", lease) == ["The whole text is new to you. It has 4 paragraphs to read."]
-  expect of_changes(lease, lease).script() == ["Nothing has changed."]
+  expect of_changes(lease, lease, []).script() == ["Nothing has changed."]
   expect heard(lease, lease.replace("the garden", "the  garden"))
     == ["The spacing has changed in clause 2."]
 }
 
 test "the changes between any two texts make the second" (earlier: Text, released: Text) {
-  expect edits.apply(earlier, all_edits(of_changes(earlier, released).changes)) == released
+  expect edits.apply(earlier, all_edits(of_changes(earlier, released, []).changes)) == released
 }
 
 type Piece = Int where 0 <= it < 16
@@ -94,5 +128,5 @@ test "the changes between two related texts make the second" (
   after: List<Piece>,
 ) {
   (earlier, released) = (text_of(before), text_of(after))
-  expect edits.apply(earlier, all_edits(of_changes(earlier, released).changes)) == released
+  expect edits.apply(earlier, all_edits(of_changes(earlier, released, []).changes)) == released
 }

@@ -1,14 +1,17 @@
 // Turns each difference into a change: its sentences, and the exact edits that they describe.
 import json { Json }
 import ./comparison { Comparison, LoneClause, MovedClause, Rewording }
+import ./declarations { Unfound }
 import ./edits { Addition, Edit, Move, Removal }
 import ./speech
 import ./topics { Passage, Topic }
+import ./words { Word }
 
 pub type Kind = reworded | added | removed | moved | renumbered | respaced | first_version
 
 pub data Change is Json {
   kind: Kind,
+  is_undeclared: Bool = false,
   topics: List<Topic> = [],
   sentences: List<Text>,
   edits: List<Edit>,
@@ -27,14 +30,19 @@ pub fn describe(found: Comparison) -> List<Change> {
 
 fn reworded(place: Rewording) -> Change {
   (before, after) = (place.old_words(), place.new_words())
-  var sentences: List<Text> = ["In {place.after.name}, {what_happened(place)}."]
+  var sentences: List<Text> = ["In {place.after.name}, {what_happened(before, after)}."]
   sentences.append(speech.unheard_differences(before, after))
   sentences.push(speech.ended("It now reads {speech.in_context(place.after, place.hunk.after)}"))
-  Change { kind: :reworded, topics: topics_of(place), sentences, edits: [place.exact] }
+  Change {
+    kind: :reworded,
+    is_undeclared: not place.is_declared,
+    topics: topics_of(place),
+    sentences,
+    edits: [place.exact],
+  }
 }
 
-fn what_happened(place: Rewording) -> Text {
-  (before, after) = (place.old_words(), place.new_words())
+fn what_happened(before: [Word], after: [Word]) -> Text {
   if before.is_empty() { return "{speech.wording(after)} is added" }
   if after.is_empty() { return "{speech.wording(before)} is removed" }
   "{speech.wording(before)} becomes {speech.wording(after)}"
@@ -59,6 +67,7 @@ fn added(lone: LoneClause) -> Change {
   clause = lone.clause
   Change {
     kind: :added,
+    is_undeclared: not lone.is_declared,
     topics: topics_in(lone),
     sentences: [
       "{speech.capitalized(clause.name)} is new.",
@@ -72,6 +81,7 @@ fn removed(lone: LoneClause) -> Change {
   clause = lone.clause
   Change {
     kind: :removed,
+    is_undeclared: not lone.is_declared,
     topics: topics_in(lone),
     sentences: [
       "The former {clause.name} is removed.",
@@ -85,6 +95,7 @@ fn moved(clause: MovedClause) -> Change {
   place = clause.follows.map(name => "follows {name}") else "comes first"
   Change {
     kind: :moved,
+    is_undeclared: not clause.is_declared,
     sentences: [
       "The former {clause.before.name} has moved, and now {place}.",
       speech.ended("It begins {speech.opening(clause.after)}"),
@@ -142,9 +153,15 @@ fn renumbered(run: [Rewording]) -> Change {
     speech.ended("The former {first.before.name} is now numbered {speech.quote(first.new_words())}")
   }
 
-  Change { kind: :renumbered, sentences: [sentence], edits: run.map(place => place.exact) }
+  Change {
+    kind: :renumbered,
+    is_undeclared: run.any(place => not place.is_declared),
+    sentences: [sentence],
+    edits: run.map(place => place.exact),
+  }
 }
 
+// Spacing changes no words, so it needs no declaration.
 fn respaced(found: Comparison) -> Change {
   sentence = if found.respaced.is_empty() {
     "The blank lines have changed."
@@ -165,4 +182,12 @@ pub fn first_version(found: Comparison) -> Change {
     ],
     edits: found.added.flat_map(it => added(it).edits) + found.spacing,
   }
+}
+
+// A sentence for each declared change that isn't among the differences.
+pub fn not_found(unfound: Unfound) -> List<Text> {
+  (
+    unfound.admissions.map(it => what_happened(it.before, it.after))
+      + unfound.moves.map(opening => "{speech.quote(opening)} moves")
+  ).map(statement => speech.ended("Declared, but not found: {statement}"))
 }

@@ -21,6 +21,29 @@ pub Declaration is Json { tag = :member("type") }
 pub data Replacement { before: Wording, after: Wording, everywhere: Bool = false }
 pub data Quotation { text: Wording }
 
+pub fn Declaration.size(self) -> Size {
+  match self {
+    :replace(it) => it.before.size + it.after.size
+    :add(it) | :remove(it) | :move(it) => it.text.size
+    :renumber => 0
+  }
+}
+
+// Returns the position of the first declaration that quotes wording which isn't in its version. The
+// other side hears declarations, so one that's left over from a private draft would give that away.
+pub fn first_misquoted(declared: [Declaration], earlier: Str, released: Str) -> Size? {
+  (old_words, new_words) = (searchable(earlier), searchable(released))
+  declared.find_where(declaration => not match declaration {
+    :replace(it) =>
+      old_words.contains(searchable(it.before)) and new_words.contains(searchable(it.after))
+    :add(it) | :move(it) => new_words.contains(searchable(it.text))
+    :remove(it) => old_words.contains(searchable(it.text))
+    :renumber => true
+  })
+}
+
+fn searchable(text: Str) -> Text { " {words.phrase(words.split(text))} " }
+
 // A replacement, an addition or a removal, as the words before and after it.
 pub data Admission { before: List<Word>, after: List<Word>, everywhere: Bool = false }
 
