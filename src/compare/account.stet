@@ -3,6 +3,7 @@ import ./changes { Change }
 import ./comparison { Version }
 import ./declarations { Declaration }
 import ./edits { Edit }
+import ./folding
 import ./speech
 
 // `not_found` has a sentence for each declared change that wasn't made as declared.
@@ -17,8 +18,13 @@ pub fn of_changes(earlier: Str, released: Str, declared: [Declaration]) -> Accou
   var found = comparison.compare(before, after, was_said_to_move)
   unfound = declarations.mark(edit found, declared)
   is_first = earlier.is_empty() and not released.is_empty()
-  listed =
-    urgent_first(if is_first { [changes.first_version(found)] } else { changes.describe(found) })
+  listed = urgent_first(
+    if is_first {
+      [changes.first_version(found)]
+    } else {
+      changes.describe(found, folding.fold(found, before.clauses, after.clauses))
+    }
+  )
 
   // The comparison is full of guesses, so its answer is checked before anyone hears it.
   if not (edits.apply(earlier, all_edits(listed)) is some(text) and text == released) {

@@ -60,6 +60,64 @@ test "amounts, dates and negations are heard before other wording" {
   ]
 }
 
+const sale =
+  "1. Seller ships the goods.\n2. The Seller's agent packs them.\n3. Buyer pays Seller on arrival."
+
+test "a replacement that left nothing alone is heard once, as everywhere" {
+  renamed = sale.replace("Seller", "Vendor")
+  expect heard(sale, renamed) == ["“Seller” becomes “Vendor” everywhere, 3 times."]
+  expect heard(sale, renamed.cut_last('\n').0)[0]
+    == "“Seller” becomes “Vendor” everywhere, 2 times."
+}
+
+test "an occurrence that's left, added or changed otherwise stops it from being everywhere" {
+  twice = "“Seller” becomes “Vendor” 2 times, in clause 1 and clause 2."
+  renamed = sale.replace("Seller", "Vendor")
+  expect heard(sale, renamed.replace("pays Vendor", "pays Seller"))
+    == ["{twice} The old wording still appears in clause 3."]
+  expect heard(sale, renamed.replace("pays Vendor", "pays Agent"))[0]
+    == "{twice} It is changed in another way in the former clause 3."
+
+  disguised = each("Seller", "SELLER", "Sellers", "Seller’s", "ex-seller", "Sel\u{200b}ler")
+  extra = "\n4. Tax falls on {disguised} alone."
+  expect heard(each(sale, sale + extra), renamed + extra)[0].ends_with("still appears in clause 4.")
+}
+
+test "a repeated change to a date is read in each of its contexts, with the undeclared one named" {
+  terms = "1. Pay in 30 days.\n2. Give 30 days of notice.\n3. The fee is $30."
+  expect of_changes(terms, terms.replace("30 days", "45 days"), [
+    replacing("in 30", "in 45"),
+  ]).changes[0].sentences
+    == [
+      "“30” becomes “45” 2 times, in clause 1 and clause 2.",
+      "The old wording still appears in clause 3.",
+      "It was declared, except 1 time in clause 2.",
+      "Clause 1 now reads “1. Pay in 45 days.”",
+      "Clause 2 now reads “2. Give 45 days of notice.”",
+    ]
+}
+
+type Fate = replaced | left | shouted | changed_otherwise
+
+// The model knows what was done to each occurrence, and so what has to be said.
+test "everywhere is said just when every occurrence was replaced" (fates: List<Fate>) {
+  var earlier = "", released = ""
+  for at, fate in fates {
+    word = match fate {
+      :replaced => "Vendor"
+      :left => "Seller"
+      :shouted => "SELLER"
+      :changed_otherwise => "Agent{at}"
+    }
+
+    earlier.add("Lot{at} is what Seller will ship by route{at}.\n")
+    released.add("Lot{at} is what {word} will ship by route{at}.\n")
+  }
+
+  said = heard(earlier, released).any(line => line.contains("“Vendor” everywhere"))
+  expect said == (fates.size > 1 and fates.all(fate => fate is :replaced))
+}
+
 test "a moved clause is one change, and an edit inside it is another" {
   [rent, garden, leaks, keys] = lease.lines()[..] else panic("the lease has four clauses")
   released = [

@@ -3,6 +3,7 @@ import json { Json }
 import ./comparison { Comparison, LoneClause, MovedClause, Rewording }
 import ./declarations { Unfound }
 import ./edits { Addition, Edit, Move, Removal }
+import ./folding { Fold }
 import ./speech
 import ./topics { Passage, Topic }
 import ./words { Word }
@@ -12,14 +13,15 @@ pub type Kind = reworded | added | removed | moved | renumbered | respaced | fir
 pub data Change is Json {
   kind: Kind,
   is_undeclared: Bool = false,
+  is_everywhere: Bool = false,
   topics: List<Topic> = [],
   sentences: List<Text>,
   edits: List<Edit>,
 }
 
 // Returns the changes by kind, and within a kind in the order of the contract.
-pub fn describe(found: Comparison) -> List<Change> {
-  var all = found.rewordings.filter(it => not it.hunk.is_label).map(it => reworded(it))
+pub fn describe(found: Comparison, folds: [Fold]) -> List<Change> {
+  var all = folds.map(it => reworded(it))
   all.append(found.added.map(it => added(it)))
   all.append(found.removed.map(it => removed(it)))
   all.append(found.moves.map(it => moved(it)))
@@ -28,18 +30,73 @@ pub fn describe(found: Comparison) -> List<Change> {
   all
 }
 
-fn reworded(place: Rewording) -> Change {
+fn reworded(fold: Fold) -> Change {
+  places = fold.places
+  found = Set.of(places.flat_map(place => topics_of(place)))
+  Change {
+    kind: :reworded,
+    is_undeclared: places.any(place => not place.is_declared),
+    is_everywhere: fold.reach is :everywhere,
+    topics: Topic.all.filter(topic => found.has(topic)),
+    sentences: if places.size == 1 {
+      one_place(places[0])
+    } else {
+      many_places(fold, not found.is_empty())
+    },
+    edits: places.map(place => place.exact),
+  }
+}
+
+fn one_place(place: Rewording) -> List<Text> {
   (before, after) = (place.old_words(), place.new_words())
   var sentences: List<Text> = ["In {place.after.name}, {what_happened(before, after)}."]
   sentences.append(speech.unheard_differences(before, after))
   sentences.push(speech.ended("It now reads {speech.in_context(place.after, place.hunk.after)}"))
-  Change {
-    kind: :reworded,
-    is_undeclared: not place.is_declared,
-    topics: topics_of(place),
-    sentences,
-    edits: [place.exact],
+  sentences
+}
+
+// An amount, a date or a negation that's replaced everywhere is read in context this many times at
+// most. One that's replaced only here and there always is.
+const max_contexts_if_everywhere = 3
+
+fn many_places(fold: Fold, has_topic: Bool) -> List<Text> {
+  places = fold.places
+  (before, after) = (places[0].old_words(), places[0].new_words())
+  is_everywhere = fold.reach is :everywhere
+  extent = if is_everywhere {
+    "everywhere, {places.size} times"
+  } else {
+    "{places.size} times, in {clause_names(places)}"
   }
+
+  var sentences: List<Text> = ["{speech.capitalized(what_happened(before, after))} {extent}."]
+  sentences.append(speech.unheard_differences(before, after))
+  match fold.reach {
+    :left_in(names) => sentences.push("The old wording still appears in {speech.places(names)}.")
+    :changed_otherwise_in(names) =>
+      sentences.push("It is changed in another way in the former {speech.places(names)}.")
+    :everywhere | :not_repeated_replacement => {}
+  }
+
+  undeclared = places.filter(place => not place.is_declared)
+  if 0 < undeclared.size < places.size {
+    sentences.push(
+      "It was declared, except {undeclared.size.with_noun("time", "times")} in {clause_names(undeclared)}."
+    )
+  }
+
+  if has_topic and (not is_everywhere or places.size <= max_contexts_if_everywhere) {
+    for place in places {
+      context = speech.in_context(place.after, place.hunk.after)
+      sentences.push(speech.ended("{speech.capitalized(place.after.name)} now reads {context}"))
+    }
+  }
+
+  sentences
+}
+
+fn clause_names(places: [Rewording]) -> Text {
+  speech.list(Set.of(places.map(place => copy place.after.name)).keys())
 }
 
 fn what_happened(before: [Word], after: [Word]) -> Text {
