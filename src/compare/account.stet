@@ -13,9 +13,7 @@ pub fn of_changes(earlier: Str, released: Str, declared: [Declaration]) -> Accou
   claim edits.apply(earlier, all_edits(result.changes)) is some(text) and text == released
 
   (before, after) = (Version(earlier), Version(released))
-  openings = declarations.moves(declared)
-  was_said_to_move = after.clauses.map(clause => openings.any(it => declarations.opens(it, clause)))
-  var found = comparison.compare(before, after, was_said_to_move)
+  var found = comparison.compare(before, after, declarations.hints(declared, after.clauses))
   unfound = declarations.mark(edit found, declared)
   is_first = earlier.is_empty() and not released.is_empty()
   listed = urgent_first(

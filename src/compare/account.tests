@@ -1,4 +1,5 @@
 import ./declarations { Quotation, Replacement }
+import ./words
 
 const lease = """
   1. Tenant shall pay $900 to Landlord within 10 days of each invoice.
@@ -68,6 +69,14 @@ test "a replacement that left nothing alone is heard once, as everywhere" {
   expect heard(sale, renamed) == ["“Seller” becomes “Vendor” everywhere, 3 times."]
   expect heard(sale, renamed.cut_last('\n').0)[0]
     == "“Seller” becomes “Vendor” everywhere, 2 times."
+}
+
+test "an edit beside a repeated replacement is heard apart from it" {
+  expect heard(sale, sale.replace("Seller ships", "Seller never ships").replace("Seller", "Vendor"))
+    == [
+      "Negation. In clause 1, “never” is added. It now reads “1. Vendor never ships the goods.”",
+      "“Seller” becomes “Vendor” everywhere, 3 times.",
+    ]
 }
 
 test "an occurrence that's left, added or changed otherwise stops it from being everywhere" {
@@ -187,4 +196,45 @@ test "the changes between two related texts make the second" (
 ) {
   (earlier, released) = (text_of(before), text_of(after))
   expect edits.apply(earlier, all_edits(of_changes(earlier, released, []).changes)) == released
+}
+
+test "whatever is declared, the changes make the released text" (
+  before: List<Piece>,
+  after: List<Piece>,
+  said: List<(Piece, Piece, Bool)>,
+) {
+  var declared = List<Declaration>()
+  for (from_piece, to_piece, everywhere) in said {
+    (old_words, new_words) = (copy text_of([from_piece]).trim(), copy text_of([to_piece]).trim())
+    if old_words.is_empty() or new_words.is_empty() { continue }  // The server refuses a blank one.
+    declared.push(replacing(old_words, new_words, everywhere))
+    declared.push(
+      if everywhere {
+        :add(Quotation { text: new_words })
+      } else {
+        :remove(Quotation { text: old_words })
+      }
+    )
+  }
+
+  (earlier, released) = (text_of(before), text_of(after))
+  expect edits.apply(earlier, all_edits(of_changes(earlier, released, declared).changes))
+    == released
+}
+
+test "every word that comes or goes is spoken" (before: List<Piece>, after: List<Piece>) {
+  for change in of_changes("Terms {text_of(before)}", "Terms {text_of(after)}", []).changes {
+    if change.kind is :renumbered { continue }
+    spoken = change.sentences.join(" ")
+    for each_edit in change.edits {
+      text = match each_edit {
+        :rewrite(it) => "{it.before} {it.after}"
+        :add(it) => it.text
+        :remove(it) => it.text
+        :move(_) => ""
+      }
+
+      expect words.split(text).all(word => words.is_mark(word.text) or spoken.contains(word.text))
+    }
+  }
 }

@@ -3,6 +3,7 @@ import ./clauses { Clause }
 import ./edits { Addition, Edit, Removal }
 import ./hunks { Hunk }
 import ./matching { Pair }
+import ./splitting { Known }
 import ./words { Word }
 
 pub data Comparison {
@@ -44,12 +45,28 @@ pub fn Version.new(text: Str) -> Version {
   Version { lines: text.split('\n').list(), clauses: clauses.read(text) }
 }
 
-pub fn compare(earlier: Version, released: Version, was_said_to_move: [Bool]) -> Comparison {
+// What the sender declared. Where a difference can be described in several ways, this picks theirs.
+pub data Hints { was_said_to_move: List<Bool>, replacements: List<(List<Word>, List<Word>)> = [] }
+
+pub fn compare(earlier: Version, released: Version, hints: Hints) -> Comparison {
   from earlier, released
 
-  pairs = matching.pair_clauses(earlier.clauses, released.clauses, was_said_to_move)
+  pairs = matching.pair_clauses(earlier.clauses, released.clauses, hints.was_said_to_move)
+  rough = pairs.map(pair => hunks.find(earlier.clauses[pair.before], released.clauses[pair.after]))
+  var known = Known()
+  for i, pair in pairs {
+    for hunk in rough[i].filter(it => not it.is_label) {
+      known.count(
+        hunk.before.of(earlier.clauses[pair.before]),
+        hunk.after.of(released.clauses[pair.after]),
+      )
+    }
+  }
+
+  for (before, after) in hints.replacements { known.declare(before, after) }
+
   var found = Comparison { spacing: blank_line_edits(earlier, released, pairs) }
-  for pair in pairs {
+  for i, pair in pairs {
     before = earlier.clauses[pair.before]
     after = released.clauses[pair.after]
     if pair.is_moved {
@@ -58,7 +75,7 @@ pub fn compare(earlier: Version, released: Version, was_said_to_move: [Bool]) ->
     }
 
     if before.text == after.text { continue }
-    changed = hunks.find(before, after)
+    changed = rough[i].flat_map(hunk => known.split(before, after, hunk))
     for at, exact in hunks.rewrites(before, after, changed) {
       found.rewordings.push(Rewording { before, after, hunk: changed[at], exact })
     }
@@ -129,7 +146,7 @@ test "each kind of difference is found" {
   )
   released =
     Version("No  pets.\nKeys are returned.\nRent is $950 a month.\nLaw of Ohio applies here.")
-  found = compare(earlier, released, [false; 4])
+  found = compare(earlier, released, Hints { was_said_to_move: List.filled(4, false) })
   expect found.rewordings.map(it => words.phrase(it.new_words())) == ["950"]
   expect found.moves.map(it => (it.before.line, it.after.line)) == [(0, 2)]
   expect found.removed.map(it => it.clause.line) == [4]

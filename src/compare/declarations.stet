@@ -1,7 +1,7 @@
 // The changes that a side admits to, and which differences they account for.
 import json { Json }
 import ./clauses { Clause }
-import ./comparison { Comparison, LoneClause, Rewording }
+import ./comparison { Comparison, Hints, LoneClause, Rewording }
 import ./words { Word }
 
 pub type Wording = Text
@@ -47,7 +47,7 @@ fn searchable(text: Str) -> Text { " {words.phrase(words.split(text))} " }
 // A replacement, an addition or a removal, as the words before and after it.
 pub data Admission { before: List<Word>, after: List<Word>, everywhere: Bool = false }
 
-pub fn admissions(declared: [Declaration]) -> List<Admission> {
+fn admissions(declared: [Declaration]) -> List<Admission> {
   var found = List<Admission>()
   for declaration in declared {
     match declaration {
@@ -66,7 +66,7 @@ pub fn admissions(declared: [Declaration]) -> List<Admission> {
 }
 
 // The openings of the clauses that are said to have moved.
-pub fn moves(declared: [Declaration]) -> List<List<Word>> {
+fn moves(declared: [Declaration]) -> List<List<Word>> {
   var found = List<List<Word>>()
   for declaration in declared {
     if declaration is :move(it) { found.push(words.split(it.text)) }
@@ -75,8 +75,18 @@ pub fn moves(declared: [Declaration]) -> List<List<Word>> {
   found
 }
 
-pub fn opens(opening: [Word], clause: Clause) -> Bool {
+fn opens(opening: [Word], clause: Clause) -> Bool {
   words.starts_with(clause.words, opening) or words.starts_with(clause.body(), opening)
+}
+
+pub fn hints(declared: [Declaration], released: [Clause]) -> Hints {
+  from declared
+
+  openings = moves(declared)
+  Hints {
+    was_said_to_move: released.map(clause => openings.any(opening => opens(opening, clause))),
+    replacements: admissions(declared).map(it => (it.before, it.after)),
+  }
 }
 
 // What was declared, but isn't among the differences.

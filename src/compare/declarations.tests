@@ -11,7 +11,7 @@ fn removing(text: Str) -> Declaration { :remove(Quotation { text }) }
 // Lists what's left undeclared, a rewording by its line and new words, and then what wasn't found.
 fn left_over(earlier: Str, released: Str, declared: [Declaration]) -> List<Text> {
   (before, after) = (Version(earlier), Version(released))
-  var found = comparison.compare(before, after, List.filled(after.clauses.size, false))
+  var found = comparison.compare(before, after, hints(declared, after.clauses))
   unfound = mark(edit found, declared)
   found.rewordings
       .filter(it => not it.is_declared)
@@ -39,8 +39,19 @@ test "a declaration doesn't cover another place, another value, or more than it 
   expect left_over(terms, notice, [replacing("within 30 days", "within 45 days")])
     == ["1:45", "unfound"]
   expect left_over(terms, notice, [replacing("30", "4")]) == ["1:45", "unfound"]
-  expect left_over("It is late.", "It is not very late.", [adding("very")])
-    == ["0:not very", "unfound"]
+  expect left_over("It is late.", "It is not very late.", [adding("very")]) == ["0:not"]
+}
+
+test "changes that touch can be declared one by one" {
+  (earlier, released) = ("The Seller shall ship it.", "The Vendor may ship it.")
+  expect left_over(earlier, released, [replacing("Seller", "Vendor")]) == ["0:may"]
+  expect left_over(earlier, released, [replacing("Seller", "Vendor"), replacing("shall", "may")])
+    == []
+  expect left_over(earlier, released, [
+    replacing("Seller", "Vendor"),
+    removing("shall"),
+    adding("may"),
+  ]) == []
 }
 
 test "a declaration can span several changed places" {
