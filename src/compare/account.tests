@@ -85,7 +85,7 @@ test "an occurrence that's left, added or changed otherwise stops it from being 
   expect heard(sale, renamed.replace("pays Vendor", "pays Seller"))
     == ["{twice} The old wording still appears in clause 3."]
   expect heard(sale, renamed.replace("pays Vendor", "pays Agent"))[0]
-    == "{twice} It is changed in another way in the former clause 3."
+    == "{twice} The earlier version also had it in clause 3, where it is changed in another way."
 
   disguised = each("Seller", "SELLER", "Sellers", "Seller’s", "ex-seller", "Sel\u{200b}ler")
   extra = "\n4. Tax falls on {disguised} alone."
@@ -104,6 +104,12 @@ test "a repeated change to a date is read in each of its contexts, with the unde
       "Clause 1 now reads “1. Pay in 45 days.”",
       "Clause 2 now reads “2. Give 45 days of notice.”",
     ]
+}
+
+test "old wording that's left in many places is counted and not listed" {
+  rest = "\nSeller signs.".repeat(11)
+  expect heard(sale + rest, sale.replace("Seller", "Vendor") + rest)[0]
+    .ends_with("still appears more than 10 times, first in paragraph 2 of clause 3.")
 }
 
 type Fate = replaced | left | shouted | changed_otherwise

@@ -72,9 +72,10 @@ fn many_places(fold: Fold, has_topic: Bool) -> List<Text> {
   var sentences: List<Text> = ["{speech.capitalized(what_happened(before, after))} {extent}."]
   sentences.append(speech.unheard_differences(before, after))
   match fold.reach {
-    :left_in(names) => sentences.push("The old wording still appears in {speech.places(names)}.")
-    :changed_otherwise_in(names) =>
-      sentences.push("It is changed in another way in the former {speech.places(names)}.")
+    :left(whereabouts) => sentences.push("The old wording still appears {whereabouts}.")
+    :changed_otherwise(whereabouts) => sentences.push(
+      "The earlier version also had it {whereabouts}, where it is changed in another way."
+    )
     :everywhere | :not_repeated_replacement => {}
   }
 

@@ -37,28 +37,45 @@ fn has_at(text: [Text], at: Size, phrase: [Text]) -> Bool {
   at <= text.size - phrase.size and text[at..at + phrase.size] == phrase
 }
 
-// Returns where the phrase with the keys `sought` occurs, unless all of it is among the `replaced`
-// words, or it already reads as `replacement`.
+// Whether the phrase with the keys `sought` occurs here, and isn't wholly among the `replaced`
+// words. When only its case or number was changed, a place that already reads as `replacement`
+// doesn't count.
+spec fn Concordance.is_left_alone(
+  self,
+  at: Int,
+  sought: [Text],
+  replacement: [Text],
+  replaced: Set<Int>,
+) -> Bool {
+  is_at(@keys, at, sought)
+    and not (replacement.size == sought.size and is_at(@texts, at, replacement))
+    and any word in at..at + sought.size { not replaced.has(word) }
+}
+
+// Returns the first `limit` places where the phrase was left alone.
 pub fn Concordance.left_alone(
   self,
   sought: [Text],
   replacement: [Text],
   replaced: Set<Int>,
+  limit: Int,
 ) -> List<Size> {
-  require not sought.is_empty()
-  claim every at in 0..@keys.size {
-    result.has(at)
-      == (is_at(@keys, at, sought)
-        and not is_at(@texts, at, replacement)
-        and any word in at..at + sought.size { not replaced.has(word) })
+  require not sought.is_empty() and limit > 0
+  claim every at in result { @is_left_alone(at, sought, replacement, replaced) }
+  claim result.size == limit or every at in 0..@keys.size {
+    if @is_left_alone(at, sought, replacement, replaced) { result.has(at) }
   }
 
-  starts = @places.get(sought[0]) else return []
-  starts.filter(at => {
-    has_at(@keys, at, sought)
-      and not has_at(@texts, at, replacement)
-      and not has_all(replaced, at, at + sought.size)
-  })
+  var found = List<Size>()
+  starts = @places.get(sought[0]) else return found
+  for at in starts {
+    if not has_at(@keys, at, sought) or has_all(replaced, at, at + sought.size) { continue }
+    if replacement.size == sought.size and has_at(@texts, at, replacement) { continue }
+    found.push(at)
+    if found.size == limit { break }
+  }
+
+  found
 }
 
 fn has_all(replaced: Set<Int>, start: Int, end: Int) -> Bool {
@@ -73,6 +90,6 @@ fn has_all(replaced: Set<Int>, start: Int, end: Int) -> Bool {
 
 test "an occurrence is found in any case, and in the plural" {
   text = Concordance(["Seller", "pays", "SELLER", "and", "Sellers", "reseller"])
-  expect text.left_alone([key("Seller")], ["Vendor"], Set.of([0])) == [2, 4]
-  expect text.left_alone([key("Seller")], ["SELLER"], Set.of([0])) == [4]
+  expect text.left_alone([key("Seller")], ["Vendor"], Set.of([0]), 9) == [2, 4]
+  expect text.left_alone([key("Seller")], ["SELLER"], Set.of([0]), 9) == [4]
 }

@@ -3,16 +3,15 @@ import ./clauses { Clause }
 import ./comparison { Comparison, Rewording }
 import ./concordance { Concordance }
 import ./hunks { Span }
+import ./speech
 import ./words
+
+const max_named_occurrences = 10
 
 pub data Fold { places: List<Rewording>, reach: Reach }
 
-// What became of the other occurrences of the old words. Each list has the names of clauses.
-pub type Reach =
-  | not_repeated_replacement
-  | everywhere
-  | left_in(List<Text>)
-  | changed_otherwise_in(List<Text>)
+// What became of the other occurrences of the old words. Each text says where they are.
+pub type Reach = not_repeated_replacement | everywhere | left(Text) | changed_otherwise(Text)
 
 // Returns the folds in the order of their first places. Labels are left out.
 pub fn fold(found: Comparison, before: [Clause], after: [Clause]) -> List<Fold> {
@@ -39,13 +38,12 @@ fn reach_of(places: [Rewording], earlier: Searched, released: Searched) -> Reach
 
   sought = old_words.map(word => concordance.key(word.text))
   replacement = new_words.map(word => copy word.text)
-  left =
-    released.clauses_with(sought, replacement, places.map(it => (it.after.line, it.hunk.after)))
-  if not left.is_empty() { return :left_in(left) }
+  left = released.whereabouts(sought, replacement, places.map(it => (it.after.line, it.hunk.after)))
+  if left is some(where_left) { return :left(where_left) }
 
   changed =
-    earlier.clauses_with(sought, replacement, places.map(it => (it.before.line, it.hunk.before)))
-  if changed.is_empty() { :everywhere } else { :changed_otherwise_in(changed) }
+    earlier.whereabouts(sought, replacement, places.map(it => (it.before.line, it.hunk.before)))
+  if changed is some(where_changed) { :changed_otherwise(where_changed) } else { :everywhere }
 }
 
 // A version's words as one run, so that a phrase is found even across a line break.
@@ -71,20 +69,24 @@ fn Searched.new(version: [Clause], skipped_lines: Set<Size>) -> Searched {
   Searched { all: Concordance(texts), starts, names }
 }
 
-// The clauses in which the phrase occurs outside the `replaced` spans, which are given by line.
-fn Searched.clauses_with(
+// Says where the phrase occurs outside the `replaced` spans, which are given by line.
+fn Searched.whereabouts(
   self,
   sought: [Text],
   replacement: [Text],
   replaced: [(Size, Span)],
-) -> List<Text> {
+) -> Text? {
   var positions = Set<Int>()
   for (line, span) in replaced {
     start = @starts.get(line) else panic("a reworded clause is in both versions")
     for at in span.start..span.end { positions.add(start + at) }
   }
 
-  var found = @all.left_alone(sought, replacement, positions).map(at => @names[at])
-  found.dedup()
-  found.map(name => copy name)
+  found = @all.left_alone(sought, replacement, positions, max_named_occurrences + 1)
+  if found.is_empty() { return none }
+  if found.size > max_named_occurrences {
+    "more than {max_named_occurrences} times, first in {@names[found[0]]}"
+  } else {
+    "in {speech.list(Set.of(found.map(at => copy @names[at])).keys())}"
+  }
 }
