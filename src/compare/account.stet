@@ -1,20 +1,28 @@
 // The account of what changed from one version of a contract to another.
 import ./changes { Change }
 import ./comparison { Version }
+import ./covering { Effort }
 import ./declarations { Declaration }
 import ./edits { Edit }
 import ./folding
 import ./speech
 
-// `not_found` has a sentence for each declared change that wasn't made as declared.
-pub data Account { changes: List<Change>, not_found: List<Text> }
+// `remarks` are about the declarations, such as one that wasn't made as declared.
+pub data Account { changes: List<Change>, remarks: List<Text> }
 
-pub fn of_changes(earlier: Str, released: Str, declared: [Declaration]) -> Account {
+pub fn of_changes(
+  earlier: Str,
+  released: Str,
+  declared: [Declaration],
+  max_word_comparisons: Int = declarations.max_word_comparisons,
+) -> Account {
   claim edits.apply(earlier, all_edits(result.changes)) is some(text) and text == released
 
   (before, after) = (Version(earlier), Version(released))
-  var found = comparison.compare(before, after, declarations.hints(declared, after.clauses))
-  unfound = declarations.mark(edit found, declared)
+  checked = declarations.checkable(declared)
+  var found = comparison.compare(before, after, declarations.hints(checked, after.clauses))
+  var effort = Effort(max_word_comparisons)
+  unfound = declarations.mark(edit found, checked, edit effort)
   is_first = earlier.is_empty() and not released.is_empty()
   listed = urgent_first(
     if is_first {
@@ -29,8 +37,15 @@ pub fn of_changes(earlier: Str, released: Str, declared: [Declaration]) -> Accou
     panic("the changes don't make the released text")
   }
 
-  Account { changes: listed, not_found: if is_first { [] } else { changes.not_found(unfound) } }
+  if is_first { return Account { changes: listed, remarks: [] } }
+  is_checked = checked.size == declared.size and not effort.is_spent()
+  Account {
+    changes: listed,
+    remarks: if is_checked { changes.not_found(unfound) } else { [unchecked_remark] },
+  }
 }
+
+const unchecked_remark = "There was too much declared to check it all, so some changes called undeclared may have been declared."
 
 pub fn all_edits(listed: [Change]) -> List<Edit> { listed.flat_map(change => change.edits) }
 
@@ -56,20 +71,18 @@ table rank(is_undeclared: Bool, has_topic: Bool) -> Int {
 
 // The account as it's read aloud, with a line for each change.
 pub fn Account.script(self) -> List<Text> {
-  if @changes.is_empty() { return ["Nothing has changed."] + @not_found }
+  if @changes.is_empty() { return ["Nothing has changed."] + @remarks }
   if @changes[0].kind is :first_version { return [@changes[0].sentences.join(" ")] }
 
   undeclared = @changes.count(change => change.is_undeclared)
-  var lines: List<Text> = [
-    "{@changes.size.with_noun("change", "changes")}, {if undeclared == 0 { "none" } else { "{undeclared}" }} undeclared.",
-  ]
+  how_many = if undeclared == 0 { "none" } else { undeclared.with_commas() }
+  var lines: List<Text> = ["{@changes.size.with_noun("change", "changes")}, {how_many} undeclared."]
   for at, change in @changes {
-    lines.push(
-      "Change {at + 1}. {if change.is_undeclared { "Undeclared. " } else { "" }}{topic_names(change)}{change.sentences.join(" ")}"
-    )
+    warning = if change.is_undeclared { "Undeclared. " } else { "" }
+    lines.push("Change {at + 1}. {warning}{topic_names(change)}{change.sentences.join(" ")}")
   }
 
-  lines.extend(@not_found)
+  lines.extend(@remarks)
   lines.push("End of changes.")
   lines
 }

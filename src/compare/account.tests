@@ -40,6 +40,16 @@ test "undeclared edits are heard first, then declared amounts, and then the rest
   ]
 }
 
+test "declarations that are too much to check cover nothing, and the account says so" {
+  (released, declared) = (lease.replace("900", "950"), replacing("900", "950"))
+  out_of_effort = of_changes(lease, released, [declared], max_word_comparisons: 0)
+  crowded_out =
+    of_changes(lease, released, List.filled(1, declared) + List.filled(2_000, Declaration.renumber))
+  for account in [out_of_effort, crowded_out] {
+    expect account.changes[0].is_undeclared and account.remarks == [unchecked_remark]
+  }
+}
+
 test "when two clauses change places, declaring either as the one that moved is enough" {
   moved = Declaration.move(Quotation { text: each("No pets", "Keys are") })
   expect of_changes("No pets.\nKeys are returned.", "Keys are returned.\nNo pets.", [moved])

@@ -2,7 +2,13 @@
 import json { Json }
 import ./clauses { Clause }
 import ./comparison { Comparison, Hints, LoneClause, Rewording }
+import ./covering { Effort }
 import ./words { Word }
+
+// Limits on the work for one account. Each is several times what one release can declare.
+const max_checked = 2_000
+const max_checked_bytes = 2_000_000
+pub const max_word_comparisons = 100_000_000
 
 pub type Wording = Text
   where not it.has('\n') and not words.split(it).is_empty(), "must be some words from one clause"
@@ -79,6 +85,18 @@ fn opens(opening: [Word], clause: Clause) -> Bool {
   words.starts_with(clause.words, opening) or words.starts_with(clause.body(), opening)
 }
 
+// The latest declarations that one account has room to check.
+pub fn checkable(declared: [Declaration]) -> [Declaration] {
+  var count = 0, bytes = 0
+  for declaration in reverse declared.last_items(max_checked) {
+    bytes += declaration.size()
+    if bytes > max_checked_bytes { break }
+    count += 1
+  }
+
+  declared.last_items(count)
+}
+
 pub fn hints(declared: [Declaration], released: [Clause]) -> Hints {
   from declared
 
@@ -93,7 +111,8 @@ pub fn hints(declared: [Declaration], released: [Clause]) -> Hints {
 pub data Unfound { admissions: List<Admission>, moves: List<List<Word>> }
 
 // Marks the differences that were declared. `declared` may span several releases, oldest first.
-pub fn mark(edit found: Comparison, declared: [Declaration]) -> Unfound {
+// If the effort runs out, the rest stay undeclared.
+pub fn mark(edit found: Comparison, declared: [Declaration], edit effort: Effort) -> Unfound {
   from declared
 
   if declared.has(:renumber) {
@@ -113,8 +132,11 @@ pub fn mark(edit found: Comparison, declared: [Declaration]) -> Unfound {
   }
 
   // Only admissions that fit nowhere are chained, or two true ones could cover a third edit.
-  unplaced = mark_admitted(edit found, admissions(declared))
-  Unfound { admissions: mark_admitted(edit found, chained(unplaced)), moves: unfound_moves }
+  unplaced = mark_admitted(edit found, admissions(declared), edit effort)
+  Unfound {
+    admissions: mark_admitted(edit found, chained(unplaced), edit effort),
+    moves: unfound_moves,
+  }
 }
 
 // A change from A to B and a later one from B to C admit a change from A to C.
@@ -138,7 +160,11 @@ fn chained(admitted: [Admission]) -> List<Admission> {
 }
 
 // Returns the admissions that fit nowhere, in their order.
-fn mark_admitted(edit found: Comparison, admitted: [Admission]) -> List<Admission> {
+fn mark_admitted(
+  edit found: Comparison,
+  admitted: [Admission],
+  edit effort: Effort,
+) -> List<Admission> {
   from admitted
 
   var is_placed = mark_whole_clauses(edit found, admitted)
@@ -151,13 +177,14 @@ fn mark_admitted(edit found: Comparison, admitted: [Admission]) -> List<Admissio
     }
   }
 
-  // Those that could fit the most places go last, so that they don't take another's only one.
+  // Of those that cover one place, the shortest go last, so as not to take another's only one.
   order = List
     .filled_by(admitted.size, at => at)
     .sorted_by(
       at => (not admitted[at].everywhere, -admitted[at].before.size - admitted[at].after.size)
     )
   for at in order {
+    if effort.is_spent() { break }
     admission = admitted[at]
     if is_placed[at] and not admission.everywhere { continue }
 
@@ -171,7 +198,14 @@ fn mark_admitted(edit found: Comparison, admitted: [Admission]) -> List<Admissio
     }
 
     for start in starts.sorted() {
-      end = end_of_cover(found.rewordings, start, admission, shared) else continue
+      if effort.is_spent() { break }
+      end = covering.end_of_cover(
+        found.rewordings,
+        start,
+        admission.before,
+        admission.after,
+        edit effort,
+      ) else continue
       is_placed[at] = true
       if found.rewordings[start..end].all(it => it.is_declared) { continue }
       for i in start..end { found.rewordings[i].is_declared = true }
@@ -185,51 +219,6 @@ fn mark_admitted(edit found: Comparison, admitted: [Admission]) -> List<Admissio
   }
 
   unplaced
-}
-
-// Adding "costs," before "fees" can be found as adding ", costs" a word sooner. This is how far
-// such a change may have slid.
-const max_slide = 12
-
-// If making the admitted change, and nothing else, has the same effect as the rewordings from
-// `start` up to some end, returns that end.
-fn end_of_cover(places: [Rewording], start: Size, admission: Admission, shared: Int) -> Size? {
-  first = places[start]
-  (before, after) = (first.before.words, first.after.words)
-  growth = admission.after.size - admission.before.size
-  shift = first.hunk.after.start - first.hunk.before.start
-  slide = if growth == 0 { 0 } else { max_slide }
-  expected = first.hunk.before.start - shared
-  for i in max(expected - slide, max(0, -shift))..=min(
-    expected + slide,
-    min(before.size, after.size - shift),
-  ) {
-    if not words.starts_with(before[i..], admission.before) { continue }
-    if not words.starts_with(after[i + shift..], admission.after) { continue }
-    if not is_unchanged(first, i, first.hunk.before.start, shift) { continue }
-
-    quote_end = i + admission.before.size
-    for at in start..places.size {
-      last = places[at].hunk
-      if places[at].after.line != first.after.line or last.before.start > quote_end + slide {
-        break
-      }
-
-      if last.after.end - last.before.end == shift + growth
-          and is_unchanged(first, quote_end, last.before.end, shift + growth) {
-        return at + 1
-      }
-    }
-  }
-
-  none
-}
-
-// Whether the earlier words between `a` and `b` are in the released clause, `shift` words further
-// on.
-fn is_unchanged(place: Rewording, a: Int, b: Int, shift: Int) -> Bool {
-  (start, end) = (min(a, b), max(a, b))
-  words.are_same(place.before.words[start..end], place.after.words[start + shift..end + shift])
 }
 
 // Marks the clauses that were admitted to be added, removed or replaced whole. Returns which of the

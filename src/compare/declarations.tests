@@ -12,7 +12,8 @@ fn removing(text: Str) -> Declaration { :remove(Quotation { text }) }
 fn left_over(earlier: Str, released: Str, declared: [Declaration]) -> List<Text> {
   (before, after) = (Version(earlier), Version(released))
   var found = comparison.compare(before, after, hints(declared, after.clauses))
-  unfound = mark(edit found, declared)
+  var effort = Effort(max_word_comparisons)
+  unfound = mark(edit found, declared, edit effort)
   found.rewordings
       .filter(it => not it.is_declared)
       .map(it => "{it.after.line}:{words.phrase(it.new_words())}")

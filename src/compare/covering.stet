@@ -1,0 +1,67 @@
+// Decides whether one admitted change accounts for some of a clause's rewordings.
+import ./comparison { Rewording }
+import ./words { Word }
+
+// Adding "costs," before "fees" can be found as adding ", costs" a word sooner. This is how far
+// such a change may have slid.
+const max_slide = 12
+
+// How many more words may be compared. Repetitive text and declarations could otherwise be crafted
+// to take so long that the recipient never hears the account.
+pub type Effort { left: Int }
+
+pub fn Effort.new(comparisons: Int) -> Effort { Effort { left: comparisons } }
+
+pub fn Effort.is_spent(self) -> Bool { @left <= 0 }
+
+fn Effort.starts_with(edit self, whole: [Word], start: [Word]) -> Bool {
+  shared = words.shared_start(whole, start)
+  @left -= shared + 1
+  shared == start.size
+}
+
+// If changing `before` to `after`, and nothing else, has the same effect as the rewordings from
+// `start` up to some end, returns that end.
+pub fn end_of_cover(
+  places: [Rewording],
+  start: Size,
+  before: [Word],
+  after: [Word],
+  edit effort: Effort,
+) -> Size? {
+  first = places[start]
+  (old_words, new_words) = (first.before.words[..], first.after.words[..])
+  growth = after.size - before.size
+  shift = first.hunk.after.start - first.hunk.before.start
+  slide = if growth == 0 { 0 } else { max_slide }
+
+  shared = words.shared_start(before, after)
+  effort.left -= shared + 1
+  expected = first.hunk.before.start - shared
+  earliest = max(expected - slide, max(0, -shift))
+  latest = min(expected + slide, min(old_words.size, new_words.size - shift))
+  for at in earliest..=latest {
+    is_quoted = effort.starts_with(old_words[at..], before)
+      and effort.starts_with(new_words[at + shift..], after)
+      and is_unchanged(first, at, first.hunk.before.start, shift, edit effort)
+    if not is_quoted { continue }
+
+    quote_end = at + before.size
+    for i in start..places.size {
+      last = places[i].hunk
+      if places[i].after.line != first.after.line or last.before.start > quote_end + slide { break }
+      if last.after.end - last.before.end == shift + growth
+          and is_unchanged(first, quote_end, last.before.end, shift + growth, edit effort) {
+        return i + 1
+      }
+    }
+  }
+
+  none
+}
+
+// Whether the earlier words between `a` and `b` are in the released clause, `shift` words later.
+fn is_unchanged(place: Rewording, a: Int, b: Int, shift: Int, edit effort: Effort) -> Bool {
+  (start, end) = (min(a, b), max(a, b))
+  effort.starts_with(place.after.words[start + shift..], place.before.words[start..end])
+}
