@@ -9,7 +9,13 @@ import web
 data Login is Json { name: Text, password: Text }
 data Joined is Json { token: Text }
 data NewContract is Json { title: Text, other_side: Text }
-data Contract is Json { id: Text, title: Text }
+data Contract is Json { id: Text }
+data Draft is Json { text: Text }
+data Replacement { kind: Text = "replace", before: Text, after: Text, everywhere: Bool = false }
+Replacement is Json { kind as "type" }
+data NewRelease is Json { revision: Int, declared: List<Replacement> }
+data Marked is Json { version: Int }
+data Account is Json { script: List<Text> }
 
 // Starts the server, and waits until it says that it's ready.
 fn start() -> exec.Child {
@@ -29,18 +35,76 @@ fn join(name: Str) -> web.Client {
   api
 }
 
+// Releases both texts in a new contract, and returns its id once the first has been read.
+fn negotiate(
+  ann: web.Client,
+  bo: web.Client,
+  earlier: Str,
+  released: Str,
+  declared: [Replacement],
+) -> Text {
+  opening = json.encode(NewContract { title: "Lease", other_side: "bo" })
+  id = ann.post_json<Contract>("/contracts", opening).id
+  for (text, admitted) in [(earlier, declared[..0]), (released, declared)] {
+    revision = put(ann, "/contracts/{id}/draft", json.encode(Draft { text })).at("revision").int()
+    _ = ann.post_json<Marked>("/contracts/{id}/versions", json.encode(NewRelease {
+      revision,
+      declared: admitted,
+    }))
+  }
+
+  _ = put(bo, "/contracts/{id}/last-read", json.encode(Marked { version: 1 }))
+  id
+}
+
+fn put(client: web.Client, path: Url, body: Str) -> json.Tree {
+  reply = client.request(path, web.Request {
+    method: "PUT",
+    body: :bytes("application/json", body.bytes),
+  })
+
+  json.decode<json.Tree>(reply.body)
+}
+
+fn expect_summary(client: web.Client, id: Str, summary: Str) {
+  script = client.get_json<Account>("/contracts/{id}/changes").script
+  if script[1] != summary { panic("the account begins with {script[1]}") }
+}
+
 fn main() {
   var server = start()
   (ann, bo) = (join("ann"), join("bo"))
-  contract = ann.post_json<Contract>("/contracts", json.encode(NewContract {
-    title: "Lease",
-    other_side: "bo",
-  }))
 
-  // The contract is really on the disk.
+  // The largest text: 20,000 lines and 500,000 bytes.
+  longest = List.filled_by(20_000, i => "Seller ships lot {i.zero_pad(6)}.").join("\n") + "\r"
+  renaming = Replacement { before: "Seller", after: "Vendor", everywhere: true }
+  renamed = negotiate(
+    ann,
+    bo,
+    longest,
+    longest.replace("Seller", "Vendor").replace("012345", "999999"),
+    [renaming],
+  )
+
+  // The longest list of declarations, made to fit almost anywhere.
+  crafted = List.filled_by(500, i => Replacement { before: "a ".repeat(i + 1), after: "b" })
+  repetitive = negotiate(ann, bo, "a ".repeat(250_000), "a b ".repeat(125_000), crafted)
+
+  // Thousands of different replacements of one word.
+  scattered = negotiate(
+    ann,
+    bo,
+    List.filled_by(16_000, i => "k{i} the m{i} n{i}").join("\n"),
+    List.filled_by(16_000, i => "k{i} w{i / 2} m{i} n{i}").join("\n"),
+    [],
+  )
+
+  // The releases are really on the disk.
   _ = exec.stop(server, :kill, 0s)
   server = start()
-  if bo.get_json<Contract>("/contracts/{contract.id}") != contract { panic("the contract is lost") }
+  expect_summary(bo, renamed, "2 changes, 1 undeclared.")
+  expect_summary(bo, repetitive, "1 change, 1 undeclared.")
+  expect_summary(bo, scattered, "8,000 changes, 8,000 undeclared.")
 
   // On Windows, :term is a kill.
   stopped = exec.stop(server, :term, 10s)

@@ -2,6 +2,9 @@
 import ./topics
 import ./words { Word }
 
+// A label is repeated in the names of the clauses under it, so a long word is never taken for one.
+const max_label_bytes = 20
+
 pub data Clause {
   line: Size,  // Counted from 0, with the blank lines.
   text: Str,
@@ -73,13 +76,14 @@ fn is_heading(word: Str) -> Bool { word.lower_ascii() is "section" | "clause" | 
 
 // Such as "3" or "12.4.1".
 fn is_numeral(word: Str) -> Bool {
-  word.split('.').all(part => 1 <= part.size <= 3 and part.bytes.all(c => c.is_digit()))
+  word.size <= max_label_bytes
+    and word.split('.').all(part => 1 <= part.size <= 3 and part.bytes.all(c => c.is_digit()))
 }
 
 // A single letter, or a Roman numeral.
 fn is_letters(word: Str) -> Bool {
   (word.size == 1 and word[0].is_letter())
-    or word.lower_ascii().bytes.all(c => c is 'i' | 'v' | 'x')
+    or (word.size <= max_label_bytes and word.lower_ascii().bytes.all(c => c is 'i' | 'v' | 'x'))
 }
 
 test "clauses are named as the contract numbers them" {
@@ -103,6 +107,7 @@ test "an amount or a reference at the start of a line isn't a label" {
     "500.",
     "Section 3 applies.",
     "(not) due",
+    "1.1.1.1.1.1.1.1.1.1.1 Rent",
   )
   expect read(line)[0].label_size == 0
 }
