@@ -17,6 +17,7 @@ pub fn of_changes(
   max_word_comparisons: Int = declarations.max_word_comparisons,
 ) -> Account {
   claim edits.apply(earlier, all_edits(result.changes)) is some(text) and text == released
+  claim has_urgent_first(result.changes)
 
   (before, after) = (Version(earlier), Version(released))
   checked = declarations.checkable(declared)
@@ -51,13 +52,16 @@ pub fn all_edits(listed: [Change]) -> List<Edit> { listed.flat_map(change => cha
 
 spec fn is_urgent(change: Change) -> Bool { change.is_undeclared or change.topics.size > 0 }
 
-fn urgent_first(listed: [Change]) -> List<Change> {
-  claim is_permutation(result, listed)
-  claim every later in 0..result.size {
+spec fn has_urgent_first(listed: [Change]) -> Bool {
+  every later in 0..listed.size {
     every sooner in 0..later {
-      if is_urgent(result[later]) { is_urgent(result[sooner]) }
+      if is_urgent(listed[later]) { is_urgent(listed[sooner]) }
     }
   }
+}
+
+fn urgent_first(listed: [Change]) -> List<Change> {
+  claim is_permutation(result, listed) and has_urgent_first(result)
 
   listed.sorted_by(change => rank(change.is_undeclared, not change.topics.is_empty()))
 }

@@ -68,7 +68,13 @@ pub fn Concordance.left_alone(
 
   var found = List<Size>()
   starts = @places.get(sought[0]) else return found
-  for at in starts {
+  for i, at in starts {
+    invariant found.size < limit
+    invariant every seen in found { @is_left_alone(seen, sought, replacement, replaced) }
+    invariant every seen in starts[..i] {
+      if @is_left_alone(seen, sought, replacement, replaced) { found.has(seen) }
+    }
+
     if not has_at(@keys, at, sought) or has_all(replaced, at, at + sought.size) { continue }
     if replacement.size == sought.size and has_at(@texts, at, replacement) { continue }
     found.push(at)
