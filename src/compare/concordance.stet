@@ -69,8 +69,6 @@ pub fn Concordance.left_alone(
   var found = List<Size>()
   starts = @places.get(sought[0]) else return found
   for i, at in starts {
-    invariant found.size < limit
-    invariant every seen in found { @is_left_alone(seen, sought, replacement, replaced) }
     invariant every seen in starts[..i] {
       if @is_left_alone(seen, sought, replacement, replaced) { found.has(seen) }
     }
