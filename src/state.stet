@@ -125,9 +125,8 @@ pub State is saved_state.Stored {
     State { seats, drafts, comments, releases } = after
 
     seated_at_opening = seats.all_changes(before.seats, ((member, contract), old_seat, _) => {
-      own_seat = (tx.user_id, contract)
       if old_seat is none {
-        seats.has(own_seat) and not before.seats.has(own_seat)
+        before.is_deserted(contract) and seats.has((tx.user_id, contract))
       } else {
         member == tx.user_id
       }

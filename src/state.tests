@@ -77,10 +77,11 @@ test "a member has at most 10,000 comments and 100 MB of text" {
   )
 }
 
-test "a side can't seat a third member, or unseat the other side" {
+test "nobody can seat a third member, or unseat the other side" {
   expect is_allowed("ann", state => open_contract(edit state, "sale"))
   expect is_allowed("ann", state => state.seats.remove(("ann", "lease")))
   expect not is_allowed("ann", state => add_seat(edit state, "cy", "lease", "ann"))
+  expect not is_allowed("cy", state => add_seat(edit state, "cy", "lease", "ann"))
   expect not is_allowed("ann", state => state.seats.remove(("bo", "lease")))
 }
 
