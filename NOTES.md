@@ -15,3 +15,26 @@
 4. An edit that the other side didn't admit to is called undeclared.
 5. I hear changed amounts, dates, negations and undeclared edits before anything else.
 6. A release never changes, and only the contract's two sides can see it.
+
+## Other rules
+- Any member can open a contract with any other, who sees its title at once.
+- A side has to mark the latest version as read before it releases, and its own release counts as
+  read. The mark never moves back, and the other side isn't shown it.
+- A release that changes nothing is refused, as is one after the other side has left.
+- A release is refused if a declaration quotes old wording that isn't in the latest version, or new
+  wording that isn't in the draft. One that quotes truly but fits no change is read out as not found.
+- Declarations count from every release that the account spans. A to B and then B to C cover A to C,
+  if B is quoted alike in both. A clause that's added and then edited has to be declared again whole.
+- An account checks at most the latest 2,000 declarations and 2 MB of them, with a bound on the work.
+  Past that, changes stay undeclared and the account says so.
+- The order is: undeclared amounts, dates and negations; other undeclared edits; declared amounts,
+  dates and negations; the rest. A length of time counts as a date. The vocabulary is English.
+- Changes to spacing and blank lines are one last change, and never count as undeclared.
+- "Everywhere" needs two places or more. The old words stop it if they're still there in any case, as
+  a plural or in a new clause, or if they were changed another way. A removed clause doesn't stop it.
+- A new or removed clause is read in full, however long. A first version is only announced.
+- Leaving a contract, or deleting an account, deletes that side's draft and comments. Releases stay
+  until both sides have left.
+- A text has at most 500,000 bytes and 20,000 lines, a release 500 declarations of 500,000 bytes in
+  all, a comment 8,000 bytes and a contract 1,000 versions. A member can open 5,000 contracts, and
+  keep 10,000 comments and 100 MB of drafts and releases.
