@@ -102,6 +102,42 @@ test "an occurrence that's left, added or changed otherwise stops it from being 
   expect heard(each(sale, sale + extra), renamed + extra)[0].ends_with("still appears in clause 4.")
 }
 
+// The changes when `before` becomes `after` in clauses 1 and 2, and clause 3 keeps `left`.
+fn changes_leaving(before: Str, after: Str, left: Str) -> List<Change> {
+  of_changes(
+    "1. The {before} is named.\n2. Each {before} is listed.\n3. All {left} count.",
+    "1. The {after} is named.\n2. Each {after} is listed.\n3. All {left} count.",
+    [],
+  ).changes
+}
+
+test "a plural or a singular that's left stops it from being everywhere" {
+  (before, after, left) = each(
+    ("Company", "Vendor", "Companies"),
+    ("Loss", "Claim", "Losses"),
+    ("Tax", "Levy", "TAXES"),
+    ("Parties", "Members", "Party"),
+    ("PO", "Order", "POs"),
+    ("Moneys", "Funds", "Monies"),
+    ("Cargoes", "Loads", "Cargos"),
+    ("Related Party", "Outside Firm", "related parties"),
+    ("Losses Payable", "Sums Due", "Loss Payable"),
+  )
+  found = changes_leaving(before, after, left)
+  expect found.size == 1 and not found[0].is_everywhere
+  expect found[0].sentences == [
+    "“{before}” becomes “{after}” 2 times, in clause 1 and clause 2.",
+    "The old wording still appears in clause 3.",
+  ]
+}
+
+test "a word that merely begins alike, or an irregular plural, doesn't stop it" {
+  (before, left) =
+    each(("Tax", "Taxpayers"), ("Rate", "Rat"), ("Plans", "Planes"), ("Appendix", "Appendices"))
+  expect changes_leaving(before, "Levy", left).flat_map(change => change.sentences)
+    == ["“{before}” becomes “Levy” everywhere, 2 times."]
+}
+
 test "a repeated change to a date is read in each of its contexts, with the undeclared one named" {
   terms = "1. Pay in 30 days.\n2. Give 30 days of notice.\n3. The fee is $30."
   expect of_changes(terms, terms.replace("30 days", "45 days"), [
