@@ -138,6 +138,27 @@ test "a word that merely begins alike, or an irregular plural, doesn't stop it" 
     == ["“{before}” becomes “Levy” everywhere, 2 times."]
 }
 
+// Stems of these letters are often short, or look like plurals already.
+type Letter = b | e | i | s | x | y
+type Stem = List<Letter> where 1 <= it.size <= 5
+
+test "no word is replaced everywhere while its other number is in the contract" (
+  letters: Stem,
+  is_singular_left: Bool,
+  is_shouted: Bool,
+) {
+  stem = letters.map(letter => letter.name).join("")
+  for (one, many) in [("", "s"), ("", "es"), ("y", "ies")] {
+    (gone, kept) = if is_singular_left { (many, one) } else { (one, many) }
+    for (start, end) in [("", ""), ("Net ", ""), ("", " Due")] {
+      (before, other) = ("{start}{stem}{gone}{end}", "{start}{stem}{kept}{end}")
+      found = changes_leaving(before, "Fund", if is_shouted { other.upper_ascii() } else { other })
+      expect found.size == 1 and not found[0].is_everywhere
+      expect found[0].sentences.has("The old wording still appears in clause 3.")
+    }
+  }
+}
+
 test "a repeated change to a date is read in each of its contexts, with the undeclared one named" {
   terms = "1. Pay in 30 days.\n2. Give 30 days of notice.\n3. The fee is $30."
   expect of_changes(terms, terms.replace("30 days", "45 days"), [
