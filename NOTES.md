@@ -10,7 +10,8 @@
 ## What must always hold
 1. The changes that I'm given, applied to the version that I last read, make the released text
    exactly.
-2. I'm told that a replacement happened everywhere only when no occurrence was left alone.
+2. I'm told that a replacement happened everywhere only when no occurrence was left alone, in the
+   singular or in a regular plural.
 3. The other side never sees my comments, or wording that I haven't released.
 4. An edit that the other side didn't admit to is called undeclared.
 5. I hear changed amounts, dates, negations and undeclared edits before anything else.
@@ -30,8 +31,9 @@
 - The order is: undeclared amounts, dates and negations; other undeclared edits; declared amounts,
   dates and negations; the rest. A length of time counts as a date. The vocabulary is English.
 - Changes to spacing and blank lines are one last change, and never count as undeclared.
-- "Everywhere" needs two places or more. The old words stop it if they're still there in any case, as
-  a plural or in a new clause, or if they were changed another way. A removed clause doesn't stop it.
+- "Everywhere" needs two places or more. The old words stop it if they're still there, even in a new
+  clause, or if they were changed another way. A removed clause doesn't stop it. Nor, when only a
+  word's case or number was changed, does a place that already has the new wording.
 - A new or removed clause is read in full, however long. A first version is only announced.
 - Leaving a contract, or deleting an account, deletes that side's draft and comments. Releases stay
   until both sides have left.

@@ -65,6 +65,13 @@ and `from` with the last page's `next`.
 
 A contract is plain text with **one clause on each line**, so don't wrap its lines.
 
+### How the wording is read
+
+**"Everywhere"** isn't said while the old wording remains, in any case, with any of its words in the
+singular or the plural. A plural adds "s" or "es", or turns a final "y" into "ies". Two spellings of
+one, in "os" and "oes" or in "ys" and "ies", count as each other too. Other plurals, such as
+"Appendices" and "Monies", aren't recognized. The rule goes by spelling, so "as" counts for "a".
+
 ### Declaring changes
 
 Each entry of `declared` quotes from one clause, and covers one place. To say which place, quote
@@ -92,8 +99,8 @@ Split the earlier text at each `\n`. Lines and UTF-8 bytes count from 0. Take al
 - Changes that are marked as undeclared, or as about an amount, a date or a negation, come before all
   the others. Which changes get those marks is only tested.
 - The search behind "everywhere" comes back empty only if no occurrence was left alone in the words
-  that it's given. Splitting the text into words, and choosing the sentence from the search's answer,
-  are only tested.
+  that it's given, in the singular or a regular plural, and it finds nothing else. Splitting the text
+  into words, ignoring their case, and choosing the sentence from the search's answer are only tested.
 - A stored draft or comment can be opened only for the member who owns it, and a release only for a
   member with a seat in its contract. This trusts sign-in, and doesn't follow text once it's opened.
 - The text that's picked for a release is its author's draft, at the revision that they named.

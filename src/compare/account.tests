@@ -118,7 +118,7 @@ test "a plural or a singular that's left stops it from being everywhere" {
     ("Tax", "Levy", "TAXES"),
     ("Parties", "Members", "Party"),
     ("PO", "Order", "POs"),
-    ("Moneys", "Funds", "Monies"),
+    ("Companies", "Vendors", "Companys"),
     ("Cargoes", "Loads", "Cargos"),
     ("Related Party", "Outside Firm", "related parties"),
     ("Losses Payable", "Sums Due", "Loss Payable"),
@@ -132,8 +132,13 @@ test "a plural or a singular that's left stops it from being everywhere" {
 }
 
 test "a word that merely begins alike, or an irregular plural, doesn't stop it" {
-  (before, left) =
-    each(("Tax", "Taxpayers"), ("Rate", "Rat"), ("Plans", "Planes"), ("Appendix", "Appendices"))
+  (before, left) = each(
+    ("Tax", "Taxpayers"),
+    ("Rate", "Rat"),
+    ("Plans", "Planes"),
+    ("Appendix", "Appendices"),
+    ("Moneys", "Monies"),
+  )
   expect changes_leaving(before, "Levy", left).flat_map(change => change.sentences)
     == ["“{before}” becomes “Levy” everywhere, 2 times."]
 }
@@ -152,7 +157,12 @@ test "no word is replaced everywhere while its other number is in the contract" 
     (gone, kept) = if is_singular_left { (many, one) } else { (one, many) }
     for (start, end) in [("", ""), ("Net ", ""), ("", " Due")] {
       (before, other) = ("{start}{stem}{gone}{end}", "{start}{stem}{kept}{end}")
-      found = changes_leaving(before, "Fund", if is_shouted { other.upper_ascii() } else { other })
+      left = "3. All {if is_shouted { other.upper_ascii() } else { other }} count."
+      found = of_changes(
+        "1. The {before} pays.\n2. Each {before} signs.\n{left}",
+        "1. The Fund pays.\n2. Each Fund signs.\n{left}",
+        [],
+      ).changes
       expect found.size == 1 and not found[0].is_everywhere
       expect found[0].sentences.has("The old wording still appears in clause 3.")
     }

@@ -1,16 +1,18 @@
 // Finds every occurrence of a phrase, which is what it takes to call a replacement "everywhere".
+import ./plurals
 import ./words
 
-// The words of a text, with the places at which each one's key occurs.
+// The words of a text, with the places at which each one's key occurs. A key is the word made
+// plain, so that "SELLER" is found as "Seller" is.
 pub type Concordance { texts: List<Text>, keys: List<Text>, places: Map<Text, List<Size>> }
   claim @keys.size == @texts.size
   claim every at in 0..@keys.size { @places.get(@keys[at]) is some(found) and found.has(at) }
 
 pub fn Concordance.new(take texts: List<Text>) -> Concordance {
   claim result.texts == old texts
-  claim every at in 0..result.texts.size { result.keys[at] == key(result.texts[at]) }
+  claim every at in 0..result.texts.size { result.keys[at] == words.plain(result.texts[at]) }
 
-  keys = texts.map(text => key(text))
+  keys = texts.map(text => words.plain(text))
   var places = Map<Text, List<Size>>()
   for at, word in keys {
     invariant every done in 0..at { places.get(keys[done]) is some(found) and found.has(done) }
@@ -19,12 +21,6 @@ pub fn Concordance.new(take texts: List<Text>) -> Concordance {
   }
 
   Concordance { texts, keys, places }
-}
-
-// "SELLER" and "Sellers" count as occurrences of "Seller".
-pub fn key(word: Str) -> Text {
-  plain = words.plain(word)
-  if plain.size > 3 { plain.trim_suffix("s") } else { plain }
 }
 
 spec fn is_at(text: [Text], at: Int, phrase: [Text]) -> Bool {
@@ -37,6 +33,26 @@ fn has_at(text: [Text], at: Size, phrase: [Text]) -> Bool {
   at <= text.size - phrase.size and text[at..at + phrase.size] == phrase
 }
 
+// Whether the phrase is here, with each of its words in the singular or the plural.
+spec fn occurs_at(text: [Text], at: Int, phrase: [Text]) -> Bool {
+  0 <= at
+    and at + phrase.size <= text.size
+    and every i in 0..phrase.size { plurals.are_forms(phrase[i], text[at + i]) }
+}
+
+// Whether the words from `at` on are each among their `forms`.
+fn has_forms_at(text: [Text], at: Size, forms: [List<Text>]) -> Bool {
+  claim result
+    == (at + forms.size <= text.size and every i in 0..forms.size { forms[i].has(text[at + i]) })
+
+  if at > text.size - forms.size { return false }
+  for i, choices in forms {
+    if not choices.has(text[at + i]) { return false }
+  }
+
+  true
+}
+
 // Whether the phrase with the keys `sought` occurs here, and isn't wholly among the `replaced`
 // words. When only its case or number was changed, a place that already reads as `replacement`
 // doesn't count.
@@ -47,7 +63,7 @@ spec fn Concordance.is_left_alone(
   replacement: [Text],
   replaced: Set<Int>,
 ) -> Bool {
-  is_at(@keys, at, sought)
+  occurs_at(@keys, at, sought)
     and not (replacement.size == sought.size and is_at(@texts, at, replacement))
     and any word in at..at + sought.size { not replaced.has(word) }
 }
@@ -66,19 +82,35 @@ pub fn Concordance.left_alone(
     if @is_left_alone(at, sought, replacement, replaced) { result.has(at) }
   }
 
+  forms = sought.map(word => plurals.forms(word))
   var found = List<Size>()
-  starts = @places.get(sought[0]) else return found
-  for i, at in starts {
-    invariant every seen in starts[..i] {
-      if @is_left_alone(seen, sought, replacement, replaced) { found.has(seen) }
+  for done, first in forms[0] {
+    invariant every at in found { @is_left_alone(at, sought, replacement, replaced) }
+    invariant found.size >= limit or every at in 0..@keys.size {
+      if @is_left_alone(at, sought, replacement, replaced) and forms[0][..done].has(@keys[at]) {
+        found.has(at)
+      }
     }
 
-    if not has_at(@keys, at, sought) or has_all(replaced, at, at + sought.size) { continue }
-    if replacement.size == sought.size and has_at(@texts, at, replacement) { continue }
-    found.push(at)
-    if found.size == limit { break }
+    starts = @places.get(first) else continue
+    var of_form = List<Size>()
+    for i, at in starts {
+      invariant every seen in of_form { @is_left_alone(seen, sought, replacement, replaced) }
+      invariant every seen in starts[..i] {
+        if @is_left_alone(seen, sought, replacement, replaced) { of_form.has(seen) }
+      }
+
+      if not has_forms_at(@keys, at, forms) or has_all(replaced, at, at + sought.size) { continue }
+      if replacement.size == sought.size and has_at(@texts, at, replacement) { continue }
+      of_form.push(at)
+      if of_form.size == limit { break }
+    }
+
+    found.append(of_form)
   }
 
+  found.sort()
+  found.truncate(limit)
   found
 }
 
@@ -94,6 +126,11 @@ fn has_all(replaced: Set<Int>, start: Int, end: Int) -> Bool {
 
 test "an occurrence is found in any case, and in the plural" {
   text = Concordance(["Seller", "pays", "SELLER", "and", "Sellers", "reseller"])
-  expect text.left_alone([key("Seller")], ["Vendor"], Set.of([0]), 9) == [2, 4]
-  expect text.left_alone([key("Seller")], ["SELLER"], Set.of([0]), 9) == [4]
+  expect text.left_alone(["seller"], ["Vendor"], Set.of([0]), 9) == [2, 4]
+  expect text.left_alone(["seller"], ["SELLER"], Set.of([0]), 9) == [4]
+}
+
+test "the first occurrences are found in the text's order, whichever form they have" {
+  text = Concordance(["Taxes", "Tax", "Taxes", "Tax", "Tax", "Tax"])
+  expect text.left_alone([each("tax", "taxes")], ["Levy"], Set(), 3) == [0, 1, 2]
 }

@@ -36,7 +36,7 @@ fn reach_of(places: [Rewording], earlier: Searched, released: Searched) -> Reach
     return :not_repeated_replacement
   }
 
-  sought = old_words.map(word => concordance.key(word.text))
+  sought = old_words.map(word => words.plain(word.text))
   replacement = new_words.map(word => copy word.text)
   left = released.whereabouts(sought, replacement, places.map(it => (it.after.line, it.hunk.after)))
   if left is some(where_left) { return :left(where_left) }
