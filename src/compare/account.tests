@@ -226,6 +226,38 @@ test "a moved clause is one change, and an edit inside it is another" {
   ]
 }
 
+const duties = "1. Duties\n(a) Seller shall:\n(i) ship goods;\n(b) Buyer shall:\n(i) pay $5;"
+
+test "sub-clauses with the same label are told apart by their paths" {
+  expect heard(duties, duties.replace("goods", "items").replace("$5", "$6")) == [
+    "Amount. In clause 1(b)(i), “5” becomes “6”. It now reads “(i) pay $6;”.",
+    "In clause 1(a)(i), “goods” becomes “items”. It now reads “(i) ship items;”.",
+  ]
+
+  longer = "{duties}\n(ii) sign."
+  expect heard(duties, longer) == ["Clause 1(b)(ii) is new. It reads “(ii) sign.”"]
+  expect heard(longer, duties) == ["The former clause 1(b)(ii) is removed. It read “(ii) sign.”"]
+}
+
+test "a path goes deeper and comes back" {
+  fees = """
+    4. Fees
+    (a) Buyer pays:
+    (i) for freight:
+    (A) by rail, $10;
+    (ii) for storage, $20;
+    (b) Seller pays $30.
+    """
+  expect heard(fees, fees.replace("0", "5")).map(line => copy line.cut(',').0)
+    == ["Amount. In clause 4(a)(i)(A)", "Amount. In clause 4(a)(ii)", "Amount. In clause 4(b)"]
+}
+
+test "the (i) after (h) is a letter" {
+  costs = "2. Costs\n(g) rail costs $1;\n(h) road costs $2;\n(i) air costs $3;\n(j) sea costs $4."
+  expect heard(costs, costs.replace("$3", "$9"))
+    == ["Amount. In clause 2(i), “3” becomes “9”. It now reads “air costs $9;”."]
+}
+
 test "a new or a removed clause is read in full" {
   expect heard(lease, "{lease}\n\n5. A late fee of 5% applies.") == [
     "Amount. Clause 5 is new. It reads “5. A late fee of 5% applies.”",
