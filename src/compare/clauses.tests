@@ -1,0 +1,106 @@
+// The labels of each kind of list, in order.
+fn label_lists() -> List<List<Text>> {
+  letters = "a b c d e f g h i j k l m n o p q r s t u v w x y z"
+  numerals = "i ii iii iv v vi vii viii ix x xi xii xiii xiv xv xvi xvii xviii xix xx xxi"
+  all: List<Text> = [
+    letters,
+    numerals,
+    letters.upper_ascii(),
+    numerals.upper_ascii(),
+    "1 2 3 4 5 6 7 8 9 10 11",
+  ]
+  all.map(list => list.words().map(label => copy label))
+}
+
+type Choice = Int where 0 <= it < 5
+type Count = Int where 1 <= it <= 25
+
+// What a drafter writes next: a list of a kind that isn't open, or more items of one that is.
+type Step = open_list(Choice) | go_on(Choice, Count) | unlabeled_line | numbered_clause
+type Steps = List<Step> where it.size <= 40
+
+// An open list, with the position of its latest item.
+data Open { kind: Int, item: Int = 0 }
+
+test "every sub-clause of an outline has the name that its drafter would cite" (steps: Steps) {
+  lists = label_lists()
+  var text = "1. Terms", names: List<Text> = ["clause 1"]
+  var section = 1, section_start = 0, open = List<Open>()
+  for step in steps {
+    for _ in 0..if step is :go_on(_, count) { count } else { 1 } {
+      held = open.map(it => copy lists[it.kind][it.item])
+      match step {
+        :open_list(kind) => {
+          if open.any(it => it.kind == kind) { break }
+          open.push(Open { kind })
+        }
+        :go_on(kind, _) => {
+          level =
+            open.find_where(it => it.kind == kind and it.item + 1 < lists[kind].size) else break
+          open.truncate(level + 1)
+          open[level].item += 1
+        }
+        :unlabeled_line => {
+          text.add("\nAnd so on.")
+          names.push("paragraph {names.size - section_start + 1} of clause {section}")
+          break
+        }
+        :numbered_clause => {
+          section += 1
+          section_start = names.size
+          open.clear()
+          text.add("\n{section}. Terms")
+          names.push("clause {section}")
+          break
+        }
+      }
+
+      path = open.map(it => copy lists[it.kind][it.item])
+      label = path[path.size - 1]
+
+      // The rule reads this Roman numeral as a letter, as the next test shows, so the outline ends.
+      if open[open.size - 1].kind is 1 | 3
+          and held.any(it => (it + label)[..] is "hi" | "uv" | "wx" | "HI" | "UV" | "WX") {
+        expect read(text).map(clause => clause.name) == names
+        return
+      }
+
+      text.add("\n({label}) goods")
+      names.push("clause {section}({path.join(")(")})")
+    }
+  }
+
+  expect read(text).map(clause => clause.name) == names
+}
+
+// The name of the last of some sub-clauses of clause 1.
+fn last_name(labels: Str) -> Text {
+  text = "1. Terms" + labels.words().map(label => "\n({label}) goods").join("")
+  found = read(text)
+  found[found.size - 1].name
+}
+
+test last_name {
+  "h i"       => "clause 1(i)"
+  "h i ii"    => "clause 1(i)(ii)"
+  "h 1 A i"   => "clause 1(i)"
+  "g i"       => "clause 1(g)(i)"
+  "h j i"     => "clause 1(j)(i)"
+  "u iv v"    => "clause 1(v)"
+  "w x"       => "clause 1(x)"
+  "H i"       => "clause 1(H)(i)"
+  "h I"       => "clause 1(h)(I)"
+  "a H I"     => "clause 1(a)(I)"
+  "a i A I 1" => "clause 1(a)(i)(A)(I)(1)"
+}
+
+test "a path needs no numbered clause above it, and a letter can have a line to itself" {
+  expect read("(a)\n(i) goods\n(b)\n(i) fees").map(clause => clause.name)
+    == ["clause (a)", "clause (a)(i)", "clause (b)", "clause (b)(i)"]
+}
+
+test "a bracketed number before an amount is a sub-clause if it begins or continues a list" {
+  text = "1. Fees\n(1) $500 now;\n(2) 30 days later:\n(A) rent, within\n(30) days;\n(B) tax."
+  expect read(text)[1..].map(clause => clause.name)
+    == ["clause 1(1)", "clause 1(2)", "clause 1(2)(A)", "paragraph 5 of clause 1", "clause 1(2)(B)"]
+}
