@@ -16,6 +16,7 @@
 4. An edit that the other side didn't admit to is called undeclared.
 5. I hear changed amounts, dates, negations and undeclared edits before anything else.
 6. A release never changes, and only the contract's two sides can see it.
+7. A sub-clause is named by its whole path.
 
 ## Other rules
 - Any member can open a contract with any other, who sees its title at once.
@@ -34,6 +35,8 @@
 - "Everywhere" needs two places or more. The old words stop it if they're still there, even in a new
   clause, or if they were changed another way. A removed clause doesn't stop it. Nor, when only a
   word's case or number was changed, does a place that already has the new wording.
+- A bracketed number that's alone on its line, or before an amount or a date, begins a sub-clause only
+  if it's (1) or the next in its list. So "(2) $500" can, and "(30) days" seldom does.
 - A new or removed clause is read in full, however long. A first version is only announced.
 - Leaving a contract, or deleting an account, deletes that side's draft and comments. Releases stay
   until both sides have left.

@@ -72,6 +72,12 @@ singular or the plural. A plural adds "s" or "es", or turns a final "y" into "ie
 one, in "os" and "oes" or in "ys" and "ies", count as each other too. Other plurals, such as
 "Appendices" and "Monies", aren't recognized. The rule goes by spelling, so "as" counts for "a".
 
+**A sub-clause** is named by its whole path, as in "clause 4(a)(i)(A)". A bracketed label is a small or
+capital letter, a small or capital Roman numeral, or a number. A kind that isn't in the path goes a
+level deeper, and one that is replaces that level and ends those below. A numbered clause begins a new
+path. (i), (v) and (x) are letters just when the path holds (h), (u) or (w), and capitals go likewise.
+So a Roman (i) under 1(h) is misnamed "clause 1(i)". "(aa)" isn't recognized as a label.
+
 ### Declaring changes
 
 Each entry of `declared` quotes from one clause, and covers one place. To say which place, quote
@@ -112,7 +118,7 @@ Split the earlier text at each `\n`. Lines and UTF-8 bytes count from 0. Take al
   add a seat to an existing contract.
 
 **Only tested**
-- The sentences, the pairing of clauses, and the matching of declarations to edits.
+- The sentences, the naming and pairing of clauses, and the matching of declarations to edits.
 - That the other side's replies are the same whether or not there's a private draft or comment, and
   that a declaration can't quote unreleased wording.
 - Releases that race, crash or are retried, and the largest texts, which take about a second.

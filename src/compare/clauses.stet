@@ -20,6 +20,7 @@ pub fn Clause.body(self) -> [Word] { @words[@label_size..] }
 pub fn read(text: Str) -> List<Clause> {
   var found = List<Clause>()
   var section = "", paragraph = 0  // The last numbered clause, and how far into it this one is.
+  var path = SubClausePath {}
   for line, line_text in text.split('\n').list() {
     line_words = words.split(line_text)
     if line_words.is_empty() { continue }
@@ -32,11 +33,15 @@ pub fn read(text: Str) -> List<Clause> {
       "paragraph {paragraph} of clause {section}"
     }
 
-    if label_size > 0 and line_words[0].text == "(" {
-      name = "clause {section}({line_words[1].text})"
+    // "(b)" alone and "(2) $500" are compared as wording, but they're sub-clauses all the same.
+    if bracketed_start(line_words) is some(label)
+        and (label_size > 0 or is_letters(label) or path.expects_number(label)) {
+      path.enter(label)
+      name = "clause {section}{path.text()}"
     } else if label_size > 0 {
       section = copy line_words[if is_heading(line_words[0].text) { 1 } else { 0 }].text
       paragraph = 1
+      path = SubClausePath {}
       name = "clause {section}"
     }
 
@@ -44,6 +49,44 @@ pub fn read(text: Str) -> List<Clause> {
   }
 
   found
+}
+
+fn bracketed_start(line: [Word]) -> Str? {
+  if line.size >= 3 and line[0].text == "(" and line[2].text == ")" { line[1].text } else { none }
+}
+
+type LabelKind = small_letter | small_roman | capital_letter | capital_roman | number
+data Level { kind: LabelKind, label: Text }
+
+// The bracketed labels from a numbered clause down to a sub-clause, as in "(a)(i)".
+type SubClausePath { levels: List<Level> = [] }
+
+fn SubClausePath.text(self) -> Text { @levels.map(level => "({level.label})").join("") }
+
+fn SubClausePath.enter(edit self, label: Str) {
+  kind = @kind_of(label)
+  if @levels.find_where(level => level.kind == kind) is some(at) { @levels.truncate(at) }
+  @levels.push(Level { kind, label })
+}
+
+fn SubClausePath.kind_of(self, label: Str) -> LabelKind {
+  if is_numeral(label) { return :number }
+
+  follows_its_letter = label.size == 1
+    and @levels.any(level => level.label.size == 1 and level.label[0] + 1 == label[0])
+  is_capital = words.is_capitalized(label)
+  if is_roman(label) and not follows_its_letter {
+    if is_capital { :capital_roman } else { :small_roman }
+  } else {
+    if is_capital { :capital_letter } else { :small_letter }
+  }
+}
+
+// Whether the word is a number that would begin a list, or continue the one in the path.
+fn SubClausePath.expects_number(self, word: Str) -> Bool {
+  is_numeral(word)
+    and word.to_int() is some(number)
+    and (number == 1 or @levels.any(level => level.label.to_int() == number - 1))
 }
 
 // A change to a label is reported as renumbering, so a line that may begin with an amount, as in
@@ -81,9 +124,10 @@ fn is_numeral(word: Str) -> Bool {
 }
 
 // A single letter, or a Roman numeral.
-fn is_letters(word: Str) -> Bool {
-  (word.size == 1 and word[0].is_letter())
-    or (word.size <= max_label_bytes and word.lower_ascii().bytes.all(c => c is 'i' | 'v' | 'x'))
+fn is_letters(word: Str) -> Bool { (word.size == 1 and word[0].is_letter()) or is_roman(word) }
+
+fn is_roman(word: Str) -> Bool {
+  word.size <= max_label_bytes and word.lower_ascii().bytes.all(c => c is 'i' | 'v' | 'x')
 }
 
 test "clauses are named as the contract numbers them" {

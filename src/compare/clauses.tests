@@ -104,3 +104,7 @@ test "a bracketed number before an amount is a sub-clause if it begins or contin
   expect read(text)[1..].map(clause => clause.name)
     == ["clause 1(1)", "clause 1(2)", "clause 1(2)(A)", "paragraph 5 of clause 1", "clause 1(2)(B)"]
 }
+
+test "a long word never joins a path, where it would be repeated in each name" {
+  expect last_name("{each("0".repeat(30) + "1", "i".repeat(30))} a") == "clause 1(a)"
+}
