@@ -71,6 +71,19 @@ test "amounts, dates and negations are heard before other wording" {
   ]
 }
 
+test "a number in a list of sections is no amount, but the one after the list is" {
+  terms = "9. Sections 2, 5 and 7 survive.\n10. Under Sections 2 and 3, 500 units are due."
+  expect of_changes(terms, terms.replace("7", "8").replace("500", "600"), []).script() == [
+    "2 changes, 2 undeclared.",
+    "Change 1. Undeclared. Amount. In clause 10, “500” becomes “600”. It now reads “2 and 3, 600 units are due.”",
+    "Change 2. Undeclared. In clause 9, “7” becomes “8”. It now reads “2, 5 and 8 survive.”",
+    "End of changes.",
+  ]
+
+  expect heard(lease, "{lease}\n5. Clauses 1 and 3 survive.")
+    == ["Clause 5 is new. It reads “5. Clauses 1 and 3 survive.”"]
+}
+
 const sale =
   "1. Seller ships the goods.\n2. The Seller's agent packs them.\n3. Buyer pays Seller on arrival."
 
