@@ -1,4 +1,5 @@
 import ./declarations { Quotation, Replacement }
+import ./topics { Topic }
 import ./words
 
 const lease = """
@@ -82,6 +83,58 @@ test "a number in a list of sections is no amount, but the one after the list is
 
   expect heard(lease, "{lease}\n5. Clauses 1 and 3 survive.")
     == ["Clause 5 is new. It reads “5. Clauses 1 and 3 survive.”"]
+}
+
+type Heading = sections | clauses | articles | paragraphs | schedules | exhibits
+type SectionNumber = Int where 1 <= it <= 2_100
+type Cited = List<SectionNumber> where 1 <= it.size <= 12
+
+table LastJoint | text: Str {
+  comma         | ","
+  by_and        | " and"
+  by_comma_and  | ", and"
+  by_or         | " OR"
+  by_to         | " to"
+  by_through    | " through"
+}
+
+test "no number in a list of references has a topic, and a real one right after it does" (
+  heading: Heading,
+  is_shouted: Bool,
+  cited: Cited,
+  joint: LastJoint,
+) {
+  start = "1. Under {if is_shouted { heading.name.upper_ascii() } else { copy heading.name }}"
+  numbers = cited.map(number => "{number}")
+  citing = "{start} {joined(numbers, joint)}"
+  for at in 0..numbers.size {
+    revised = List.filled_by(numbers.size, i => numbers[i] + if i == at { ".1" } else { "" })
+    found = of_changes("{citing} it ends.", "{start} {joined(revised, joint)} it ends.", []).changes
+    expect found.size == 1 and found[0].is_undeclared and found[0].topics == []
+  }
+
+  var sequels: List<(Text, Topic)> = [
+    (", $#", :amount),
+    (", #%", :amount),
+    (" and # dollars", :amount),
+    (" # units", :amount),
+    (", # business days", :date),
+    (" or # March", :date),
+  ]
+  if numbers.size > 1 and joint is not :comma {
+    sequels.append([(", # units", :amount), (" and # units", :amount)])
+  }
+
+  for (sequel, topic) in sequels {
+    terms = "{citing}{sequel} will do."
+    found = of_changes(terms.replace("#", "20"), terms.replace("#", "25"), []).changes
+    expect found.size == 1 and found[0].topics == [topic]
+  }
+}
+
+fn joined(numbers: [Text], joint: LastJoint) -> Text {
+  last = numbers.size - 1
+  if last == 0 { numbers[0] } else { "{numbers[..last].join(", ")}{joint.text} {numbers[last]}" }
 }
 
 const sale =

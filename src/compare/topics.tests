@@ -36,3 +36,33 @@ test "other wording has no topic" {
   expect topics_of("Buyer shall pay", "shall", "may") == []
   expect topics_of("under Section 4", "4", "5") == []
 }
+
+test "a number with a measure of its own is no reference, even where a list could go on" {
+  amount = each(
+    "5 million shares",
+    "5 per cent",
+    "5 (five) percent",
+    "5-10%",
+    "5 1/2 percent",
+    "5 U.S. dollars",
+    "5 € 30 days later",
+  )
+  expect topics_of("Sections 2, {amount}", "5", "6") == [:amount]
+  expect topics_of("Sections 2 and {each("twenty-five percent", "twenty ($20)")}", "twenty", "ten")
+    == [:amount]
+  expect topics_of("Sections 2 and USD500", "USD500", "USD600") == [:amount]
+  expect topics_of("send the Schedules twice", "twice", "once") == [:amount]
+}
+
+test "a date or a length of time is no reference" {
+  date = each("15 days", "15-day", "15 (fifteen) calendar days", "15 May", "15/1/2027")
+  expect topics_of("{each("Sections", "Schedules", "Sections 2 and")} {date}", "15", "16")
+    == [:date]
+}
+
+test "a reference doesn't take its measure from what follows it" {
+  sequel = each("$500", "30 days", "ten days", "(30 days)", "immediately", "twice", ". Days")
+  expect topics_of("Schedules 2 and 7 {sequel}", "7", "8") == []
+  expect topics_of("Articles One and Two", "Two", "Six") == []
+  expect topics_of("Sections 2001 and 2002", "2002", "2003") == []
+}
