@@ -14,7 +14,8 @@
    singular or in a regular plural.
 3. The other side never sees my comments, or wording that I haven't released.
 4. An edit that the other side didn't admit to is called undeclared.
-5. I hear changed amounts, dates, negations and undeclared edits before anything else.
+5. I hear changed amounts, dates, negations and undeclared edits before anything else, even right after
+   a list of references.
 6. A release never changes, and only the contract's two sides can see it.
 7. A sub-clause is named by its whole path.
 

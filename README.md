@@ -78,6 +78,14 @@ level deeper, and one that is replaces that level and ends those below. A number
 path. (i), (v) and (x) are letters just when the path holds (h), (u) or (w), and capitals go likewise.
 So a Roman (i) under 1(h) is misnamed "clause 1(i)". "(aa)" isn't recognized as a label.
 
+**A list of references** follows "Sections", "Clauses", "Articles", "Paragraphs", "Schedules" or
+"Exhibits", and its numbers aren't called amounts. They're joined by commas, up to the one after the
+first "and", "or", "to" or "through". A number with a currency, a percent or a unit of time stays an
+amount or a date, as do "5 million" and "15 May". Any other quantity where the list could go on, as in
+"Sections 2, 3, 500 units", is taken for a reference. Anything else ends the list, so the 5 in
+"Sections 2(a), 5" or "Sections 2-5" is called an amount. Either way, the change is read out and has
+to be declared.
+
 ### Declaring changes
 
 Each entry of `declared` quotes from one clause, and covers one place. To say which place, quote

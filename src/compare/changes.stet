@@ -1,5 +1,6 @@
 // Turns each difference into a change: its sentences, and the exact edits that they describe.
 import json { Json }
+import ./clauses { Clause }
 import ./comparison { Comparison, LoneClause, MovedClause, Rewording }
 import ./declarations { Unfound }
 import ./edits { Addition, Edit, Move, Removal }
@@ -109,15 +110,19 @@ fn what_happened(before: [Word], after: [Word]) -> Text {
 fn topics_of(place: Rewording) -> List<Topic> {
   (before, after) = (place.hunk.before, place.hunk.after)
   topics.of_change(
-    Passage { clause: place.before.words, start: before.start, end: before.end },
-    Passage { clause: place.after.words, start: after.start, end: after.end },
+    passage(place.before, before.start, before.end),
+    passage(place.after, after.start, after.end),
   )
 }
 
 fn topics_in(lone: LoneClause) -> List<Topic> {
   clause = lone.clause
-  body = Passage { clause: clause.words, start: clause.label_size, end: clause.words.size }
+  body = passage(clause, clause.label_size, clause.words.size)
   topics.of_change(Passage { ..body, end: body.start }, body)
+}
+
+fn passage(clause: Clause, start: Int, end: Int) -> Passage {
+  Passage { clause: clause.words, listed_references: clause.listed_references, start, end }
 }
 
 // A whole clause is read in full, since a shortened one could hide what matters.

@@ -11,6 +11,9 @@ pub data Clause {
   words: List<Word>,
   label_size: Size,  // How many of the words are its number, such as "3.1" or "(a)".
   name: Text,        // What a listener hears it called.
+
+  // Which of the words are the numbers of a list such as "Sections 2 and 5".
+  listed_references: Set<Int>,
 }
 
 pub fn Clause.label(self) -> [Word] { @words[..@label_size] }
@@ -45,7 +48,14 @@ pub fn read(text: Str) -> List<Clause> {
       name = "clause {section}"
     }
 
-    found.push(Clause { line, text: line_text, words: line_words, label_size, name })
+    found.push(Clause {
+      line,
+      text: line_text,
+      words: line_words,
+      label_size,
+      name,
+      listed_references: topics.listed_references(line_words),
+    })
   }
 
   found

@@ -15,20 +15,32 @@ const number_words = word_set("""
   ninth tenth eleventh twelfth fifteenth twentieth thirtieth double triple once twice
   """)
 
+// These number words never stand for a section.
+const scale_words = word_set("hundred thousand million billion trillion")
+const multiple_words = word_set("half quarter double triple once twice")
+
 const unit_words = word_set("""
   % percent dollar dollars cent cents euro euros pound pounds pence yen usd eur gbp jpy chf cad aud cny
   """)
 
-const date_words = word_set("""
+const calendar_words = word_set("""
   january february march april june july august september october november december
   jan feb mar apr jun jul aug sep sept oct nov dec
   monday tuesday wednesday thursday friday saturday sunday noon midnight
   minute minutes hour hours day days week weeks month months year years anniversary
+  """)
+
+// These are about time too, but aren't units of it.
+const timing_words = word_set("""
   hourly daily weekly monthly quarterly annual annually yearly immediately perpetual perpetuity
   """)
 
 // These can stand between a number and its unit of time, as in "ten business days".
 const period_words = word_set("business calendar working consecutive full ( ) -")
+
+// So can these, or before its currency or percent, as in "5 per cent" or "500 US dollars".
+const qualifier_words =
+  word_set("banking trading additional / per us u s united states canadian australian")
 
 const negation_words = word_set("""
   no not non never none nor neither nothing nobody cannot without unless except excluding
@@ -36,14 +48,19 @@ const negation_words = word_set("""
 
 const negating_prefixes: List<Text> = ["un", "non", "in", "im", "il", "ir", "dis"]
 
-const reference_words =
-  word_set("section sections clause clauses article paragraph schedule exhibit §")
+const reference_words = word_set("section clause article paragraph schedule exhibit §")
+const reference_list_words = word_set("sections clauses articles paragraphs schedules exhibits")
+const list_ending_words = word_set("and or to through")
+
+// How far after a number its unit is looked for.
+const max_words_to_unit = 8
 
 // The topics of a change from `before` to `after`.
 pub fn of_change(before: Passage, after: Passage) -> List<Topic> {
   var found = Set<Topic>()
   for passage in [before, after] {
     for at in passage.start..passage.end {
+      if passage.listed_references.has(at) { continue }
       if topic_at(passage.clause, at) is some(topic) { found.add(topic) }
     }
   }
@@ -54,7 +71,7 @@ pub fn of_change(before: Passage, after: Passage) -> List<Topic> {
 }
 
 // Some of a clause's words. The others are there because they say what a number measures.
-pub data Passage { clause: [Word], start: Int, end: Int }
+pub data Passage { clause: [Word], listed_references: read Set<Int>, start: Int, end: Int }
 
 fn Passage.plain_words(self) -> Set<Text> {
   Set.of(@clause[@start..@end].map(word => words.plain(word.text)))
@@ -81,6 +98,64 @@ pub fn topic_at(clause: [Word], at: Int) -> Topic? {
   if is_in_date(clause, at) { :date } else { :amount }
 }
 
+// The positions of the numbers in each list such as "Sections 2, 5 and 7". They're found once for a
+// clause, since looking back from each number of a long list would take too long.
+pub fn listed_references(clause: [Word]) -> Set<Int> {
+  var found = Set<Int>()
+  for start, word in clause {
+    if not reference_list_words.has(words.plain(word.text)) { continue }
+
+    var at: Int = start + 1, is_last = false
+    while could_be_reference(clause, at) {
+      found.add(at)
+      if is_last { break }
+
+      has_comma = plain_at(clause, at + 1) == ","
+      at += if has_comma { 2 } else { 1 }
+      is_last = list_ending_words.has(plain_at(clause, at))
+      if is_last { at += 1 } else if not has_comma { break }
+    }
+  }
+
+  found
+}
+
+// Whether there's a number at `at` that has no currency, percent or unit of time of its own.
+fn could_be_reference(clause: [Word], at: Int) -> Bool {
+  number = plain_at(clause, at)
+  if not is_number(number) or scale_words.has(number) or multiple_words.has(number) { return false }
+  if is_unit(number.trim_chars(figures)) or is_in_numeric_date(clause, at) { return false }
+
+  for next in at + 1..=at + max_words_to_unit {
+    // One in words goes on, as "twenty-five" and "twenty ($20)" do.
+    if not number_words.has(number) and begins_other_number(clause, next) { break }
+
+    word = plain_at(clause, next)
+    if is_unit(word) or scale_words.has(word) or is_calendar_word(clause, next) { return false }
+
+    is_qualifier =
+      qualifier_words.has(word) or (word == "." and plain_at(clause, next - 1)[..] is "u" | "s")
+    if not is_number(word) and not period_words.has(word) and not is_qualifier { break }
+  }
+
+  true
+}
+
+const figures = ascii_set("0123456789.,")
+
+// After a number in figures, "$500" and "30" begin another, but "-10", "(five)" and "1/2" don't.
+fn begins_other_number(clause: [Word], at: Int) -> Bool {
+  (word, following) = (plain_at(clause, at), plain_at(clause, at + 1))
+  if is_unit(word) {
+    return is_number(following) and clause[at].end() == clause[at + 1].start
+  }
+
+  is_number(word)
+    and not scale_words.has(word)
+    and plain_at(clause, at - 1)[..] is not "-" | "/"
+    and following[..] is not ")" | "/"
+}
+
 // Returns "" for a position outside the clause.
 fn plain_at(clause: [Word], at: Int) -> Text { words.plain(clause.get(at)?.text else "") }
 
@@ -93,9 +168,13 @@ fn is_unit(word: Str) -> Bool {
   unit_words.has(word) or word.char_list().any(c => unicode.category(c) is :currency_symbol)
 }
 
-// The month of May is told from the verb by its capital.
 fn is_date_word(clause: [Word], at: Int) -> Bool {
-  date_words.has(plain_at(clause, at)) or clause.get(at)?.text == "May"
+  is_calendar_word(clause, at) or timing_words.has(plain_at(clause, at))
+}
+
+// The month of May is told from the verb by its capital.
+fn is_calendar_word(clause: [Word], at: Int) -> Bool {
+  calendar_words.has(plain_at(clause, at)) or clause.get(at)?.text == "May"
 }
 
 // Whether the number at `at` is part of a date, or of a length of time.
@@ -103,24 +182,24 @@ fn is_in_date(clause: [Word], at: Int) -> Bool {
   word = plain_at(clause, at)
   if is_unit(plain_at(clause, at - 1)) or is_unit(plain_at(clause, at + 1)) { return false }
   if word.size == 4 and word.to_int() is some(1900..=2199) { return true }
-  if is_date_word(clause, at - 1) { return true }
-
-  // It's one of the three numbers in 2027-01-08 or 1/8/27.
-  for start in [at - 4, at - 2, at] {
-    separator = plain_at(clause, start + 1)
-    if separator is "-" | "/"
-        and plain_at(clause, start + 3) == separator
-        and [0, 2, 4].all(offset => plain_at(clause, start + offset).to_int() is not none) {
-      return true
-    }
-  }
+  if is_date_word(clause, at - 1) or is_in_numeric_date(clause, at) { return true }
 
   // A unit of time follows, as in "forty-five (45) business days".
-  for next in at + 1..at + 9 {
+  for next in at + 1..=at + max_words_to_unit {
     if is_date_word(clause, next) { return true }
     following = plain_at(clause, next)
     if not period_words.has(following) and not is_number(following) { break }
   }
 
   false
+}
+
+// Whether it's one of the three numbers in 2027-01-08 or 1/8/27.
+fn is_in_numeric_date(clause: [Word], at: Int) -> Bool {
+  [at - 4, at - 2, at].any(start => {
+    separator = plain_at(clause, start + 1)
+    separator is "-" | "/"
+      and plain_at(clause, start + 3) == separator
+      and [0, 2, 4].all(offset => plain_at(clause, start + offset).to_int() is not none)
+  })
 }

@@ -3,9 +3,20 @@ fn topics_of(clause: Str, before: Str, after: Str) -> List<Topic> {
   revised = clause.replace_first(before, after)
   start = words.split(clause.cut_text(before).0).size
   (old_words, new_words) = (words.split(clause), words.split(revised))
+  (old_listed, new_listed) = (listed_references(old_words), listed_references(new_words))
   of_change(
-    Passage { clause: old_words, start, end: start + words.split(before).size },
-    Passage { clause: new_words, start, end: start + words.split(after).size },
+    Passage {
+      clause: old_words,
+      listed_references: old_listed,
+      start,
+      end: start + words.split(before).size,
+    },
+    Passage {
+      clause: new_words,
+      listed_references: new_listed,
+      start,
+      end: start + words.split(after).size,
+    },
   )
 }
 
