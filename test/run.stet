@@ -99,12 +99,17 @@ fn main() {
     [],
   )
 
+  // The longest list of references, with every other one changed.
+  citing = "Sections " + "1, 2, ".repeat(83_000)
+  cited = negotiate(ann, bo, citing, citing.replace("2", "3"), [])
+
   // The releases are really on the disk.
   _ = exec.stop(server, :kill, 0s)
   server = start()
   expect_summary(bo, renamed, "2 changes, 1 undeclared.")
   expect_summary(bo, repetitive, "1 change, 1 undeclared.")
   expect_summary(bo, scattered, "8,000 changes, 8,000 undeclared.")
+  expect_summary(bo, cited, "1 change, 1 undeclared.")
 
   // On Windows, :term is a kill.
   stopped = exec.stop(server, :term, 10s)
