@@ -83,23 +83,32 @@ pub fn Concordance.left_alone(
   }
 
   forms = sought.map(word => plurals.forms(word))
+
+  // Starting from the rarest word leaves the fewest places to look at.
+  rarest = forms.find_min_by(choices => choices.sum(form => @places.get(form)?.size else 0))
+    else panic("the phrase has a word")
+
   var found = List<Size>()
-  for done, first in forms[0] {
+  for done, form in forms[rarest] {
     invariant every at in found { @is_left_alone(at, sought, replacement, replaced) }
     invariant found.size >= limit or every at in 0..@keys.size {
-      if @is_left_alone(at, sought, replacement, replaced) and forms[0][..done].has(@keys[at]) {
+      if @is_left_alone(at, sought, replacement, replaced)
+          and forms[rarest][..done].has(@keys[at + rarest]) {
         found.has(at)
       }
     }
 
-    starts = @places.get(first) else continue
+    spots = @places.get(form) else continue
     var of_form = List<Size>()
-    for i, at in starts {
+    for i, spot in spots {
       invariant every seen in of_form { @is_left_alone(seen, sought, replacement, replaced) }
-      invariant every seen in starts[..i] {
-        if @is_left_alone(seen, sought, replacement, replaced) { of_form.has(seen) }
+      invariant every seen in spots[..i] {
+        if @is_left_alone(seen - rarest, sought, replacement, replaced) {
+          of_form.has(seen - rarest)
+        }
       }
 
+      at = Size.of(spot - rarest) else continue
       if not has_forms_at(@keys, at, forms) or has_all(replaced, at, at + sought.size) { continue }
       if replacement.size == sought.size and has_at(@texts, at, replacement) { continue }
       of_form.push(at)
