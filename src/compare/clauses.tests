@@ -23,6 +23,12 @@ type Steps = List<Step> where it.size <= 40
 data Open { kind: Int, item: Int = 0 }
 
 test "every sub-clause of an outline has the name that its drafter would cite" (steps: Steps) {
+  (text, names) = outline(steps)
+  expect read(text).map(clause => clause.name) == names
+}
+
+// The text that the steps write, and the name of each of its lines.
+fn outline(steps: [Step]) -> (Text, List<Text>) {
   lists = label_lists()
   var text = "1. Terms", names: List<Text> = ["clause 1"]
   var section = 1, section_start = 0, open = List<Open>()
@@ -61,8 +67,7 @@ test "every sub-clause of an outline has the name that its drafter would cite" (
       // The rule reads this Roman numeral as a letter, as the next test shows, so the outline ends.
       if open[open.size - 1].kind is 1 | 3
           and held.any(it => (it + label)[..] is "hi" | "uv" | "wx" | "HI" | "UV" | "WX") {
-        expect read(text).map(clause => clause.name) == names
-        return
+        return (text, names)
       }
 
       text.add("\n({label}) goods")
@@ -70,7 +75,7 @@ test "every sub-clause of an outline has the name that its drafter would cite" (
     }
   }
 
-  expect read(text).map(clause => clause.name) == names
+  (text, names)
 }
 
 // The name of the last of some sub-clauses of clause 1.
