@@ -1,11 +1,10 @@
 # Notes
 
 ## Open questions about the spec
-- **What form does a list of admitted changes take?** Prose can't be checked, so each entry quotes
-  the wording that it replaces, adds, removes or moves.
-- **When has a version been read?** When its recipient says so. Fetching it isn't enough, since a
-  listener can be interrupted.
-- **Can a side be several people?** Here each side is one account.
+- **Should "Sections 2(a), 5(b) and 7" or "Sections 2-5" be a list of references?** A list is only
+  numbers joined by commas, so after the first, those numbers are called amounts.
+- **Should a measure count after a singular too?** The 30 in "send the Schedule 30 days before" is
+  taken for a reference, so its change is read out with no "Date".
 
 ## What must always hold
 1. The changes that I'm given, applied to the version that I last read, make the released text
@@ -20,6 +19,8 @@
 7. A sub-clause is named by its whole path.
 
 ## Other rules
+- Each side is one account.
+- A version is read when its recipient marks it. Fetching it isn't enough.
 - Any member can open a contract with any other, who sees its title at once.
 - A side has to mark the latest version as read before it releases, and its own release counts as
   read. The mark never moves back, and the other side isn't shown it.

@@ -129,4 +129,4 @@ Split the earlier text at each `\n`. Lines and UTF-8 bytes count from 0. Take al
 - The sentences, the naming and pairing of clauses, and the matching of declarations to edits.
 - That the other side's replies are the same whether or not there's a private draft or comment, and
   that a declaration can't quote unreleased wording.
-- Releases that race, crash or are retried, and the largest texts, which take about a second.
+- Releases that race, crash or are retried, and the largest texts, which take a second or two.
