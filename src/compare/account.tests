@@ -324,6 +324,56 @@ test "the (i) after (h) is a letter" {
     == ["Amount. In clause 2(i), “3” becomes “9”. It now reads “air costs $9;”."]
 }
 
+// Where each change is said to be, when $10, $11 and $12 become $20, $21 and $22.
+fn where_prices_rise(terms: Str) -> List<Text> {
+  heard(terms, terms.replace("$1", "$2"))
+    .map(line => copy line.cut(',').0.trim_prefix("Amount. In "))
+}
+
+test "a label after its parent's heading joins the path" {
+  terms = """
+    Section 2.1 Payment. (a) Buyer shall pay:
+    (i) a deposit of $10;
+    (b) Seller shall refund $11 and:
+    (i) a fee of $12.
+    """
+  expect where_prices_rise(terms) == ["clause 2.1(a)(i)", "clause 2.1(b)", "clause 2.1(b)(i)"]
+}
+
+test "a label directly after its parent's joins the path" {
+  terms = """
+    1. (a) Buyer shall pay:
+    (i) a deposit of $10;
+    (b)(i) Seller shall pay:
+    (A) a fee of $11;
+    (ii) Agent shall pay $12.
+    """
+  expect where_prices_rise(terms) == ["clause 1(a)(i)", "clause 1(b)(i)(A)", "clause 1(b)(ii)"]
+}
+
+test "a number before (a) is its clause's number, and a change to it is a renumbering" {
+  terms = "3.1 Goods are sold.\n3.2{each(" ", "")}(a) Buyer pays $10.\n(b) Seller pays $11."
+  expect where_prices_rise(terms) == ["clause 3.2", "clause 3.2(b)"]
+  expect heard(terms, terms.replace("3.2", "3.3"))
+    == ["The former clause 3.2 is now numbered “3.3”."]
+}
+
+test "an (i) on the line of (h) is Roman" {
+  terms = """
+    4. Fees
+    (h) Freight. (i) Buyer pays:
+    (A) by rail, $10;
+    (ii) Seller pays $11.
+    (i) Storage costs $12.
+    """
+  expect where_prices_rise(terms) == ["clause 4(h)(i)(A)", "clause 4(h)(ii)", "clause 4(i)"]
+}
+
+test "a label in the middle of a sentence leaves the path alone" {
+  expect where_prices_rise("5. If Seller (a) is late or (b) fails, it pays:\n(i) a fee of $10.")
+    == ["clause 5(i)"]
+}
+
 test "a new or a removed clause is read in full" {
   expect heard(lease, "{lease}\n\n5. A late fee of 5% applies.") == [
     "Amount. Clause 5 is new. It reads “5. A late fee of 5% applies.”",
