@@ -15,28 +15,50 @@ fn label_lists() -> List<List<Text>> {
 type Choice = Int where 0 <= it < 5
 type Count = Int where 1 <= it <= 25
 
+// Where a list's first label is, in relation to its parent's.
+type Place = next_line | touching | spaced | after_heading
+
+const clause_numbers: List<Text> = ["#.", "#)", "#", "Section #", "ARTICLE #:"]
+
+// What follows the labels of each line. Those in it are only mentioned.
+table Wording | text: Str {
+  plain       | " Goods"
+  listing     | " If Seller (a) fails, (i) stops or (1) sells, it pays:"
+  citing      | " Goods go. See (A) and (I)."
+  late        | " Goods go. Fees stay. (a) Tax. (i) Duty."
+}
+
 // What a drafter writes next: a list of a kind that isn't open, or more items of one that is.
-type Step = open_list(Choice) | go_on(Choice, Count) | unlabeled_line | numbered_clause
+type Step =
+  | open_list(Choice, Place)
+  | go_on(Choice, Count)
+  | unlabeled_line
+  | numbered_clause(Choice)
+
 type Steps = List<Step> where it.size <= 40
 
 // An open list, with the position of its latest item.
 data Open { kind: Int, item: Int = 0 }
 
-test "every sub-clause of an outline has the name that its drafter would cite" (steps: Steps) {
-  (text, names) = outline(steps)
+test "every sub-clause of an outline has the name that its drafter would cite" (
+  steps: Steps,
+  wording: Wording,
+) {
+  (text, names) = outline(steps, wording.text)
   expect read(text).map(clause => clause.name) == names
 }
 
 // The text that the steps write, and the name of each of its lines.
-fn outline(steps: [Step]) -> (Text, List<Text>) {
+fn outline(steps: [Step], wording: Str) -> (Text, List<Text>) {
   lists = label_lists()
-  var text = "1. Terms", names: List<Text> = ["clause 1"]
-  var section = 1, section_start = 0, open = List<Open>()
+  var text = "1.1", names: List<Text> = ["clause 1.1"]
+  var section = "1.1", section_start = 0, open = List<Open>()
+  var ends_in_label = true, has_heading = false  // These are about the last line.
   for step in steps {
     for _ in 0..if step is :go_on(_, count) { count } else { 1 } {
       held = open.map(it => copy lists[it.kind][it.item])
       match step {
-        :open_list(kind) => {
+        :open_list(kind, _) => {
           if open.any(it => it.kind == kind) { break }
           open.push(Open { kind })
         }
@@ -47,15 +69,18 @@ fn outline(steps: [Step]) -> (Text, List<Text>) {
           open[level].item += 1
         }
         :unlabeled_line => {
-          text.add("\nAnd so on.")
+          text.add("{wording}\nAnd so on. (a)")
+          ends_in_label = false
           names.push("paragraph {names.size - section_start + 1} of clause {section}")
           break
         }
-        :numbered_clause => {
-          section += 1
+        :numbered_clause(style) => {
+          section = "2.{names.size}"
           section_start = names.size
           open.clear()
-          text.add("\n{section}. Terms")
+          text.add("{wording}\n{clause_numbers[style].replace("#", section)}")
+          ends_in_label = true
+          has_heading = false
           names.push("clause {section}")
           break
         }
@@ -64,18 +89,39 @@ fn outline(steps: [Step]) -> (Text, List<Text>) {
       path = open.map(it => copy lists[it.kind][it.item])
       label = path[path.size - 1]
 
+      if step is :open_list(_, place) and ends_in_label {
+        match place {
+          :touching => {
+            text.add("({label})")
+            break
+          }
+          :spaced => {
+            text.add(" ({label})")
+            break
+          }
+          :after_heading if not has_heading => {
+            text.add(" Fee of $1.50. ({label})")
+            has_heading = true
+            break
+          }
+          :after_heading | :next_line => {}
+        }
+      }
+
       // The rule reads this Roman numeral as a letter, as the next test shows, so the outline ends.
       if open[open.size - 1].kind is 1 | 3
           and held.any(it => (it + label)[..] is "hi" | "uv" | "wx" | "HI" | "UV" | "WX") {
-        return (text, names)
+        return (text + wording, names)
       }
 
-      text.add("\n({label}) goods")
+      text.add("{wording}\n({label})")
+      ends_in_label = true
+      has_heading = false
       names.push("clause {section}({path.join(")(")})")
     }
   }
 
-  (text, names)
+  (text + wording, names)
 }
 
 // The name of the last of some sub-clauses of clause 1.
@@ -112,4 +158,28 @@ test "a bracketed number before an amount is a sub-clause if it begins or contin
 
 test "a long word never joins a path, where it would be repeated in each name" {
   expect last_name("{each("0".repeat(30) + "1", "i".repeat(30))} a") == "clause 1(a)"
+}
+
+// The name of a line "(II)" under the given one, which shows the path that it left.
+fn name_under(line: Str) -> Text { read("1. Terms\n{line}\n(II) goods")[2].name }
+
+test name_under {
+  "2. (a)"                       => "clause 2(a)(II)"
+  "2.1(a)"                       => "clause 2.1(a)(II)"
+  "Section 2.1 (a)"              => "clause 2.1(a)(II)"
+  "2.1 (a) if late"              => "clause 2.1(a)(II)"
+  "2. (a)(i) Fees. (A)(1) Rent"  => "clause 2(a)(i)(A)(1)(II)"
+  "(H)(I) Rent\n(a) Cash"        => "clause 1(H)(II)"
+  "(1) $500 Fee. (a) Rent"       => "clause 1(1)(a)(II)"
+  "2. (b) Rent"                  => "clause 2(II)"
+  "2. (b)(i) Rent"               => "clause 2(II)"
+  "2. Fees. (ii) Rent"           => "clause 2(II)"
+  "(b) Fees. (a) Rent"           => "clause 1(b)(II)"
+  "2. Fees: (a) Rent"            => "clause 2(II)"
+  "2. U.S. Fees. (a) Rent"       => "clause 2(II)"
+  "2. Fees. (a) Rent. (i) Cash"  => "clause 2(a)(II)"
+  "(30) days. (a) Rent"          => "clause 1(II)"
+  "2.5 (two and a half) percent" => "clause 1(II)"
+  "Section 2.1(a) applies."      => "clause 1(II)"
+  "Section 2.1(a)(i) applies."   => "clause 1(II)"
 }
