@@ -16,7 +16,8 @@
 5. I hear changed amounts, dates, negations and undeclared edits before anything else, even right after
    a list of references.
 6. A release never changes, and only the contract's two sides can see it.
-7. A sub-clause is named by its whole path.
+7. A sub-clause that begins a line is named by its whole path, even when a level above it shares a line
+   with its own parent.
 
 ## Other rules
 - Each side is one account.

@@ -41,11 +41,13 @@ pub fn read(text: Str) -> List<Clause> {
         and (label_size > 0 or is_letters(label) or path.expects_number(label)) {
       path.enter(label)
       name = "clause {section}{path.text()}"
+      path.enter_shared(line_words[3..])
     } else if label_size > 0 {
       section = copy line_words[if is_heading(line_words[0].text) { 1 } else { 0 }].text
       paragraph = 1
       path = SubClausePath {}
       name = "clause {section}"
+      path.enter_shared(line_words[label_size..])
     }
 
     found.push(Clause {
@@ -68,6 +70,21 @@ fn bracketed_start(line: [Word]) -> Str? {
 type LabelKind = small_letter | small_roman | capital_letter | capital_roman | number
 data Level { kind: LabelKind, label: Text }
 
+// The level that the words begin with, if its label is the first of a list.
+fn list_start(line: [Word]) -> Level? {
+  label = try bracketed_start(line)
+  kind: LabelKind = match label {
+    "a" => :small_letter
+    "i" => :small_roman
+    "A" => :capital_letter
+    "I" => :capital_roman
+    "1" => :number
+    else => return none
+  }
+
+  Level { kind, label }
+}
+
 // The bracketed labels from a numbered clause down to a sub-clause, as in "(a)(i)".
 type SubClausePath { levels: List<Level> = [] }
 
@@ -77,6 +94,21 @@ fn SubClausePath.enter(edit self, label: Str) {
   kind = @kind_of(label)
   if @levels.find_where(level => level.kind == kind) is some(at) { @levels.truncate(at) }
   @levels.push(Level { kind, label })
+}
+
+// Enters the sub-clauses that begin on their parent's line, as in "2. (a)" or "2. Payment. (a)".
+// `rest` is what follows the parent's label.
+fn SubClausePath.enter_shared(edit self, rest: [Word]) {
+  @open_lists(rest)
+  if rest.find_where(word => word.text == ".") is some(stop) { @open_lists(rest[stop + 1..]) }
+}
+
+fn SubClausePath.open_lists(edit self, labels: [Word]) {
+  var rest = labels
+  while list_start(rest) is some(level) and not @levels.any(it => it.kind == level.kind) {
+    @levels.push(level)
+    rest = rest[3..]
+  }
 }
 
 fn SubClausePath.kind_of(self, label: Str) -> LabelKind {
@@ -109,18 +141,22 @@ fn label_size_of(line: [Word]) -> Size {
     [heading, number] if is_heading(heading) and (is_numeral(number) or is_letters(number)) => 2
     [heading, number, next, ..]
         if is_heading(heading) and (is_numeral(number) or is_letters(number)) => {
-      if next is "." | ":" { 3 } else if words.is_capitalized(next) { 2 } else { 0 }
+      if next is "." | ":" { 3 } else if begins_clause(line[2..]) { 2 } else { 0 }
     }
     [number, "." | ")", _, ..] if is_numeral(number) => 2
     [number, next, ..] if is_numeral(number) and number.has('.') => {
-      if (words.is_capitalized(next) or next is "\"" | "“") and not measures(line, 1) {
-        1
-      } else {
-        0
-      }
+      begins_wording = (words.is_capitalized(next) or next is "\"" | "“") and not measures(line, 1)
+      if begins_wording or list_start(line[1..]) is not none { 1 } else { 0 }
     }
     else => 0
   }
+}
+
+// Tells "Section 2 (a) Buyer pays" from "Section 2(a) applies", by the words after the number.
+fn begins_clause(after_number: [Word]) -> Bool {
+  var rest = after_number
+  while list_start(rest) is not none { rest = rest[3..] }
+  rest.is_empty() or words.is_capitalized(rest[0].text)
 }
 
 fn measures(line: [Word], at: Int) -> Bool { topics.topic_at(line, at) is some(:amount | :date) }

@@ -160,8 +160,11 @@ test "a long word never joins a path, where it would be repeated in each name" {
   expect last_name("{each("0".repeat(30) + "1", "i".repeat(30))} a") == "clause 1(a)"
 }
 
-// The name of a line "(II)" under the given one, which shows the path that it left.
-fn name_under(line: Str) -> Text { read("1. Terms\n{line}\n(II) goods")[2].name }
+// The name of a line "(II)" under the given ones, which shows the path that they left.
+fn name_under(lines: Str) -> Text {
+  found = read("1. Terms\n{lines}\n(II) goods").map(clause => clause.name)
+  found[found.size - 1]
+}
 
 test name_under {
   "2. (a)"                       => "clause 2(a)(II)"
