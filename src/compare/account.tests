@@ -137,6 +137,26 @@ fn joined(numbers: [Text], joint: LastJoint) -> Text {
   if last == 0 { numbers[0] } else { "{numbers[..last].join(", ")}{joint.text} {numbers[last]}" }
 }
 
+test "a deadline after a singular such as Schedule is a date, and is heard first" {
+  terms = "1. Goods are red.\n2. Seller shall send the Schedule 30 days before delivery."
+  script = of_changes(terms, terms.replace("red", "blue").replace("30", "10"), []).script()
+  expect script[1].starts_with("Change 1. Undeclared. Date. In clause 2,")
+  expect script[2].starts_with("Change 2. Undeclared. In clause 1,")
+}
+
+test "a percent after a singular is an amount, and a bare number is a reference" {
+  terms = "1. Schedule 30 applies.\n2. Under this Section 5% is withheld."
+  script = of_changes(terms, terms.replace("30", "10").replace("5", "9"), []).script()
+  expect script[1].starts_with("Change 1. Undeclared. Amount. In clause 2,")
+  expect script[2].starts_with("Change 2. Undeclared. In clause 1,")
+}
+
+test "a clause's own number takes no measure from its heading" {
+  found = of_changes("Section 5 Hours of Work", "Section 6 Hours of Work", []).changes
+  expect found.size == 1 and found[0].kind is :renumbered
+  expect found[0].is_undeclared and found[0].topics == []
+}
+
 const sale =
   "1. Seller ships the goods.\n2. The Seller's agent packs them.\n3. Buyer pays Seller on arrival."
 
