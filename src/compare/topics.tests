@@ -77,3 +77,47 @@ test "a reference doesn't take its measure from what follows it" {
   expect topics_of("Articles One and Two", "Two", "Six") == []
   expect topics_of("Sections 2001 and 2002", "2002", "2003") == []
 }
+
+type Cited = section | clause | article | paragraph | schedule | exhibit
+type Figure = Int where 1 <= it < 1_900  // From there on, it could be a year.
+
+table Measure | text: Str              | topic: Topic {
+  sign        | "$#"                   | :amount
+  sign_after  | "# €"                  | :amount
+  code        | "# USD"                | :amount
+  currency    | "# US dollars"         | :amount
+  percent     | "#%"                   | :amount
+  per_cent    | "# per cent"           | :amount
+  scale       | "# million shares"     | :amount
+  days        | "# days"               | :date
+  hyphenated  | "#-month"              | :date
+  defined     | "# Business Days"      | :date
+  spelled     | "# (thirty) full days" | :date
+  month       | "# March"              | :date
+}
+
+test "a number with a measure has its topic after a singular or a plural, and no other does" (
+  cited: Cited,
+  figure: Figure,
+  measure: Measure,
+) {
+  (before, after) = ("{figure}", "{figure}.5")
+  name = cited.name
+  for word in [copy name, name.upper_ascii(), "{name}s", "§"] {
+    measured = "Send the {word} {measure.text.replace("#", before)} early"
+    expect topics_of(measured, before, after) == [measure.topic]
+    expect topics_of("Send the {word} {before} early", before, after) == []
+    expect topics_of("Under {word} {before}, {measure.text.replace("#", "7")}", before, after) == []
+  }
+}
+
+test "the number in a clause's heading takes no measure from its title" {
+  start = each("Paragraph 5", "§ 5", "Section 5 -")
+  expect topics_of("{start} Hours of Work", "5", "6") == []
+  expect topics_of("Article 5 (Hours of Work)", "5", "6") == []
+}
+
+test "a sentence that begins with a singular can still have a measure" {
+  expect topics_of("Schedule 30 Business Days ahead", "30", "10") == [:date]
+  expect topics_of("Section 5% is withheld", "5", "9") == [:amount]
+}
