@@ -18,6 +18,7 @@
 6. A release never changes, and only the contract's two sides can see it.
 7. A sub-clause that begins a line is named by its whole path, even when a level above it shares a line
    with its own parent.
+8. A number with a currency, a percent or a unit of time is never taken for a reference.
 
 ## Other rules
 - Each side is one account.

@@ -98,6 +98,11 @@ amount or a date, as do "5 million" and "15 May". Any other quantity where the l
 "Sections 2(a), 5" or "Sections 2-5" is called an amount. Either way, the change is read out and has
 to be declared.
 
+**After a singular,** such as "Schedule" or "§", a number with a measure of its own is likewise an
+amount or a date, and any other is a reference. A clause's own number, as in a line that begins
+"Section 5 Hours of Work", takes no measure from its title. But the 5 in "see Section 5 (Hours of
+Work)" or "Schedule 5 Hours of Work" is called a date.
+
 ### Declaring changes
 
 Each entry of `declared` quotes from one clause, and covers one place. To say which place, quote

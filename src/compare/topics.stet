@@ -86,7 +86,6 @@ fn negates(negated: Set<Text>, roots: Set<Text>) -> Bool {
 
 pub fn topic_at(clause: [Word], at: Int) -> Topic? {
   word = plain_at(clause, at)
-  previous = plain_at(clause, at - 1)
   if negation_words.has(word) or word.ends_with("n't") { return :negation }
   if is_date_word(clause, at) { return :date }
   if is_unit(word) { return :amount }
@@ -94,8 +93,21 @@ pub fn topic_at(clause: [Word], at: Int) -> Topic? {
     return :date
   }
 
-  if not is_number(word) or reference_words.has(previous) { return none }
+  if not is_number(word) or is_lone_reference(clause, at) { return none }
   if is_in_date(clause, at) { :date } else { :amount }
+}
+
+// Whether the number at `at` cites something after a singular, as in "Schedule 30 applies".
+fn is_lone_reference(clause: [Word], at: Int) -> Bool {
+  reference_words.has(plain_at(clause, at - 1))
+    and (could_be_reference(clause, at) or (at == 1 and is_clause_heading(clause)))
+}
+
+// In "§ 5 Hours of Work" or "Section 5 - Hours of Work", the title is no measure of the number.
+// "Schedule" and "Exhibit" can be verbs, as in "Schedule 30 Business Days ahead".
+fn is_clause_heading(clause: [Word]) -> Bool {
+  title = clause.get(if plain_at(clause, 2)[..] is "-" | "(" { 3 } else { 2 }) else return false
+  plain_at(clause, 0)[..] is not "schedule" | "exhibit" and words.is_capitalized(title.text)
 }
 
 // The positions of the numbers in each list such as "Sections 2, 5 and 7". They're found once for a
