@@ -121,3 +121,9 @@ test "a sentence that begins with a singular can still have a measure" {
   expect topics_of("Schedule 30 Business Days ahead", "30", "10") == [:date]
   expect topics_of("Section 5% is withheld", "5", "9") == [:amount]
 }
+
+test "a length of time that's written another way is heard as it is after any word" {
+  length = each("30days", "30\u{2011}day", "30\u{2010}day", "30 clear days", "30 banking days")
+  found = topics_of("Send the {each("Schedule", "Schedules")} {length} early", "30", "10")
+  expect found != [] and found == topics_of("Send the goods {length} early", "30", "10")
+}
