@@ -38,9 +38,11 @@ const timing_words = word_set("""
 // These can stand between a number and its unit of time, as in "ten business days".
 const period_words = word_set("business calendar working consecutive full ( ) -")
 
-// So can these, or before its currency or percent, as in "5 per cent" or "500 US dollars".
-const qualifier_words =
-  word_set("banking trading additional / per us u s united states canadian australian")
+// So can these, or before its currency or percent, as in "5 per cent" or "500 US dollars". U+2010
+// is what a non-breaking hyphen becomes when it's made plain.
+const qualifier_words = word_set(
+  "banking trading additional clear \u{2010} / per us u s united states canadian australian"
+)
 
 const negation_words = word_set("""
   no not non never none nor neither nothing nobody cannot without unless except excluding
@@ -136,7 +138,11 @@ pub fn listed_references(clause: [Word]) -> Set<Int> {
 fn could_be_reference(clause: [Word], at: Int) -> Bool {
   number = plain_at(clause, at)
   if not is_number(number) or scale_words.has(number) or multiple_words.has(number) { return false }
-  if is_unit(number.trim_chars(figures)) or is_in_numeric_date(clause, at) { return false }
+
+  attached = number.trim_chars(figures)  // As in "USD500" or "30days".
+  if is_unit(attached) or calendar_words.has(attached) or is_in_numeric_date(clause, at) {
+    return false
+  }
 
   for next in at + 1..=at + max_words_to_unit {
     // One in words goes on, as "twenty-five" and "twenty ($20)" do.
