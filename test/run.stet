@@ -103,6 +103,10 @@ fn main() {
   citing = "Sections " + "1, 2, ".repeat(83_000)
   cited = negotiate(ann, bo, citing, citing.replace("2", "3"), [])
 
+  // The most lines that share labels, each with a measure after a singular.
+  sharing = "1.1(a)(i)A.(A)Clause 5%.\n".repeat(19_999)
+  nested = negotiate(ann, bo, sharing, sharing.replace("5", "6"), [])
+
   // The releases are really on the disk.
   _ = exec.stop(server, :kill, 0s)
   server = start()
@@ -110,6 +114,7 @@ fn main() {
   expect_summary(bo, repetitive, "1 change, 1 undeclared.")
   expect_summary(bo, scattered, "8,000 changes, 8,000 undeclared.")
   expect_summary(bo, cited, "1 change, 1 undeclared.")
+  expect_summary(bo, nested, "1 change, 1 undeclared.")
 
   // On Windows, :term is a kill.
   stopped = exec.stop(server, :term, 10s)
