@@ -1,10 +1,11 @@
 # Notes
 
 ## Open questions about the spec
-- **Should "Sections 2(a), 5(b) and 7" or "Sections 2-5" be a list of references?** A list is only
-  numbers joined by commas, so after the first, those numbers are called amounts.
-- **Should a measure count after a singular too?** The 30 in "send the Schedule 30 days before" is
-  taken for a reference, so its change is read out with no "Date".
+- **How many labels may share a line?** Several in a row join the path, as in "1. (a)(i)". One after a
+  second heading doesn't, so an "(A)" under "2. Fees. (a) Rent. (i) Cash" is called "clause 2(a)(A)".
+- **Should a line that begins "3.2(b)" or "3(a)" be a numbered clause?** Only a number with a dot in it,
+  before the first label of a list, is one. Those lines are named as paragraphs of the clause above,
+  and the sub-clauses under them go on from its path.
 
 ## What must always hold
 1. The changes that I'm given, applied to the version that I last read, make the released text

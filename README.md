@@ -101,7 +101,8 @@ to be declared.
 **After a singular,** such as "Schedule" or "§", a number with a measure of its own is likewise an
 amount or a date, and any other is a reference. A clause's own number, as in a line that begins
 "Section 5 Hours of Work", takes no measure from its title. But the 5 in "see Section 5 (Hours of
-Work)" or "Schedule 5 Hours of Work" is called a date.
+Work)" or "Schedule 5 Hours of Work" is called a date. After a singular or a plural, the 30 in "30 to
+60 days" or "30–60 days" has no measure of its own, and is taken for a reference.
 
 ### Declaring changes
 
@@ -143,7 +144,8 @@ Split the earlier text at each `\n`. Lines and UTF-8 bytes count from 0. Take al
   add a seat to an existing contract.
 
 **Only tested**
-- The sentences, the naming and pairing of clauses, and the matching of declarations to edits.
+- The sentences, the naming and pairing of clauses, telling references from amounts and dates, and the
+  matching of declarations to edits.
 - That the other side's replies are the same whether or not there's a private draft or comment, and
   that a declaration can't quote unreleased wording.
 - Releases that race, crash or are retried, and the largest texts, which take a second or two.
