@@ -17,7 +17,7 @@ pub fn of_changes(
   max_word_comparisons: Int = declarations.max_word_comparisons,
 ) -> Account {
   claim edits.apply(earlier, all_edits(result.changes)) is some(text) and text == released
-  claim has_urgent_first(result.changes)
+  claim has_urgent_first(result.changes) and is_in_tiers(result.changes)
 
   (before, after) = (Version(earlier), Version(released))
   checked = declarations.checkable(declared)
@@ -60,8 +60,20 @@ spec fn has_urgent_first(listed: [Change]) -> Bool {
   }
 }
 
+// Undeclared changes come before declared ones, and within each, those that have a topic are first.
+spec fn may_precede(sooner: Change, later: Change) -> Bool {
+  if sooner.is_undeclared != later.is_undeclared { return sooner.is_undeclared }
+  sooner.topics.size > 0 or later.topics.size == 0
+}
+
+spec fn is_in_tiers(listed: [Change]) -> Bool {
+  every later in 0..listed.size {
+    every sooner in 0..later { may_precede(listed[sooner], listed[later]) }
+  }
+}
+
 fn urgent_first(listed: [Change]) -> List<Change> {
-  claim is_permutation(result, listed) and has_urgent_first(result)
+  claim is_permutation(result, listed) and has_urgent_first(result) and is_in_tiers(result)
 
   listed.sorted_by(change => rank(change.is_undeclared, not change.topics.is_empty()))
 }
@@ -75,6 +87,11 @@ table rank(is_undeclared: Bool, has_topic: Bool) -> Int {
 
 // The account as it's read aloud, with a line for each change.
 pub fn Account.script(self) -> List<Text> {
+  // After the summary, the changes are all read in their order.
+  claim @changes.first()?.kind is some(:first_version) or every at, change in @changes {
+    at + 1 < result.size and reads_out(result[at + 1], at + 1, change)
+  }
+
   if @changes.is_empty() { return ["Nothing has changed."] + @remarks }
   if @changes[0].kind is :first_version { return [@changes[0].sentences.join(" ")] }
 
@@ -82,6 +99,9 @@ pub fn Account.script(self) -> List<Text> {
   how_many = if undeclared == 0 { "none" } else { undeclared.with_commas() }
   var lines: List<Text> = ["{@changes.size.with_noun("change", "changes")}, {how_many} undeclared."]
   for at, change in @changes {
+    invariant lines.size == at + 1
+    invariant every done in 0..at { reads_out(lines[done + 1], done + 1, @changes[done]) }
+
     warning = if change.is_undeclared { "Undeclared. " } else { "" }
     lines.push("Change {at + 1}. {warning}{topic_names(change)}{change.sentences.join(" ")}")
   }
@@ -89,6 +109,15 @@ pub fn Account.script(self) -> List<Text> {
   lines.extend(@remarks)
   lines.push("End of changes.")
   lines
+}
+
+// A change's line says "Undeclared" just when it is, and before anything else about it.
+spec fn reads_out(line: Str, number: Int, change: Change) -> Bool {
+  if change.is_undeclared {
+    line == "Change {number}. Undeclared. {topic_names(change)}{change.sentences.join(" ")}"
+  } else {
+    line == "Change {number}. {topic_names(change)}{change.sentences.join(" ")}"
+  }
 }
 
 fn topic_names(change: Change) -> Text {

@@ -41,6 +41,12 @@ test "undeclared edits are heard first, then declared amounts, and then the rest
   ]
 }
 
+test "a change of spacing is heard last, and is never undeclared" {
+  released = lease.replace("shall pay", "shall  pay").replace("4.", "5.")
+  found = of_changes(lease, released, [:renumber]).changes
+  expect found.map(it => (it.kind, it.is_undeclared)) == [(:renumbered, false), (:respaced, false)]
+}
+
 test "declarations that are too much to check cover nothing, and the account says so" {
   (released, declared) = (lease.replace("900", "950"), replacing("900", "950"))
   out_of_effort = of_changes(lease, released, [declared], max_word_comparisons: 0)
