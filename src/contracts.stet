@@ -44,18 +44,20 @@ fn open(caller: SignedIn<Text>, request: Request, new: NewContract) -> Response 
 
   database.write(request, caller, (state, tx) => {
     id = tx.new_id()
-    for (holder, across) in [(opener, other), (other, opener)] {
+    if not state.is_unused(id) { panic("a new id is in use") }
+
+    for (holder, across) in [(copy tx.user_id, other), (other.id, opener)] {
       seat = Seat {
         title: new.title,
-        opened_by: opener.id,
+        opened_by: tx.user_id,
         other_id: across.id,
         other_name: across.name,
       }
 
-      state.seats.insert((holder.id, id), Private(holder.id, seat))
+      state.seats.insert((holder, id), Private(holder, seat))
     }
 
-    Created(describe(state, access.side_for(state, caller, id))).respond()
+    Created(describe(state, access.writer_for(state, tx, id))).respond()
   })
 }
 
@@ -81,7 +83,7 @@ fn show(caller: SignedIn<Text>, request: Request, id: Str) -> ContractReply {
 
 fn leave(caller: SignedIn<Text>, request: Request, id: Str) -> Response {
   database.write(request, caller, (state, tx) => {
-    side = access.side_for(state, caller, id)
+    side = access.writer_for(state, tx, id)
     state.leave(tx.user_id, side.contract)
     http.empty(204)
   })

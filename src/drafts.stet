@@ -24,8 +24,8 @@ data SavedReply is Json { revision: Int }
 data DraftReply is Json { revision: Int, text: Text }
 
 fn save_draft(caller: SignedIn<Text>, request: Request, id: Str, new: NewDraft) -> Response {
-  database.write(request, caller, (state, _) => {
-    side = access.side_for(state, caller, id)
+  database.write(request, caller, (state, tx) => {
+    side = access.writer_for(state, tx, id)
     revision = (side.draft(state)?.revision else 0) + 1
     state.drafts.put(side.key(), Private(side.member(), Draft { revision, text: new.text }))
     http.json_of(200, SavedReply { revision })
@@ -47,7 +47,7 @@ CommentsReply is Json { writes_null = true }
 
 fn add_comment(caller: SignedIn<Text>, request: Request, id: Str, new: NewComment) -> Response {
   database.write(request, caller, (state, tx) => {
-    side = access.side_for(state, caller, id)
+    side = access.writer_for(state, tx, id)
     comment_id = tx.new_id()
     comment = Comment { text: new.text, written_at: tx.now }
     state.comments.insert(side.comment_key(comment_id), Private(side.member(), comment))
@@ -74,8 +74,8 @@ fn list_comments(
 }
 
 fn delete_comment(caller: SignedIn<Text>, request: Request, id: Str, comment: Str) -> Response {
-  database.write(request, caller, (state, _) => {
-    key = access.side_for(state, caller, id).comment_key(comment)
+  database.write(request, caller, (state, tx) => {
+    key = access.writer_for(state, tx, id).comment_key(comment)
     if not state.comments.has(key) { fail error.not_found() }
     state.comments.remove(key)
     http.empty(204)

@@ -19,7 +19,8 @@ import ./releases
 import ./state { database }
 
 // A saved row can only be read through a Side, which takes a seat in its contract.
-claim never uses private_rows.read_as except [access.side_for]
+claim never uses private_rows.read_as except [access.side_of]
+claim never uses access.side_of except [access.side_for, access.writer_for]
 
 fn add_routes(edit router: http.Router<Text>) {
   accounts.add_routes(edit router)

@@ -33,7 +33,7 @@ fn release(caller: SignedIn<Text>, request: Request, id: Str, new: NewRelease) -
   })
 
   database.write(request, caller, (state, tx) => {
-    side = access.side_for(state, caller, id)
+    side = access.writer_for(state, tx, id)
     version = side.latest(state) + 1
     text = text_to_release(state, side, new.revision)
     if searched_version != version - 1 or searched_revision != new.revision {
@@ -109,8 +109,8 @@ fn show_version(caller: SignedIn<Text>, request: Request, id: Str, version: Int)
 data LastRead is Json { version: Version }
 
 fn mark_read(caller: SignedIn<Text>, request: Request, id: Str, read: LastRead) -> Response {
-  database.write(request, caller, (state, _) => {
-    side = access.side_for(state, caller, id)
+  database.write(request, caller, (state, tx) => {
+    side = access.writer_for(state, tx, id)
     if read.version > side.latest(state) { fail error.not_found("there is no such version") }
 
     // A late or repeated request doesn't move the mark back.

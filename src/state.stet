@@ -106,8 +106,13 @@ pub fn State.remove_member(edit self, edit tx: Tx, _member_id: Str) {
   for (_, contract) in @seats.all().under(tx.user_id).keys() { @leave(tx.user_id, contract) }
 }
 
-fn State.is_deserted(self, contract: Str) -> Bool {
-  @seats.count_by(it => it.contract, contract) == 0
+fn State.sides_in(self, contract: Str) -> Int { @seats.count_by(it => it.contract, contract) }
+
+fn State.is_deserted(self, contract: Str) -> Bool { @sides_in(contract) == 0 }
+
+// Whether a new contract can have this id, without its sides getting into someone else's.
+pub fn State.is_unused(self, contract: Str) -> Bool {
+  @is_deserted(contract) and @releases.count_under(contract) == 0
 }
 
 fn State.bytes_stored_by(self, member: Str) -> Int {
@@ -126,16 +131,24 @@ pub State is saved_state.Stored {
 
     seated_at_opening = seats.all_changes(before.seats, ((member, contract), old_seat, _) => {
       if old_seat is none {
-        before.is_deserted(contract) and seats.has((tx.user_id, contract))
+        before.is_unused(contract) and seats.has((tx.user_id, contract))
       } else {
         member == tx.user_id
       }
     })
 
-    tx.guard_rule(
+    kept_seats = tx.keeps_rule(
       "seats are made at the opening, and then only their holders change them",
       seated_at_opening,
     )
+    proved require kept_seats
+
+    two_sides = seats.all_changes(before.seats, ((_, contract), old_seat, _) => {
+      old_seat is not none or after.sides_in(contract) <= 2
+    })
+
+    kept_two_sides = tx.keeps_rule("a contract has at most two sides", two_sides)
+    proved require kept_two_sides
 
     // A row's owner decides who can read it.
     own_drafts = drafts.all_changes(before.drafts, ((member, _), _, draft) => {
@@ -146,7 +159,11 @@ pub State is saved_state.Stored {
       member == tx.user_id and (comment?.owner else member) == member
     })
 
-    tx.guard_rule("drafts and comments belong to whoever writes them", own_drafts and own_comments)
+    kept_private = tx.keeps_rule(
+      "drafts and comments belong to whoever writes them",
+      own_drafts and own_comments,
+    )
+    proved require kept_private
 
     releases_stay = releases.all_changes(before.releases, ((contract, _), old_release, release) => {
       match (old_release, release) {
@@ -156,7 +173,9 @@ pub State is saved_state.Stored {
       }
     })
 
-    tx.guard_rule("only a side can release, and a release never changes", releases_stay)
+    kept_releases =
+      tx.keeps_rule("only a side can release, and a release never changes", releases_stay)
+    proved require kept_releases
 
     // A request may go over a quota, so each has a message, which the client gets with a 409.
     opened = after.seats_opened_by(tx.user_id)

@@ -15,7 +15,10 @@ fn with_lease() -> State {
 }
 
 fn is_allowed(user_id: Str, make_edit: fn(edit State)) -> Bool {
-  before = with_lease()
+  is_allowed_in(with_lease(), user_id, make_edit)
+}
+
+fn is_allowed_in(before: State, user_id: Str, make_edit: fn(edit State)) -> Bool {
   var after = copy before, tx = saved_state.fake_tx(user_id, Moment.epoch())
   make_edit(edit after)
   saved_state.run_rules(before, after, edit tx)
@@ -83,6 +86,19 @@ test "nobody can seat a third member, or unseat the other side" {
   expect not is_allowed("ann", state => add_seat(edit state, "cy", "lease", "ann"))
   expect not is_allowed("cy", state => add_seat(edit state, "cy", "lease", "ann"))
   expect not is_allowed("ann", state => state.seats.remove(("bo", "lease")))
+}
+
+test "a contract can't be opened with three sides, for others, or over old releases" {
+  expect not is_allowed("ann", state => {
+    open_contract(edit state, "sale")
+    add_seat(edit state, "cy", "sale", "ann")
+  })
+
+  expect not is_allowed("cy", state => open_contract(edit state, "sale"))
+
+  var abandoned = State {}
+  add_release(edit abandoned, 1, "Rent is $900.")
+  expect not is_allowed_in(abandoned, "ann", state => open_contract(edit state, "lease"))
 }
 
 test "a member opens at most 5,000 contracts" {
