@@ -14,7 +14,7 @@ pub fn add_routes(edit router: http.Router<Text>) {
   router.write("DELETE /contracts/:id", leave)
 }
 
-data ContractReply is Json {
+pub data ContractReply is Json {
   id: Text,
   title: Text,
   other_side: Text,
@@ -64,21 +64,27 @@ fn open(caller: SignedIn<Text>, request: Request, new: NewContract) -> Response 
 pub type PageSize = Int where 1 <= it <= 200
 pub data PageWanted is http.Query { from: Text = "", limit: PageSize = 50 }
 
-data ContractsReply { contracts: List<ContractReply>, next: Text? }
+pub data ContractsReply { contracts: List<ContractReply>, next: Text? }
 ContractsReply is Json { writes_null = true }
 
 fn list(caller: SignedIn<Text>, request: Request, wanted: PageWanted) -> ContractsReply {
-  database.read(request, state => {
-    page = state.seats.all().under(caller.id).page(wanted.from, wanted.limit, ((_, id), _) => {
-      describe(state, access.side_for(state, caller, id))
-    })
+  database.read(request, state => list_reply(state, caller, wanted))
+}
 
-    ContractsReply { contracts: page.items, next: page.next }
+pub fn list_reply(state: State, caller: SignedIn<Text>, wanted: PageWanted) -> ContractsReply {
+  page = state.seats.all().under(caller.id).page(wanted.from, wanted.limit, ((_, id), _) => {
+    describe(state, access.side_for(state, caller, id))
   })
+
+  ContractsReply { contracts: page.items, next: page.next }
 }
 
 fn show(caller: SignedIn<Text>, request: Request, id: Str) -> ContractReply {
-  database.read(request, state => describe(state, access.side_for(state, caller, id)))
+  database.read(request, state => contract_reply(state, caller, id))
+}
+
+pub fn contract_reply(state: State, caller: SignedIn<Text>, id: Str) -> ContractReply {
+  describe(state, access.side_for(state, caller, id))
 }
 
 fn leave(caller: SignedIn<Text>, request: Request, id: Str) -> Response {

@@ -6,7 +6,7 @@ import server/private_rows { Private }
 import server/verbs { Verbs }
 import ./access
 import ./contracts { PageWanted }
-import ./state { Comment, CommentText, ContractText, database, Draft }
+import ./state { Comment, CommentText, ContractText, State, database, Draft }
 
 // JSON can take six bytes to write one byte of a text.
 pub const whole_text = http.Options { max_body: 3_100_000 }
@@ -21,7 +21,7 @@ pub fn add_routes(edit router: http.Router<Text>) {
 
 data NewDraft is Json { text: ContractText }
 data SavedReply is Json { revision: Int }
-data DraftReply is Json { revision: Int, text: Text }
+pub data DraftReply is Json { revision: Int, text: Text }
 
 fn save_draft(caller: SignedIn<Text>, request: Request, id: Str, new: NewDraft) -> Response {
   database.write(request, caller, (state, tx) => {
@@ -33,16 +33,18 @@ fn save_draft(caller: SignedIn<Text>, request: Request, id: Str, new: NewDraft) 
 }
 
 fn show_draft(caller: SignedIn<Text>, request: Request, id: Str) -> DraftReply {
-  database.read(request, state => {
-    draft = error.found(access.side_for(state, caller, id).draft(state))
-    DraftReply { revision: draft.revision, text: draft.text }
-  })
+  database.read(request, state => draft_reply(state, caller, id))
+}
+
+pub fn draft_reply(state: State, caller: SignedIn<Text>, id: Str) -> DraftReply {
+  draft = error.found(access.side_for(state, caller, id).draft(state))
+  DraftReply { revision: draft.revision, text: draft.text }
 }
 
 data NewComment is Json { text: CommentText }
-data CommentReply is Json { id: Text, text: Text, written_at: Moment }
+pub data CommentReply is Json { id: Text, text: Text, written_at: Moment }
 
-data CommentsReply { comments: List<CommentReply>, next: Text? }
+pub data CommentsReply { comments: List<CommentReply>, next: Text? }
 CommentsReply is Json { writes_null = true }
 
 fn add_comment(caller: SignedIn<Text>, request: Request, id: Str, new: NewComment) -> Response {
@@ -61,16 +63,29 @@ fn list_comments(
   id: Str,
   wanted: PageWanted,
 ) -> CommentsReply {
-  database.read(request, state => {
-    side = access.side_for(state, caller, id)
-    rows = state.comments.all().under(side.key())
-    page = rows.page(wanted.from, wanted.limit, ((_, _, comment_id), stored) => {
-      comment = try side.read_comment(stored)
-      CommentReply { id: comment_id, text: comment.text, written_at: comment.written_at }
-    })
+  database.read(request, state => comments_reply(state, caller, id, wanted))
+}
 
-    CommentsReply { comments: page.items, next: page.next }
+pub fn comments_reply(
+  state: State,
+  caller: SignedIn<Text>,
+  id: Str,
+  wanted: PageWanted,
+) -> CommentsReply {
+  claim if succeeds {
+    every listed in result.comments {
+      state.comments.row((caller.id, id, listed.id)) is some(stored) and stored.owner == caller.id
+    }
+  }
+
+  side = access.side_for(state, caller, id)
+  rows = state.comments.all().under(side.key())
+  page = rows.page(wanted.from, wanted.limit, ((_, _, comment_id), stored) => {
+    comment = try side.read_comment(stored)
+    CommentReply { id: comment_id, text: comment.text, written_at: comment.written_at }
   })
+
+  CommentsReply { comments: page.items, next: page.next }
 }
 
 fn delete_comment(caller: SignedIn<Text>, request: Request, id: Str, comment: Str) -> Response {

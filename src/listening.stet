@@ -7,7 +7,7 @@ import ./access
 import ./compare/account { Account }
 import ./compare/changes { Change }
 import ./compare/declarations { Declaration }
-import ./state { database, Declared, Version }
+import ./state { State, database, Declared, Version }
 
 // Comparing two of the largest texts takes longer than a request is usually given, and a list of
 // declarations can be as large as a text.
@@ -22,24 +22,22 @@ pub fn add_routes(edit router: http.Router<Text>) {
 }
 
 // Without these, it's from the version that the caller last read to the latest.
-data Wanted is http.Query { from: Version? = none, to: Version? = none }
+pub data Wanted is http.Query { from: Version? = none, to: Version? = none }
 
-data Compared { from: Int, to: Int, account: Account }
+pub data Compared { from: Int, to: Int, account: Account }
 
-fn compare_versions(caller: SignedIn<Text>, request: Request, id: Str, wanted: Wanted) -> Compared {
-  database.read(request, state => {
-    side = access.side_for(state, caller, id)
-    (start, end) = (wanted.from else side.seat.last_read, wanted.to else side.latest(state))
-    (earlier, released) = (side.text_of(state, start), side.text_of(state, end))
-    error.check(start <= end, "from can't be later than to", code: "versions_out_of_order")
+pub fn compare_versions(state: State, caller: SignedIn<Text>, id: Str, wanted: Wanted) -> Compared {
+  side = access.side_for(state, caller, id)
+  (start, end) = (wanted.from else side.seat.last_read, wanted.to else side.latest(state))
+  (earlier, released) = (side.text_of(state, start), side.text_of(state, end))
+  error.check(start <= end, "from can't be later than to", code: "versions_out_of_order")
 
-    var declared = List<Declaration>()
-    for version in start + 1..=end {
-      declared.extend(error.found(side.release(state, version)).declared)
-    }
+  var declared = List<Declaration>()
+  for version in start + 1..=end {
+    declared.extend(error.found(side.release(state, version)).declared)
+  }
 
-    Compared { from: start, to: end, account: account.of_changes(earlier, released, declared) }
-  })
+  Compared { from: start, to: end, account: account.of_changes(earlier, released, declared) }
 }
 
 fn Compared.script(self) -> List<Text> {
@@ -57,7 +55,7 @@ fn Compared.script(self) -> List<Text> {
 data ChangesReply is Json { from: Int, to: Int, script: List<Text>, changes: List<Change> }
 
 fn show_changes(caller: SignedIn<Text>, request: Request, id: Str, wanted: Wanted) -> ChangesReply {
-  compared = compare_versions(caller, request, id, wanted)
+  compared = database.read(request, state => compare_versions(state, caller, id, wanted))
   ChangesReply {
     from: compared.from,
     to: compared.to,
@@ -67,11 +65,12 @@ fn show_changes(caller: SignedIn<Text>, request: Request, id: Str, wanted: Wante
 }
 
 fn speak_changes(caller: SignedIn<Text>, request: Request, id: Str, wanted: Wanted) -> Response {
-  http.text(200, compare_versions(caller, request, id, wanted).script().join("\n") + "\n")
+  compared = database.read(request, state => compare_versions(state, caller, id, wanted))
+  http.text(200, compared.script().join("\n") + "\n")
 }
 
 data Rehearsal is Json { declared: Declared }
-data PreviewReply is Json { revision: Int, script: List<Text>, changes: List<Change> }
+pub data PreviewReply is Json { revision: Int, script: List<Text>, changes: List<Change> }
 
 // What the draft would sound like to someone who has read the latest version. It saves nothing.
 fn preview(
@@ -80,11 +79,17 @@ fn preview(
   id: Str,
   rehearsal: Rehearsal,
 ) -> PreviewReply {
-  database.read(request, state => {
-    side = access.side_for(state, caller, id)
-    draft = error.found(side.draft(state))
-    heard =
-      account.of_changes(side.text_of(state, side.latest(state)), draft.text, rehearsal.declared)
-    PreviewReply { revision: draft.revision, script: heard.script(), changes: heard.changes }
-  })
+  database.read(request, state => preview_reply(state, caller, id, rehearsal.declared))
+}
+
+pub fn preview_reply(
+  state: State,
+  caller: SignedIn<Text>,
+  id: Str,
+  declared: [Declaration],
+) -> PreviewReply {
+  side = access.side_for(state, caller, id)
+  draft = error.found(side.draft(state))
+  heard = account.of_changes(side.text_of(state, side.latest(state)), draft.text, declared)
+  PreviewReply { revision: draft.revision, script: heard.script(), changes: heard.changes }
 }

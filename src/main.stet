@@ -15,6 +15,7 @@ import ./accounts
 import ./contracts
 import ./drafts
 import ./listening
+import ./privacy
 import ./releases
 import ./state { database }
 

@@ -89,7 +89,7 @@ fn text_to_release(state: State, side: Side, revision: Int) -> Text {
   draft.text
 }
 
-data VersionReply is Json {
+pub data VersionReply is Json {
   version: Int,
   is_yours: Bool,
   released_at: Moment,
@@ -98,11 +98,13 @@ data VersionReply is Json {
 }
 
 fn show_version(caller: SignedIn<Text>, request: Request, id: Str, version: Int) -> VersionReply {
-  database.read(request, state => {
-    side = access.side_for(state, caller, id)
-    Release { author, text, declared, released_at } = error.found(side.release(state, version))
-    VersionReply { version, is_yours: author == side.member(), released_at, text, declared }
-  })
+  database.read(request, state => version_reply(state, caller, id, version))
+}
+
+pub fn version_reply(state: State, caller: SignedIn<Text>, id: Str, version: Int) -> VersionReply {
+  side = access.side_for(state, caller, id)
+  Release { author, text, declared, released_at } = error.found(side.release(state, version))
+  VersionReply { version, is_yours: author == side.member(), released_at, text, declared }
 }
 
 // It names a version, so that one which arrives while the reader is listening stays unread.

@@ -1,0 +1,132 @@
+// Proves that no reply depends on another member's drafts or comments. Nothing calls this code. A
+// new route needs a function here.
+import error
+import server/http { SignedIn }
+import server/private_rows { Private }
+import ./compare/declarations { Declaration }
+import ./contracts { PageWanted }
+import ./drafts
+import ./listening { Wanted }
+import ./releases
+import ./state { Comment, Draft, State }
+
+// A draft or a comment that its author saves or replaces. None deletes it.
+pub data Secret { author: Text, contract: Text, row: SecretRow }
+pub type SecretRow = draft(Private<Draft>?) | comment(Text, Private<Comment>?)
+
+fn with_secret(state: State, secret: Secret) -> State {
+  var changed = copy state
+  Secret { author, contract, row } = secret
+  match row {
+    :draft(some(draft)) => changed.drafts.put((author, contract), draft)
+    :draft(none) => changed.drafts.remove((author, contract))
+    :comment(id, some(comment)) => changed.comments.put((author, contract, id), comment)
+    :comment(id, none) => changed.comments.remove((author, contract, id))
+  }
+
+  changed
+}
+
+type Outcome<T> = replied(T) | refused(error.Error)
+
+fn outcome<T>(reply: fn() -> T fails error.Error) -> Outcome<T> {
+  :replied(reply() catch refusal { return :refused(refusal) })
+}
+
+// Whether the caller gets the same reply or refusal with the secret and without it.
+inline fn read_hides<T>(
+  state: State,
+  secret: Secret,
+  caller: SignedIn<Text>,
+  reply: fn(State) -> T fails error.Error,
+) -> ProofOnly<Bool> fails nothing {
+  if caller.id == secret.author { return proof_only(true) }
+
+  changed = with_secret(state, secret)
+  (before, after) = (outcome(() => reply(state)), outcome(() => reply(changed)))
+  proof_only(identical(before, after))
+}
+
+pub fn hidden_from_list(
+  state: State,
+  secret: Secret,
+  caller: SignedIn<Text>,
+  wanted: PageWanted,
+) -> ProofOnly<Bool> {
+  claim result
+
+  read_hides(state, secret, caller, it => contracts.list_reply(it, caller, wanted))
+}
+
+pub fn hidden_from_contract(
+  state: State,
+  secret: Secret,
+  caller: SignedIn<Text>,
+  id: Str,
+) -> ProofOnly<Bool> {
+  claim result
+
+  read_hides(state, secret, caller, it => contracts.contract_reply(it, caller, id))
+}
+
+pub fn hidden_from_draft(
+  state: State,
+  secret: Secret,
+  caller: SignedIn<Text>,
+  id: Str,
+) -> ProofOnly<Bool> {
+  claim result
+
+  read_hides(state, secret, caller, it => drafts.draft_reply(it, caller, id))
+}
+
+// A proof can't tell that a page has the same rows once its table has changed, so this covers only
+// drafts. `comments_reply` claims that it lists nobody else's comment.
+pub fn hidden_from_comments(
+  state: State,
+  secret: Secret,
+  caller: SignedIn<Text>,
+  id: Str,
+  wanted: PageWanted,
+) -> ProofOnly<Bool> {
+  claim result
+
+  if secret.row is :comment(_, _) { return proof_only(true) }
+  read_hides(state, secret, caller, it => drafts.comments_reply(it, caller, id, wanted))
+}
+
+pub fn hidden_from_version(
+  state: State,
+  secret: Secret,
+  caller: SignedIn<Text>,
+  id: Str,
+  version: Int,
+) -> ProofOnly<Bool> {
+  claim result
+
+  read_hides(state, secret, caller, it => releases.version_reply(it, caller, id, version))
+}
+
+pub fn hidden_from_changes(
+  state: State,
+  secret: Secret,
+  caller: SignedIn<Text>,
+  id: Str,
+  wanted: Wanted,
+) -> ProofOnly<Bool> {
+  claim result
+
+  read_hides(state, secret, caller, it => listening.compare_versions(it, caller, id, wanted))
+}
+
+pub fn hidden_from_preview(
+  state: State,
+  secret: Secret,
+  caller: SignedIn<Text>,
+  id: Str,
+  declared: [Declaration],
+) -> ProofOnly<Bool> {
+  claim result
+
+  read_hides(state, secret, caller, it => listening.preview_reply(it, caller, id, declared))
+}
