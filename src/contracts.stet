@@ -3,6 +3,7 @@ import error
 import json { Json }
 import server/http { Created, Reply, Request, Response, SignedIn }
 import server/private_rows { Private }
+import server/saved_state { Tx }
 import server/verbs { Verbs }
 import ./access { Side }
 import ./state { database, Seat, State, Title }
@@ -44,21 +45,26 @@ fn open(caller: SignedIn<Text>, request: Request, new: NewContract) -> Response 
 
   database.write(request, caller, (state, tx) => {
     id = tx.new_id()
-    if not state.is_unused(id) { panic("a new id is in use") }
-
-    for (holder, across) in [(copy tx.user_id, other), (other.id, opener)] {
-      seat = Seat {
-        title: new.title,
-        opened_by: tx.user_id,
-        other_id: across.id,
-        other_name: across.name,
-      }
-
-      state.seats.insert((holder, id), Private(holder, seat))
-    }
-
-    Created(describe(state, access.writer_for(state, tx, id))).respond()
+    Created(store_contract(edit state, tx, id, Opening {
+      title: new.title,
+      own_name: opener.name,
+      other_id: other.id,
+      other_name: other.name,
+    })).respond()
   })
+}
+
+pub data Opening { title: Title, own_name: Text, other_id: Text, other_name: Text }
+
+pub fn store_contract(edit state: State, tx: Tx, id: Str, opening: Opening) -> ContractReply {
+  if not state.is_unused(id) { panic("a new id is in use") }
+
+  Opening { title, own_name, other_id, other_name } = opening
+  own = Seat { title, opened_by: tx.user_id, other_id, other_name }
+  across = Seat { ..own, other_id: tx.user_id, other_name: own_name }
+  state.seats.insert((tx.user_id, id), Private(tx.user_id, own))
+  state.seats.insert((other_id, id), Private(other_id, across))
+  describe(state, access.writer_for(state, tx, id))
 }
 
 pub type PageSize = Int where 1 <= it <= 200
@@ -89,8 +95,12 @@ pub fn contract_reply(state: State, caller: SignedIn<Text>, id: Str) -> Contract
 
 fn leave(caller: SignedIn<Text>, request: Request, id: Str) -> Response {
   database.write(request, caller, (state, tx) => {
-    side = access.writer_for(state, tx, id)
-    state.leave(tx.user_id, side.contract)
+    give_up_seat(edit state, tx, id)
     http.empty(204)
   })
+}
+
+pub fn give_up_seat(edit state: State, tx: Tx, id: Str) {
+  side = access.writer_for(state, tx, id)
+  state.leave(side.member(), side.contract)
 }

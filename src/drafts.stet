@@ -3,6 +3,7 @@ import error
 import json { Json }
 import server/http { Created, Reply, Request, Response, SignedIn }
 import server/private_rows { Private }
+import server/saved_state { Tx }
 import server/verbs { Verbs }
 import ./access
 import ./contracts { PageWanted }
@@ -25,11 +26,16 @@ pub data DraftReply is Json { revision: Int, text: Text }
 
 fn save_draft(caller: SignedIn<Text>, request: Request, id: Str, new: NewDraft) -> Response {
   database.write(request, caller, (state, tx) => {
-    side = access.writer_for(state, tx, id)
-    revision = (side.draft(state)?.revision else 0) + 1
-    state.drafts.put(side.key(), Private(side.member(), Draft { revision, text: new.text }))
-    http.json_of(200, SavedReply { revision })
+    http.json_of(200, SavedReply { revision: store_draft(edit state, tx, id, new.text) })
   })
+}
+
+// Returns the new revision.
+pub fn store_draft(edit state: State, tx: Tx, id: Str, text: ContractText) -> Int {
+  side = access.writer_for(state, tx, id)
+  revision = (side.draft(state)?.revision else 0) + 1
+  state.drafts.put(side.key(), Private(side.member(), Draft { revision, text }))
+  revision
 }
 
 fn show_draft(caller: SignedIn<Text>, request: Request, id: Str) -> DraftReply {
@@ -49,12 +55,16 @@ CommentsReply is Json { writes_null = true }
 
 fn add_comment(caller: SignedIn<Text>, request: Request, id: Str, new: NewComment) -> Response {
   database.write(request, caller, (state, tx) => {
-    side = access.writer_for(state, tx, id)
     comment_id = tx.new_id()
-    comment = Comment { text: new.text, written_at: tx.now }
-    state.comments.insert(side.comment_key(comment_id), Private(side.member(), comment))
+    store_comment(edit state, tx, id, comment_id, new.text)
     Created(CommentReply { id: comment_id, text: new.text, written_at: tx.now }).respond()
   })
+}
+
+pub fn store_comment(edit state: State, tx: Tx, id: Str, comment_id: Str, text: CommentText) {
+  side = access.writer_for(state, tx, id)
+  comment = Comment { text, written_at: tx.now }
+  state.comments.insert(side.comment_key(comment_id), Private(side.member(), comment))
 }
 
 fn list_comments(
@@ -90,9 +100,13 @@ pub fn comments_reply(
 
 fn delete_comment(caller: SignedIn<Text>, request: Request, id: Str, comment: Str) -> Response {
   database.write(request, caller, (state, tx) => {
-    key = access.writer_for(state, tx, id).comment_key(comment)
-    if not state.comments.has(key) { fail error.not_found() }
-    state.comments.remove(key)
+    remove_comment(edit state, tx, id, comment)
     http.empty(204)
   })
+}
+
+pub fn remove_comment(edit state: State, tx: Tx, id: Str, comment_id: Str) {
+  key = access.writer_for(state, tx, id).comment_key(comment_id)
+  if not state.comments.has(key) { fail error.not_found() }
+  state.comments.remove(key)
 }

@@ -3,12 +3,13 @@
 import error
 import server/http { SignedIn }
 import server/private_rows { Private }
+import server/saved_state { Tx }
 import ./compare/declarations { Declaration }
-import ./contracts { PageWanted }
+import ./contracts { Opening, PageWanted }
 import ./drafts
 import ./listening { Wanted }
-import ./releases
-import ./state { Comment, Draft, State }
+import ./releases { NewRelease, QuotationSearch }
+import ./state { Comment, CommentText, ContractText, Draft, State, Version }
 
 // A draft or a comment that its author saves or replaces. None deletes it.
 pub data Secret { author: Text, contract: Text, row: SecretRow }
@@ -129,4 +130,123 @@ pub fn hidden_from_preview(
   claim result
 
   read_hides(state, secret, caller, it => listening.preview_reply(it, caller, id, declared))
+}
+
+pub fn hidden_from_quotation_search(
+  state: State,
+  secret: Secret,
+  caller: SignedIn<Text>,
+  id: Str,
+  declared: [Declaration],
+) -> ProofOnly<Bool> {
+  claim result
+
+  read_hides(state, secret, caller, it => releases.search_quotations(it, caller, id, declared))
+}
+
+// The same for a write, which also mustn't copy the secret to where its caller could read it later.
+inline fn write_hides<T>(
+  state: State,
+  secret: Secret,
+  tx: Tx,
+  write: fn(edit State) -> T fails error.Error,
+) -> ProofOnly<Bool> fails nothing {
+  if tx.user_id == secret.author { return proof_only(true) }
+
+  var plain = copy state, changed = with_secret(state, secret)
+
+  // allow(lost-edit): the two copies are only compared.
+  (before, after) = (outcome(() => write(edit plain)), outcome(() => write(edit changed)))
+  proof_only(identical(before, after) and differ_only_in_secrets_of(secret.author, plain, changed))
+}
+
+spec fn differ_only_in_secrets_of(author: Str, a: State, b: State) -> Bool {
+  // A new table won't compile until it's listed here.
+  State { seats: _, drafts: _, comments: _, releases: _ } = a
+  (every key: (Text, Text) { a.seats.row(key) == b.seats.row(key) })
+    and (every key: (Text, Int) { a.releases.row(key) == b.releases.row(key) })
+    and (every key: (Text, Text) { key.0 == author or a.drafts.row(key) == b.drafts.row(key) })
+    and (every key: (Text, Text, Text) {
+      key.0 == author or a.comments.row(key) == b.comments.row(key)
+    })
+}
+
+pub fn hidden_from_opening(
+  state: State,
+  secret: Secret,
+  tx: Tx,
+  id: Str,
+  opening: Opening,
+) -> ProofOnly<Bool> {
+  claim result
+
+  write_hides(state, secret, tx, it => contracts.store_contract(edit it, tx, id, opening))
+}
+
+pub fn hidden_from_leaving(state: State, secret: Secret, tx: Tx, id: Str) -> ProofOnly<Bool> {
+  claim result
+
+  write_hides(state, secret, tx, it => contracts.give_up_seat(edit it, tx, id))
+}
+
+pub fn hidden_from_saving(
+  state: State,
+  secret: Secret,
+  tx: Tx,
+  id: Str,
+  text: ContractText,
+) -> ProofOnly<Bool> {
+  claim result
+
+  write_hides(state, secret, tx, it => drafts.store_draft(edit it, tx, id, text))
+}
+
+pub fn hidden_from_commenting(
+  state: State,
+  secret: Secret,
+  tx: Tx,
+  id: Str,
+  comment_id: Str,
+  text: CommentText,
+) -> ProofOnly<Bool> {
+  claim result
+
+  write_hides(state, secret, tx, it => drafts.store_comment(edit it, tx, id, comment_id, text))
+}
+
+pub fn hidden_from_deleting(
+  state: State,
+  secret: Secret,
+  tx: Tx,
+  id: Str,
+  comment_id: Str,
+) -> ProofOnly<Bool> {
+  claim result
+
+  write_hides(state, secret, tx, it => drafts.remove_comment(edit it, tx, id, comment_id))
+}
+
+pub fn hidden_from_releasing(
+  state: State,
+  secret: Secret,
+  tx: Tx,
+  id: Str,
+  new: NewRelease,
+  search: QuotationSearch,
+) -> ProofOnly<Bool> {
+  claim result
+
+  write_hides(state, secret, tx, it => releases.store_release(edit it, tx, id, new, search))
+}
+
+pub fn hidden_from_marking(
+  state: State,
+  secret: Secret,
+  tx: Tx,
+  id: Str,
+  read: Version,
+) -> ProofOnly<Bool> {
+  claim result
+
+  write_hides(state, secret, tx, it => releases.store_mark(edit it, tx, id, read))
 }

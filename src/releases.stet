@@ -3,6 +3,7 @@ import error
 import json { Json }
 import server/http { Created, Reply, Request, Response, SignedIn }
 import server/private_rows { Private }
+import server/saved_state { Tx }
 import server/verbs { Verbs }
 import ./access { Side }
 import ./compare/declarations { Declaration }
@@ -17,42 +18,72 @@ pub fn add_routes(edit router: http.Router<Text>) {
   router.write("PUT /contracts/:id/last-read", mark_read)
 }
 
-data NewRelease is Json { revision: Int, declared: Declared }
+pub data NewRelease is Json { revision: Int, declared: Declared }
 data ReleasedReply is Json { version: Int }
 
 fn release(caller: SignedIn<Text>, request: Request, id: Str, new: NewRelease) -> Response {
   // Searching the texts is slow, so it's done before the change, which other writers wait for.
-  (searched_version, searched_revision, misquoted) = database.read(request, state => {
-    side = access.side_for(state, caller, id)
-    (latest, draft) = (side.latest(state), side.draft(state))
-    (
-      latest,
-      draft?.revision,
-      declarations.first_misquoted(new.declared, side.text_of(state, latest), draft?.text else ""),
-    )
-  })
-
+  search = database.read(request, state => search_quotations(state, caller, id, new.declared))
   database.write(request, caller, (state, tx) => {
-    side = access.writer_for(state, tx, id)
-    version = side.latest(state) + 1
-    text = text_to_release(state, side, new.revision)
-    if searched_version != version - 1 or searched_revision != new.revision {
-      fail error.conflict("the contract changed during the release", code: "contract_changed")
-    }
-
-    if misquoted is some(at) {
-      fail error.new(
-        422,
-        "declared[{at}] quotes wording that isn't in its version",
-        code: "misquoted",
-      )
-    }
-
-    released = Release { author: side.member(), text, declared: new.declared, released_at: tx.now }
-    state.releases.insert((side.contract, version), Private(side.contract, released))
-    set_last_read(edit state, side, version)
-    Created(ReleasedReply { version }).respond()
+    Created(ReleasedReply { version: store_release(edit state, tx, id, new, search) }).respond()
   })
+}
+
+// Which version and draft were searched, and the first declaration that misquotes them.
+pub data QuotationSearch { version: Int, revision: Int?, misquoted: Size? }
+
+pub fn search_quotations(
+  state: State,
+  caller: SignedIn<Text>,
+  id: Str,
+  declared: [Declaration],
+) -> QuotationSearch {
+  side = access.side_for(state, caller, id)
+  (latest, draft) = (side.latest(state), side.draft(state))
+  misquoted =
+    declarations.first_misquoted(declared, side.text_of(state, latest), draft?.text else "")
+  QuotationSearch { version: latest, revision: draft?.revision, misquoted }
+}
+
+// Returns the new version.
+pub fn store_release(
+  edit state: State,
+  tx: Tx,
+  id: Str,
+  new: NewRelease,
+  search: QuotationSearch,
+) -> Int {
+  // Of all that its author kept private, a release holds only the draft that they approved.
+  claim if succeeds {
+    access.writer_for(old state, tx, id).draft(old state) is some(draft)
+      and draft.revision == new.revision
+      and state.releases.row((id, result)) == Private(id, Release {
+        author: tx.user_id,
+        text: draft.text,
+        declared: new.declared,
+        released_at: tx.now,
+      })
+  }
+
+  side = access.writer_for(state, tx, id)
+  version = side.latest(state) + 1
+  text = text_to_release(state, side, new.revision)
+  if search.version != version - 1 or search.revision != new.revision {
+    fail error.conflict("the contract changed during the release", code: "contract_changed")
+  }
+
+  if search.misquoted is some(at) {
+    fail error.new(
+      422,
+      "declared[{at}] quotes wording that isn't in its version",
+      code: "misquoted",
+    )
+  }
+
+  released = Release { author: side.member(), text, declared: new.declared, released_at: tx.now }
+  state.releases.insert((side.contract, version), Private(side.contract, released))
+  set_last_read(edit state, side, version)
+  version
 }
 
 // Returns the side's draft, or fails with the reason that it can't be released.
@@ -112,14 +143,19 @@ data LastRead is Json { version: Version }
 
 fn mark_read(caller: SignedIn<Text>, request: Request, id: Str, read: LastRead) -> Response {
   database.write(request, caller, (state, tx) => {
-    side = access.writer_for(state, tx, id)
-    if read.version > side.latest(state) { fail error.not_found("there is no such version") }
-
-    // A late or repeated request doesn't move the mark back.
-    version = max(read.version, side.seat.last_read)
-    set_last_read(edit state, side, version)
-    http.json_of(200, LastRead { version })
+    http.json_of(200, LastRead { version: store_mark(edit state, tx, id, read.version) })
   })
+}
+
+// Returns where the mark now is.
+pub fn store_mark(edit state: State, tx: Tx, id: Str, read: Version) -> Version {
+  side = access.writer_for(state, tx, id)
+  if read > side.latest(state) { fail error.not_found("there is no such version") }
+
+  // A late or repeated request doesn't move the mark back.
+  version = max(read, side.seat.last_read)
+  set_last_read(edit state, side, version)
+  version
 }
 
 fn set_last_read(edit state: State, side: Side, version: Version) {

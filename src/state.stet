@@ -165,6 +165,17 @@ pub State is saved_state.Stored {
     )
     proved require kept_private
 
+    // So that saving one can't copy it, or any sign of it, to where the other side can read.
+    saves_nothing_private = drafts.all_changes(before.drafts, (_, _, draft) => draft is none)
+      and comments.all_changes(before.comments, (_, _, comment) => comment is none)
+    shares_nothing = seats.all_changes(before.seats, (_, _, _) => false)
+      and releases.all_changes(before.releases, (_, _, _) => false)
+    kept_apart = tx.keeps_rule(
+      "saving a draft or a comment changes no seat or release",
+      saves_nothing_private or shares_nothing,
+    )
+    proved require kept_apart
+
     releases_stay = releases.all_changes(before.releases, ((contract, _), old_release, release) => {
       match (old_release, release) {
         (none, some(added)) => added.owner == contract and before.seats.has((tx.user_id, contract))

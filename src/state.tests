@@ -65,6 +65,18 @@ test "drafts and comments belong to whoever writes them" {
   expect not is_allowed("ann", state => state.drafts.put(("ann", "lease"), readable_by_bo))
 }
 
+test "saving a draft or a comment changes no seat or release" {
+  expect not is_allowed("ann", state => {
+    add_comment(edit state, "ann", "1")
+    add_release(edit state, 2, "Hold firm.")
+  })
+
+  expect not is_allowed("ann", state => {
+    add_draft(edit state, "ann", "lease", "new")
+    open_contract(edit state, "new")
+  })
+}
+
 test "a member has at most 10,000 comments and 100 MB of text" {
   expect is_allowed("ann", state => for i in 1..10_000 { add_comment(edit state, "ann", "{i}") })
   expect not is_allowed(
