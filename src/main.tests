@@ -85,6 +85,30 @@ test "the other side can't tell that there's a draft or a comment" with scenario
   })
 }
 
+// The proofs in privacy.stet leave out a page's cursor, the read mark and the account routes.
+test "a side's own comments and draft don't show what the other has written or read"
+    with scenarios {
+  set_time_limit(3m)
+  two_worlds.run(with_server, worlds => {
+    (ann, bo) = (sign_up("ann"), sign_up("bo"))
+    lease = open(ann, bo)
+    _ = release(bo, lease, "Rent is $700.")
+    _ = add_comment(bo, lease, "We'd pay $750.")
+    _ = worlds.secretly(owner: ann, outsiders: [bo], () => {
+      _ = mark_read(ann, lease, 1)
+      for text in ["Too low.", "We'd take $800."] { _ = add_comment(ann, lease, text) }
+      save_draft(ann, lease, "Rent is $850.")
+    })
+
+    _ = add_comment(bo, lease, "Or even $850.")
+
+    // Bo guesses Ann's wording, in a declaration and then in a release.
+    expect release(bo, lease, "Rent is $750.", replacing("700", "850")).status() == 422
+    expect release(bo, lease, "Rent is $850.", replacing("700", "850")).status() == 201
+    worlds.also_get(["{lease}/comments?limit=1", "{lease}/comments?limit=2"])
+  })
+}
+
 fn release_revision(side: TestClient, contract: Str, revision: Int, declared: Str = "[]") -> Reply {
   side.post("{contract}/versions", "\{\"revision\":{revision},\"declared\":{declared}\}")
 }

@@ -92,6 +92,17 @@ test "a member has at most 10,000 comments and 100 MB of text" {
   )
 }
 
+test "the other side's comments and drafts use none of a member's quota" {
+  var full = with_lease()
+  text = "a".repeat(500_000)
+  for i in 1..10_000 { add_comment(edit full, "ann", "{i}") }
+  for i in 0..200 { add_draft(edit full, "ann", "{i}", text) }
+
+  expect not is_allowed_in(full, "ann", state => add_comment(edit state, "ann", "new"))
+  expect is_allowed_in(full, "bo", state => add_comment(edit state, "bo", "new"))
+  expect is_allowed_in(full, "bo", state => add_draft(edit state, "bo", "lease", text))
+}
+
 test "nobody can seat a third member, or unseat the other side" {
   expect is_allowed("ann", state => open_contract(edit state, "sale"))
   expect is_allowed("ann", state => state.seats.remove(("ann", "lease")))
