@@ -4,7 +4,11 @@ import ./words
 
 // The words of a text, with the places at which each one's key occurs. A key is the word made
 // plain, so that "SELLER" is found as "Seller" is.
-pub type Concordance { texts: List<Text>, keys: List<Text>, places: Map<Text, List<Size>> }
+pub type Concordance {
+  pub readonly texts: List<Text>,
+  pub readonly keys: List<Text>,
+  places: Map<Text, List<Size>>,
+}
   claim @keys.size == @texts.size
   claim every at in 0..@keys.size { @places.get(@keys[at]) is some(found) and found.has(at) }
 
@@ -53,9 +57,19 @@ fn has_forms_at(text: [Text], at: Size, forms: [List<Text>]) -> Bool {
   true
 }
 
-// Whether the phrase with the keys `sought` occurs here, and isn't wholly among the `replaced`
-// words. When only its case or number was changed, a place that already reads as `replacement`
-// doesn't count.
+// Whether the phrase with the keys `sought` occurs here. When only its case or number was changed,
+// a place that already reads as `replacement` doesn't count.
+pub spec fn Concordance.has_old_wording(
+  self,
+  at: Int,
+  sought: [Text],
+  replacement: [Text],
+) -> Bool {
+  occurs_at(@keys, at, sought)
+    and not (replacement.size == sought.size and is_at(@texts, at, replacement))
+}
+
+// Whether it's here, and isn't wholly among the `replaced` words.
 spec fn Concordance.is_left_alone(
   self,
   at: Int,
@@ -63,8 +77,7 @@ spec fn Concordance.is_left_alone(
   replacement: [Text],
   replaced: Set<Int>,
 ) -> Bool {
-  occurs_at(@keys, at, sought)
-    and not (replacement.size == sought.size and is_at(@texts, at, replacement))
+  @has_old_wording(at, sought, replacement)
     and any word in at..at + sought.size { not replaced.has(word) }
 }
 

@@ -4,7 +4,7 @@ import ./comparison { Comparison, Rewording }
 import ./concordance { Concordance }
 import ./hunks { Span }
 import ./speech
-import ./words
+import ./words { Word }
 
 const max_named_occurrences = 10
 
@@ -16,28 +16,94 @@ pub type Reach = not_repeated_replacement | everywhere | left(Text) | changed_ot
 // Returns the folds in the order of their first places. Labels are left out.
 pub fn fold(found: Comparison, before: [Clause], after: [Clause]) -> List<Fold> {
   from found
+  claim every it in result {
+    are_alike(it.places) and are_among(it.places, found.rewordings)
+  }
 
-  var groups = Map<(Text, Text), List<Rewording>>()
-  for place in found.rewordings {
-    if place.hunk.is_label { continue }
-    groups.get_or_insert((words.phrase(place.old_words()), words.phrase(place.new_words())), [])
-      .push(place)
+  claim every place in found.rewordings {
+    place.hunk.is_label or any it in result { is_among(place, it.places) }
+  }
+
+  claim every it in result {
+    (it.reach is :everywhere)
+      == leaves_nothing(it.places, Searched(before, removed_lines(found)), Searched(after, Set()))
   }
 
   // An occurrence that went with its whole clause wasn't left alone.
-  earlier = Searched(before, Set.of(found.removed.map(it => it.clause.line)))
-  released = Searched(after, Set())
-  groups.map((_, places) => Fold { places, reach: reach_of(places, earlier, released) })
+  (earlier, released) = (Searched(before, removed_lines(found)), Searched(after, Set()))
+  grouped(found.rewordings)
+    .map(places => Fold { places, reach: reach_of(places, earlier, released) })
+}
+
+fn grouped(rewordings: [Rewording]) -> List<List<Rewording>> {
+  claim every places in result { are_alike(places) and are_among(places, rewordings) }
+  claim every place in rewordings {
+    place.hunk.is_label or any places in result { is_among(place, places) }
+  }
+
+  var groups = List<List<Rewording>>(), by_wordings = Map<(Text, Text), Size>()
+  for done, place in rewordings {
+    invariant every key, at in by_wordings {
+      at < groups.size and groups[at].size > 0 and wordings(groups[at][0]) == key
+    }
+
+    invariant every places in groups { are_alike(places) }
+    invariant every places in groups { are_among(places, rewordings) }
+    invariant every i in 0..done {
+      rewordings[i].hunk.is_label or any places in groups { is_among(rewordings[i], places) }
+    }
+
+    if place.hunk.is_label { continue }
+    key = wordings(place)
+    if by_wordings.get(key) is some(at) {
+      groups[at].push(place)
+      prove is_among(place, groups[at])
+    } else {
+      by_wordings[key] = groups.size
+      groups.push([place])
+      prove is_among(place, groups[groups.size - 1])
+    }
+  }
+
+  groups
+}
+
+fn removed_lines(found: Comparison) -> Set<Size> { Set.of(found.removed.map(it => it.clause.line)) }
+
+fn wordings(place: Rewording) -> (Text, Text) {
+  (words.phrase(place.old_words()), words.phrase(place.new_words()))
+}
+
+spec fn are_alike(places: [Rewording]) -> Bool {
+  every place in places { wordings(place) == wordings(places[0]) }
+}
+
+pub spec fn is_among(place: Rewording, places: [Rewording]) -> Bool {
+  any other in places { identical(other, place) }
+}
+
+pub spec fn are_among(places: [Rewording], all: [Rewording]) -> Bool {
+  every place in places { is_among(place, all) }
+}
+
+// Whether these places are a repeated replacement, outside which neither version has the old words.
+spec fn leaves_nothing(places: [Rewording], earlier: Searched, released: Searched) -> Bool {
+  if places.size < 2 { return false }
+
+  (sought, replacement) = (old_keys(places[0]), new_texts(places[0]))
+  sought.size > 0
+    and replacement.size > 0
+    and released.has_only(sought, replacement, places.map(it => (it.after.line, it.hunk.after)))
+    and earlier.has_only(sought, replacement, places.map(it => (it.before.line, it.hunk.before)))
 }
 
 fn reach_of(places: [Rewording], earlier: Searched, released: Searched) -> Reach {
-  (old_words, new_words) = (places[0].old_words(), places[0].new_words())
-  if places.size == 1 or old_words.is_empty() or new_words.is_empty() {
-    return :not_repeated_replacement
-  }
+  claim (result is :everywhere) == leaves_nothing(places, earlier, released)
 
-  sought = old_words.map(word => words.plain(word.text))
-  replacement = new_words.map(word => copy word.text)
+  if places.size == 1 { return :not_repeated_replacement }
+  (sought, replacement) = (old_keys(places[0]), new_texts(places[0]))
+  if sought.is_empty() or replacement.is_empty() { return :not_repeated_replacement }
+
   left = released.whereabouts(sought, replacement, places.map(it => (it.after.line, it.hunk.after)))
   if left is some(where_left) { return :left(where_left) }
 
@@ -46,6 +112,15 @@ fn reach_of(places: [Rewording], earlier: Searched, released: Searched) -> Reach
   if changed is some(where_changed) { :changed_otherwise(where_changed) } else { :everywhere }
 }
 
+fn old_keys(place: Rewording) -> List<Text> {
+  claim result.size == place.old_words().size
+  claim every at, word in place.old_words() { result[at] == words.plain(word.text) }
+
+  place.old_words().map(word => words.plain(word.text))
+}
+
+fn new_texts(place: Rewording) -> List<Text> { place.new_words().map(word => copy word.text) }
+
 // A version's words as one run, so that a phrase is found even across a line break.
 type Searched {
   all: Concordance,
@@ -53,20 +128,80 @@ type Searched {
   names: List<Str>,         // The clause that each word is in.
 }
 
+spec fn words_of(version: [Clause], skipped_lines: Set<Size>) -> [Word] {
+  version.filter(clause => not skipped_lines.has(clause.line)).flat_map(clause => clause.words)
+}
+
+spec fn spells(texts: [Text], all: [Word]) -> Bool {
+  texts.size == all.size and every at, word in all { texts[at] == word.text }
+}
+
 fn Searched.new(version: [Clause], skipped_lines: Set<Size>) -> Searched {
   from version
-
-  var texts = List<Text>(), starts = Map<Size, Size>(), names = List<Str>()
-  for clause in version {
-    if skipped_lines.has(clause.line) { continue }
-    starts[clause.line] = texts.size
-    for word in clause.words {
-      texts.push(word.text)
-      names.push(clause.name)
+  claim spells(result.all.texts, words_of(version, skipped_lines))
+  claim every at, text in result.all.texts { result.all.keys[at] == words.plain(text) }
+  claim every line, start in result.starts {
+    any at, clause in version {
+      clause.line == line and start == words_of(version[..at], skipped_lines).size
     }
   }
 
+  var texts = List<Text>(), starts = Map<Size, Size>(), names = List<Str>()
+  for done, clause in version {
+    invariant spells(texts, words_of(version[..done], skipped_lines))
+    invariant every line, start in starts {
+      any at in 0..done {
+        version[at].line == line and start == words_of(version[..at], skipped_lines).size
+      }
+    }
+
+    if skipped_lines.has(clause.line) { continue }
+    starts[clause.line] = texts.size
+    texts.append(clause.words.map(word => copy word.text))
+    names.grow_by(clause.words.size, clause.name)
+  }
+
   Searched { all: Concordance(texts), starts, names }
+}
+
+spec fn Searched.is_within(self, word: Int, spans: [(Size, Span)]) -> Bool {
+  any (line, span) in spans {
+    @starts.get(line) is some(start) and start + span.start <= word < start + span.end
+  }
+}
+
+fn Searched.positions(self, spans: [(Size, Span)]) -> Set<Int> {
+  claim every word: Int { result.has(word) == @is_within(word, spans) }
+
+  var positions = Set<Int>()
+  for done, (line, span) in spans {
+    invariant every word: Int { positions.has(word) == @is_within(word, spans[..done]) }
+
+    start = @starts.get(line) else panic("a reworded clause is in both versions")
+    for at in start + span.start..start + span.end {
+      invariant every word: Int {
+        positions.has(word) == (@is_within(word, spans[..done]) or start + span.start <= word < at)
+      }
+
+      positions.add(at)
+    }
+  }
+
+  positions
+}
+
+// Whether every word of every occurrence of the phrase is within the `replaced` spans.
+spec fn Searched.has_only(
+  self,
+  sought: [Text],
+  replacement: [Text],
+  replaced: [(Size, Span)],
+) -> Bool {
+  every at in 0..@all.keys.size {
+    if @all.has_old_wording(at, sought, replacement) {
+      every word in at..at + sought.size { @is_within(word, replaced) }
+    }
+  }
 }
 
 // Says where the phrase occurs outside the `replaced` spans, which are given by line.
@@ -76,13 +211,9 @@ fn Searched.whereabouts(
   replacement: [Text],
   replaced: [(Size, Span)],
 ) -> Text? {
-  var positions = Set<Int>()
-  for (line, span) in replaced {
-    start = @starts.get(line) else panic("a reworded clause is in both versions")
-    for at in span.start..span.end { positions.add(start + at) }
-  }
+  claim (result is none) == @has_only(sought, replacement, replaced)
 
-  found = @all.left_alone(sought, replacement, positions, max_named_occurrences + 1)
+  found = @all.left_alone(sought, replacement, @positions(replaced), max_named_occurrences + 1)
   if found.is_empty() { return none }
   if found.size > max_named_occurrences {
     "more than {max_named_occurrences} times, first in {@names[found[0]]}"
