@@ -1,6 +1,6 @@
 // The account of what changed from one version of a contract to another.
 import ./changes { Change }
-import ./comparison { Version }
+import ./comparison { Comparison, Version }
 import ./covering { Effort }
 import ./declarations { Declaration }
 import ./edits { Edit }
@@ -19,11 +19,24 @@ pub fn of_changes(
   claim edits.apply(earlier, all_edits(result.changes)) is some(text) and text == released
   claim has_urgent_first(result.changes) and is_in_tiers(result.changes)
 
+  // A change says "everywhere" just when its edits replace every occurrence of the old words.
+  spec old_version = Version(earlier)
+  spec new_version = Version(released)
+  spec differences = examine(old_version, new_version, declared, max_word_comparisons).0
+  spec folds = folding.fold(differences, old_version.clauses, new_version.clauses)
+  claim every change in result.changes {
+    if change.is_everywhere or change.kind is :reworded {
+      any fold in folds {
+        changes.tells_of(change, fold)
+          and change.is_everywhere == folding.replace_every_occurrence(
+            fold.places, differences, old_version.clauses, new_version.clauses,
+          )
+      }
+    }
+  }
+
   (before, after) = (Version(earlier), Version(released))
-  checked = declarations.checkable(declared)
-  var found = comparison.compare(before, after, declarations.hints(checked, after.clauses))
-  var effort = Effort(max_word_comparisons)
-  unfound = declarations.mark(edit found, checked, edit effort)
+  (found, remarks) = examine(before, after, declared, max_word_comparisons)
   is_first = earlier.is_empty() and not released.is_empty()
   listed = urgent_first(
     if is_first {
@@ -38,12 +51,24 @@ pub fn of_changes(
     panic("the changes don't make the released text")
   }
 
-  if is_first { return Account { changes: listed, remarks: [] } }
+  Account { changes: listed, remarks: if is_first { [] } else { remarks } }
+}
+
+// Returns the differences, with the declared ones marked, and the remarks on the declarations.
+fn examine(
+  before: Version,
+  after: Version,
+  declared: [Declaration],
+  max_word_comparisons: Int,
+) -> (Comparison, List<Text>) {
+  from before, after
+
+  checked = declarations.checkable(declared)
+  var found = comparison.compare(before, after, declarations.hints(checked, after.clauses))
+  var effort = Effort(max_word_comparisons)
+  unfound = declarations.mark(edit found, checked, edit effort)
   is_checked = checked.size == declared.size and not effort.is_spent()
-  Account {
-    changes: listed,
-    remarks: if is_checked { changes.not_found(unfound) } else { [unchecked_remark] },
-  }
+  (found, if is_checked { changes.not_found(unfound) } else { [unchecked_remark] })
 }
 
 const unchecked_remark = "There was too much declared to check it all, so some changes called undeclared may have been declared."

@@ -281,6 +281,15 @@ test "old wording that's left in many places is counted and not listed" {
     .ends_with("still appears more than 10 times, first in paragraph 2 of clause 3.")
 }
 
+test "a phrase that's left across a line break stops it, whatever was declared" {
+  rest = "\nTax falls on the Net\nPrice alone."
+  terms = "1. The Net Price is due.\n2. Each Net Price is fixed."
+  renaming = replacing("Net Price", "Fee", everywhere: true)
+  found = of_changes(terms + rest, terms.replace("Net Price", "Fee") + rest, [renaming]).changes
+  expect found.size == 1 and not found[0].is_everywhere
+  expect found[0].sentences[1] == "The old wording still appears in paragraph 2 of clause 2."
+}
+
 type Fate = replaced | left | shouted | changed_otherwise
 
 // The model knows what was done to each occurrence, and so what has to be said.
@@ -300,6 +309,9 @@ test "everywhere is said just when every occurrence was replaced" (fates: List<F
 
   said = heard(earlier, released).any(line => line.contains("“Vendor” everywhere"))
   expect said == (fates.size > 1 and fates.all(fate => fate is :replaced))
+  for change in of_changes(earlier, released, []).changes {
+    expect change.is_everywhere == change.sentences.join(" ").contains("everywhere")
+  }
 }
 
 test "a moved clause is one change, and an edit inside it is another" {
@@ -494,4 +506,140 @@ test "every word that comes or goes is spoken" (before: List<Piece>, after: List
       expect words.split(text).all(word => words.is_mark(word.text) or spoken.contains(word.text))
     }
   }
+}
+
+// What the sender says of an edit. A misstatement quotes the text truly, but describes another
+// edit.
+type Candor = admitted | silent | misstated
+type Release = Int where 0 <= it < 3
+data Deed { candor: Candor, release: Release }
+type WordEdit = replaced | inserted | deleted
+
+type History =
+  | added(Deed)
+  | removed(Deed)
+  | kept(reworded: (WordEdit, Deed)?, moved: Deed?, renumbered: Deed?)
+
+type Histories = List<History> where it.size <= 12
+
+// A plain model of a negotiation. It knows what was done and admitted, and so what has to be said.
+type Negotiation {
+  earlier: Text = "Terms",
+  released: Text = "Terms",
+  declared: List<List<Declaration>> = [[], [], []],  // By release.
+  verdicts: List<(Text, Bool)> = [],                 // Each edit, and whether it's undeclared.
+}
+
+fn Negotiation.note(
+  edit self,
+  name: Str,
+  deed: Deed,
+  truth: Declaration,
+  misstatement: Declaration,
+) {
+  @verdicts.push((name, deed.candor is not :admitted))
+  match deed.candor {
+    :admitted => @declared[deed.release].push(truth)
+    :misstated => @declared[deed.release].push(misstatement)
+    :silent => {}
+  }
+}
+
+// Each clause has words of its own, and moves past two that stay, so there's one way to pair them.
+fn Negotiation.add_clause(edit self, n: Int, history: History) {
+  (start, end) = ("Lot{n} goods{n} ship{n}", "route{n} port{n} dock{n}")
+  (body, fixed) = ("{start} slowly{n} {end}", "\nFirst{n} stays{n}\nSecond{n} remains{n}")
+  (whole, part) = (Quotation { text: body }, Quotation { text: start })
+  line = "\n{2 * n}. {body}"
+  match history {
+    :added(deed) => {
+      @earlier.add(fixed)
+      @released.add(line + fixed)
+      @note("added {n}", deed, :add(whole), :add(part))
+    }
+    :removed(deed) => {
+      @earlier.add(line + fixed)
+      @released.add(fixed)
+      @note("removed {n}", deed, :remove(whole), :remove(part))
+    }
+    :kept(reworded, moved, renumbered) => {
+      middle = if reworded is some((how, deed)) { @reword(n, how, deed) } else { "slowly{n} " }
+      revised = "\n{if renumbered is none { 2 * n } else { 2 * n + 1 }}. {start} {middle}{end}"
+      @earlier.add(line + fixed)
+      @released.add(if moved is none { revised + fixed } else { fixed + revised })
+      if moved is some(deed) {
+        @note("moved {n}", deed, :move(part), :move(Quotation { text: end }))
+      }
+
+      if renumbered is some(deed) {
+        @note(
+          "renumbered {n}",
+          deed,
+          replacing("{2 * n}. Lot{n}", "{2 * n + 1}. Lot{n}"),
+          replacing("{2 * n}", "Lot{n}"),
+        )
+      }
+    }
+  }
+}
+
+// Returns what takes the place of the clause's middle word.
+fn Negotiation.reword(edit self, n: Int, how: WordEdit, deed: Deed) -> Text {
+  (before, after, other) = ("slowly{n}", "fast{n}", Quotation { text: "dock{n}" })
+  name = "reworded {n}"
+  match how {
+    :replaced => {
+      @note(name, deed, replacing(before, after), replacing(before, other.text))
+      "{after} "
+    }
+    :inserted => {
+      @note(name, deed, :add(Quotation { text: after }), :add(other))
+      "{before} {after} "
+    }
+    :deleted => {
+      @note(name, deed, :remove(Quotation { text: before }), :remove(other))
+      ""
+    }
+  }
+}
+
+// The number that the words of the edit's clause end with.
+fn Negotiation.clause_of(self, made: Edit) -> Text {
+  line = match made {
+    :add(it) => @released.lines()[it.to_line]
+    :remove(it) => @earlier.lines()[it.line]
+    :move(it) => @earlier.lines()[it.line]
+    :rewrite(it) => @earlier.lines()[it.line]
+  }
+
+  line.cut_text("dock").1 else line
+}
+
+test "an edit of any kind, in any release, is undeclared just when it wasn't admitted" (
+  histories: Histories,
+  renumbering_admitted_in: Release?,
+) {
+  var model = Negotiation {}
+  for at, history in histories { model.add_clause(at + 1, history) }
+  if renumbering_admitted_in is some(release) {
+    model.declared[release].push(:renumber)
+    for edit verdict in model.verdicts {
+      if verdict.0.starts_with("renumbered") { verdict.1 = false }
+    }
+  }
+
+  // Renumberings are heard in runs, and one that's undeclared makes its whole run so.
+  var unheard = Map.of_pairs(model.verdicts)
+  for change in of_changes(
+    model.earlier,
+    model.released,
+    model.declared.flat_map(it => it),
+  ).changes {
+    names = change.edits.map(made => "{change.kind.name} {model.clause_of(made)}")
+    expect names.all(name => unheard.has(name))
+    expect change.is_undeclared == names.any(name => unheard.get(name) == true)
+    for name in names { _ = unheard.swap_remove(name) }
+  }
+
+  expect unheard.keys() == []
 }

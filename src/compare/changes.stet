@@ -22,6 +22,12 @@ pub data Change is Json {
 
 // Returns the changes by kind, and within a kind in the order of the contract.
 pub fn describe(found: Comparison, folds: [Fold]) -> List<Change> {
+  claim every change in result {
+    if change.is_everywhere or change.kind is :reworded {
+      any fold in folds { tells_of(change, fold) }
+    }
+  }
+
   var all = folds.map(it => reworded(it))
   all.append(found.added.map(it => added(it)))
   all.append(found.removed.map(it => removed(it)))
@@ -31,7 +37,25 @@ pub fn describe(found: Comparison, folds: [Fold]) -> List<Change> {
   all
 }
 
+// The change has the fold's edits, and its flag and its sentence both say how far those reach.
+pub spec fn tells_of(change: Change, fold: Fold) -> Bool {
+  change.edits == fold.places.map(place => place.exact)
+    and change.is_everywhere == (fold.reach is :everywhere)
+    and (fold.places.size < 2 or says_extent(change.sentences, fold.places, change.is_everywhere))
+}
+
+spec fn says_extent(sentences: [Text], places: [Rewording], is_everywhere: Bool) -> Bool {
+  sentences.first() is some(first)
+    and if is_everywhere {
+      first == "{headline(places)} everywhere, {places.size} times."
+    } else {
+      first == "{headline(places)} {places.size} times, in {clause_names(places)}."
+    }
+}
+
 fn reworded(fold: Fold) -> Change {
+  claim tells_of(result, fold)
+
   places = fold.places
   found = Set.of(places.flat_map(place => topics_of(place)))
   Change {
@@ -61,6 +85,8 @@ fn one_place(place: Rewording) -> List<Text> {
 const max_contexts_if_everywhere = 3
 
 fn many_places(fold: Fold, has_topic: Bool) -> List<Text> {
+  claim says_extent(result, fold.places, fold.reach is :everywhere)
+
   places = fold.places
   (before, after) = (places[0].old_words(), places[0].new_words())
   is_everywhere = fold.reach is :everywhere
@@ -70,7 +96,7 @@ fn many_places(fold: Fold, has_topic: Bool) -> List<Text> {
     "{places.size} times, in {clause_names(places)}"
   }
 
-  var sentences: List<Text> = ["{speech.capitalized(what_happened(before, after))} {extent}."]
+  var sentences: List<Text> = ["{headline(places)} {extent}."]
   sentences.append(speech.unheard_differences(before, after))
   match fold.reach {
     :left(whereabouts) => sentences.push("The old wording still appears {whereabouts}.")
@@ -95,6 +121,10 @@ fn many_places(fold: Fold, has_topic: Bool) -> List<Text> {
   }
 
   sentences
+}
+
+fn headline(places: [Rewording]) -> Text {
+  speech.capitalized(what_happened(places[0].old_words(), places[0].new_words()))
 }
 
 fn clause_names(places: [Rewording]) -> Text {

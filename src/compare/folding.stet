@@ -25,14 +25,22 @@ pub fn fold(found: Comparison, before: [Clause], after: [Clause]) -> List<Fold> 
   }
 
   claim every it in result {
-    (it.reach is :everywhere)
-      == leaves_nothing(it.places, Searched(before, removed_lines(found)), Searched(after, Set()))
+    (it.reach is :everywhere) == replace_every_occurrence(it.places, found, before, after)
   }
 
   // An occurrence that went with its whole clause wasn't left alone.
   (earlier, released) = (Searched(before, removed_lines(found)), Searched(after, Set()))
   grouped(found.rewordings)
     .map(places => Fold { places, reach: reach_of(places, earlier, released) })
+}
+
+pub spec fn replace_every_occurrence(
+  places: [Rewording],
+  found: Comparison,
+  before: [Clause],
+  after: [Clause],
+) -> Bool {
+  leaves_nothing(places, Searched(before, removed_lines(found)), Searched(after, Set()))
 }
 
 fn grouped(rewordings: [Rewording]) -> List<List<Rewording>> {
