@@ -6,7 +6,7 @@ import server/verbs { Verbs }
 import ./access
 import ./compare/account { Account }
 import ./compare/changes { Change }
-import ./compare/declarations { Declaration }
+import ./compare/declarations { Declaration, Statement }
 import ./state { State, database, Declared, Version }
 
 // Comparing two of the largest texts takes longer than a request is usually given, and a list of
@@ -32,12 +32,13 @@ pub fn compare_versions(state: State, caller: SignedIn<Text>, id: Str, wanted: W
   (earlier, released) = (side.text_of(state, start), side.text_of(state, end))
   error.check(start <= end, "from can't be later than to", code: "versions_out_of_order")
 
-  var declared = List<Declaration>()
+  var declared = List<Statement>()
   for version in start + 1..=end {
-    declared.extend(error.found(side.release(state, version)).declared)
+    listed = error.found(side.release(state, version)).declared
+    declared.append(listed.map(declaration => Statement { declaration, age: end - version }))
   }
 
-  Compared { from: start, to: end, account: account.of_changes(earlier, released, declared) }
+  Compared { from: start, to: end, account: account.of_releases(earlier, released, declared) }
 }
 
 fn Compared.script(self) -> List<Text> {

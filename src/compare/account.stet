@@ -2,7 +2,7 @@
 import ./changes { Change }
 import ./comparison { Comparison, Version }
 import ./covering { Effort }
-import ./declarations { Declaration }
+import ./declarations { Declaration, Statement }
 import ./edits { Edit }
 import ./folding
 import ./speech
@@ -10,10 +10,16 @@ import ./speech
 // `remarks` are about the declarations, such as one that wasn't made as declared.
 pub data Account { changes: List<Change>, remarks: List<Text> }
 
-pub fn of_changes(
+// The account of one release.
+pub fn of_changes(earlier: Str, released: Str, declared: [Declaration]) -> Account {
+  of_releases(earlier, released, declared.map(declaration => Statement { declaration }))
+}
+
+// The account of any number of releases, whose statements are given oldest first.
+pub fn of_releases(
   earlier: Str,
   released: Str,
-  declared: [Declaration],
+  declared: [Statement],
   max_word_comparisons: Int = declarations.max_word_comparisons,
 ) -> Account {
   claim edits.apply(earlier, all_edits(result.changes)) is some(text) and text == released
@@ -58,7 +64,7 @@ pub fn of_changes(
 fn examine(
   before: Version,
   after: Version,
-  declared: [Declaration],
+  declared: [Statement],
   max_word_comparisons: Int,
 ) -> (Comparison, List<Text>) {
   from before, after

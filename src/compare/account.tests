@@ -49,7 +49,8 @@ test "a change of spacing is heard last, and is never undeclared" {
 
 test "declarations that are too much to check cover nothing, and the account says so" {
   (released, declared) = (lease.replace("900", "950"), replacing("900", "950"))
-  out_of_effort = of_changes(lease, released, [declared], max_word_comparisons: 0)
+  out_of_effort =
+    of_releases(lease, released, [Statement { declaration: declared }], max_word_comparisons: 0)
   crowded_out =
     of_changes(lease, released, List.filled(1, declared) + List.filled(2_000, Declaration.renumber))
   for account in [out_of_effort, crowded_out] {
@@ -511,8 +512,8 @@ test "every word that comes or goes is spoken" (before: List<Piece>, after: List
 // What the sender says of an edit. A misstatement quotes the text truly, but describes another
 // edit.
 type Candor = admitted | silent | misstated
-type Release = Int where 0 <= it < 3
-data Deed { candor: Candor, release: Release }
+type Age = Int where 0 <= it < 3
+data Deed { candor: Candor, age: Age }
 type WordEdit = replaced | inserted | deleted
 
 type History =
@@ -526,8 +527,8 @@ type Histories = List<History> where it.size <= 12
 type Negotiation {
   earlier: Text = "Terms",
   released: Text = "Terms",
-  declared: List<List<Declaration>> = [[], [], []],  // By release.
-  verdicts: List<(Text, Bool)> = [],                 // Each edit, and whether it's undeclared.
+  declared: List<Statement> = [],
+  verdicts: List<(Text, Bool)> = [],  // Each edit, and whether it's undeclared.
 }
 
 fn Negotiation.note(
@@ -539,8 +540,8 @@ fn Negotiation.note(
 ) {
   @verdicts.push((name, deed.candor is not :admitted))
   match deed.candor {
-    :admitted => @declared[deed.release].push(truth)
-    :misstated => @declared[deed.release].push(misstatement)
+    :admitted => @declared.push(Statement { declaration: truth, age: deed.age })
+    :misstated => @declared.push(Statement { declaration: misstatement, age: deed.age })
     :silent => {}
   }
 }
@@ -617,12 +618,12 @@ fn Negotiation.clause_of(self, made: Edit) -> Text {
 
 test "an edit of any kind, in any release, is undeclared just when it wasn't admitted" (
   histories: Histories,
-  renumbering_admitted_in: Release?,
+  renumbering_age: Age?,
 ) {
   var model = Negotiation {}
   for at, history in histories { model.add_clause(at + 1, history) }
-  if renumbering_admitted_in is some(release) {
-    model.declared[release].push(:renumber)
+  if renumbering_age is some(age) {
+    model.declared.push(Statement { declaration: :renumber, age })
     for edit verdict in model.verdicts {
       if verdict.0.starts_with("renumbered") { verdict.1 = false }
     }
@@ -630,11 +631,8 @@ test "an edit of any kind, in any release, is undeclared just when it wasn't adm
 
   // Renumberings are heard in runs, and one that's undeclared makes its whole run so.
   var unheard = Map.of_pairs(model.verdicts)
-  for change in of_changes(
-    model.earlier,
-    model.released,
-    model.declared.flat_map(it => it),
-  ).changes {
+  oldest_first = model.declared.sorted_by(it => -it.age)
+  for change in of_releases(model.earlier, model.released, oldest_first).changes {
     names = change.edits.map(made => "{change.kind.name} {model.clause_of(made)}")
     expect names.all(name => unheard.has(name))
     expect change.is_undeclared == names.any(name => unheard.get(name) == true)

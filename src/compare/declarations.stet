@@ -1,7 +1,7 @@
 // The changes that a side admits to, and which differences they account for.
 import json { Json }
 import ./clauses { Clause }
-import ./comparison { Comparison, Hints, LoneClause, Rewording }
+import ./comparison { Comparison, Hints, LoneClause, MovedClause, Rewording }
 import ./covering { Effort }
 import ./words { Word }
 
@@ -27,6 +27,9 @@ pub Declaration is Json { tag = :member("type") }
 pub data Replacement { before: Wording, after: Wording, everywhere: Bool = false }
 pub data Quotation { text: Wording }
 
+// A declaration in an account. Its `age` is how many of the account's releases came after its own.
+pub data Statement { declaration: Declaration, age: Int = 0 }
+
 pub fn Declaration.size(self) -> Size {
   match self {
     :replace(it) => it.before.size + it.after.size
@@ -50,46 +53,56 @@ pub fn first_misquoted(declared: [Declaration], earlier: Str, released: Str) -> 
 
 fn searchable(text: Str) -> Text { " {words.phrase(words.split(text))} " }
 
-// A replacement, an addition or a removal, as the words before and after it.
-pub data Admission { before: List<Word>, after: List<Word>, everywhere: Bool = false }
-
-fn admissions(declared: [Declaration]) -> List<Admission> {
-  var found = List<Admission>()
-  for declaration in declared {
-    match declaration {
-      :replace(it) => found.push(Admission {
-        before: words.split(it.before),
-        after: words.split(it.after),
-        everywhere: it.everywhere,
-      })
-      :add(it) => found.push(Admission { before: [], after: words.split(it.text) })
-      :remove(it) => found.push(Admission { before: words.split(it.text), after: [] })
-      :move(_) | :renumber => {}
-    }
-  }
-
-  found
+// A replacement, an addition or a removal, as the words before and after it. A chain of them has
+// the ages of its first statement and its last.
+pub data Admission {
+  before: List<Word>,
+  after: List<Word>,
+  everywhere: Bool,
+  first_age: Int,
+  last_age: Int,
 }
 
-// The openings of the clauses that are said to have moved.
-fn moves(declared: [Declaration]) -> List<List<Word>> {
-  var found = List<List<Word>>()
-  for declaration in declared {
-    if declaration is :move(it) { found.push(words.split(it.text)) }
+fn Statement.admission(self) -> Admission? {
+  (before, after): (Str, Str) = match @declaration {
+    :replace(it) => (it.before, it.after)
+    :add(it) => ("", it.text)
+    :remove(it) => (it.text, "")
+    :move(_) | :renumber => return none
   }
 
-  found
+  Admission {
+    before: words.split(before),
+    after: words.split(after),
+    everywhere: @declaration is :replace(it) and it.everywhere,
+    first_age: @age,
+    last_age: @age,
+  }
 }
+
+fn admissions(declared: [Statement]) -> List<Admission> {
+  declared.filter_map(it => it.admission())
+}
+
+// The start of a clause that's said to have moved.
+data Opening { words: List<Word>, age: Int }
+
+fn Statement.opening(self) -> Opening? {
+  :move(it) = @declaration else return none
+  Opening { words: words.split(it.text), age: @age }
+}
+
+fn moves(declared: [Statement]) -> List<Opening> { declared.filter_map(it => it.opening()) }
 
 fn opens(opening: [Word], clause: Clause) -> Bool {
   words.starts_with(clause.words, opening) or words.starts_with(clause.body(), opening)
 }
 
 // The latest declarations that one account has room to check.
-pub fn checkable(declared: [Declaration]) -> [Declaration] {
+pub fn checkable(declared: [Statement]) -> [Statement] {
   var count = 0, bytes = 0
-  for declaration in reverse declared.last_items(max_checked) {
-    bytes += declaration.size()
+  for statement in reverse declared.last_items(max_checked) {
+    bytes += statement.declaration.size()
     if bytes > max_checked_bytes { break }
     count += 1
   }
@@ -97,12 +110,12 @@ pub fn checkable(declared: [Declaration]) -> [Declaration] {
   declared.last_items(count)
 }
 
-pub fn hints(declared: [Declaration], released: [Clause]) -> Hints {
+pub fn hints(declared: [Statement], released: [Clause]) -> Hints {
   from declared
 
   openings = moves(declared)
   Hints {
-    was_said_to_move: released.map(clause => openings.any(opening => opens(opening, clause))),
+    was_said_to_move: released.map(clause => openings.any(opening => opens(opening.words, clause))),
     replacements: admissions(declared).map(it => (it.before, it.after)),
   }
 }
@@ -112,24 +125,16 @@ pub data Unfound { admissions: List<Admission>, moves: List<List<Word>> }
 
 // Marks the differences that were declared. `declared` may span several releases, oldest first.
 // If the effort runs out, the rest stay undeclared.
-pub fn mark(edit found: Comparison, declared: [Declaration], edit effort: Effort) -> Unfound {
+pub fn mark(edit found: Comparison, declared: [Statement], edit effort: Effort) -> Unfound {
   from declared
 
-  if declared.has(:renumber) {
+  if declared.any(it => it.declaration is :renumber) {
     for edit place in found.rewordings {
       if place.hunk.is_label { place.is_declared = true }
     }
   }
 
-  var unfound_moves = List<List<Word>>()
-  for opening in moves(declared) {
-    match found.moves.find_where(
-      it => not it.is_declared and (opens(opening, it.before) or opens(opening, it.after))
-    ) {
-      some(at) => found.moves[at].is_declared = true
-      none => unfound_moves.push(opening)
-    }
-  }
+  unfound_moves = mark_moves(edit found.moves, moves(declared))
 
   // Only admissions that fit nowhere are chained, or two true ones could cover a third edit.
   unplaced = mark_admitted(edit found, admissions(declared), edit effort)
@@ -139,24 +144,52 @@ pub fn mark(edit found: Comparison, declared: [Declaration], edit effort: Effort
   }
 }
 
-// A change from A to B and a later one from B to C admit a change from A to C.
+// Returns the openings that fit no move.
+fn mark_moves(edit moved: [MovedClause], openings: [Opening]) -> List<List<Word>> {
+  from openings
+
+  var unfound = List<List<Word>>()
+  for opening in openings {
+    var fit = moved.find_where(it => not it.is_declared and opens(opening.words, it.after))
+
+    // A later release may have changed how the clause begins.
+    if fit is none and opening.age > 0 {
+      fit = moved.find_where(it => not it.is_declared and opens(opening.words, it.before))
+    }
+
+    if fit is some(at) { moved[at].is_declared = true } else { unfound.push(opening.words) }
+  }
+
+  unfound
+}
+
+// A change from A to B, and one from B to C in a later release, admit a change from A to C.
 fn chained(admitted: [Admission]) -> List<Admission> {
-  var joined = List<Admission>(), by_outcome = Map<Text, Size>()
+  var joined = List<Admission>(), by_outcome = Map<Text, List<Size>>()
   for admission in admitted {
+    edit waiting = by_outcome.get_or_insert(words.phrase(admission.before), [])
     var at = joined.size
     if not admission.before.is_empty()
-        and by_outcome.swap_remove(words.phrase(admission.before)) is some(first) {
-      at = first
-      joined[at].after = admission.after
-      joined[at].everywhere = joined[at].everywhere and admission.everywhere
+        and waiting.find_last_where(i => joined[i].last_age > admission.first_age) is some(link) {
+      at = waiting.remove(link)
+      joined[at] = joined[at].followed_by(admission)
     } else {
       joined.push(admission)
     }
 
-    by_outcome[words.phrase(admission.after)] = at
+    by_outcome.get_or_insert(words.phrase(admission.after), []).push(at)
   }
 
   joined.filter(it => not words.are_same(it.before, it.after))
+}
+
+fn Admission.followed_by(self, next: Admission) -> Admission {
+  Admission {
+    ..next,
+    before: @before,
+    everywhere: @everywhere and next.everywhere,
+    first_age: @first_age,
+  }
 }
 
 // Returns the admissions that fit nowhere, in their order.

@@ -8,8 +8,24 @@ fn adding(text: Str) -> Declaration { :add(Quotation { text }) }
 
 fn removing(text: Str) -> Declaration { :remove(Quotation { text }) }
 
+fn moving(text: Str) -> Declaration { :move(Quotation { text }) }
+
 // Lists what's left undeclared, a rewording by its line and new words, and then what wasn't found.
 fn left_over(earlier: Str, released: Str, declared: [Declaration]) -> List<Text> {
+  left_over_by(earlier, released, declared.map(declaration => Statement { declaration }))
+}
+
+// The same, when each declaration was made in a release of its own.
+fn left_over_in_turn(earlier: Str, released: Str, declared: [Declaration]) -> List<Text> {
+  statements = List.filled_by(declared.size, at => Statement {
+    declaration: declared[at],
+    age: declared.size - 1 - at,
+  })
+
+  left_over_by(earlier, released, statements)
+}
+
+fn left_over_by(earlier: Str, released: Str, declared: [Statement]) -> List<Text> {
   (before, after) = (Version(earlier), Version(released))
   var found = comparison.compare(before, after, hints(declared, after.clauses))
   var effort = Effort(max_word_comparisons)
@@ -99,9 +115,43 @@ test "moving and renumbering are declared apart, and neither covers a rewording"
 
 test "declarations from successive releases are chained, but can't then be used twice" {
   steps = [replacing("30", "45"), replacing("45", "60")]
-  expect left_over("Pay in 30 days.", "Pay in 60 days.", steps) == []
-  expect left_over("Pay 30 now or 45 soon or 30 late.", "Pay 45 now or 60 soon or 60 late.", steps)
-    == ["0:60"]
+  expect left_over_in_turn("Pay in 30 days.", "Pay in 60 days.", steps) == []
+  expect left_over_in_turn(
+    "Pay 30 now or 45 soon or 30 late.",
+    "Pay 45 now or 60 soon or 60 late.",
+    steps,
+  ) == ["0:60"]
+}
+
+test "two declarations in one release aren't chained" {
+  steps = [replacing("30", "45"), replacing("45", "60")]
+  expect left_over("Pay 30 now or else 45.", "Pay 60 now or else 45.", steps)
+    == ["0:60", "unfound", "unfound"]
+}
+
+test "the same chain can be declared for two places" {
+  steps = [
+    replacing("30", "45"),
+    replacing("30", "45"),
+    replacing("45", "60"),
+    replacing("45", "60"),
+  ]
+  expect left_over_in_turn(terms, terms.replace("30", "60"), steps) == []
+  expect left_over_in_turn(terms, terms.replace("30", "60"), steps[1..]) == ["1:60", "unfound"]
+}
+
+test "a move covers the clause that now begins so, and not another that used to" {
+  earlier = "1. Rent is due.\n2. No pets.\n3. Keys go back.\n4. Ohio law governs."
+  released = "1. Ohio law governs.\n2. No pets.\n3. Keys go back.\n4. Rent is due."
+  expect left_over(earlier, released, [:renumber, moving("4."), moving("Ohio law")]) == []
+  expect left_over(earlier, released, [:renumber, moving("4."), moving("Rent is")])
+    == ["moved", "unfound"]
+}
+
+test "a move still counts after a later release has changed how its clause begins" {
+  earlier = "Rent is due on each first day.\nNo pets.\nKeys go back."
+  released = "No pets.\nKeys go back.\nPay is due on each first day."
+  expect left_over_in_turn(earlier, released, [moving("Rent is"), replacing("Rent", "Pay")]) == []
 }
 
 type Letter = Int where 0 <= it < 4
