@@ -243,6 +243,20 @@ test "what was declared in each unread release counts, and nothing older does" w
   })
 }
 
+test "a rise that was declared and taken back is undeclared when it's slipped in again"
+    with scenarios {
+  with_server(() => {
+    (ann, bo) = (sign_up("ann"), sign_up("bo"))
+    lease = open(ann, bo)
+    _ = release(ann, lease, "Rent is $900.")
+    _ = mark_read(bo, lease, 1)
+    _ = release(ann, lease, "Rent is $950.", replacing("$900", "$950"))
+    _ = release(ann, lease, "Rent is $900.", replacing("$950", "$900"))
+    _ = release(ann, lease, "Rent is $950.")
+    expect heard(bo, lease)[1] == "1 change, 1 undeclared."
+  })
+}
+
 test "a declaration can't give away wording that wasn't released" with scenarios {
   with_server(() => {
     (ann, bo) = (sign_up("ann"), sign_up("bo"))

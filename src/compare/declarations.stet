@@ -128,20 +128,29 @@ pub data Unfound { admissions: List<Admission>, moves: List<List<Word>> }
 pub fn mark(edit found: Comparison, declared: [Statement], edit effort: Effort) -> Unfound {
   from declared
 
-  if declared.any(it => it.declaration is :renumber) {
-    for edit place in found.rewordings {
-      if place.hunk.is_label { place.is_declared = true }
-    }
+  is_renumbered = declared.any(it => it.declaration is :renumber)
+  start_marks(edit found, is_renumbered)
+
+  single = mark_admitted(edit found, admissions(declared), edit effort)
+  var last = mark_admitted(edit found, chained([], single.unplaced), edit effort)
+
+  // One that's still unplaced may be a step in the same chain as a placed one. What that one
+  // covered is then some other edit, so the marks are made again with the chain in its place.
+  placed = single.placed + last.placed
+  standing = chained(placed, last.unplaced)
+  if standing != (placed + last.unplaced).sorted_by(it => -it.first_age) {
+    start_marks(edit found, is_renumbered)
+    last = mark_admitted(edit found, standing, edit effort)
   }
 
-  unfound_moves = mark_moves(edit found.moves, moves(declared))
+  Unfound { admissions: last.unfound, moves: mark_moves(edit found.moves, moves(declared)) }
+}
 
-  // Only admissions that fit nowhere are chained, or two true ones could cover a third edit.
-  unplaced = mark_admitted(edit found, admissions(declared), edit effort)
-  Unfound {
-    admissions: mark_admitted(edit found, chained(unplaced), edit effort),
-    moves: unfound_moves,
-  }
+// Leaves only the marks that take no admission.
+fn start_marks(edit found: Comparison, is_renumbered: Bool) {
+  for edit place in found.rewordings { place.is_declared = is_renumbered and place.hunk.is_label }
+  for edit lone in found.added { lone.is_declared = false }
+  for edit lone in found.removed { lone.is_declared = false }
 }
 
 // Returns the openings that fit no move.
@@ -164,23 +173,47 @@ fn mark_moves(edit moved: [MovedClause], openings: [Opening]) -> List<List<Word>
 }
 
 // A change from A to B, and one from B to C in a later release, admit a change from A to C.
-fn chained(admitted: [Admission]) -> List<Admission> {
-  var joined = List<Admission>(), by_outcome = Map<Text, List<Size>>()
-  for admission in admitted {
-    edit waiting = by_outcome.get_or_insert(words.phrase(admission.before), [])
-    var at = joined.size
-    if not admission.before.is_empty()
-        and waiting.find_last_where(i => joined[i].last_age > admission.first_age) is some(link) {
-      at = waiting.remove(link)
-      joined[at] = joined[at].followed_by(admission)
-    } else {
-      joined.push(admission)
+// Two that are `placed` are never joined, or two true ones could cover a third edit.
+fn chained(placed: [Admission], unplaced: [Admission]) -> List<Admission> {
+  tagged = placed.map(it => (it, true)) + unplaced.map(it => (it, false))
+  var joined = List<Admission>(), by_outcome = Map<Link, List<(Size, Bool)>>()
+  for (admission, is_placed) in tagged.sorted_by(it => -it.0.first_age) {
+    edit waiting = by_outcome.get_or_insert(admission.origin(), [])
+    link = waiting.find_last_where(
+      ((i, has_placed)) => joined[i].last_age > admission.first_age
+        and not (has_placed and is_placed)
+    )
+
+    var at = joined.size, chain = copy admission, holds_placed = is_placed
+    if link is some(position) {
+      (earlier_at, was_placed) = waiting[position]
+      chain = joined[earlier_at].followed_by(admission)
+      holds_placed = is_placed or was_placed
+
+      // A replacement that was made everywhere still stands in the places that the chain leaves.
+      if not (was_placed and joined[earlier_at].everywhere and not admission.everywhere) {
+        at = waiting.remove(position).0
+      }
     }
 
-    by_outcome.get_or_insert(words.phrase(admission.after), []).push(at)
+    if at < joined.size { joined[at] = chain } else { joined.push(chain) }
+    by_outcome.get_or_insert(admission.outcome(), []).push((at, holds_placed))
+    if link is not none and is_placed and admission.everywhere { joined.push(admission) }
   }
 
   joined.filter(it => not words.are_same(it.before, it.after))
+}
+
+// What an admission leaves in the text, for a later one to start from.
+data Link { wording: Text, is_there: Bool }
+
+fn Admission.outcome(self) -> Link { link_of(@after, @before) }
+
+fn Admission.origin(self) -> Link { link_of(@before, @after) }
+
+fn link_of(present: [Word], absent: [Word]) -> Link {
+  is_there = not present.is_empty()
+  Link { wording: words.phrase(if is_there { present } else { absent }), is_there }
 }
 
 fn Admission.followed_by(self, next: Admission) -> Admission {
@@ -192,16 +225,19 @@ fn Admission.followed_by(self, next: Admission) -> Admission {
   }
 }
 
-// Returns the admissions that fit nowhere, in their order.
-fn mark_admitted(
-  edit found: Comparison,
-  admitted: [Admission],
-  edit effort: Effort,
-) -> List<Admission> {
+// The admissions that covered something, and the rest. Of those, the `unfound` fit nowhere, and the
+// others only fit what was covered already.
+data Placing {
+  placed: List<Admission> = [],
+  unplaced: List<Admission> = [],
+  unfound: List<Admission> = [],
+}
+
+fn mark_admitted(edit found: Comparison, admitted: [Admission], edit effort: Effort) -> Placing {
   from admitted
 
   var is_placed = mark_whole_clauses(edit found, admitted)
-  var by_word = Map<Text, List<Size>>()
+  var fits = copy is_placed, by_word = Map<Text, List<Size>>()
   for at, place in found.rewordings {
     for word in Set.of(
       place.old_words().map(it => it.text) + place.new_words().map(it => it.text)
@@ -239,19 +275,21 @@ fn mark_admitted(
         admission.after,
         edit effort,
       ) else continue
-      is_placed[at] = true
+      fits[at] = true
       if found.rewordings[start..end].all(it => it.is_declared) { continue }
+      is_placed[at] = true
       for i in start..end { found.rewordings[i].is_declared = true }
       if not admission.everywhere { break }
     }
   }
 
-  var unplaced = List<Admission>()
+  var placing = Placing {}
   for at, admission in admitted {
-    if not is_placed[at] { unplaced.push(admission) }
+    if is_placed[at] { placing.placed.push(admission) } else { placing.unplaced.push(admission) }
+    if not fits[at] { placing.unfound.push(admission) }
   }
 
-  unplaced
+  placing
 }
 
 // Marks the clauses that were admitted to be added, removed or replaced whole. Returns which of the

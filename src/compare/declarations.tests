@@ -140,6 +140,72 @@ test "the same chain can be declared for two places" {
   expect left_over_in_turn(terms, terms.replace("30", "60"), steps[1..]) == ["1:60", "unfound"]
 }
 
+test "a declaration that a later release revised or undid covers no other edit" {
+  revised = [replacing("30", "45"), replacing("45", "60")]
+  released = terms.replace("within 30", "within 60").replace("on 30", "on 45")
+  expect left_over_in_turn(terms, released, revised) == ["1:45"]
+
+  everywhere = each(false, true)
+  undone = [replacing("30", "45", everywhere), replacing("45", "30", everywhere)]
+  expect left_over_in_turn(terms, terms.replace("within 30", "within 45"), undone) == ["0:45"]
+  expect left_over_in_turn("It is not due.", "It is due.", [adding("not"), removing("not")])
+    == ["0:"]
+
+  (law, longer) = ("Ohio law applies.", "{terms}\nOhio law applies.")
+  expect left_over_in_turn(terms, longer, [adding(law), removing(law)]) == ["added"]
+  expect left_over_in_turn(longer, terms, [removing(law), adding(law)]) == ["removed"]
+  expect left_over_in_turn(longer, terms, [removing(law), adding(law), removing(law)]) == []
+}
+
+test "a replacement that was made everywhere still stands when one place is revised" {
+  steps = [replacing("30", "45", true), replacing("45", "60")]
+  released = terms.replace("within 30", "within 60").replace("on 30", "on 45")
+  expect left_over_in_turn(terms, released, steps) == []
+
+  later = [replacing("60", "45"), replacing("45", "30", true)]
+  expect left_over_in_turn(released, terms, later) == []
+}
+
+type Place = Int where 0 <= it < 2
+type Shift = Int where 1 <= it < 4
+type Steps = List<(Place, Shift)> where it.size <= 8
+
+fn priced(prices: [Int]) -> Text {
+  "Buyer pays ${prices[0]} in rent.\nThe deposit is ${prices[1]}."
+}
+
+// With only four prices, the releases often undo and repeat one another.
+test "a run of honest releases hides no silent edit in the next" (
+  starts_apart: Bool,
+  names_place: Bool,
+  steps: Steps,
+  place: Place,
+  shift: Shift,
+) {
+  start = [0, if starts_apart { 1 } else { 0 }]
+  var prices = copy start, declared = List<Declaration>(), reachable = Set.of([start[place]])
+  for (at, by) in steps {
+    (next, context) = ((prices[at] + by) % 4, if names_place { ["pays $", "is $"][at] } else { "" })
+    declared.push(replacing("{context}{prices[at]}", "{context}{next}"))
+    if reachable.has(prices[at]) { reachable.add(next) }
+    prices[at] = next
+  }
+
+  honest = left_over_in_turn(priced(start), priced(prices), declared)
+  prices[place] = (prices[place] + shift) % 4
+
+  // Of two edits that are alike, a bare quotation may cover either.
+  wanted = if names_place { "{place}:{prices[place]}" } else { ":{prices[place]}" }
+  is_caught =
+    left_over_in_turn(priced(start), priced(prices), declared).any(it => it.ends_with(wanted))
+
+  // Bare quotations of different prices can chain across places, which NOTES.md counts as declared.
+  expect is_caught or reachable.has(prices[place])
+  if names_place or not starts_apart {
+    expect honest == [] and is_caught == (prices[place] != start[place])
+  }
+}
+
 test "a move covers the clause that now begins so, and not another that used to" {
   earlier = "1. Rent is due.\n2. No pets.\n3. Keys go back.\n4. Ohio law governs."
   released = "1. Ohio law governs.\n2. No pets.\n3. Keys go back.\n4. Rent is due."
