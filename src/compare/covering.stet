@@ -1,5 +1,6 @@
 // Decides whether one admitted change accounts for some of a clause's rewordings.
 import ./comparison { Rewording }
+import ./hunks { Hunk }
 import ./words { Word }
 
 // Adding "costs," before "fees" can be found as adding ", costs" a word sooner. This is how far
@@ -15,9 +16,45 @@ pub fn Effort.new(comparisons: Int) -> Effort { Effort { left: comparisons } }
 pub fn Effort.is_spent(self) -> Bool { @left <= 0 }
 
 fn Effort.starts_with(edit self, whole: [Word], start: [Word]) -> Bool {
+  claim result == words.has_at(whole, 0, start)
+
   shared = words.shared_start(whole, start)
   @left -= shared + 1
   shared == start.size
+}
+
+// Whether the rewordings from `start` up to `end` are in one clause, and have the same effect as
+// changing `before` to `after` at one place in it.
+pub spec fn is_cover(
+  places: [Rewording],
+  start: Int,
+  end: Int,
+  before: [Word],
+  after: [Word],
+) -> Bool {
+  0 <= start < end <= places.size
+    and (every i in start..end { places[i].after.line == places[start].after.line })
+    and any at in 0..=places[start].before.words.size {
+      is_cover_at(places[start], places[end - 1].hunk, at, before, after)
+    }
+}
+
+// Both quotations are there, and the words between their edges and the rewordings' are unchanged.
+spec fn is_cover_at(first: Rewording, last: Hunk, at: Int, before: [Word], after: [Word]) -> Bool {
+  (shift, last_shift) =
+    (first.hunk.after.start - first.hunk.before.start, last.after.end - last.before.end)
+  words.has_at(first.before.words, at, before)
+    and words.has_at(first.after.words, at + shift, after)
+    and last_shift - shift == after.size - before.size
+    and is_kept(first, at, first.hunk.before.start, shift)
+    and is_kept(first, at + before.size, last.before.end, last_shift)
+}
+
+spec fn is_kept(place: Rewording, a: Int, b: Int, shift: Int) -> Bool {
+  (start, end) = (min(a, b), max(a, b))
+  0 <= start
+    and end <= place.before.words.size
+    and words.has_at(place.after.words, start + shift, place.before.words[start..end])
 }
 
 // If changing `before` to `after`, and nothing else, has the same effect as the rewordings from
@@ -29,6 +66,8 @@ pub fn end_of_cover(
   after: [Word],
   edit effort: Effort,
 ) -> Size? {
+  claim if result is some(end) { is_cover(places, start, end, before, after) }
+
   first = places[start]
   (old_words, new_words) = (first.before.words[..], first.after.words[..])
   growth = after.size - before.size
@@ -48,10 +87,13 @@ pub fn end_of_cover(
 
     quote_end = at + before.size
     for i in start..places.size {
+      invariant every done in start..i { places[done].after.line == first.after.line }
+
       last = places[i].hunk
       if places[i].after.line != first.after.line or last.before.start > quote_end + slide { break }
       if last.after.end - last.before.end == shift + growth
           and is_unchanged(first, quote_end, last.before.end, shift + growth, edit effort) {
+        prove is_cover_at(first, last, at, before, after)
         return i + 1
       }
     }
@@ -62,6 +104,8 @@ pub fn end_of_cover(
 
 // Whether the earlier words between `a` and `b` are in the released clause, `shift` words later.
 fn is_unchanged(place: Rewording, a: Int, b: Int, shift: Int, edit effort: Effort) -> Bool {
+  claim result == is_kept(place, a, b, shift)
+
   (start, end) = (min(a, b), max(a, b))
   effort.starts_with(place.after.words[start + shift..], place.before.words[start..end])
 }

@@ -1,5 +1,6 @@
 // The changes that a side admits to, and which differences they account for.
 import json { Json }
+import ./chaining { Admission, chained }
 import ./clauses { Clause }
 import ./comparison { Comparison, Hints, LoneClause, MovedClause, Rewording }
 import ./covering { Effort }
@@ -52,16 +53,6 @@ pub fn first_misquoted(declared: [Declaration], earlier: Str, released: Str) -> 
 }
 
 fn searchable(text: Str) -> Text { " {words.phrase(words.split(text))} " }
-
-// A replacement, an addition or a removal, as the words before and after it. A chain of them has
-// the ages of its first statement and its last.
-pub data Admission {
-  before: List<Word>,
-  after: List<Word>,
-  everywhere: Bool,
-  first_age: Int,
-  last_age: Int,
-}
 
 fn Statement.admission(self) -> Admission? {
   (before, after): (Str, Str) = match @declaration {
@@ -170,59 +161,6 @@ fn mark_moves(edit moved: [MovedClause], openings: [Opening]) -> List<List<Word>
   }
 
   unfound
-}
-
-// A change from A to B, and one from B to C in a later release, admit a change from A to C.
-// Two that are `placed` are never joined, or two true ones could cover a third edit.
-fn chained(placed: [Admission], unplaced: [Admission]) -> List<Admission> {
-  tagged = placed.map(it => (it, true)) + unplaced.map(it => (it, false))
-  var joined = List<Admission>(), by_outcome = Map<Link, List<(Size, Bool)>>()
-  for (admission, is_placed) in tagged.sorted_by(it => -it.0.first_age) {
-    edit waiting = by_outcome.get_or_insert(admission.origin(), [])
-    link = waiting.find_last_where(
-      ((i, has_placed)) => joined[i].last_age > admission.first_age
-        and not (has_placed and is_placed)
-    )
-
-    var at = joined.size, chain = copy admission, holds_placed = is_placed
-    if link is some(position) {
-      (earlier_at, was_placed) = waiting[position]
-      chain = joined[earlier_at].followed_by(admission)
-      holds_placed = is_placed or was_placed
-
-      // A replacement that was made everywhere still stands in the places that the chain leaves.
-      if not (was_placed and joined[earlier_at].everywhere and not admission.everywhere) {
-        at = waiting.remove(position).0
-      }
-    }
-
-    if at < joined.size { joined[at] = chain } else { joined.push(chain) }
-    by_outcome.get_or_insert(admission.outcome(), []).push((at, holds_placed))
-    if link is not none and is_placed and admission.everywhere { joined.push(admission) }
-  }
-
-  joined.filter(it => not words.are_same(it.before, it.after))
-}
-
-// What an admission leaves in the text, for a later one to start from.
-data Link { wording: Text, is_there: Bool }
-
-fn Admission.outcome(self) -> Link { link_of(@after, @before) }
-
-fn Admission.origin(self) -> Link { link_of(@before, @after) }
-
-fn link_of(present: [Word], absent: [Word]) -> Link {
-  is_there = not present.is_empty()
-  Link { wording: words.phrase(if is_there { present } else { absent }), is_there }
-}
-
-fn Admission.followed_by(self, next: Admission) -> Admission {
-  Admission {
-    ..next,
-    before: @before,
-    everywhere: @everywhere and next.everywhere,
-    first_age: @first_age,
-  }
 }
 
 // The admissions that covered something, and the rest. Of those, the `unfound` fit nowhere, and the

@@ -68,12 +68,23 @@ pub fn phrase(words: [Word]) -> Text { words.map(word => word.text).join(" ") }
 
 // How many words the two begin with in common.
 pub fn shared_start(a: [Word], b: [Word]) -> Size {
+  claim result <= min(a.size, b.size) and every at in 0..result { a[at].text == b[at].text }
+  claim result == min(a.size, b.size) or a[result].text != b[result].text
+
   var count: Size = 0
   while count < min(a.size, b.size) and a[count].text == b[count].text { count += 1 }
   count
 }
 
+pub spec fn has_at(whole: [Word], at: Int, part: [Word]) -> Bool {
+  0 <= at
+    and at + part.size <= whole.size
+    and every i, word in part { whole[at + i].text == word.text }
+}
+
 pub fn starts_with(whole: [Word], start: [Word]) -> Bool {
+  claim result == has_at(whole, 0, start)
+
   shared_start(whole, start) == start.size
 }
 
