@@ -39,6 +39,26 @@ pub data MovedClause {
 // A clause that's in only one version.
 pub data LoneClause { clause: read Clause, is_declared: Bool = false }
 
+pub spec fn LoneClause.is_added_by(self, made: Edit) -> Bool {
+  made is :add(it) and it.to_line == @clause.line and it.text == @clause.text
+}
+
+pub spec fn LoneClause.is_removed_by(self, made: Edit) -> Bool {
+  made is :remove(it) and it.line == @clause.line and it.text == @clause.text
+}
+
+pub spec fn MovedClause.is_moved_by(self, made: Edit) -> Bool {
+  made is :move(it) and it.line == @before.line and it.to_line == @after.line
+}
+
+// Whether the edit is that of a difference which is marked as declared.
+pub spec fn Comparison.has_declared(self, made: Edit) -> Bool {
+  (any it in @rewordings { it.is_declared and it.exact == made })
+    or (any it in @added { it.is_declared and it.is_added_by(made) })
+    or (any it in @removed { it.is_declared and it.is_removed_by(made) })
+    or (any it in @moves { it.is_declared and it.is_moved_by(made) })
+}
+
 pub data Version { lines: List<Str>, clauses: List<Clause> }
 
 pub fn Version.new(text: Str) -> Version {

@@ -2,8 +2,10 @@
 import json { Json }
 import ./chaining { Admission, chained }
 import ./clauses { Clause }
-import ./comparison { Comparison, Hints, LoneClause, MovedClause, Rewording }
+import ./comparison { Comparison, Hints, MovedClause, Rewording }
 import ./covering { Effort }
+import ./edits { Edit }
+import ./marking { Marks }
 import ./words { Word }
 
 // Limits on the work for one account. Each is several times what one release can declare.
@@ -86,6 +88,9 @@ fn Statement.opening(self) -> Opening? {
 fn moves(declared: [Statement]) -> List<Opening> { declared.filter_map(it => it.opening()) }
 
 fn opens(opening: [Word], clause: Clause) -> Bool {
+  claim result
+    == (words.has_at(clause.words, 0, opening) or words.has_at(clause.body(), 0, opening))
+
   words.starts_with(clause.words, opening) or words.starts_with(clause.body(), opening)
 }
 
@@ -114,188 +119,131 @@ pub fn hints(declared: [Statement], released: [Clause]) -> Hints {
 // What was declared, but isn't among the differences.
 pub data Unfound { admissions: List<Admission>, moves: List<List<Word>> }
 
+// The harm is an edit that passes as declared with no declaration behind it. These say what has to
+// be behind each kind.
+spec fn declare_rewording(declared: [Statement], places: [Rewording], at: Int) -> Bool {
+  (places.get(at)?.hunk.is_label == true and any it in declared { it.declaration is :renumber })
+    or any admitted: List<Admission> {
+      are_declared(admitted, declared) and marking.admit_rewording(admitted, places, at)
+    }
+}
+
+spec fn declare_adding(declared: [Statement], clause: Clause) -> Bool {
+  any admitted: List<Admission> {
+    are_declared(admitted, declared) and marking.admit_adding(admitted, clause)
+  }
+}
+
+spec fn declare_removing(declared: [Statement], clause: Clause) -> Bool {
+  any admitted: List<Admission> {
+    are_declared(admitted, declared) and marking.admit_removing(admitted, clause)
+  }
+}
+
+spec fn are_declared(admitted: [Admission], declared: [Statement]) -> Bool {
+  chaining.all_follow_from(admitted, admissions(declared))
+}
+
+spec fn admit_moving(openings: [Opening], before: Clause, after: Clause) -> Bool {
+  any it in openings {
+    opens(it.words, after) or (it.age > 0 and opens(it.words, before))
+  }
+}
+
+// Whether the edit is that of a difference which the statements account for.
+pub spec fn account_for(declared: [Statement], found: Comparison, made: Edit) -> Bool {
+  (any at, it in found.rewordings {
+    it.exact == made and declare_rewording(declared, found.rewordings, at)
+  })
+    or (any it in found.added { it.is_added_by(made) and declare_adding(declared, it.clause) })
+    or (any it in found.removed {
+      it.is_removed_by(made) and declare_removing(declared, it.clause)
+    })
+    or (any it in found.moves {
+      it.is_moved_by(made) and admit_moving(moves(declared), it.before, it.after)
+    })
+}
+
 // Marks the differences that were declared. `declared` may span several releases, oldest first.
 // If the effort runs out, the rest stay undeclared.
 pub fn mark(edit found: Comparison, declared: [Statement], edit effort: Effort) -> Unfound {
   from declared
+  claim every made: Edit {
+    if found.has_declared(made) { account_for(declared, old found, made) }
+  }
+
+  claim found.spacing == old found.spacing
+
+  (marks, unfound) = settle(found, declared, edit effort)
+  (is_move_declared, unfound_moves) = place_moves(found.moves, moves(declared))
+  for at, edit place in found.rewordings { place.is_declared = marks.rewordings[at] }
+  for at, edit lone in found.added { lone.is_declared = marks.added[at] }
+  for at, edit lone in found.removed { lone.is_declared = marks.removed[at] }
+  for at, edit moved in found.moves { moved.is_declared = is_move_declared[at] }
+  Unfound { admissions: unfound, moves: unfound_moves }
+}
+
+// Returns the marks of all but the moves, and the admissions that fit nowhere.
+fn settle(
+  found: Comparison,
+  declared: [Statement],
+  edit effort: Effort,
+) -> (Marks, List<Admission>) {
+  from declared
+  claim every at, is_marked in result.0.rewordings {
+    if is_marked { declare_rewording(declared, found.rewordings, at) }
+  }
+
+  claim every at, it in found.added {
+    if result.0.added.get(at) == true { declare_adding(declared, it.clause) }
+  }
+
+  claim every at, it in found.removed {
+    if result.0.removed.get(at) == true { declare_removing(declared, it.clause) }
+  }
 
   is_renumbered = declared.any(it => it.declaration is :renumber)
-  start_marks(edit found, is_renumbered)
-
-  single = mark_admitted(edit found, admissions(declared), edit effort)
-  var last = mark_admitted(edit found, chained([], single.unplaced), edit effort)
+  var marks = Marks(found, is_renumbered)
+  single = marks.place(found, admissions(declared), edit effort)
+  joined = marks.place(found, chained([], single.unplaced), edit effort)
 
   // One that's still unplaced may be a step in the same chain as a placed one. What that one
   // covered is then some other edit, so the marks are made again with the chain in its place.
-  placed = single.placed + last.placed
-  standing = chained(placed, last.unplaced)
-  if standing != (placed + last.unplaced).sorted_by(it => -it.first_age) {
-    start_marks(edit found, is_renumbered)
-    last = mark_admitted(edit found, standing, edit effort)
+  placed = single.placed + joined.placed
+  standing = chained(placed, joined.unplaced)
+  if standing == (placed + joined.unplaced).sorted_by(it => -it.first_age) {
+    return (marks, joined.unfound)
   }
 
-  Unfound { admissions: last.unfound, moves: mark_moves(edit found.moves, moves(declared)) }
+  marks = Marks(found, is_renumbered)
+  unfound = marks.place(found, standing, edit effort).unfound
+  (marks, unfound)
 }
 
-// Leaves only the marks that take no admission.
-fn start_marks(edit found: Comparison, is_renumbered: Bool) {
-  for edit place in found.rewordings { place.is_declared = is_renumbered and place.hunk.is_label }
-  for edit lone in found.added { lone.is_declared = false }
-  for edit lone in found.removed { lone.is_declared = false }
-}
-
-// Returns the openings that fit no move.
-fn mark_moves(edit moved: [MovedClause], openings: [Opening]) -> List<List<Word>> {
+// Returns which moves were declared, and the openings that fit none.
+fn place_moves(moved: [MovedClause], openings: [Opening]) -> (List<Bool>, List<List<Word>>) {
   from openings
+  claim every at, it in moved {
+    if result.0.get(at) == true { admit_moving(openings, it.before, it.after) }
+  }
 
-  var unfound = List<List<Word>>()
+  positions = List.filled_by(moved.size, at => at)
+  var is_marked = List.filled(moved.size, false), unfound = List<List<Word>>()
   for opening in openings {
-    var fit = moved.find_where(it => not it.is_declared and opens(opening.words, it.after))
+    invariant every at, it in moved {
+      if is_marked.get(at) == true { admit_moving(openings, it.before, it.after) }
+    }
+
+    var fit =
+      positions.find_where(at => not is_marked[at] and opens(opening.words, moved[at].after))
 
     // A later release may have changed how the clause begins.
     if fit is none and opening.age > 0 {
-      fit = moved.find_where(it => not it.is_declared and opens(opening.words, it.before))
+      fit = positions.find_where(at => not is_marked[at] and opens(opening.words, moved[at].before))
     }
 
-    if fit is some(at) { moved[at].is_declared = true } else { unfound.push(opening.words) }
+    if fit is some(at) { is_marked[at] = true } else { unfound.push(opening.words) }
   }
 
-  unfound
-}
-
-// The admissions that covered something, and the rest. Of those, the `unfound` fit nowhere, and the
-// others only fit what was covered already.
-data Placing {
-  placed: List<Admission> = [],
-  unplaced: List<Admission> = [],
-  unfound: List<Admission> = [],
-}
-
-fn mark_admitted(edit found: Comparison, admitted: [Admission], edit effort: Effort) -> Placing {
-  from admitted
-
-  var is_placed = mark_whole_clauses(edit found, admitted)
-  var fits = copy is_placed, by_word = Map<Text, List<Size>>()
-  for at, place in found.rewordings {
-    for word in Set.of(
-      place.old_words().map(it => it.text) + place.new_words().map(it => it.text)
-    ) {
-      by_word.get_or_insert(word, []).push(at)
-    }
-  }
-
-  // Of those that cover one place, the shortest go last, so as not to take another's only one.
-  order = List
-    .filled_by(admitted.size, at => at)
-    .sorted_by(
-      at => (not admitted[at].everywhere, -admitted[at].before.size - admitted[at].after.size)
-    )
-  for at in order {
-    if effort.is_spent() { break }
-    admission = admitted[at]
-    if is_placed[at] and not admission.everywhere { continue }
-
-    // The first place that it covers has one of the first two words that differ in it.
-    shared = words.shared_start(admission.before, admission.after)
-    var starts = List<Size>()
-    for side in [admission.before[shared..], admission.after[shared..]] {
-      if side.first() is some(word) and by_word.get(word.text) is some(places) {
-        starts.extend(places)
-      }
-    }
-
-    for start in starts.sorted() {
-      if effort.is_spent() { break }
-      end = covering.end_of_cover(
-        found.rewordings,
-        start,
-        admission.before,
-        admission.after,
-        edit effort,
-      ) else continue
-      fits[at] = true
-      if found.rewordings[start..end].all(it => it.is_declared) { continue }
-      is_placed[at] = true
-      for i in start..end { found.rewordings[i].is_declared = true }
-      if not admission.everywhere { break }
-    }
-  }
-
-  var placing = Placing {}
-  for at, admission in admitted {
-    if is_placed[at] { placing.placed.push(admission) } else { placing.unplaced.push(admission) }
-    if not fits[at] { placing.unfound.push(admission) }
-  }
-
-  placing
-}
-
-// Marks the clauses that were admitted to be added, removed or replaced whole. Returns which of the
-// admissions that took.
-fn mark_whole_clauses(edit found: Comparison, admitted: [Admission]) -> List<Bool> {
-  (removed, added) = (by_wording(found.removed), by_wording(found.added))
-  var is_placed = List.filled(admitted.size, false)
-  for at, admission in admitted {
-    gone = undeclared(found.removed, removed, admission.before)
-    come = undeclared(found.added, added, admission.after)
-    if (gone is none) != admission.before.is_empty()
-        or (come is none) != admission.after.is_empty() {
-      continue
-    }
-
-    if gone is some(i) { found.removed[i].is_declared = true }
-    if come is some(j) { found.added[j].is_declared = true }
-    is_placed[at] = true
-  }
-
-  // One clause may have been removed and another added that's enough like it to be paired with it.
-  var removals = Map<Text, Size>(), additions = Map<Text, Size>()
-  for at, admission in admitted {
-    if is_placed[at] { continue }
-    if admission.after.is_empty() { removals[words.phrase(admission.before)] = at }
-    if admission.before.is_empty() { additions[words.phrase(admission.after)] = at }
-  }
-
-  var line: Size? = none, is_swapped = false
-  for edit place in found.rewordings {
-    if place.after.line != line {
-      line = place.after.line
-      is_swapped = false
-      if quoting(removals, place.before) is some(i)
-          and quoting(additions, place.after) is some(j)
-          and not is_placed[i]
-          and not is_placed[j] {
-        is_swapped = true
-        is_placed[i] = true
-        is_placed[j] = true
-      }
-    }
-
-    if is_swapped and not place.hunk.is_label { place.is_declared = true }
-  }
-
-  is_placed
-}
-
-// A clause can be quoted with its label or without.
-fn wordings(clause: Clause) -> List<Text> {
-  [words.phrase(clause.words), words.phrase(clause.body())]
-}
-
-fn quoting(admitted: Map<Text, Size>, clause: Clause) -> Size? {
-  wordings(clause).filter_map(wording => admitted.get(wording)).first()
-}
-
-fn by_wording(lone: [LoneClause]) -> Map<Text, List<Size>> {
-  var index = Map<Text, List<Size>>()
-  for at, it in lone {
-    for wording in wordings(it.clause) { index.get_or_insert(wording, []).push(at) }
-  }
-
-  index
-}
-
-fn undeclared(lone: [LoneClause], index: Map<Text, List<Size>>, quoted: [Word]) -> Size? {
-  if quoted.is_empty() { return none }
-  (try index.get(words.phrase(quoted))).first_where(at => not lone[at].is_declared)
+  (is_marked, unfound)
 }
