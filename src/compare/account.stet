@@ -41,6 +41,16 @@ pub fn of_releases(
     }
   }
 
+  // After the first version, a change is called undeclared unless each of its edits was declared or
+  // is one of spacing.
+  spec checked = declarations.checkable(declared)
+  spec unmarked = differences_between(old_version, new_version, checked)
+  claim earlier.is_empty() or every change in result.changes {
+    change.is_undeclared or every made in change.edits {
+      declarations.account_for(checked, unmarked, made) or unmarked.spacing.has(made)
+    }
+  }
+
   (before, after) = (Version(earlier), Version(released))
   (found, remarks) = examine(before, after, declared, max_word_comparisons)
   is_first = earlier.is_empty() and not released.is_empty()
@@ -70,11 +80,17 @@ fn examine(
   from before, after
 
   checked = declarations.checkable(declared)
-  var found = comparison.compare(before, after, declarations.hints(checked, after.clauses))
+  var found = differences_between(before, after, checked)
   var effort = Effort(max_word_comparisons)
   unfound = declarations.mark(edit found, checked, edit effort)
   is_checked = checked.size == declared.size and not effort.is_spent()
   (found, if is_checked { changes.not_found(unfound) } else { [unchecked_remark] })
+}
+
+fn differences_between(before: Version, after: Version, declared: [Statement]) -> Comparison {
+  from before, after
+
+  comparison.compare(before, after, declarations.hints(declared, after.clauses))
 }
 
 const unchecked_remark = "There was too much declared to check it all, so some changes called undeclared may have been declared."

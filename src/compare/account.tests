@@ -492,18 +492,30 @@ test "whatever is declared, the changes make the released text" (
     == released
 }
 
+// The claim on undeclared edits lets these off, so a word that got among them would go unheard.
+test "a change of spacing touches no word" (before: List<Piece>, after: List<Piece>) {
+  earlier = "Terms {text_of(before)}"
+  for released in ["Terms {text_of(after)}", earlier.replace(" ", "  ") + text_of(after)] {
+    spacing = of_changes(earlier, released, []).changes.filter(change => change.kind is :respaced)
+    expect all_edits(spacing).all(made => made is not :move(_) and text_in(made).is_blank())
+  }
+}
+
+fn text_in(made: Edit) -> Text {
+  match made {
+    :rewrite(it) => "{it.before} {it.after}"
+    :add(it) => it.text
+    :remove(it) => it.text
+    :move(_) => ""
+  }
+}
+
 test "every word that comes or goes is spoken" (before: List<Piece>, after: List<Piece>) {
   for change in of_changes("Terms {text_of(before)}", "Terms {text_of(after)}", []).changes {
     if change.kind is :renumbered { continue }
     spoken = change.sentences.join(" ")
     for each_edit in change.edits {
-      text = match each_edit {
-        :rewrite(it) => "{it.before} {it.after}"
-        :add(it) => it.text
-        :remove(it) => it.text
-        :move(_) => ""
-      }
-
+      text = text_in(each_edit)
       expect words.split(text).all(word => words.is_mark(word.text) or spoken.contains(word.text))
     }
   }

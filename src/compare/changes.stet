@@ -28,6 +28,10 @@ pub fn describe(found: Comparison, folds: [Fold]) -> List<Change> {
     }
   }
 
+  claim if every fold in folds { folding.are_among(fold.places, found.rewordings) } {
+    every change in result { hides_nothing(change, found) }
+  }
+
   var all = folds.map(it => reworded(it))
   all.append(found.added.map(it => added(it)))
   all.append(found.removed.map(it => removed(it)))
@@ -35,6 +39,12 @@ pub fn describe(found: Comparison, folds: [Fold]) -> List<Change> {
   all.append(renumbering_runs(found.rewordings).map(run => renumbered(run)))
   if not found.spacing.is_empty() { all.push(respaced(found)) }
   all
+}
+
+// Unless it's called undeclared, each of its edits is marked as declared or is one of spacing.
+pub spec fn hides_nothing(change: Change, found: Comparison) -> Bool {
+  change.is_undeclared
+    or every made in change.edits { found.has_declared(made) or found.spacing.has(made) }
 }
 
 // The change has the fold's edits, and its flag and its sentence both say how far those reach.
@@ -199,8 +209,12 @@ fn moved(clause: MovedClause) -> Change {
 
 // Groups the labels that shift by the same step, as all those after a new clause do.
 fn renumbering_runs(rewordings: [Rewording]) -> List<List<Rewording>> {
+  claim every run in result { folding.are_among(run, rewordings) }
+
   var runs = List<List<Rewording>>(), last_step: List<Int>? = none
   for place in rewordings {
+    invariant every run in runs { folding.are_among(run, rewordings) }
+
     if not place.hunk.is_label { continue }
     step = step_of(place)
     if step is none or step != last_step { runs.push([]) }
