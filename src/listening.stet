@@ -7,6 +7,7 @@ import ./access
 import ./compare/account { Account }
 import ./compare/changes { Change }
 import ./compare/declarations { Declaration, Statement }
+import ./compare/edits
 import ./state { State, database, Declared, Version }
 
 // Comparing two of the largest texts takes longer than a request is usually given, and a list of
@@ -27,6 +28,19 @@ pub data Wanted is http.Query { from: Version? = none, to: Version? = none }
 pub data Compared { from: Int, to: Int, account: Account }
 
 pub fn compare_versions(state: State, caller: SignedIn<Text>, id: Str, wanted: Wanted) -> Compared {
+  // The changes lead from the version that the caller last read, or asked for, to the one released.
+  claim if succeeds {
+    result.from == (wanted.from else access.side_for(state, caller, id).seat.last_read)
+      and result.to == (wanted.to else state.releases.count_under(id))
+  }
+
+  claim if succeeds {
+    edits.apply(
+      access.side_for(state, caller, id).text_of(state, result.from),
+      account.all_edits(result.account.changes),
+    ) == access.side_for(state, caller, id).text_of(state, result.to)
+  }
+
   side = access.side_for(state, caller, id)
   (start, end) = (wanted.from else side.seat.last_read, wanted.to else side.latest(state))
   (earlier, released) = (side.text_of(state, start), side.text_of(state, end))

@@ -468,6 +468,45 @@ test "the changes between two related texts make the second" (
   expect edits.apply(earlier, all_edits(of_changes(earlier, released, []).changes)) == released
 }
 
+// The three steps in README.md, as a client would write them. Every account is checked by
+// `edits.apply`, so this mustn't share its code.
+fn applied_by_client(earlier: Str, all: [Edit]) -> Text {
+  var kept = List<Text>(), arriving = List<(Size, Text)>()
+  for line, original in earlier.split('\n').list() {
+    var text = copy original
+    rewrites =
+      all.filter_map(made => if made is :rewrite(it) and it.line == line { some(it) } else { none })
+    for it in reverse rewrites.sorted_by(it => (it.at, it.to_at)) {
+      text = "{text[..it.at]}{it.after}{text[it.at + it.before.size..]}"
+    }
+
+    match all.first_where(
+      made => (made is :remove(it) and it.line == line)
+        or (made is :move(moved) and moved.line == line)
+    ) {
+      some(:move(it)) => arriving.push((it.to_line, text))
+      some(_) => {}
+      none => kept.push(text)
+    }
+  }
+
+  for made in all {
+    if made is :add(it) { arriving.push((it.to_line, it.text)) }
+  }
+
+  for (to_line, text) in arriving.sorted_by(it => it.0) { kept.insert(to_line, text) }
+  kept.join("\n")
+}
+
+test "a client that follows README.md gets the released text" (
+  before: List<Piece>,
+  after: List<Piece>,
+) {
+  (earlier, released) = (text_of(before), text_of(after))
+  expect applied_by_client(earlier, all_edits(of_changes(earlier, released, []).changes))
+    == released
+}
+
 test "whatever is declared, the changes make the released text" (
   before: List<Piece>,
   after: List<Piece>,
