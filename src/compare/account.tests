@@ -434,7 +434,7 @@ test "the changes between any two texts make the second" (earlier: Text, release
   expect edits.apply(earlier, all_edits(of_changes(earlier, released, []).changes)) == released
 }
 
-type Piece = Int where 0 <= it < 16
+type Piece = Int where 0 <= it < 18
 
 // Texts made of these have clauses in common, which random ones don't.
 fn text_of(picks: [Piece]) -> Text {
@@ -443,6 +443,8 @@ fn text_of(picks: [Piece]) -> Text {
     "\n1. ",
     "\n2. ",
     "\r\n(a) ",
+    "\n(b) ",
+    "\nSection 7: ",
     " ",
     ", ",
     "Seller ",
@@ -551,13 +553,63 @@ fn text_in(made: Edit) -> Text {
 
 test "every word that comes or goes is spoken" (before: List<Piece>, after: List<Piece>) {
   for change in of_changes("Terms {text_of(before)}", "Terms {text_of(after)}", []).changes {
-    if change.kind is :renumbered { continue }
     spoken = change.sentences.join(" ")
     for each_edit in change.edits {
       text = text_in(each_edit)
       expect words.split(text).all(word => words.is_mark(word.text) or spoken.contains(word.text))
     }
   }
+}
+
+test "a renumbering that can't be counted out from its run's ends is named" {
+  expect heard("1. Rent\n(a) in cash\n2. No pets", "2. Rent\n(b) in cash\n3. No pets") == [
+    "3 clauses are renumbered in step, from clause 1, now clause 2, to clause 2, now clause 3. Among them, clause 1(a) is now clause 2(b).",
+  ]
+
+  expect heard("Section 3: Rent", "Article 3: Rent")
+    == ["The former clause 3 is now numbered “Article 3:”. It was numbered “Section 3:”."]
+}
+
+test "clauses and sub-clauses that count on are heard as one sentence" {
+  (before, after) =
+    each(("3. 3.1 3.2 4. 4.1 5.1", "4. 4.1 4.2 5. 5.1 6.1"), ("(a) (b) (c)", "(b) (c) (d)"))
+  found = of_changes(
+    labeled(before.words().map(it => copy it)),
+    labeled(after.words().map(it => copy it)),
+    [],
+  ).changes
+  expect found.size == 1 and found[0].sentences.size == 1
+}
+
+fn labeled(labels: [Text]) -> Text {
+  List.filled_by(labels.size, at => "{labels[at]} Goods of lot{at}").join("\n")
+}
+
+type Shift = Int where 0 <= it <= 2
+type Shifts = List<Shift> where it.size <= 30
+
+test "every new number is spoken, unless its run counts straight through it" (shifts: Shifts) {
+  (before, after) = (
+    List.filled_by(shifts.size, at => "{at + 1}."),
+    List.filled_by(shifts.size, at => "{at + 1 + shifts[at]}."),
+  )
+
+  var renumbered = List<Int>()
+  for change in of_changes(labeled(before), labeled(after), []).changes {
+    numbers =
+      change.edits.filter_map(made => if made is :rewrite(it) { some(it.line + 1) } else { none })
+    spoken = change.sentences.join(" ").replace(" is now", ", now")
+    for n in numbers {
+      is_counted_through = numbers.has(n - 1) and numbers.has(n + 1)
+      expect spoken.contains(
+        "clause {n}, now {if numbers.size > 1 { "clause " } else { "numbered “" }}{n + shifts[n - 1]}"
+      ) != is_counted_through
+    }
+
+    renumbered.append(numbers)
+  }
+
+  expect renumbered == List.filled_by(shifts.size, at => at + 1).filter(n => shifts[n - 1] > 0)
 }
 
 // What the sender says of an edit. A misstatement quotes the text truly, but describes another

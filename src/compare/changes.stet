@@ -263,9 +263,56 @@ fn renumbered(run: [Rewording]) -> Change {
   Change {
     kind: :renumbered,
     is_undeclared: run.any(place => not place.is_declared),
-    sentences: [sentence],
+    sentences: [sentence] + unsaid_labels(run),
     edits: run.map(place => place.exact),
   }
+}
+
+// A sentence for the labels that a listener couldn't work out from the run's first and last.
+fn unsaid_labels(run: [Rewording]) -> List<Text> {
+  if run is [only] {
+    kept = only.new_words().map(word => word.text)
+    is_heard = only.old_words().all(
+      word => words.is_mark(word.text)
+        or kept.has(word.text)
+        or only.before.name.contains(word.text)
+    )
+    return if is_heard {
+      []
+    } else {
+      [speech.ended("It was numbered {speech.quote(only.old_words())}")]
+    }
+  }
+
+  var named = List<Text>()
+  for at in 1..run.size - 1 {
+    clause = run[at].before
+    if not counts_on(run[at - 1].before, clause) or not counts_on(clause, run[at + 1].before) {
+      named.push("{clause.name} is now {run[at].after.name}")
+    }
+  }
+
+  if named.is_empty() { [] } else { ["Among them, {speech.list(named)}."] }
+}
+
+// As 3.3, 3.2.1, 4 and 4.1 each do from 3.2, and 3(c) does from 3(b).
+fn counts_on(previous: Clause, next: Clause) -> Bool {
+  (parent, counted) = numbering(previous) else return false
+  (next_parent, parts) = numbering(next) else return false
+  var shared = 0
+  while shared < parts.size - 1 and counted.get(shared) == parts[shared] { shared += 1 }
+  parent == next_parent
+    and parts[shared] == (counted.get(shared) else 0) + 1
+    and parts[shared + 1..].all(part => part == 1)
+}
+
+// Splits a clause's name into its parent's, and the positions in its own label.
+fn numbering(clause: Clause) -> (Str, List<Int>)? {
+  (parent, label) =
+    clause.name.trim_suffix(")").cut_last(if clause.name.ends_with(")") { '(' } else { ' ' })
+  var parts = List<Int>()
+  for part in (try label).split('.') { parts.push(try position(part)) }
+  (parent, parts)
 }
 
 // Spacing changes no words, so it needs no declaration.
