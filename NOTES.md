@@ -1,6 +1,12 @@
 # Notes
 
 ## Open questions about the spec
+- **Should a declaration count only for its own release?** An account compares just its first and last
+  texts, so it can't tell which release made an edit. A `renumber`, a move, an `everywhere`, or a change
+  that was declared and then not made or silently undone, can therefore cover a silent edit in another
+  unread release. So can quotations that chain across two places, as "30" to "45" here and "45" to "60"
+  there do. The edit is still read out, but rule 4 is exact only for one release at a time. Closing
+  that means comparing every release in the span, or storing each one's account.
 - **How many labels may share a line?** Several in a row join the path, as in "1. (a)(i)". One after a
   second heading doesn't, so an "(A)" under "2. Fees. (a) Rent. (i) Cash" is called "clause 2(a)(A)".
 - **Should a line that begins "3.2(b)" or "3(a)" be a numbered clause?** Only a number with a dot in it,
@@ -31,7 +37,13 @@
 - A release is refused if a declaration quotes old wording that isn't in the latest version, or new
   wording that isn't in the draft. One that quotes truly but fits no change is read out as not found.
 - Declarations count from every release that the account spans. A to B and then B to C cover A to C,
-  if B is quoted alike in both. A clause that's added and then edited has to be declared again whole.
+  if B is quoted alike in both and the second is in a later release. So B to A takes back A to B, and a
+  removal and an addition of the same words cancel. Two that each cover an edit aren't joined. Where
+  unrelated ones are joined by mistake, a declared edit is called undeclared. A clause that's added and
+  then edited has to be declared again whole.
+- Clauses that are renumbered by the same step are one change, which is undeclared if any of them is.
+  It names the first, the last, and each other one whose neighbors in the run don't count straight
+  through it.
 - An account checks at most the latest 2,000 declarations and 2 MB of them, with a bound on the work.
   Past that, changes stay undeclared and the account says so.
 - The order is: undeclared amounts, dates and negations; other undeclared edits; declared amounts,
@@ -42,7 +54,8 @@
   word's case or number was changed, does a place that already has the new wording.
 - A bracketed number that's alone on its line, or before an amount or a date, begins a sub-clause only
   if it's (1) or the next in its list. So "(2) $500" can, and "(30) days" seldom does.
-- A new or removed clause is read in full, however long. A first version is only announced.
+- A new or removed clause is read in full, however long. A first version is only announced, as is any
+  version that's compared with an empty text.
 - Leaving a contract, or deleting an account, deletes that side's draft and comments. Releases stay
   until both sides have left.
 - A text has at most 500,000 bytes and 20,000 lines, a release 500 declarations of 500,000 bytes in

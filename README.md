@@ -128,24 +128,52 @@ Split the earlier text at each `\n`. Lines and UTF-8 bytes count from 0. Take al
 ## What's proved, and what's tested
 
 **Proved**
-- Changes that are marked as undeclared, or as about an amount, a date or a negation, come before all
-  the others. Which changes get those marks is only tested.
-- The search behind "everywhere" comes back empty only if no occurrence was left alone in the words
-  that it's given, in the singular or a regular plural, and it finds nothing else. Splitting the text
-  into words, ignoring their case, and choosing the sentence from the search's answer are only tested.
-- A stored draft or comment can be opened only for the member who owns it, and a release only for a
-  member with a seat in its contract. This trusts sign-in, and doesn't follow text once it's opened.
-- The text that's picked for a release is its author's draft, at the revision that they named.
+- **Order.** Undeclared amounts, dates and negations come first, then other undeclared edits, then
+  declared amounts, dates and negations, then the rest. The script reads every change in that order, and
+  starts with "Undeclared" for just those that are. Which changes get a topic is only tested.
+- **Everywhere.** A repeated replacement has `is_everywhere`, and its first sentence says "everywhere",
+  just when neither version has the old words outside the replaced places, in the singular or a regular
+  plural. NOTES.md gives the two exceptions. The proof starts from the clauses' words and the places that
+  the comparison found. Splitting the text, ignoring case and finding those places are only tested.
+- **Undeclared.** Unless the earlier text is empty, a change is called undeclared if any of its edits,
+  other than those of spacing, has no declaration behind it:
+  - A rewording needs one whose old and new words are at that place, with nothing else changed between
+    their edges and the rewording's, or else both versions of its clause quoted whole.
+  - A new or removed clause has to be quoted whole, and a moved one by its start.
+  - A new number needs `renumber`, or to be declared as a rewording is.
+  - Declarations are joined only if the second is from a later release and goes on from the first.
+
+  The proof starts from the differences that the comparison found and the words of each declaration. It
+  doesn't say which release made an edit (see the first question in NOTES.md).
+- **Privacy.** Saving, changing or deleting a draft or a comment makes no difference to another member's
+  reply or refusal on any route under /contracts, or to what their writes store. The exception is their
+  list of comments: it's proved to ignore drafts and to hold only their own comments, but its paging is
+  only tested. src/privacy.stet proves this of the function behind each route, so it trusts sign-in and
+  the few lines that call that function and send its answer. It leaves out quotas, new ids and timing.
+- **Access.** A stored draft or comment can be opened only for the member who owns it, and a release
+  only for a member with a seat in its contract.
+- **Releasing.** A release stores its author's draft, at the revision that they named, and the
+  declarations that they sent.
+- **Stored data.** No route, including any that's added later, can:
+  - alter a release, remove one while either side remains, or add one without a seat
+  - write another member's draft or comment, or change a seat or a release while it saves one
+  - add a seat to an existing contract, open one with more than two, or change the other side's seat
 
 **Checked at run time**
 - Every account is applied to the earlier text before it's sent, and is sent only if that makes the
-  released text exactly.
-- Every write is refused if it would alter a release, write another member's draft or comment, or
-  add a seat to an existing contract.
+  released text exactly. It's proved that those are the versions asked for, which by default are the
+  one that you last read and the latest.
+- The quotas are checked at every write. So are the rules on stored data, though they're proved too.
 
 **Only tested**
-- The sentences, the naming and pairing of clauses, telling references from amounts and dates, and the
-  matching of declarations to edits.
-- That the other side's replies are the same whether or not there's a private draft or comment, and
-  that a declaration can't quote unreleased wording.
-- Releases that race, crash or are retried, and the largest texts, which take a second or two.
+- That an edit which was declared truly is called declared, that a declaration covers only one place,
+  that one which was taken back covers none, and that only the spanned releases' declarations count.
+- That a change of spacing touches no word and is heard last.
+- The other sentences, and that every word that comes or goes is spoken, apart from the numbers that a
+  renumbering counts straight through.
+- The naming and pairing of clauses, and telling references from amounts and dates.
+- That the steps under "Applying the edits" make the released text.
+- That the other side can't learn of a draft or a comment from a page's cursor, a quota or the routes
+  for accounts, or learn how far you've read, and that a declaration can't quote unreleased wording.
+- That valid requests are accepted, and releases that race, crash or are retried, and the largest texts,
+  which take a second or two.
