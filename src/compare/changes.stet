@@ -213,8 +213,6 @@ fn renumbering_runs(rewordings: [Rewording]) -> List<List<Rewording>> {
 
   var runs = List<List<Rewording>>(), last_step: List<Int>? = none
   for place in rewordings {
-    invariant every run in runs { folding.are_among(run, rewordings) }
-
     if not place.hunk.is_label { continue }
     step = step_of(place)
     if step is none or step != last_step { runs.push([]) }

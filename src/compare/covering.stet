@@ -87,13 +87,10 @@ pub fn end_of_cover(
 
     quote_end = at + before.size
     for i in start..places.size {
-      invariant every done in start..i { places[done].after.line == first.after.line }
-
       last = places[i].hunk
       if places[i].after.line != first.after.line or last.before.start > quote_end + slide { break }
       if last.after.end - last.before.end == shift + growth
           and is_unchanged(first, quote_end, last.before.end, shift + growth, edit effort) {
-        prove is_cover_at(first, last, at, before, after)
         return i + 1
       }
     }

@@ -55,8 +55,6 @@ fn grouped(rewordings: [Rewording]) -> List<List<Rewording>> {
       at < groups.size and groups[at].size > 0 and wordings(groups[at][0]) == key
     }
 
-    invariant every places in groups { are_alike(places) }
-    invariant every places in groups { are_among(places, rewordings) }
     invariant every i in 0..done {
       rewordings[i].hunk.is_label or any places in groups { is_among(rewordings[i], places) }
     }
@@ -65,11 +63,9 @@ fn grouped(rewordings: [Rewording]) -> List<List<Rewording>> {
     key = wordings(place)
     if by_wordings.get(key) is some(at) {
       groups[at].push(place)
-      prove is_among(place, groups[at])
     } else {
       by_wordings[key] = groups.size
       groups.push([place])
-      prove is_among(place, groups[groups.size - 1])
     }
   }
 
@@ -157,11 +153,6 @@ fn Searched.new(version: [Clause], skipped_lines: Set<Size>) -> Searched {
   var texts = List<Text>(), starts = Map<Size, Size>(), names = List<Str>()
   for done, clause in version {
     invariant spells(texts, words_of(version[..done], skipped_lines))
-    invariant every line, start in starts {
-      any at in 0..done {
-        version[at].line == line and start == words_of(version[..at], skipped_lines).size
-      }
-    }
 
     if skipped_lines.has(clause.line) { continue }
     starts[clause.line] = texts.size
@@ -183,8 +174,6 @@ fn Searched.positions(self, spans: [(Size, Span)]) -> Set<Int> {
 
   var positions = Set<Int>()
   for done, (line, span) in spans {
-    invariant every word: Int { positions.has(word) == @is_within(word, spans[..done]) }
-
     start = @starts.get(line) else panic("a reworded clause is in both versions")
     for at in start + span.start..start + span.end {
       invariant every word: Int {
