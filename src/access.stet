@@ -10,7 +10,12 @@ import ./state { Comment, Draft, Release, Seat, State }
 pub check Side { pub readonly contract: Text, pub readonly seat: Seat, own: Reader, both: Reader }
 
 pub fn side_for(state: State, caller: http.SignedIn<Text>, contract: Str) -> Side {
-  claim if succeeds { result.member() == caller.id and result.contract == contract }
+  claim if succeeds { state.seats.has((caller.id, contract)) }
+  claim if succeeds {
+    result.member() == caller.id and result.both.owner == contract
+  }
+
+  claim if succeeds { result.contract == contract }
 
   side_of(state, caller.id, contract)
 }

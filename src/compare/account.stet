@@ -12,6 +12,9 @@ pub data Account { changes: List<Change>, remarks: List<Text> }
 
 // The account of one release.
 pub fn of_changes(earlier: Str, released: Str, declared: [Declaration]) -> Account {
+  claim edits.apply(earlier, all_edits(result.changes)) is some(text) and text == released
+  claim has_urgent_first(result.changes)
+
   of_releases(earlier, released, declared.map(declaration => Statement { declaration }))
 }
 
