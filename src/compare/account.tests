@@ -397,6 +397,34 @@ test "a number before (a) is its clause's number, and a change to it is a renumb
     == ["The former clause 3.2 is now numbered “3.3”."]
 }
 
+test "a sub-clause that repeats its clause's number is named by both" {
+  terms = """
+    2. Term.
+    401(k) contributions are $10.
+    3(a) Buyer pays $11.
+    (b) Seller pays $12.
+    4.2(a) Agent pays $13.
+    4.2(b) Lender pays:
+    (i) a fee of $14.
+    """
+  expect where_prices_rise(terms) == [
+    "paragraph 2 of clause 2",
+    "clause 3(a)",
+    "clause 3(b)",
+    "clause 4.2(a)",
+    "clause 4.2(b)(i)",
+  ]
+}
+
+test "a change to a repeated number is a renumbering, and no amount" {
+  terms = "3(a) Buyer pays by wire.\n3(b) Seller ships by rail."
+  expect of_changes(terms, terms.replace("3", "4"), [:renumber]).script() == [
+    "1 change, none undeclared.",
+    "Change 1. 2 clauses are renumbered in step, from clause 3(a), now clause 4(a), to clause 3(b), now clause 4(b).",
+    "End of changes.",
+  ]
+}
+
 test "an (i) on the line of (h) is Roman" {
   terms = """
     4. Fees
