@@ -425,6 +425,30 @@ test "a change to a repeated number is a renumbering, and no amount" {
   ]
 }
 
+type ClauseNumber = Int where 1 <= it <= 99
+type Label = a | b | i | iv | z
+type Labels = List<Label> where 1 <= it.size <= 3
+data Cite { number: ClauseNumber, part: ClauseNumber?, labels: Labels, item: ClauseNumber? }
+
+fn Cite.text(self) -> Text {
+  labels = @labels.map(label => "({label.name})").join("") + (@item.map(n => "({n})") else "")
+  "{@number}{@part.map(n => ".{n}") else ""}{labels}"
+}
+
+test "any change to a number and the labels that touch it is a renumbering, and nothing else" (
+  before: Cite,
+  after: Cite,
+) {
+  for wording in ["", " Buyer pays.", " if late", " $500 now", " 30 days later", " Days of Work"] {
+    (earlier, released) = (before.text() + wording, after.text() + wording)
+    if earlier == released { continue }
+    found = of_changes(earlier, released, [:renumber]).changes
+    expect found.map(it => (it.kind, it.is_undeclared, it.topics)) == [(:renumbered, false, [])]
+    expect found[0].sentences[0]
+      == "The former clause {before.text()} is now numbered “{after.text()}”."
+  }
+}
+
 test "an (i) on the line of (h) is Roman" {
   terms = """
     4. Fees

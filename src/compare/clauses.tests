@@ -28,12 +28,17 @@ table Wording | text: Str {
   late        | " Goods go. Fees stay. (a) Tax. (i) Duty."
 }
 
+// How the line of a sub-clause begins: as "(ii)", as "3(b)(ii)" or as "Section 3(b)(ii)".
+type Citation = label_alone | whole | whole_with_heading
+
 // What a drafter writes next: a list of a kind that isn't open, or more items of one that is.
 type Step =
   | open_list(Choice, Place)
   | go_on(Choice, Count)
   | unlabeled_line
   | numbered_clause(Choice)
+  | clause_without_heading(kind: Choice, item: Choice, has_dot: Bool)
+  | cite_from_now(Citation)
 
 type Steps = List<Step> where it.size <= 40
 
@@ -53,10 +58,13 @@ fn outline(steps: [Step], wording: Str) -> (Text, List<Text>) {
   lists = label_lists()
   var text = "1.1", names: List<Text> = ["clause 1.1"]
   var section = "1.1", section_start = 0, open = List<Open>()
-  var ends_in_label = true, has_heading = false  // These are about the last line.
-  for step in steps {
+  var citation = Citation.label_alone
+
+  // These are about the last line. A label that touches "3.2" or "3(b)" is part of its name.
+  var ends_in_label = true, has_heading = false, ends_in_citation = true
+  for step_number, step in steps {
     for _ in 0..if step is :go_on(_, count) { count } else { 1 } {
-      held = open.map(it => copy lists[it.kind][it.item])
+      var held = open.map(it => copy lists[it.kind][it.item])
       match step {
         :open_list(kind, _) => {
           if open.any(it => it.kind == kind) { break }
@@ -81,43 +89,67 @@ fn outline(steps: [Step], wording: Str) -> (Text, List<Text>) {
           text.add("{wording}\n{clause_numbers[style].replace("#", section)}")
           ends_in_label = true
           has_heading = false
+          ends_in_citation = clause_numbers[style] == "#"
           names.push("clause {section}")
+          break
+        }
+        :clause_without_heading(kind, item, has_dot) => {
+          section = "{step_number + 1}{if has_dot { ".0" } else { "" }}"
+          section_start = names.size
+          open = [Open { kind, item }]
+          held.clear()
+        }
+        :cite_from_now(chosen) => {
+          citation = chosen
           break
         }
       }
 
       path = open.map(it => copy lists[it.kind][it.item])
       label = path[path.size - 1]
+      cited = "{section}({path.join(")(")})"
 
       if step is :open_list(_, place) and ends_in_label {
         match place {
           :touching => {
             text.add("({label})")
+            if ends_in_citation { names[names.size - 1] = "clause {cited}" }
             break
           }
           :spaced => {
             text.add(" ({label})")
+            ends_in_citation = false
             break
           }
           :after_heading if not has_heading => {
             text.add(" Fee of $1.50. ({label})")
             has_heading = true
+            ends_in_citation = false
             break
           }
           :after_heading | :next_line => {}
         }
       }
 
+      style: Citation = if step is :clause_without_heading(_, _, _) { :whole } else { citation }
+
       // The rule reads this Roman numeral as a letter, as the next test shows, so the outline ends.
-      if open[open.size - 1].kind is 1 | 3
+      if style is :label_alone
+          and open[open.size - 1].kind is 1 | 3
           and held.any(it => (it + label)[..] is "hi" | "uv" | "wx" | "HI" | "UV" | "WX") {
         return (text + wording, names)
       }
 
-      text.add("{wording}\n({label})")
+      text.add(match style {
+        :label_alone => "{wording}\n({label})"
+        :whole => "{wording}\n{cited}"
+        :whole_with_heading => "{wording}\nSection {cited}"
+      })
+
       ends_in_label = true
       has_heading = false
-      names.push("clause {section}({path.join(")(")})")
+      ends_in_citation = style is not :label_alone
+      names.push("clause {cited}")
     }
   }
 
