@@ -7,11 +7,6 @@
   unread release. So can quotations that chain across two places, as "30" to "45" here and "45" to "60"
   there do. The edit is still read out, but rule 4 is exact only for one release at a time. Closing
   that means comparing every release in the span, or storing each one's account.
-- **How many labels may share a line?** Several in a row join the path, as in "1. (a)(i)". One after a
-  second heading doesn't, so an "(A)" under "2. Fees. (a) Rent. (i) Cash" is called "clause 2(a)(A)".
-- **Should a line that begins "3.2(b)" or "3(a)" be a numbered clause?** Only a number with a dot in it,
-  before the first label of a list, is one. Those lines are named as paragraphs of the clause above,
-  and the sub-clauses under them go on from its path.
 
 ## What must always hold
 1. The changes that I'm given, applied to the version that I last read, make the released text
@@ -24,7 +19,7 @@
    a list of references.
 6. A release never changes, and only the contract's two sides can see it.
 7. A sub-clause that begins a line is named by its whole path, even when a level above it shares a line
-   with its own parent.
+   with its own parent, and when that line, or one above it, repeats the clause's number.
 8. A number with a currency, a percent or a unit of time is never taken for a reference.
 
 ## Other rules

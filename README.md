@@ -78,16 +78,24 @@ level deeper, and one that is replaces that level and ends those below. A number
 path. (i), (v) and (x) are letters just when the path holds (h), (u) or (w), and capitals go likewise.
 So a Roman (i) under 1(h) is misnamed "clause 1(i)". "(aa)" isn't recognized as a label.
 
+**A sub-clause can repeat its clause's number.** A line that begins with a number and a bracketed label
+touching it is that sub-clause, as in "clause 3(a)" or "clause 3.2(b)(ii)", with up to five labels. The
+lines below go on from that path, and a change to the number or a label is a renumbering. A number with
+no dot counts only if it has one or two digits, so "401(k)" is wording, and so is "100(a)". Nor is the
+quantity in "30(30) days" a label. With a space, as in "3.2 (a)", the next rule applies instead.
+"Section 3(b)" is named in the same way within clause 3, if its wording begins with a capital.
+
 **A sub-clause can share its parent's line,** as in "3.2 (a)", "(b)(i)" or "Section 2.1 Payment. (a)".
 Its label has to come directly after the number or label that begins the line, or directly after the
 first full stop that follows, where a heading ends. It joins the path, one level deeper, only if it's
 (a), (i), (A), (I) or (1) and its kind isn't there yet. Several in a row can, as in "1. (a)(i)". Here
 (i) and (I) are always Roman. The lines below go on from that path, and the shared line is named by
 what it begins with, as in "clause 2.1". A label anywhere else in a line leaves the path alone. So a
-heading with a full stop inside it hides the label after it, as in "2. U.S. Taxes. (a)".
+heading with a full stop inside it hides the label after it, as in "2. U.S. Taxes. (a)", and a label
+after a second heading doesn't join, like the (i) in "2. Fees. (a) Rent. (i) Cash".
 
 A number such as "3.2" that begins a line is the clause's number when one of those five labels
-follows, with or without a space, and a change to it is a renumbering. After "Section 3.2 (a)", any
+follows after a space, and a change to it is a renumbering. After "Section 3.2 (a)", any
 wording has to begin with a capital, since "Section 3.2(a) applies" only cites a clause.
 
 **A list of references** follows "Sections", "Clauses", "Articles", "Paragraphs", "Schedules" or

@@ -391,10 +391,11 @@ test "a label directly after its parent's joins the path" {
 }
 
 test "a number before (a) is its clause's number, and a change to it is a renumbering" {
-  terms = "3.1 Goods are sold.\n3.2{each(" ", "")}(a) Buyer pays $10.\n(b) Seller pays $11."
-  expect where_prices_rise(terms) == ["clause 3.2", "clause 3.2(b)"]
+  (start, named) = each(("3.2 (a)", "3.2"), ("3.2(a)", "3.2(a)"))
+  terms = "3.1 Goods are sold.\n{start} Buyer pays $10.\n(b) Seller pays $11."
+  expect where_prices_rise(terms) == ["clause {named}", "clause 3.2(b)"]
   expect heard(terms, terms.replace("3.2", "3.3"))
-    == ["The former clause 3.2 is now numbered “3.3”."]
+    == ["The former clause {named} is now numbered “{named.replace("3.2", "3.3")}”."]
 }
 
 test "a sub-clause that repeats its clause's number is named by both" {
@@ -447,6 +448,28 @@ test "any change to a number and the labels that touch it is a renumbering, and 
     expect found[0].sentences[0]
       == "The former clause {before.text()} is now numbered “{after.text()}”."
   }
+}
+
+test "a space that comes or goes before a label is only spacing" {
+  (touching, spaced) =
+    each(("3.2(a)", "3.2 (a)"), ("3.2(b)", "3.2 (b)"), ("3(a)", "3 (a)"), ("3(a)(i)", "3(a) (i)"))
+  for (before, after) in [(touching, spaced), (spaced, touching)] {
+    found = of_changes("{before} Buyer pays.", "{after} Buyer pays.", []).changes
+    expect found.map(it => it.kind) == [:respaced]
+  }
+}
+
+test "a new label after a number can be declared by quoting just the label" {
+  declared = each(replacing("(b)", "(c)"), replacing("3(b)", "3(c)"))
+  expect of_changes("3(b) Buyer pays.", "3(c) Buyer pays.", [declared]).script()[0]
+    == "1 change, none undeclared."
+}
+
+test "a new number and a new label aren't the same step" {
+  expect heard("3(a) Rent\n3(b) Pets", "4(a) Rent\n3(c) Pets") == [
+    "The former clause 3(a) is now numbered “4(a)”.",
+    "The former clause 3(b) is now numbered “3(c)”.",
+  ]
 }
 
 test "an (i) on the line of (h) is Roman" {

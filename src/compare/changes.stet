@@ -223,16 +223,16 @@ fn renumbering_runs(rewordings: [Rewording]) -> List<List<Rewording>> {
   runs
 }
 
-// From 4.1 to 5.1 is a step of [1], and to 4.3 is [0, 2]. Returns none if more than a number
-// changed.
+// From 4.1 to 5.1 is a step of [1], and to 4.3 is [0, 2], as it is from 4(a) to 4(c). Returns none
+// if more than a number changed.
 fn step_of(place: Rewording) -> List<Int>? {
   (before, after) = (place.old_words(), place.new_words())
   if before.size != after.size { return none }
 
   var step = List<Int>()
   for at, word in before {
-    if word.text == after[at].text { continue }
     (old_parts, new_parts) = (word.text.split('.').list(), after[at].text.split('.').list())
+    if word.text == after[at].text and position(old_parts[0]) is none { continue }
     if old_parts.size != new_parts.size { return none }
     for i, part in old_parts {
       step.push((try position(new_parts[i])) - (try position(part)))

@@ -5,11 +5,14 @@ import ./words { Word }
 // A label is repeated in the names of the clauses under it, so a long word is never taken for one.
 const max_label_bytes = 20
 
+// Nor is a long row of labels. This is one of each kind.
+const max_cited_labels = 5
+
 pub data Clause {
   line: Size,  // Counted from 0, with the blank lines.
   text: Str,
   words: List<Word>,
-  label_size: Size,  // How many of the words are its number, such as "3.1" or "(a)".
+  label_size: Size,  // How many of the words are its number, such as "3.1", "(a)" or "3(a)".
   name: Text,        // What a listener hears it called.
 
   // Which of the words are the numbers of a list such as "Sections 2 and 5".
@@ -19,6 +22,9 @@ pub data Clause {
 pub fn Clause.label(self) -> [Word] { @words[..@label_size] }
 
 pub fn Clause.body(self) -> [Word] { @words[@label_size..] }
+
+// Whether its label is a number and the labels that touch it, as in "3(a)".
+pub fn Clause.has_whole_path(self) -> Bool { @label_size > 3 }
 
 pub fn read(text: Str) -> List<Clause> {
   var found = List<Clause>()
@@ -36,9 +42,19 @@ pub fn read(text: Str) -> List<Clause> {
       "paragraph {paragraph} of clause {section}"
     }
 
-    // "(b)" alone and "(2) $500" are compared as wording, but they're sub-clauses all the same.
-    if bracketed_start(line_words) is some(label)
+    if (citation_at(line_words, 0) else repeated_heading(line_words, section)) is some(cited) {
+      if cited.number != section {
+        section = copy cited.number
+        paragraph = 1
+        path = SubClausePath {}
+      }
+
+      path.enter_whole(cited.labels)
+      name = "clause {section}{path.text()}"
+      path.enter_shared(line_words[cited.end..])
+    } else if bracketed_start(line_words) is some(label)
         and (label_size > 0 or is_letters(label) or path.expects_number(label)) {
+      // "(b)" alone and "(2) $500" are compared as wording, but they're sub-clauses all the same.
       path.enter(label)
       name = "clause {section}{path.text()}"
       path.enter_shared(line_words[3..])
@@ -67,6 +83,39 @@ fn bracketed_start(line: [Word]) -> Str? {
   if line.size >= 3 and line[0].text == "(" and line[2].text == ")" { line[1].text } else { none }
 }
 
+// A number and the labels that touch it, as in "3(a)" or "3.2(b)(i)". They stop at the word `end`.
+data Citation { number: Str, labels: List<Str>, end: Size }
+
+fn citation_at(line: [Word], at: Size) -> Citation? {
+  number = (try line.get(at)).text
+  if not is_numeral(number) or (number.size > 2 and not number.has('.')) { return none }
+
+  var labels = List<Str>(), end: Size = at + 1
+  while labels.size < max_cited_labels
+      and bracketed_start(line[end..]) is some(label)
+      and line[end - 1].end() == line[end].start
+      and (is_letters(label) or (is_numeral(label) and not is_quantity(line, end + 1))) {
+    labels.push(label)
+    end += 3
+  }
+
+  if labels.is_empty() { none } else { Citation { number, labels, end } }
+}
+
+// Tells the 30 in "(30) days" from the 2 in "(2) $500" or "(2) Hours of Work".
+fn is_quantity(line: [Word], at: Size) -> Bool {
+  topics.has_measure(line, at) and not words.is_capitalized(line.get(at + 2)?.text else "")
+}
+
+// As in "Section 3(b) Seller pays", within clause 3.
+fn repeated_heading(line: [Word], section: Str) -> Citation? {
+  from line
+
+  if not is_heading(line[0].text) { return none }
+  cited = try citation_at(line, 1)
+  if cited.number == section and begins_clause(line[cited.end..]) { cited } else { none }
+}
+
 type LabelKind = small_letter | small_roman | capital_letter | capital_roman | number
 data Level { kind: LabelKind, label: Text }
 
@@ -92,8 +141,20 @@ fn SubClausePath.text(self) -> Text { @levels.map(level => "({level.label})").jo
 
 fn SubClausePath.enter(edit self, label: Str) {
   kind = @kind_of(label)
-  if @levels.find_where(level => level.kind == kind) is some(at) { @levels.truncate(at) }
+  if @levels.find_last_where(level => level.kind == kind) is some(at) { @levels.truncate(at) }
   @levels.push(Level { kind, label })
+}
+
+// Takes a path that's written out. There an (i) is a letter only if it takes the place of (h).
+fn SubClausePath.enter_whole(edit self, labels: [Str]) {
+  for depth, label in labels {
+    if @levels.get(depth) is some(level) and level.label == label { continue }
+    var replaced = SubClausePath { levels: @levels.split_off(depth) }
+    replaced.levels.truncate(1)
+    @levels.push(Level { kind: replaced.kind_of(label), label })
+  }
+
+  @levels.truncate(labels.size)
 }
 
 // Enters the sub-clauses that begin on their parent's line, as in "2. (a)" or "2. Payment. (a)".
@@ -134,6 +195,8 @@ fn SubClausePath.expects_number(self, word: Str) -> Bool {
 // A change to a label is reported as renumbering, so a line that may begin with an amount, as in
 // "1.5 Million Shares" or "(30) days", has none.
 fn label_size_of(line: [Word]) -> Size {
+  if citation_at(line, 0) is some(cited) { return cited.end }
+
   texts = line.first_items(4).map(word => word.text)
   match texts[..] {
     ["(", item, ")", _] if is_letters(item) => 3
@@ -198,6 +261,10 @@ test "an amount or a reference at the start of a line isn't a label" {
     "Section 3 applies.",
     "(not) due",
     "1.1.1.1.1.1.1.1.1.1.1 Rent",
+    "401(k) Plan",
+    "3 (a) Rent",
+    "30(30) days later",
+    "5(5)% a year",
   )
   expect read(line)[0].label_size == 0
 }

@@ -29,7 +29,7 @@ table Wording | text: Str {
 }
 
 // How the line of a sub-clause begins: as "(ii)", as "3(b)(ii)" or as "Section 3(b)(ii)".
-type Citation = label_alone | whole | whole_with_heading
+type Style = label_alone | whole | whole_with_heading
 
 // What a drafter writes next: a list of a kind that isn't open, or more items of one that is.
 type Step =
@@ -38,7 +38,7 @@ type Step =
   | unlabeled_line
   | numbered_clause(Choice)
   | clause_without_heading(kind: Choice, item: Choice, has_dot: Bool)
-  | cite_from_now(Citation)
+  | cite_from_now(Style)
 
 type Steps = List<Step> where it.size <= 40
 
@@ -58,7 +58,7 @@ fn outline(steps: [Step], wording: Str) -> (Text, List<Text>) {
   lists = label_lists()
   var text = "1.1", names: List<Text> = ["clause 1.1"]
   var section = "1.1", section_start = 0, open = List<Open>()
-  var citation = Citation.label_alone
+  var citation = Style.label_alone
 
   // These are about the last line. A label that touches "3.2" or "3(b)" is part of its name.
   var ends_in_label = true, has_heading = false, ends_in_citation = true
@@ -131,7 +131,7 @@ fn outline(steps: [Step], wording: Str) -> (Text, List<Text>) {
         }
       }
 
-      style: Citation = if step is :clause_without_heading(_, _, _) { :whole } else { citation }
+      style: Style = if step is :clause_without_heading(_, _, _) { :whole } else { citation }
 
       // The rule reads this Roman numeral as a letter, as the next test shows, so the outline ends.
       if style is :label_alone
@@ -192,6 +192,11 @@ test "a long word never joins a path, where it would be repeated in each name" {
   expect last_name("{each("0".repeat(30) + "1", "i".repeat(30))} a") == "clause 1(a)"
 }
 
+test "a long row of labels doesn't join a path either" {
+  expect read("3{"(a)".repeat(100)} Rent\n(b) Tax").map(clause => clause.name)
+    == ["clause 3(a)(a)(a)(a)(a)", "clause 3(a)(a)(a)(a)(b)"]
+}
+
 // The name of a line "(II)" under the given ones, which shows the path that they left.
 fn name_under(lines: Str) -> Text {
   found = read("1. Terms\n{lines}\n(II) goods").map(clause => clause.name)
@@ -217,4 +222,13 @@ test name_under {
   "2.5 (two and a half) percent" => "clause 1(II)"
   "Section 2.1(a) applies."      => "clause 1(II)"
   "Section 2.1(a)(i) applies."   => "clause 1(II)"
+  "99(b) if late"                => "clause 99(b)(II)"
+  "100(b) Rent"                  => "clause 1(II)"
+  "100.1(b) Rent"                => "clause 100.1(b)(II)"
+  "2.1 (b) Rent"                 => "clause 1(II)"
+  "2(b) (i) Rent"                => "clause 2(b)(i)(II)"
+  "2(b) (ii) Rent"               => "clause 2(b)(II)"
+  "Section 1(b) Rent"            => "clause 1(b)(II)"
+  "Section 1(b) applies."        => "clause 1(II)"
+  "Section 83(b) Election"       => "clause 1(II)"
 }

@@ -72,7 +72,10 @@ pub fn end_of_cover(
   (old_words, new_words) = (first.before.words[..], first.after.words[..])
   growth = after.size - before.size
   shift = first.hunk.after.start - first.hunk.before.start
-  slide = if growth == 0 { 0 } else { max_slide }
+
+  // "3(a)" is reworded whole, so a quotation of its "(a)" begins later than the rewording does.
+  is_whole_path = first.hunk.is_label and first.before.has_whole_path()
+  slide = if growth == 0 and not is_whole_path { 0 } else { max_slide }
 
   shared = words.shared_start(before, after)
   effort.left -= shared + 1

@@ -21,8 +21,9 @@ pub data Hunk { before: Span, after: Span, is_label: Bool = false }
 // Returns the hunks in order. Two with only one word between them are joined, so that "thirty (30)"
 // becoming "sixty (60)" is heard as one change.
 pub fn find(before: Clause, after: Clause) -> List<Hunk> {
-  var found = List<Hunk>(), i: Int = before.label_size, j: Int = after.label_size
-  if words.phrase(before.label()) != words.phrase(after.label()) {
+  (old_label, new_label) = (label_beside(before, after), label_beside(after, before))
+  var found = List<Hunk>(), i: Int = old_label.size, j: Int = new_label.size
+  if not words.are_same(old_label, new_label) {
     found.push(Hunk {
       before: Span { start: 0, end: i },
       after: Span { start: 0, end: j },
@@ -31,8 +32,8 @@ pub fn find(before: Clause, after: Clause) -> List<Hunk> {
   }
 
   for change in diff.items(
-    before.body().map(word => word.text),
-    after.body().map(word => word.text),
+    before.words[old_label.size..].map(word => word.text),
+    after.words[new_label.size..].map(word => word.text),
   ) {
     (old_start, new_start) = (i, j)
     if change is not :added(_) { i += 1 }
@@ -51,6 +52,17 @@ pub fn find(before: Clause, after: Clause) -> List<Hunk> {
   }
 
   found
+}
+
+// The words to compare as the clause's label. "3.2 (a)" has the label "3.2", but beside "3.2(a)" it
+// takes in the "(a)", or a change of spacing would be heard as one of wording.
+fn label_beside(clause: Clause, other: Clause) -> [Word] {
+  from clause
+
+  is_only_spaced = other.has_whole_path()
+    and clause.label_size < other.label_size
+    and words.starts_with(clause.body(), other.label()[clause.label_size..])
+  if is_only_spaced { clause.words[..other.label_size] } else { clause.label() }
 }
 
 // Returns one edit for each hunk, which also covers the spacing around it.

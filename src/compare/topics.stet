@@ -134,6 +134,12 @@ pub fn listed_references(clause: [Word]) -> Set<Int> {
   found
 }
 
+// Whether there's a number at `at` that has a currency, a percent or a unit of time.
+pub fn has_measure(clause: [Word], at: Int) -> Bool {
+  is_number(plain_at(clause, at))
+    and (is_unit(plain_at(clause, at - 1)) or not could_be_reference(clause, at))
+}
+
 // Whether there's a number at `at` that has no currency, percent or unit of time of its own.
 fn could_be_reference(clause: [Word], at: Int) -> Bool {
   number = plain_at(clause, at)
