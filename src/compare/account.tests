@@ -331,6 +331,106 @@ test "a moved clause is one change, and an edit inside it is another" {
   ]
 }
 
+// A lease with these three rents, in a clause with this number.
+fn stepped(rents: Str, number: Int = 4) -> Text {
+  var text = "{number}. Rent."
+  for at, rent in rents.words().list() {
+    (label, year) = [("a", "first"), ("b", "second"), ("c", "third")][at]
+    text.add("\n({label}) In the {year} year, rent is ${rent} a month.")
+  }
+
+  text
+}
+
+const steps = "1,000 1,100 1,200"
+const raised_steps = "1,100 1,200 1,300"
+
+fn declaring_rents(before: Str, after: Str) -> List<Declaration> {
+  (old_rents, new_rents) = (before.words().list(), after.words().list())
+  List.filled_by(old_rents.size, at => replacing("${old_rents[at]}", "${new_rents[at]}"))
+}
+
+// The script, without the context that each change is read in.
+fn headlines(earlier: Str, released: Str, declared: [Declaration]) -> List<Text> {
+  of_changes(earlier, released, declared).script().map(line => copy line.cut_text(" It now").0)
+}
+
+test "each step of a rent is heard with its own old and new figure" {
+  expect headlines(stepped(steps), stepped(raised_steps), declaring_rents(steps, raised_steps)) == [
+    "3 changes, none undeclared.",
+    "Change 1. Amount. In clause 4(a), “1,000” becomes “1,100”.",
+    "Change 2. Amount. In clause 4(b), “1,100” becomes “1,200”.",
+    "Change 3. Amount. In clause 4(c), “1,200” becomes “1,300”.",
+    "End of changes.",
+  ]
+}
+
+test "the one step that wasn't declared is heard first" {
+  declared = declaring_rents(steps, raised_steps)
+  expect headlines(stepped(steps), stepped(raised_steps), declared[..2])[..2] == [
+    "3 changes, 1 undeclared.",
+    "Change 1. Undeclared. Amount. In clause 4(c), “1,200” becomes “1,300”.",
+  ]
+}
+
+test "steps stay in their places under a new clause" {
+  pets = "4. Pets are allowed."
+  declared = declaring_rents(steps, raised_steps) + [:add(Quotation { text: pets }), :renumber]
+  expect headlines(stepped(steps), "{pets}\n{stepped(raised_steps, 5)}", declared)[..4] == [
+    "5 changes, none undeclared.",
+    "Change 1. Amount. In clause 5(a), “1,000” becomes “1,100”.",
+    "Change 2. Amount. In clause 5(b), “1,100” becomes “1,200”.",
+    "Change 3. Amount. In clause 5(c), “1,200” becomes “1,300”.",
+  ]
+}
+
+fn lease_years(rents: Str, payer: Str) -> Text {
+  listed = rents.words().list()
+  List
+    .filled_by(
+      listed.size,
+      at => "For Lease Year {at + 1}, {payer} shall pay Base Rent of ${listed[at]} per month, in advance.",
+    )
+    .join("\n")
+}
+
+test "steps with no labels stay in their places when they go down, and are reworded too" {
+  lowered = "900 1,000 1,100"
+  declared = declaring_rents(steps, lowered) + [replacing("Tenant", "Lessee", everywhere: true)]
+  expect headlines(lease_years(steps, "Tenant"), lease_years(lowered, "Lessee"), declared) == [
+    "4 changes, none undeclared.",
+    "Change 1. Amount. In paragraph 1, “1,000” becomes “900”.",
+    "Change 2. Amount. In paragraph 2, “1,100” becomes “1,000”.",
+    "Change 3. Amount. In paragraph 3, “1,200” becomes “1,100”.",
+    "Change 4. “Tenant” becomes “Lessee” everywhere, 3 times.",
+    "End of changes.",
+  ]
+}
+
+test "two short deadlines stay in their places" {
+  expect headlines(
+    "1. Pay in 30 days.\n2. Cure in 45 days.",
+    "1. Pay in 45 days.\n2. Cure in 60 days.",
+    [],
+  )
+    == [
+      "2 changes, 2 undeclared.",
+      "Change 1. Undeclared. Date. In clause 1, “30” becomes “45”.",
+      "Change 2. Undeclared. Date. In clause 2, “45” becomes “60”.",
+      "End of changes.",
+    ]
+}
+
+test "a step that moves with its wording unchanged is heard as moved" {
+  [heading, a, b, c] =
+    stepped(steps).lines().map(line => copy line)[..] else panic("there are three steps")
+  released = [heading, c.replace("(c)", "(a)"), a.replace("(a)", "(b)"), b.replace("(b)", "(c)")]
+  found = of_changes(stepped(steps), released.join("\n"), []).changes
+  expect found.all(it => it.topics == [] and it.kind is :moved | :renumbered)
+  expect found.filter(it => it.kind is :moved).map(it => it.sentences[0])
+    == ["The former clause 4(c) has moved, and now follows clause 4."]
+}
+
 const duties = "1. Duties\n(a) Seller shall:\n(i) ship goods;\n(b) Buyer shall:\n(i) pay $5;"
 
 test "sub-clauses with the same label are told apart by their paths" {
