@@ -5,7 +5,7 @@ const keys = "All keys are returned when the lease ends."
 // Writes each pair as "0-1", or as "0>1" if it moved.
 fn pairs_of(before: [Str], after: [Str], said_to_move: [Int] = []) -> Text {
   (old_text, new_text) = (before.join("\n"), after.join("\n"))
-  hints = List.filled_by(after.size, at => said_to_move.has(at))
+  hints = List.filled_by(new_text.lines().size, at => said_to_move.has(at))
   pair_clauses(clauses.read(old_text), clauses.read(new_text), hints)
     .map(pair => "{pair.before}{if pair.is_moved { ">" } else { "-" }}{pair.after}")
     .join(" ")
@@ -53,4 +53,86 @@ test "no clause is paired twice, and those that stay are in order" (
   expect Set.of(pairs.map(pair => pair.before)).size == pairs.size
   expect Set.of(pairs.map(pair => pair.after)).size == pairs.size
   expect pairs.filter(pair => not pair.is_moved).map(pair => pair.before).is_sorted()
+}
+
+// With so few words, a clause is often as close to its neighbors as to its own revision.
+type Term = pay | cure | rent | fee
+type Terms = List<Term> where 1 <= it.size <= 5
+type Revisions = List<(Terms, Terms)> where it.size <= 12
+type Above = nothing | heading | reworded_heading | new_clause | new_clause_and_heading
+type Numbering = unlabeled | numbered | lettered | cited | shared | before_amount
+
+// The fewest words to replace, add or remove, by the textbook's table.
+fn model_distance(before: Str, after: Str) -> Int {
+  (a, b) = (before.words().list(), after.words().list())
+  var row = List.filled_by(b.size + 1, j => Int(j))
+  for i, word in a {
+    var next: List<Int> = [i + 1]
+    for j, other in b {
+      next.push(min(row[j] + Int(word != other), min(row[j + 1], next[j]) + 1))
+    }
+
+    row = next
+  }
+
+  row[b.size]
+}
+
+fn none_is_closer(before: Str, after: Str, all_before: [Text], all_after: [Text]) -> Bool {
+  own = model_distance(before, after)
+  all_after.all(other => model_distance(before, other) >= own)
+    and all_before.all(other => model_distance(other, after) >= own)
+}
+
+fn numbered(wordings: [Text], numbering: Numbering) -> Text {
+  List
+    .filled_by(wordings.size, at => {
+      letter = "abcdefghijklmnop"[at..at + 1]
+      label = match numbering {
+        :unlabeled => ""
+        :numbered => "{at + 1}. "
+        :lettered => "({letter}) "
+        :cited => "7({letter}) "
+        :shared => "7.{at + 1} (a) "
+        :before_amount => "({at + 1}) $"
+      }
+
+      label + wordings[at]
+    })
+    .join("\n")
+}
+
+test "a run is paired in place if none of its clauses is closer to another" (
+  revisions: Revisions,
+  above: Above,
+  numbering: Numbering,
+  has_more_below: Bool,
+) {
+  (heading, added) = ("These are the terms of the lease", "No animals may be kept in this flat")
+  (old_top, new_top): (List<Text>, List<Text>) = match above {
+    :nothing => ([], [])
+    :heading => ([heading], [heading])
+    :reworded_heading => ([heading], [heading.replace("lease", "sale")])
+    :new_clause => ([heading], [heading, added])
+    :new_clause_and_heading => ([heading], [added, heading.replace("lease", "sale")])
+  }
+
+  // Each drawn revision joins the run if the run then still meets the rule's condition.
+  var before = copy old_top, after = copy new_top
+  for (old_terms, new_terms) in revisions {
+    before.push(old_terms.map(term => term.name).join(" "))
+    after.push(new_terms.map(term => term.name).join(" "))
+    run = List.filled_by(before.size - old_top.size, at => (old_top.size + at, new_top.size + at))
+    if not run.all(((i, j)) => none_is_closer(before[i], after[j], before, after)) {
+      _ = before.pop()
+      _ = after.pop()
+    }
+  }
+
+  size = before.size - old_top.size
+  if has_more_below { after.push("Notice is given by mail to either address") }
+  found = pairs_of([numbered(before, numbering)], [numbered(after, numbering)])
+  for at in 0..size {
+    expect found.words().has("{old_top.size + at}-{new_top.size + at}")
+  }
 }
