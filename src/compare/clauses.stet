@@ -13,6 +13,7 @@ pub data Clause {
   text: Str,
   words: List<Word>,
   label_size: Size,  // How many of the words are its number, such as "3.1", "(a)" or "3(a)".
+  wording_start: Size,
   name: Text,        // What a listener hears it called.
 
   // Which of the words are the numbers of a list such as "Sections 2 and 5".
@@ -22,6 +23,11 @@ pub data Clause {
 pub fn Clause.label(self) -> [Word] { @words[..@label_size] }
 
 pub fn Clause.body(self) -> [Word] { @words[@label_size..] }
+
+// The body without any more labels that begin it, as in "3.2 (a) Rent" or "(2) $500".
+pub fn Clause.wording(self) -> [Word] {
+  if @wording_start < @words.size { @words[@wording_start..] } else { @body() }
+}
 
 // Whether its label is a number and the labels that touch it, as in "3(a)".
 pub fn Clause.has_whole_path(self) -> Bool { @label_size > 3 }
@@ -42,6 +48,7 @@ pub fn read(text: Str) -> List<Clause> {
       "paragraph {paragraph} of clause {section}"
     }
 
+    var wording_start: Size = 0
     if (citation_at(line_words, 0) else repeated_heading(line_words, section)) is some(cited) {
       if cited.number != section {
         section = copy cited.number
@@ -51,19 +58,19 @@ pub fn read(text: Str) -> List<Clause> {
 
       path.enter_whole(cited.labels)
       name = "clause {section}{path.text()}"
-      path.enter_shared(line_words[cited.end..])
+      wording_start = path.enter_shared(line_words, cited.end)
     } else if bracketed_start(line_words) is some(label)
         and (label_size > 0 or is_letters(label) or path.expects_number(label)) {
       // "(b)" alone and "(2) $500" are compared as wording, but they're sub-clauses all the same.
       path.enter(label)
       name = "clause {section}{path.text()}"
-      path.enter_shared(line_words[3..])
+      wording_start = path.enter_shared(line_words, 3)
     } else if label_size > 0 {
       section = copy line_words[if is_heading(line_words[0].text) { 1 } else { 0 }].text
       paragraph = 1
       path = SubClausePath {}
       name = "clause {section}"
-      path.enter_shared(line_words[label_size..])
+      wording_start = path.enter_shared(line_words, label_size)
     }
 
     found.push(Clause {
@@ -71,6 +78,7 @@ pub fn read(text: Str) -> List<Clause> {
       text: line_text,
       words: line_words,
       label_size,
+      wording_start,
       name,
       listed_references: topics.listed_references(line_words),
     })
@@ -158,18 +166,24 @@ fn SubClausePath.enter_whole(edit self, labels: [Str]) {
 }
 
 // Enters the sub-clauses that begin on their parent's line, as in "2. (a)" or "2. Payment. (a)".
-// `rest` is what follows the parent's label.
-fn SubClausePath.enter_shared(edit self, rest: [Word]) {
-  @open_lists(rest)
-  if rest.find_where(word => word.text == ".") is some(stop) { @open_lists(rest[stop + 1..]) }
+// The parent's label stops at `start`. Returns where the labels directly after it stop.
+fn SubClausePath.enter_shared(edit self, line: [Word], start: Size) -> Size {
+  end = @open_lists(line, start)
+  if line[end..].find_where(word => word.text == ".") is some(stop) {
+    _ = @open_lists(line, end + stop + 1)
+  }
+
+  end
 }
 
-fn SubClausePath.open_lists(edit self, labels: [Word]) {
-  var rest = labels
-  while list_start(rest) is some(level) and not @levels.any(it => it.kind == level.kind) {
+fn SubClausePath.open_lists(edit self, line: [Word], start: Size) -> Size {
+  var end = start
+  while list_start(line[end..]) is some(level) and not @levels.any(it => it.kind == level.kind) {
     @levels.push(level)
-    rest = rest[3..]
+    end += 3
   }
+
+  end
 }
 
 fn SubClausePath.kind_of(self, label: Str) -> LabelKind {

@@ -1,3 +1,5 @@
+import ./distance
+
 const rent = "Tenant pays the rent on the first day of each month."
 const pets = "No animals may be kept in the flat."
 const keys = "All keys are returned when the lease ends."
@@ -76,6 +78,21 @@ fn model_distance(before: Str, after: Str) -> Int {
   }
 
   row[b.size]
+}
+
+type Limit = Int where 0 <= it <= 12
+
+test "the count of changed words is the model's" (
+  before: List<Term>,
+  after: List<Term>,
+  limit: Limit,
+) {
+  (a, b) = (before.map(term => term.name), after.map(term => term.name))
+  expected = model_distance(a.join(" "), b.join(" "))
+  var steps = 0
+  expect distance.words_changed(a, b, a.size + b.size, edit steps) == expected
+  expect distance.words_changed(a, b, limit, edit steps)
+    == if expected <= limit { some(expected) } else { none }
 }
 
 fn none_is_closer(before: Str, after: Str, all_before: [Text], all_after: [Text]) -> Bool {
