@@ -7,6 +7,9 @@
   unread release. So can quotations that chain across two places, as "30" to "45" here and "45" to "60"
   there do. The edit is still read out, but rule 4 is exact only for one release at a time. Closing
   that means comparing every release in the span, or storing each one's account.
+- **Should a clause that's replaced by an unrelated one be heard as changed in place?** The rule on runs
+  asks for no likeness, so it is, when no other clause is closer to either. That's mostly in short
+  texts. Otherwise it's heard as one clause removed and one added.
 
 ## What must always hold
 1. The changes that I'm given, applied to the version that I last read, make the released text

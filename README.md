@@ -67,6 +67,17 @@ A contract is plain text with **one clause on each line**, so don't wrap its lin
 
 ### How the wording is read
 
+**Clauses that stay in place.** Take a run of clauses that stays where it was, and has the same length in
+both versions. If none of them is closer to some other clause of the other version than to the one at
+its own position in the run, each is heard as changed in place. Closer means fewer words replaced, added
+or removed, leaving out the clause's number or label and its punctuation, so a tie goes to the position.
+That holds for a run of any length, with labels or without, declared or not, and when a clause above it
+was added, reworded or renumbered. A clause that moved with its wording unchanged is heard as moved.
+
+Anywhere else, the matching is a best guess. That includes which clause is the new one, when it's as close
+as the run's own, and a text with thousands of changed clauses where many came or went at both ends of
+the run. A poor guess makes the account longer, and can call a declared edit undeclared, but hides nothing.
+
 **"Everywhere"** isn't said while the old wording remains, in any case, with any of its words in the
 singular or the plural. A plural adds "s" or "es", or turns a final "y" into "ies". Two spellings of
 one, in "os" and "oes" or in "ys" and "ies", count as each other too. Other plurals, such as

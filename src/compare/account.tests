@@ -431,6 +431,13 @@ test "a step that moves with its wording unchanged is heard as moved" {
     == ["The former clause 4(c) has moved, and now follows clause 4."]
 }
 
+test "a clause that's declared as new isn't taken for a revision of its neighbor" {
+  added =
+    ["No smoking.", ", except for guide dogs"].map(text => Declaration.add(Quotation { text }))
+  expect headlines("No pets.", "No pets, except for guide dogs.\nNo smoking.", added)[0]
+    == "2 changes, none undeclared."
+}
+
 const duties = "1. Duties\n(a) Seller shall:\n(i) ship goods;\n(b) Buyer shall:\n(i) pay $5;"
 
 test "sub-clauses with the same label are told apart by their paths" {

@@ -14,7 +14,7 @@ pub data Clause {
   words: List<Word>,
   label_size: Size,  // How many of the words are its number, such as "3.1", "(a)" or "3(a)".
   wording_start: Size,
-  name: Text,        // What a listener hears it called.
+  name: Text,  // What a listener hears it called.
 
   // Which of the words are the numbers of a list such as "Sections 2 and 5".
   listed_references: Set<Int>,

@@ -2,7 +2,8 @@
 import ./clauses { Clause }
 import ./edits { Addition, Edit, Removal }
 import ./hunks { Hunk }
-import ./matching { Pair }
+import ./marking
+import ./matching { Pair, Said }
 import ./splitting { Known }
 import ./words { Word }
 
@@ -71,7 +72,19 @@ pub data Hints { was_said_to_move: List<Bool>, replacements: List<(List<Word>, L
 pub fn compare(earlier: Version, released: Version, hints: Hints) -> Comparison {
   from earlier, released
 
-  pairs = matching.pair_clauses(earlier.clauses, released.clauses, hints.was_said_to_move)
+  said = Said {
+    to_go: quoted_whole(
+      earlier.clauses,
+      hints.replacements.filter(it => it.1.is_empty()).map(it => words.phrase(it.0)),
+    ),
+    to_come: quoted_whole(
+      released.clauses,
+      hints.replacements.filter(it => it.0.is_empty()).map(it => words.phrase(it.1)),
+    ),
+    to_move: hints.was_said_to_move,
+  }
+
+  pairs = matching.pair_clauses(earlier.clauses, released.clauses, said)
   rough = pairs.map(pair => hunks.find(earlier.clauses[pair.before], released.clauses[pair.after]))
   var known = Known()
   for i, pair in pairs {
@@ -108,6 +121,11 @@ pub fn compare(earlier: Version, released: Version, hints: Hints) -> Comparison 
   found.removed = unpaired(earlier.clauses, Set.of(pairs.map(pair => pair.before)))
   found.added = unpaired(released.clauses, Set.of(pairs.map(pair => pair.after)))
   found
+}
+
+fn quoted_whole(all: [Clause], quotations: [Text]) -> List<Bool> {
+  quoted = Set.of(quotations)
+  all.map(clause => not quoted.is_empty() and marking.wordings(clause).any(it => quoted.has(it)))
 }
 
 fn unpaired(all: [Clause], paired: Set<Size>) -> List<LoneClause> {

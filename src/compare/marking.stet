@@ -221,7 +221,7 @@ fn Marks.place_whole_clauses(edit self, found: Comparison, admitted: [Admission]
 }
 
 // A clause can be quoted with its label or without.
-fn wordings(clause: Clause) -> List<Text> {
+pub fn wordings(clause: Clause) -> List<Text> {
   [words.phrase(clause.words), words.phrase(clause.body())]
 }
 

@@ -2,32 +2,54 @@
 // makes an account longer, but can't hide a change, since a clause with no partner is read in full.
 import diff
 import ./clauses { Clause }
+import ./closeness { Close, Wordings }
 import ./words
 
 // Positions in the two lists of clauses.
 pub data Pair { before: Size, after: Size, is_moved: Bool = false }
 
+pub fn Pair.offset(self) -> Int { @after - @before }
+
+pub fn Pair.flipped(self) -> Pair { Pair { before: @after, after: @before } }
+
+// For each clause, whether the sender said that it was removed, or that it was added or moved.
+pub data Said { to_go: List<Bool>, to_come: List<Bool>, to_move: List<Bool> }
+
 // A pair of words that's in more clauses than this says little about which of them is meant.
 const max_telling_clauses = 20
 const candidates_per_clause = 3
 
-// Returns the pairs in the released order. When two clauses change places, either can be called the
-// one that moved, so `was_said_to_move` marks the released clauses to prefer.
-pub fn pair_clauses(before: [Clause], after: [Clause], was_said_to_move: [Bool]) -> List<Pair> {
-  var matcher = Matcher {
-    pairs: [],
-    is_before_paired: List.filled(before.size, false),
-    is_after_paired: List.filled(after.size, false),
-  }
+// Returns the pairs in the released order. Where the texts can be read in two ways, as when two
+// clauses change places, what was `said` decides.
+pub fn pair_clauses(before: [Clause], after: [Clause], said: Said) -> List<Pair> {
+  (old_wordings, new_wordings) = (Wordings(before), Wordings(after))
+  unchanged = diff.items(old_wordings.phrases, new_wordings.phrases).filter_map(change => {
+    if change is :same(i, j) { some(Pair { before: i, after: j }) } else { none }
+  })
 
-  matcher.pair_identical(before, after)
-  matcher.pair_similar(before, after)
-  mark_moves(edit matcher.pairs, before.size, was_said_to_move)
+  var rough = Matcher(before.size, after.size)
+  rough.pair_identical(old_wordings.phrases, new_wordings.phrases, unchanged)
+  similar = rough.similar_pairs(before, after)
+  close = closeness.closest_pairs(old_wordings, new_wordings, unchanged, similar.map(it => it.1))
+
+  var matcher = Matcher(before.size, after.size)
+  matcher.pair_runs(unchanged, close, said)
+  matcher.pair_identical(old_wordings.phrases, new_wordings.phrases, unchanged)
+  matcher.pair_similar(similar)
+  mark_moves(edit matcher.pairs, before.size, said.to_move)
   matcher.pair_in_place(before, after)
   matcher.pairs.sorted_by(pair => pair.after)
 }
 
 type Matcher { pairs: List<Pair>, is_before_paired: List<Bool>, is_after_paired: List<Bool> }
+
+fn Matcher.new(before_size: Size, after_size: Size) -> Matcher {
+  Matcher {
+    pairs: [],
+    is_before_paired: List.filled(before_size, false),
+    is_after_paired: List.filled(after_size, false),
+  }
+}
 
 fn Matcher.is_free(self, pair: Pair) -> Bool {
   not @is_before_paired[pair.before] and not @is_after_paired[pair.after]
@@ -39,27 +61,58 @@ fn Matcher.add(edit self, pair: Pair) {
   @pairs.push(pair)
 }
 
+// Pairs as many clauses as can stay in order, each with one of its closest. A run that's paired in
+// place has one more pair than it has if it slips by a clause, so a tie goes to the position.
+fn Matcher.pair_runs(edit self, unchanged: [Pair], close: [Close], said: Said) {
+  var preferences = unchanged.map(pair => (pair, sure))
+  for it in close {
+    (from_start, from_end) = it.gap.lines_up(it.pair)
+    if (from_start and from_end) or could_have_stayed(it, said) {
+      preferences.push((it.pair, Int(from_start or from_end)))
+    }
+  }
+
+  // One more pair outweighs all the preferences.
+  per_pair = sure * @is_after_paired.size + 1
+  weighted = preferences
+    .map(
+      ((pair, preference)) => (
+        pair,
+        if said.to_move[pair.after] { 1 } else { per_pair + preference },
+      )
+    )
+    .sorted_by(((pair, _)) => (pair.after, -pair.before))
+  for at in heaviest_run(weighted, @is_before_paired.size) { @add(weighted[at].0) }
+}
+
+// Among equally long runs, a sure pair is preferred to one that only lines up with its gap.
+const sure = 2
+
+// Where clauses came or went, one that's closest may be so by chance.
+fn could_have_stayed(close: Close, said: Said) -> Bool {
+  (went, came) = (said.to_go[close.pair.before], said.to_come[close.pair.after])
+  if close.is_alike { went == came } else { close.gap.has(close.pair) and not went and not came }
+}
+
 // Pairs clauses that differ at most in their labels and spacing, wherever they are.
-fn Matcher.pair_identical(edit self, before: [Clause], after: [Clause]) {
-  old_bodies = before.map(clause => words.phrase(clause.body()))
-  new_bodies = after.map(clause => words.phrase(clause.body()))
-  for change in diff.items(old_bodies, new_bodies) {
-    if change is :same(i, j) { @add(Pair { before: i, after: j }) }
+fn Matcher.pair_identical(edit self, before: [Text], after: [Text], unchanged: [Pair]) {
+  for pair in unchanged {
+    if @is_free(pair) { @add(pair) }
   }
 
   var waiting = Map<Str, List<Size>>()
   for j in reverse 0..after.size {
-    if not @is_after_paired[j] { waiting.get_or_insert(new_bodies[j], []).push(j) }
+    if not @is_after_paired[j] { waiting.get_or_insert(after[j], []).push(j) }
   }
 
-  for i, body in old_bodies {
-    if @is_before_paired[i] or body.is_empty() { continue }
-    if waiting.get_or_insert(body, []).pop() is some(j) { @add(Pair { before: i, after: j }) }
+  for i, wording in before {
+    if @is_before_paired[i] or wording.is_empty() { continue }
+    if waiting.get_or_insert(wording, []).pop() is some(j) { @add(Pair { before: i, after: j }) }
   }
 }
 
-// Pairs clauses that share most of their words, wherever they are, from the most alike down.
-fn Matcher.pair_similar(edit self, before: [Clause], after: [Clause]) {
+// The free clauses that share most of their words, wherever they are, each pair with its score.
+fn Matcher.similar_pairs(self, before: [Clause], after: [Clause]) -> List<(Int, Pair)> {
   var holders = Map<(Str, Str), List<Size>>()
   for j, clause in after {
     if @is_after_paired[j] { continue }
@@ -89,8 +142,12 @@ fn Matcher.pair_similar(edit self, before: [Clause], after: [Clause]) {
     }
   }
 
-  // A clause with two equally good partners is left to be paired by its place.
-  candidates.sort_by(candidate => -candidate.0)
+  candidates.sorted_by(candidate => -candidate.0)
+}
+
+// Pairs from the most alike down. A clause with two equally good partners is left to be paired by
+// its place.
+fn Matcher.pair_similar(edit self, candidates: [(Int, Pair)]) {
   for tied in candidates.chunks_by(candidate => candidate.0) {
     free = tied.map(candidate => candidate.1).filter(pair => @is_free(pair))
     var old_uses = Map<Size, Int>(), new_uses = Map<Size, Int>()
@@ -157,13 +214,21 @@ data Run { weight: Int = 0, last: Size? = none }
 // Sorts the pairs into the released order, and marks all but the heaviest run as moved.
 fn mark_moves(edit pairs: List<Pair>, before_size: Size, was_said_to_move: [Bool]) {
   pairs.sort_by(pair => pair.after)
+  weighted =
+    pairs.map(pair => (pair, if was_said_to_move[pair.after] { 1 } else { pairs.size + 1 }))
+  for edit pair in pairs { pair.is_moved = true }
+  for at in heaviest_run(weighted, before_size) { pairs[at].is_moved = false }
+}
 
+// Returns positions in `weighted`, which is in the released order. Pairs that share a released
+// clause have to be in the reverse of the earlier order, so that no run has two of them.
+fn heaviest_run(weighted: [(Pair, Int)], before_size: Size) -> List<Size> {
   // A Fenwick tree of the heaviest run that ends before each of the earlier clauses.
   var heaviest = List.filled(before_size + 1, Run {}), previous = List<Size?>()
-  for at, pair in pairs {
+  for at, (pair, own_weight) in weighted {
     run = heaviest_before(heaviest, pair.before)
     previous.push(run.last)
-    weight = run.weight + if was_said_to_move[pair.after] { 1 } else { pairs.size + 1 }
+    weight = run.weight + own_weight
     var node = pair.before + 1
     while node < heaviest.size {
       if weight > heaviest[node].weight { heaviest[node] = Run { weight, last: at } }
@@ -171,12 +236,13 @@ fn mark_moves(edit pairs: List<Pair>, before_size: Size, was_said_to_move: [Bool
     }
   }
 
-  for edit pair in pairs { pair.is_moved = true }
-  var staying = heaviest_before(heaviest, before_size).last
+  var found = List<Size>(), staying = heaviest_before(heaviest, before_size).last
   while staying is some(at) {
-    pairs[at].is_moved = false
+    found.push(at)
     staying = previous[at]
   }
+
+  found
 }
 
 fn heaviest_before(heaviest: [Run], end: Size) -> Run {

@@ -4,11 +4,20 @@ const rent = "Tenant pays the rent on the first day of each month."
 const pets = "No animals may be kept in the flat."
 const keys = "All keys are returned when the lease ends."
 
+fn nothing_said(before_size: Size, after_size: Size) -> Said {
+  none_after = List.filled(after_size, false)
+  Said { to_go: List.filled(before_size, false), to_come: none_after, to_move: none_after }
+}
+
 // Writes each pair as "0-1", or as "0>1" if it moved.
 fn pairs_of(before: [Str], after: [Str], said_to_move: [Int] = []) -> Text {
   (old_text, new_text) = (before.join("\n"), after.join("\n"))
-  hints = List.filled_by(new_text.lines().size, at => said_to_move.has(at))
-  pair_clauses(clauses.read(old_text), clauses.read(new_text), hints)
+  (old_clauses, new_clauses) = (clauses.read(old_text), clauses.read(new_text))
+  to_move = List.filled_by(new_clauses.size, at => said_to_move.has(at))
+  pair_clauses(old_clauses, new_clauses, Said {
+    ..nothing_said(old_clauses.size, new_clauses.size),
+    to_move,
+  })
     .map(pair => "{pair.before}{if pair.is_moved { ">" } else { "-" }}{pair.after}")
     .join(" ")
 }
@@ -31,14 +40,32 @@ test "of two clauses that change places, the one that was said to move is the on
   expect pairs_of([rent, pets], [rent, pets], [0, 1]) == "0-0 1-1"
 }
 
-test "unrelated clauses aren't paired, but headings are" {
-  expect pairs_of([rent, pets], [rent, keys]) == "0-0"
+test "unrelated clauses are paired only if nothing is closer, but headings are" {
+  expect pairs_of([rent, pets], [rent, keys]) == "0-0 1-1"
+  near = each("No animals may bark.", "All keys are numbered.")
+  expect pairs_of([near, pets], [near, keys]) == "0-0"
+  expect pairs_of([pets, rent], [rent, keys]) == "1-0"
   expect pairs_of(["Animals", rent], ["Pets", rent]) == "0-0 1-1"
 }
 
 test "repeated clauses that are all reworded stay in their places" {
   reworded = rent.replace("Tenant", "Lessee")
   expect pairs_of([rent, pets, rent], [keys, reworded, pets, reworded]) == "0-1 1-2 2-3"
+}
+
+test "a repeated clause that's added above a run doesn't pull the run out of place" {
+  due = "It is due monthly."
+  expect pairs_of(
+    ["Pay in 30 days.", due, "Cure in 45 days."],
+    [due, "Pay in 45 days.", due, "Cure in 60 days."],
+  ) == "0-1 1-2 2-3"
+}
+
+test "a run stays in place when an unchanged clause moves past it" {
+  expect pairs_of(
+    ["Pay in 30 days.", "Cure in 45 days.", pets],
+    [pets, "Pay in 45 days.", "Cure in 60 days."],
+  ) == "2>0 0-1 1-2"
 }
 
 type Pick = Int where 0 <= it < 5
@@ -50,8 +77,11 @@ test "no clause is paired twice, and those that stay are in order" (
   texts: List<Text> = [rent, pets, keys, rent.replace("first", "last"), "Pets"]
   (old_text, new_text) =
     (before.map(i => texts[i][..]).join("\n"), after.map(i => texts[i][..]).join("\n"))
-  pairs =
-    pair_clauses(clauses.read(old_text), clauses.read(new_text), List.filled(after.size, false))
+  pairs = pair_clauses(
+    clauses.read(old_text),
+    clauses.read(new_text),
+    nothing_said(before.size, after.size),
+  )
   expect Set.of(pairs.map(pair => pair.before)).size == pairs.size
   expect Set.of(pairs.map(pair => pair.after)).size == pairs.size
   expect pairs.filter(pair => not pair.is_moved).map(pair => pair.before).is_sorted()
