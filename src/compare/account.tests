@@ -438,6 +438,64 @@ test "a clause that's declared as new isn't taken for a revision of its neighbor
     == "2 changes, none undeclared."
 }
 
+test "milestones that differ only in their figures stay in their places" {
+  (before, after) = ("(a) Pay $100.\n(b) Pay $200.", "(a) Pay $200.\n(b) Pay $300.")
+  expect headlines(before, after, [])[1..3] == [
+    "Change 1. Undeclared. Amount. In clause (a), “100” becomes “200”.",
+    "Change 2. Undeclared. Amount. In clause (b), “200” becomes “300”.",
+  ]
+}
+
+// @ stands for a word of the clause's own, # for its figure, and ~ for the figure in words.
+table Template  | text: Str {
+  bare          | "$#"
+  rent          | "Rent is $# a month."
+  labeled       | "(a) Interest is #%."
+  under_heading | "Part @\nNotice takes # days."
+  by_year       | "In the @ year, rent is $#."
+  spelled_out   | "In the @ year, notice takes ~ (#) business days."
+}
+
+type Rung = Int where 1 <= it <= 2
+type Rungs = List<Rung> where it.size <= 6
+type Rise = Int where -2 <= it <= 2 and it != 0
+
+fn filled_in(template: Template, figures: [Int]) -> Text {
+  ordinals = "first second third fourth fifth sixth".words().list()
+  numbers = "zero one two three four five six seven eight nine".words().list()
+  List
+    .filled_by(figures.size, at => {
+      in_words = "{numbers[figures[at] / 10]} hundred {numbers[figures[at] % 10]}"
+      template.text.replace("@", ordinals[at]).replace("#", "{figures[at]}").replace("~", in_words)
+    })
+    .join("\n")
+}
+
+test "like clauses that each get a new figure are heard with their own, whatever their neighbors had" (
+  template: Template,
+  rungs: Rungs,
+  rise: Rise,
+  has_new_clause: Bool,
+) {
+  figures = List.filled_by(rungs.size, at => 10 + rungs[..at + 1].sum())
+  earlier = "Terms\n{filled_in(template, figures)}"
+  top = if has_new_clause { "Terms\nPets are allowed." } else { "Terms" }
+  released = "{top}\n{filled_in(template, figures.map(figure => figure + rise))}"
+  found = of_changes(earlier, released, []).changes.filter(it => it.kind is not :respaced)
+  expect found.count(it => it.kind is not :reworded) == Int(has_new_clause)
+
+  reworded = found.filter(it => it.kind is :reworded)
+  lines_each = template.text.lines().size
+  for at, figure in figures {
+    expect all_edits(reworded).any(made => {
+      made is :rewrite(it)
+        and it.line == (at + 1) * lines_each
+        and it.before.contains("{figure}")
+        and it.after.contains("{figure + rise}")
+    })
+  }
+}
+
 const duties = "1. Duties\n(a) Seller shall:\n(i) ship goods;\n(b) Buyer shall:\n(i) pay $5;"
 
 test "sub-clauses with the same label are told apart by their paths" {
