@@ -10,6 +10,9 @@
 - **Should a clause that's replaced by an unrelated one be heard as changed in place?** The rule on runs
   asks for no likeness, so it is, when no other clause is closer to either. That's mostly in short
   texts. Otherwise it's heard as one clause removed and one added.
+- **Is "Pay $100 / Pay $200" becoming "Pay $200 / Pay $300" two new figures, or a clause that moved up
+  unchanged?** The texts fit both. It's heard as two new figures, by rule 9, unless the sender declared
+  the other reading or one unchanged wording passed another.
 
 ## What must always hold
 1. The changes that I'm given, applied to the version that I last read, make the released text
@@ -24,6 +27,8 @@
 7. A sub-clause that begins a line is named by its whole path, even when a level above it shares a line
    with its own parent, and when that line, or one above it, repeats the clause's number.
 8. A number with a currency, a percent or a unit of time is never taken for a reference.
+9. When like clauses keep their order and each gets a new figure, I hear each one's own old and new
+   figure, even if the new figure used to be its neighbor's.
 
 ## Other rules
 - Each side is one account.

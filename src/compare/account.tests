@@ -446,6 +446,15 @@ test "milestones that differ only in their figures stay in their places" {
   ]
 }
 
+test "like clauses aren't given new figures if the sender says that one went and one came" {
+  declared = [
+    Declaration.remove(Quotation { text: "Pay $100." }),
+    :add(Quotation { text: "Pay $300." }),
+  ]
+  expect headlines("Pay $100.\nPay $200.", "Pay $200.\nPay $300.", declared)[0]
+    == "2 changes, none undeclared."
+}
+
 // @ stands for a word of the clause's own, # for its figure, and ~ for the figure in words.
 table Template  | text: Str {
   bare          | "$#"

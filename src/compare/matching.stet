@@ -3,6 +3,7 @@
 import diff
 import ./clauses { Clause }
 import ./closeness { Close, Wordings }
+import ./figures
 import ./words
 
 // Positions in the two lists of clauses.
@@ -31,9 +32,11 @@ pub fn pair_clauses(before: [Clause], after: [Clause], said: Said) -> List<Pair>
   rough.pair_identical(old_wordings.phrases, new_wordings.phrases, unchanged)
   similar = rough.similar_pairs(before, after)
   close = closeness.closest_pairs(old_wordings, new_wordings, unchanged, similar.map(it => it.1))
+  repriced = figures.repriced_pairs(before, after, said)
 
   var matcher = Matcher(before.size, after.size)
-  matcher.pair_runs(unchanged, close, said)
+  matcher.pair_runs(unchanged + repriced, close, said)
+  matcher.add_free(repriced)
   matcher.pair_identical(old_wordings.phrases, new_wordings.phrases, unchanged)
   matcher.pair_similar(similar)
   mark_moves(edit matcher.pairs, before.size, said.to_move)
@@ -61,10 +64,16 @@ fn Matcher.add(edit self, pair: Pair) {
   @pairs.push(pair)
 }
 
-// Pairs as many clauses as can stay in order, each with one of its closest. A run that's paired in
-// place has one more pair than it has if it slips by a clause, so a tie goes to the position.
-fn Matcher.pair_runs(edit self, unchanged: [Pair], close: [Close], said: Said) {
-  var preferences = unchanged.map(pair => (pair, sure))
+fn Matcher.add_free(edit self, pairs: [Pair]) {
+  for pair in pairs {
+    if @is_free(pair) { @add(pair) }
+  }
+}
+
+// Takes as many of the pairs as can stay in order. A run that's paired in place has one more pair
+// than it has if it slips by a clause, so a tie goes to the position.
+fn Matcher.pair_runs(edit self, sure_pairs: [Pair], close: [Close], said: Said) {
+  var preferences = sure_pairs.map(pair => (pair, sure))
   for it in close {
     (from_start, from_end) = it.gap.lines_up(it.pair)
     if (from_start and from_end) or could_have_stayed(it, said) {
@@ -96,9 +105,7 @@ fn could_have_stayed(close: Close, said: Said) -> Bool {
 
 // Pairs clauses that differ at most in their labels and spacing, wherever they are.
 fn Matcher.pair_identical(edit self, before: [Text], after: [Text], unchanged: [Pair]) {
-  for pair in unchanged {
-    if @is_free(pair) { @add(pair) }
-  }
+  @add_free(unchanged)
 
   var waiting = Map<Str, List<Size>>()
   for j in reverse 0..after.size {

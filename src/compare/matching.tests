@@ -68,6 +68,31 @@ test "a run stays in place when an unchanged clause moves past it" {
   ) == "2>0 0-1 1-2"
 }
 
+// The pairs when each number stands for a clause, in place of the # in `wording`.
+fn pairs_of_like(wording: Str, before: Str, after: Str) -> Text {
+  pairs_of(
+    [before.words().map(it => wording.replace("#", it)).join("\n")],
+    [after.words().map(it => wording.replace("#", it)).join("\n")],
+  )
+}
+
+test pairs_of_like {
+  "Pay $#.", "1 2 3", "2 3 4"             => "0-0 1-1 2-2"
+  "Pay $#.", "2 2 2", "1 2 3"             => "0-0 1-1 2-2"
+  "Pay $#.", "1 2 3", "3 1 2"             => "2>0 0-1 1-2"
+  "Pay $#.", "1 2 3 4", "3 1 2 5"         => "2>0 0-1 1-2 3-3"
+  "Pay $#.", "1 2 3", "2 3"               => "1-0 2-1"
+  "Ship lot #.", "1 2 3", "2 3 4"         => "1-0 2-1 0>2"
+  "For # days, pay $#.", "1 2 3", "2 3 4" => "1-0 2-1 0>2"
+}
+
+test "like clauses keep their own figures when they move together" {
+  expect pairs_of(
+    ["Pay $1.", "Pay $2.", rent, pets, keys],
+    [rent, pets, keys, "Pay $2.", "Pay $3."],
+  ) == "2-0 3-1 4-2 0>3 1>4"
+}
+
 type Pick = Int where 0 <= it < 5
 
 test "no clause is paired twice, and those that stay are in order" (

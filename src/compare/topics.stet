@@ -140,6 +140,12 @@ pub fn has_measure(clause: [Word], at: Int) -> Bool {
     and (is_unit(plain_at(clause, at - 1)) or not could_be_reference(clause, at))
 }
 
+// As each word does before the digits in "forty-five dollars ($45)".
+pub fn can_lead_figure(word: Str) -> Bool {
+  plain = words.plain(word)
+  plain[..] is "(" | "-" or number_words.has(plain) or is_unit(plain)
+}
+
 // Whether there's a number at `at` that has no currency, percent or unit of time of its own.
 fn could_be_reference(clause: [Word], at: Int) -> Bool {
   number = plain_at(clause, at)
