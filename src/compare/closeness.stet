@@ -24,9 +24,12 @@ pub fn Gap.has(self, pair: Pair) -> Bool {
 }
 
 // Whether the pair is as far from the gap's start, or its end, in both versions.
-pub fn Gap.lines_up(self, pair: Pair) -> (Bool, Bool) {
-  (pair.offset() == @start.offset(), pair.offset() == @end.offset())
+pub fn Gap.lines_up(self, pair: Pair) -> Bool {
+  pair.offset() == @start.offset() or pair.offset() == @end.offset()
 }
+
+// Whether it has as many clauses in both versions.
+pub fn Gap.is_even(self) -> Bool { @start.offset() == @end.offset() }
 
 // `gap` is the one that the earlier clause is in. Alike clauses have kept 40% of their words.
 pub data Close { pair: Pair, gap: Gap, is_alike: Bool }

@@ -73,11 +73,13 @@ fn Matcher.add_free(edit self, pairs: [Pair]) {
 // Takes as many of the pairs as can stay in order. A run that's paired in place has one more pair
 // than it has if it slips by a clause, so a tie goes to the position.
 fn Matcher.pair_runs(edit self, sure_pairs: [Pair], close: [Close], said: Said) {
+  var partnered = Matcher(@is_before_paired.size, @is_after_paired.size)
+  for pair in sure_pairs + close.map(it => it.pair) { partnered.add(pair) }
+
   var preferences = sure_pairs.map(pair => (pair, sure))
   for it in close {
-    (from_start, from_end) = it.gap.lines_up(it.pair)
-    if (from_start and from_end) or could_have_stayed(it, said) {
-      preferences.push((it.pair, Int(from_start or from_end)))
+    if could_have_stayed(it, partnered, said) {
+      preferences.push((it.pair, Int(it.gap.lines_up(it.pair))))
     }
   }
 
@@ -97,10 +99,24 @@ fn Matcher.pair_runs(edit self, sure_pairs: [Pair], close: [Close], said: Said) 
 // Among equally long runs, a sure pair is preferred to one that only lines up with its gap.
 const sure = 2
 
-// Where clauses came or went, one that's closest may be so by chance.
-fn could_have_stayed(close: Close, said: Said) -> Bool {
-  (went, came) = (said.to_go[close.pair.before], said.to_come[close.pair.after])
-  if close.is_alike { went == came } else { close.gap.has(close.pair) and not went and not came }
+// Where clauses came or went, two can be closest by chance. So a pair with little in common needs a
+// place that shows that it stayed.
+fn could_have_stayed(close: Close, partnered: Matcher, said: Said) -> Bool {
+  (pair, gap) = (close.pair, close.gap)
+  if gap.is_even() and gap.lines_up(pair) { return true }
+
+  (went, came) = (said.to_go[pair.before], said.to_come[pair.after])
+  if close.is_alike { return went == came }
+
+  has_place = gap.lines_up(pair)
+    or is_between(partnered.is_before_paired, pair.before)
+    or is_between(partnered.is_after_paired, pair.after)
+  gap.has(pair) and has_place and not went and not came
+}
+
+// Whether the clauses on both sides of this one, if there are any, are paired.
+fn is_between(is_paired: [Bool], at: Size) -> Bool {
+  is_paired.get(at - 1) != false and is_paired.get(at + 1) != false
 }
 
 // Pairs clauses that differ at most in their labels and spacing, wherever they are.

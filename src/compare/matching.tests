@@ -53,6 +53,11 @@ test "repeated clauses that are all reworded stay in their places" {
   expect pairs_of([rent, pets, rent], [keys, reworded, pets, reworded]) == "0-1 1-2 2-3"
 }
 
+test "in a section that's rewritten, two clauses aren't paired for being closest by chance" {
+  assignment = "Neither party can assign its rights without written consent from the other party."
+  expect pairs_of([pets, rent], [assignment, keys]) == ""
+}
+
 test "a repeated clause that's added above a run doesn't pull the run out of place" {
   due = "It is due monthly."
   expect pairs_of(
