@@ -9,7 +9,7 @@ import ./words
 const max_counted = 300
 
 // What the search of one version may spend, and the steps in trying a clause and in keeping it.
-const max_steps = 10_000_000
+const max_steps = 5_000_000
 const steps_to_try = 10
 const steps_to_keep = 40
 
@@ -34,13 +34,22 @@ pub fn Gap.is_even(self) -> Bool { @start.offset() == @end.offset() }
 // `gap` is the one that the earlier clause is in. Alike clauses have kept 40% of their words.
 pub data Close { pair: Pair, gap: Gap, is_alike: Bool }
 
-// One version's clauses, each as a phrase and as the words that count.
-pub data Wordings { phrases: List<Text>, counted: List<List<Str>> }
+// One version's clauses, each as a phrase and as the words that count. Those have numbers that both
+// versions share, which are quicker to compare.
+pub data Wordings { phrases: List<Text>, counted: List<List<Int>> }
 
-pub fn Wordings.new(version: [Clause]) -> Wordings {
+pub fn wordings(before: [Clause], after: [Clause]) -> (Wordings, Wordings) {
+  var numbers = Map<Text, Int>()
+  (Wordings(before, edit numbers), Wordings(after, edit numbers))
+}
+
+fn Wordings.new(version: [Clause], edit numbers: Map<Text, Int>) -> Wordings {
   Wordings {
     phrases: version.map(clause => words.phrase(clause.wording())),
-    counted: version.map(clause => distance.counted_words(clause)),
+    counted: version.map(clause => distance.counted_words(clause).map(word => {
+      unused = numbers.size
+      numbers.get_or_insert(word, unused)
+    })),
   }
 }
 
@@ -133,7 +142,7 @@ fn search(
 
 fn Seeker.consider(edit self, own: Wordings, i: Size, other: Wordings, j: Int, edit steps: Int) {
   steps += steps_to_try
-  if j < 0 or j >= other.phrases.size { return }
+  if j < 0 or j >= other.phrases.size or @closest.first() == j { return }
 
   if @changed == identical {
     if own.phrases[i] != other.phrases[j] { return }

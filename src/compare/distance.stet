@@ -25,7 +25,12 @@ pub fn counted_words(clause: Clause) -> List<Str> {
 
 // The fewest words that have to be replaced, added or removed, or none if that's over `limit`. Its
 // work grows with the square of that count, and is added to `steps`.
-pub fn words_changed(before: [Str], after: [Str], limit: Int, edit steps: Int) -> Int? {
+pub fn words_changed<Word: Equal>(
+  before: [Word],
+  after: [Word],
+  limit: Int,
+  edit steps: Int,
+) -> Int? {
   growth = after.size - before.size
   if growth.abs() > limit { return none }
 

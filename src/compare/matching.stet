@@ -2,7 +2,7 @@
 // makes an account longer, but can't hide a change, since a clause with no partner is read in full.
 import diff
 import ./clauses { Clause }
-import ./closeness { Close, Wordings }
+import ./closeness { Close }
 import ./figures
 import ./words
 
@@ -23,7 +23,7 @@ const candidates_per_clause = 3
 // Returns the pairs in the released order. Where the texts can be read in two ways, as when two
 // clauses change places, what was `said` decides.
 pub fn pair_clauses(before: [Clause], after: [Clause], said: Said) -> List<Pair> {
-  (old_wordings, new_wordings) = (Wordings(before), Wordings(after))
+  (old_wordings, new_wordings) = closeness.wordings(before, after)
   unchanged = diff.items(old_wordings.phrases, new_wordings.phrases).filter_map(change => {
     if change is :same(i, j) { some(Pair { before: i, after: j }) } else { none }
   })
