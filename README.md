@@ -74,10 +74,11 @@ or removed, leaving out the clause's number or label and its punctuation, so a t
 That holds for a run of any length, with labels or without, declared or not, and when a clause above it
 was added, reworded or renumbered. A clause that moved with its wording unchanged is heard as moved.
 
-**Like clauses** differ only in their figures, which are numbers in digits with a currency, a percent or a
-unit of time. If both versions have as many, in the same order and as far apart, and none has more than
-one new figure, each is heard with its own old and new figure, even when that makes it identical to its
-former neighbor. But they aren't if the sender declared that one of them came, went or moved.
+**Like clauses** differ only in their figures. A figure says how much, as in "$30", "thirty days", "1,000"
+or "30 units", and not which, as in "lot 30" or "the third year". If both versions have as many like
+clauses, in the same order and as far apart, and none has more than one new figure, each is heard with its
+own old and new figure, even when that makes it identical to its former neighbor. But they aren't if the
+sender declared that one of them came, went or moved.
 
 Anywhere else, the matching is a best guess. That includes which clause is the new one, when it's as close
 as the run's own, and a text with thousands of changed clauses where many came or went at both ends of

@@ -446,6 +446,15 @@ test "milestones that differ only in their figures stay in their places" {
   ]
 }
 
+test "so do deadlines that are only spelled out" {
+  (before, after) =
+    ("Pay in thirty days.\nPay in forty-five days.", "Pay in forty-five days.\nPay in sixty days.")
+  expect headlines(before, after, [])[1..3] == [
+    "Change 1. Undeclared. Date. In paragraph 1, “thirty” becomes “forty-five”. That adds a hyphen.",
+    "Change 2. Undeclared. Date. In paragraph 2, “forty-five” becomes “sixty”. That drops a hyphen.",
+  ]
+}
+
 test "like clauses aren't given new figures if the sender says that one went and one came" {
   declared = [
     Declaration.remove(Quotation { text: "Pay $100." }),
@@ -460,6 +469,7 @@ table Template  | text: Str {
   bare          | "$#"
   rent          | "Rent is $# a month."
   labeled       | "(a) Interest is #%."
+  counted       | "Deliver # units."
   under_heading | "Part @\nNotice takes # days."
   by_year       | "In the @ year, rent is $#."
   spelled_out   | "In the @ year, notice takes ~ (#) business days."

@@ -9,22 +9,24 @@ import ./words
 // A clause's wording, as its figures and the frame around them. Like clauses have the same frame.
 data Form { at: Size, frame: Text, figures: List<Text> }
 
-// A figure is a number in digits that has a measure, with any words before it that spell it out.
+// A figure can be several words, as "forty-five (45)" is. It leaves an empty word in the frame.
 fn form_of(clause: Clause, at: Size) -> Form {
   var frame = List<Str>(), figures = List<Text>()
   for i in clause.words.size - clause.wording().size..clause.words.size {
     word = clause.words[i].text
-    if word[0].is_digit()
-        and not clause.listed_references.has(i)
-        and topics.has_measure(clause.words, i) {
+    if not clause.listed_references.has(i) and topics.is_figure(clause.words, i) {
       var start = i
       while frame.last() is some(last) and topics.can_lead_figure(last) {
         _ = frame.pop()
         start -= 1
       }
 
-      frame.push("")
-      figures.push(words.phrase(clause.words[start..i + 1]))
+      if frame.last() != "" {
+        frame.push("")
+        figures.push("")
+      }
+
+      figures[figures.size - 1].add(" {words.phrase(clause.words[start..i + 1])}")
     } else {
       frame.push(word)
     }

@@ -140,6 +140,17 @@ pub fn has_measure(clause: [Word], at: Int) -> Bool {
     and (is_unit(plain_at(clause, at - 1)) or not could_be_reference(clause, at))
 }
 
+// Whether the number at `at` says how much, as in "$30", "thirty days" or "30 units", and not
+// which, as in "lot 30" or "the third year".
+pub fn is_figure(clause: [Word], at: Int) -> Bool {
+  word = plain_at(clause, at)
+  if not (word.get(0) is some('0'..='9') or number_words.has(word)) { return false }
+  if word[..] is "first" | "second" | "third" or word.ends_with("th") { return false }
+
+  following = plain_at(clause, at + 1)
+  word.has(',') or (following.size > 3 and following.ends_with("s")) or has_measure(clause, at)
+}
+
 // As each word does before the digits in "forty-five dollars ($45)".
 pub fn can_lead_figure(word: Str) -> Bool {
   plain = words.plain(word)
