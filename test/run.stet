@@ -107,6 +107,24 @@ fn main() {
   sharing = "1.1(a)(i)A.(A)Clause 5%.\n".repeat(19_999)
   nested = negotiate(ann, bo, sharing, sharing.replace("5", "6"), [])
 
+  // The longest run in which each clause is as close to its neighbor, under many new clauses.
+  stepped = negotiate(
+    ann,
+    bo,
+    List.filled_by(17_000, i => "k{i} is at m{i}").join("\n"),
+    "New.\n".repeat(3_000) + List.filled_by(17_000, i => "k{i} is at m{i + 1}").join("\n"),
+    [],
+  )
+
+  // The most like clauses, each with its neighbor's figure.
+  repriced = negotiate(
+    ann,
+    bo,
+    List.filled_by(20_000, i => "3(a) Rent is ${i}.").join("\n"),
+    List.filled_by(20_000, i => "3(a) Rent is ${i + 1}.").join("\n"),
+    [],
+  )
+
   // The releases are really on the disk.
   _ = exec.stop(server, :kill, 0s)
   server = start()
@@ -115,6 +133,8 @@ fn main() {
   expect_summary(bo, scattered, "8,000 changes, 8,000 undeclared.")
   expect_summary(bo, cited, "1 change, 1 undeclared.")
   expect_summary(bo, nested, "1 change, 1 undeclared.")
+  expect_summary(bo, stepped, "20,000 changes, 20,000 undeclared.")
+  expect_summary(bo, repriced, "20,000 changes, 20,000 undeclared.")
 
   // On Windows, :term is a kill.
   stopped = exec.stop(server, :term, 10s)
