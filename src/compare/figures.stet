@@ -32,6 +32,11 @@ fn form_of(clause: Clause, at: Size) -> Form {
     }
   }
 
+  // How an item ends, as in "; and", depends only on its place in its list.
+  while frame.last() is some(last) and (words.is_mark(last) or last is "and" | "or") {
+    _ = frame.pop()
+  }
+
   Form { at, frame: frame.join(" "), figures }
 }
 

@@ -91,6 +91,13 @@ test pairs_of_like {
   "For # days, pay $#.", "1 2 3", "2 3 4" => "1-0 2-1 0>2"
 }
 
+test "like clauses keep their own figures when their list gets longer" {
+  expect pairs_of(
+    ["Year 1: $2; and", "Year 2: $3."],
+    ["Year 1: $1;", "Year 2: $2; and", "Year 3: $3."],
+  ) == "0-0 1-1"
+}
+
 test "like clauses keep their own figures when they move together" {
   expect pairs_of(
     ["Pay $1.", "Pay $2.", rent, pets, keys],
