@@ -1,15 +1,10 @@
 # Notes
 
 ## Open questions about the spec
-- **Should a declaration count only for its own release?** An account compares just its first and last
-  texts, so it can't tell which release made an edit. A `renumber`, a move, an `everywhere`, or a change
-  that was declared and then not made or silently undone, can therefore cover a silent edit in another
-  unread release. So can quotations that chain across two places, as "30" to "45" here and "45" to "60"
-  there do. The edit is still read out, but rule 4 is exact only for one release at a time. Closing
-  that means comparing every release in the span, or storing each one's account.
 - **Should a clause that's replaced by an unrelated one be heard as changed in place?** The rule on runs
   asks for no likeness, so it is, when no other clause is closer to either. That's mostly in short
-  texts. Otherwise it's heard as one clause removed and one added.
+  texts, and in very large rewritten ones, where the search for a closer clause is cut short.
+  Otherwise it's heard as one clause removed and one added.
 - **Is "Pay $100 / Pay $200" becoming "Pay $200 / Pay $300" two new figures, or a clause that moved up
   unchanged?** The texts fit both. It's heard as two new figures, by rule 9, unless the sender declared
   the other reading or one unchanged wording passed another.
@@ -20,7 +15,8 @@
 2. I'm told that a replacement happened everywhere only when no occurrence was left alone, in the
    singular or in a regular plural.
 3. The other side never sees my comments, or wording that I haven't released.
-4. An edit that the other side didn't admit to is called undeclared.
+4. An edit that the other side didn't admit to is called undeclared. A declaration ought to count only
+   for its own release, but today that holds only for an account of one release, as README.md says.
 5. I hear changed amounts, dates, negations and undeclared edits before anything else, even right after
    a list of references.
 6. A release never changes, and only the contract's two sides can see it.
@@ -28,7 +24,7 @@
    with its own parent, and when that line, or one above it, repeats the clause's number.
 8. A number with a currency, a percent or a unit of time is never taken for a reference.
 9. When like clauses keep their order and each gets a new figure, I hear each one's own old and new
-   figure, even if the new figure used to be its neighbor's.
+   figure, even if the new figure used to be its neighbor's. README.md says which clauses are alike.
 
 ## Other rules
 - Each side is one account.
@@ -44,6 +40,7 @@
   removal and an addition of the same words cancel. Two that each cover an edit aren't joined. Where
   unrelated ones are joined by mistake, a declared edit is called undeclared. A clause that's added and
   then edited has to be declared again whole.
+- Clauses that differ by more than 300 words all count as equally far apart.
 - Clauses that are renumbered by the same step are one change, which is undeclared if any of them is.
   It names the first, the last, and each other one whose neighbors in the run don't count straight
   through it.

@@ -74,15 +74,16 @@ or removed, leaving out the clause's number or label and its punctuation, so a t
 That holds for a run of any length, with labels or without, declared or not, and when a clause above it
 was added, reworded or renumbered. A clause that moved with its wording unchanged is heard as moved.
 
-**Like clauses** differ only in their figures. A figure says how much, as in "$30", "thirty days", "1,000"
+**Like clauses** differ only in their figures, and in an ending such as "; and". A figure says how much, as in "$30", "thirty days", "1,000"
 or "30 units", and not which, as in "lot 30" or "the third year". If both versions have as many like
 clauses, in the same order and as far apart, and none has more than one new figure, each is heard with its
 own old and new figure, even when that makes it identical to its former neighbor. But they aren't if the
 sender declared that one of them came, went or moved.
 
-Anywhere else, the matching is a best guess. That includes which clause is the new one, when it's as close
-as the run's own, and a text with thousands of changed clauses where many came or went at both ends of
-the run. A poor guess makes the account longer, and can call a declared edit undeclared, but hides nothing.
+**Anywhere else, the matching is a best guess.** That includes which clause is the new one, when it's as
+close as the run's own. In a very large text, it includes a run that has many clauses added or removed
+both above and below it, with no unchanged clause in between. A poor guess makes the account longer, and
+can call a declared edit undeclared, but every edit is still read out.
 
 **"Everywhere"** isn't said while the old wording remains, in any case, with any of its words in the
 singular or the plural. A plural adds "s" or "es", or turns a final "y" into "ies". Two spellings of
@@ -141,6 +142,11 @@ some of the words around it too.
 | `move` | `text` | The move of the clause that now begins so, but no edit inside it |
 | `renumber` | | Every change to a clause's number |
 
+**A declaration in one unread release can cover a silent edit in another,** since an account compares only
+its first and last texts. A `renumber` in version 2, say, also covers a new number in version 3. The edit
+is still read out, but isn't called undeclared. To hear each release by itself, with only its own
+declarations, ask for `/contracts/:id/changes/spoken?from=1&to=2`, then `?from=2&to=3`, and so on.
+
 ### Applying the edits
 
 Split the earlier text at each `\n`. Lines and UTF-8 bytes count from 0. Take all the changes' `edits`:
@@ -169,7 +175,7 @@ Split the earlier text at each `\n`. Lines and UTF-8 bytes count from 0. Take al
   - Declarations are joined only if the second is from a later release and goes on from the first.
 
   The proof starts from the differences that the comparison found and the words of each declaration. It
-  doesn't say which release made an edit (see the first question in NOTES.md).
+  doesn't say which release made an edit (see "Declaring changes").
 - **Privacy.** Saving, changing or deleting a draft or a comment makes no difference to another member's
   reply or refusal on any route under /contracts, or to what their writes store. The exception is their
   list of comments: it's proved to ignore drafts and to hold only their own comments, but its paging is
@@ -196,7 +202,8 @@ Split the earlier text at each `\n`. Lines and UTF-8 bytes count from 0. Take al
 - That a change of spacing touches no word and is heard last.
 - The other sentences, and that every word that comes or goes is spoken, apart from the numbers that a
   renumbering counts straight through.
-- The naming and pairing of clauses, and telling references from amounts and dates.
+- The naming and pairing of clauses, and telling references from amounts and dates. Drawn outlines check
+  the names, and drawn runs and figures check that clauses stay in place.
 - That the steps under "Applying the edits" make the released text.
 - That the other side can't learn of a draft or a comment from a page's cursor, a quota or the routes
   for accounts, or learn how far you've read, and that a declaration can't quote unreleased wording.
