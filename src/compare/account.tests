@@ -693,7 +693,7 @@ test "the changes between any two texts make the second" (earlier: Text, release
   expect edits.apply(earlier, all_edits(of_changes(earlier, released, []).changes)) == released
 }
 
-type Piece = Int where 0 <= it < 18
+type Piece = Int where 0 <= it < 23
 
 // Texts made of these have clauses in common, which random ones don't.
 fn text_of(picks: [Piece]) -> Text {
@@ -716,6 +716,11 @@ fn text_of(picks: [Piece]) -> Text {
     "\nOhio law governs this sale ",
     "\nRisk passes at the dock ",
     "\n \n",
+    "\n3",
+    "\n3.2",
+    "(a)",
+    "(ii)",
+    "$5 ",
   ]
 
   picks.map(pick => pieces[pick][..]).join("")
