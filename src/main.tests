@@ -257,6 +257,23 @@ test "a rise that was declared and taken back is undeclared when it's slipped in
   })
 }
 
+test "a declaration in one unread release doesn't cover a silent edit in the next" with scenarios {
+  with_server(() => {
+    (ann, bo) = (sign_up("ann"), sign_up("bo"))
+    sale = open(ann, bo)
+    _ = release(ann, sale, "Seller is liable.\nGoods are not red.")
+    _ = mark_read(bo, sale, 1)
+    _ = release(
+      ann,
+      sale,
+      "Seller is liable.\nGoods are  not red.",
+      `[{"type":"add","text":"not"}]`,
+    )
+    _ = release(ann, sale, "Seller is not liable.\nGoods are not red.")
+    expect heard(bo, sale)[1] == "1 change, 1 undeclared."
+  })
+}
+
 test "a declaration can't give away wording that wasn't released" with scenarios {
   with_server(() => {
     (ann, bo) = (sign_up("ann"), sign_up("bo"))
