@@ -274,6 +274,58 @@ test "a declaration in one unread release doesn't cover a silent edit in the nex
   })
 }
 
+// Each kind of edit, and its declaration. # is a number that keeps its clauses apart from others.
+table Slip     | before: Str     | after: Str      | declared: Str {
+  replaced     | "a# b# old# c#" | "a# b# new# c#" | `"replace","before":"old#","after":"new#"`
+  inserted     | "a# b# c#"      | "a# b# new# c#" | `"add","text":"new#"`
+  deleted      | "a# b# old# c#" | "a# b# c#"      | `"remove","text":"old#"`
+  added        | "a# b#"         | "a# b#\nnew#"   | `"add","text":"new#"`
+  removed      | "a# b#\nold#"   | "a# b#"         | `"remove","text":"old#"`
+  moved        | "old#\na#\nb#"  | "a#\nb#\nold#"  | `"move","text":"old#"`
+  swapped_down | "old#\na#"      | "a#\nold#"      | `"move","text":"old#"`
+  swapped_up   | "a#\nold#"      | "old#\na#"      | `"move","text":"old#"`
+  renumbered   | "1#. a# b#"     | "2#. a# b#"     | `"replace","before":"1#.","after":"2#."`
+}
+
+type Turn = Int where 0 <= it < 3
+data Deed { slip: Slip, made_in: Turn, declared_in: Turn }
+type Deeds = List<Deed> where it.size <= 4
+
+// The last line of each part has all the wording that its declaration quotes.
+fn text_after(deeds: [Deed], turn: Int) -> Text {
+  var text = "Terms{" ".repeat(turn + 1)}"
+  for at, deed in deeds {
+    part = if deed.made_in <= turn { deed.slip.after } else { deed.slip.before }
+    text.add("\n{part}\nSee old# or new# in 1#. or 2#.".replace("#", "{at}"))
+  }
+
+  text
+}
+
+test "an edit of any kind is undeclared just when its own release didn't declare it" (deeds: Deeds)
+    with scenarios {
+  with_server(() => {
+    (ann, bo) = (sign_up("ann"), sign_up("bo"))
+    sale = open(ann, bo)
+    _ = release(ann, sale, text_after(deeds, -1))
+    for turn in 0..3 {
+      var declared = List<Text>()
+      for at, deed in deeds {
+        entry = "\{\"type\":{deed.slip.declared}\}".replace("#", "{at}")
+        if deed.declared_in == turn { declared.push(entry) }
+      }
+
+      expect release(ann, sale, text_after(deeds, turn), "[{declared.join(",")}]").status() == 201
+    }
+
+    // The one other change is the spacing, which makes each release differ.
+    account = bo.get("{sale}/changes?from=1")
+    expect account.int_at("changes.size") == deeds.size + 1
+    expect account.body.count(`"is_undeclared":true`)
+      == deeds.count(deed => deed.made_in != deed.declared_in)
+  })
+}
+
 test "a declaration can't give away wording that wasn't released" with scenarios {
   with_server(() => {
     (ann, bo) = (sign_up("ann"), sign_up("bo"))
