@@ -15,8 +15,8 @@
 2. I'm told that a replacement happened everywhere only when no occurrence was left alone, in the
    singular or in a regular plural.
 3. The other side never sees my comments, or wording that I haven't released.
-4. An edit that the other side didn't admit to is called undeclared. A declaration ought to count only
-   for its own release, but today that holds only for an account of one release, as README.md says.
+4. An edit that the other side didn't admit to is called undeclared. A declaration counts only for its
+   own release.
 5. I hear changed amounts, dates, negations and undeclared edits before anything else, even right after
    a list of references.
 6. A release never changes, and only the contract's two sides can see it.
@@ -46,6 +46,8 @@
   through it.
 - An account checks at most the latest 2,000 declarations and 2 MB of them, with a bound on the work.
   Past that, changes stay undeclared and the account says so.
+- Wording that one release changed silently stays undeclared in every account that spans that release,
+  even if a later one owns up to it, or changes it again with a declaration.
 - The order is: undeclared amounts, dates and negations; other undeclared edits; declared amounts,
   dates and negations; the rest. A length of time counts as a date. The vocabulary is English.
 - Changes to spacing and blank lines are one last change, and never count as undeclared.

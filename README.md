@@ -142,10 +142,12 @@ some of the words around it too.
 | `move` | `text` | The move of the clause that now begins so, but no edit inside it |
 | `renumber` | | Every change to a clause's number |
 
-**A declaration in one unread release can cover a silent edit in another,** since an account compares only
-its first and last texts. A `renumber` in version 2, say, also covers a new number in version 3. The edit
-is still read out, but isn't called undeclared. To hear each release by itself, with only its own
-declarations, ask for `/contracts/:id/changes/spoken?from=1&to=2`, then `?from=2&to=3`, and so on.
+**A declaration counts only for its own release.** An account of several releases compares their first
+and last texts, and also follows each word through those between. A change is undeclared if any release
+had a part in it without declaring that, whatever the others declared. An account can follow 50 texts
+between its first and last, and 2 MB of them. Past that, it calls every edit undeclared, and says why. To
+hear each release by itself, ask for `/contracts/:id/changes/spoken?from=1&to=2`, then `?from=2&to=3`,
+and so on.
 
 ### Applying the edits
 
@@ -174,8 +176,9 @@ Split the earlier text at each `\n`. Lines and UTF-8 bytes count from 0. Take al
   - A new number needs `renumber`, or to be declared as a rewording is.
   - Declarations are joined only if the second is from a later release and goes on from the first.
 
-  The proof starts from the differences that the comparison found and the words of each declaration. It
-  doesn't say which release made an edit (see "Declaring changes").
+  The proof starts from the differences that the comparison found and the words of each declaration. No
+  declaration covers a difference that was traced to a release's silent edit, but the tracing is only
+  tested.
 - **Privacy.** Saving, changing or deleting a draft or a comment makes no difference to another member's
   reply or refusal on any route under /contracts, or to what their writes store. The exception is their
   list of comments: it's proved to ignore drafts and to hold only their own comments, but its paging is
@@ -198,7 +201,7 @@ Split the earlier text at each `\n`. Lines and UTF-8 bytes count from 0. Take al
 
 **Only tested**
 - That an edit which was declared truly is called declared, that a declaration covers only one place,
-  that one which was taken back covers none, and that only the spanned releases' declarations count.
+  that one which was taken back covers none, and that each counts only for its own release.
 - That a change of spacing touches no word and is heard last.
 - The other sentences, and that every word that comes or goes is spoken, apart from the numbers that a
   renumbering counts straight through.

@@ -8,6 +8,7 @@ import ./compare/account { Account }
 import ./compare/changes { Change }
 import ./compare/declarations { Declaration, Statement }
 import ./compare/edits
+import ./compare/tracing
 import ./state { State, database, Declared, Version }
 
 // Comparing two of the largest texts takes longer than a request is usually given, and a list of
@@ -46,13 +47,21 @@ pub fn compare_versions(state: State, caller: SignedIn<Text>, id: Str, wanted: W
   (earlier, released) = (side.text_of(state, start), side.text_of(state, end))
   error.check(start <= end, "from can't be later than to", code: "versions_out_of_order")
 
-  var declared = List<Statement>()
+  var declared = List<Statement>(), between = List<Text>()
   for version in start + 1..=end {
-    listed = error.found(side.release(state, version)).declared
-    declared.append(listed.map(declaration => Statement { declaration, age: end - version }))
+    release = error.found(side.release(state, version))
+    age = end - version
+    declared.append(release.declared.map(declaration => Statement { declaration, age }))
+
+    // One text too many shows that they can't be followed, so the rest aren't kept.
+    if age > 0 and tracing.can_follow(between) { between.push(release.text) }
   }
 
-  Compared { from: start, to: end, account: account.of_releases(earlier, released, declared) }
+  Compared {
+    from: start,
+    to: end,
+    account: account.of_releases(earlier, released, declared, between),
+  }
 }
 
 fn Compared.script(self) -> List<Text> {

@@ -284,7 +284,7 @@ table Slip     | before: Str     | after: Str      | declared: Str {
   moved        | "old#\na#\nb#"  | "a#\nb#\nold#"  | `"move","text":"old#"`
   swapped_down | "old#\na#"      | "a#\nold#"      | `"move","text":"old#"`
   swapped_up   | "a#\nold#"      | "old#\na#"      | `"move","text":"old#"`
-  renumbered   | "1#. a# b#"     | "2#. a# b#"     | `"replace","before":"1#.","after":"2#."`
+  renumbered   | "1#. a# b#"     | "2#0. a# b#"    | `"replace","before":"1#.","after":"2#0."`
 }
 
 type Turn = Int where 0 <= it < 3
@@ -296,7 +296,7 @@ fn text_after(deeds: [Deed], turn: Int) -> Text {
   var text = "Terms{" ".repeat(turn + 1)}"
   for at, deed in deeds {
     part = if deed.made_in <= turn { deed.slip.after } else { deed.slip.before }
-    text.add("\n{part}\nSee old# or new# in 1#. or 2#.".replace("#", "{at}"))
+    text.add("\n{part}\nSee old# or new# in 1#. or 2#0.".replace("#", "{at}"))
   }
 
   text

@@ -6,6 +6,7 @@ import ./declarations { Declaration, Statement }
 import ./edits { Edit }
 import ./folding
 import ./speech
+import ./tracing { Trail }
 
 // `remarks` are about the declarations, such as one that wasn't made as declared.
 pub data Account { changes: List<Change>, remarks: List<Text> }
@@ -18,11 +19,13 @@ pub fn of_changes(earlier: Str, released: Str, declared: [Declaration]) -> Accou
   of_releases(earlier, released, declared.map(declaration => Statement { declaration }))
 }
 
-// The account of any number of releases, whose statements are given oldest first.
+// The account of any number of releases, whose statements are given oldest first. So are the texts
+// that were released `between` the two that are compared.
 pub fn of_releases(
   earlier: Str,
   released: Str,
   declared: [Statement],
+  between: [Text] = [],
   max_word_comparisons: Int = declarations.max_word_comparisons,
 ) -> Account {
   claim edits.apply(earlier, all_edits(result.changes)) is some(text) and text == released
@@ -31,7 +34,7 @@ pub fn of_releases(
   // A change says "everywhere" just when its edits replace every occurrence of the old words.
   spec old_version = Version(earlier)
   spec new_version = Version(released)
-  spec differences = examine(old_version, new_version, declared, max_word_comparisons).0
+  spec differences = examine(old_version, new_version, declared, between, max_word_comparisons).0
   spec folds = folding.fold(differences, old_version.clauses, new_version.clauses)
   claim every change in result.changes {
     if change.is_everywhere or change.kind is :reworded {
@@ -46,8 +49,9 @@ pub fn of_releases(
 
   // After the first version, a change is called undeclared unless each of its edits was declared or
   // is one of spacing.
-  spec checked = declarations.checkable(declared)
-  spec unmarked = differences_between(old_version, new_version, checked)
+  spec checked = checkable(declared, between)
+  spec unmarked =
+    traced_differences(old_version, new_version, checked, between, max_word_comparisons).0
   claim earlier.is_empty() or every change in result.changes {
     change.is_undeclared or every made in change.edits {
       declarations.account_for(checked, unmarked, made) or unmarked.spacing.has(made)
@@ -55,7 +59,7 @@ pub fn of_releases(
   }
 
   (before, after) = (Version(earlier), Version(released))
-  (found, remarks) = examine(before, after, declared, max_word_comparisons)
+  (found, remarks) = examine(before, after, declared, between, max_word_comparisons)
   is_first = earlier.is_empty() and not released.is_empty()
   listed = urgent_first(
     if is_first {
@@ -78,16 +82,52 @@ fn examine(
   before: Version,
   after: Version,
   declared: [Statement],
+  between: [Text],
   max_word_comparisons: Int,
 ) -> (Comparison, List<Text>) {
   from before, after
 
-  checked = declarations.checkable(declared)
-  var found = differences_between(before, after, checked)
-  var effort = Effort(max_word_comparisons)
+  checked = checkable(declared, between)
+  var (found, effort) = traced_differences(before, after, checked, between, max_word_comparisons)
   unfound = declarations.mark(edit found, checked, edit effort)
   is_checked = checked.size == declared.size and not effort.is_spent()
-  (found, if is_checked { changes.not_found(unfound) } else { [unchecked_remark] })
+  excuse = if tracing.can_follow(between) { unchecked_remark } else { untraced_remark }
+  (found, if is_checked { changes.not_found(unfound) } else { [excuse] })
+}
+
+fn checkable(declared: [Statement], between: [Text]) -> [Statement] {
+  from declared
+
+  if tracing.can_follow(between) { declarations.checkable(declared) } else { declared[..0] }
+}
+
+// Returns the differences, with the silent ones flagged, and the effort that's left.
+fn traced_differences(
+  before: Version,
+  after: Version,
+  declared: [Statement],
+  between: [Text],
+  max_word_comparisons: Int,
+) -> (Comparison, Effort) {
+  from before, after
+
+  var found = differences_between(before, after, declared), effort = Effort(max_word_comparisons)
+  if between.is_empty() or declared.is_empty() { return (found, effort) }
+
+  versions = between.map(text => Version(text))
+  var trail = Trail(before.clauses)
+  for at in 0..=versions.size {
+    own = declared
+      .filter(it => it.age == versions.size - at)
+      .map(it => Statement { declaration: it.declaration })
+    (earlier, released) = (versions.get(at - 1) else before, versions.get(at) else after)
+    var release = differences_between(earlier, released, own)
+    _ = declarations.mark(edit release, own, edit effort)
+    trail.follow(release)
+  }
+
+  trail.flag(edit found)
+  (found, effort)
 }
 
 fn differences_between(before: Version, after: Version, declared: [Statement]) -> Comparison {
@@ -97,6 +137,7 @@ fn differences_between(before: Version, after: Version, declared: [Statement]) -
 }
 
 const unchecked_remark = "There was too much declared to check it all, so some changes called undeclared may have been declared."
+const untraced_remark = "There were too many releases to check their declarations, so changes called undeclared may have been declared. Ask for fewer at a time."
 
 pub fn all_edits(listed: [Change]) -> List<Edit> { listed.flat_map(change => change.edits) }
 

@@ -58,6 +58,54 @@ test "declarations that are too much to check cover nothing, and the account say
   }
 }
 
+// The account of some releases after `first`, each with its own declarations.
+fn of_history(first: Str, releases: [(Text, List<Declaration>)]) -> Account {
+  last = releases.size - 1
+  var declared = List<Statement>()
+  for at, (_, own) in releases {
+    declared.append(own.map(declaration => Statement { declaration, age: last - at }))
+  }
+
+  of_releases(first, releases[last].0, declared, releases[..last].map(it => copy it.0))
+}
+
+test "a declaration stays with the place that its own release changed" {
+  terms = "1. Pay in 30 days.\n2. Cure in 30 days."
+  found = of_history(terms, [
+    (terms.replace("Cure in 30", "Cure in 45"), [replacing("30", "45", each(false, true))]),
+    (terms.replace("30", "45"), []),
+  ])
+  expect found.changes[0].sentences[1] == "It was declared, except 1 time in clause 1."
+}
+
+test "a renumbering in one release doesn't cover a new number in the next" {
+  found =
+    of_history("1. Rent\n2. Pets", [("1. Rent\n3. Pets", [:renumber]), ("1. Rent\n4. Pets", [])])
+  expect found.script()[0] == "1 change, 1 undeclared."
+}
+
+test "a word that's silently cut from new wording makes the rest undeclared" {
+  terms = "Buyer is liable.{each(" ", "\n")}"
+  added = ["is not liable.", "is liable."].map(text => Declaration.add(Quotation { text }))
+  found = of_history(terms, [("{terms}is not liable.", added), ("{terms}is liable.", [])])
+  expect found.changes[0].is_undeclared
+}
+
+test "honest releases are declared for as long as they can be followed, and then the account says so" {
+  (count, size, can_follow) =
+    each((51, 20, true), (52, 20, false), (5, 500_000, true), (6, 500_000, false))
+  texts = List.filled_by(count + 1, rent => "Rent is ${rent}.".pad_end(size))
+  found = of_history(
+    texts[0],
+    List.filled_by(
+      count,
+      at => (copy texts[at + 1], List.filled(1, replacing("{at}", "{at + 1}"))),
+    ),
+  )
+  expect found.changes[0].is_undeclared != can_follow
+  expect found.remarks.has(untraced_remark) != can_follow
+}
+
 test "when two clauses change places, declaring either as the one that moved is enough" {
   moved = Declaration.move(Quotation { text: each("No pets", "Keys are") })
   expect of_changes("No pets.\nKeys are returned.", "Keys are returned.\nNo pets.", [moved])

@@ -7,6 +7,8 @@ import ./matching { Pair, Said }
 import ./splitting { Known }
 import ./words { Word }
 
+// A difference `is_silent` if one of several releases had a part in it without declaring that. No
+// declaration covers it then.
 pub data Comparison {
   rewordings: List<Rewording> = [],  // In the released order.
   moves: List<MovedClause> = [],
@@ -14,6 +16,9 @@ pub data Comparison {
   removed: List<LoneClause> = [],
   respaced: List<Text> = [],  // The names of the clauses whose spacing changed.
   spacing: List<Edit> = [],   // The edits to that spacing, and to blank lines.
+
+  // The earlier and the released line of each clause that's in both, in the released order.
+  kept_lines: List<(Size, Size)> = [],
 }
 
 // One changed place in a clause that's in both versions.
@@ -23,6 +28,7 @@ pub data Rewording {
   hunk: Hunk,
   exact: Edit,
   is_declared: Bool = false,
+  is_silent: Bool = false,
 }
 
 pub fn Rewording.old_words(self) -> [Word] { @hunk.before.of(@before) }
@@ -35,10 +41,11 @@ pub data MovedClause {
   after: read Clause,
   follows: Text?,
   is_declared: Bool = false,
+  is_silent: Bool = false,
 }
 
 // A clause that's in only one version.
-pub data LoneClause { clause: read Clause, is_declared: Bool = false }
+pub data LoneClause { clause: read Clause, is_declared: Bool = false, is_silent: Bool = false }
 
 pub spec fn LoneClause.is_added_by(self, made: Edit) -> Bool {
   made is :add(it) and it.to_line == @clause.line and it.text == @clause.text
@@ -102,6 +109,7 @@ pub fn compare(earlier: Version, released: Version, hints: Hints) -> Comparison 
   for i, pair in pairs {
     before = earlier.clauses[pair.before]
     after = released.clauses[pair.after]
+    found.kept_lines.push((before.line, after.line))
     if pair.is_moved {
       follows = released.clauses.get(pair.after - 1).map(clause => copy clause.name)
       found.moves.push(MovedClause { before, after, follows })

@@ -153,14 +153,18 @@ spec fn admit_moving(openings: [Opening], before: Clause, after: Clause) -> Bool
 // Whether the edit is that of a difference which the statements account for.
 pub spec fn account_for(declared: [Statement], found: Comparison, made: Edit) -> Bool {
   (any at, it in found.rewordings {
-    it.exact == made and declare_rewording(declared, found.rewordings, at)
+    it.exact == made and not it.is_silent and declare_rewording(declared, found.rewordings, at)
   })
-    or (any it in found.added { it.is_added_by(made) and declare_adding(declared, it.clause) })
+    or (any it in found.added {
+      it.is_added_by(made) and not it.is_silent and declare_adding(declared, it.clause)
+    })
     or (any it in found.removed {
-      it.is_removed_by(made) and declare_removing(declared, it.clause)
+      it.is_removed_by(made) and not it.is_silent and declare_removing(declared, it.clause)
     })
     or (any it in found.moves {
-      it.is_moved_by(made) and admit_moving(moves(declared), it.before, it.after)
+      it.is_moved_by(made)
+        and not it.is_silent
+        and admit_moving(moves(declared), it.before, it.after)
     })
 }
 
@@ -176,10 +180,16 @@ pub fn mark(edit found: Comparison, declared: [Statement], edit effort: Effort) 
 
   (marks, unfound) = settle(found, declared, edit effort)
   (is_move_declared, unfound_moves) = place_moves(found.moves, moves(declared))
-  for at, edit place in found.rewordings { place.is_declared = marks.rewordings[at] }
-  for at, edit lone in found.added { lone.is_declared = marks.added[at] }
-  for at, edit lone in found.removed { lone.is_declared = marks.removed[at] }
-  for at, edit moved in found.moves { moved.is_declared = is_move_declared[at] }
+  for at, edit place in found.rewordings {
+    place.is_declared = marks.rewordings[at] and not place.is_silent
+  }
+
+  for at, edit lone in found.added { lone.is_declared = marks.added[at] and not lone.is_silent }
+  for at, edit lone in found.removed { lone.is_declared = marks.removed[at] and not lone.is_silent }
+  for at, edit moved in found.moves {
+    moved.is_declared = is_move_declared[at] and not moved.is_silent
+  }
+
   Unfound { admissions: unfound, moves: unfound_moves }
 }
 
@@ -227,7 +237,8 @@ fn place_moves(moved: [MovedClause], openings: [Opening]) -> (List<Bool>, List<L
     if result.0.get(at) == true { admit_moving(openings, it.before, it.after) }
   }
 
-  positions = List.filled_by(moved.size, at => at)
+  // The silent ones go last, so as not to take another's declaration.
+  positions = List.filled_by(moved.size, at => at).sorted_by(at => moved[at].is_silent)
   var is_marked = List.filled(moved.size, false), unfound = List<List<Word>>()
   for opening in openings {
     invariant every at, it in moved {
@@ -235,11 +246,13 @@ fn place_moves(moved: [MovedClause], openings: [Opening]) -> (List<Bool>, List<L
     }
 
     var fit =
-      positions.find_where(at => not is_marked[at] and opens(opening.words, moved[at].after))
+      positions.first_where(at => not is_marked[at] and opens(opening.words, moved[at].after))
 
     // A later release may have changed how the clause begins.
     if fit is none and opening.age > 0 {
-      fit = positions.find_where(at => not is_marked[at] and opens(opening.words, moved[at].before))
+      fit = positions.first_where(
+        at => not is_marked[at] and opens(opening.words, moved[at].before)
+      )
     }
 
     if fit is some(at) { is_marked[at] = true } else { unfound.push(opening.words) }
