@@ -682,6 +682,16 @@ test "any change to a number and the labels that touch it is a renumbering, and 
   }
 }
 
+test "a quantity that begins its line doesn't pass for a renumbering" {
+  (terms, before, after) = each(
+    ("1. Land\n2.5 Acres are sold.", "2.5", "7.5"),
+    ("1. Buyer gets:\n(500) shares of stock.", "500", "100"),
+  )
+  expect of_changes(terms, terms.replace(before, after), [:renumber])
+    .script()[1]
+    .starts_with("Change 1. Undeclared. Amount.")
+}
+
 test "a space that comes or goes before a label is only spacing" {
   (touching, spaced) =
     each(("3.2(a)", "3.2 (a)"), ("3.2(b)", "3.2 (b)"), ("3(a)", "3 (a)"), ("3(a)(i)", "3(a) (i)"))
