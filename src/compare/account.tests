@@ -692,6 +692,26 @@ test "a quantity that begins its line doesn't pass for a renumbering" {
     .starts_with("Change 1. Undeclared. Amount.")
 }
 
+type Near = Int where 1 <= it <= 3
+type Far = Int where 7 <= it <= 999
+
+test "a number that doesn't fit the numbering is an amount, whatever it counts or becomes" (
+  clause: Near,
+  item: Near,
+  far: Far,
+  other: ClauseNumber,
+) {
+  above = "{clause}. Terms\n{clause}.{item} Goods\n(1) Land\n"
+  for form in ["#.5 Acres", "#.1 Metric Tons", "{clause}.# Times the rent", "(#) common shares"] {
+    if far == other { continue }
+    (odd, plain) = (above + form.replace("#", "{far}"), above + form.replace("#", "{other}"))
+    for (earlier, released) in [(odd, plain), (plain, odd), (above, odd)] {
+      first = of_changes(earlier, released, [:renumber]).changes[0]
+      expect first.is_undeclared and first.topics == [:amount]
+    }
+  }
+}
+
 test "a space that comes or goes before a label is only spacing" {
   (touching, spaced) =
     each(("3.2(a)", "3.2 (a)"), ("3.2(b)", "3.2 (b)"), ("3(a)", "3 (a)"), ("3(a)(i)", "3(a) (i)"))
