@@ -116,6 +116,12 @@ A number such as "3.2" that begins a line is the clause's number when one of tho
 follows after a space, and a change to it is a renumbering. After "Section 3.2 (a)", any
 wording has to begin with a capital, since "Section 3.2(a) applies" only cites a clause.
 
+**A quantity can look like a clause's number,** as in a line that begins "2.5 Acres" or "(500) shares". A
+change to such a number is a renumbering only if it fits the numbering in both versions: it starts a list,
+or repeats or goes on from the number above, skipping two at most. Otherwise it's heard as an amount,
+though the line is still named by it. So a quantity that happens to fit both times, as when "(2) shares"
+becomes "(3) shares", is heard as a renumbering.
+
 **A list of references** follows "Sections", "Clauses", "Articles", "Paragraphs", "Schedules" or
 "Exhibits", and its numbers aren't called amounts. They're joined by commas, up to the one after the
 first "and", "or", "to" or "through". A number with a currency, a percent or a unit of time stays an

@@ -702,7 +702,13 @@ test "a number that doesn't fit the numbering is an amount, whatever it counts o
   other: ClauseNumber,
 ) {
   above = "{clause}. Terms\n{clause}.{item} Goods\n(1) Land\n"
-  for form in ["#.5 Acres", "#.1 Metric Tons", "{clause}.# Times the rent", "(#) common shares"] {
+  for form in [
+    "#.5 Acres",
+    "#.5 “Units”",
+    "#.1 Metric Tons",
+    "{clause}.# Times the rent",
+    "(#) common shares",
+  ] {
     if far == other { continue }
     (odd, plain) = (above + form.replace("#", "{far}"), above + form.replace("#", "{other}"))
     for (earlier, released) in [(odd, plain), (plain, odd), (above, odd)] {
@@ -710,6 +716,27 @@ test "a number that doesn't fit the numbering is an amount, whatever it counts o
       expect first.is_undeclared and first.topics == [:amount]
     }
   }
+}
+
+test "numbers that skip a little, repeat or start again are still renumbered" {
+  (before, after) = each(
+    ("3.1 3.4 3.4 6.1", "4.1 4.2 4.3 5.1"),
+    ("8. 1.1 1.2", "8. 2.1 2.2"),
+    ("1.01 1.02 2.01", "2.01 2.02 3.01"),
+    ("1.0 2.0 2.1", "2.0 3.0 3.1"),
+    ("5.1 2.5 5.2", "6.1 2.5 6.2"),
+    ("(2) (5) (5)", "(1) (2) (3)"),
+  )
+  (earlier, released) =
+    (labeled(before.words().map(it => copy it)), labeled(after.words().map(it => copy it)))
+  found = of_changes(earlier, released, [:renumber]).changes
+  expect found.all(it => it.kind is :renumbered and not it.is_undeclared)
+}
+
+test "a number that fits in only one version is no change" {
+  found =
+    of_changes("1. Land\n1.4 Rent is $5.", "1. Land\n1.1 No pets.\n1.4 Rent is $6.", []).changes
+  expect found.map(it => it.kind) == [:reworded, :added]
 }
 
 test "a space that comes or goes before a label is only spacing" {

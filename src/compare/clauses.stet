@@ -1,4 +1,5 @@
 // Reads a contract as clauses. Each line that isn't blank is one.
+import ./counting { Count }
 import ./topics
 import ./words { Word }
 
@@ -35,12 +36,13 @@ pub fn Clause.has_whole_path(self) -> Bool { @label_size > 3 }
 pub fn read(text: Str) -> List<Clause> {
   var found = List<Clause>()
   var section = "", paragraph = 0  // The last numbered clause, and how far into it this one is.
-  var path = SubClausePath {}
+  var path = SubClausePath {}, count = Count()
   for line, line_text in text.split('\n').list() {
     line_words = words.split(line_text)
     if line_words.is_empty() { continue }
 
     label_size = label_size_of(line_words)
+    may_be_quantity = label_size > 0 and is_out_of_place(line_words, count, path)
     paragraph += 1
     var name = if section.is_empty() {
       "paragraph {paragraph}"
@@ -73,11 +75,12 @@ pub fn read(text: Str) -> List<Clause> {
       wording_start = path.enter_shared(line_words, label_size)
     }
 
+    if paragraph == 1 { count.enter(section) }
     found.push(Clause {
       line,
       text: line_text,
       words: line_words,
-      label_size,
+      label_size: if may_be_quantity { 0 } else { label_size },
       wording_start,
       name,
       listed_references: topics.listed_references(line_words),
@@ -85,6 +88,15 @@ pub fn read(text: Str) -> List<Clause> {
   }
 
   found
+}
+
+// "2.5 Acres" and "(500) shares" begin just as clauses do. Unless the number fits those above it,
+// it's compared as wording, so that a renumbering can't cover a new quantity.
+fn is_out_of_place(line: [Word], count: Count, path: SubClausePath) -> Bool {
+  if bracketed_start(line) is some(label) { return is_numeral(label) and not path.fits(label) }
+
+  number = line[0].text
+  is_numeral(number) and line[1].text is not "." | ")" | "(" and not count.fits(number)
 }
 
 fn bracketed_start(line: [Word]) -> Str? {
@@ -204,6 +216,13 @@ fn SubClausePath.expects_number(self, word: Str) -> Bool {
   is_numeral(word)
     and word.to_int() is some(number)
     and (number == 1 or @levels.any(level => level.label.to_int() == number - 1))
+}
+
+// The same, allowing for a drafter's slips.
+fn SubClausePath.fits(self, word: Str) -> Bool {
+  number = word.to_int() else return false
+  above = @levels.filter_map(level => level.label.to_int()) + [0]
+  above.any(previous => counting.is_near([previous], [number]))
 }
 
 // A change to a label is reported as renumbering, so a line that may begin with an amount, as in

@@ -13,7 +13,7 @@ fn label_lists() -> List<List<Text>> {
 }
 
 type Choice = Int where 0 <= it < 5
-type Count = Int where 1 <= it <= 25
+type Items = Int where 1 <= it <= 25
 
 // Where a list's first label is, in relation to its parent's.
 type Place = next_line | touching | spaced | after_heading
@@ -34,7 +34,7 @@ type Style = label_alone | whole | whole_with_heading
 // What a drafter writes next: a list of a kind that isn't open, or more items of one that is.
 type Step =
   | open_list(Choice, Place)
-  | go_on(Choice, Count)
+  | go_on(Choice, Items)
   | unlabeled_line
   | numbered_clause(Choice)
   | clause_without_heading(kind: Choice, item: Choice, has_dot: Bool)

@@ -55,14 +55,15 @@ pub fn find(before: Clause, after: Clause) -> List<Hunk> {
 }
 
 // The words to compare as the clause's label. "3.2 (a)" has the label "3.2", but beside "3.2(a)" it
-// takes in the "(a)", or a change of spacing would be heard as one of wording.
+// takes in the "(a)", or a change of spacing would be heard as one of wording. Likewise, the same
+// number may be a label in only one version, because of those above it.
 fn label_beside(clause: Clause, other: Clause) -> [Word] {
   from clause
 
-  is_only_spaced = other.has_whole_path()
+  is_same_label = (other.has_whole_path() or clause.label_size == 0)
     and clause.label_size < other.label_size
     and words.starts_with(clause.body(), other.label()[clause.label_size..])
-  if is_only_spaced { clause.words[..other.label_size] } else { clause.label() }
+  if is_same_label { clause.words[..other.label_size] } else { clause.label() }
 }
 
 // Returns one edit for each hunk, which also covers the spacing around it.

@@ -1,0 +1,41 @@
+// Tells whether a number belongs to a contract's numbering, by the ones above it.
+
+// A drafter may repeat a number, or skip a couple.
+const max_step = 3
+
+// The parts of the latest clause's number, and of the latest that fit.
+pub type Count { latest: List<Int>, fitting: List<Int> }
+
+pub fn Count.new() -> Count { Count { latest: [], fitting: [] } }
+
+// A Roman numeral leaves the count alone, since "4.1" can follow "3.7" and "Article IV".
+pub fn Count.enter(edit self, number: Str) {
+  parts = parts_of(number)
+  if parts.is_empty() { return }
+  if parts.size == 1 or @fits(number) { @fitting = parts }
+  @latest = parts
+}
+
+// A numbering can start again from 1.1, as in a schedule, and an extract can start from 3.1.
+pub fn Count.fits(self, number: Str) -> Bool {
+  parts = parts_of(number)
+  start = if @latest.is_empty() { parts.first_items(1) } else { parts[..0] }
+  is_near(start, parts) or is_near(@latest, parts) or is_near(@fitting, parts)
+}
+
+fn parts_of(number: Str) -> List<Int> { number.split('.').filter_map(part => part.to_int()) }
+
+pub fn is_near(previous: [Int], next: [Int]) -> Bool {
+  step(previous, next) is some(by) and 0 <= by <= max_step
+}
+
+// From 3.2, each of 3.3, 3.2.1, 4 and 4.1 is a step of 1. There's none to 4.2, whose lower level
+// doesn't start afresh.
+fn step(previous: [Int], next: [Int]) -> Int? {
+  require not next.is_empty()
+
+  var shared = 0
+  while shared < next.size - 1 and previous.get(shared) == next[shared] { shared += 1 }
+  if next[shared + 1..].any(part => part > 1) { return none }
+  next[shared] - (previous.get(shared) else 0)
+}
