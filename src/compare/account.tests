@@ -739,6 +739,18 @@ test "a number that fits in only one version is no change" {
   expect found.map(it => it.kind) == [:reworded, :added]
 }
 
+test "a clause whose heading sounds like a date or an amount keeps its number" {
+  terms = "3.1 Rent\n3.2 Annual Fee\n(a) It is $10.\n3.3 Third Party Rights\n(a) They cost $11."
+  expect where_prices_rise(terms) == ["clause 3.2(a)", "clause 3.3(a)"]
+}
+
+test "a declared renumbering covers the (2) before an amount" {
+  declared = [Declaration.renumber, :add(Quotation { text: "A deposit;" })]
+  released = "(1) A deposit;\n(2) $500 now;\n(3) $600 later."
+  expect of_changes("(1) $500 now;\n(2) $600 later.", released, declared).script()[0]
+    == "2 changes, none undeclared."
+}
+
 test "a space that comes or goes before a label is only spacing" {
   (touching, spaced) =
     each(("3.2(a)", "3.2 (a)"), ("3.2(b)", "3.2 (b)"), ("3(a)", "3 (a)"), ("3(a)(i)", "3(a) (i)"))
