@@ -1,3 +1,4 @@
+import ./clauses
 import ./declarations { Quotation, Replacement }
 import ./topics { Topic }
 import ./words
@@ -749,6 +750,54 @@ test "a declared renumbering covers the (2) before an amount" {
   released = "(1) A deposit;\n(2) $500 now;\n(3) $600 later."
   expect of_changes("(1) $500 now;\n(2) $600 later.", released, declared).script()[0]
     == "2 changes, none undeclared."
+}
+
+// A parent, and the label and name of a line under it. # counts the lines, and so does @, in
+// letters.
+table Outline | parent: Str | label: Str     | cited: Str {
+  dotted      | "3. Terms"  | "3.#"          | "3.#"
+  deep        | "3.1 Terms" | "3.1.#"        | "3.1.#"
+  bracketed   | "3. Terms"  | "(#)"          | "3(#)"
+  lettered    | "3. Terms"  | "(@)"          | "3(@)"
+  headed      | "3. Terms"  | "Section 3(@)" | "3(@)"
+}
+
+fn counted(form: Str, at: Int) -> Text {
+  form.replace("#", "{at + 1}").replace("@", "abcdefgh"[at..at + 1])
+}
+
+table Start | text: Str {
+  plain     | " Goods"
+  annual    | " Annual Fee"
+  third     | " Third Party Rights"
+  business  | " Business Days"
+  hours     | " Hours of Work"
+  one_time  | " One-Time Fee"
+  priced    | " $500 now"
+  lower     | " monthly reports"
+  alone     | "\nGoods"
+}
+
+type Starts = List<Start> where 1 <= it.size <= 6
+
+test "a number that's next in its list names its line and is renumbered, whatever follows it" (
+  outline: Outline,
+  starts: Starts,
+) {
+  var earlier = copy outline.parent
+  var released = "{outline.parent}\n{counted(outline.label, 0)} No pets."
+  for at, start in starts {
+    // Without a capital, "3.2" may be a quantity, and "Section 3(b)" a citation.
+    needs_capital = outline is :dotted | :headed and start is :priced | :lower | :alone
+    wording = "{if needs_capital { Start.plain.text } else { start.text }} of lot{at}"
+    earlier.add("\n{counted(outline.label, at)}{wording}")
+    released.add("\n{counted(outline.label, at + 1)}{wording}")
+    expect clauses.read(earlier).any(it => it.name == "clause {counted(outline.cited, at)}")
+  }
+
+  found = of_changes(earlier, released, [:renumber, :add(Quotation { text: "No pets." })]).changes
+  expect found.all(it => not it.is_undeclared)
+  expect all_edits(found.filter(it => it.kind is :renumbered)).size == starts.size
 }
 
 test "a space that comes or goes before a label is only spacing" {
