@@ -120,7 +120,9 @@ wording has to begin with a capital, since "Section 3.2(a) applies" only cites a
 change to such a number is a renumbering only if it fits the numbering in both versions: it starts a list,
 or repeats or goes on from the number above, skipping two at most. Otherwise it's heard as an amount,
 though the line is still named by it. So a quantity that happens to fit both times, as when "(2) shares"
-becomes "(3) shares", is heard as a renumbering.
+becomes "(3) shares", is heard as a renumbering. The very next number in a list is a label even before
+wording that sounds like an amount or a date, as in "3.2 Annual Fee" or "(2) $500", but not in
+"3.2 Million" or "(2) days". Before a small letter, a dotted number needs three parts, as in "3.2.1 if".
 
 **A list of references** follows "Sections", "Clauses", "Articles", "Paragraphs", "Schedules" or
 "Exhibits", and its numbers aren't called amounts. They're joined by commas, up to the one after the

@@ -25,7 +25,7 @@ pub fn Clause.label(self) -> [Word] { @words[..@label_size] }
 
 pub fn Clause.body(self) -> [Word] { @words[@label_size..] }
 
-// The body without any more labels that begin it, as in "3.2 (a) Rent" or "(2) $500".
+// The body without any more labels that begin it, as in "3.2 (a) Rent".
 pub fn Clause.wording(self) -> [Word] {
   if @wording_start < @words.size { @words[@wording_start..] } else { @body() }
 }
@@ -41,7 +41,9 @@ pub fn read(text: Str) -> List<Clause> {
     line_words = words.split(line_text)
     if line_words.is_empty() { continue }
 
-    label_size = label_size_of(line_words)
+    citation = citation_at(line_words, 0) else repeated_heading(line_words, section)
+    label_size =
+      citation?.end else max(label_size_of(line_words), awaited_size(line_words, count, path))
     may_be_quantity = label_size > 0 and is_out_of_place(line_words, count, path)
     paragraph += 1
     var name = if section.is_empty() {
@@ -51,7 +53,7 @@ pub fn read(text: Str) -> List<Clause> {
     }
 
     var wording_start: Size = 0
-    if (citation_at(line_words, 0) else repeated_heading(line_words, section)) is some(cited) {
+    if citation is some(cited) {
       if cited.number != section {
         section = copy cited.number
         paragraph = 1
@@ -62,8 +64,8 @@ pub fn read(text: Str) -> List<Clause> {
       name = "clause {section}{path.text()}"
       wording_start = path.enter_shared(line_words, cited.end)
     } else if bracketed_start(line_words) is some(label)
-        and (label_size > 0 or is_letters(label) or path.expects_number(label)) {
-      // "(b)" alone and "(2) $500" are compared as wording, but they're sub-clauses all the same.
+        and (label_size > 0 or path.expects_number(label)) {
+      // "(2) days" is compared as wording, but it's a sub-clause all the same.
       path.enter(label)
       name = "clause {section}{path.text()}"
       wording_start = path.enter_shared(line_words, 3)
@@ -95,9 +97,11 @@ pub fn read(text: Str) -> List<Clause> {
 fn is_out_of_place(line: [Word], count: Count, path: SubClausePath) -> Bool {
   if bracketed_start(line) is some(label) { return is_numeral(label) and not path.fits(label) }
 
-  number = line[0].text
-  is_numeral(number) and line[1].text is not "." | ")" | "(" and not count.fits(number)
+  (number, next) = first_two(line)
+  is_numeral(number) and next is not "." | ")" | "(" and not count.fits(number)
 }
+
+fn first_two(line: [Word]) -> (Str, Str) { (line[0].text, line.get(1)?.text else "") }
 
 fn bracketed_start(line: [Word]) -> Str? {
   if line.size >= 3 and line[0].text == "(" and line[2].text == ")" { line[1].text } else { none }
@@ -228,11 +232,9 @@ fn SubClausePath.fits(self, word: Str) -> Bool {
 // A change to a label is reported as renumbering, so a line that may begin with an amount, as in
 // "1.5 Million Shares" or "(30) days", has none.
 fn label_size_of(line: [Word]) -> Size {
-  if citation_at(line, 0) is some(cited) { return cited.end }
-
   texts = line.first_items(4).map(word => word.text)
   match texts[..] {
-    ["(", item, ")", _] if is_letters(item) => 3
+    ["(", item, ")", ..] if is_letters(item) => 3
     ["(", item, ")", _] if is_numeral(item) and not measures(line, 3) => 3
     [heading, number] if is_heading(heading) and (is_numeral(number) or is_letters(number)) => 2
     [heading, number, next, ..]
@@ -246,6 +248,24 @@ fn label_size_of(line: [Word]) -> Size {
     }
     else => 0
   }
+}
+
+// The next number in a list is a label even in "3.2 Annual Fee", "3.2.1 if late" or "(2) $500".
+fn awaited_size(line: [Word], count: Count, path: SubClausePath) -> Size {
+  if bracketed_start(line) is some(label) {
+    is_label = path.expects_number(label)
+      and not is_quantity(line, 1)
+      and not topics.is_denomination(line, 3)
+    return if is_label { 3 } else { 0 }
+  }
+
+  (number, next) = first_two(line)
+  dots = number.count(".")
+  is_label = is_numeral(number)
+    and (dots > 1 or (dots == 1 and words.is_capitalized(next)))
+    and count.is_next(number)
+    and not topics.is_denomination(line, 1)
+  if is_label { 1 } else { 0 }
 }
 
 // Tells "Section 2 (a) Buyer pays" from "Section 2(a) applies", by the words after the number.
@@ -300,4 +320,17 @@ test "an amount or a reference at the start of a line isn't a label" {
     "5(5)% a year",
   )
   expect read(line)[0].label_size == 0
+}
+
+test "nor is one that happens to be the next number" {
+  line = each(
+    "1.1 Million Shares",
+    "1.1 Percent",
+    "1.1 tons",
+    "1.1",
+    "(1) year later",
+    "(1) Dollar",
+    "(1)%",
+  )
+  expect read("1. Terms\n{line}")[1].label_size == 0
 }

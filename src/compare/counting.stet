@@ -23,6 +23,11 @@ pub fn Count.fits(self, number: Str) -> Bool {
   is_near(start, parts) or is_near(@latest, parts) or is_near(@fitting, parts)
 }
 
+pub fn Count.is_next(self, number: Str) -> Bool {
+  parts = parts_of(number)
+  step(@latest, parts) == 1 or step(@fitting, parts) == 1
+}
+
 fn parts_of(number: Str) -> List<Int> { number.split('.').filter_map(part => part.to_int()) }
 
 pub fn is_near(previous: [Int], next: [Int]) -> Bool {

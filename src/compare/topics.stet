@@ -140,6 +140,12 @@ pub fn has_measure(clause: [Word], at: Int) -> Bool {
     and (is_unit(plain_at(clause, at - 1)) or not could_be_reference(clause, at))
 }
 
+// Whether the word at `at` gives the number before it a currency, a percent or a scale.
+pub fn is_denomination(clause: [Word], at: Int) -> Bool {
+  word = plain_at(clause, at)
+  (is_unit(word) and not begins_other_number(clause, at)) or scale_words.has(word)
+}
+
 // Whether the number at `at` says how much, as in "$30", "thirty days" or "30 units", and not
 // which, as in "lot 30" or "the third year".
 pub fn is_figure(clause: [Word], at: Int) -> Bool {
