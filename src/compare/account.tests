@@ -128,6 +128,13 @@ test "amounts, dates and negations are heard before other wording" {
   ]
 }
 
+test "a lost decimal point or minus sign is an amount, even if only a space moved" {
+  (before, after) = each((" $.50", " $50"), (" -2%", " 2%"), (" .5%", ". 5%"), (" - 2%", " -2%"))
+  expect of_changes("Margin{before} a year", "Margin{after} a year", [])
+    .script()[1]
+    .starts_with("Change 1. Undeclared. Amount.")
+}
+
 test "a number in a list of sections is no amount, but the one after the list is" {
   terms = "9. Sections 2, 5 and 7 survive.\n10. Under Sections 2 and 3, 500 units are due."
   expect of_changes(terms, terms.replace("7", "8").replace("500", "600"), []).script() == [
