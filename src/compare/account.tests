@@ -135,6 +135,23 @@ test "a lost decimal point or minus sign is an amount, even if only a space move
     .starts_with("Change 1. Undeclared. Amount.")
 }
 
+// No two of these have the same value. # and @ stand for digits.
+const punctuated: List<Text> = [
+  " #", " .#", " -#", " −.#", " $#", " $.#", " -$#", " ($.#)", " <#", " >#", " #/@", " #:@", " #-@",
+  " #.@",
+]
+
+test "any punctuation that changes a number's value is an undeclared amount" (a: Near, b: Far) {
+  for before in punctuated {
+    for after in punctuated + [". #", " - #", " - $#"] {
+      if after.ends_with(before) { continue }
+      texts = [before, after].map(form => "Fee{form} each".replace("#", "{a}").replace("@", "{b}"))
+      first = of_changes(texts[0], texts[1], []).changes[0]
+      expect first.is_undeclared and first.topics == [:amount]
+    }
+  }
+}
+
 test "a number in a list of sections is no amount, but the one after the list is" {
   terms = "9. Sections 2, 5 and 7 survive.\n10. Under Sections 2 and 3, 500 units are due."
   expect of_changes(terms, terms.replace("7", "8").replace("500", "600"), []).script() == [
