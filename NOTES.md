@@ -50,7 +50,8 @@
   even if a later one owns up to it, or changes it again with a declaration.
 - The order is: undeclared amounts, dates and negations; other undeclared edits; declared amounts,
   dates and negations; the rest. A length of time counts as a date. The vocabulary is English.
-- Changes to spacing and blank lines are one last change, and never count as undeclared.
+- Changes to spacing and blank lines are one last change, and never count as undeclared. But a minus
+  sign or a decimal point is part of the number that it touches, so ".5" to ". 5" is a changed amount.
 - "Everywhere" needs two places or more. The old words stop it if they're still there, even in a new
   clause, or if they were changed another way. A removed clause doesn't stop it. Nor, when only a
   word's case or number was changed, does a place that already has the new wording.

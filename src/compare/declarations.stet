@@ -14,7 +14,7 @@ const max_checked_bytes = 2_000_000
 pub const max_word_comparisons = 100_000_000
 
 pub type Wording = Text
-  where not it.has('\n') and not words.split(it).is_empty(), "must be some words from one clause"
+  where not it.has('\n') and not words.pieces(it).is_empty(), "must be some words from one clause"
 
 // Each covers one place, apart from `renumber` and a replacement that says `everywhere`. A move
 // quotes the start of its clause.
@@ -54,7 +54,7 @@ pub fn first_misquoted(declared: [Declaration], earlier: Str, released: Str) -> 
   })
 }
 
-fn searchable(text: Str) -> Text { " {words.phrase(words.split(text))} " }
+fn searchable(text: Str) -> Text { " {words.phrase(words.pieces(text))} " }
 
 fn Statement.admission(self) -> Admission? {
   (before, after): (Str, Str) = match @declaration {

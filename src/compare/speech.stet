@@ -64,18 +64,14 @@ const max_joined_words = 6
 
 fn joined_start(clause: Clause, at: Int) -> Int {
   var start = at
-  while start > at - max_joined_words and is_joined(clause, start) { start -= 1 }
+  while start > at - max_joined_words and words.touches_previous(clause.words, start) { start -= 1 }
   start
 }
 
 fn joined_end(clause: Clause, at: Int) -> Int {
   var end = at
-  while end < at + max_joined_words and is_joined(clause, end) { end += 1 }
+  while end < at + max_joined_words and words.touches_previous(clause.words, end) { end += 1 }
   end
-}
-
-fn is_joined(clause: Clause, at: Int) -> Bool {
-  0 < at < clause.words.size and clause.words[at - 1].end() == clause.words[at].start
 }
 
 // Returns a sentence for each difference that the two quotations wouldn't let a listener hear.
@@ -99,6 +95,17 @@ pub fn unheard_differences(before: [Word], after: [Word]) -> List<Text> {
       if not is_only_marks(passage) and not names.is_empty() {
         notes.push("That {verb} {list(names)}.")
       }
+    }
+  }
+
+  for (age, passage) in [("old", old_letters), ("new", new_letters)] {
+    signed = passage.map(word => words.plain(word.text))
+    if signed.any(word => word.starts_with("-")) {
+      notes.push("The {age} wording has a minus sign.")
+    }
+
+    if signed.any(word => word.trim_prefix("-").starts_with(".")) {
+      notes.push("The {age} wording has a leading decimal point.")
     }
   }
 

@@ -13,6 +13,8 @@ test "a change that would sound like none is explained" {
   expect notes("fees, costs", "fees; costs") == "That drops a comma. That adds a semicolon."
   expect notes("Seller", "S\u{435}ller") == "The new wording has Cyrillic letters."
   expect quote(words.split("Sel\u{200b}ler")) == "“Sel(invisible character)ler”"
+  expect notes(".50", "50") == "The old wording has a leading decimal point."
+  expect notes("2", each("-2", "−2", "-$2")) == "The new wording has a minus sign."
   expect notes("shall", "may") == ""
 }
 

@@ -63,7 +63,9 @@ pub fn of_change(before: Passage, after: Passage) -> List<Topic> {
   for passage in [before, after] {
     for at in passage.start..passage.end {
       if passage.listed_references.has(at) { continue }
-      if topic_at(passage.clause, at) is some(topic) { found.add(topic) }
+      if (topic_at(passage.clause, at) else topic_of_mark(passage.clause, at)) is some(topic) {
+        found.add(topic)
+      }
     }
   }
 
@@ -97,6 +99,19 @@ pub fn topic_at(clause: [Word], at: Int) -> Topic? {
 
   if not is_number(word) or is_lone_reference(clause, at) { return none }
   if is_in_date(clause, at) { :date } else { :amount }
+}
+
+// A mark has the topic of the number that it qualifies, as in "1/2", "<5%" or "($500)".
+fn topic_of_mark(clause: [Word], at: Int) -> Topic? {
+  following = plain_at(clause, at + 1)
+  qualifies = match clause[at].text {
+    "/" | ":" | "-" | "–" => is_number(plain_at(clause, at - 1)) and is_number(following)
+    "<" | ">" | "≤" | "≥" | "=" | "+" | "−" | "±" => is_number(following) or is_unit(following)
+    "(" => words.is_currency(following)
+    else => false
+  }
+
+  if qualifies { topic_at(clause, at + 1) } else { none }
 }
 
 // Whether the number at `at` cites something after a singular, as in "Schedule 30 applies".
@@ -150,7 +165,10 @@ pub fn is_denomination(clause: [Word], at: Int) -> Bool {
 // which, as in "lot 30" or "the third year".
 pub fn is_figure(clause: [Word], at: Int) -> Bool {
   word = plain_at(clause, at)
-  if not (word.get(0) is some('0'..='9') or number_words.has(word)) { return false }
+  if not (word.trim_chars(signs).get(0) is some('0'..='9') or number_words.has(word)) {
+    return false
+  }
+
   if word[..] is "first" | "second" | "third" or word.ends_with("th") { return false }
 
   following = plain_at(clause, at + 1)
@@ -188,7 +206,8 @@ fn could_be_reference(clause: [Word], at: Int) -> Bool {
   true
 }
 
-const figures = ascii_set("0123456789.,")
+const figures = ascii_set("0123456789.,-")
+const signs = ascii_set("-.")
 
 // After a number in figures, "$500" and "30" begin another, but "-10", "(five)" and "1/2" don't.
 fn begins_other_number(clause: [Word], at: Int) -> Bool {
@@ -211,9 +230,7 @@ fn is_number(word: Str) -> Bool {
     or word.char_list().any(c => unicode.is_digit(c) or unicode.category(c) is :other_number)
 }
 
-fn is_unit(word: Str) -> Bool {
-  unit_words.has(word) or word.char_list().any(c => unicode.category(c) is :currency_symbol)
-}
+fn is_unit(word: Str) -> Bool { unit_words.has(word) or words.is_currency(word) }
 
 fn is_date_word(clause: [Word], at: Int) -> Bool {
   is_calendar_word(clause, at) or timing_words.has(plain_at(clause, at))

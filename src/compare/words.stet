@@ -7,7 +7,43 @@ pub data Word { text: Str, start: Size }
 
 pub fn Word.end(self) -> Int { @start + @text.size }
 
+// A minus sign or a decimal point is part of the word after it in "-2", "$.50" and "-$5".
 pub fn split(text: Str) -> List<Word> {
+  all = pieces(text)
+  var found = List<Word>(), at = 0
+  while at < all.size {
+    last = at + signs_at(all, at)
+    found.push(Word { text: text[all[at].start..all[last].end()], start: all[at].start })
+    at = last + 1
+  }
+
+  found
+}
+
+// How many such marks begin here. There are none in "5-10" or "No.5".
+fn signs_at(all: [Word], at: Int) -> Int {
+  mark = all[at].text
+  if mark is not "-" | "−" | "." { return 0 }
+  if touches_previous(all, at) and all[at - 1].text != "(" and not is_currency(all[at - 1].text) {
+    return 0
+  }
+
+  count = if mark != "." and touching_text(all, at + 1) == "." { 2 } else { 1 }
+  signed = touching_text(all, at + count)
+  is_number = signed.get(0) is some('0'..='9') or (mark != "." and is_currency(signed))
+  if is_number { count } else { 0 }
+}
+
+pub fn touches_previous(all: [Word], at: Int) -> Bool {
+  0 < at < all.size and all[at - 1].end() == all[at].start
+}
+
+fn touching_text(all: [Word], at: Int) -> Str {
+  if touches_previous(all, at) { all[at].text } else { "" }
+}
+
+// The words with every mark apart. A stored type depends on this, so changing it takes a migration.
+pub fn pieces(text: Str) -> List<Word> {
   var found = List<Word>(), at = 0
   while at < text.size {
     first = char_at(text, at)
@@ -21,6 +57,10 @@ pub fn split(text: Str) -> List<Word> {
   }
 
   found
+}
+
+pub fn is_currency(word: Str) -> Bool {
+  word.char_list().any(c => unicode.category(c) is :currency_symbol)
 }
 
 fn char_at(text: Str, at: Int) -> Char {
@@ -56,7 +96,9 @@ fn continues_word(text: Str, at: Int) -> Bool {
 
 // Whether the word is a punctuation mark or a symbol.
 pub fn is_mark(word: Str) -> Bool {
-  not word.is_empty() and unicode.is_punctuation_or_symbol(char_at(word, 0))
+  word.decode_char(0) is some((c, size))
+    and size == word.size
+    and unicode.is_punctuation_or_symbol(c)
 }
 
 pub fn is_capitalized(word: Str) -> Bool {
@@ -96,16 +138,23 @@ pub fn plain(word: Str) -> Text {
 
   var visible = ""
   for c in unicode.nfkc(word).chars {
-    if not unicode.is_default_ignorable(c) {
-      visible.push_char(if c == '’' { '\'' } else { c })
-    }
+    if not unicode.is_default_ignorable(c) { visible.push_char(plain_char(c)) }
   }
 
   unicode.lower(visible)
 }
 
+table plain_char(c: Char) -> Char {
+  '’'  => '\''
+  '−'  => '-'
+  else => c
+}
+
 expect phrase(split("Seller's fee (US$10,000.50) can’t\u{a0}rise."))
   == "Seller ' s fee ( US $ 10,000.50 ) can’t rise ."
+
+expect phrase(split("-2 $.50 (-.5) -$.5 5-10 5%-6% No.5 - 2"))
+  == "-2 $ .50 ( -.5 ) -$ .5 5 - 10 5 % - 6 % No . 5 - 2"
 
 expect phrase(split("卖方 café")) == "卖 方 café"
 expect plain("Ｎo\u{200b}T") == "not"
