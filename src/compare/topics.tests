@@ -43,6 +43,13 @@ test "negations are recognized, even with an invisible character inside" {
   expect topics_of("an irrevocable license", "irrevocable", "revocable") == [:negation]
 }
 
+test "an ordinal, a currency's country and the time of day have their topics" {
+  expect topics_of("on the fourteenth day", "fourteenth", "sixteenth") == [:date]
+  expect topics_of("pay 500 US dollars", "US", "Canadian") == [:amount]
+  expect topics_of("by 9 a.m. sharp", "a", "p") == [:date]
+  expect topics_of("the price includes tax", "includes", "excludes") == [:negation]
+}
+
 test "other wording has no topic" {
   expect topics_of("Buyer shall pay", "shall", "may") == []
   expect topics_of("under Section 4", "4", "5") == []
