@@ -152,6 +152,38 @@ test "any punctuation that changes a number's value is an undeclared amount" (a:
   }
 }
 
+// Any of a row's `choices` can stand at its #, and each means something else.
+table Family | frame: Str          | topic: Topic | choices: Str {
+  teens      | "on the # day"      | :date        | "eleventh twelfth thirteenth fourteenth fifteenth"
+  late_teens | "on the # day"      | :date        | "sixteenth seventeenth eighteenth nineteenth"
+  tens       | "on the # day"      | :date        | "fortieth fiftieth sixtieth seventieth eightieth ninetieth"
+  fractions  | "two # of it"       | :amount      | "halves thirds quarters fifths tenths hundredths"
+  scales     | "in # of units"     | :amount      | "dozens hundreds thousands millions"
+  currencies | "pay 500 # now"     | :amount      | "pesos rupees francs yuan kronor INR MXN"
+  countries  | "pay 500 # dollars" | :amount      | "US U.S. Canadian Australian Singapore"
+  signs      | "pay #$500"         | :amount      | "US HK C A"
+  days       | "in 30 # days"      | :date        | "business calendar banking trading clear"
+  times      | "by 9 # sharp"      | :date        | "a.m. p.m. AM PM"
+  rates      | "5% per #"          | :date        | "annum diem month fortnight"
+  intervals  | "paid # in cash"    | :date        | "annually semi-annually semiannually biweekly bimonthly"
+  scope      | "the price # tax"   | :negation    | "includes excludes"
+  coverage   | "it is # of tax"    | :negation    | "inclusive exclusive"
+  fitness    | "it is # for use"   | :negation    | "fit unfit"
+  ability    | "Buyer # assign"    | :negation    | "can can't can’t canʼt can‘t"
+}
+
+test "a change within a family of words has that family's topic" {
+  family = each(Family.all)
+  texts = family.choices.words().map(choice => family.frame.replace("#", choice))
+  for earlier in texts {
+    for released in texts {
+      if earlier == released { continue }
+      expect (released, of_changes(earlier, released, []).changes[0].topics)
+        == (released, [family.topic])
+    }
+  }
+}
+
 test "a number in a list of sections is no amount, but the one after the list is" {
   terms = "9. Sections 2, 5 and 7 survive.\n10. Under Sections 2 and 3, 500 units are due."
   expect of_changes(terms, terms.replace("7", "8").replace("500", "600"), []).script() == [
