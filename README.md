@@ -90,6 +90,10 @@ singular or the plural. A plural adds "s" or "es", or turns a final "y" into "ie
 one, in "os" and "oes" or in "ys" and "ies", count as each other too. Other plurals, such as
 "Appendices" and "Monies", aren't recognized. The rule goes by spelling, so "as" counts for "a".
 
+**Amounts, dates and negations** are recognized by the English words listed in src/compare/topics.stet.
+Other changes of meaning, such as "tons" to "kilograms" or "before" to "after", get no topic. They're
+still read out, and have to be declared.
+
 **A sub-clause** is named by its whole path, as in "clause 4(a)(i)(A)". A bracketed label is a small or
 capital letter, a small or capital Roman numeral, or a number. A kind that isn't in the path goes a
 level deeper, and one that is replaces that level and ends those below. A numbered clause begins a new

@@ -126,7 +126,7 @@ fn how_written(text: Str) -> Str {
 fn foreign_script(passage: [Word]) -> Text? {
   for word in passage {
     for c in word.text.chars {
-      if unicode.is_letter(c) and unicode.script(c) is not :latin {
+      if unicode.is_letter(c) and unicode.script(c) is not :latin | :common {
         return capitalized(unicode.script(c).name)
       }
     }

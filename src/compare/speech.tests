@@ -15,6 +15,7 @@ test "a change that would sound like none is explained" {
   expect quote(words.split("Sel\u{200b}ler")) == "“Sel(invisible character)ler”"
   expect notes(".50", "50") == "The old wording has a leading decimal point."
   expect notes("2", each("-2", "−2", "-$2")) == "The new wording has a minus sign."
+  expect notes("can", "canʼt") == ""
   expect notes("shall", "may") == ""
 }
 

@@ -12,7 +12,10 @@ const number_words = word_set("""
   zero one two three four five six seven eight nine ten eleven twelve thirteen fourteen fifteen
   sixteen seventeen eighteen nineteen twenty thirty forty fifty sixty seventy eighty ninety hundred
   thousand million billion trillion half quarter first second third fourth fifth sixth seventh eighth
-  ninth tenth eleventh twelfth fifteenth twentieth thirtieth double triple once twice
+  ninth tenth eleventh twelfth thirteenth fourteenth fifteenth sixteenth seventeenth eighteenth
+  nineteenth twentieth thirtieth fortieth fiftieth sixtieth seventieth eightieth ninetieth hundredth
+  thousandth double triple once twice dozen dozens hundreds thousands millions billions
+  halves thirds quarters fourths fifths sixths sevenths eighths ninths tenths hundredths
   """)
 
 // These number words never stand for a section.
@@ -21,6 +24,8 @@ const multiple_words = word_set("half quarter double triple once twice")
 
 const unit_words = word_set("""
   % percent dollar dollars cent cents euro euros pound pounds pence yen usd eur gbp jpy chf cad aud cny
+  sterling franc francs peso pesos rupee rupees yuan renminbi krona kronor krone kroner
+  inr mxn hkd sgd nzd brl krw sek nok dkk zar
   """)
 
 const calendar_words = word_set("""
@@ -28,24 +33,26 @@ const calendar_words = word_set("""
   jan feb mar apr jun jul aug sep sept oct nov dec
   monday tuesday wednesday thursday friday saturday sunday noon midnight
   minute minutes hour hours day days week weeks month months year years anniversary
+  seconds fortnight fortnights
   """)
 
 // These are about time too, but aren't units of it.
 const timing_words = word_set("""
   hourly daily weekly monthly quarterly annual annually yearly immediately perpetual perpetuity
+  annum diem biweekly fortnightly bimonthly semimonthly semiannual semiannually biennial biennially
   """)
 
 // These can stand between a number and its unit of time, as in "ten business days".
-const period_words = word_set("business calendar working consecutive full ( ) -")
+const period_words =
+  word_set("business calendar working banking trading consecutive additional clear full ( ) -")
 
 // So can these, or before its currency or percent, as in "5 per cent" or "500 US dollars". U+2010
 // is what a non-breaking hyphen becomes when it's made plain.
-const qualifier_words = word_set(
-  "banking trading additional clear \u{2010} / per us u s united states canadian australian"
-)
+const qualifier_words = word_set("\u{2010} / per us u s united states canadian australian")
 
 const negation_words = word_set("""
-  no not non never none nor neither nothing nobody cannot without unless except excluding
+  no not non never none nor neither nothing nobody cannot without unless except nowhere
+  exclude excludes excluded excluding
   """)
 
 const negating_prefixes: List<Text> = ["un", "non", "in", "im", "il", "ir", "dis"]
@@ -63,7 +70,7 @@ pub fn of_change(before: Passage, after: Passage) -> List<Topic> {
   for passage in [before, after] {
     for at in passage.start..passage.end {
       if passage.listed_references.has(at) { continue }
-      if (topic_at(passage.clause, at) else topic_of_mark(passage.clause, at)) is some(topic) {
+      if (topic_at(passage.clause, at) else borrowed_topic(passage.clause, at)) is some(topic) {
         found.add(topic)
       }
     }
@@ -81,10 +88,12 @@ fn Passage.plain_words(self) -> Set<Text> {
   Set.of(@clause[@start..@end].map(word => words.plain(word.text)))
 }
 
-// Whether one of `negated` is one of `roots` with a prefix, as "unlimited" is to "limited".
+// Whether one of `negated` is one of `roots` with a prefix, as "unlimited" is to "limited", or with
+// the opposite prefix, as "exclusive" is to "inclusive".
 fn negates(negated: Set<Text>, roots: Set<Text>) -> Bool {
   negated.any(word => negating_prefixes.any(prefix => {
-    word.strip_prefix(prefix) is some(root) and root.size > 3 and roots.has(root)
+    root = word.strip_prefix(prefix) else return false
+    root.size > 2 and (roots.has(root) or (prefix == "in" and roots.has("ex{root}")))
   }))
 }
 
@@ -101,8 +110,14 @@ pub fn topic_at(clause: [Word], at: Int) -> Topic? {
   if is_in_date(clause, at) { :date } else { :amount }
 }
 
-// A mark has the topic of the number that it qualifies, as in "1/2", "<5%" or "($500)".
-fn topic_of_mark(clause: [Word], at: Int) -> Topic? {
+// The topic that a word has only from its neighbors, as the marks do in "1/2", "<5%" or "($500)".
+fn borrowed_topic(clause: [Word], at: Int) -> Topic? {
+  if says_which_currency(clause, at) { return :amount }
+  if says_which_time(clause, at) { return :date }
+
+  // "can‘t"
+  if plain_at(clause, at) == "t" and plain_at(clause, at - 1) == "'" { return :negation }
+
   following = plain_at(clause, at + 1)
   qualifies = match clause[at].text {
     "/" | ":" | "-" | "–" => is_number(plain_at(clause, at - 1)) and is_number(following)
@@ -112,6 +127,35 @@ fn topic_of_mark(clause: [Word], at: Int) -> Topic? {
   }
 
   if qualifies { topic_at(clause, at + 1) } else { none }
+}
+
+// As in "HK$500" or "500 Hong Kong dollars".
+fn says_which_currency(clause: [Word], at: Int) -> Bool {
+  if words.is_mark(clause[at].text) { return false }
+  if words.touches_previous(clause, at + 1) and words.is_currency(clause[at + 1].text) {
+    return true
+  }
+
+  for next in at..min(at + max_words_to_unit, clause.size) {
+    word = clause[next].text
+    if next > at and plain_at(clause, next)[..] is "dollar" | "dollars" | "pesos" | "pounds" {
+      return true
+    }
+
+    if not words.is_capitalized(word) and word != "." { break }
+  }
+
+  false
+}
+
+// As in "9 a.m.", "9 PM" or "semi-annually".
+fn says_which_time(clause: [Word], at: Int) -> Bool {
+  match plain_at(clause, at)[..] {
+    "am" | "pm" => is_number(plain_at(clause, at - 1))
+    "a" | "p" => plain_at(clause, at + 1) == "." and plain_at(clause, at + 2) == "m"
+    "semi" | "bi" => is_date_word(clause, at + 2)
+    else => false
+  }
 }
 
 // Whether the number at `at` cites something after a singular, as in "Schedule 30 applies".

@@ -145,9 +145,9 @@ pub fn plain(word: Str) -> Text {
 }
 
 table plain_char(c: Char) -> Char {
-  '’'  => '\''
-  '−'  => '-'
-  else => c
+  '’' or '‘' or 'ʼ' => '\''
+  '−'               => '-'
+  else              => c
 }
 
 expect phrase(split("Seller's fee (US$10,000.50) can’t\u{a0}rise."))
