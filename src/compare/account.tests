@@ -184,6 +184,15 @@ test "a change within a family of words has that family's topic" {
   }
 }
 
+test "a negation isn't lost by declaring it as a removal and an addition" {
+  declared = [
+    Declaration.remove(Quotation { text: "limited" }),
+    :add(Quotation { text: "unlimited" }),
+  ]
+  found = of_changes("Liability is limited.", "Liability is unlimited.", declared).changes
+  expect found.map(it => it.topics) == [[:negation], [:negation]]
+}
+
 test "a number in a list of sections is no amount, but the one after the list is" {
   terms = "9. Sections 2, 5 and 7 survive.\n10. Under Sections 2 and 3, 500 units are due."
   expect of_changes(terms, terms.replace("7", "8").replace("500", "600"), []).script() == [
