@@ -193,6 +193,26 @@ test "a negation isn't lost by declaring it as a removal and an addition" {
   expect found.map(it => it.topics) == [[:negation], [:negation]]
 }
 
+type Prefix = un | non | dis | ir
+type Slot = Int where 0 <= it <= 6
+
+test "a word that gains or loses a negating prefix is a negation, wherever it goes and however it's declared" (
+  prefix: Prefix,
+  is_gained: Bool,
+  slots: (Slot, Slot),
+  is_declared_apart: Bool,
+) {
+  (plain, negated) = (copy "bound", "{prefix.name}bound")
+  (before, after) = if is_gained { (plain, negated) } else { (negated, plain) }
+  var earlier = "Seller is in all cases hereby".words().list(), released = copy earlier
+  earlier.insert(slots.0, before)
+  released.insert(slots.1, after)
+  apart = [Declaration.remove(Quotation { text: before }), :add(Quotation { text: after })]
+  found =
+    of_changes(earlier.join(" "), released.join(" "), apart[..2 * Int(is_declared_apart)]).changes
+  expect not found.is_empty() and found.all(it => it.topics == [:negation])
+}
+
 test "a number in a list of sections is no amount, but the one after the list is" {
   terms = "9. Sections 2, 5 and 7 survive.\n10. Under Sections 2 and 3, 500 units are due."
   expect of_changes(terms, terms.replace("7", "8").replace("500", "600"), []).script() == [
