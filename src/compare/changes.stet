@@ -152,13 +152,14 @@ fn topics_of(place: Rewording) -> List<Topic> {
   topics.of_change(
     passage(place.before, before.start, before.end),
     passage(place.after, after.start, after.end),
+    place.has_opposite,
   )
 }
 
 fn topics_in(lone: LoneClause) -> List<Topic> {
   clause = lone.clause
   body = passage(clause, clause.label_size, clause.words.size)
-  topics.of_change(Passage { ..body, end: body.start }, body)
+  topics.of_change(Passage { ..body, end: body.start }, body, has_opposite: false)
 }
 
 fn passage(clause: Clause, start: Int, end: Int) -> Passage {

@@ -5,6 +5,7 @@ import ./hunks { Hunk }
 import ./marking
 import ./matching { Pair, Said }
 import ./splitting { Known }
+import ./topics
 import ./words { Word }
 
 // A difference `is_silent` if one of several releases had a part in it without declaring that. No
@@ -27,6 +28,9 @@ pub data Rewording {
   after: read Clause,
   hunk: Hunk,
   exact: Edit,
+
+  // As when "unlimited" comes here, and "limited" goes from any place in the clause.
+  has_opposite: Bool,
   is_declared: Bool = false,
   is_silent: Bool = false,
 }
@@ -117,8 +121,17 @@ pub fn compare(earlier: Version, released: Version, hints: Hints) -> Comparison 
 
     if before.text == after.text { continue }
     changed = rough[i].flat_map(hunk => known.split(before, after, hunk))
+    opposites = topics.opposites(
+      changed.flat_map(hunk => hunk.before.of(before)),
+      changed.flat_map(hunk => hunk.after.of(after)),
+    )
     for at, exact in hunks.rewrites(before, after, changed) {
-      found.rewordings.push(Rewording { before, after, hunk: changed[at], exact })
+      hunk = changed[at]
+      has_opposite = not opposites.is_empty()
+        and [hunk.before.of(before), hunk.after.of(after)].any(
+          side => side.any(it => opposites.has(words.plain(it.text)))
+        )
+      found.rewordings.push(Rewording { before, after, hunk, exact, has_opposite })
     }
 
     respacings = hunks.respacings(before, after, changed)

@@ -55,7 +55,17 @@ const negation_words = word_set("""
   exclude excludes excluded excluding
   """)
 
-const negating_prefixes: List<Text> = ["un", "non", "in", "im", "il", "ir", "dis"]
+// Each is given with what the opposite word has in its place.
+const negating_prefixes: List<(Text, Text)> = [
+  ("un", ""),
+  ("non", ""),
+  ("in", ""),
+  ("im", ""),
+  ("il", ""),
+  ("ir", ""),
+  ("dis", ""),
+  ("ex", "in"),
+]
 
 const reference_words = word_set("section clause article paragraph schedule exhibit §")
 const reference_list_words = word_set("sections clauses articles paragraphs schedules exhibits")
@@ -64,8 +74,9 @@ const list_ending_words = word_set("and or to through")
 // How far after a number its unit is looked for.
 const max_words_to_unit = 8
 
-// The topics of a change from `before` to `after`.
-pub fn of_change(before: Passage, after: Passage) -> List<Topic> {
+// The topics of a change from `before` to `after`. It `has_opposite` if one of its words is among
+// its clause's `opposites`.
+pub fn of_change(before: Passage, after: Passage, has_opposite: Bool) -> List<Topic> {
   var found = Set<Topic>()
   for passage in [before, after] {
     for at in passage.start..passage.end {
@@ -76,25 +87,34 @@ pub fn of_change(before: Passage, after: Passage) -> List<Topic> {
     }
   }
 
-  (old_words, new_words) = (before.plain_words(), after.plain_words())
-  if negates(old_words, new_words) or negates(new_words, old_words) { found.add(:negation) }
+  if has_opposite { found.add(:negation) }
   Topic.all.filter(topic => found.has(topic))
 }
 
 // Some of a clause's words. The others are there because they say what a number measures.
 pub data Passage { clause: [Word], listed_references: read Set<Int>, start: Int, end: Int }
 
-fn Passage.plain_words(self) -> Set<Text> {
-  Set.of(@clause[@start..@end].map(word => words.plain(word.text)))
+// Returns the plain words that have an opposite among the others, as "unlimited" has in "limited",
+// and "inclusive" in "exclusive".
+pub fn opposites(before: [Word], after: [Word]) -> Set<Text> {
+  (old_words, new_words) = (plain_words(before), plain_words(after))
+  negated(old_words, new_words).union(negated(new_words, old_words))
 }
 
-// Whether one of `negated` is one of `roots` with a prefix, as "unlimited" is to "limited", or with
-// the opposite prefix, as "exclusive" is to "inclusive".
-fn negates(negated: Set<Text>, roots: Set<Text>) -> Bool {
-  negated.any(word => negating_prefixes.any(prefix => {
-    root = word.strip_prefix(prefix) else return false
-    root.size > 2 and (roots.has(root) or (prefix == "in" and roots.has("ex{root}")))
-  }))
+fn plain_words(passage: [Word]) -> Set<Text> { Set.of(passage.map(word => words.plain(word.text))) }
+
+// Each of `prefixed` that negates one of `others`, along with that one.
+fn negated(prefixed: Set<Text>, others: Set<Text>) -> Set<Text> {
+  var found = Set<Text>()
+  for word in prefixed {
+    for (prefix, opposite) in negating_prefixes {
+      root = word.strip_prefix(prefix) else continue
+      other = opposite + root
+      if root.size > 2 and others.has(other) { found.extend([word, other]) }
+    }
+  }
+
+  found
 }
 
 pub fn topic_at(clause: [Word], at: Int) -> Topic? {

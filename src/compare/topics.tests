@@ -17,6 +17,7 @@ fn topics_of(clause: Str, before: Str, after: Str) -> List<Topic> {
       start,
       end: start + words.split(after).size,
     },
+    not opposites(words.split(before), words.split(after)).is_empty(),
   )
 }
 
