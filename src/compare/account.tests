@@ -358,6 +358,13 @@ test "a plural or a singular that's left stops it from being everywhere" {
   ]
 }
 
+test "the old wording stops it with another hyphen, and so does the same sum with its cents" {
+  (before, after, left) =
+    each(("Sub-Contractor", "Vendor", "Sub\u{2011}Contractor"), ("$500", "$600", "$500.00"))
+  expect changes_leaving(before, after, left)[0].sentences
+    .has("The old wording still appears in clause 3.")
+}
+
 test "a word that merely begins alike, or an irregular plural, doesn't stop it" {
   (before, left) = each(
     ("Tax", "Taxpayers"),
