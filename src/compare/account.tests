@@ -365,6 +365,30 @@ test "the old wording stops it with another hyphen, and so does the same sum wit
     .has("The old wording still appears in clause 3.")
 }
 
+test "no wording is replaced everywhere while it's there in another typography" (
+  thousands: ClauseNumber,
+) {
+  families: List<List<Text>> = [
+    "- \u{2010} \u{2011} ‒ – — − －".words().map(dash => "Sub{dash}Lease"),
+    "' ’ ‘".words().map(apostrophe => "Owner{apostrophe}s Risk"),
+    [`Net "Base" Rent`, "Net “Base” Rent"],
+    ",500 500 ,500.00 500.0".words().map(rest => "{thousands}{rest}"),
+    ["0.{thousands}", ".{thousands}", "0.{thousands}0", "-0.{thousands}"],
+  ]
+  for spellings in families {
+    for before in spellings {
+      for left in spellings {
+        expect changes_leaving(before, "Fee", left)[0].sentences
+          .has("The old wording still appears in clause 3.")
+      }
+    }
+  }
+
+  for other in ["{thousands}0", "{thousands}.5", ".{thousands}", "{thousands},000"] {
+    expect changes_leaving("{thousands}", "Fee", other)[0].is_everywhere
+  }
+}
+
 test "a word that merely begins alike, or an irregular plural, doesn't stop it" {
   (before, left) = each(
     ("Tax", "Taxpayers"),
