@@ -54,7 +54,7 @@
   sign or a decimal point is part of the number that it touches, so ".5" to ". 5" is a changed amount.
 - "Everywhere" needs two places or more. The old words stop it if they're still there, even in a new
   clause, or if they were changed another way. A removed clause doesn't stop it. Nor, when only a
-  word's case or number was changed, does a place that already has the new wording.
+  word's case, number or typography was changed, does a place that already has the new wording.
 - A bracketed number that's alone on its line, or before an amount or a date, begins a sub-clause only
   if it's (1) or the next in its list. So "(2) $500" can, and "(30) days" seldom does.
 - A new or removed clause is read in full, however long. A first version is only announced, as is any

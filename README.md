@@ -88,7 +88,10 @@ can call a declared edit undeclared, but every edit is still read out.
 **"Everywhere"** isn't said while the old wording remains, in any case, with any of its words in the
 singular or the plural. A plural adds "s" or "es", or turns a final "y" into "ies". Two spellings of
 one, in "os" and "oes" or in "ys" and "ies", count as each other too. Other plurals, such as
-"Appendices" and "Monies", aren't recognized. The rule goes by spelling, so "as" counts for "a".
+"Appendices" and "Monies", aren't recognized. The rule goes by spelling, so "as" counts for "a". Any
+dash counts for any other, a curly quote for a straight one, and "1,500.00" or "-1500" for "1500", and so
+"1.10" for "1.1" too. Wording that's disguised by a look-alike letter, or by an invisible character
+between its words, isn't found.
 
 **Amounts, dates and negations** are recognized by the English words listed in src/compare/topics.stet.
 Other changes of meaning, such as "tons" to "kilograms" or "before" to "after", get no topic. They're
@@ -179,7 +182,7 @@ Split the earlier text at each `\n`. Lines and UTF-8 bytes count from 0. Take al
 - **Everywhere.** A repeated replacement has `is_everywhere`, and its first sentence says "everywhere",
   just when neither version has the old words outside the replaced places, in the singular or a regular
   plural. NOTES.md gives the two exceptions. The proof starts from the clauses' words and the places that
-  the comparison found. Splitting the text, ignoring case and finding those places are only tested.
+  the comparison found. Splitting the text, ignoring case and typography, and finding those places are only tested.
 - **Undeclared.** Unless the earlier text is empty, a change is called undeclared if any of its edits,
   other than those of spacing, has no declaration behind it:
   - A rewording needs one whose old and new words are at that place, with nothing else changed between

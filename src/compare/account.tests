@@ -384,8 +384,9 @@ test "no wording is replaced everywhere while it's there in another typography" 
     }
   }
 
-  for other in ["{thousands}0", "{thousands}.5", ".{thousands}", "{thousands},000"] {
-    expect changes_leaving("{thousands}", "Fee", other)[0].is_everywhere
+  number = "{thousands}7"  // The clauses have the numbers 1 to 3.
+  for other in ["{number}0", "{number}.5", ".{number}", "{number},000"] {
+    expect changes_leaving(number, "Fee", other)[0].is_everywhere
   }
 }
 

@@ -2,8 +2,8 @@
 import ./plurals
 import ./words
 
-// The words of a text, with the places at which each one's key occurs. A key is the word made
-// plain, so that "SELLER" is found as "Seller" is.
+// The words of a text, with the places at which each one's key occurs. By its key, "SELLER" is
+// found as "Seller" is.
 pub type Concordance {
   pub readonly texts: List<Text>,
   pub readonly keys: List<Text>,
@@ -14,9 +14,9 @@ pub type Concordance {
 
 pub fn Concordance.new(take texts: List<Text>) -> Concordance {
   claim result.texts == old texts
-  claim every at in 0..result.texts.size { result.keys[at] == words.plain(result.texts[at]) }
+  claim every at in 0..result.texts.size { result.keys[at] == words.key(result.texts[at]) }
 
-  keys = texts.map(text => words.plain(text))
+  keys = texts.map(text => words.key(text))
   var places = Map<Text, List<Size>>()
   for at, word in keys {
     invariant every done in 0..at { places.get(keys[done]) is some(found) and found.has(done) }

@@ -118,9 +118,9 @@ fn reach_of(places: [Rewording], earlier: Searched, released: Searched) -> Reach
 
 fn old_keys(place: Rewording) -> List<Text> {
   claim result.size == place.old_words().size
-  claim every at, word in place.old_words() { result[at] == words.plain(word.text) }
+  claim every at, word in place.old_words() { result[at] == words.key(word.text) }
 
-  place.old_words().map(word => words.plain(word.text))
+  place.old_words().map(word => words.key(word.text))
 }
 
 fn new_texts(place: Rewording) -> List<Text> { place.new_words().map(word => copy word.text) }
@@ -143,7 +143,7 @@ spec fn spells(texts: [Text], all: [Word]) -> Bool {
 fn Searched.new(version: [Clause], skipped_lines: Set<Size>) -> Searched {
   from version
   claim spells(result.all.texts, words_of(version, skipped_lines))
-  claim every at, text in result.all.texts { result.all.keys[at] == words.plain(text) }
+  claim every at, text in result.all.texts { result.all.keys[at] == words.key(text) }
   claim every line, start in result.starts {
     any at, clause in version {
       clause.line == line and start == words_of(version[..at], skipped_lines).size

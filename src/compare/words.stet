@@ -150,6 +150,24 @@ table plain_char(c: Char) -> Char {
   else              => c
 }
 
+// The plain word in one typography, so that any dash is found as any other, and "1,500.00" as
+// "1500".
+pub fn key(word: Str) -> Text {
+  text = plain(word)
+  if text[..] is "-" | "\u{2010}" | "‒" | "–" | "—" { return "-" }
+  if text[..] is "“" | "”" { return "\"" }
+
+  unsigned = text.trim_prefix("-")
+  (whole, fraction) = unsigned.cut('.')
+  is_number = not is_mark(word)
+    and whole.bytes.all(c => c is '0'..='9' | ',')
+    and (fraction else "").bytes.all(c => c.is_digit())
+  if not is_number { return unsigned }
+
+  digits = whole.replace(",", "")
+  "{digits}.{fraction else ""}".trim_chars("0")
+}
+
 expect phrase(split("Seller's fee (US$10,000.50) can’t\u{a0}rise."))
   == "Seller ' s fee ( US $ 10,000.50 ) can’t rise ."
 
