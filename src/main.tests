@@ -163,6 +163,23 @@ test "when both sides release at once, only one succeeds" with scenarios {
   })
 }
 
+test "a member who leaves just as a contract is opened with them keeps no seat in it"
+    with scenarios {
+  with_server(() => {
+    (ann, bo) = (sign_up("ann"), sign_up("bo"))
+    replies = simulate(only: [], () => tasks.map_index(2, i => if i == 0 {
+      bo.delete("/me")
+    } else {
+      try_to_open(ann, "bo")
+    }))
+
+    wait(day)
+    expect replies[0].status() == 204
+    expect replies[1].status() == 400
+      or ann.get("/contracts").json_at("contracts.0.other_side_left") == "true"
+  })
+}
+
 // This runs many times, each with a different crash, power loss or disk fault.
 test "whatever fails, an acknowledged release is kept and a retry doesn't repeat it"
     with scenarios {
