@@ -11,9 +11,11 @@ data Joined is Json { token: Text }
 data NewContract is Json { title: Text, other_side: Text }
 data Contract is Json { id: Text }
 data Draft is Json { text: Text }
-data Replacement { kind: Text = "replace", before: Text, after: Text, everywhere: Bool = false }
-Replacement is Json { kind as "type" }
-data NewRelease is Json { revision: Int, declared: List<Replacement> }
+data Replacement { before: Text, after: Text, everywhere: Bool = false }
+data Quotation { text: Text }
+type Declaration = replace(Replacement) | remove(Quotation) | move(Quotation)
+Declaration is Json { tag = :member("type") }
+data NewRelease is Json { revision: Int, declared: List<Declaration> }
 data Marked is Json { version: Int }
 data Account is Json { script: List<Text> }
 
@@ -35,17 +37,21 @@ fn join(name: Str) -> web.Client {
   api
 }
 
-// Releases both texts in a new contract, and returns its id once the first has been read.
+// Releases both texts in a new contract, and returns its id once the first has been read. The
+// second can be released several `times`, with a space more each time.
 fn negotiate(
   ann: web.Client,
   bo: web.Client,
   earlier: Str,
   released: Str,
-  declared: [Replacement],
+  declared: [Declaration],
+  times: Int = 1,
 ) -> Text {
   opening = json.encode(NewContract { title: "Lease", other_side: "bo" })
   id = ann.post_json<Contract>("/contracts", opening).id
-  for (text, admitted) in [(earlier, declared[..0]), (released, declared)] {
+  for turn in 0..=times {
+    text = if turn == 0 { copy earlier } else { released + " ".repeat(turn - 1) }
+    admitted = if turn == 0 { declared[..0] } else { declared }
     revision = put(ann, "/contracts/{id}/draft", json.encode(Draft { text })).at("revision").int()
     _ = ann.post_json<Marked>("/contracts/{id}/versions", json.encode(NewRelease {
       revision,
@@ -71,6 +77,8 @@ fn expect_summary(client: web.Client, id: Str, summary: Str) {
   if script[1] != summary { panic("the account begins with {script[1]}") }
 }
 
+fn in_marks(number: Int) -> Text { number.to_radix(2, 22).replace("0", ",").replace("1", ";") }
+
 fn main() {
   var server = start()
   (ann, bo) = (join("ann"), join("bo"))
@@ -83,11 +91,15 @@ fn main() {
     bo,
     longest,
     longest.replace("Seller", "Vendor").replace("012345", "999999"),
-    [renaming],
+    [:replace(renaming)],
   )
 
   // The longest list of declarations, made to fit almost anywhere.
-  crafted = List.filled_by(500, i => Replacement { before: "a ".repeat(i + 1), after: "b" })
+  crafted = List.filled_by(500, i => Declaration.replace(Replacement {
+    before: "a ".repeat(i + 1),
+    after: "b",
+  }))
+
   repetitive = negotiate(ann, bo, "a ".repeat(250_000), "a b ".repeat(125_000), crafted)
 
   // Thousands of different replacements of one word.
@@ -125,6 +137,15 @@ fn main() {
     [],
   )
 
+  // Thousands of phrases to search for, in a text that has nothing but their words.
+  searched = negotiate(
+    ann,
+    bo,
+    List.filled_by(9_000, i => "{i} {in_marks(i)}!!{in_marks(i)}").join("\n"),
+    List.filled_by(9_000, i => "{i} x!!x\n").join("") + ",".repeat(200_000) + ";".repeat(200_000),
+    [],
+  )
+
   // The releases are really on the disk.
   _ = exec.stop(server, :kill, 0s)
   server = start()
@@ -135,6 +156,7 @@ fn main() {
   expect_summary(bo, nested, "1 change, 1 undeclared.")
   expect_summary(bo, stepped, "20,000 changes, 20,000 undeclared.")
   expect_summary(bo, repriced, "20,000 changes, 20,000 undeclared.")
+  expect_summary(bo, searched, "9,001 changes, 9,001 undeclared.")
 
   // On Windows, :term is a kill.
   stopped = exec.stop(server, :term, 10s)
