@@ -2,6 +2,7 @@
 // It's run in an empty folder, with the program's path in PROGRAM and its address in URL.
 import exec
 import json { Json }
+import random
 import settings
 import unix
 import web
@@ -79,6 +80,16 @@ fn expect_summary(client: web.Client, id: Str, summary: Str) {
 
 fn in_marks(number: Int) -> Text { number.to_radix(2, 22).replace("0", ",").replace("1", ";") }
 
+fn random_marks(edit rng: random.Rng) -> Text {
+  var text = ""
+  for _ in 0..500_000 {
+    at = rng.below(5)
+    text.add(",;$%!"[at..at + 1])
+  }
+
+  text
+}
+
 fn main() {
   var server = start()
   (ann, bo) = (join("ann"), join("bo"))
@@ -146,6 +157,20 @@ fn main() {
     [],
   )
 
+  // The most declarations that an account checks: moves of clauses that all begin alike,
+  // replacements that fit anywhere, and the longest quotations.
+  alike = List.filled_by(20_000, i => "{",".repeat(17)}{i}")
+  moves = List.filled(500, Declaration.move(Quotation { text: alike[0] }))
+  reversed = negotiate(ann, bo, alike.join("\n"), alike.reversed().join("\n"), moves, times: 4)
+  bare = List.filled(500, Declaration.replace(Replacement { before: "a", after: "b" }))
+  fitting = negotiate(ann, bo, "a,,".repeat(166_000), "b,,".repeat(166_000), bare, times: 4)
+  long = List.filled(500, Declaration.remove(Quotation { text: ",".repeat(1_000) }))
+  quoted = negotiate(ann, bo, ",".repeat(500_000), ",".repeat(499_000) + ";", long, times: 4)
+
+  // The most words and changes, and so the most memory.
+  var rng = random.new(1)
+  scrambled = negotiate(ann, bo, random_marks(edit rng), random_marks(edit rng), [])
+
   // The releases are really on the disk.
   _ = exec.stop(server, :kill, 0s)
   server = start()
@@ -157,6 +182,11 @@ fn main() {
   expect_summary(bo, stepped, "20,000 changes, 20,000 undeclared.")
   expect_summary(bo, repriced, "20,000 changes, 20,000 undeclared.")
   expect_summary(bo, searched, "9,001 changes, 9,001 undeclared.")
+  expect_summary(bo, reversed, "20,000 changes, 19,999 undeclared.")
+  expect_summary(bo, fitting, "2 changes, 1 undeclared.")
+  expect_summary(bo, quoted, "1 change, 1 undeclared.")
+  spoken = bo.request("/contracts/{scrambled}/changes/spoken", web.Request {}).body
+  if not spoken.ends_with("End of changes.\n") { panic("the account is cut short") }
 
   // On Windows, :term is a kill.
   stopped = exec.stop(server, :term, 10s)
