@@ -11,9 +11,9 @@ import ./compare/edits
 import ./compare/tracing
 import ./state { State, database, Declared, Version }
 
-// Comparing two of the largest texts takes longer than a request is usually given, and a list of
-// declarations can be as large as a text.
-pub const comparing = http.Options { cpu: 10s, max_body: 3_200_000 }
+// Comparing two of the largest texts takes more time and memory than a request is usually given,
+// and a list of declarations can be as large as a text.
+pub const comparing = http.Options { cpu: 10s, memory: 768 << 20, max_body: 3_200_000 }
 
 pub fn add_routes(edit router: http.Router<Text>) {
   router.with(comparing, group => {

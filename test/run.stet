@@ -73,9 +73,15 @@ fn put(client: web.Client, path: Url, body: Str) -> json.Tree {
   json.decode<json.Tree>(reply.body)
 }
 
-fn expect_summary(client: web.Client, id: Str, summary: Str) {
-  script = client.get_json<Account>("/contracts/{id}/changes").script
+fn script_of(client: web.Client, id: Str) -> List<Text> {
+  reply = client.request("/contracts/{id}/changes", web.Request { max_body: 64 << 20 })
+  json.decode<Account>(reply.body).script
+}
+
+fn expect_summary(client: web.Client, id: Str, summary: Str, ending: Str = "") {
+  script = script_of(client, id)
   if script[1] != summary { panic("the account begins with {script[1]}") }
+  if not script.any(line => line.ends_with(ending)) { panic("no line ends with {ending}") }
 }
 
 fn in_marks(number: Int) -> Text { number.to_radix(2, 22).replace("0", ",").replace("1", ";") }
@@ -153,7 +159,10 @@ fn main() {
     ann,
     bo,
     List.filled_by(9_000, i => "{i} {in_marks(i)}!!{in_marks(i)}").join("\n"),
-    List.filled_by(9_000, i => "{i} x!!x\n").join("") + ",".repeat(200_000) + ";".repeat(200_000),
+    List.filled_by(9_000, i => "{i} x!!x\n").join("")
+      + "A new clause "
+      + ",".repeat(200_000)
+      + ";".repeat(200_000),
     [],
   )
 
@@ -163,7 +172,8 @@ fn main() {
   moves = List.filled(500, Declaration.move(Quotation { text: alike[0] }))
   reversed = negotiate(ann, bo, alike.join("\n"), alike.reversed().join("\n"), moves, times: 4)
   bare = List.filled(500, Declaration.replace(Replacement { before: "a", after: "b" }))
-  fitting = negotiate(ann, bo, "a,,".repeat(166_000), "b,,".repeat(166_000), bare, times: 4)
+  fitting =
+    negotiate(ann, bo, "a,,".repeat(166_000) + "a", "b,,".repeat(166_000) + "a", bare, times: 4)
   long = List.filled(500, Declaration.remove(Quotation { text: ",".repeat(1_000) }))
   quoted = negotiate(ann, bo, ",".repeat(500_000), ",".repeat(499_000) + ";", long, times: 4)
 
@@ -181,12 +191,11 @@ fn main() {
   expect_summary(bo, nested, "1 change, 1 undeclared.")
   expect_summary(bo, stepped, "20,000 changes, 20,000 undeclared.")
   expect_summary(bo, repriced, "20,000 changes, 20,000 undeclared.")
-  expect_summary(bo, searched, "9,001 changes, 9,001 undeclared.")
+  expect_summary(bo, searched, "9,001 changes, 9,001 undeclared.", "may still appear.")
   expect_summary(bo, reversed, "20,000 changes, 19,999 undeclared.")
   expect_summary(bo, fitting, "2 changes, 1 undeclared.")
   expect_summary(bo, quoted, "1 change, 1 undeclared.")
-  spoken = bo.request("/contracts/{scrambled}/changes/spoken", web.Request {}).body
-  if not spoken.ends_with("End of changes.\n") { panic("the account is cut short") }
+  if script_of(bo, scrambled).last() != "End of changes." { panic("the account is cut short") }
 
   // On Windows, :term is a kill.
   stopped = exec.stop(server, :term, 10s)

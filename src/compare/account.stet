@@ -31,7 +31,8 @@ pub fn of_releases(
   claim edits.apply(earlier, all_edits(result.changes)) is some(text) and text == released
   claim has_urgent_first(result.changes) and is_in_tiers(result.changes)
 
-  // A change says "everywhere" just when its edits replace every occurrence of the old words.
+  // A change says "everywhere" just when its edits replace every occurrence of the old words, and
+  // there was room to search for them.
   spec old_version = Version(earlier)
   spec new_version = Version(released)
   spec differences = examine(old_version, new_version, declared, between, max_word_comparisons).0
@@ -40,9 +41,13 @@ pub fn of_releases(
     if change.is_everywhere or change.kind is :reworded {
       any fold in folds {
         changes.tells_of(change, fold)
-          and change.is_everywhere == folding.replace_every_occurrence(
-            fold.places, differences, old_version.clauses, new_version.clauses,
-          )
+          and change.is_everywhere
+            == (folding.replace_every_occurrence(
+              fold.places, differences, old_version.clauses, new_version.clauses,
+            )
+              and folding.can_search(
+                fold.places, differences, old_version.clauses, new_version.clauses,
+              ))
       }
     }
   }

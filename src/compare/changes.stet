@@ -113,6 +113,8 @@ fn many_places(fold: Fold, has_topic: Bool) -> List<Text> {
     :changed_otherwise(whereabouts) => sentences.push(
       "The earlier version also had it {whereabouts}, where it is changed in another way."
     )
+    :unsearched =>
+      sentences.push("There was too much to search, so the old wording may still appear.")
     :everywhere | :not_repeated_replacement => {}
   }
 

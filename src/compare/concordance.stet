@@ -81,6 +81,15 @@ spec fn Concordance.is_left_alone(
     and any word in at..at + sought.size { not replaced.has(word) }
 }
 
+// How many places `left_alone` may have to try for the phrase.
+pub fn Concordance.places_to_try(self, sought: [Text]) -> Int {
+  sought.map(word => @occurrences(plurals.forms(word))).min() else 0
+}
+
+fn Concordance.occurrences(self, forms: [Text]) -> Int {
+  forms.sum(form => @places.get(form)?.size else 0)
+}
+
 // Returns the first `limit` places where the phrase was left alone.
 pub fn Concordance.left_alone(
   self,
@@ -98,8 +107,7 @@ pub fn Concordance.left_alone(
   forms = sought.map(word => plurals.forms(word))
 
   // Starting from the rarest word leaves the fewest places to look at.
-  rarest = forms.find_min_by(choices => choices.sum(form => @places.get(form)?.size else 0))
-    else panic("the phrase has a word")
+  rarest = forms.find_min_by(choices => @occurrences(choices)) else panic("the phrase has a word")
 
   var found = List<Size>()
   for done, form in forms[rarest] {

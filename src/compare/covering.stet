@@ -15,6 +15,8 @@ pub fn Effort.new(comparisons: Int) -> Effort { Effort { left: comparisons } }
 
 pub fn Effort.is_spent(self) -> Bool { @left <= 0 }
 
+pub fn Effort.spend(edit self, comparisons: Int) { @left -= comparisons }
+
 fn Effort.starts_with(edit self, whole: [Word], start: [Word]) -> Bool {
   claim result == words.has_at(whole, 0, start)
 

@@ -1,5 +1,6 @@
 // The changes that a side admits to, and which differences they account for.
 import json { Json }
+import ./beginnings { Beginnings }
 import ./chaining { Admission, chained }
 import ./clauses { Clause }
 import ./comparison { Comparison, Hints, MovedClause, Rewording }
@@ -109,11 +110,22 @@ pub fn checkable(declared: [Statement]) -> [Statement] {
 pub fn hints(declared: [Statement], released: [Clause]) -> Hints {
   from declared
 
-  openings = moves(declared)
   Hints {
-    was_said_to_move: released.map(clause => openings.any(opening => opens(opening.words, clause))),
+    was_said_to_move: opened_by(moves(declared), released),
     replacements: admissions(declared).map(it => (it.before, it.after)),
   }
+}
+
+fn opened_by(openings: [Opening], version: [Clause]) -> List<Bool> {
+  var is_opened = List.filled(version.size, false)
+  if openings.is_empty() { return is_opened }
+
+  index = Beginnings(version.map(clause => marking.wordings(clause)))
+  for opening in openings {
+    for at in index.find(opening.words) { is_opened[at] = true }
+  }
+
+  is_opened
 }
 
 // What was declared, but isn't among the differences.
@@ -237,26 +249,38 @@ fn place_moves(moved: [MovedClause], openings: [Opening]) -> (List<Bool>, List<L
     if result.0.get(at) == true { admit_moving(openings, it.before, it.after) }
   }
 
-  // The silent ones go last, so as not to take another's declaration.
-  positions = List.filled_by(moved.size, at => at).sorted_by(at => moved[at].is_silent)
+  earlier = Beginnings(moved.map(it => marking.wordings(it.before)))
+  released = Beginnings(moved.map(it => marking.wordings(it.after)))
   var is_marked = List.filled(moved.size, false), unfound = List<List<Word>>()
   for opening in openings {
     invariant every at, it in moved {
       if is_marked.get(at) == true { admit_moving(openings, it.before, it.after) }
     }
 
-    var fit =
-      positions.first_where(at => not is_marked[at] and opens(opening.words, moved[at].after))
+    var fit = first_free(released.find(opening.words), moved, is_marked)
 
     // A later release may have changed how the clause begins.
     if fit is none and opening.age > 0 {
-      fit = positions.first_where(
-        at => not is_marked[at] and opens(opening.words, moved[at].before)
-      )
+      fit = first_free(earlier.find(opening.words), moved, is_marked)
     }
 
-    if fit is some(at) { is_marked[at] = true } else { unfound.push(opening.words) }
+    at = fit else {
+      unfound.push(opening.words)
+      continue
+    }
+
+    if not opening.admits(moved[at]) { panic("the index finds only clauses that begin so") }
+    is_marked[at] = true
   }
 
   (is_marked, unfound)
+}
+
+// The silent ones go last, so as not to take another's declaration.
+fn first_free(positions: [Size], moved: [MovedClause], is_marked: [Bool]) -> Size? {
+  positions.filter(at => not is_marked[at]).min_by(at => (moved[at].is_silent, at))
+}
+
+fn Opening.admits(self, moved: MovedClause) -> Bool {
+  opens(@words, moved.after) or (@age > 0 and opens(@words, moved.before))
 }

@@ -8,10 +8,18 @@ import ./words { Word }
 
 const max_named_occurrences = 10
 
+// How many words the searches for one account's phrases may compare in all.
+const max_search_steps = 200_000_000
+
 pub data Fold { places: List<Rewording>, reach: Reach }
 
 // What became of the other occurrences of the old words. Each text says where they are.
-pub type Reach = not_repeated_replacement | everywhere | left(Text) | changed_otherwise(Text)
+pub type Reach =
+  | not_repeated_replacement
+  | everywhere
+  | left(Text)
+  | changed_otherwise(Text)
+  | unsearched
 
 // Returns the folds in the order of their first places. Labels are left out.
 pub fn fold(found: Comparison, before: [Clause], after: [Clause]) -> List<Fold> {
@@ -25,13 +33,16 @@ pub fn fold(found: Comparison, before: [Clause], after: [Clause]) -> List<Fold> 
   }
 
   claim every it in result {
-    (it.reach is :everywhere) == replace_every_occurrence(it.places, found, before, after)
+    (it.reach is :everywhere)
+      == (replace_every_occurrence(it.places, found, before, after)
+        and can_search(it.places, found, before, after))
   }
 
   // An occurrence that went with its whole clause wasn't left alone.
   (earlier, released) = (Searched(before, removed_lines(found)), Searched(after, Set()))
-  grouped(found.rewordings)
-    .map(places => Fold { places, reach: reach_of(places, earlier, released) })
+  groups = grouped(found.rewordings)
+  max_tries = tries_for_each(groups)
+  groups.map(places => Fold { places, reach: reach_of(places, earlier, released, max_tries) })
 }
 
 pub spec fn replace_every_occurrence(
@@ -41,6 +52,29 @@ pub spec fn replace_every_occurrence(
   after: [Clause],
 ) -> Bool {
   leaves_nothing(places, Searched(before, removed_lines(found)), Searched(after, Set()))
+}
+
+pub spec fn can_search(
+  places: [Rewording],
+  found: Comparison,
+  before: [Clause],
+  after: [Clause],
+) -> Bool {
+  (earlier, released) = (Searched(before, removed_lines(found)), Searched(after, Set()))
+  first = places.first() else return false
+  is_cheap(old_keys(first), earlier, released, tries_for_each(grouped(found.rewordings)))
+}
+
+// How many places each repeated phrase can be tried at.
+fn tries_for_each(groups: [List<Rewording>]) -> Int {
+  sought = groups.sum(places => if places.size > 1 { places[0].old_words().size } else { 0 })
+  max_search_steps / max(sought, 1)
+}
+
+// The search for one word always is, since it stops after the first few that it finds.
+fn is_cheap(sought: [Text], earlier: Searched, released: Searched, max_tries: Int) -> Bool {
+  sought.size == 1
+    or earlier.all.places_to_try(sought) + released.all.places_to_try(sought) <= max_tries
 }
 
 fn grouped(rewordings: [Rewording]) -> List<List<Rewording>> {
@@ -101,12 +135,15 @@ spec fn leaves_nothing(places: [Rewording], earlier: Searched, released: Searche
     and earlier.has_only(sought, replacement, places.map(it => (it.before.line, it.hunk.before)))
 }
 
-fn reach_of(places: [Rewording], earlier: Searched, released: Searched) -> Reach {
-  claim (result is :everywhere) == leaves_nothing(places, earlier, released)
+fn reach_of(places: [Rewording], earlier: Searched, released: Searched, max_tries: Int) -> Reach {
+  claim (result is :everywhere)
+    == (leaves_nothing(places, earlier, released)
+      and is_cheap(old_keys(places[0]), earlier, released, max_tries))
 
   if places.size == 1 { return :not_repeated_replacement }
   (sought, replacement) = (old_keys(places[0]), new_texts(places[0]))
   if sought.is_empty() or replacement.is_empty() { return :not_repeated_replacement }
+  if not is_cheap(sought, earlier, released, max_tries) { return :unsearched }
 
   left = released.whereabouts(sought, replacement, places.map(it => (it.after.line, it.hunk.after)))
   if left is some(where_left) { return :left(where_left) }

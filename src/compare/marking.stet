@@ -122,8 +122,8 @@ pub fn Marks.place(
       }
     }
 
-    // The silent ones go last, so as not to take another's admission.
-    for start in starts.sorted_by(it => (found.rewordings[it].is_silent, it)) {
+    effort.spend(starts.size)
+    for start in silent_last(starts.sorted(), found.rewordings) {
       invariant @are_earned(old self, found, admitted)
 
       if effort.is_spent() { break }
@@ -155,6 +155,11 @@ pub fn Marks.place(
   }
 
   placing
+}
+
+// So that a silent place doesn't take another's admission.
+fn silent_last(positions: [Size], places: [Rewording]) -> List<Size> {
+  positions.filter(at => not places[at].is_silent) + positions.filter(at => places[at].is_silent)
 }
 
 // Marks the clauses that were admitted to be added, removed or replaced whole. Returns which of the

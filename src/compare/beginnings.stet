@@ -1,0 +1,18 @@
+// Finds the clauses that begin with some words, without trying each of them.
+import ./words { Word }
+
+// The clauses' wordings in order, each with its clause's position. A space ends the last word too.
+pub type Beginnings { sorted: List<(Text, Size)> }
+
+pub fn Beginnings.new(wordings: [List<Text>]) -> Beginnings {
+  var sorted = List<(Text, Size)>()
+  for at, of_clause in wordings { sorted.append(of_clause.map(wording => ("{wording} ", at))) }
+  sorted.sort()
+  Beginnings { sorted }
+}
+
+pub fn Beginnings.find(self, opening: [Word]) -> List<Size> {
+  phrase = "{words.phrase(opening)} "
+  rest = @sorted[@sorted.partition_point(it => it.0 < phrase)..]
+  rest[..rest.partition_point(it => it.0.starts_with(phrase))].map(it => it.1)
+}
