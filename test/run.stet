@@ -192,7 +192,7 @@ fn main() {
   expect_summary(bo, stepped, "20,000 changes, 20,000 undeclared.")
   expect_summary(bo, repriced, "20,000 changes, 20,000 undeclared.")
   expect_summary(bo, searched, "9,001 changes, 9,001 undeclared.", "may still appear.")
-  expect_summary(bo, reversed, "20,000 changes, 19,999 undeclared.")
+  expect_summary(bo, reversed, "20,000 changes, 19,998 undeclared.")
   expect_summary(bo, fitting, "2 changes, 1 undeclared.")
   expect_summary(bo, quoted, "1 change, 1 undeclared.")
   if script_of(bo, scrambled).last() != "End of changes." { panic("the account is cut short") }

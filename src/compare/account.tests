@@ -85,6 +85,15 @@ test "a renumbering in one release doesn't cover a new number in the next" {
   expect found.script()[0] == "1 change, 1 undeclared."
 }
 
+test "a declared move stays declared when a silent one passes it in the same release" {
+  released = "Rent.\nPets.\nKeys.\nLaw.\nTax."
+  found = of_history("Tax.\nPets.\nKeys.\nLaw.\nRent.", [
+    (released, [:move(Quotation { text: "Tax" })]),
+    ("{released} ", []),
+  ])
+  expect found.script()[0] == "3 changes, 1 undeclared."
+}
+
 test "a word that's silently cut from new wording makes the rest undeclared" {
   terms = "Buyer is liable.{each(" ", "\n")}"
   added = ["is not liable.", "is liable."].map(text => Declaration.add(Quotation { text }))

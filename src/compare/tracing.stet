@@ -107,7 +107,8 @@ fn Trail.lose(edit self, line: Size, gone: [WordTrace]) {
 }
 
 // The earlier lines of the clauses that moved undeclared, and of those that they passed, since
-// another comparison may take either for the one that moved.
+// another comparison may take either for the one that moved. One whose own move was declared is let
+// off.
 fn reordered_silently(release: Comparison) -> List<Size> {
   moved = Set.of(release.moves.filter(it => not it.is_declared).map(it => it.before.line))
   var found = List<Size>(), highest = -1, lowest = Int.max_value()
@@ -121,7 +122,8 @@ fn reordered_silently(release: Comparison) -> List<Size> {
     if line >= lowest { found.push(line) }
   }
 
-  found
+  declared = Set.of(release.moves.filter(it => it.is_declared).map(it => it.before.line))
+  found.filter(line => not declared.has(line))
 }
 
 // Sets `is_silent` in the differences between the first version and the latest.
