@@ -94,6 +94,21 @@ test "a declared move stays declared when a silent one passes it in the same rel
   expect found.script()[0] == "3 changes, 1 undeclared."
 }
 
+test "a silent copy of a clause is undeclared, whichever of the two is taken for the copy" {
+  (once, twice) = (
+    "Terms\nPay the rent in full.\nNotices\nEnd",
+    "Terms\nNotices\nPay the rent in cash.\nNotices\nEnd",
+  )
+  quoted = Quotation { text: "Notices" }
+  for (earlier, released, early) in [
+    (once, twice, Declaration.add(quoted)),
+    (twice, once, Declaration.remove(quoted)),
+  ] {
+    found = of_history(earlier, [("{earlier} ", [early]), (released, [])]).changes
+    expect found.all(change => change.is_undeclared)
+  }
+}
+
 test "a word that's silently cut from new wording makes the rest undeclared" {
   terms = "Buyer is liable.{each(" ", "\n")}"
   added = ["is not liable.", "is liable."].map(text => Declaration.add(Quotation { text }))
