@@ -47,7 +47,8 @@
 - An account checks at most the latest 2,000 declarations and 2 MB of them, with a bound on the work.
   Past that, changes stay undeclared and the account says so.
 - Wording that one release changed silently stays undeclared in every account that spans that release,
-  even if a later one owns up to it, or changes it again with a declaration.
+  even if a later one owns up to it, or changes it again with a declaration. If one of several identical
+  clauses came or went silently, all that did so are called undeclared.
 - The order is: undeclared amounts, dates and negations; other undeclared edits; declared amounts,
   dates and negations; the rest. A length of time counts as a date. The vocabulary is English.
 - Changes to spacing and blank lines are one last change, and never count as undeclared. But a minus

@@ -172,8 +172,8 @@ fn Marks.place_whole_clauses(edit self, found: Comparison, admitted: [Admission]
   for at, admission in admitted {
     invariant @are_earned(old self, found, admitted)
 
-    gone = undeclared(found.removed, @removed, removed, admission.before)
-    come = undeclared(found.added, @added, added, admission.after)
+    gone = undeclared(@removed, removed, admission.before)
+    come = undeclared(@added, added, admission.after)
     if (gone is none) != admission.before.is_empty()
         or (come is none) != admission.after.is_empty() {
       continue
@@ -262,14 +262,7 @@ fn by_wording(lone: [LoneClause]) -> Map<Text, List<Size>> {
   index
 }
 
-fn undeclared(
-  lone: [LoneClause],
-  is_marked: [Bool],
-  index: Map<Text, List<Size>>,
-  quoted: [Word],
-) -> Size? {
+fn undeclared(is_marked: [Bool], index: Map<Text, List<Size>>, quoted: [Word]) -> Size? {
   if quoted.is_empty() { return none }
-  fitting = try index.get(words.phrase(quoted))
-  fitting.first_where(at => not is_marked[at] and not lone[at].is_silent)
-    else fitting.first_where(at => not is_marked[at])
+  (try index.get(words.phrase(quoted))).first_where(at => not is_marked[at])
 }

@@ -3,6 +3,7 @@
 import ./clauses { Clause }
 import ./comparison { Comparison, Rewording }
 import ./hunks { Span }
+import ./words
 
 // Each release takes a comparison of its own, so these limit the texts between the first and last.
 const max_texts = 50
@@ -16,8 +17,15 @@ pub fn can_follow(between: [Text]) -> Bool {
 data WordTrace { origin: Int? = none, is_silent: Bool = false }
 data ClauseTrace { origin: Size?, words: List<WordTrace>, is_placed_silently: Bool = false }
 
-// Both are by line. `lost` says which of the first version's words went silently.
-pub type Trail { latest: Map<Size, ClauseTrace>, lost: Map<Size, List<Bool>> }
+// The maps are by line. `lost` says which of the first version's words went silently.
+pub type Trail {
+  latest: Map<Size, ClauseTrace>,
+  lost: Map<Size, List<Bool>>,
+
+  // Another comparison may take any clause with the same wording for the one that came or went.
+  added_silently: Set<Text> = Set(),
+  removed_silently: Set<Text> = Set(),
+}
 
 pub fn Trail.new(first: [Clause]) -> Trail {
   Trail {
@@ -48,6 +56,7 @@ pub fn Trail.follow(edit self, release: Comparison) {
   for places in release.rewordings.chunks_by(place => place.after.line) { @reword(places) }
   for lone in release.removed {
     line = lone.clause.line
+    if not lone.is_declared { @removed_silently.add(wording_of(lone.clause)) }
     gone = copy @trace_at(line).words
     if not lone.is_declared or gone[lone.clause.label_size..].any(word => word.is_silent) {
       @lose(line, gone)
@@ -58,6 +67,7 @@ pub fn Trail.follow(edit self, release: Comparison) {
   @latest = Map.of(release.kept_lines, ((line, to_line)) => (to_line, copy @trace_at(line)))
   for lone in release.added {
     is_silent = not lone.is_declared
+    if is_silent { @added_silently.add(wording_of(lone.clause)) }
     @latest[lone.clause.line] = ClauseTrace {
       origin: none,
       words: List.filled(lone.clause.words.size, WordTrace { is_silent }),
@@ -134,11 +144,13 @@ pub fn Trail.flag(self, edit found: Comparison) {
   }
 
   for edit it in found.added {
-    it.is_silent = @came_silently(it.clause, to_declare(it.clause))
+    it.is_silent =
+      @came_silently(it.clause, to_declare(it.clause)) or @added_silently.has(wording_of(it.clause))
   }
 
   for edit it in found.removed {
     it.is_silent = @went_silently(it.clause, to_declare(it.clause))
+      or @removed_silently.has(wording_of(it.clause))
   }
 
   for edit it in found.moves { it.is_silent = @trace_at(it.after.line).is_placed_silently }
@@ -159,3 +171,5 @@ fn to_declare(clause: Clause) -> Span {
     end: clause.words.size,
   }
 }
+
+fn wording_of(clause: Clause) -> Text { words.phrase(to_declare(clause).of(clause)) }
