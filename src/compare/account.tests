@@ -153,7 +153,8 @@ test "amounts, dates and negations are heard before other wording" {
 }
 
 test "a lost decimal point or minus sign is an amount, even if only a space moved" {
-  (before, after) = each((" $.50", " $50"), (" -2%", " 2%"), (" .5%", ". 5%"), (" - 2%", " -2%"))
+  (before, after) =
+    each((" $.50", " $50"), (" -2%", " 2%"), (" –2%", " 2%"), (" .5%", ". 5%"), (" - 2%", " -2%"))
   expect of_changes("Margin{before} a year", "Margin{after} a year", [])
     .script()[1]
     .starts_with("Change 1. Undeclared. Amount.")

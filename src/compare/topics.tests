@@ -79,6 +79,13 @@ test "a date or a length of time is no reference" {
     == [:date]
 }
 
+test "a range is no reference, whichever dash it has" {
+  dash = each("-", "\u{2010}", "\u{2011}", "‒", "–", "−")
+  expect topics_of("Send the {each("Schedule", "Schedules")} 30{dash}60 days early", "30", "10")
+    == [:date]
+  expect topics_of("Under this Section 5{dash}10% is kept", "5", "6") == [:amount]
+}
+
 test "a reference doesn't take its measure from what follows it" {
   sequel = each("$500", "30 days", "ten days", "(30 days)", "immediately", "twice", ". Days")
   expect topics_of("Schedules 2 and 7 {sequel}", "7", "8") == []
