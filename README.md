@@ -143,7 +143,7 @@ to be declared.
 amount or a date, and any other is a reference. A clause's own number, as in a line that begins
 "Section 5 Hours of Work", takes no measure from its title. But the 5 in "see Section 5 (Hours of
 Work)" or "Schedule 5 Hours of Work" is called a date. After a singular or a plural, the 30 in "30 to
-60 days" or "30–60 days" has no measure of its own, and is taken for a reference.
+60 days" has no measure of its own, and is taken for a reference. In "30–60 days" it's a date.
 
 ### Declaring changes
 

@@ -46,9 +46,8 @@ const timing_words = word_set("""
 const period_words =
   word_set("business calendar working banking trading consecutive additional clear full ( ) -")
 
-// So can these, or before its currency or percent, as in "5 per cent" or "500 US dollars". U+2010
-// is what a non-breaking hyphen becomes when it's made plain.
-const qualifier_words = word_set("\u{2010} / per us u s united states canadian australian")
+// So can these, or before its currency or percent, as in "5 per cent" or "500 US dollars".
+const qualifier_words = word_set("/ per us u s united states canadian australian")
 
 const negation_words = word_set("""
   no not non never none nor neither nothing nobody cannot without unless except nowhere
@@ -139,9 +138,9 @@ fn borrowed_topic(clause: [Word], at: Int) -> Topic? {
   if plain_at(clause, at) == "t" and plain_at(clause, at - 1) == "'" { return :negation }
 
   following = plain_at(clause, at + 1)
-  qualifies = match clause[at].text {
-    "/" | ":" | "-" | "–" => is_number(plain_at(clause, at - 1)) and is_number(following)
-    "<" | ">" | "≤" | "≥" | "=" | "+" | "−" | "±" => is_number(following) or is_unit(following)
+  qualifies = match plain_at(clause, at)[..] {
+    "/" | ":" | "-" => is_number(plain_at(clause, at - 1)) and is_number(following)
+    "<" | ">" | "≤" | "≥" | "=" | "+" | "±" => is_number(following) or is_unit(following)
     "(" => words.is_currency(following)
     else => false
   }

@@ -23,7 +23,7 @@ pub fn split(text: Str) -> List<Word> {
 // How many such marks begin here. There are none in "5-10" or "No.5".
 fn signs_at(all: [Word], at: Int) -> Int {
   mark = all[at].text
-  if mark is not "-" | "−" | "." { return 0 }
+  if mark is not "-" | "−" | "–" | "‒" | "\u{2010}" | "\u{2011}" | "." { return 0 }
   if touches_previous(all, at) and all[at - 1].text != "(" and not is_currency(all[at - 1].text) {
     return 0
   }
@@ -145,16 +145,16 @@ pub fn plain(word: Str) -> Text {
 }
 
 table plain_char(c: Char) -> Char {
-  '’' or '‘' or 'ʼ' => '\''
-  '−'               => '-'
-  else              => c
+  '’' or '‘' or 'ʼ'               => '\''
+  '\u{2010}' or '‒' or '–' or '−' => '-'
+  else                            => c
 }
 
 // The plain word in one typography, so that any dash is found as any other, and "1,500.00" as
 // "1500".
 pub fn key(word: Str) -> Text {
   text = plain(word)
-  if text[..] is "-" | "\u{2010}" | "‒" | "–" | "—" { return "-" }
+  if text[..] is "-" | "—" { return "-" }
   if text[..] is "“" | "”" { return "\"" }
 
   unsigned = text.trim_prefix("-")
