@@ -22,11 +22,15 @@ spec fn is_wording_of(phrase: Text, clause: Clause) -> Bool {
 }
 
 pub spec fn admit_adding(admitted: [Admission], clause: Clause) -> Bool {
-  any it in admitted { is_wording_of(words.phrase(it.after), clause) }
+  any it in admitted {
+    it.after.size > 0 and is_wording_of(words.phrase(it.after), clause)
+  }
 }
 
 pub spec fn admit_removing(admitted: [Admission], clause: Clause) -> Bool {
-  any it in admitted { is_wording_of(words.phrase(it.before), clause) }
+  any it in admitted {
+    it.before.size > 0 and is_wording_of(words.phrase(it.before), clause)
+  }
 }
 
 // Both versions of its clause are quoted whole, or one admission covers it.
@@ -188,14 +192,16 @@ fn Marks.place_whole_clauses(edit self, found: Comparison, admitted: [Admission]
   var removals = Map<Text, Size>(), additions = Map<Text, Size>()
   for at, admission in admitted {
     invariant every phrase, i in removals {
-      i < admitted.size and words.phrase(admitted[i].before) == phrase
+      i < admitted.size
+        and admitted[i].before.size > 0
+        and words.phrase(admitted[i].before) == phrase
     }
 
     invariant every phrase, i in additions {
-      i < admitted.size and words.phrase(admitted[i].after) == phrase
+      i < admitted.size and admitted[i].after.size > 0 and words.phrase(admitted[i].after) == phrase
     }
 
-    if is_placed[at] { continue }
+    if is_placed[at] or admission.before.is_empty() == admission.after.is_empty() { continue }
     if admission.after.is_empty() { removals[words.phrase(admission.before)] = at }
     if admission.before.is_empty() { additions[words.phrase(admission.after)] = at }
   }
