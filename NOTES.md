@@ -4,10 +4,26 @@
 - **Should a clause that's replaced by an unrelated one be heard as changed in place?** The rule on runs
   asks for no likeness, so it is, when no other clause is closer to either. That's mostly in short
   texts, and in very large rewritten ones, where the search for a closer clause is cut short.
-  Otherwise it's heard as one clause removed and one added.
+  Otherwise it's heard as one clause removed and one added. In place, a different number needs
+  `renumber`, even if both clauses were declared whole.
 - **Is "Pay $100 / Pay $200" becoming "Pay $200 / Pay $300" two new figures, or a clause that moved up
   unchanged?** The texts fit both. It's heard as two new figures, by rule 9, unless the sender declared
   the other reading or one unchanged wording passed another.
+- **Should honest releases always add up to a declared change?** A clause that's added in one unread
+  release and edited in the next is called undeclared, though each step was declared. The alternative is
+  to trust the tracing of words alone, which is tested but not proved.
+- **Is it right to call everything undeclared when there are too many releases to follow?** That's past
+  51 small ones, or 5 of the largest. The alternative is to trust their declarations, with a warning.
+- **Should disguised wording be refused?** "Seller" with a Cyrillic "е", or "Net Price" with an invisible
+  character for its space, doesn't stop "everywhere", and isn't pointed out in a first version. Refusing
+  such texts, or warning of them, would also catch some honest ones.
+- **Should the ends of a quotation be spoken?** A screen reader may skip the marks, so a new clause that
+  says "End of changes." sounds like the account's own words. "Quote" and "unquote" would be longer.
+- **Should a renumbering read how its line begins?** "(2) shares" becoming "(3) shares" is heard only as
+  a renumbering, since both fit the list. Reading each line would show it, and be much longer.
+- **Should more wording be recognized?** "500 tons" to "500 kilograms" isn't an amount, the 30 in
+  "Schedule 30 to 60 days" is a reference, and "(aa)" isn't a label. Rules for the first two would also
+  catch "30 Main" to "30 High", and "extend Section 5 to 60 days".
 
 ## What must always hold
 1. The changes that I'm given, applied to the version that I last read, make the released text
@@ -39,7 +55,7 @@
   if B is quoted alike in both and the second is in a later release. So B to A takes back A to B, and a
   removal and an addition of the same words cancel. Two that each cover an edit aren't joined. Where
   unrelated ones are joined by mistake, a declared edit is called undeclared. A clause that's added and
-  then edited has to be declared again whole.
+  then edited has to be declared again whole, along with the edit.
 - Clauses that differ by more than 300 words all count as equally far apart.
 - Clauses that are renumbered by the same step are one change, which is undeclared if any of them is.
   It names the first, the last, and each other one whose neighbors in the run don't count straight

@@ -181,8 +181,9 @@ Split the earlier text at each `\n`. Lines and UTF-8 bytes count from 0. Take al
   starts with "Undeclared" for just those that are. Which changes get a topic is only tested.
 - **Everywhere.** A repeated replacement has `is_everywhere`, and its first sentence says "everywhere",
   just when neither version has the old words outside the replaced places, in the singular or a regular
-  plural, and there was room to search. NOTES.md gives that limit, and the two exceptions. The proof starts from the clauses' words and the places that
-  the comparison found. Splitting the text, ignoring case and typography, and finding those places are only tested.
+  plural, and there was room to search. NOTES.md gives that limit, and the two exceptions. The proof
+  starts from the clauses' words and the places that the comparison found. Splitting the text, ignoring
+  case and typography, and finding those places are only tested, as is that ordinary texts leave room.
 - **Undeclared.** Unless the earlier text is empty, a change is called undeclared if any of its edits,
   other than those of spacing, has no declaration behind it:
   - A rewording needs one whose old and new words are at that place, with nothing else changed between
@@ -191,9 +192,9 @@ Split the earlier text at each `\n`. Lines and UTF-8 bytes count from 0. Take al
   - A new number needs `renumber`, or to be declared as a rewording is.
   - Declarations are joined only if the second is from a later release and goes on from the first.
 
-  The proof starts from the differences that the comparison found and the words of each declaration. No
-  declaration covers a difference that was traced to a release's silent edit, but the tracing is only
-  tested.
+  The proof starts from the differences that the comparison found, which of them it took for new
+  numbers, and the words of each declaration. No declaration covers a difference that was traced to a
+  release's silent edit, but the tracing is only tested.
 - **Privacy.** Saving, changing or deleting a draft or a comment makes no difference to another member's
   reply or refusal on any route under /contracts, or to what their writes store. The exception is their
   list of comments: it's proved to ignore drafts and to hold only their own comments, but its paging is
@@ -212,6 +213,7 @@ Split the earlier text at each `\n`. Lines and UTF-8 bytes count from 0. Take al
 - Every account is applied to the earlier text before it's sent, and is sent only if that makes the
   released text exactly. It's proved that those are the versions asked for, which by default are the
   one that you last read and the latest.
+- A declared move is found by an index, and every call checks that its clause begins as quoted.
 - The quotas are checked at every write. So are the rules on stored data, though they're proved too.
 
 **Only tested**
@@ -226,4 +228,4 @@ Split the earlier text at each `\n`. Lines and UTF-8 bytes count from 0. Take al
 - That the other side can't learn of a draft or a comment from a page's cursor, a quota or the routes
   for accounts, or learn how far you've read, and that a declaration can't quote unreleased wording.
 - That valid requests are accepted, and releases that race, crash or are retried, and the largest texts,
-  which take a second or two.
+  which take up to 3 s and 600 MB. The longest run of wholly rewritten releases took 9 s, timed by hand.
