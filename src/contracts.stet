@@ -38,12 +38,13 @@ fn describe(state: State, side: Side) -> ContractReply {
 data NewContract is Json { title: Title, other_side: Text }
 
 fn open(caller: SignedIn<Text>, request: Request, new: NewContract) -> Response {
-  members = database.members()
-  opener = error.found(members.get(caller.id))
-  other = error.check_field("other_side", members.by_name(new.other_side), "isn't a member's name")
-  error.check(other.id != opener.id, "the other side has to be someone else", code: "same_side")
-
   database.write(request, caller, (state, tx) => {
+    // These are looked up in the change, or one who has just been removed could still get a seat.
+    opener = error.found(tx.members.get(caller.id))
+    other =
+      error.check_field("other_side", tx.members.by_name(new.other_side), "isn't a member's name")
+    error.check(other.id != opener.id, "the other side has to be someone else", code: "same_side")
+
     id = tx.new_id()
     Created(store_contract(edit state, tx, id, Opening {
       title: new.title,
