@@ -122,6 +122,7 @@ pub fn Concordance.left_alone(
     spots = @places.get(form) else continue
     var of_form = List<Size>()
     for i, spot in spots {
+      // `of_form` has only places that were left alone, and all of those among the spots so far.
       invariant every seen in of_form { @is_left_alone(seen, sought, replacement, replaced) }
       invariant every seen in spots[..i] {
         if @is_left_alone(seen - rarest, sought, replacement, replaced) {
