@@ -70,6 +70,50 @@ fn of_history(first: Str, releases: [(Text, List<Declaration>)]) -> Account {
   of_releases(first, releases[last].0, declared, releases[..last].map(it => copy it.0))
 }
 
+fn adding(text: Str) -> Declaration { :add(Quotation { text }) }
+
+fn removing(text: Str) -> Declaration { :remove(Quotation { text }) }
+
+const payment = "1. Pay $5."
+const shipping = "2. Ship in 5 days."
+const later_shipping = "2. Ship in 9 days."
+
+test "a clause that's added and then corrected is declared, if both releases said so" {
+  found = of_history(payment, [
+    ("{payment}\n{shipping}", [adding(shipping)]),
+    ("{payment}\n{later_shipping}", [replacing("5 days", "9 days")]),
+  ])
+  expect found.script() == [
+    "1 change, none undeclared.",
+    "Change 1. Date. Clause 2 is new. It reads “2. Ship in 9 days.”",
+    "End of changes.",
+  ]
+}
+
+test "so is a clause that's edited and then removed, and an amount that's quoted in two ways" {
+  removed = of_history("{payment}\n{shipping}", [
+    ("{payment}\n{later_shipping}", [replacing("5 days", "9 days")]),
+    (payment, [removing(later_shipping)]),
+  ])
+  requoted = of_history("1. Buyer pays $900.", [
+    ("1. Buyer pays $950.", [replacing("pays $900", "pays $950")]),
+    ("1. Buyer pays $990.", [replacing("$950", "$990")]),
+  ])
+  for found in [removed, requoted] {
+    expect found.script()[0] == "1 change, none undeclared." and found.remarks == []
+  }
+}
+
+test "a silent correction is undeclared, and so is a silent release after an empty one" {
+  corrected = of_history(payment, [
+    ("{payment}\n{shipping}", [adding(shipping)]),
+    ("{payment}\n{later_shipping}", []),
+  ])
+  refilled = of_history(payment, [("", [removing(payment)]), ("1. Pay $9.", [])])
+  for found in [corrected, refilled] { expect found.script()[0] == "1 change, 1 undeclared." }
+  expect refilled.changes[0].sentences[0] == "In clause 1, “5” becomes “9”."
+}
+
 test "a declaration stays with the place that its own release changed" {
   terms = "1. Pay in 30 days.\n2. Cure in 30 days."
   found = of_history(terms, [
