@@ -114,6 +114,98 @@ test "a silent correction is undeclared, and so is a silent release after an emp
   expect refilled.changes[0].sentences[0] == "In clause 1, “5” becomes “9”."
 }
 
+// What a release does to one of three clauses. It brings the clause in if it isn't there.
+type Revision = repriced(quoted_words: Near) | extended | moved_down | dropped
+data Turn { lot: Near, revision: Revision, has_stray_declaration: Bool }
+type Turns = List<Turn> where 2 <= it.size <= 8
+
+// Clauses that are revised again and again, each time with wording that they never had before.
+type Drafter { lines: List<Text>, releases: List<(Text, List<Declaration>)> = [] }
+
+const first_draft = "Terms\nLot1 goods1 cost1 fee1\nLot2 goods2 cost2 fee2\nTax\nLaw\nEnd"
+
+fn Drafter.new() -> Drafter {
+  Drafter { lines: first_draft.lines().map(line => copy line) }
+}
+
+fn Drafter.release(edit self, turn: Turn) {
+  var declared: List<Declaration> = [@revise(turn.lot, turn.revision)]
+  if turn.has_stray_declaration { declared.push(adding("Terms")) }
+  @releases.push((@lines.join("\n"), declared))
+}
+
+// Returns a true declaration of the edit.
+fn Drafter.revise(edit self, lot: Int, revision: Revision) -> Declaration {
+  fresh = "sum{@releases.size}"
+  at = @lines.find_where(line => line.starts_with("Lot{lot}")) else {
+    @lines.insert(1, "Lot{lot} goods{lot} cost{lot} {fresh}")
+    return adding(@lines[1])
+  }
+
+  line = copy @lines[at]
+  match revision {
+    :repriced(count) => {
+      @lines[at] = "{line.cut_last(' ').0} {fresh}"
+      replacing(last_words(line, count), last_words(@lines[at], count))
+    }
+    :moved_down if at + 1 < @lines.size => {
+      _ = @lines.remove(at)
+      @lines.push(line)
+      :move(Quotation { text: "Lot{lot}" })
+    }
+    :extended | :moved_down => {
+      @lines[at] = "{line} {fresh}"
+      adding(fresh)
+    }
+    :dropped => removing(@lines.remove(at))
+  }
+}
+
+fn last_words(line: Str, count: Int) -> Text { line.words().list().last_items(count).join(" ") }
+
+test "honest releases add up to nothing undeclared, and only a stray declaration isn't found" (
+  turns: Turns,
+) {
+  var drafter = Drafter()
+  for turn in turns { drafter.release(turn) }
+
+  found = of_history(first_draft, drafter.releases)
+  expect found.changes.all(change => not change.is_undeclared)
+  strays = turns.count(turn => turn.has_stray_declaration)
+  expect found.remarks == List<Text>.filled(strays, "Declared, but not found: “Terms” is added.")
+}
+
+test "new wording from one silent release is undeclared among honest ones" (
+  turns: Turns,
+  pick: u8,
+) {
+  var drafter = Drafter()
+  for turn in turns { drafter.release(turn) }
+
+  silent = pick % turns.size
+  drafter.releases[silent].1.clear()
+  for change in of_history(first_draft, drafter.releases).changes {
+    if change.edits.any(made => text_in(made).contains("sum{silent}")) {
+      expect change.is_undeclared
+    }
+  }
+}
+
+test "honest releases are declared, even if they have more declarations than one account checks" {
+  texts = List.filled_by(6, turn => List.filled_by(500, n => "Lot{n} is sum{n}x{turn}.").join("\n"))
+  found = of_history(
+    texts[0],
+    List.filled_by(
+      5,
+      turn => (
+        copy texts[turn + 1],
+        List.filled_by(500, n => replacing("sum{n}x{turn}", "sum{n}x{turn + 1}")),
+      ),
+    ),
+  )
+  expect found.script()[0] == "500 changes, none undeclared." and found.remarks == []
+}
+
 test "a declaration stays with the place that its own release changed" {
   terms = "1. Pay in 30 days.\n2. Cure in 30 days."
   found = of_history(terms, [
