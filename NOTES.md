@@ -9,9 +9,6 @@
 - **Is "Pay $100 / Pay $200" becoming "Pay $200 / Pay $300" two new figures, or a clause that moved up
   unchanged?** The texts fit both. It's heard as two new figures, by rule 9, unless the sender declared
   the other reading or one unchanged wording passed another.
-- **Should honest releases always add up to a declared change?** A clause that's added in one unread
-  release and edited in the next is called undeclared, though each step was declared. The alternative is
-  to trust the tracing of words alone, which is tested but not proved.
 - **Is it right to call everything undeclared when there are too many releases to follow?** That's past
   51 small ones, or 5 of the largest. The alternative is to trust their declarations, with a warning.
 - **Should disguised wording be refused?** "Seller" with a Cyrillic "е", or "Net Price" with an invisible
@@ -31,8 +28,8 @@
 2. I'm told that a replacement happened everywhere only when no occurrence was left alone, in the
    singular or in a regular plural.
 3. The other side never sees my comments, or wording that I haven't released.
-4. An edit that the other side didn't admit to is called undeclared. A declaration counts only for its
-   own release.
+4. An edit that the other side didn't admit to is called undeclared, whatever their other releases
+   declared. A declaration counts only for its own release.
 5. I hear changed amounts, dates, negations and undeclared edits before anything else, even right after
    a list of references.
 6. A release never changes, and only the contract's two sides can see it.
@@ -41,6 +38,8 @@
 8. A number with a currency, a percent or a unit of time is never taken for a reference.
 9. When like clauses keep their order and each gets a new figure, I hear each one's own old and new
    figure, even if the new figure used to be its neighbor's. README.md says which clauses are alike.
+10. When the other side declared every edit in every release that an account follows, nothing in it is
+    called undeclared.
 
 ## Other rules
 - Each side is one account.
@@ -51,17 +50,19 @@
 - A release that changes nothing is refused, as is one after the other side has left.
 - A release is refused if a declaration quotes old wording that isn't in the latest version, or new
   wording that isn't in the draft. One that quotes truly but fits no change is read out as not found.
-- Declarations count from every release that the account spans. A to B and then B to C cover A to C,
-  if B is quoted alike in both and the second is in a later release. So B to A takes back A to B, and a
-  removal and an addition of the same words cancel. Two that each cover an edit aren't joined. Where
-  unrelated ones are joined by mistake, a declared edit is called undeclared. A clause that's added and
-  then edited has to be declared again whole, along with the edit.
+- If one of an account's releases made an undeclared edit, the others' declarations have to fit the
+  first and last texts. A to B and then B to C cover A to C, if B is quoted alike in both and the second
+  is in a later release. So B to A takes back A to B, and a removal and an addition of the same words
+  cancel. Two that each cover an edit aren't joined. Where unrelated ones are joined by mistake, a
+  declared edit is called undeclared, and so is a clause that was added and then edited.
 - Clauses that differ by more than 300 words all count as equally far apart.
 - Clauses that are renumbered by the same step are one change, which is undeclared if any of them is.
   It names the first, the last, and each other one whose neighbors in the run don't count straight
   through it.
-- An account checks at most the latest 2,000 declarations and 2 MB of them, with a bound on the work.
-  Past that, changes stay undeclared and the account says so.
+- An account finds out whether every release declared all its edits if they have at most 5 MB of
+  declarations in all. If they have more, or one didn't, it checks at most the latest 2,000 declarations
+  and 2 MB of them. Either way the work is bounded. Past that, changes stay undeclared and the account
+  says so.
 - Wording that one release changed silently stays undeclared in every account that spans that release,
   even if a later one owns up to it, or changes it again with a declaration. If one of several identical
   clauses came or went silently, all that did so are called undeclared.

@@ -158,11 +158,19 @@ some of the words around it too.
 | `renumber` | | Every change to a clause's number |
 
 **A declaration counts only for its own release.** An account of several releases compares their first
-and last texts, and also follows each word through those between. A change is undeclared if any release
-had a part in it without declaring that, whatever the others declared. An account can follow 50 texts
-between its first and last, and 2 MB of them. Past that, it calls every edit undeclared, and says why. To
-hear each release by itself, ask for `/contracts/:id/changes/spoken?from=1&to=2`, then `?from=2&to=3`,
-and so on.
+and last texts, and also each release with the text just before it.
+
+- If every release declared all its edits, nothing is undeclared, however they add up. "Declared, but
+  not found" is then said only of a declaration that fitted nothing in its own release. A release after
+  an empty text has to declare its clauses for this, though by itself it's only announced.
+- Otherwise each word is followed through the releases, and a change is undeclared if any release had a
+  part in it without declaring that, whatever the others declared. An honest correction in such an
+  account can be called undeclared too, as when a clause is added and then edited.
+
+An account can follow 50 texts between its first and last, and 2 MB of them, which is 51 small releases
+or 5 of the largest. Past that, it calls every edit undeclared, and says why. It also says so if there
+was too much declared to check, which NOTES.md puts in numbers. To hear each release by itself, ask for
+`/contracts/:id/changes/spoken?from=1&to=2`, then `?from=2&to=3`, and so on.
 
 ### Applying the edits
 
@@ -184,8 +192,8 @@ Split the earlier text at each `\n`. Lines and UTF-8 bytes count from 0. Take al
   plural, and there was room to search. NOTES.md gives that limit, and the two exceptions. The proof
   starts from the clauses' words and the places that the comparison found. Splitting the text, ignoring
   case and typography, and finding those places are only tested, as is that ordinary texts leave room.
-- **Undeclared.** Unless the earlier text is empty, a change is called undeclared if any of its edits,
-  other than those of spacing, has no declaration behind it:
+- **Undeclared.** Unless the earlier text is empty or the releases were found honest, a change is called
+  undeclared if any of its edits, other than those of spacing, has no declaration behind it:
   - A rewording needs one whose old and new words are at that place, with nothing else changed between
     their edges and the rewording's, or else both versions of its clause quoted whole.
   - A new or removed clause has to be quoted whole, and a moved one by its start.
@@ -195,6 +203,9 @@ Split the earlier text at each `\n`. Lines and UTF-8 bytes count from 0. Take al
   The proof starts from the differences that the comparison found, which of them it took for new
   numbers, and the words of each declaration. No declaration covers a difference that was traced to a
   release's silent edit, but the tracing is only tested.
+- **Honest releases.** Several releases are found honest only if each one's own declarations stand behind
+  every difference from the text just before it, in the ways above. Nothing in their account is then
+  called undeclared. That all honest releases are found so is only tested, as are the remarks on them.
 - **Privacy.** Saving, changing or deleting a draft or a comment makes no difference to another member's
   reply or refusal on any route under /contracts, or to what their writes store. The exception is their
   list of comments: it's proved to ignore drafts and to hold only their own comments, but its paging is

@@ -206,6 +206,23 @@ test "honest releases are declared, even if they have more declarations than one
   expect found.script()[0] == "500 changes, none undeclared." and found.remarks == []
 }
 
+test "past 5 MB of declarations, honest releases are checked as any others, and the account says so" {
+  (size, is_checked) = each((499_000, true), (501_000, false))
+  declared = [adding(shipping), removing("x".repeat(size))]
+  found = of_history(
+    payment,
+    List.filled_by(10, at => ("{payment}\n{shipping}{" ".repeat(at)}", copy declared[..])),
+  )
+  expect found.changes[0].is_undeclared != is_checked
+  expect found.remarks.has(unchecked_remark) != is_checked
+}
+
+test "releases that only change spacing are honest, even if their sum is read as more" {
+  found =
+    of_history("3 (b) Pay\n3(c) Pay", [("3 (b) Pay\n3 (c) Pay", []), ("3(b) Pay\n3 (c) Pay", [])])
+  expect found.changes.all(change => not change.is_undeclared)
+}
+
 test "a declaration stays with the place that its own release changed" {
   terms = "1. Pay in 30 days.\n2. Cure in 30 days."
   found = of_history(terms, [

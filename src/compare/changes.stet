@@ -29,7 +29,9 @@ pub fn describe(found: Comparison, folds: [Fold]) -> List<Change> {
   }
 
   claim if every fold in folds { folding.are_among(fold.places, found.rewordings) } {
-    every change in result { hides_nothing(change, found) }
+    every change in result {
+      hides_nothing(change, found) and not (found.is_all_declared() and change.is_undeclared)
+    }
   }
 
   var all = folds.map(it => reworded(it))

@@ -71,10 +71,30 @@ pub spec fn Comparison.has_declared(self, made: Edit) -> Bool {
     or (any it in @moves { it.is_declared and it.is_moved_by(made) })
 }
 
+pub fn Comparison.is_all_declared(self) -> Bool {
+  @rewordings.all(it => it.is_declared)
+    and @added.all(it => it.is_declared)
+    and @removed.all(it => it.is_declared)
+    and @moves.all(it => it.is_declared)
+}
+
+pub fn Comparison.declare_all(edit self) {
+  claim @is_all_declared()
+
+  for edit it in @rewordings { it.is_declared = true }
+  for edit it in @added { it.is_declared = true }
+  for edit it in @removed { it.is_declared = true }
+  for edit it in @moves { it.is_declared = true }
+}
+
 pub data Version { lines: List<Str>, clauses: List<Clause> }
 
 pub fn Version.new(text: Str) -> Version {
   Version { lines: text.split('\n').list(), clauses: clauses.read(text) }
+}
+
+pub fn Version.has_words_of(self, other: Version) -> Bool {
+  @clauses.map(it => words.phrase(it.words)) == other.clauses.map(it => words.phrase(it.words))
 }
 
 // What the sender declared. Where a difference can be described in several ways, this picks theirs.

@@ -14,6 +14,9 @@ const max_checked = 2_000
 const max_checked_bytes = 2_000_000
 pub const max_word_comparisons = 100_000_000
 
+// This is enough for all the releases that an account follows to quote both their texts whole.
+const max_bytes_by_release = 5_000_000
+
 pub type Wording = Text
   where not it.has('\n') and not words.pieces(it).is_empty(), "must be some words from one clause"
 
@@ -107,6 +110,11 @@ pub fn checkable(declared: [Statement]) -> [Statement] {
   declared.last_items(count)
 }
 
+// Whether there's room to check each release against all of its own declarations.
+pub fn can_check_each_release(declared: [Statement]) -> Bool {
+  declared.sum(it => it.declaration.size()) <= max_bytes_by_release
+}
+
 pub fn hints(declared: [Statement], released: [Clause]) -> Hints {
   from declared
 
@@ -121,7 +129,9 @@ fn opened_by(openings: [Opening], version: [Clause]) -> List<Bool> {
   if openings.is_empty() { return is_opened }
 
   index = Beginnings(version.map(clause => marking.wordings(clause)))
+  var seen = Set<Text>()
   for opening in openings {
+    if not seen.add(words.phrase(opening.words)) { continue }
     for at in index.find(opening.words) { is_opened[at] = true }
   }
 
@@ -180,6 +190,13 @@ pub spec fn account_for(declared: [Statement], found: Comparison, made: Edit) ->
     })
 }
 
+pub spec fn account_for_all(declared: [Statement], found: Comparison) -> Bool {
+  (every at in 0..found.rewordings.size { declare_rewording(declared, found.rewordings, at) })
+    and (every it in found.added { declare_adding(declared, it.clause) })
+    and (every it in found.removed { declare_removing(declared, it.clause) })
+    and (every it in found.moves { admit_moving(moves(declared), it.before, it.after) })
+}
+
 // Marks the differences that were declared. `declared` may span several releases, oldest first.
 // If the effort runs out, the rest stay undeclared.
 pub fn mark(edit found: Comparison, declared: [Statement], edit effort: Effort) -> Unfound {
@@ -188,6 +205,7 @@ pub fn mark(edit found: Comparison, declared: [Statement], edit effort: Effort) 
     if found.has_declared(made) { account_for(declared, old found, made) }
   }
 
+  claim if found.is_all_declared() { account_for_all(declared, old found) }
   claim found.spacing == old found.spacing
 
   (marks, unfound) = settle(found, declared, edit effort)
