@@ -374,6 +374,37 @@ test "a side can hear its draft before it releases it" with scenarios {
   })
 }
 
+fn preview(side: TestClient, contract: Str) -> Reply {
+  side.post("{contract}/draft/preview", `{"declared":[]}`)
+}
+
+test "a draft with a disguised word can be saved, but not previewed or released" with scenarios {
+  with_server(() => {
+    (ann, bo) = (sign_up("ann"), sign_up("bo"))
+    sale = open(ann, bo)
+    for latest in 0..2 {
+      for (written, quoted) in [
+        ("S\u{435}ller", "“S\u{435}ller”"),
+        ("Net\u{200b}Price", "“Net(invisible character)Price”"),
+        ("Net\u{3164}Price", "“Net(invisible character)Price”"),
+      ] {
+        saved =
+          save_draft(ann, sale, "1. Seller ships.\n2. Seller insures.\n3. {written} pays tax.")
+        expect saved.status() == 200
+        for reply in [preview(ann, sale), release_revision(ann, sale, saved.int_at("revision"))] {
+          expect reply.status() == 422 and reply.text_at("error") == "disguised"
+          expect reply.text_at("message").starts_with("clause 3, {quoted}: is disguised")
+        }
+
+        expect bo.get(sale).int_at("latest") == latest
+      }
+
+      honest = "{latest}. Продавец ships 5 μg of TNFα to the Café of Sel\u{ad}ler."
+      expect release(ann, sale, honest).status() == 201 and preview(ann, sale).status() == 200
+    }
+  })
+}
+
 // A customer is a member, who negotiates with a partner of their own.
 fn set_up_customer(name: Str) -> Customer {
   (owner, partner, spare) = (sign_up(name), sign_up("{name}-partner"), log_in(name))
