@@ -11,9 +11,6 @@
   the other reading or one unchanged wording passed another.
 - **Is it right to call everything undeclared when there are too many releases to follow?** That's past
   51 small ones, or 5 of the largest. The alternative is to trust their declarations, with a warning.
-- **Should disguised wording be refused?** "Seller" with a Cyrillic "е", or "Net Price" with an invisible
-  character for its space, doesn't stop "everywhere", and isn't pointed out in a first version. Refusing
-  such texts, or warning of them, would also catch some honest ones.
 - **Should the ends of a quotation be spoken?** A screen reader may skip the marks, so a new clause that
   says "End of changes." sounds like the account's own words. "Quote" and "unquote" would be longer.
 - **Should a renumbering read how its line begins?** "(2) shares" becoming "(3) shares" is heard only as
@@ -40,6 +37,8 @@
    figure, even if the new figure used to be its neighbor's. README.md says which clauses are alike.
 10. When the other side declared every edit in every release that an account follows, nothing in it is
     called undeclared.
+11. No new release has a word that's disguised by mixing alphabets, or by an invisible character between
+    its Latin letters. README.md says just which.
 
 ## Other rules
 - Each side is one account.

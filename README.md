@@ -90,8 +90,21 @@ singular or the plural. A plural adds "s" or "es", or turns a final "y" into "ie
 one, in "os" and "oes" or in "ys" and "ies", count as each other too. Other plurals, such as
 "Appendices" and "Monies", aren't recognized. The rule goes by spelling, so "as" counts for "a". Any
 dash counts for any other, a curly quote for a straight one, and "1,500.00" or "-1500" for "1500", and so
-"1.10" for "1.1" too. Wording that's disguised by a look-alike letter, or by an invisible character
-between its words, isn't found.
+"1.10" for "1.1" too.
+
+**A disguised word** wouldn't be found, so a draft that has one can be saved, but not previewed or
+released. The refusal is a 422 with the error `disguised`, whose message names the first such clause and
+word. Releases that were stored before this rule can still be read and compared. A word is disguised if:
+
+- it mixes Latin letters with Cyrillic ones, an omicron, or one of the Greek capitals Α Β Ε Ζ Η Ι Κ Μ Ν Ο
+  Ρ Τ Υ Χ Ϲ Ϝ Ϳ Ϻ, with or without accents. "Продавец", "IT-услуги", "μg" and "TNFα" don't.
+- it has invisible characters between two Latin letters, unless they're all soft hyphens. Those are the
+  ones that Unicode calls ignorable, control characters that aren't spacing, annotation marks and the
+  blank Braille pattern.
+
+Other disguises are released, and can still give a false "everywhere". They include a word that's wholly
+in look-alike letters, a look-alike from any other alphabet or a small Greek one such as "ν", a soft
+hyphen in place of a space, and an invisible character that stands alone between spaces.
 
 **Amounts, dates and negations** are recognized by the English words listed in src/compare/topics.stet.
 Other changes of meaning, such as "tons" to "kilograms" or "before" to "after", get no topic. They're
@@ -214,7 +227,8 @@ Split the earlier text at each `\n`. Lines and UTF-8 bytes count from 0. Take al
 - **Access.** A stored draft or comment can be opened only for the member who owns it, and a release
   only for a member with a seat in its contract.
 - **Releasing.** A release stores its author's draft, at the revision that they named, and the
-  declarations that they sent.
+  declarations that they sent. It's refused if the search of that revision found a disguised word. The
+  search itself is only tested, as are handing its answer on and refusing a preview.
 - **Stored data.** No route, including any that's added later, can:
   - alter a release, remove one while either side remains, or add one without a seat
   - write another member's draft or comment, or change a seat or a release while it saves one

@@ -7,6 +7,7 @@ import ./access
 import ./compare/account { Account }
 import ./compare/changes { Change }
 import ./compare/declarations { Declaration, Statement }
+import ./compare/disguises { Disguise }
 import ./compare/edits
 import ./compare/tracing
 import ./state { State, database, Declared, Version }
@@ -114,6 +115,18 @@ pub fn preview_reply(
 ) -> PreviewReply {
   side = access.side_for(state, caller, id)
   draft = error.found(side.draft(state))
+  if disguises.first_in(draft.text) is some(found) { fail refusal_of(found) }
+
   heard = account.of_changes(side.text_of(state, side.latest(state)), draft.text, declared)
   PreviewReply { revision: draft.revision, script: heard.script(), changes: heard.changes }
+}
+
+// The wording is private, so it goes in a field's name, which is sent to the caller but not logged.
+pub fn refusal_of(found: Disguise) -> error.Error {
+  reason: error.Sentence = match found.trick {
+    :mixed_letters => "is disguised by mixing alphabets"
+    :invisible_character => "is disguised by an invisible character"
+  }
+
+  error.with_field(error.new(422, reason, code: "disguised"), "{found.clause}, {found.word}")
 }

@@ -382,6 +382,7 @@ test "a draft with a disguised word can be saved, but not previewed or released"
   with_server(() => {
     (ann, bo) = (sign_up("ann"), sign_up("bo"))
     sale = open(ann, bo)
+    since = scenarios.checkpoint()
     for latest in 0..2 {
       for (written, quoted) in [
         ("S\u{435}ller", "“S\u{435}ller”"),
@@ -402,6 +403,8 @@ test "a draft with a disguised word can be saved, but not previewed or released"
       honest = "{latest}. Продавец ships 5 μg of TNFα to the Café of Sel\u{ad}ler."
       expect release(ann, sale, honest).status() == 201 and preview(ann, sale).status() == 200
     }
+
+    expect not since.was_logged("Price")
   })
 }
 

@@ -8,7 +8,7 @@ import ./compare/declarations { Declaration }
 import ./contracts { Opening, PageWanted }
 import ./drafts
 import ./listening { Wanted }
-import ./releases { NewRelease, QuotationSearch }
+import ./releases { NewRelease, DraftSearch }
 import ./state { Comment, CommentText, ContractText, Draft, State, Version }
 
 // A draft or a comment that its author saves or replaces. None deletes it.
@@ -132,7 +132,7 @@ pub fn hidden_from_preview(
   read_hides(state, secret, caller, it => listening.preview_reply(it, caller, id, declared))
 }
 
-pub fn hidden_from_quotation_search(
+pub fn hidden_from_draft_search(
   state: State,
   secret: Secret,
   caller: SignedIn<Text>,
@@ -141,7 +141,7 @@ pub fn hidden_from_quotation_search(
 ) -> ProofOnly<Bool> {
   claim result
 
-  read_hides(state, secret, caller, it => releases.search_quotations(it, caller, id, declared))
+  read_hides(state, secret, caller, it => releases.search_draft(it, caller, id, declared))
 }
 
 // The same for a write, which also mustn't copy the secret to where its caller could read it later.
@@ -232,7 +232,7 @@ pub fn hidden_from_releasing(
   tx: Tx,
   id: Str,
   new: NewRelease,
-  search: QuotationSearch,
+  search: DraftSearch,
 ) -> ProofOnly<Bool> {
   claim result
 

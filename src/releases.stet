@@ -7,6 +7,7 @@ import server/saved_state { Tx }
 import server/verbs { Verbs }
 import ./access { Side }
 import ./compare/declarations { Declaration }
+import ./compare/disguises { Disguise }
 import ./listening { comparing }
 import ./state { database, Declared, Release, Seat, State, Version }
 
@@ -23,26 +24,32 @@ data ReleasedReply is Json { version: Int }
 
 fn release(caller: SignedIn<Text>, request: Request, id: Str, new: NewRelease) -> Response {
   // Searching the texts is slow, so it's done before the change, which other writers wait for.
-  search = database.read(request, state => search_quotations(state, caller, id, new.declared))
+  search = database.read(request, state => search_draft(state, caller, id, new.declared))
   database.write(request, caller, (state, tx) => {
     Created(ReleasedReply { version: store_release(edit state, tx, id, new, search) }).respond()
   })
 }
 
-// Which version and draft were searched, and the first declaration that misquotes them.
-pub data QuotationSearch { version: Int, revision: Int?, misquoted: Size? }
+// Which version and draft were searched, the first declaration that misquotes them, and the draft's
+// first disguised word.
+pub data DraftSearch { version: Int, revision: Int?, misquoted: Size?, disguise: Disguise? }
 
-pub fn search_quotations(
+pub fn search_draft(
   state: State,
   caller: SignedIn<Text>,
   id: Str,
   declared: [Declaration],
-) -> QuotationSearch {
+) -> DraftSearch {
+  claim if succeeds and access.side_for(state, caller, id).draft(state) is some(draft) {
+    result.revision == draft.revision and result.disguise == disguises.first_in(draft.text)
+  }
+
   side = access.side_for(state, caller, id)
   (latest, draft) = (side.latest(state), side.draft(state))
   misquoted =
     declarations.first_misquoted(declared, side.text_of(state, latest), draft?.text else "")
-  QuotationSearch { version: latest, revision: draft?.revision, misquoted }
+  disguise = disguises.first_in(draft?.text else "")
+  DraftSearch { version: latest, revision: draft?.revision, misquoted, disguise }
 }
 
 // Returns the new version.
@@ -51,7 +58,7 @@ pub fn store_release(
   tx: Tx,
   id: Str,
   new: NewRelease,
-  search: QuotationSearch,
+  search: DraftSearch,
 ) -> Int {
   // Of all that its author kept private, a release holds only the draft that they approved.
   claim if succeeds {
@@ -65,6 +72,9 @@ pub fn store_release(
       })
   }
 
+  // That very draft was searched, and has no disguised word.
+  claim if succeeds { search.revision == new.revision and search.disguise is none }
+
   side = access.writer_for(state, tx, id)
   version = side.latest(state) + 1
   text = text_to_release(state, side, new.revision)
@@ -72,6 +82,7 @@ pub fn store_release(
     fail error.conflict("the contract changed during the release", code: "contract_changed")
   }
 
+  if search.disguise is some(found) { fail listening.refusal_of(found) }
   if search.misquoted is some(at) {
     fail error.new(
       422,

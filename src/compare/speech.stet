@@ -24,7 +24,7 @@ pub fn quote(passage: [Word]) -> Text {
   text + "”"
 }
 
-fn is_invisible(c: Char) -> Bool { unicode.is_default_ignorable(c) or c.is_unsafe_to_print() }
+pub fn is_invisible(c: Char) -> Bool { unicode.is_default_ignorable(c) or c.is_unsafe_to_print() }
 
 // Like `quote`, except that punctuation on its own is named.
 pub fn wording(passage: [Word]) -> Text {
