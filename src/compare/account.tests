@@ -362,6 +362,37 @@ test "a change within a family of words has that family's topic" {
   }
 }
 
+test "a changed unit is an amount, and the same word elsewhere isn't" {
+  terms = """
+    1. Seller ships by rail.
+    2. Seller delivers 500 tons.
+    3. The price is $40 per ton.
+    4. The store has 900 square feet.
+    5. Seller sweeps the yard.
+    """
+  var released = copy terms, declared = List<Declaration>()
+  for (before, after) in [
+    ("rail", "air"),
+    ("tons", "kilograms"),
+    ("ton", "kilogram"),
+    ("feet", "meters"),
+    ("yard", "dock"),
+  ] {
+    released = released.replace(before, after)
+    declared.push(replacing(before, after))
+  }
+
+  expect headlines(terms, released, declared) == [
+    "5 changes, none undeclared.",
+    "Change 1. Amount. In clause 2, “tons” becomes “kilograms”.",
+    "Change 2. Amount. In clause 3, “ton” becomes “kilogram”.",
+    "Change 3. Amount. In clause 4, “feet” becomes “meters”.",
+    "Change 4. In clause 1, “rail” becomes “air”.",
+    "Change 5. In clause 5, “yard” becomes “dock”.",
+    "End of changes.",
+  ]
+}
+
 test "a negation isn't lost by declaring it as a removal and an addition" {
   declared = [
     Declaration.remove(Quotation { text: "limited" }),
