@@ -393,6 +393,60 @@ test "a changed unit is an amount, and the same word elsewhere isn't" {
   ]
 }
 
+// Every unit that README.md lists.
+fn measuring_units() -> List<Text> {
+  names = """
+    microgram milligram gram gramme kilogram kilogramme kilo tonne ton ounce hundredweight carat
+    millimeter centimeter meter kilometer millimetre centimetre metre kilometre yard mile acre hectare
+    milliliter centiliter liter hectoliter kiloliter millilitre centilitre litre hectolitre kilolitre
+    pint quart gallon barrel bushel lb kg yd gal bbl
+    """
+  others = "inch inches foot feet μg mcg mg g t mt oz cwt mm cm m km ft mi sqft sqm ac ha ml cl l hl cc pt qt bu"
+  names.words().list().flat_map(name => [copy name, "{name}s"]) + others.words().map(it => copy it)
+}
+
+// What comes before a unit, and whether that makes it a measure.
+table Lead    | text: Str                  | measures: Bool {
+  figure      | "Ship 500 "                | true
+  decimal     | "Ship 1,000.5 "            | true
+  in_words    | "Ship five hundred "       | true
+  both_ways   | "Ship five (5) "           | true
+  hyphenated  | "Ship a 500-"              | true
+  line_start  | "500 "                     | true
+  per         | "Pay $40 per "             | true
+  shouted_per | "PAY $40 PER "             | true
+  slash       | "Pay $40/"                 | true
+  after_list  | "Under Sections 2, 3, 50 " | true
+  article     | "Sweep the "               | false
+  label       | "5. "                      | false
+  sentence    | "Sweep lot 5. "            | false
+  apart       | "Sweep 5 of the "          | false
+}
+
+type Modifier = square | cubic | metric | sq | cu
+
+test "any change to a unit is an amount just when it follows a number or per" (
+  lead: Lead,
+  modifiers: (Modifier?, Modifier?),
+  is_shouted: Bool,
+) {
+  (old_start, new_start) =
+    (modifiers.0.map(it => "{it.name} "), modifiers.1.map(it => "{it.name} "))
+  expected: List<Topic> = if lead.measures { [:amount] } else { [] }
+  for unit in measuring_units() {
+    written = if is_shouted { unit.upper_ascii() } else { copy unit }
+    before = "{old_start else ""}{written}"
+    for after in ["{new_start else ""}{written}", "{old_start else ""}boxes"] {
+      (one, other) = ("{lead.text}{before} of it", "{lead.text}{after} of it")
+      for (earlier, released) in [(one, other), (other, one)] {
+        for change in of_changes(earlier, released, []).changes {
+          expect (earlier, released, change.topics) == (earlier, released, expected)
+        }
+      }
+    }
+  }
+}
+
 test "a negation isn't lost by declaring it as a removal and an addition" {
   declared = [
     Declaration.remove(Quotation { text: "limited" }),
