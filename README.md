@@ -107,8 +107,25 @@ in look-alike letters, a look-alike from any other alphabet or a small Greek one
 hyphen in place of a space, and an invisible character that stands alone between spaces.
 
 **Amounts, dates and negations** are recognized by the English words listed in src/compare/topics.stet.
-Other changes of meaning, such as "tons" to "kilograms" or "before" to "after", get no topic. They're
-still read out, and have to be declared.
+Other changes of meaning, such as "before" to "after", get no topic. They're still read out, and have to
+be declared.
+
+**A changed unit** is an amount when the unit follows a number or "per". A hyphen, a slash or a closing
+bracket may come between, as in "500-ton", "$40/ton" or "five (5) tons". These count, in any case, in the
+singular or the plural, and spelled with "-re" or "-mme" too:
+
+| | Units | Short forms |
+|-|-|-|
+| Weight | microgram, milligram, gram, kilogram, kilo, tonne, ton, ounce, pound, hundredweight, carat | μg, mcg, mg, g, kg(s), t, mt, oz, lb(s), cwt |
+| Length | millimeter, centimeter, meter, kilometer, inch, foot, yard, mile | mm, cm, m, km, ft, yd(s), mi |
+| Area | acre, hectare | ac, ha, sqft, sqm |
+| Volume | milliliter, centiliter, liter, hectoliter, kiloliter, pint, quart, gallon, barrel, bushel | ml, cl, l, hl, cc, pt, qt, gal(s), bbl(s), bu |
+
+"Square", "sq", "cubic", "cu", "metric", "fluid", "fl", "short", "long", "troy", "imperial", "nautical" and
+"linear" are part of the unit that they come before. Any other word in between hides it, as in "500 net
+tons", and "in" isn't read as inches. A capitalized singular after a clause's number or a reference is a
+title, as in "3.2 Yard Rules". A unit doesn't stop its number from being a reference, so a change to the
+500 in "Schedule 500 tons" gets no topic. "Pound" is a currency too, so it's an amount anywhere.
 
 **A sub-clause** is named by its whole path, as in "clause 4(a)(i)(A)". A bracketed label is a small or
 capital letter, a small or capital Roman numeral, or a number. A kind that isn't in the path goes a

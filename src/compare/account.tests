@@ -447,6 +447,27 @@ test "any change to a unit is an amount just when it follows a number or per" (
   }
 }
 
+// The topics of the first change, when `before` becomes `after` in clause 3.
+fn topics_in(line: Str, before: Str, after: Str) -> List<Topic> {
+  terms = "3.1 Terms\n{line}"
+  of_changes(terms, terms.replace(before, after), []).changes[0].topics
+}
+
+test topics_in {
+  "Let 900 sq. ft. of it", "ft", "m"             => [:amount]
+  "Let a 900-square-foot store", "foot", "meter" => [:amount]
+  "Ship 12 fluid ounces", "fluid ", ""           => [:amount]
+  "Ship 500 square tiles", "square", "round"     => []
+  "Ship 5 in all", "in", "of"                    => []
+  "3.2 Yard Rules", "Yard", "Dock"               => []
+  "(1) Yard means the lot", "Yard", "Dock"       => []
+  "See Exhibit 2 Meter Plan", "Meter", "Pipe"    => []
+  "3.2 Acres are sold", "Acres", "Hectares"      => [:amount]
+  "Schedule 500 tons", "tons", "kilograms"       => [:amount]
+  "Schedule 500 tons", "500", "600"              => []
+  "Sections 2, 4, 500 tons", "500", "600"        => []
+}
+
 test "a negation isn't lost by declaring it as a removal and an addition" {
   declared = [
     Declaration.remove(Quotation { text: "limited" }),

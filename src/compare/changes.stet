@@ -167,7 +167,13 @@ fn topics_in(lone: LoneClause) -> List<Topic> {
 }
 
 fn passage(clause: Clause, start: Int, end: Int) -> Passage {
-  Passage { clause: clause.words, listed_references: clause.listed_references, start, end }
+  Passage {
+    clause: clause.words,
+    listed_references: clause.listed_references,
+    start,
+    end,
+    label_size: clause.label_size,
+  }
 }
 
 // A whole clause is read in full, since a shortened one could hide what matters.

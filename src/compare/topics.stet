@@ -28,6 +28,25 @@ const unit_words = word_set("""
   inr mxn hkd sgd nzd brl krw sek nok dkk zar
   """)
 
+// Units of weight, length, area and volume. Many are ordinary words too, so they count only after a
+// number or "per". "In" is too ordinary even there.
+const physical_units = with_plurals("""
+  microgram milligram gram gramme kilogram kilogramme kilo tonne ton ounce pound hundredweight carat
+  millimeter centimeter meter kilometer millimetre centimetre metre kilometre yard mile acre hectare
+  milliliter centiliter liter hectoliter kiloliter millilitre centilitre litre hectolitre kilolitre
+  pint quart gallon barrel bushel lb kg yd gal bbl
+  """)
+  .union(word_set("""
+    inch inches foot feet μg mcg mg g t mt oz cwt mm cm m km ft mi sqft sqm ac ha ml cl l hl cc pt qt bu
+    """))
+
+const unit_modifiers =
+  word_set("square sq cubic cu metric fluid fl short long troy imperial nautical linear")
+
+fn with_plurals(list: Str) -> Set<Text> {
+  word_set(list).union(Set.of(list.words().map(word => "{word}s")))
+}
+
 const calendar_words = word_set("""
   january february march april june july august september october november december
   jan feb mar apr jun jul aug sep sept oct nov dec
@@ -80,6 +99,7 @@ pub fn of_change(before: Passage, after: Passage, has_opposite: Bool) -> List<To
   for passage in [before, after] {
     for at in passage.start..passage.end {
       if passage.listed_references.has(at) { continue }
+      if is_in_physical_unit(passage, at) { found.add(:amount) }
       if (topic_at(passage.clause, at) else borrowed_topic(passage.clause, at)) is some(topic) {
         found.add(topic)
       }
@@ -91,7 +111,13 @@ pub fn of_change(before: Passage, after: Passage, has_opposite: Bool) -> List<To
 }
 
 // Some of a clause's words. The others are there because they say what a number measures.
-pub data Passage { clause: [Word], listed_references: read Set<Int>, start: Int, end: Int }
+pub data Passage {
+  clause: [Word],
+  listed_references: read Set<Int>,
+  start: Int,
+  end: Int,
+  label_size: Int = 0,
+}
 
 // Returns the plain words that have an opposite among the others, as "unlimited" has in "limited",
 // and "inclusive" in "exclusive".
@@ -146,6 +172,30 @@ fn borrowed_topic(clause: [Word], at: Int) -> Topic? {
   }
 
   if qualifies { topic_at(clause, at + 1) } else { none }
+}
+
+// As the last words are in "500 tons", "five (5) sq. ft.", "$40 per ton" or "$40/metric ton".
+fn is_in_physical_unit(passage: Passage, at: Int) -> Bool {
+  clause = passage.clause
+  var first = at, last = at
+  while last < at + max_words_to_unit and modifies_unit(clause, last) { last += 1 }
+  unit = plain_at(clause, last)
+  if not physical_units.has(unit) { return false }
+
+  while first > at - max_words_to_unit and modifies_unit(clause, first - 1) { first -= 1 }
+  lead = if plain_at(clause, first - 1)[..] is "-" | "/" | ")" { first - 2 } else { first - 1 }
+  if not is_number(plain_at(clause, lead)) { return plain_at(clause, lead) == "per" }
+
+  // "3.2 Yard Rules" and "Exhibit 2 Meter Readings" have titles, but "2.5 Acres" may only look it.
+  is_title = (lead < passage.label_size or is_lone_reference(clause, lead))
+    and words.is_capitalized(clause[first].text)
+    and not (unit.ends_with("s") or unit == "feet")
+  not is_title
+}
+
+fn modifies_unit(clause: [Word], at: Int) -> Bool {
+  word = plain_at(clause, at)
+  unit_modifiers.has(if word[..] is "-" | "." { plain_at(clause, at - 1) } else { word })
 }
 
 // As in "HK$500" or "500 Hong Kong dollars".
