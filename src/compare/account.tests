@@ -997,6 +997,32 @@ test "the (i) after (h) is a letter" {
     == ["Amount. In clause 2(i), “3” becomes “9”. It now reads “air costs $9;”."]
 }
 
+test "a list goes on from (z) to (aa), and can be relettered there" {
+  earlier = """
+    1. Definitions.
+    (y) Yard means the lot.
+    (z) Zone means the area.
+    (aa) Cap means the limit.
+    (bb) Floor means $1.
+    """
+  released = """
+    1. Definitions.
+    (y) Wharf means the dock.
+    (z) Yard means the lot.
+    (aa) Zone means the area.
+    (bb) Cap means the limit.
+    (cc) Floor means $2.
+    """
+  declared = [adding("(y) Wharf means the dock."), replacing("$1", "$2"), :renumber]
+  expect headlines(earlier, released, declared) == [
+    "3 changes, none undeclared.",
+    "Change 1. Amount. In clause 1(cc), “1” becomes “2”.",
+    "Change 2. Clause 1(y) is new. It reads “(y) Wharf means the dock.”",
+    "Change 3. 4 clauses are renumbered in step, from clause 1(y), now clause 1(z), to clause 1(bb), now clause 1(cc).",
+    "End of changes.",
+  ]
+}
+
 // Where each change is said to be, when $10, $11 and $12 become $20, $21 and $22.
 fn where_prices_rise(terms: Str) -> List<Text> {
   heard(terms, terms.replace("$1", "$2"))
