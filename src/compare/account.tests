@@ -1023,6 +1023,34 @@ test "a list goes on from (z) to (aa), and can be relettered there" {
   ]
 }
 
+// The letter at this position in a list that runs from (a) to (zz).
+fn letter_at(at: Int, is_capital: Bool) -> Text {
+  letter = "abcdefghijklmnopqrstuvwxyz"[at % 26..at % 26 + 1].repeat(at / 26 + 1)
+  if is_capital { letter.upper_ascii() } else { letter }
+}
+
+type LetterPosition = Int where 0 <= it < 50
+
+test "a new item anywhere in a long list reletters the rest, as one declared change" (
+  new_at: LetterPosition,
+  is_capital: Bool,
+) {
+  for start in ["", "3", "Section 3"] {
+    var items = List.filled_by(51, at => "Goods{at} of lot{at}"), texts = List<Text>()
+    for _ in 0..2 {
+      lines = List.filled_by(items.size, at => "{start}({letter_at(at, is_capital)}) {items[at]}")
+      texts.push("3. Terms\n{lines.join("\n")}")
+      items.insert(new_at, "No pets.")
+    }
+
+    cited = [new_at, new_at + 1, 50, 51].map(at => "clause 3({letter_at(at, is_capital)})")
+    script = of_changes(texts[0], texts[1], [adding("No pets."), :renumber]).script()
+    expect script[0] == "2 changes, none undeclared."
+    expect script[2]
+      == "Change 2. {51 - new_at} clauses are renumbered in step, from {cited[0]}, now {cited[1]}, to {cited[2]}, now {cited[3]}."
+  }
+}
+
 // Where each change is said to be, when $10, $11 and $12 become $20, $21 and $22.
 fn where_prices_rise(terms: Str) -> List<Text> {
   heard(terms, terms.replace("$1", "$2"))

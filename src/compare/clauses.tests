@@ -1,6 +1,7 @@
 // The labels of each kind of list, in order.
 fn label_lists() -> List<List<Text>> {
-  letters = "a b c d e f g h i j k l m n o p q r s t u v w x y z"
+  alphabet = "a b c d e f g h i j k l m n o p q r s t u v w x y z"
+  letters = "{alphabet} {alphabet.words().map(letter => letter.repeat(2)).join(" ")}"
   numerals = "i ii iii iv v vi vii viii ix x xi xii xiii xiv xv xvi xvii xviii xix xx xxi"
   all: List<Text> = [
     letters,
@@ -13,7 +14,7 @@ fn label_lists() -> List<List<Text>> {
 }
 
 type Choice = Int where 0 <= it < 5
-type Items = Int where 1 <= it <= 25
+type Items = Int where 1 <= it <= 51
 
 // Where a list's first label is, in relation to its parent's.
 type Place = next_line | touching | spaced | after_heading
@@ -52,6 +53,8 @@ test "every sub-clause of an outline has the name that its drafter would cite" (
   (text, names) = outline(steps, wording.text)
   expect read(text).map(clause => clause.name) == names
 }
+
+const letters_before_romans = "hi uv wx hhii wwxx HI UV WX HHII WWXX"
 
 // The text that the steps write, and the name of each of its lines.
 fn outline(steps: [Step], wording: Str) -> (Text, List<Text>) {
@@ -136,7 +139,7 @@ fn outline(steps: [Step], wording: Str) -> (Text, List<Text>) {
       // The rule reads this Roman numeral as a letter, as the next test shows, so the outline ends.
       if style is :label_alone
           and open[open.size - 1].kind is 1 | 3
-          and held.any(it => (it + label)[..] is "hi" | "uv" | "wx" | "HI" | "UV" | "WX") {
+          and held.any(it => letters_before_romans.words().has(it + label)) {
         return (text + wording, names)
       }
 
@@ -175,6 +178,14 @@ test last_name {
   "h I"       => "clause 1(h)(I)"
   "a H I"     => "clause 1(a)(I)"
   "a i A I 1" => "clause 1(a)(i)(A)(I)(1)"
+  "z i A aa"  => "clause 1(aa)"
+  "z aa i ii" => "clause 1(aa)(ii)"
+  "z Z AA"    => "clause 1(z)(AA)"
+  "y aa"      => "paragraph 3 of clause 1"
+  "z bb"      => "paragraph 3 of clause 1"
+  "z AA"      => "paragraph 3 of clause 1"
+  "z aa aa"   => "paragraph 4 of clause 1"
+  "a i ii jj" => "paragraph 5 of clause 1"
 }
 
 test "a path needs no numbered clause above it, and a letter can have a line to itself" {
@@ -204,31 +215,36 @@ fn name_under(lines: Str) -> Text {
 }
 
 test name_under {
-  "2. (a)"                       => "clause 2(a)(II)"
-  "2.1(a)"                       => "clause 2.1(a)(II)"
-  "Section 2.1 (a)"              => "clause 2.1(a)(II)"
-  "2.1 (a) if late"              => "clause 2.1(a)(II)"
-  "2. (a)(i) Fees. (A)(1) Rent"  => "clause 2(a)(i)(A)(1)(II)"
-  "(H)(I) Rent\n(a) Cash"        => "clause 1(H)(II)"
-  "(1) $500 Fee. (a) Rent"       => "clause 1(1)(a)(II)"
-  "2. (b) Rent"                  => "clause 2(II)"
-  "2. (b)(i) Rent"               => "clause 2(II)"
-  "2. Fees. (ii) Rent"           => "clause 2(II)"
-  "(b) Fees. (a) Rent"           => "clause 1(b)(II)"
-  "2. Fees: (a) Rent"            => "clause 2(II)"
-  "2. U.S. Fees. (a) Rent"       => "clause 2(II)"
-  "2. Fees. (a) Rent. (i) Cash"  => "clause 2(a)(II)"
-  "(30) days. (a) Rent"          => "clause 1(II)"
-  "2.5 (two and a half) percent" => "clause 1(II)"
-  "Section 2.1(a) applies."      => "clause 1(II)"
-  "Section 2.1(a)(i) applies."   => "clause 1(II)"
-  "99(b) if late"                => "clause 99(b)(II)"
-  "100(b) Rent"                  => "clause 1(II)"
-  "100.1(b) Rent"                => "clause 100.1(b)(II)"
-  "2.1 (b) Rent"                 => "clause 1(II)"
-  "2(b) (i) Rent"                => "clause 2(b)(i)(II)"
-  "2(b) (ii) Rent"               => "clause 2(b)(II)"
-  "Section 1(b) Rent"            => "clause 1(b)(II)"
-  "Section 1(b) applies."        => "clause 1(II)"
-  "Section 83(b) Election"       => "clause 1(II)"
+  "2. (a)"                              => "clause 2(a)(II)"
+  "2.1(a)"                              => "clause 2.1(a)(II)"
+  "Section 2.1 (a)"                     => "clause 2.1(a)(II)"
+  "2.1 (a) if late"                     => "clause 2.1(a)(II)"
+  "2. (a)(i) Fees. (A)(1) Rent"         => "clause 2(a)(i)(A)(1)(II)"
+  "(H)(I) Rent\n(a) Cash"               => "clause 1(H)(II)"
+  "(1) $500 Fee. (a) Rent"              => "clause 1(1)(a)(II)"
+  "2. (b) Rent"                         => "clause 2(II)"
+  "2. (b)(i) Rent"                      => "clause 2(II)"
+  "2. Fees. (ii) Rent"                  => "clause 2(II)"
+  "(b) Fees. (a) Rent"                  => "clause 1(b)(II)"
+  "2. Fees: (a) Rent"                   => "clause 2(II)"
+  "2. U.S. Fees. (a) Rent"              => "clause 2(II)"
+  "2. Fees. (a) Rent. (i) Cash"         => "clause 2(a)(II)"
+  "(30) days. (a) Rent"                 => "clause 1(II)"
+  "2.5 (two and a half) percent"        => "clause 1(II)"
+  "Section 2.1(a) applies."             => "clause 1(II)"
+  "Section 2.1(a)(i) applies."          => "clause 1(II)"
+  "99(b) if late"                       => "clause 99(b)(II)"
+  "100(b) Rent"                         => "clause 1(II)"
+  "100.1(b) Rent"                       => "clause 100.1(b)(II)"
+  "2.1 (b) Rent"                        => "clause 1(II)"
+  "2(b) (i) Rent"                       => "clause 2(b)(i)(II)"
+  "2(b) (ii) Rent"                      => "clause 2(b)(II)"
+  "Section 1(b) Rent"                   => "clause 1(b)(II)"
+  "Section 1(b) applies."               => "clause 1(II)"
+  "Section 83(b) Election"              => "clause 1(II)"
+  "1(z) Rent\n1(aa) Tax"                => "clause 1(aa)(II)"
+  "1(z) Rent\n1(aa) Tax\n1(aa)(i) Duty" => "clause 1(aa)(i)(II)"
+  "1(z) Rent\n2(aa) Tax"                => "clause 1(z)(II)"
+  "1(z) Rent\n1(z)(aa) Tax"             => "clause 1(z)(II)"
+  "1(1)(z) Rent\n1(2)(aa) Tax"          => "clause 1(2)(II)"
 }
