@@ -15,8 +15,8 @@
   says "End of changes." sounds like the account's own words. "Quote" and "unquote" would be longer.
 - **Should a renumbering read how its line begins?** "(2) shares" becoming "(3) shares" is heard only as
   a renumbering, since both fit the list. Reading each line would show it, and be much longer.
-- **Should more wording be recognized?** The 30 in "Schedule 30 to 60 days" is a reference, and "(aa)"
-  isn't a label. A rule for the first would also catch "extend Section 5 to 60 days".
+- **Should more wording be recognized?** The 30 in "Schedule 30 to 60 days" is a reference. A rule for
+  it would also catch "extend Section 5 to 60 days".
 
 ## What must always hold
 1. The changes that I'm given, applied to the version that I last read, make the released text

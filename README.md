@@ -131,7 +131,13 @@ title, as in "3.2 Yard Rules". A unit doesn't stop its number from being a refer
 capital letter, a small or capital Roman numeral, or a number. A kind that isn't in the path goes a
 level deeper, and one that is replaces that level and ends those below. A numbered clause begins a new
 path. (i), (v) and (x) are letters just when the path holds (h), (u) or (w), and capitals go likewise.
-So a Roman (i) under 1(h) is misnamed "clause 1(i)". "(aa)" isn't recognized as a label.
+So a Roman (i) under 1(h) is misnamed "clause 1(i)".
+
+**A doubled letter** is a label when it's the next after the path's letter: (aa) after (z), (bb) after
+(aa), and so on to (zz). It takes that letter's place, a change to it is a renumbering, and capitals go
+likewise. That goes for "3(aa)" within clause 3 too, and for "3(aa)(i)" under it. (ii), (vv) and (xx) are
+letters just when they're next, so a Roman (ii) under 1(hh) is misnamed "clause 1(ii)". Any other doubled
+letter is wording, and so is "(aaa)". So a list that skips one loses its names from there on.
 
 **A sub-clause can repeat its clause's number.** A line that begins with a number and a bracketed label
 touching it is that sub-clause, as in "clause 3(a)" or "clause 3.2(b)(ii)", with up to five labels. The

@@ -243,10 +243,10 @@ fn step_of(place: Rewording) -> List<Int>? {
   var step = List<Int>()
   for at, word in before {
     (old_parts, new_parts) = (word.text.split('.').list(), after[at].text.split('.').list())
-    if word.text == after[at].text and position(old_parts[0]) is none { continue }
+    if word.text == after[at].text and position(old_parts[0], place.before) is none { continue }
     if old_parts.size != new_parts.size { return none }
     for i, part in old_parts {
-      step.push((try position(new_parts[i])) - (try position(part)))
+      step.push((try position(new_parts[i], place.after)) - (try position(part, place.before)))
     }
   }
 
@@ -254,8 +254,9 @@ fn step_of(place: Rewording) -> List<Int>? {
   step
 }
 
-// The "3" in "3.1", or the "c" in "(c)".
-fn position(part: Str) -> Int? {
+// The "3" in "3.1", or the "c" in "(c)". "(aa)" is one more than "(z)".
+fn position(part: Str, clause: Clause) -> Int? {
+  if clause.doubled_letters.has(part) { return Int(part[0]) + 26 }
   if part.size == 1 and part[0].is_letter() { Int(part[0]) } else { part.to_int() }
 }
 
@@ -320,7 +321,7 @@ fn numbering(clause: Clause) -> (Str, List<Int>)? {
   (parent, label) =
     clause.name.trim_suffix(")").cut_last(if clause.name.ends_with(")") { '(' } else { ' ' })
   var parts = List<Int>()
-  for part in (try label).split('.') { parts.push(try position(part)) }
+  for part in (try label).split('.') { parts.push(try position(part, clause)) }
   (parent, parts)
 }
 

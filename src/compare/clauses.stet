@@ -17,6 +17,9 @@ pub data Clause {
   wording_start: Size,
   name: Text,  // What a listener hears it called.
 
+  // The labels in its path that are letters past (z), which "ii" can be as well as a numeral.
+  doubled_letters: List<Text>,
+
   // Which of the words are the numbers of a list such as "Sections 2 and 5".
   listed_references: Set<Int>,
 }
@@ -41,7 +44,8 @@ pub fn read(text: Str) -> List<Clause> {
     line_words = words.split(line_text)
     if line_words.is_empty() { continue }
 
-    citation = citation_at(line_words, 0) else repeated_heading(line_words, section)
+    citation =
+      citation_at(line_words, 0, section, path) else repeated_heading(line_words, section, path)
     label_size =
       citation?.end else max(label_size_of(line_words), awaited_size(line_words, count, path))
     may_be_quantity = label_size > 0 and is_out_of_place(line_words, count, path)
@@ -85,6 +89,7 @@ pub fn read(text: Str) -> List<Clause> {
       label_size: if may_be_quantity { 0 } else { label_size },
       wording_start,
       name,
+      doubled_letters: path.doubled_letters(),
       listed_references: topics.listed_references(line_words),
     })
   }
@@ -110,15 +115,21 @@ fn bracketed_start(line: [Word]) -> Str? {
 // A number and the labels that touch it, as in "3(a)" or "3.2(b)(i)". They stop at the word `end`.
 data Citation { number: Str, labels: List<Str>, end: Size }
 
-fn citation_at(line: [Word], at: Size) -> Citation? {
+fn citation_at(line: [Word], at: Size, section: Str, path: SubClausePath) -> Citation? {
+  from line
+
   number = (try line.get(at)).text
   if not is_numeral(number) or (number.size > 2 and not number.has('.')) { return none }
 
   var labels = List<Str>(), end: Size = at + 1
   while labels.size < max_cited_labels
       and bracketed_start(line[end..]) is some(label)
-      and line[end - 1].end() == line[end].start
-      and (is_letters(label) or (is_numeral(label) and not is_quantity(line, end + 1))) {
+      and line[end - 1].end() == line[end].start {
+    has_more = bracketed_start(line[end + 3..]) is not none
+    is_label = is_letters(label)
+      or (is_numeral(label) and not is_quantity(line, end + 1))
+      or (number == section and path.expects_cited_letter(labels, label, has_more))
+    if not is_label { break }
     labels.push(label)
     end += 3
   }
@@ -132,16 +143,31 @@ fn is_quantity(line: [Word], at: Size) -> Bool {
 }
 
 // As in "Section 3(b) Seller pays", within clause 3.
-fn repeated_heading(line: [Word], section: Str) -> Citation? {
+fn repeated_heading(line: [Word], section: Str, path: SubClausePath) -> Citation? {
   from line
 
   if not is_heading(line[0].text) { return none }
-  cited = try citation_at(line, 1)
+  cited = try citation_at(line, 1, section, path)
   if cited.number == section and begins_clause(line[cited.end..]) { cited } else { none }
 }
 
 type LabelKind = small_letter | small_roman | capital_letter | capital_roman | number
 data Level { kind: LabelKind, label: Text }
+
+fn Level.is_letter(self) -> Bool { @kind is :small_letter | :capital_letter }
+
+// Whether the word is the doubled letter that comes next, as "aa" does after (z) and "bb" after
+// (aa).
+fn Level.goes_on_to(self, word: Str) -> Bool {
+  if not @is_letter() or word.size != 2 or word[0] != word[1] { return false }
+
+  letter = @label[0]
+  if letter is 'z' | 'Z' {
+    @label.size == 1 and word[0] == letter - ('z' - 'a')
+  } else {
+    @label.size == 2 and word[0] == letter + 1
+  }
+}
 
 // The level that the words begin with, if its label is the first of a list.
 fn list_start(line: [Word]) -> Level? {
@@ -162,6 +188,12 @@ fn list_start(line: [Word]) -> Level? {
 type SubClausePath { levels: List<Level> = [] }
 
 fn SubClausePath.text(self) -> Text { @levels.map(level => "({level.label})").join("") }
+
+fn SubClausePath.doubled_letters(self) -> List<Text> {
+  @levels
+    .filter(level => level.is_letter() and level.label.size == 2)
+    .map(level => copy level.label)
+}
 
 fn SubClausePath.enter(edit self, label: Str) {
   kind = @kind_of(label)
@@ -205,14 +237,28 @@ fn SubClausePath.open_lists(edit self, line: [Word], start: Size) -> Size {
 fn SubClausePath.kind_of(self, label: Str) -> LabelKind {
   if is_numeral(label) { return :number }
 
-  follows_its_letter = label.size == 1
-    and @levels.any(level => level.label.size == 1 and level.label[0] + 1 == label[0])
+  follows_its_letter = @expects_letter(label)
+    or (label.size == 1
+      and @levels.any(level => level.label.size == 1 and level.label[0] + 1 == label[0]))
   is_capital = words.is_capitalized(label)
   if is_roman(label) and not follows_its_letter {
     if is_capital { :capital_roman } else { :small_roman }
   } else {
     if is_capital { :capital_letter } else { :small_letter }
   }
+}
+
+// Whether the word is a doubled letter that would continue the list in the path.
+fn SubClausePath.expects_letter(self, word: Str) -> Bool {
+  @levels.any(level => level.goes_on_to(word))
+}
+
+// The same, after the labels `above` in a path that's written out. That can also repeat the letter
+// if it `has_more` labels, as "3(aa)(i)" does under (aa).
+fn SubClausePath.expects_cited_letter(self, above: [Str], word: Str, has_more: Bool) -> Bool {
+  level = @levels.get(above.size) else return false
+  (level.goes_on_to(word) or (has_more and level.is_letter() and level.label == word))
+    and @levels[..above.size].map(it => it.label[..]) == above
 }
 
 // Whether the word is a number that would begin a list, or continue the one in the path.
@@ -250,9 +296,12 @@ fn label_size_of(line: [Word]) -> Size {
   }
 }
 
-// The next number in a list is a label even in "3.2 Annual Fee", "3.2.1 if late" or "(2) $500".
+// The next number in a list is a label even in "3.2 Annual Fee", "3.2.1 if late" or "(2) $500". So
+// is the next doubled letter.
 fn awaited_size(line: [Word], count: Count, path: SubClausePath) -> Size {
   if bracketed_start(line) is some(label) {
+    if path.expects_letter(label) { return 3 }
+
     is_label = path.expects_number(label)
       and not is_quantity(line, 1)
       and not topics.is_denomination(line, 3)
