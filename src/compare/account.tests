@@ -232,6 +232,16 @@ test "a declaration stays with the place that its own release changed" {
   expect found.changes[0].sentences[1] == "It was declared, except 1 time in clause 1."
 }
 
+test "a word that's slipped in stays undeclared when the next release changes it openly" {
+  terms = "1. Seller is #liable for delay.\n2. Buyer is not liable for tax."
+  script = of_history(terms.replace("#", ""), [
+    (terms.replace("#", "never "), [adding("not")]),
+    (terms.replace("#", "not "), [replacing("never", "not")]),
+  ]).script()
+  expect script[0] == "1 change, 1 undeclared."
+  expect script[1].starts_with("Change 1. Undeclared. Negation. In clause 1, “not” is added.")
+}
+
 test "a renumbering in one release doesn't cover a new number in the next" {
   found =
     of_history("1. Rent\n2. Pets", [("1. Rent\n3. Pets", [:renumber]), ("1. Rent\n4. Pets", [])])
