@@ -242,6 +242,15 @@ test "a word that's slipped in stays undeclared when the next release changes it
   expect script[1].starts_with("Change 1. Undeclared. Negation. In clause 1, “not” is added.")
 }
 
+test "a word that's openly replaced, and then silently cut, is undeclared" {
+  terms = "Seller is # liable."
+  found = of_history(terms.replace("#", "not"), [
+    (terms.replace("#", "never"), [removing("not"), adding("never")]),
+    (terms.replace("# ", ""), []),
+  ])
+  expect found.script()[0] == "1 change, 1 undeclared."
+}
+
 test "a renumbering in one release doesn't cover a new number in the next" {
   found =
     of_history("1. Rent\n2. Pets", [("1. Rent\n3. Pets", [:renumber]), ("1. Rent\n4. Pets", [])])
