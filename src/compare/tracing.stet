@@ -99,13 +99,25 @@ fn Trail.reword(edit self, places: [Rewording]) {
   revised.extend(earlier[done..])
 
   // A word that's cut from new wording is in neither end of the account, so its neighbors show it.
+  // If those aren't new, the first version's words that once stood between them do.
   for cut in cuts {
     for at in max(cut - 1, 0)..min(cut + 1, revised.size) {
       if revised[at].origin is none { revised[at].is_silent = true }
     }
+
+    @lose_between(line, revised.get(cut - 1), revised.get(cut))
   }
 
   @trace_at(line).words = revised
+}
+
+// Takes two neighbors, or none for an edge of the clause.
+fn Trail.lose_between(edit self, line: Size, left: WordTrace?, right: WordTrace?) {
+  origin = @trace_at(line).origin else return
+  edit is_lost = @lost_at(origin)
+  before_gap = if left is some(word) { word.origin else return } else { -1 }
+  after_gap = if right is some(word) { word.origin else return } else { is_lost.size }
+  for at in before_gap + 1..after_gap { is_lost[at] = true }
 }
 
 fn Trail.lose(edit self, line: Size, gone: [WordTrace]) {
