@@ -71,8 +71,9 @@
 - "Everywhere" needs two places or more. The old words stop it if they're still there, even in a new
   clause, or if they were changed another way. A removed clause doesn't stop it. Nor, when only a
   word's case, number or typography was changed, does a place that already has the new wording.
-- A phrase isn't searched for if its rarest word's occurrences, times the old words of all the repeated
-  changes, come to over 200 million. The account then says that the old wording may still appear.
+- A phrase isn't searched for if its rarest word's occurrences in both versions, times the old words of
+  all the repeated changes, come to over 200 million. The account then says that the old wording may
+  still appear. A single word is always searched for.
 - A bracketed number that's alone on its line, or before an amount or a date, begins a sub-clause only
   if it's (1) or the next in its list. So "(2) $500" can, and "(30) days" seldom does.
 - A new or removed clause is read in full, however long. A first version is only announced, as is any

@@ -225,9 +225,10 @@ Split the earlier text at each `\n`. Lines and UTF-8 bytes count from 0. Take al
   starts with "Undeclared" for just those that are. Which changes get a topic is only tested.
 - **Everywhere.** A repeated replacement has `is_everywhere`, and its first sentence says "everywhere",
   just when neither version has the old words outside the replaced places, in the singular or a regular
-  plural, and there was room to search. NOTES.md gives that limit, and the two exceptions. The proof
-  starts from the clauses' words and the places that the comparison found. Splitting the text, ignoring
-  case and typography, and finding those places are only tested, as is that ordinary texts leave room.
+  plural, and the search is within the limit of 200 million. NOTES.md gives that limit, and the two
+  exceptions. The proof starts from the clauses' words and the places that the comparison found.
+  Splitting the text, ignoring case and typography, finding those places and adding up the words of the
+  repeated changes are only tested.
 - **Undeclared.** Unless the earlier text is empty or the releases were found honest, a change is called
   undeclared if any of its edits, other than those of spacing, has no declaration behind it:
   - A rewording needs one whose old and new words are at that place, with nothing else changed between

@@ -809,6 +809,30 @@ test "a phrase that's left across a line break stops it, whatever was declared" 
   expect found[0].sentences[1] == "The old wording still appears in paragraph 2 of clause 2."
 }
 
+fn priced_lots(count: Int) -> Text {
+  List.filled_by(count, at => "{at + 1}. The Net Price of lot {at + 1} is fixed.").join("\n")
+}
+
+test "a phrase that's replaced throughout a long contract is heard as everywhere" {
+  terms = priced_lots(1_200)
+  declared = replacing("Net Price", "Total Fee", everywhere: true)
+  expect of_changes(terms, terms.replace("Net Price", "Total Fee"), [declared]).script()[1]
+    == "Change 1. “Net Price” becomes “Total Fee” everywhere, 1200 times."
+}
+
+// "Net" and "Price" each occur 20,000 times in the two versions, and the repeated changes have
+// 10,000 old words. That makes 200 million. A change that isn't repeated doesn't count.
+test "everywhere is said right up to the limit on the search" {
+  (extra, is_said) = each((0, true), (1, false))
+  long = ",".repeat(9_998 + extra)
+  rest = "\n{"Net or Price ".repeat(9_999)}"
+  earlier = "Buyer pays Net Price now\nSeller gets Net Price late\nRent is {long} due\nTax is {long} owed\nBy rail"
+  released = earlier.replace("Net Price", "Fee").replace(long, "").replace("rail", "air")
+  change = of_changes(earlier + rest, released + rest, []).changes[0]
+  expect change.is_everywhere == is_said
+  expect change.sentences.any(it => it.starts_with("There was too much to search")) != is_said
+}
+
 type Fate = replaced | left | shouted | changed_otherwise
 
 // The model knows what was done to each occurrence, and so what has to be said.

@@ -11,6 +11,9 @@ pub type Concordance {
 }
   claim @keys.size == @texts.size
   claim every at in 0..@keys.size { @places.get(@keys[at]) is some(found) and found.has(at) }
+  claim every key: Text {
+    (@places.get(key)?.size else 0) == @keys.count(it => it == key)
+  }
 
 pub fn Concordance.new(take texts: List<Text>) -> Concordance {
   claim result.texts == old texts
@@ -20,6 +23,9 @@ pub fn Concordance.new(take texts: List<Text>) -> Concordance {
   var places = Map<Text, List<Size>>()
   for at, word in keys {
     invariant every done in 0..at { places.get(keys[done]) is some(found) and found.has(done) }
+    invariant every key: Text {
+      (places.get(key)?.size else 0) == keys[..at].count(it => it == key)
+    }
 
     places.get_or_insert(word, []).push(at)
   }
@@ -81,12 +87,21 @@ spec fn Concordance.is_left_alone(
     and any word in at..at + sought.size { not replaced.has(word) }
 }
 
+// How often the phrase's rarest word occurs, in the singular or the plural.
+pub spec fn Concordance.count_of_rarest(self, sought: [Text]) -> Int {
+  sought.map(word => @keys.count(key => plurals.are_forms(word, key))).min() else 0
+}
+
 // How many places `left_alone` may have to try for the phrase.
 pub fn Concordance.places_to_try(self, sought: [Text]) -> Int {
+  claim result == @count_of_rarest(sought)
+
   sought.map(word => @occurrences(plurals.forms(word))).min() else 0
 }
 
 fn Concordance.occurrences(self, forms: [Text]) -> Int {
+  claim if plurals.are_distinct(forms) { result == @keys.count(key => forms.has(key)) }
+
   forms.sum(form => @places.get(form)?.size else 0)
 }
 

@@ -41,8 +41,8 @@ pub fn fold(found: Comparison, before: [Clause], after: [Clause]) -> List<Fold> 
   // An occurrence that went with its whole clause wasn't left alone.
   (earlier, released) = (Searched(before, removed_lines(found)), Searched(after, Set()))
   groups = grouped(found.rewordings)
-  max_tries = tries_for_each(groups)
-  groups.map(places => Fold { places, reach: reach_of(places, earlier, released, max_tries) })
+  repeated = repeated_words(groups)
+  groups.map(places => Fold { places, reach: reach_of(places, earlier, released, repeated) })
 }
 
 pub spec fn replace_every_occurrence(
@@ -62,19 +62,32 @@ pub spec fn can_search(
 ) -> Bool {
   (earlier, released) = (Searched(before, removed_lines(found)), Searched(after, Set()))
   first = places.first() else return false
-  is_cheap(old_keys(first), earlier, released, tries_for_each(grouped(found.rewordings)))
+  is_within_limit(old_keys(first), earlier, released, repeated_words(grouped(found.rewordings)))
 }
 
-// How many places each repeated phrase can be tried at.
-fn tries_for_each(groups: [List<Rewording>]) -> Int {
-  sought = groups.sum(places => if places.size > 1 { places[0].old_words().size } else { 0 })
-  max_search_steps / max(sought, 1)
+// The limit in NOTES.md. It has its own number and its own count, so that the code can't lower it.
+spec fn is_within_limit(
+  sought: [Text],
+  earlier: Searched,
+  released: Searched,
+  repeated: Int,
+) -> Bool {
+  occurrences = earlier.all.count_of_rarest(sought) + released.all.count_of_rarest(sought)
+  sought.size == 1 or occurrences * repeated <= 200_000_000
+}
+
+// How many old words the repeated changes have in all.
+fn repeated_words(groups: [List<Rewording>]) -> Int {
+  groups.sum(places => if places.size > 1 { places[0].old_words().size } else { 0 })
 }
 
 // The search for one word always is, since it stops after the first few that it finds.
-fn is_cheap(sought: [Text], earlier: Searched, released: Searched, max_tries: Int) -> Bool {
-  sought.size == 1
-    or earlier.all.places_to_try(sought) + released.all.places_to_try(sought) <= max_tries
+fn is_cheap(sought: [Text], earlier: Searched, released: Searched, repeated: Int) -> Bool {
+  claim result == is_within_limit(sought, earlier, released, repeated)
+
+  if sought.size == 1 { return true }
+  tries = earlier.all.places_to_try(sought) + released.all.places_to_try(sought)
+  tries * repeated <= max_search_steps
 }
 
 fn grouped(rewordings: [Rewording]) -> List<List<Rewording>> {
@@ -135,15 +148,15 @@ spec fn leaves_nothing(places: [Rewording], earlier: Searched, released: Searche
     and earlier.has_only(sought, replacement, places.map(it => (it.before.line, it.hunk.before)))
 }
 
-fn reach_of(places: [Rewording], earlier: Searched, released: Searched, max_tries: Int) -> Reach {
+fn reach_of(places: [Rewording], earlier: Searched, released: Searched, repeated: Int) -> Reach {
   claim (result is :everywhere)
     == (leaves_nothing(places, earlier, released)
-      and is_cheap(old_keys(places[0]), earlier, released, max_tries))
+      and is_within_limit(old_keys(places[0]), earlier, released, repeated))
 
   if places.size == 1 { return :not_repeated_replacement }
   (sought, replacement) = (old_keys(places[0]), new_texts(places[0]))
   if sought.is_empty() or replacement.is_empty() { return :not_repeated_replacement }
-  if not is_cheap(sought, earlier, released, max_tries) { return :unsearched }
+  if not is_cheap(sought, earlier, released, repeated) { return :unsearched }
 
   left = released.whereabouts(sought, replacement, places.map(it => (it.after.line, it.hunk.after)))
   if left is some(where_left) { return :left(where_left) }

@@ -23,9 +23,16 @@ pub spec fn are_forms(a: Str, b: Str) -> Bool {
     or is_respelling_of(b, a)
 }
 
+pub spec fn are_distinct(all: [Text]) -> Bool {
+  every later in 0..all.size {
+    every sooner in 0..later { all[sooner] != all[later] }
+  }
+}
+
 // The word, which is in lower case, and all that could be its plural or its singular.
 pub fn forms(word: Str) -> List<Text> {
   claim every other: Text { result.has(other) == are_forms(word, other) }
+  claim are_distinct(result)
 
   var found: List<Text> = [word]
   for (a, b) in [("", "s"), ("", "es"), ("y", "ies"), ("ys", "ies"), ("os", "oes")] {
