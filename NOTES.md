@@ -38,6 +38,7 @@
     called undeclared.
 11. No new release has a word that's disguised by mixing alphabets, or by an invisible character between
     its Latin letters. README.md says just which.
+12. A deleted member keeps no seat, even in a contract that was being opened with them.
 
 ## Other rules
 - Each side is one account.

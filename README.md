@@ -253,6 +253,8 @@ Split the earlier text at each `\n`. Lines and UTF-8 bytes count from 0. Take al
 - **Releasing.** A release stores its author's draft, at the revision that they named, and the
   declarations that they sent. It's refused if the search of that revision found a disguised word. The
   search itself is only tested, as are handing its answer on and refusing a preview.
+- **Deleted members.** Apart from those for accounts, no route can look a member up outside a change,
+  where one who is being deleted could still be found. That they then keep no seat is only tested.
 - **Stored data.** No route, including any that's added later, can:
   - alter a release, remove one while either side remains, or add one without a seat
   - write another member's draft or comment, or change a seat or a release while it saves one

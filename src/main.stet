@@ -24,6 +24,9 @@ claim never uses private_rows.read_as except [access.side_of]
 claim never uses access.side_of except [access.side_for, access.writer_for]
 
 fn add_routes(edit router: http.Router<Text>) {
+  // Outside a change, a member who is being deleted can still be found, and could be given a seat.
+  claim never uses saved_state.Database.members except [accounts.add_routes]
+
   accounts.add_routes(edit router)
   contracts.add_routes(edit router)
   drafts.add_routes(edit router)

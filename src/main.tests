@@ -180,6 +180,29 @@ test "a member who leaves just as a contract is opened with them keeps no seat i
   })
 }
 
+// While an earlier write waits for a slow disk, the deletion and then the opening line up behind
+// it.
+test "a member who is deleted while an opening waits its turn keeps no seat" with scenarios {
+  with_server(() => {
+    (ann, bo, cy) = (sign_up("ann"), sign_up("bo"), sign_up("cy"))
+    scenarios.set_disk_fault(:slow(1s))
+    replies = tasks.map_index(3, i => {
+      wait(100ms * i)
+      match i {
+        0 => cy.post("/logout", "")
+        1 => bo.delete("/me")
+        else => try_to_open(ann, "bo")
+      }
+    })
+
+    scenarios.set_disk_fault(:ok)
+    wait(day)
+    expect replies[1].status() == 204
+    expect replies[2].status() == 400
+      or ann.get("/contracts").json_at("contracts.0.other_side_left") == "true"
+  })
+}
+
 // This runs many times, each with a different crash, power loss or disk fault.
 test "whatever fails, an acknowledged release is kept and a retry doesn't repeat it"
     with scenarios {
