@@ -96,11 +96,15 @@ pub fn Marks.place(
 
   var is_placed = @place_whole_clauses(found, admitted)
   var fits = copy is_placed, by_word = Map<Text, List<Size>>()
-  for at, place in found.rewordings {
+
+  // The index holds positions in `tried`, so that sorting them gives the order to try them in.
+  tried = silent_last(found.rewordings)
+  for turn, at in tried {
+    place = found.rewordings[at]
     for word in Set.of(
       place.old_words().map(it => it.text) + place.new_words().map(it => it.text)
     ) {
-      by_word.get_or_insert(word, []).push(at)
+      by_word.get_or_insert(word, []).push(turn)
     }
   }
 
@@ -119,18 +123,20 @@ pub fn Marks.place(
 
     // The first place that it covers has one of the first two words that differ in it.
     shared = words.shared_start(admission.before, admission.after)
-    var starts = List<Size>()
+    var turns = List<Size>()
     for side in [admission.before[shared..], admission.after[shared..]] {
       if side.first() is some(word) and by_word.get(word.text) is some(places) {
-        starts.extend(places)
+        turns.extend(places)
       }
     }
 
-    effort.spend(starts.size)
-    for start in silent_last(starts.sorted(), found.rewordings) {
+    effort.spend(turns.size)
+    turns.sort()
+    for turn in turns {
       invariant @are_earned(old self, found, admitted)
 
       if effort.is_spent() { break }
+      start = tried[turn]
       end = covering.end_of_cover(
         found.rewordings,
         start,
@@ -162,7 +168,8 @@ pub fn Marks.place(
 }
 
 // So that a silent place doesn't take another's admission.
-fn silent_last(positions: [Size], places: [Rewording]) -> List<Size> {
+fn silent_last(places: [Rewording]) -> List<Size> {
+  positions = List<Size>.filled_by(places.size, at => at)
   positions.filter(at => not places[at].is_silent) + positions.filter(at => places[at].is_silent)
 }
 
