@@ -59,16 +59,19 @@ pub fn negotiate(
   id = ann.post_json<Contract>("/contracts", opening).id
   for turn in 0..=times {
     text = if turn == 0 { copy earlier } else { released + " ".repeat(turn - 1) }
-    admitted = if turn == 0 { declared[..0] } else { declared }
-    revision = put(ann, "/contracts/{id}/draft", json.encode(Draft { text })).at("revision").int()
-    _ = ann.post_json<Marked>("/contracts/{id}/versions", json.encode(NewRelease {
-      revision,
-      declared: admitted,
-    }))
+    release(ann, id, text, if turn == 0 { declared[..0] } else { declared })
   }
 
   _ = put(bo, "/contracts/{id}/last-read", json.encode(Marked { version: 1 }))
   id
+}
+
+pub fn release(client: web.Client, id: Str, text: Str, declared: [Declaration]) {
+  revision = put(client, "/contracts/{id}/draft", json.encode(Draft { text })).at("revision").int()
+  _ = client.post_json<Marked>("/contracts/{id}/versions", json.encode(NewRelease {
+    revision,
+    declared,
+  }))
 }
 
 fn put(client: web.Client, path: Url, body: Str) -> json.Tree {

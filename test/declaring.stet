@@ -1,5 +1,7 @@
 // A check that the built server can give an account of the largest runs of releases.
-import ./client { Declaration, Quotation, Replacement, expect_summary, join, negotiate, start }
+import ./client {
+  Declaration, Quotation, Replacement, expect_summary, join, negotiate, release, start,
+}
 
 fn main() {
   server = start()
@@ -16,8 +18,20 @@ fn main() {
   long = List.filled(500, Declaration.remove(Quotation { text: ",".repeat(1_000) }))
   quoted = negotiate(ann, bo, ",".repeat(500_000), ",".repeat(499_000) + ";", long, times: 4)
 
+  // The most releases of the largest text, each declared and each revising the last.
+  longest = List.filled_by(20_000, i => "Seller ships lot {i.zero_pad(6)}.").join("\n")
+  renaming = Replacement { before: "Seller", after: "Vendor", everywhere: true }
+  corrected = negotiate(ann, bo, longest, longest.replace("Seller", "Vendor"), [:replace(renaming)])
+  var name = "Vendor"
+  for next in ["Broker", "Lender", "Dealer", "Trader"] {
+    step = Replacement { before: "{name} ships", after: "{next} ships", everywhere: true }
+    release(ann, corrected, longest.replace("Seller", next), [:replace(step)])
+    name = next
+  }
+
   expect_summary(bo, reversed, "20,000 changes, 19,998 undeclared.")
   expect_summary(bo, fitting, "2 changes, 1 undeclared.")
   expect_summary(bo, quoted, "1 change, 1 undeclared.")
+  expect_summary(bo, corrected, "1 change, none undeclared.", "everywhere, 20000 times.")
   client.stop(server)
 }

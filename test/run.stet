@@ -1,9 +1,23 @@
 // A check of the built server, for what a simulation can't show: real sockets and files, and speed.
+import error
 import exec
 import random
-import ./client { Declaration, Replacement, expect_summary, join, negotiate, script_of, start }
+import ./client {
+  Declaration, Replacement, expect_summary, join, negotiate, release, script_of, start,
+}
 
 fn in_marks(number: Int) -> Text { number.to_radix(2, 22).replace("0", ",").replace("1", ";") }
+
+// 400 clauses of 49 items each, whose letters start this far after (a).
+fn lettered(skipped: Int) -> Text {
+  List
+    .filled_by(20_000, line => {
+      if line % 50 == 0 { return "{line / 50 + 1}. Terms" }
+      at = line % 50 - 1 + skipped
+      "({"abcdefghijklmnopqrstuvwxyz"[at % 26..at % 26 + 1].repeat(at / 26 + 1)}) Goods of lot{line}"
+    })
+    .join("\n")
+}
 
 fn random_marks(edit rng: random.Rng) -> Text {
   var text = ""
@@ -85,6 +99,17 @@ fn main() {
     [],
   )
 
+  // The most units, each as far from its number as it can be, and the longest lists past (z).
+  weighing = "1 cu cu cu cu cu cu cu m ".repeat(20_000)
+  weighed = negotiate(ann, bo, weighing, weighing.replace("cu", "sq"), [])
+  relettered = negotiate(ann, bo, lettered(0), lettered(1), [])
+
+  // The longest search for a disguised word.
+  disguised = negotiate(ann, bo, "Terms", "α".repeat(250_000), [])
+  release(ann, disguised, "{citing}S\u{435}ller", []) catch error.Error(refusal) {
+    if refusal.code != "422" { fail refusal }
+  }
+
   // The most words and changes, and so the most memory.
   var rng = random.new(1)
   scrambled = negotiate(ann, bo, random_marks(edit rng), random_marks(edit rng), [])
@@ -100,6 +125,12 @@ fn main() {
   expect_summary(bo, stepped, "20,000 changes, 20,000 undeclared.")
   expect_summary(bo, repriced, "20,000 changes, 20,000 undeclared.")
   expect_summary(bo, searched, "9,001 changes, 9,001 undeclared.", "may still appear.")
+  expect_summary(bo, weighed, "1 change, 1 undeclared.")
+  expect_summary(bo, relettered, "1 change, 1 undeclared.")
+  if script_of(bo, disguised)[0] != "Version 2, compared with version 1." {
+    panic("a disguised word was released")
+  }
+
   if script_of(bo, scrambled).last() != "End of changes." { panic("the account is cut short") }
 
   client.stop(server)
