@@ -1,22 +1,11 @@
 # Notes
 
 ## Open questions about the spec
-- **Should a clause that's replaced by an unrelated one be heard as changed in place?** The rule on runs
-  asks for no likeness, so it is, when no other clause is closer to either. That's mostly in short
-  texts, and in very large rewritten ones, where the search for a closer clause is cut short.
-  Otherwise it's heard as one clause removed and one added. In place, a different number needs
-  `renumber`, even if both clauses were declared whole.
-- **Is "Pay $100 / Pay $200" becoming "Pay $200 / Pay $300" two new figures, or a clause that moved up
-  unchanged?** The texts fit both. It's heard as two new figures, by rule 9, unless the sender declared
-  the other reading or one unchanged wording passed another.
-- **Is it right to call everything undeclared when there are too many releases to follow?** That's past
-  51 small ones, or 5 of the largest. The alternative is to trust their declarations, with a warning.
-- **Should the ends of a quotation be spoken?** A screen reader may skip the marks, so a new clause that
-  says "End of changes." sounds like the account's own words. "Quote" and "unquote" would be longer.
-- **Should a renumbering read how its line begins?** "(2) shares" becoming "(3) shares" is heard only as
-  a renumbering, since both fit the list. Reading each line would show it, and be much longer.
-- **Should more wording be recognized?** The 30 in "Schedule 30 to 60 days" is a reference. A rule for
-  it would also catch "extend Section 5 to 60 days".
+- **May rule 10 stop at 5 MB of declarations, and at a bound on the work?** It does, and the account says
+  so. That's enough for each release to quote both its texts whole. With no limit, crafted releases took
+  another 10 s, and made an account of over 200 MB.
+- **Should more disguises be refused?** An invisible character with a space on each side, as in the middle
+  of "Net Price", is released, and still gives a false "everywhere". README.md lists the others.
 
 ## What must always hold
 1. The changes that I'm given, applied to the version that I last read, make the released text

@@ -74,11 +74,16 @@ or removed, leaving out the clause's number or label and its punctuation, so a t
 That holds for a run of any length, with labels or without, declared or not, and when a clause above it
 was added, reworded or renumbered. A clause that moved with its wording unchanged is heard as moved.
 
+The rule asks for no likeness, so a clause that's replaced by an unrelated one can be heard as changed in
+place. That's mostly in short texts, and in very large rewritten ones, where the search for a closer
+clause is cut short. A different number then needs `renumber`, even if both clauses were declared whole.
+
 **Like clauses** differ only in their figures, and in an ending such as "; and". A figure says how much, as in "$30", "thirty days", "1,000"
 or "30 units", and not which, as in "lot 30" or "the third year". If both versions have as many like
 clauses, in the same order and as far apart, and none has more than one new figure, each is heard with its
 own old and new figure, even when that makes it identical to its former neighbor. But they aren't if the
-sender declared that one of them came, went or moved.
+sender declared that one of them came, went or moved, or if one unchanged wording passed another. So
+"Pay $100 / Pay $200" becoming "Pay $200 / Pay $300" is two new figures, unless it's declared otherwise.
 
 **Anywhere else, the matching is a best guess.** That includes which clause is the new one, when it's as
 close as the run's own. In a very large text, it includes a run that has many clauses added or removed
@@ -163,7 +168,7 @@ wording has to begin with a capital, since "Section 3.2(a) applies" only cites a
 change to such a number is a renumbering only if it fits the numbering in both versions: it starts a list,
 or repeats or goes on from the number above, skipping two at most. Otherwise it's heard as an amount,
 though the line is still named by it. So a quantity that happens to fit both times, as when "(2) shares"
-becomes "(3) shares", is heard as a renumbering. The very next number in a list is a label even before
+becomes "(3) shares", is heard as a renumbering, with none of its wording. The very next number in a list is a label even before
 wording that sounds like an amount or a date, as in "3.2 Annual Fee" or "(2) $500", but not in
 "3.2 Million" or "(2) days". Before a small letter, a dotted number needs three parts, as in "3.2.1 if".
 
@@ -180,6 +185,9 @@ amount or a date, and any other is a reference. A clause's own number, as in a l
 "Section 5 Hours of Work", takes no measure from its title. But the 5 in "see Section 5 (Hours of
 Work)" or "Schedule 5 Hours of Work" is called a date. After a singular or a plural, the 30 in "30 to
 60 days" has no measure of its own, and is taken for a reference. In "30–60 days" it's a date.
+
+**A quotation's ends** are shown only by its marks, which a screen reader may skip. So a new clause that
+says "End of changes." can sound like the account's own words.
 
 ### Declaring changes
 
@@ -273,10 +281,11 @@ Split the earlier text at each `\n`. Lines and UTF-8 bytes count from 0. Take al
 - That a change of spacing touches no word and is heard last.
 - The other sentences, and that every word that comes or goes is spoken, apart from the numbers that a
   renumbering counts straight through.
-- The naming and pairing of clauses, and telling references from amounts and dates. Drawn outlines check
-  the names, and drawn runs and figures check that clauses stay in place.
+- The naming and pairing of clauses, telling references from amounts and dates, and recognizing units.
+  Drawn outlines check the names, and drawn runs and figures check that clauses stay in place.
 - That the steps under "Applying the edits" make the released text.
 - That the other side can't learn of a draft or a comment from a page's cursor, a quota or the routes
   for accounts, or learn how far you've read, and that a declaration can't quote unreleased wording.
 - That valid requests are accepted, and releases that race, crash or are retried, and the largest texts,
-  which take up to 3 s and 600 MB. The longest run of wholly rewritten releases took 9 s, timed by hand.
+  which take up to 600 MB and 3 to 6 s, by the machine. The longest run of wholly rewritten releases
+  took 9 to 16 s, timed by hand.
