@@ -38,7 +38,7 @@
 - A release that changes nothing is refused, as is one after the other side has left.
 - A release is refused if a declaration quotes old wording that isn't in the latest version, or new
   wording that isn't in the draft. One that quotes truly but fits no change is read out as not found.
-- If one of an account's releases made an undeclared edit, the others' declarations have to fit the
+- If one of an account's releases made an undeclared edit, all their declarations have to fit the
   first and last texts. A to B and then B to C cover A to C, if B is quoted alike in both and the second
   is in a later release. So B to A takes back A to B, and a removal and an addition of the same words
   cancel. Two that each cover an edit aren't joined. Where unrelated ones are joined by mistake, a

@@ -103,9 +103,9 @@ word. Releases that were stored before this rule can still be read and compared.
 
 - it mixes Latin letters with Cyrillic ones, an omicron, or one of the Greek capitals Α Β Ε Ζ Η Ι Κ Μ Ν Ο
   Ρ Τ Υ Χ Ϲ Ϝ Ϳ Ϻ, with or without accents. "Продавец", "IT-услуги", "μg" and "TNFα" don't.
-- it has invisible characters between two Latin letters, unless they're all soft hyphens. Those are the
-  ones that Unicode calls ignorable, control characters that aren't spacing, annotation marks and the
-  blank Braille pattern.
+- it has invisible characters between two Latin letters, unless they're all soft hyphens. The invisible
+  ones are those that Unicode calls ignorable, control characters that aren't spacing, annotation marks
+  and the blank Braille pattern.
 
 Other disguises are released, and can still give a false "everywhere". They include a word that's wholly
 in look-alike letters, a look-alike from any other alphabet or a small Greek one such as "ν", a soft
@@ -164,13 +164,14 @@ A number such as "3.2" that begins a line is the clause's number when one of tho
 follows after a space, and a change to it is a renumbering. After "Section 3.2 (a)", any
 wording has to begin with a capital, since "Section 3.2(a) applies" only cites a clause.
 
-**A quantity can look like a clause's number,** as in a line that begins "2.5 Acres" or "(500) shares". A
-change to such a number is a renumbering only if it fits the numbering in both versions: it starts a list,
-or repeats or goes on from the number above, skipping two at most. Otherwise it's heard as an amount,
-though the line is still named by it. So a quantity that happens to fit both times, as when "(2) shares"
-becomes "(3) shares", is heard as a renumbering, with none of its wording. The very next number in a list is a label even before
-wording that sounds like an amount or a date, as in "3.2 Annual Fee" or "(2) $500", but not in
-"3.2 Million" or "(2) days". Before a small letter, a dotted number needs three parts, as in "3.2.1 if".
+**A quantity can look like a clause's number,** as in a line that begins "2.5 Acres" or "(500) shares".
+A change to such a number is a renumbering only if it fits the numbering in both versions: it starts a
+list, or repeats or goes on from the number above, skipping two at most. Otherwise it's heard as an
+amount, though the line is still named by it. So a quantity that happens to fit both times, as when "(2)
+shares" becomes "(3) shares", is heard as a renumbering, with none of its wording. The very next number
+in a list is a label even before wording that sounds like an amount or a date, as in "3.2 Annual Fee" or
+"(2) $500", but not in "3.2 Million" or "(2) days". Before a small letter, a dotted number needs three
+parts, as in "3.2.1 if".
 
 **A list of references** follows "Sections", "Clauses", "Articles", "Paragraphs", "Schedules" or
 "Exhibits", and its numbers aren't called amounts. They're joined by commas, up to the one after the
@@ -287,5 +288,5 @@ Split the earlier text at each `\n`. Lines and UTF-8 bytes count from 0. Take al
 - That the other side can't learn of a draft or a comment from a page's cursor, a quota or the routes
   for accounts, or learn how far you've read, and that a declaration can't quote unreleased wording.
 - That valid requests are accepted, and releases that race, crash or are retried, and the largest texts,
-  which take up to 600 MB and 3 to 6 s, by the machine. The longest run of wholly rewritten releases
-  took 9 to 16 s, timed by hand.
+  which take up to 3 s and 600 MB. The longest run of wholly rewritten releases took 9 s, timed by hand.
+  The program that `stet build` makes has taken about twice as long.
