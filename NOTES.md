@@ -1,11 +1,9 @@
 # Notes
 
 ## Open questions about the spec
-- **May rule 10 stop at 5 MB of declarations, and at a bound on the work?** It does, and the account says
-  so. That's enough for each release to quote both its texts whole. With no limit, crafted releases took
-  another 10 s, and made an account of over 200 MB.
-- **Should more disguises be refused?** An invisible character with a space on each side, as in the middle
-  of "Net Price", is released, and still gives a false "everywhere". README.md lists the others.
+- **May a written declaration say `everywhere` when the old wording is left somewhere?** It does, for any
+  change that's made in several places, since nothing else fits 900 places into 500 declarations. There it
+  means "each place where it was made". The account works out its own "everywhere", so rule 2 holds.
 
 ## What must always hold
 1. The changes that I'm given, applied to the version that I last read, make the released text
@@ -24,10 +22,15 @@
 9. When like clauses keep their order and each gets a new figure, I hear each one's own old and new
    figure, even if the new figure used to be its neighbor's. README.md says which clauses are alike.
 10. When the other side declared every edit in every release that an account follows, nothing in it is
-    called undeclared.
+    called undeclared, within the limits on declarations and work that are given below.
 11. No new release has a word that's disguised by mixing alphabets, or by an invisible character between
     its Latin letters. README.md says just which.
 12. A deleted member keeps no seat, even in a contract that was being opened with them.
+13. An answer undoes just the changes that I rejected, and keeps all the others.
+14. An answer never replaces unreleased wording of mine, unless I name its revision.
+15. The other side learns nothing of my answer until I release it.
+16. I can release the declarations that were written for me unchanged, and the other side then hears just
+    the script that came with them.
 
 ## Other rules
 - Each side is one account.
@@ -70,6 +73,16 @@
   version that's compared with an empty text.
 - Leaving a contract, or deleting an account, deletes that side's draft and comments. Releases stay
   until both sides have left.
+- An answer needs `reject`, even if it's empty. An `in` has to be the clause's name exactly, as in "clause
+  9(a)", and is refused for any change but a rewording, so a run of renumberings is rejected whole.
+- An answer that names a `revision` when there's no draft gets `draft_changed`. An empty draft is in use,
+  unless an empty text was released.
+- A blank line that stayed put is a line like any other, when an answer places those that come back.
+- Where an answer keeps one change and undoes the one beside it, their words never run together, even if
+  that takes a space that neither version had.
+- An answer's warnings go by where each name first appears in the draft.
+- No declarations are written for a contract's first version, which is only announced.
+- An account of the largest texts takes at most 10 seconds.
 - A text has at most 500,000 bytes and 20,000 lines, a release 500 declarations of 500,000 bytes in
   all, a comment 8,000 bytes and a contract 1,000 versions. A member can open 5,000 contracts, and
   keep 10,000 comments and 100 MB of drafts and releases.
