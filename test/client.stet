@@ -83,11 +83,12 @@ fn put(client: web.Client, path: Url, body: Str) -> json.Tree {
   json.decode<json.Tree>(reply.body)
 }
 
-// This waits for longer than the server does, so it's the server's own limit that a text has to
-// meet.
+// The longest that a listener should have to wait for an account.
+const max_wait = 10s
+
 pub fn script_of(client: web.Client, id: Str) -> List<Text> {
   reply =
-    client.request("/contracts/{id}/changes", web.Request { max_body: 64 << 20, timeout: 60s })
+    client.request("/contracts/{id}/changes", web.Request { max_body: 64 << 20, timeout: max_wait })
   json.decode<Account>(reply.body).script
 }
 
