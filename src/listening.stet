@@ -1,5 +1,6 @@
 // The routes that give an account of the changes between two versions.
 import error
+import format
 import json { Json }
 import server/http { Request, Response, SignedIn }
 import server/verbs { Verbs }
@@ -7,6 +8,7 @@ import ./access
 import ./compare/account { Account }
 import ./compare/changes { Change }
 import ./compare/declarations { Declaration, Statement }
+import ./compare/disclosing
 import ./compare/disguises { Disguise }
 import ./compare/edits
 import ./compare/tracing
@@ -94,8 +96,13 @@ fn speak_changes(caller: SignedIn<Text>, request: Request, id: Str, wanted: Want
   http.text(200, compared.script().join("\n") + "\n")
 }
 
-data Rehearsal is Json { declared: Declared }
-pub data PreviewReply is Json { revision: Int, script: List<Text>, changes: List<Change> }
+// If `declared` is left out, the server writes it.
+data Rehearsal { declared: Declared? = none }
+Rehearsal is Json { null_is_none = false }
+
+// What a text would sound like. `declared` is there only if the server wrote it.
+pub data Preview is Json { script: List<Text>, changes: List<Change>, declared: Declared? = none }
+pub data PreviewReply is Json { revision: Int, preview: format.Flat<Preview> }
 
 // What the draft would sound like to someone who has read the latest version. It saves nothing.
 fn preview(
@@ -111,14 +118,28 @@ pub fn preview_reply(
   state: State,
   caller: SignedIn<Text>,
   id: Str,
-  declared: [Declaration],
+  declared: Declared?,
 ) -> PreviewReply {
   side = access.side_for(state, caller, id)
   draft = error.found(side.draft(state))
   if disguises.first_in(draft.text) is some(found) { fail refusal_of(found) }
 
-  heard = account.of_changes(side.text_of(state, side.latest(state)), draft.text, declared)
-  PreviewReply { revision: draft.revision, script: heard.script(), changes: heard.changes }
+  latest = side.latest(state)
+  heard = preview_of(latest, side.text_of(state, latest), draft.text, declared)
+  PreviewReply { revision: draft.revision, preview: format.Flat(heard) }
+}
+
+// `earlier` is the text of the `latest` version.
+pub fn preview_of(latest: Int, earlier: Str, draft: Str, given: Declared?) -> Preview {
+  // A first version is only announced, so it has nothing to declare.
+  declared: Declared = given
+    else if latest == 0 { [] } else { disclosing.declarations_for(earlier, draft) }
+  heard = account.of_changes(earlier, draft, declared)
+  Preview {
+    script: heard.script(),
+    changes: heard.changes,
+    declared: if given is none { declared } else { none },
+  }
 }
 
 // The wording is private, so it goes in a field's name, which is sent to the caller but not logged.

@@ -78,6 +78,9 @@ test "the other side can't tell that there's a draft or a comment" with scenario
     (ann, bo) = (sign_up("ann"), sign_up("bo"))
     lease = open(ann, bo)
     _ = release(ann, lease, "Rent is $900.")
+
+    // With no preview to copy, the test makes up more lists of declarations than it can send.
+    _ = preview(ann, lease)
     _ = worlds.secretly(owner: ann, outsiders: [bo, anonymous()], () => {
       _ = add_comment(ann, lease, "We'd take $800.")
       save_draft(ann, lease, "Rent is $850.")
@@ -94,6 +97,7 @@ test "a side's own comments and draft don't show what the other has written or r
     lease = open(ann, bo)
     _ = release(bo, lease, "Rent is $700.")
     _ = add_comment(bo, lease, "We'd pay $750.")
+    _ = preview(bo, lease)
     _ = worlds.secretly(owner: ann, outsiders: [bo], () => {
       _ = mark_read(ann, lease, 1)
       for text in ["Too low.", "We'd take $800."] { _ = add_comment(ann, lease, text) }
@@ -104,6 +108,7 @@ test "a side's own comments and draft don't show what the other has written or r
 
     // Bo guesses Ann's wording, in a declaration and then in a release.
     expect release(bo, lease, "Rent is $750.", replacing("700", "850")).status() == 422
+    expect bo.post("{lease}/draft/preview", "\{\}").status() == 200
     expect release(bo, lease, "Rent is $850.", replacing("700", "850")).status() == 201
     worlds.also_get(["{lease}/comments?limit=1", "{lease}/comments?limit=2"])
   })
@@ -399,6 +404,76 @@ test "a side can hear its draft before it releases it" with scenarios {
 
 fn preview(side: TestClient, contract: Str) -> Reply {
   side.post("{contract}/draft/preview", `{"declared":[]}`)
+}
+
+// The texts of the cases for answers. A slash stands for a line break.
+const offer = "1. Buyer pays Seller $900. / 2. Seller is liable for delay. / 3. Notices go by mail."
+
+const revised_offer =
+  "1. Buyer pays Vendor $950. / 2. Vendor is not liable for delay. / 3. Notices go by email."
+
+const all_but_the_negation = """
+  [\{"type":"replace","before":"Seller","after":"Vendor","everywhere":true\},
+   \{"type":"replace","before":"$900","after":"$950"\},
+   \{"type":"replace","before":"mail","after":"email"\}]
+  """
+
+fn in_lines(text: Str) -> Text { text.replace(" / ", "\n") }
+
+// Ann releases the first text, Bo reads it, and Ann releases the second.
+fn negotiate(ann: TestClient, bo: TestClient, first: Str, second: Str, declared: Str) -> Text {
+  sale = open(ann, bo)
+  expect release(ann, sale, in_lines(first)).status() == 201
+  _ = mark_read(bo, sale, 1)
+  expect release(ann, sale, in_lines(second), declared).status() == 201
+  sale
+}
+
+fn texts_at(reply: Reply, field: Str) -> List<Text> {
+  json.decode<List<Text>>(reply.json_at(field))
+}
+
+// Bo releases what he previewed, and after the heading Ann hears its script.
+fn expect_heard_as(previewed: Reply, ann: TestClient, bo: TestClient, sale: Str) {
+  _ = mark_read(bo, sale, 2)
+  released = release_revision(bo, sale, previewed.int_at("revision"), previewed.json_at("declared"))
+  expect released.status() == 201
+  expect heard(ann, sale)[1..] == texts_at(previewed, "script")
+}
+
+test "a preview that leaves out the declarations has them written, ready to release"
+    with scenarios {
+  with_server(() => {
+    (ann, bo) = (sign_up("ann"), sign_up("bo"))
+    sale = negotiate(ann, bo, offer, revised_offer, all_but_the_negation)
+    _ = save_draft(
+      bo,
+      sale,
+      in_lines(
+        "1. Buyer pays Vendor $925. / 2. Buyer may inspect the goods. / 3. Vendor is not liable for delay. / 4. Notices go by email."
+      ),
+    )
+
+    silent = preview(bo, sale)
+    expect silent.text_at("script.0") == "3 changes, 3 undeclared."
+    expect not silent.body.contains(`"declared"`)
+    expect bo.post("{sale}/draft/preview", `{"declared":null}`).status() == 400
+
+    written = bo.post("{sale}/draft/preview", "\{\}")
+    expect written.text_at("script.0") == "3 changes, none undeclared."
+    expect_heard_as(written, ann, bo, sale)
+  })
+}
+
+test "nothing is declared for a first version" with scenarios {
+  with_server(() => {
+    (ann, bo) = (sign_up("ann"), sign_up("bo"))
+    sale = open(ann, bo)
+    _ = save_draft(ann, sale, "Rent is $900.")
+    written = ann.post("{sale}/draft/preview", "\{\}")
+    expect written.json_at("declared") == "[]"
+    expect written.text_at("script.0").starts_with("The whole text is new to you.")
+  })
 }
 
 test "a draft with a disguised word can be saved, but not previewed or released" with scenarios {

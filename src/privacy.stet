@@ -9,7 +9,7 @@ import ./contracts { Opening, PageWanted }
 import ./drafts
 import ./listening { Wanted }
 import ./releases { NewRelease, DraftSearch }
-import ./state { Comment, CommentText, ContractText, Draft, State, Version }
+import ./state { Comment, CommentText, ContractText, Declared, Draft, State, Version }
 
 // A draft or a comment that its author saves or replaces. None deletes it.
 pub data Secret { author: Text, contract: Text, row: SecretRow }
@@ -125,7 +125,7 @@ pub fn hidden_from_preview(
   secret: Secret,
   caller: SignedIn<Text>,
   id: Str,
-  declared: [Declaration],
+  declared: Declared?,
 ) -> ProofOnly<Bool> {
   claim result
 

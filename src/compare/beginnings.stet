@@ -11,8 +11,17 @@ pub fn Beginnings.new(wordings: [List<Text>]) -> Beginnings {
   Beginnings { sorted }
 }
 
-pub fn Beginnings.find(self, opening: [Word]) -> List<Size> {
+pub fn Beginnings.find(self, opening: [Word]) -> List<Size> { @matches(opening).map(it => it.1) }
+
+// Whether just one clause begins so. It has two wordings, with its label and without.
+pub fn Beginnings.has_one(self, opening: [Word]) -> Bool {
+  Set.of(@matches(opening).first_items(3).map(it => it.1)).size == 1
+}
+
+fn Beginnings.matches(self, opening: [Word]) -> [(Text, Size)] {
+  from self
+
   phrase = "{words.phrase(opening)} "
   rest = @sorted[@sorted.partition_point(it => it.0 < phrase)..]
-  rest[..rest.partition_point(it => it.0.starts_with(phrase))].map(it => it.1)
+  rest[..rest.partition_point(it => it.0.starts_with(phrase))]
 }
