@@ -35,8 +35,7 @@ pub data Draft { revision: Int, text: ContractText }
 pub data Comment { text: CommentText, written_at: Moment }
 
 pub type Declared = List<Declaration>
-  where it.size <= declarations.max_in_release
-      and it.sum(each_one => each_one.size()) <= declarations.max_bytes_in_release,
+  where it.size <= 500 and it.sum(each_one => each_one.size()) <= 500_000,
     "must be at most 500 changes, which quote at most 500,000 bytes"
 
 pub data Release { author: Text, text: ContractText, declared: Declared, released_at: Moment }

@@ -78,6 +78,13 @@ pub fn Comparison.is_all_declared(self) -> Bool {
     and @moves.all(it => it.is_declared)
 }
 
+pub fn Comparison.undeclared_count(self) -> Int {
+  @rewordings.count(it => not it.is_declared)
+    + @added.count(it => not it.is_declared)
+    + @removed.count(it => not it.is_declared)
+    + @moves.count(it => not it.is_declared)
+}
+
 pub fn Comparison.declare_all(edit self) {
   claim @is_all_declared()
 

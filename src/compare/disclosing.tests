@@ -1,5 +1,6 @@
 import json
 import ./account
+import ./samples
 
 // The first line of the script, once it's known that a release would take the written list, and
 // that all of it is found.
@@ -81,4 +82,42 @@ test "past a release's limits, what's repeated is covered first, and the rest is
 test "a clause that's too long to quote leaves room for the others" {
   (gone, come) = ("a".repeat(300_000), "b".repeat(290_000))
   expect summary("Rent is $5.\n{gone}", "Rent is $6.\n{come}") == "2 changes, 1 undeclared."
+}
+
+test "an edit to the first of two identical clauses is declared, though it's heard as a move" {
+  expect summary("Buyer pays $5.\nBuyer pays $5.", "Buyer pays $5 now.\nBuyer pays $5.")
+    == "2 changes, none undeclared."
+}
+
+test "a new clause isn't left out when another with a label takes its declaration" {
+  expect summary("Terms", "Terms\nReserved\n1. Reserved") == "2 changes, none undeclared."
+}
+
+fn has_identical_clauses(text: Str) -> Bool {
+  wordings = Version(text).clauses.map(it => words.phrase(it.wording()))
+  Set.of(wordings).size < wordings.size
+}
+
+// README.md says that identical clauses can leave something undeclared.
+test "any list can be released and is found, and with no identical clauses it covers all" (
+  seed: u64,
+) {
+  (earlier, draft) = samples.pair(seed)
+  said = summary(earlier, draft)
+  if not has_identical_clauses(earlier) and not has_identical_clauses(draft) {
+    expect said.ends_with("none undeclared.") or not said.ends_with("undeclared.")
+  }
+}
+
+// A clause for each binary digit after the first.
+fn copies(pattern: Int) -> Text {
+  pattern.to_radix(2, 1)[1..].replace("0", "Rent is due.\n").replace("1", "No pets allowed here!\n")
+}
+
+test "up to five copies of two clauses can come, go and change places in any way" {
+  for before in 2..64 {
+    for after in 2..64 {
+      expect before == after or summary(copies(before), copies(after)).ends_with("none undeclared.")
+    }
+  }
 }

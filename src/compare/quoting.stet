@@ -6,8 +6,16 @@ import ./declarations { Declaration, Quotation, Replacement }
 import ./marking
 import ./words { Word }
 
+// The limits of a release's `Declared`.
+const whole_room = Room { count: 500, bytes: 500_000 }
+
 // A moved clause is quoted by at least this many words, so that a reader can recognize it.
 const min_opening_words = 8
+
+// Other ways to say the same, for when the plain one doesn't fit. A reworded clause that's quoted
+// whole fits however the comparison splits it. And if a move can't be declared, as among identical
+// clauses, that of the neighbor which it passed often can.
+pub data Style { is_whole: Bool, moves_neighbor: Bool }
 
 // A declaration, and how many differences it covers.
 data Entry { declaration: Declaration, covered: Int = 1 }
@@ -24,21 +32,43 @@ fn Room.holds(self, entries: [Entry]) -> Bool {
   left.count >= 0 and left.bytes >= 0
 }
 
-// Returns as many as a release can have.
-pub fn declare(found: Comparison, released: [Clause]) -> List<Declaration> {
-  room = Room { count: declarations.max_in_release, bytes: declarations.max_bytes_in_release }
-  places = found.rewordings.filter(it => not it.hunk.is_label)
-  var entries = found.added.map(it => Entry { declaration: replacing([], it.clause.words) })
-  entries.append(found.removed.map(it => Entry { declaration: replacing(it.clause.words, []) }))
-  entries.append(moves(found.moves, released))
-  entries.append(rewordings(places))
+// Adds declarations for the differences that aren't marked, as far as a release has room.
+pub fn completed(
+  declared: [Declaration],
+  found: Comparison,
+  released: [Clause],
+  style: Style,
+) -> List<Declaration> {
+  room = whole_room.after(declared.map(declaration => Entry { declaration }))
 
-  labels = found.rewordings.size - places.size
+  places = found.rewordings.filter(it => not it.is_declared and not it.hunk.is_label)
+  var entries = found.added.filter(it => not it.is_declared).map(it => adding(it.clause))
+  entries.append(found.removed.filter(it => not it.is_declared).map(it => removing(it.clause)))
+  moved = found.moves.filter(it => not it.is_declared)
+  entries.append(
+    moves(
+      moved.map(it => if style.moves_neighbor { passed_by(it, found) } else { it.after.line }),
+      released,
+    )
+  )
+  entries.append(if style.is_whole { whole_clauses(places) } else { rewordings(places) })
+
+  labels = found.rewordings.count(it => not it.is_declared and it.hunk.is_label)
   if labels > 0 {
     entries.push(Entry { declaration: :renumber, covered: labels })
   }
 
-  most_useful(entries, room).map(it => it.declaration)
+  declared + most_useful(entries, room).map(it => it.declaration)
+}
+
+fn adding(clause: Clause) -> Entry { Entry { declaration: replacing([], clause.words) } }
+
+fn removing(clause: Clause) -> Entry { Entry { declaration: replacing(clause.words, []) } }
+
+fn whole_clauses(places: [Rewording]) -> List<Entry> {
+  places
+    .chunks_by(it => it.after.line)
+    .flat_map(it => [removing(it[0].before), adding(it[0].after)])
 }
 
 // All of the entries if there's room, or else those that cover the most.
@@ -55,13 +85,21 @@ fn most_useful(entries: [Entry], room: Room) -> List<Entry> {
   chosen
 }
 
+// The line of a clause that's now beside the moved one, and that it passed. Otherwise its own.
+fn passed_by(moved: MovedClause, found: Comparison) -> Size {
+  at = found.kept_lines.partition_point(it => it.1 < moved.after.line)
+  if found.kept_lines.get(at - 1) is some(above) and above.0 > moved.before.line { return above.1 }
+  if found.kept_lines.get(at + 1) is some(below) and below.0 < moved.before.line { return below.1 }
+  moved.after.line
+}
+
 // An opening that fits other clauses too would have them taken for the ones that moved.
-fn moves(moved: [MovedClause], released: [Clause]) -> List<Entry> {
+fn moves(moved: [Size], released: [Clause]) -> List<Entry> {
   if moved.is_empty() { return [] }
 
   index = Beginnings(released.map(clause => marking.wordings(clause)))
-  moved.map(it => {
-    all = it.after.words[..]
+  moved.map(line => {
+    all = released[released.partition_point(it => it.line < line)].words[..]
     var size = min_opening_words
     while size < all.size and not index.has_one(all[..size]) { size *= 2 }
     Entry { declaration: :move(Quotation { text: quote(all.first_items(size)) }) }
