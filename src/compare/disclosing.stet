@@ -22,7 +22,8 @@ pub fn declarations_for(earlier: Str, draft: Str) -> List<Declaration> {
   // The later turns only drop what isn't found.
   for turn in 0..2 * mendings {
     (found, fitting) = tried(before, after, declared)
-    if fitting.size == declared.size and found.undeclared_count() < fewest_left {
+    is_all_found = fitting.size == declared.size
+    if is_all_found and found.undeclared_count() < fewest_left {
       best = copy declared
       fewest_left = found.undeclared_count()
     }
@@ -34,7 +35,7 @@ pub fn declarations_for(earlier: Str, draft: Str) -> List<Declaration> {
       fitting
     }
 
-    if next == declared { break }
+    if is_all_found and next == declared { break }
     declared = next
   }
 

@@ -1,4 +1,5 @@
 import json
+import random
 import ./account
 import ./samples
 
@@ -38,11 +39,11 @@ test "each kind of change is declared in its own words" {
   expect declarations_for(earlier, draft).map(it => json.encode(it)) == [
     `{"type":"add","text":"4. Time is of the essence."}`,
     `{"type":"remove","text":"5. Ohio law applies."}`,
-    `{"type":"move","text":"1. Title passes on delivery of the"}`,
     `{"type":"replace","before":"Seller","after":"Vendor","everywhere":true}`,
     `{"type":"add","text":"not"}`,
     `{"type":"replace","before":"any","after":"the","everywhere":false}`,
     `{"type":"replace","before":"900","after":"950","everywhere":false}`,
+    `{"type":"move","text":"1. Title passes on delivery of the"}`,
     `{"type":"renumber"}`,
   ]
 
@@ -69,6 +70,64 @@ test "a move is quoted until it's told from the clauses that begin alike" {
 test "a replacement takes one declaration, however often it's made" {
   earlier = numbered(900, "#. The Net Price of lot # is fixed.")
   expect summary(earlier, earlier.replace("Net Price", "Total Fee")) == "1 change, none undeclared."
+}
+
+test "a word that comes or goes in more places than a release can list is quoted with its neighbor" {
+  (plain, negated) = each(
+    ("Lot # is liable#.", "Lot # is not liable#."),
+    ("Lot # liable for x#.", "Lot # not liable for x#."),
+  )
+  texts = [numbered(900, plain), numbered(900, negated)]
+  first = each(0, 1)
+  expect summary(texts[first], texts[1 - first]) == "1 change, none undeclared."
+}
+
+test "the changes in one clause share a declaration, when there's no room for each" {
+  earlier = numbered(400, "Lot # has a# and then b# and then c#.")
+    + "\n"
+    + numbered(900, "Seller ships x#.")
+  draft = numbered(400, "Lot # has d# and then e# and then f#.")
+    + "\n"
+    + numbered(900, "Vendor ships x#.")
+  expect summary(earlier, draft) == "1,201 changes, none undeclared."
+}
+
+test "so do changes that are each made only twice" {
+  texts = ["a# and then b# and then c#", "d# and then e# and then f#"].map(
+    it => numbered(240, "Lot # has {it}.\nBin # holds {it}.")
+  )
+  expect summary(texts[0], texts[1]) == "720 changes, none undeclared."
+}
+
+test "in a clause that's too long to quote twice, only the nearest changes share one" {
+  texts =
+    ["old", "new"].map(it => numbered(600, "{it}# {"and so on ".repeat(50)}").replace("\n", ""))
+  expect summary(texts[0], texts[1]) == "600 changes, none undeclared."
+}
+
+test "a removed clause and a new one share a declaration, when there's no room for each" {
+  kept = numbered(20, "Rule # stands.")
+  (earlier, draft) =
+    ("{numbered(400, "a# b# c# d#")}\n{kept}", "{kept}\n{numbered(400, "w# x# y# z#")}")
+  expect summary(earlier, draft) == "800 changes, none undeclared."
+}
+
+// Few words are used, so the declarations of one clause change how the others are compared.
+test "a list that's been packed has room to be mended" {
+  var rng = random.new(each(0, 1, 2)), earlier = "", draft = ""
+  for at in 1..=each(200, 400) {
+    earlier.add("\n{at}. a{at} b{at} c{at} d{at}")
+    draft.add("\n{at}. a{at} b{at} c{at} d{at}")
+    for _ in 0..40 {
+      (word, fate) = (" t{rng.below(12)}", rng.below(25))
+      if fate != 0 { earlier.add(word) }
+      if fate != 1 {
+        draft.add(if fate == 2 { " t{rng.below(40)}" } else { word })
+      }
+    }
+  }
+
+  expect summary(earlier, draft).ends_with("none undeclared.")
 }
 
 test "past a release's limits, what's repeated is covered first, and the rest is undeclared" {

@@ -4,6 +4,7 @@ import ./clauses { Clause }
 import ./comparison { Comparison, MovedClause, Rewording }
 import ./declarations { Declaration, Quotation, Replacement }
 import ./marking
+import ./packing { Passage }
 import ./words { Word }
 
 // The limits of a release's `Declared`.
@@ -40,35 +41,66 @@ pub fn completed(
   style: Style,
 ) -> List<Declaration> {
   room = whole_room.after(declared.map(declaration => Entry { declaration }))
-
+  come = found.added.filter(it => not it.is_declared).map(it => it.clause.words[..])
+  gone = found.removed.filter(it => not it.is_declared).map(it => it.clause.words[..])
   places = found.rewordings.filter(it => not it.is_declared and not it.hunk.is_label)
-  var entries = found.added.filter(it => not it.is_declared).map(it => adding(it.clause))
-  entries.append(found.removed.filter(it => not it.is_declared).map(it => removing(it.clause)))
-  moved = found.moves.filter(it => not it.is_declared)
-  entries.append(
-    moves(
-      moved.map(it => if style.moves_neighbor { passed_by(it, found) } else { it.after.line }),
-      released,
-    )
-  )
-  entries.append(if style.is_whole { whole_clauses(places) } else { rewordings(places) })
-
-  labels = found.rewordings.count(it => not it.is_declared and it.hunk.is_label)
-  if labels > 0 {
-    entries.push(Entry { declaration: :renumber, covered: labels })
+  others = moves(found, released, style) + renumbering(found)
+  plain = come.map(it => replacing([], it))
+    + gone.map(it => replacing(it, []))
+    + (if style.is_whole { whole_clauses(places) } else { rewordings(places) })
+    + others
+  chosen = if plain.size <= room.count {
+    most_useful(plain, room)
+  } else {
+    packed(places, exchanges(gone, come) + others, room)
   }
 
-  declared + most_useful(entries, room).map(it => it.declaration)
+  declared + chosen.map(it => it.declaration)
 }
 
-fn adding(clause: Clause) -> Entry { Entry { declaration: replacing([], clause.words) } }
-
-fn removing(clause: Clause) -> Entry { Entry { declaration: replacing(clause.words, []) } }
+fn renumbering(found: Comparison) -> List<Entry> {
+  labels = found.rewordings.count(it => not it.is_declared and it.hunk.is_label)
+  if labels == 0 { [] } else { [Entry { declaration: :renumber, covered: labels }] }
+}
 
 fn whole_clauses(places: [Rewording]) -> List<Entry> {
   places
     .chunks_by(it => it.after.line)
-    .flat_map(it => [removing(it[0].before), adding(it[0].after)])
+    .flat_map(it => [replacing(it[0].before.words, []), replacing([], it[0].after.words)])
+}
+
+// One replacement covers both a removed clause and a new one.
+fn exchanges(gone: [[Word]], come: [[Word]]) -> List<Entry> {
+  List.filled_by(max(gone.size, come.size), at => {
+    covered = if at < min(gone.size, come.size) { 2 } else { 1 }
+    replacing(gone.get(at) else [], come.get(at) else [], covered)
+  })
+}
+
+// A rewording can be declared with its repeats, or with the others in its clause. This tries the
+// first way for ever fewer of them, and returns the best that fits, with the `others`.
+fn packed(places: [Rewording], others: [Entry], room: Room) -> List<Entry> {
+  var repeats = packing.repeats(places), best = List<Entry>()
+  loop {
+    var entries = others + repeats.map(it => for_passage(it.passage, everywhere: true))
+    (taken, left) = (Set.of(repeats.flat_map(it => it.positions)), room.after(entries))
+    rest =
+      List.filled_by(places.size, at => at).filter(at => not taken.has(at)).map(at => places[at])
+    joined = packing.joined(rest, left.count, left.bytes, whole_room.bytes / whole_room.count)
+    entries.append(joined.map(it => for_passage(it)))
+
+    chosen = most_useful(entries, room)
+    if worth(chosen) > worth(best) { best = chosen }
+    fewest = repeats.map(it => it.positions.size).min() else return best
+    repeats.retain(it => it.positions.size >= 2 * fewest)
+  }
+}
+
+// Of two lists that cover as much, the shorter leaves more room to be mended.
+fn worth(entries: [Entry]) -> (Int, Int) { (entries.sum(it => it.covered), -entries.size) }
+
+fn for_passage(passage: Passage, everywhere: Bool = false) -> Entry {
+  replacing(passage.before, passage.after, passage.covered, everywhere)
 }
 
 // All of the entries if there's room, or else those that cover the most.
@@ -94,12 +126,14 @@ fn passed_by(moved: MovedClause, found: Comparison) -> Size {
 }
 
 // An opening that fits other clauses too would have them taken for the ones that moved.
-fn moves(moved: [Size], released: [Clause]) -> List<Entry> {
+fn moves(found: Comparison, released: [Clause], style: Style) -> List<Entry> {
+  moved = found.moves.filter(it => not it.is_declared)
   if moved.is_empty() { return [] }
 
   index = Beginnings(released.map(clause => marking.wordings(clause)))
-  moved.map(line => {
-    all = released[released.partition_point(it => it.line < line)].words[..]
+  moved.map(it => {
+    line = if style.moves_neighbor { passed_by(it, found) } else { it.after.line }
+    all = released[released.partition_point(clause => clause.line < line)].words[..]
     var size = min_opening_words
     while size < all.size and not index.has_one(all[..size]) { size *= 2 }
     Entry { declaration: :move(Quotation { text: quote(all.first_items(size)) }) }
@@ -108,25 +142,30 @@ fn moves(moved: [Size], released: [Clause]) -> List<Entry> {
 
 // A replacement that's made in several places is declared once.
 fn rewordings(places: [Rewording]) -> List<Entry> {
+  groups = places.group_by(it => (words.phrase(it.old_words()), words.phrase(it.new_words())))
   var entries = List<Entry>()
-  for _, alike in places.group_by(
-    it => (words.phrase(it.old_words()), words.phrase(it.new_words()))
-  ) {
-    declaration = replacing(alike[0].old_words(), alike[0].new_words(), everywhere: alike.size > 1)
-    if declaration is :replace(_) {
-      entries.push(Entry { declaration, covered: alike.size })
+  for _, alike in groups {
+    (before, after) = (alike[0].old_words(), alike[0].new_words())
+    if before.is_empty() or after.is_empty() {
+      entries.grow_by(alike.size, replacing(before, after))
     } else {
-      entries.grow_by(alike.size, Entry { declaration })
+      entries.push(replacing(before, after, alike.size, everywhere: alike.size > 1))
     }
   }
 
   entries
 }
 
-fn replacing(before: [Word], after: [Word], everywhere: Bool = false) -> Declaration {
-  if before.is_empty() { return :add(Quotation { text: quote(after) }) }
-  if after.is_empty() { return :remove(Quotation { text: quote(before) }) }
-  :replace(Replacement { before: quote(before), after: quote(after), everywhere })
+fn replacing(before: [Word], after: [Word], covered: Int = 1, everywhere: Bool = false) -> Entry {
+  declaration: Declaration = if before.is_empty() {
+    :add(Quotation { text: quote(after) })
+  } else if after.is_empty() {
+    :remove(Quotation { text: quote(before) })
+  } else {
+    :replace(Replacement { before: quote(before), after: quote(after), everywhere })
+  }
+
+  Entry { declaration, covered }
 }
 
 // The words as they're written, unless they'd then be read as others. Out of "5-10", "-10" would be
