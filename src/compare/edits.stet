@@ -53,7 +53,7 @@ pub fn apply(earlier: Str, edits: [Edit]) -> Text? {
   released.join("\n")
 }
 
-fn rewritten(line: Str, rewrites: [Rewrite]) -> Text? {
+pub fn rewritten(line: Str, rewrites: [Rewrite]) -> Text? {
   var text = "", done = 0
   for rewrite in rewrites.sorted_by(rewrite => (rewrite.at, rewrite.to_at)) {
     text.add(try line.slice(done, rewrite.at))

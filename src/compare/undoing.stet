@@ -1,5 +1,6 @@
 // Makes the text that has some of an account's edits, and not the others.
 import ./edits { Edit, Rewrite }
+import ./splicing
 
 // One of an account's edits, and whether it stands.
 pub data Decision { made: Edit, is_kept: Bool }
@@ -80,19 +81,8 @@ fn reworded_lines(earlier: Str, decisions: [Decision]) -> List<Text> {
 
   var lines = earlier.split('\n').map(line => copy line)
   for line, rewrites in by_line {
-    lines[line] = spliced(lines[line], rewrites.sorted_by(it => (it.0.at, it.0.to_at)))
+    lines[line] = splicing.spliced(lines[line], rewrites.sorted_by(it => (it.0.at, it.0.to_at)))
   }
 
   lines
-}
-
-fn spliced(line: Str, rewrites: [(Rewrite, Bool)]) -> Text {
-  var text = "", done = 0
-  for (rewrite, is_kept) in rewrites {
-    if not is_kept { continue }
-    text.add(line[done..rewrite.at] + rewrite.after)
-    done = rewrite.at + rewrite.before.size
-  }
-
-  text + line[done..]
 }

@@ -1,8 +1,10 @@
 import random
 import ./account
 import ./changes { Change }
+import ./declarations { Declaration, Replacement }
 import ./disclosing
 import ./samples
+import ./words
 
 fn decided(changes: [Change], is_kept: fn(Change) -> Bool) -> List<Decision> {
   changes.flat_map(change => change.edits.map(made => Decision { made, is_kept: is_kept(change) }))
@@ -95,4 +97,67 @@ test "lines that come back go first in their gap, and those that arrive follow" 
   (earlier, decisions) = drawn_decisions(seed)
   expect text_with(earlier, decisions)
     == model_order(reworded_lines(earlier, decisions), decisions).join("\n")
+}
+
+// Two changes that touch, and the line with only the first kept, and with only the second.
+table Seam   | earlier: Str     | released: Str      | first: Str         | second: Str {
+  new_word   | "Seller ships"   | "The Vendor ships" | "The Seller ships" | "Vendor ships"
+  lost_word  | "(the Seller)"   | "(Vendor)"         | "(Seller)"         | "(the Vendor)"
+  new_label  | "Seller ships"   | "1. Vendor ships"  | "1. Seller ships"  | "Vendor ships"
+  lost_label | "  1. Seller is" | "  Vendor is"      | "  Seller is"      | "  1. Vendor is"
+  last_word  | "Pay Seller."    | "Pay Vendor (UK)." | "Pay Vendor."      | "Pay Seller (UK)."
+  symbol     | "Pay @Seller"    | "Pay to Vendor"    | "Pay to Seller"    | "Pay @Vendor"
+}
+
+test "a change that touches another is undone with the right spacing" {
+  seam = each(Seam.all)
+  renaming = Declaration.replace(Replacement { before: "Seller", after: "Vendor" })
+  rewrites = account.all_edits(account.of_changes(seam.earlier, seam.released, [renaming]).changes)
+    .sorted_by(made => if made is :rewrite(it) { (it.at, it.to_at) } else { (0, 0) })
+  expect rewrites.size == 2
+  for (keeps_first, expected) in [(true, seam.first), (false, seam.second)] {
+    decisions = [
+      Decision { made: rewrites[0], is_kept: keeps_first },
+      Decision { made: rewrites[1], is_kept: not keeps_first },
+    ]
+
+    expect text_with(seam.earlier, decisions) == expected
+  }
+}
+
+test "undoing a change of spacing doesn't make a hyphen a minus sign" {
+  expect undoing("Pay in 30-60 days.", "Pay in 45 - 60 days.", "spacing") == "Pay in 45 - 60 days."
+}
+
+// The earlier words that no kept rewrite replaces, and the released words that one brings.
+fn model_words(line: Size, text: Str, decisions: [Decision]) -> List<Text> {
+  own = decisions.filter_map(it => if it.made is :rewrite(rewrite) and rewrite.line == line {
+    some((rewrite, it.is_kept))
+  } else {
+    none
+  })
+
+  revised = edits.rewritten(text, own.map(it => it.0)) else panic("they fit")
+  kept = own.filter(it => it.1).map(it => it.0)
+  var placed = List<((Int, Int), Text)>()
+  for word in words.split(text) {
+    if kept.any(it => it.at <= word.start < it.at + it.before.size) { continue }
+    placed.push(((word.start, Int.max_value()), word.text))
+  }
+
+  for word in words.split(revised) {
+    for it in kept.filter(it => it.to_at <= word.start < it.to_at + it.after.size) {
+      placed.push(((it.at, word.start), word.text))
+    }
+  }
+
+  placed.sorted_by(it => it.0).map(it => it.1)
+}
+
+test "each line has just the words that were kept or brought back" (seed: u64) {
+  (earlier, decisions) = drawn_decisions(seed)
+  lines = reworded_lines(earlier, decisions)
+  for line, text in earlier.split('\n').list() {
+    expect words.split(lines[line]).map(it => copy it.text) == model_words(line, text, decisions)
+  }
 }
