@@ -36,7 +36,9 @@ pub fn spliced(line: Str, rewrites: [(Rewrite, Bool)]) -> Text {
     presence = presence_of(span, if is_kept { old_span } else { new_span })
     made.add(earlier, Span { start: done, end: old_span.start })
     if old_span.start == done and last is some((was_kept, left)) {
-      if was_kept != is_kept { made.gap = gap_between(left, presence, made.gap, source.gap(span.start)) }
+      if was_kept != is_kept {
+        made.gap = gap_between(left, presence, made.gap, source.gap(span.start))
+      }
     } else {
       made.gap = source.gap(span.start)
     }
@@ -61,7 +63,12 @@ fn presence_of(chosen: Span, other: Span) -> Presence {
 // Where two rewrites touch, and only one is kept, each has its own version's spacing there. Words
 // that come or go take their spacing with them.
 fn gap_between(left: Presence, right: Presence, left_gap: Str, right_gap: Str) -> Text {
-  (narrow, wide) = if left_gap.size <= right_gap.size { (left_gap, right_gap) } else { (right_gap, left_gap) }
+  (narrow, wide) = if left_gap.size <= right_gap.size {
+    (left_gap, right_gap)
+  } else {
+    (right_gap, left_gap)
+  }
+
   match (left, right) {
     (:absent, :absent) | (:exchanged, :exchanged) => narrow
     (:extra, :extra) => wide
