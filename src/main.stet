@@ -12,6 +12,7 @@ import server/private_rows
 import server/saved_state
 import ./access
 import ./accounts
+import ./answers
 import ./contracts
 import ./drafts
 import ./listening
@@ -32,6 +33,7 @@ fn add_routes(edit router: http.Router<Text>) {
   drafts.add_routes(edit router)
   releases.add_routes(edit router)
   listening.add_routes(edit router)
+  answers.add_routes(edit router)
   router.health("/healthz", () => true)
 }
 

@@ -4,6 +4,7 @@ import error
 import server/http { SignedIn }
 import server/private_rows { Private }
 import server/saved_state { Tx }
+import ./answers { NewAnswer, Prepared }
 import ./compare/declarations { Declaration }
 import ./contracts { Opening, PageWanted }
 import ./drafts
@@ -144,6 +145,18 @@ pub fn hidden_from_draft_search(
   read_hides(state, secret, caller, it => releases.search_draft(it, caller, id, declared))
 }
 
+pub fn hidden_from_preparing(
+  state: State,
+  secret: Secret,
+  caller: SignedIn<Text>,
+  id: Str,
+  new: NewAnswer,
+) -> ProofOnly<Bool> {
+  claim result
+
+  read_hides(state, secret, caller, it => answers.prepare(it, caller, id, new))
+}
+
 // The same for a write, which also mustn't copy the secret to where its caller could read it later.
 inline fn write_hides<T>(
   state: State,
@@ -237,6 +250,19 @@ pub fn hidden_from_releasing(
   claim result
 
   write_hides(state, secret, tx, it => releases.store_release(edit it, tx, id, new, search))
+}
+
+pub fn hidden_from_answering(
+  state: State,
+  secret: Secret,
+  tx: Tx,
+  id: Str,
+  new: NewAnswer,
+  prepared: Prepared,
+) -> ProofOnly<Bool> {
+  claim result
+
+  write_hides(state, secret, tx, it => answers.store_answer(edit it, tx, id, new, prepared))
 }
 
 pub fn hidden_from_marking(
