@@ -629,6 +629,99 @@ test "a renaming of 900 places is rejected, and declared, beside a new clause th
   })
 }
 
+test "an answer goes by the numbers in the account of several releases" with scenarios {
+  after_offer((ann, bo, sale) => {
+    third = revised_offer.replace("950", "990")
+    _ = release(ann, sale, in_lines(third), replacing("$950", "$990"))
+    expect bo.get("{sale}/changes")
+      .text_at("script.3")
+      .starts_with("Change 2. Amount. In clause 1, “900”")
+    expect answer(bo, sale, numbers([2]), to: 3).text_at("script.0") == "1 change, none undeclared."
+    expect draft_of(bo, sale) == third.replace("990", "900")
+  })
+}
+
+test "an answer that's over a text's limits is refused" with scenarios {
+  (first, second) = each(
+    ("Terms / {"a".repeat(250_000)} / Law / End", "Terms / Law / End / {"b".repeat(250_000)}"),
+    ("Terms / Rent is due. / Law / End", "Terms / Law / End{"\n".repeat(19_997)}"),
+  )
+  after_two_releases(first, second, "[]", (_, bo, sale) => {
+    removal = if bo.get("{sale}/changes").text_at("changes.0.kind") == "removed" { 1 } else { 2 }
+    expect refusal(answer(bo, sale, numbers([removal]))) == "422 too_large"
+    expect refusal(answer(bo, sale, numbers([removal, 3]))) == "422 no_such_change"
+    expect bo.get("{sale}/draft").status() == 404
+  })
+}
+
+// The comparison reads a control character as a word of its own, so it can be heard as a change.
+test "an answer whose two halves make a disguised word is refused" with scenarios {
+  declared = replacing("5", "Net")
+  after_two_releases("Pay 5\u{1}Price", "Pay Net\u{1}6", declared, (_, bo, sale) => {
+    expect refusal(answer(bo, sale, numbers([1]))) == "422 disguised"
+    expect bo.get("{sale}/draft").status() == 404
+  })
+}
+
+test "wording that's saved while an answer is worked out isn't lost" with scenarios {
+  after_offer((_, bo, sale) => {
+    replies = simulate(only: [], () => tasks.map_index(2, i => if i == 0 {
+      answer(bo, sale, numbers([2]))
+    } else {
+      save_draft(bo, sale, "1. Buyer pays $1.")
+    }))
+
+    expect draft_of(bo, sale) == "1. Buyer pays $1."
+    expect replies[1].int_at("revision") == 2 or refusal(replies[0]) == "409 draft_in_use"
+  })
+}
+
+test "of two answers at once, only one is saved" with scenarios {
+  after_offer((_, bo, sale) => {
+    statuses =
+      simulate(only: [], () => tasks.map_index(2, i => answer(bo, sale, numbers([i + 1])).status()))
+    expect statuses.sorted() == [200, 409]
+  })
+}
+
+// While an earlier write waits for a slow disk, the release and then the answer line up behind it.
+test "a release that arrives while an answer waits its turn stops the answer" with scenarios {
+  after_offer((ann, bo, sale) => {
+    revision = save_draft(ann, sale, "1. Buyer pays $999.").int_at("revision")
+    scenarios.set_disk_fault(:slow(1s))
+    replies = tasks.map_index(3, i => {
+      wait(100ms * i)
+      match i {
+        0 => add_comment(ann, sale, "Raise it.")
+        1 => release_revision(ann, sale, revision)
+        else => answer(bo, sale, "[]")
+      }
+    })
+
+    expect replies[1].status() == 201 and refusal(replies[2]) == "409 not_latest"
+  })
+}
+
+test "whatever fails, an answer that's retried is saved once" with scenarios {
+  after_offer((_, bo, sale) => {
+    sender = bo.with_header("idempotency-key", "answer")
+    _ = simulate(() => answer(sender, sale, numbers([2])))
+    expect answer(sender, sale, numbers([2])).int_at("revision") == 1
+    expect draft_of(bo, sale) == revised_offer.replace("950", "900")
+  })
+}
+
+test "the other side can't tell that there's an answer" with scenarios {
+  set_time_limit(3m)
+  two_worlds.run(with_server, worlds => {
+    (ann, bo) = (sign_up("ann"), sign_up("bo"))
+    lease = negotiate(ann, bo, "Rent is $900.", "Rent is $950.", "[]")
+    _ = preview(ann, lease)
+    _ = worlds.secretly(owner: bo, outsiders: [ann], () => answer(bo, lease, numbers([1])))
+    expect answer(ann, lease, numbers([1])).status() == 200
+  })
+}
+
 test "a draft with a disguised word can be saved, but not previewed or released" with scenarios {
   with_server(() => {
     (ann, bo) = (sign_up("ann"), sign_up("bo"))
