@@ -18,18 +18,20 @@ pub fn declarations_for(earlier: Str, draft: Str) -> List<Declaration> {
   is_long = max(earlier.size, draft.size) > long_text_bytes
   mendings = if is_long { max_mendings_if_long } else { max_mendings }
   var declared = List<Declaration>(), best = List<Declaration>(), fewest_left = Int.max_value()
-
-  // The later turns only drop what isn't found.
+  var is_mending = true  // The later turns only drop what isn't found.
   for turn in 0..2 * mendings {
-    (found, fitting) = tried(before, after, declared)
+    var effort = Effort(declarations.max_word_comparisons)
+    (found, fitting) = tried(before, after, declared, edit effort)
     is_all_found = fitting.size == declared.size
     if is_all_found and found.undeclared_count() < fewest_left {
       best = copy declared
       fewest_left = found.undeclared_count()
     }
 
+    // If an account can't check this much, it's no use to declare more.
+    if turn == mendings or effort.is_spent() { is_mending = false }
     style = Style { is_whole: turn >= 2, moves_neighbor: turn % 4 >= 2 }
-    next = if turn < mendings {
+    next = if is_mending {
       quoting.completed(fitting, found, after.clauses, style)
     } else {
       fitting
@@ -47,12 +49,12 @@ fn tried(
   before: Version,
   after: Version,
   declared: [Declaration],
+  edit effort: Effort,
 ) -> (Comparison, List<Declaration>) {
   from before, after
 
   statements = declared.map(declaration => Statement { declaration })
   var found = comparison.compare(before, after, declarations.hints(statements, after.clauses))
-  var effort = Effort(declarations.max_word_comparisons)
   unfound = declarations.mark(edit found, statements, edit effort)
   (found, without(unfound, declared))
 }

@@ -32,8 +32,9 @@ pub fn spliced(line: Str, rewrites: [(Rewrite, Bool)]) -> Text {
   for (rewrite, is_kept) in rewrites {
     old_span = earlier.span(rewrite.at, rewrite.before.size)
     new_span = released.span(rewrite.to_at, rewrite.after.size)
-    (source, span) = if is_kept { (released, new_span) } else { (earlier, old_span) }
-    presence = presence_of(span, if is_kept { old_span } else { new_span })
+    source = if is_kept { released } else { earlier }
+    (span, other) = if is_kept { (new_span, old_span) } else { (old_span, new_span) }
+    presence = presence_of(span, other)
     made.add(earlier, Span { start: done, end: old_span.start })
     if old_span.start == done and last is some((was_kept, left)) {
       if was_kept != is_kept {
