@@ -2,6 +2,7 @@
 // its address in URL.
 import exec
 import json { Json }
+import random
 import settings
 import unix
 import web
@@ -74,7 +75,7 @@ pub fn release(client: web.Client, id: Str, text: Str, declared: [Declaration]) 
   }))
 }
 
-fn put(client: web.Client, path: Url, body: Str) -> json.Tree {
+pub fn put(client: web.Client, path: Url, body: Str) -> json.Tree {
   reply = client.request(path, web.Request {
     method: "PUT",
     body: :bytes("application/json", body.bytes),
@@ -96,4 +97,15 @@ pub fn expect_summary(client: web.Client, id: Str, summary: Str, ending: Str = "
   script = script_of(client, id)
   if script[1] != summary { panic("the account begins with {script[1]}") }
   if not script.any(line => line.ends_with(ending)) { panic("no line ends with {ending}") }
+}
+
+// The largest text, with the most words.
+pub fn random_marks(edit rng: random.Rng) -> Text {
+  var text = ""
+  for _ in 0..500_000 {
+    at = rng.below(5)
+    text.add(",;$%!"[at..at + 1])
+  }
+
+  text
 }

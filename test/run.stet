@@ -3,7 +3,8 @@ import error
 import exec
 import random
 import ./client {
-  Declaration, Replacement, expect_summary, join, negotiate, release, script_of, start,
+  Declaration, Replacement, expect_summary, join, negotiate, random_marks, release, script_of,
+  start,
 }
 
 fn in_marks(number: Int) -> Text { number.to_radix(2, 22).replace("0", ",").replace("1", ";") }
@@ -17,16 +18,6 @@ fn lettered(skipped: Int) -> Text {
       "({"abcdefghijklmnopqrstuvwxyz"[at % 26..at % 26 + 1].repeat(at / 26 + 1)}) Goods of lot{line}"
     })
     .join("\n")
-}
-
-fn random_marks(edit rng: random.Rng) -> Text {
-  var text = ""
-  for _ in 0..500_000 {
-    at = rng.below(5)
-    text.add(",;$%!"[at..at + 1])
-  }
-
-  text
 }
 
 fn main() {
