@@ -3,6 +3,7 @@ import error
 import format
 import json { Json }
 import server/http { Request, Response, SignedIn }
+import server/private_rows { Private }
 import server/saved_state { Tx }
 import server/verbs { Verbs }
 import ./access { Side }
@@ -11,7 +12,7 @@ import ./compare/disguises
 import ./compare/rejections { NoSuchChange, Rejection }
 import ./drafts
 import ./listening { Preview, Wanted, comparing }
-import ./state { ContractText, State, Version, database }
+import ./state { ContractText, Draft, State, Version, database }
 
 pub fn add_routes(edit router: http.Router<Text>) {
   router.with(comparing, group => group.write("POST /contracts/:id/draft/answer", answer))
@@ -80,6 +81,24 @@ pub fn store_answer(
   new: NewAnswer,
   prepared: Prepared,
 ) -> AnswerReply {
+  // The draft that's replaced was named by its revision, or is the text of one of the releases.
+  claim if succeeds and access.writer_for(old state, tx, id).draft(old state) is some(draft) {
+    new.revision == draft.revision or any version: Int {
+      access.writer_for(old state, tx, id).release(old state, version)?.text == draft.text
+    }
+  }
+
+  // What's saved is the answer that was prepared, to the version that's still the latest.
+  claim if succeeds {
+    prepared is :ready(it)
+      and new.to == (old state).releases.count_under(id)
+      and state.drafts.row((tx.user_id, id))
+        == Private(tx.user_id, Draft { revision: result.revision, text: it.text })
+  }
+
+  claim if fails { identical(state, old state) }
+  claim identical(state, State { ..old state, drafts: state.drafts })
+
   side = access.writer_for(state, tx, id)
   if new.to != side.latest(state) {
     fail error.conflict("version {side.latest(state)} is now the latest", code: "not_latest")
@@ -112,6 +131,12 @@ fn check_replaceable(state: State, side: Side, revision: Int?) {
 }
 
 fn is_released(state: State, side: Side, text: Str) -> Bool {
+  claim if result {
+    any version: Int {
+      side.release(state, version) is some(release) and release.text == text
+    }
+  }
+
   for version in reverse 1..side.latest(state) + 1 {
     if side.release(state, version) is some(release) and release.text == text { return true }
   }

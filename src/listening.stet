@@ -131,6 +131,11 @@ pub fn preview_reply(
 
 // `earlier` is the text of the `latest` version.
 pub fn preview_of(latest: Int, earlier: Str, draft: Str, given: Declared?) -> Preview {
+  // The script is that of a release with the very list that's returned.
+  claim (result.declared is none) == (given is not none)
+  claim (given else result.declared) is some(listed)
+    and result.script == account.of_changes(earlier, draft, listed).script()
+
   // A first version is only announced, so it has nothing to declare.
   declared: Declared = given
     else if latest == 0 { [] } else { disclosing.declarations_for(earlier, draft) }

@@ -25,10 +25,7 @@ pub fn text_without(
   possible = possible_rejections(listed, names)
   if reject.find_where(it => not possible.has(it)) is some(at) { fail NoSuchChange { at } }
 
-  asked = Set.of(reject)
-  decisions =
-    List.filled_by(listed.size, at => decide(at + 1, listed[at], names, asked, reject_undeclared))
-  undoing.text_with(earlier, decisions.flat_map(it => it))
+  undoing.text_with(earlier, decide(listed, names, reject, reject_undeclared).flat_map(it => it))
 }
 
 // What each earlier line's clause is called in the released text.
@@ -56,19 +53,43 @@ fn possible_rejections(listed: [Change], names: [Text?]) -> Set<Rejection> {
   possible
 }
 
+// Returns a decision for each edit of each change.
 fn decide(
-  number: Int,
-  change: Change,
+  listed: [Change],
   names: [Text?],
-  asked: Set<Rejection>,
+  reject: [Rejection],
   reject_undeclared: Bool,
-) -> List<Decision> {
-  goes_whole =
-    (reject_undeclared and change.is_undeclared) or asked.has(Rejection { change: number })
-  change.edits.map(made => {
-    here = Rejection { change: number, clause: reworded_clause(change, made, names) }
-    Decision { made, is_kept: not goes_whole and not asked.has(here) }
+) -> List<List<Decision>> {
+  claim result.size == listed.size
+  claim every at, change in listed {
+    result[at].size == change.edits.size and every i, made in change.edits {
+      result[at][i].made == made
+        and result[at][i].is_kept
+          == not ((reject_undeclared and change.is_undeclared)
+            or any it in reject { it.reaches(at + 1, change, made, names) })
+    }
+  }
+
+  asked = Set.of(reject)
+  List.filled_by(listed.size, at => {
+    change = listed[at]
+    goes_whole =
+      (reject_undeclared and change.is_undeclared) or asked.has(Rejection { change: at + 1 })
+    change.edits.map(made => {
+      here = Rejection { change: at + 1, clause: reworded_clause(change, made, names) }
+      Decision { made, is_kept: not goes_whole and not asked.has(here) }
+    })
   })
+}
+
+// It has the change's number, and any clause that it names is the one which the edit rewords.
+spec fn Rejection.reaches(self, number: Int, change: Change, made: Edit, names: [Text?]) -> Bool {
+  @change == number
+    and (@clause is none
+      or (change.kind is :reworded
+        and made is :rewrite(it)
+        and names.get(it.line) is some(name)
+        and name == @clause))
 }
 
 // Nothing is renumbered for the answer, so it can leave two clauses with one name.
