@@ -82,7 +82,9 @@
   that takes a space that neither version had.
 - An answer's warnings go by where each name first appears in the draft.
 - No declarations are written for a contract's first version, which is only announced.
-- An account of the largest texts takes at most 10 seconds.
+- An answer that's repeated with its `idempotency-key` gets a 409 `already_done` if its reply was over 1 MB.
+  The draft was saved once, and a preview gives its script and declarations again.
+- An account of one release of the largest texts takes at most 10 seconds.
 - A text has at most 500,000 bytes and 20,000 lines, a release 500 declarations of 500,000 bytes in
   all, a comment 8,000 bytes and a contract 1,000 versions. A member can open 5,000 contracts, and
   keep 10,000 comments and 100 MB of drafts and releases.

@@ -3,7 +3,8 @@
 An HTTP service for negotiating a contract by ear. Each side drafts in private, and releases a
 version with a list of the changes that it admits to. The other side gets short sentences about what
 changed since the version it last read. Undeclared edits, amounts, dates and negations come first,
-moved clauses are recognized, and repeated replacements are folded together.
+moved clauses are recognized, and repeated replacements are folded together. The listener can answer by
+rejecting changes by their numbers, and have the declarations for that written.
 
 ## Running it
 
@@ -41,6 +42,27 @@ Bo hears:
     Change 3. “Seller” becomes “Vendor” everywhere, 2 times.
     End of changes.
 
+He rejects the new price, and whatever was undeclared. That saves his draft, which he releases with the
+declarations that came in the reply:
+
+```sh
+answer=$(curl -s $sale/draft/answer -H "$bo" --json '{"from": 1, "to": 2,
+  "reject": [{"change": 2}], "reject_undeclared": true}')
+declared=$(echo "$answer" | sed 's/.*"declared":\(.*\),"warnings".*/\1/')
+
+curl -s -X PUT $sale/last-read -H "$bo" --json '{"version": 2}'
+curl -s $sale/versions -H "$bo" --json "{\"revision\": 1, \"declared\": $declared}"
+echo; curl -s $sale/changes/spoken -H "$ann"
+```
+
+Ann hears the heading, and then the `script` from that reply:
+
+    Version 3, compared with version 2.
+    2 changes, none undeclared.
+    Change 1. Amount. In clause 1, “950” becomes “900”. It now reads “pays Vendor $900.”
+    Change 2. Negation. In clause 2, “not” is removed. It now reads “2. Vendor is liable for delay.”
+    End of changes.
+
 ## Routes
 
 Bodies are JSON. A write that repeats an `idempotency-key` header is made once. A list takes `limit`,
@@ -56,7 +78,8 @@ and `from` with the last page's `next`.
 | `PUT`, `GET /contracts/:id/draft` | Your private `text`. Each save has a new `revision` |
 | `POST`, `GET /contracts/:id/comments` | Your private comments, each a `text` |
 | `DELETE /contracts/:id/comments/:comment` | Deletes one |
-| `POST /contracts/:id/draft/preview` | Takes `declared`, and gives the account that your draft would have |
+| `POST /contracts/:id/draft/preview` | Gives the account that your draft would have with what's `declared`. Leave that out to have it written |
+| `POST /contracts/:id/draft/answer` | Saves as your draft the version `to`, without the changes since `from` that you `reject` |
 | `POST /contracts/:id/versions` | Releases the draft's `revision`, with what's `declared` |
 | `GET /contracts/:id/versions/:version` | A released text, and what was declared with it |
 | `PUT /contracts/:id/last-read` | Records the `version` that you've read |
@@ -217,6 +240,61 @@ or 5 of the largest. Past that, it calls every edit undeclared, and says why. It
 was too much declared to check, which NOTES.md puts in numbers. To hear each release by itself, ask for
 `/contracts/:id/changes/spoken?from=1&to=2`, then `?from=2&to=3`, and so on.
 
+### Declarations written for you
+
+A preview that leaves out `declared` has it in its reply, as a list that you can release unchanged with
+that `revision`. The `script` is what the other side would hear of that release, after the heading. With
+the list, nothing is "Declared, but not found", and usually nothing is undeclared.
+
+A replacement that's made in several places is declared once, with `everywhere`. If there would be over
+500 declarations, they're packed. Words that come or go repeatedly are quoted with a neighbor, the
+changes in one clause share a quotation, and a removed clause and a new one become one `replace`.
+
+**The list can fall short.** It then covers what it can, beginning with what's repeated most, and the
+script calls the rest undeclared. So listen to its first line, and if need be release in several parts.
+That happens when:
+
+- it would still need over 500 declarations, as when over 500 clauses each move, come, go or change in
+  their own way.
+- it would quote over 500,000 bytes, as when most of a text of over 250,000 bytes is rewritten.
+- the text is so repetitive that an account couldn't check the whole list. The script usually says so.
+- the search for a list runs out of tries. What's declared affects how clauses are paired and split, so
+  each list is tried and then mended: up to 8 times, or 3 if a text is over 100,000 bytes, and only
+  while there's room. In tests of short texts, that fell short only where some clauses had identical
+  wording.
+
+### Answering a release
+
+An answer takes `from`, `to` and `reject`, a list such as `[{"change": 2}]`, whose numbers are those
+spoken in the account from `from` to `to`. It saves the text of `to`, with those changes undone, as your
+draft's next revision. It releases nothing, and marks nothing as read.
+
+- Rejecting nothing gives the text of `to`, and rejecting every change gives that of `from`. Order and
+  repeats don't matter.
+- A repeated change is undone in all its places. `{"change": 2, "in": "clause 9"}` undoes a rewording
+  only in the clauses that have that name in `to`.
+- `"reject_undeclared": true` also rejects, whole, every change that's called undeclared.
+- A clause's move, its renumbering and its rewordings are each rejected separately. Nothing is
+  renumbered for you.
+- Between two lines that stayed put, or at either end, lines that come back or move back go first, in
+  their earlier order. Those whose arrival you kept follow, in their released order.
+
+The reply has the `revision`, `script`, `changes` and `declared` of a preview, and `warnings`. Those say
+"More than one clause is now called clause 2." of each name that's shared in the draft, but in neither
+version.
+
+A refusal leaves your draft as it was. Versions that don't exist get a 404, and those out of order a
+400. Then the first of these applies:
+
+| Status | `error` | When |
+|-|-|-|
+| 409 | `not_latest` | `to` isn't the latest version |
+| 409 | `draft_changed` | You gave the optional `revision`, and it isn't your draft's |
+| 409 | `draft_in_use` | You gave none, and your draft isn't exactly the text of any released version |
+| 422 | `no_such_change` | The account speaks no such number, or an `in` names no clause that its change rewords |
+| 422 | `too_large` | The result is over a text's limits |
+| 422 | `disguised` | The result has a disguised word |
+
 ### Applying the edits
 
 Split the earlier text at each `\n`. Lines and UTF-8 bytes count from 0. Take all the changes' `edits`:
@@ -262,6 +340,13 @@ Split the earlier text at each `\n`. Lines and UTF-8 bytes count from 0. Take al
 - **Releasing.** A release stores its author's draft, at the revision that they named, and the
   declarations that they sent. It's refused if the search of that revision found a disguised word. The
   search itself is only tested, as are handing its answer on and refusing a preview.
+- **Answering.** An answer replaces a draft only if it names that draft's revision, or the draft is the
+  text of a release. It's saved only while `to` is the latest version, and changes no seat, mark or
+  release. A refused one changes nothing. An edit is chosen to be undone just when its change was
+  rejected by number, in that edit's clause or as undeclared. Finding the clauses' names, and making the
+  text from those choices, are only tested.
+- **Written declarations.** The script that comes with a written list is the account of the draft with
+  that very list. That the list covers anything, and that a release accepts it, are only tested.
 - **Deleted members.** Apart from those for accounts, no route can look a member up outside a change,
   where one who is being deleted could still be found. That they then keep no seat is only tested.
 - **Stored data.** No route, including any that's added later, can:
@@ -273,6 +358,7 @@ Split the earlier text at each `\n`. Lines and UTF-8 bytes count from 0. Take al
 - Every account is applied to the earlier text before it's sent, and is sent only if that makes the
   released text exactly. It's proved that those are the versions asked for, which by default are the
   one that you last read and the latest.
+- A written list is checked against a release's limits before it's sent.
 - A declared move is found by an index, and every call checks that its clause begins as quoted.
 - The quotas are checked at every write. So are the rules on stored data, though they're proved too.
 
@@ -284,9 +370,12 @@ Split the earlier text at each `\n`. Lines and UTF-8 bytes count from 0. Take al
   renumbering counts straight through.
 - The naming and pairing of clauses, telling references from amounts and dates, and recognizing units.
   Drawn outlines check the names, and drawn runs and figures check that clauses stay in place.
+- That an answer has just the words that were kept or brought back, with its lines in the order above. Drawn
+  texts check that against a plain model. Its warnings and the order of its refusals are tested by example.
 - That the steps under "Applying the edits" make the released text.
 - That the other side can't learn of a draft or a comment from a page's cursor, a quota or the routes
   for accounts, or learn how far you've read, and that a declaration can't quote unreleased wording.
-- That valid requests are accepted, and releases that race, crash or are retried, and the largest texts,
-  which take up to 3 s and 600 MB. The longest run of wholly rewritten releases took 9 s, timed by hand.
-  The program that `stet build` makes has taken about twice as long.
+- That valid requests are accepted, and releases and answers that race, crash or are retried, and the
+  largest texts, which take up to 3 s and 600 MB. The scripts fail an account that takes over 10 s. The
+  longest run of wholly rewritten releases took 9 s, timed by hand. The program that `stet build` makes has
+  taken about twice as long. With that program, the slowest answer to one of the largest releases took 8 s.
