@@ -1,9 +1,14 @@
 # Notes
 
 ## Open questions about the spec
-- **May a written declaration say `everywhere` when the old wording is left somewhere?** It does, for any
-  change that's made in several places, since nothing else fits 900 places into 500 declarations. There it
-  means "each place where it was made". The account works out its own "everywhere", so rule 2 holds.
+- **Should one clause's changes keep their numbers from the whole account?** They do, so the first one that's
+  read may be "Change 7". An answer rejects changes by those numbers, so counting from 1 again would have it
+  undo the wrong ones, against rule 13. The ticket's cases fit either way.
+- **Is a change to another line read, when it gives the clause's lines a new number?** It is, for rule 17. So
+  `?clause=3(a)` reads that clause 2 is now numbered 3, and `?clause=1` reads that the line "2. Fees" is removed
+  if its sub-clauses now fall under clause 1. The ticket's list might mean only the lines that were edited.
+- **Should "Article IV" take in 4.1?** It doesn't, since clauses go by the names that are spoken. `?clause=IV`
+  has the heading and its paragraphs, and `?clause=4` has 4.1.
 
 ## What must always hold
 1. The changes that I'm given, applied to the version that I last read, make the released text
@@ -31,6 +36,9 @@
 15. The other side learns nothing of my answer until I release it.
 16. I can release the declarations that were written for me unchanged, and the other side then hears just
     the script that came with them.
+17. I hear every change to the wording, number or place of the clause that I ask for, and none that doesn't
+    touch it.
+18. An account without `clause` is the whole account.
 
 ## Other rules
 - Each side is one account.
@@ -81,9 +89,18 @@
 - Where an answer keeps one change and undoes the one beside it, their words never run together, even if
   that takes a space that neither version had.
 - An answer's warnings go by where each name first appears in the draft.
+- A written declaration says `everywhere` for any change that's made in several places, even if the old
+  wording is left somewhere. The account works out its own "everywhere".
 - No declarations are written for a contract's first version, which is only announced.
 - An answer that's repeated with its `idempotency-key` gets a 409 `already_done` if its reply was over 1 MB.
   The draft was saved once, and a preview gives its script and declarations again.
+- A `clause` has to be the number exactly as it's spoken, so "3.", "clause 3" and "3(A)" don't find 3 or 3(a).
+  If several clauses have that number, it means them all. A bad `from` or `to` is refused first.
+- A line such as "2. Fees. (a) Rent" is wholly in 2(a), as well as in 2. A line with no label is a paragraph of
+  the numbered clause, and isn't in the sub-clause above it.
+- A clause has taken a number if the line that began it now begins the clause of that number. If neither has
+  such a line in both versions, as with 2.1 and 2.2 under no "2.", they have to be at the same level, and each
+  has to have over half of the other's remaining lines.
 - An account of one release of the largest texts takes at most 10 seconds.
 - A text has at most 500,000 bytes and 20,000 lines, a release 500 declarations of 500,000 bytes in
   all, a comment 8,000 bytes and a contract 1,000 versions. A member can open 5,000 contracts, and
