@@ -17,12 +17,19 @@ pub data Clause {
   wording_start: Size,
   name: Text,  // What a listener hears it called.
 
+  // The number of the innermost clause that it's in. That's "2" for a paragraph of clause 2, and
+  // "2(a)" for "2. Fees. (a) Rent", though that line is called clause 2.
+  innermost: Text,
+
   // The labels in its path that are letters past (z), which "ii" can be as well as a numeral.
   doubled_letters: List<Text>,
 
   // Which of the words are the numbers of a list such as "Sections 2 and 5".
   listed_references: Set<Int>,
 }
+
+// The number in its name, such as "3(a)". A paragraph has none.
+pub fn Clause.number(self) -> Str? { @name.strip_prefix("clause ") }
 
 pub fn Clause.label(self) -> [Word] { @words[..@label_size] }
 
@@ -56,7 +63,7 @@ pub fn read(text: Str) -> List<Clause> {
       "paragraph {paragraph} of clause {section}"
     }
 
-    var wording_start: Size = 0
+    var wording_start: Size = 0, is_paragraph = false
     if citation is some(cited) {
       if cited.number != section {
         section = copy cited.number
@@ -79,6 +86,8 @@ pub fn read(text: Str) -> List<Clause> {
       path = SubClausePath {}
       name = "clause {section}"
       wording_start = path.enter_shared(line_words, label_size)
+    } else {
+      is_paragraph = true
     }
 
     if paragraph == 1 { count.enter(section) }
@@ -89,6 +98,7 @@ pub fn read(text: Str) -> List<Clause> {
       label_size: if may_be_quantity { 0 } else { label_size },
       wording_start,
       name,
+      innermost: if is_paragraph { section } else { "{section}{path.text()}" },
       doubled_letters: path.doubled_letters(),
       listed_references: topics.listed_references(line_words),
     })

@@ -1,0 +1,37 @@
+// Says which clauses each line of a text is in. They go by the numbers that a listener hears.
+import ./clauses
+
+// One clause, with all that's under it. `start` is the line that begins it, which tells it from
+// another of that number. There may be none, as when 2.1 has no "2." above it.
+pub data Part { number: Text, start: Size? }
+
+// The clauses that a line is in, from the outermost. A blank line is in none.
+pub data Place { parts: List<Part> = [] }
+
+pub fn Place.part(self, number: Str) -> Part? { @parts.first_where(it => it.number == number) }
+
+pub fn Place.is_in(self, number: Str) -> Bool { @parts.any(it => it.number == number) }
+
+// Returns a place for each line.
+pub fn read(text: Str) -> List<Place> {
+  var places = List.filled(text.count("\n") + 1, Place {}), starts = Map<Text, Size>()
+  for clause in clauses.read(text) {
+    edit place = places[clause.line]
+    for number in numbers_down_to(clause.innermost) {
+      if clause.number() is some(own) and number.size >= own.size { starts[number] = clause.line }
+      place.parts.push(Part { number, start: starts.get(number) })
+    }
+  }
+
+  places
+}
+
+// For "3.1(a)", these are "3", "3.1" and "3.1(a)".
+fn numbers_down_to(innermost: Str) -> List<Str> {
+  var found = List<Str>()
+  for end in 1..=innermost.size {
+    if innermost.get(end) is none | some('.' | '(') { found.push(innermost[..end]) }
+  }
+
+  found
+}

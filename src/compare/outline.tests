@@ -1,0 +1,20 @@
+// For each line, the numbers of the clauses that it's in. A slash stands for a line break.
+fn numbers(text: Str) -> List<Text> {
+  read(text.replace(" / ", "\n")).map(place => place.parts.map(it => copy it.number).join(" "))
+}
+
+test "a clause takes in its sub-clauses and paragraphs" {
+  expect numbers("SALE / 3. Terms / (a) Rent / (i) Cash /  / It is due. / 3.1 Tax / 30. Law")
+    == ["", "3", "3 3(a)", "3 3(a) 3(a)(i)", "", "3", "3 3.1", "30"]
+  expect numbers("(a) Rent / Article IV / 4.10(b) Tax") == ["(a)", "IV", "4 4.10 4.10(b)"]
+}
+
+test "a line that a sub-clause shares with its parent is in both" {
+  expect numbers("2. Fees. (a) Rent / (i) Cash / (b)(i) Tax")
+    == ["2 2(a)", "2 2(a) 2(a)(i)", "2 2(b) 2(b)(i)"]
+}
+
+test "clauses of one number are told apart by the lines that begin them" {
+  places = read("2.1 Rent\n2. Fees\n2(a) Tax\nIt is due.\n2. Law\n(a) Ohio")
+  expect places.map(it => it.part("2")?.start else -1) == [-1, 1, 1, 1, 4, 4]
+}
