@@ -8,9 +8,10 @@ pub data Part { number: Text, start: Size? }
 // The clauses that a line is in, from the outermost. A blank line is in none.
 pub data Place { parts: List<Part> = [] }
 
-pub fn Place.part(self, number: Str) -> Part? { @parts.first_where(it => it.number == number) }
-
 pub fn Place.is_in(self, number: Str) -> Bool { @parts.any(it => it.number == number) }
+
+// The clauses that begin on this place's `line`. There are two in "2. Fees. (a) Rent".
+pub fn Place.begun(self, line: Size) -> List<Part> { @parts.filter(it => it.start == line) }
 
 // Returns a place for each line.
 pub fn read(text: Str) -> List<Place> {

@@ -16,5 +16,5 @@ test "a line that a sub-clause shares with its parent is in both" {
 
 test "clauses of one number are told apart by the lines that begin them" {
   places = read("2.1 Rent\n2. Fees\n2(a) Tax\nIt is due.\n2. Law\n(a) Ohio")
-  expect places.map(it => it.part("2")?.start else -1) == [-1, 1, 1, 1, 4, 4]
+  expect places.map(it => it.parts[0].start else -1) == [-1, 1, 1, 1, 4, 4]
 }

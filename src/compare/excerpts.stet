@@ -1,0 +1,79 @@
+// Picks out the changes that touch one clause.
+import ./account
+import ./changes { Change, Kind }
+import ./edits { Edit }
+import ./outline { Part, Place }
+import ./undoing
+
+// Says whether each of the changes from `earlier` to `released` touches the clause of this number.
+// Returns none if that clause has no line in either version.
+pub fn touching(earlier: Str, released: Str, listed: [Change], number: Str) -> List<Bool>? {
+  versions = Versions(earlier, released, listed)
+  if not versions.has_clause(number) { return none }
+
+  scope = versions.scope_of(number)
+  listed.map(change => change.edits.any(made => scope.has(change.kind, made)))
+}
+
+// `became` has the released line of each earlier one, unless it was removed.
+data Versions { before: List<Place>, after: List<Place>, became: List<Size?> }
+
+fn Versions.new(earlier: Str, released: Str, listed: [Change]) -> Versions {
+  before = outline.read(earlier)
+  became = undoing.released_lines(before.size, account.all_edits(listed))
+  Versions { before, after: outline.read(released), became }
+}
+
+fn Versions.has_clause(self, number: Str) -> Bool {
+  @before.any(it => it.is_in(number)) or @after.any(it => it.is_in(number))
+}
+
+// The lines at which each kind of edit touches a clause. `arriving` are lines of the released text,
+// and the rest are lines of the earlier one.
+data Scope {
+  reworded: Set<Size> = Set(),
+  renumbered: Set<Size> = Set(),
+  leaving: Set<Size> = Set(),
+  arriving: Set<Size> = Set(),
+}
+
+fn Scope.has(self, kind: Kind, made: Edit) -> Bool {
+  if kind is :respaced { return false }
+
+  match made {
+    :rewrite(it) => @reworded.has(it.line) or (kind is :renumbered and @renumbered.has(it.line))
+    :remove(it) => @leaving.has(it.line)
+    :add(it) => @arriving.has(it.to_line)
+    :move(it) => @leaving.has(it.line) or @arriving.has(it.to_line)
+  }
+}
+
+fn Versions.scope_of(self, number: Str) -> Scope {
+  var scope = Scope {}
+  for to_line, place in @after {
+    if place.is_in(number) { scope.arriving.add(to_line) }
+  }
+
+  former = @renumbered_as(number)
+  for line, place in @before {
+    if @became[line] is some(to_line) and @after[to_line].is_in(number) { scope.reworded.add(line) }
+    if place.is_in(number) or place.parts.any(it => former.has(it)) {
+      scope.renumbered.add(line)
+      scope.leaving.add(line)
+    }
+  }
+
+  scope
+}
+
+// The earlier clauses that now have this number.
+fn Versions.renumbered_as(self, number: Str) -> Set<Part> {
+  var found = Set<Part>()
+  for line, place in @before {
+    to_line = @became[line] else continue
+    depth = @after[to_line].begun(to_line).find_where(it => it.number == number) else continue
+    if place.begun(line).get(depth) is some(part) { found.add(part) }
+  }
+
+  found
+}

@@ -1,0 +1,65 @@
+// The first sentence of each change that touches the clause. A slash stands for a line break.
+fn heard(earlier: Str, released: Str, number: Str) -> List<Text> {
+  (before, after) = (earlier.replace(" / ", "\n"), released.replace(" / ", "\n"))
+  listed = account.of_changes(before, after, []).changes
+  touches = touching(before, after, listed, number) else return ["There's no such clause."]
+  var sentences = List<Text>()
+  for at, change in listed {
+    if touches[at] { sentences.push(change.sentences[0]) }
+  }
+
+  sentences
+}
+
+test "a clause has to have a line in one of the versions, under just that number" {
+  (earlier, released) = ("SALE / (a) Rent / 3.10 Tax / (b) Fees", "SALE / 30. Ohio law applies.")
+  expect heard(earlier, released, each("(a)", "3", "3.10(b)", "30")) != ["There's no such clause."]
+  expect heard(earlier, released, each("", "3.1", "3.", "3.10(", "3.10(B)", "(b)", "clause 3", "1"))
+    == ["There's no such clause."]
+}
+
+test "a rewording belongs to the clause that its line is now in" {
+  earlier = "1. Seller ships the goods by rail. / 2. Buyer pays for them in cash."
+  released =
+    "1. Ohio law applies. / 2. Seller ships the goods by road. / 3. Buyer pays for them in gold."
+  run = "2 clauses are renumbered in step, from clause 1, now clause 2, to clause 2, now clause 3."
+  expect heard(earlier, released, "1") == ["Clause 1 is new.", run]
+  expect heard(earlier, released, "2") == ["In clause 2, “rail” becomes “road”.", run]
+  expect heard(earlier, released, "3") == ["In clause 3, “cash” becomes “gold”.", run]
+}
+
+test "a line that moves is heard where it was and where it is, but brings nothing with it" {
+  earlier =
+    "1. Fees / (a) Rent is due monthly. / (b) Tax is extra. / 2. Law / Ohio law applies. / 3. End"
+  released = "1. Fees / 2. Law / Ohio law applies. / 3. End / (a) Rent is due weekly."
+  moved = "The former clause 1(a) has moved, and now follows clause 3."
+  expect heard(earlier, released, "1") == ["The former clause 1(b) is removed.", moved]
+  expect heard(earlier, released, "2") == []
+  expect heard(earlier, released, "3") == ["In clause 3(a), “monthly” becomes “weekly”.", moved]
+}
+
+test "a removal is heard under the clause's old number and its new one" {
+  earlier =
+    "1. Fees / (a) Rent is due. / (i) It is in cash. / (b) Tax is extra. / (i) Buyer files it."
+  released = "1. Fees / (a) Late sums bear interest. / (b) Rent is due. / (c) Tax is extra. / (i) Buyer files it."
+  removal = "The former clause 1(a)(i) is removed."
+  expect heard(earlier, released, each("1(a)", "1(b)")).has(removal)
+  expect not heard(earlier, released, "1(c)").has(removal)
+}
+
+test "of two clauses with one number, only the one that took the new number counts for it" {
+  earlier = "2. Fees / (a) Rent is due. / 2. Law / (a) Ohio law applies."
+  expect heard(earlier, "2. Fees / 3. Law", "3")
+    == ["The former clause 2(a) is removed.", "The former clause 2 is now numbered “3.”"]
+}
+
+test "a sub-clause that shares its parent's line is heard" {
+  earlier = "2. Fees. (a) Rent is $900. / (b) Tax is extra."
+  released = earlier.replace("900", "950")
+  expect heard(earlier, released, each("2", "2(a)")) == ["In clause 2, “900” becomes “950”."]
+  expect heard(earlier, released, "2(b)") == []
+}
+
+test "a change of spacing touches no clause" {
+  expect heard("1. Rent is due. /  / (a) Cash", "1. Rent  is due. / (a) Cash / ", "1") == []
+}
