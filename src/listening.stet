@@ -11,6 +11,7 @@ import ./compare/declarations { Declaration, Statement }
 import ./compare/disclosing
 import ./compare/disguises { Disguise }
 import ./compare/edits
+import ./compare/excerpts
 import ./compare/tracing
 import ./state { State, database, Declared, Version }
 
@@ -68,15 +69,11 @@ pub fn compare_versions(state: State, caller: SignedIn<Text>, id: Str, wanted: W
 }
 
 fn Compared.script(self) -> List<Text> {
-  if @to == 0 { return ["Nothing has been released yet."] }
+  if @to == 0 { ["Nothing has been released yet."] } else { [@heading()] + @account.script() }
+}
 
-  heading = if @from == 0 {
-    "Version {@to}."
-  } else {
-    "Version {@to}, compared with version {@from}."
-  }
-
-  [heading] + @account.script()
+fn Compared.heading(self) -> Text {
+  if @from == 0 { "Version {@to}." } else { "Version {@to}, compared with version {@from}." }
 }
 
 data ChangesReply is Json { from: Int, to: Int, script: List<Text>, changes: List<Change> }
@@ -91,9 +88,38 @@ fn show_changes(caller: SignedIn<Text>, request: Request, id: Str, wanted: Wante
   }
 }
 
-fn speak_changes(caller: SignedIn<Text>, request: Request, id: Str, wanted: Wanted) -> Response {
-  compared = database.read(request, state => compare_versions(state, caller, id, wanted))
-  http.text(200, compared.script().join("\n") + "\n")
+// An empty `clause` names no clause, so it isn't taken for one that's left out.
+data Narrowed { clause: Text? = none }
+Narrowed is http.Query { null_is_none = false }
+
+fn speak_changes(
+  caller: SignedIn<Text>,
+  request: Request,
+  id: Str,
+  wanted: Wanted,
+  narrowed: Narrowed,
+) -> Response {
+  script =
+    database.read(request, state => spoken_script(state, caller, id, wanted, narrowed.clause))
+  http.text(200, script.join("\n") + "\n")
+}
+
+pub fn spoken_script(
+  state: State,
+  caller: SignedIn<Text>,
+  id: Str,
+  wanted: Wanted,
+  clause: Text?,
+) -> List<Text> {
+  compared = compare_versions(state, caller, id, wanted)
+  number = clause else return compared.script()
+  if compared.to == 0 or compared.account.is_only_announced() { return compared.script() }
+
+  side = access.side_for(state, caller, id)
+  (earlier, released) = (side.text_of(state, compared.from), side.text_of(state, compared.to))
+  touches = excerpts.touching(earlier, released, compared.account.changes, number)
+    else fail error.new(404, "neither version has that clause", code: "no_such_clause")
+  [compared.heading()] + compared.account.script_of_clause(number, touches)
 }
 
 // If `declared` is left out, the server writes it.

@@ -121,6 +121,19 @@ pub fn hidden_from_changes(
   read_hides(state, secret, caller, it => listening.compare_versions(it, caller, id, wanted))
 }
 
+pub fn hidden_from_spoken_changes(
+  state: State,
+  secret: Secret,
+  caller: SignedIn<Text>,
+  id: Str,
+  wanted: Wanted,
+  clause: Text?,
+) -> ProofOnly<Bool> {
+  claim result
+
+  read_hides(state, secret, caller, it => listening.spoken_script(it, caller, id, wanted, clause))
+}
+
 pub fn hidden_from_preview(
   state: State,
   secret: Secret,

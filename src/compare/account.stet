@@ -233,6 +233,8 @@ table rank(is_undeclared: Bool, has_topic: Bool) -> Int {
   false | false => 3
 }
 
+pub fn Account.is_only_announced(self) -> Bool { @changes.first()?.kind is some(:first_version) }
+
 // The account as it's read aloud, with a line for each change.
 pub fn Account.script(self) -> List<Text> {
   // After the summary, the changes are all read in their order.
@@ -241,22 +243,56 @@ pub fn Account.script(self) -> List<Text> {
   }
 
   if @changes.is_empty() { return ["Nothing has changed."] + @remarks }
-  if @changes[0].kind is :first_version { return [@changes[0].sentences.join(" ")] }
+  if @is_only_announced() { return [@changes[0].sentences.join(" ")] }
 
-  undeclared = @changes.count(change => change.is_undeclared)
-  how_many = if undeclared == 0 { "none" } else { undeclared.with_commas() }
-  var lines: List<Text> = ["{@changes.size.with_noun("change", "changes")}, {how_many} undeclared."]
+  var lines: List<Text> = [summary(@changes.size, @changes.count(change => change.is_undeclared))]
   for at, change in @changes {
     invariant lines.size == at + 1
     invariant every done in 0..at { reads_out(lines[done + 1], done + 1, @changes[done]) }
 
-    warning = if change.is_undeclared { "Undeclared. " } else { "" }
-    lines.push("Change {at + 1}. {warning}{topic_names(change)}{change.sentences.join(" ")}")
+    lines.push(line_for(at + 1, change))
   }
 
   lines.extend(@remarks)
   lines.push("End of changes.")
   lines
+}
+
+// The same for one clause, whose changes are those that `touches` marks. Each keeps its number in
+// the whole account, since that's what an answer rejects it by.
+pub fn Account.script_of_clause(self, clause: Str, touches: [Bool]) -> List<Text> {
+  require touches.size == @changes.size
+
+  all = List.filled_by(@changes.size, at => at)
+  (inside, outside) = (all.filter(at => touches[at]), all.filter(at => not touches[at]))
+  var lines: List<Text> = [
+    if inside.is_empty() {
+      "No changes in clause {clause}."
+    } else {
+      summary(inside.size, inside.count(at => @changes[at].is_undeclared), " in clause {clause}")
+    },
+  ]
+
+  lines.append(inside.map(at => line_for(at + 1, @changes[at])))
+  if not outside.is_empty() {
+    lines.push(
+      "Elsewhere, {summary(outside.size, outside.count(at => @changes[at].is_undeclared))}"
+    )
+  }
+
+  lines.extend(@remarks)
+  lines.push("End of changes.")
+  lines
+}
+
+fn summary(count: Int, undeclared: Int, whereabouts: Str = "") -> Text {
+  how_many = if undeclared == 0 { "none" } else { undeclared.with_commas() }
+  "{count.with_noun("change", "changes")}{whereabouts}, {how_many} undeclared."
+}
+
+fn line_for(number: Int, change: Change) -> Text {
+  warning = if change.is_undeclared { "Undeclared. " } else { "" }
+  "Change {number}. {warning}{topic_names(change)}{change.sentences.join(" ")}"
 }
 
 // A change's line says "Undeclared" just when it is, and before anything else about it.
