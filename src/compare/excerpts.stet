@@ -54,7 +54,7 @@ fn Versions.scope_of(self, number: Str) -> Scope {
     if place.is_in(number) { scope.arriving.add(to_line) }
   }
 
-  former = @renumbered_as(number)
+  former = @renumbered_as(number).union(@carried_over_to(number))
   for line, place in @before {
     if @became[line] is some(to_line) and @after[to_line].is_in(number) { scope.reworded.add(line) }
     if place.is_in(number) or place.parts.any(it => former.has(it)) {
@@ -66,13 +66,38 @@ fn Versions.scope_of(self, number: Str) -> Scope {
   scope
 }
 
-// The earlier clauses that now have this number.
+// The earlier clauses whose first line now begins a clause of this number.
 fn Versions.renumbered_as(self, number: Str) -> Set<Part> {
   var found = Set<Part>()
   for line, place in @before {
     to_line = @became[line] else continue
     depth = @after[to_line].begun(to_line).find_where(it => it.number == number) else continue
     if place.begun(line).get(depth) is some(part) { found.add(part) }
+  }
+
+  found
+}
+
+// Where there's no such line, as with 2.1 and 2.2 under no "2.", an earlier clause has taken the
+// number if the two have most of their remaining lines in common.
+fn Versions.carried_over_to(self, number: Str) -> Set<Part> {
+  var old_sizes = Map<Part, Int>(), new_sizes = Map<Part, Int>(), shared = Map<(Part, Part), Int>()
+  survivors = Set.of(@became.filter_map(it => it))
+  for line, place in @before {
+    parts = @after[@became[line] else continue].parts
+    for part in place.parts { old_sizes.increment(part) }
+
+    depth = parts.find_where(it => it.number == number) else continue
+    new_sizes.increment(parts[depth])
+    if place.parts.get(depth) is some(part) { shared.increment((part, parts[depth])) }
+  }
+
+  var found = Set<Part>()
+  for (before, after), count in shared {
+    has_first_line = (before.start is some(line) and @became[line] is not none)
+      or (after.start is some(to_line) and survivors.has(to_line))
+    is_most = 2 * count > old_sizes[before] and 2 * count > new_sizes[after]
+    if is_most and not has_first_line { found.add(before) }
   }
 
   found

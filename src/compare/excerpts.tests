@@ -53,6 +53,39 @@ test "of two clauses with one number, only the one that took the new number coun
     == ["The former clause 2(a) is removed.", "The former clause 2 is now numbered “3.”"]
 }
 
+test "a clause with no first line in both versions takes a number by most of its lines" {
+  (old_heading, new_heading) =
+    each(("", ""), ("ARTICLE II / ", "ARTICLE III / "), ("2. Fees / ", ""), ("", "3. Fees / "))
+  earlier = "1.1 Title passes. / {old_heading}2.1 Late sums bear interest. / 2.2 Rent is due. / 2.3 Tax is extra."
+  released = "1.1 Title passes. / {new_heading}3.1 Rent is due. / 3.2 Tax is extra."
+  removal = "The former clause 2.1 is removed."
+  expect heard(earlier, released, "3").has(removal)
+  expect not heard(earlier, released, each("1", "3.1", "3.2")).has(removal)
+}
+
+test "a clause that only takes in some of another's lines hasn't taken its place" {
+  (earlier, released) = each(
+    (
+      "1.1 Title passes. / 2.1 Rent is due. / 2.2 Tax is extra.",
+      "1.1 Title passes. / 1.2 Rent is due.",
+    ),
+    (
+      "2.1 Title passes. / 2.3 Rent is due. / 2.2 Tax is extra.",
+      "2.1 Title passes. / 1.1 Rent is due.",
+    ),
+    (
+      "1. Fees / 2.1 Title passes. / 2.3 Rent is due. / 2.2 Tax is extra.",
+      "1. Fees / 1.1 Title passes. / 1.2 Rent is due.",
+    ),
+    (
+      "2. Fees / 2.1 Title passes. / 2.3 Rent is due. / 2.2 Tax is extra.",
+      "2. Fees / 1.1 Title passes. / 1.2 Rent is due.",
+    ),
+  )
+  expect heard(earlier, released, "2").has("The former clause 2.2 is removed.")
+  expect not heard(earlier, released, "1").has("The former clause 2.2 is removed.")
+}
+
 test "a sub-clause that shares its parent's line is heard" {
   earlier = "2. Fees. (a) Rent is $900. / (b) Tax is extra."
   released = earlier.replace("900", "950")
