@@ -15,13 +15,30 @@ pub fn touching(earlier: Str, released: Str, listed: [Change], number: Str) -> L
   listed.map(change => change.edits.any(made => scope.has(change.kind, made)))
 }
 
-// `became` has the released line of each earlier one, unless it was removed.
-data Versions { before: List<Place>, after: List<Place>, became: List<Size?> }
+data Versions {
+  before: List<Place>,
+  after: List<Place>,
+  became: List<Size?>,         // The released line of each earlier one, unless it was removed.
+  came_from: Map<Size, Size>,  // The same the other way.
+
+  // The earlier lines that the account says so of.
+  moved: Set<Size>,
+  renumbered: Set<Size>,
+}
 
 fn Versions.new(earlier: Str, released: Str, listed: [Change]) -> Versions {
   before = outline.read(earlier)
   became = undoing.released_lines(before.size, account.all_edits(listed))
-  Versions { before, after: outline.read(released), became }
+  var came_from = Map<Size, Size>(), moved = Set<Size>(), renumbered = Set<Size>()
+  for line, destination in became { came_from[destination else continue] = line }
+  for change in listed {
+    for made in change.edits {
+      if made is :move(it) { moved.add(it.line) }
+      if made is :rewrite(it) and change.kind is :renumbered { renumbered.add(it.line) }
+    }
+  }
+
+  Versions { before, after: outline.read(released), became, came_from, moved, renumbered }
 }
 
 fn Versions.has_clause(self, number: Str) -> Bool {
@@ -56,14 +73,46 @@ fn Versions.scope_of(self, number: Str) -> Scope {
 
   former = @renumbered_as(number).union(@carried_over_to(number))
   for line, place in @before {
-    if @became[line] is some(to_line) and @after[to_line].is_in(number) { scope.reworded.add(line) }
-    if place.is_in(number) or place.parts.any(it => former.has(it)) {
+    was_in = place.is_in(number) or place.parts.any(it => former.has(it))
+    if was_in {
       scope.renumbered.add(line)
       scope.leaving.add(line)
     }
+
+    to_line = @became[line] else continue
+    is_in = @after[to_line].is_in(number)
+    if is_in { scope.reworded.add(line) }
+
+    keeps_number = is_in and place.is_in(number)
+    if (was_in or is_in) and not keeps_number { @add_causes(edit scope, line, to_line) }
+  }
+
+  // A new number that could be a quantity, or isn't the first on its line, is heard as a rewording.
+  for line in scope.renumbered {
+    has_new_label = @after[@became[line] else continue].label != @before[line].label
+    if has_new_label and not @renumbered.has(line) { scope.reworded.add(line) }
   }
 
   scope
+}
+
+// A line can pass into or out of a clause with no edit of its own, when a line that it's under is
+// renumbered, or comes or goes. One that moved is under other lines just because of that.
+fn Versions.add_causes(self, edit scope: Scope, line: Size, to_line: Size) {
+  (old_lines, new_lines) = (@before[line].under, @after[to_line].under)
+  has_stayed = not @moved.has(line)
+  for above in old_lines {
+    is_still_above = @became[above] is some(now) and new_lines.has(now)
+    if is_still_above or has_stayed { scope.renumbered.add(above) }
+    if has_stayed and not is_still_above { scope.leaving.add(above) }
+  }
+
+  for above in new_lines {
+    origin = @came_from.get(above)
+    if not has_stayed or (origin is some(it) and old_lines.has(it)) { continue }
+    scope.arriving.add(above)
+    if origin is some(it) { scope.renumbered.add(it) }
+  }
 }
 
 // The earlier clauses whose first line now begins a clause of this number.
@@ -82,7 +131,6 @@ fn Versions.renumbered_as(self, number: Str) -> Set<Part> {
 // number if the two have most of their remaining lines in common.
 fn Versions.carried_over_to(self, number: Str) -> Set<Part> {
   var old_sizes = Map<Part, Int>(), new_sizes = Map<Part, Int>(), shared = Map<(Part, Part), Int>()
-  survivors = Set.of(@became.filter_map(it => it))
   for line, place in @before {
     parts = @after[@became[line] else continue].parts
     for part in place.parts { old_sizes.increment(part) }
@@ -95,7 +143,7 @@ fn Versions.carried_over_to(self, number: Str) -> Set<Part> {
   var found = Set<Part>()
   for (before, after), count in shared {
     has_first_line = (before.start is some(line) and @became[line] is not none)
-      or (after.start is some(to_line) and survivors.has(to_line))
+      or (after.start is some(to_line) and @came_from.has(to_line))
     is_most = 2 * count > old_sizes[before] and 2 * count > new_sizes[after]
     if is_most and not has_first_line { found.add(before) }
   }

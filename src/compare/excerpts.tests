@@ -1,3 +1,7 @@
+import ./clauses
+import ./samples
+import ./words
+
 // The first sentence of each change that touches the clause. A slash stands for a line break.
 fn heard(earlier: Str, released: Str, number: Str) -> List<Text> {
   (before, after) = (earlier.replace(" / ", "\n"), released.replace(" / ", "\n"))
@@ -95,4 +99,65 @@ test "a sub-clause that shares its parent's line is heard" {
 
 test "a change of spacing touches no clause" {
   expect heard("1. Rent is due. /  / (a) Cash", "1. Rent  is due. / (a) Cash / ", "1") == []
+}
+
+test "a sub-clause is renumbered with its parent, but not reworded with it" {
+  earlier = "1. Title passes. / 2. Fees are as follows. / (a) Rent is due."
+  released = "1. Title passes. / 3. Costs are as follows. / (a) Rent is due."
+  expect heard(earlier, released, each("2(a)", "3(a)"))
+    == ["The former clause 2 is now numbered “3.”"]
+  expect heard(earlier, released, "1") == []
+}
+
+test "a clause that gains or loses lines to a heading is changed by it" {
+  (apart, joined) =
+    ("1. Fees / 2. Waivers / (a) Rent is due. / 3. Law", "1. Fees / (a) Rent is due. / 3. Law")
+  number = each("1", "1(a)", "2(a)")
+  expect heard(apart, joined, number) == ["The former clause 2 is removed."]
+  expect heard(joined, apart, number) == ["Clause 2 is new."]
+  expect heard(apart, apart.replace("2. ", ""), number)
+    == ["The former clause 2 has lost its number."]
+  expect heard(apart.replace("2. ", ""), apart, number)
+    == ["The former paragraph 2 of clause 1 is now numbered “2.”"]
+  expect heard(apart, joined, "3") == []
+}
+
+test "a line that moves under a new clause doesn't bring that clause's news" {
+  earlier = "1. Fees / (a) Rent is due. / 2. Law / 3. Notices"
+  expect heard(earlier, "1. Fees / 2. Law / 3. Notices / 4. Dues / (a) Rent is due.", "1")
+    == ["The former clause 1(a) has moved, and now follows clause 4."]
+}
+
+test "a new number that's heard as a rewording is heard under the old one too" {
+  expect heard("1. Fees / 7.5 Acres are let.", "1. Fees / 8.5 Acres are let.", "7")
+    == ["In clause 8.5, “7.5” becomes “8.5”."]
+  expect heard("2. Fees. (a) Rent is due.", "2. Fees. Rent is due.", "2(a)")
+    == ["In clause 2, “(a)” is removed."]
+}
+
+fn wording_of(text: Str, number: Str) -> List<Text> {
+  places = outline.read(text)
+  clauses.read(text).filter(it => places[it.line].is_in(number)).map(it => words.phrase(it.words))
+}
+
+fn labels_of(text: Str) -> List<(Text, Text)> {
+  places = outline.read(text)
+  clauses.read(text).map(it => (words.phrase(it.words), copy places[it.line].label))
+}
+
+// "2.1 Annual Fee" is a clause only if 2.1 comes next, so an untouched line can lose its number.
+fn reads_a_line_two_ways(earlier: Str, released: Str) -> Bool {
+  after = labels_of(released)
+  labels_of(earlier).any(one => after.any(other => one.0 == other.0 and one.1 != other.1))
+}
+
+test "a clause with no changes has the same words in both versions" (seed: u64) {
+  (earlier, released) = samples.pair(seed)
+  listed = account.of_changes(earlier, released, []).changes
+  for number in ["1", "2", "3", "(a)", "1(a)", "2(a)", "2(b)", "2.1", "2.1(a)"] {
+    touches = touching(earlier, released, listed, number) else continue
+    expect touches.has(true)
+      or wording_of(earlier, number) == wording_of(released, number)
+      or reads_a_line_two_ways(earlier, released)
+  }
 }

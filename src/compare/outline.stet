@@ -5,22 +5,40 @@ import ./clauses
 // another of that number. There may be none, as when 2.1 has no "2." above it.
 pub data Part { number: Text, start: Size? }
 
-// The clauses that a line is in, from the outermost. A blank line is in none.
-pub data Place { parts: List<Part> = [] }
+pub data Place {
+  parts: List<Part> = [],  // The clauses that the line is in, from the outermost.
+
+  // A line such as "(i) Cash" has only its own `label`. The rest of its number is written in the
+  // lines that it's `under`.
+  label: Text = "",
+  under: List<Size> = [],
+}
 
 pub fn Place.is_in(self, number: Str) -> Bool { @parts.any(it => it.number == number) }
 
 // The clauses that begin on this place's `line`. There are two in "2. Fees. (a) Rent".
 pub fn Place.begun(self, line: Size) -> List<Part> { @parts.filter(it => it.start == line) }
 
-// Returns a place for each line.
+// Returns a place for each line. A blank one is in no clause.
 pub fn read(text: Str) -> List<Place> {
-  var places = List.filled(text.count("\n") + 1, Place {}), starts = Map<Text, Size>()
+  var places = List.filled(text.count("\n") + 1, Place {})
+  var starts = Map<Text, Size>(), written_at = Map<Text, Size>()
   for clause in clauses.read(text) {
     edit place = places[clause.line]
+    place.label = clause.innermost
+    has_whole_number = clause.number() is not none and clause.words[0].text != "("
+    section = clause.innermost.cut('(').0
     for number in numbers_down_to(clause.innermost) {
-      if clause.number() is some(own) and number.size >= own.size { starts[number] = clause.line }
+      begins = clause.number() is some(own) and number.size >= own.size
+      if begins { starts[number] = clause.line }
       place.parts.push(Part { number, start: starts.get(number) })
+
+      if begins or has_whole_number {
+        written_at[number] = clause.line
+      } else if number.size >= section.size {
+        place.under.push(written_at.get(number) else panic("a line above began the path"))
+        place.label = clause.innermost[number.size..]
+      }
     }
   }
 

@@ -18,3 +18,16 @@ test "clauses of one number are told apart by the lines that begin them" {
   places = read("2.1 Rent\n2. Fees\n2(a) Tax\nIt is due.\n2. Law\n(a) Ohio")
   expect places.map(it => it.parts[0].start else -1) == [-1, 1, 1, 1, 4, 4]
 }
+
+test "a line takes what it doesn't write of its number from the lines above" {
+  places = read("2. Fees\n2.1 Rent\n(a)(i) Cash\n(ii) Gold\nIt is due.\n2.1(b) Tax\n(c) Dues")
+  expect places.map(it => "{it.label} under {it.under}") == [
+    "2 under []",
+    "2.1 under []",
+    "(a)(i) under [1]",
+    "(ii) under [1, 2]",
+    " under [1]",
+    "2.1(b) under []",
+    "(c) under [5]",
+  ]
+}
