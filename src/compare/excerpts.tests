@@ -161,3 +161,104 @@ test "a clause with no changes has the same words in both versions" (seed: u64) 
       or reads_a_line_two_ways(earlier, released)
   }
 }
+
+// A line of a drawn contract, whose numbering is kept in order. One that's `extra` is only in the
+// longer version, and so are the lines under it.
+type Level = clause | sub_clause | paragraph
+type Fate = same | reworded | extra
+type Plan = List<(Level, Fate)> where it.size <= 8
+
+// Each planned line's number, or none if it's left out, and the text.
+fn written(plan: [(Level, Fate)], is_longer: Bool) -> (List<Text?>, Text) {
+  var paths = List<Text?>(), lines: List<Text> = ["1. Terms"]
+  var section = 1, letter = 0, is_under_extra = false
+  for at, (level, fate) in plan {
+    if level is :clause { is_under_extra = fate is :extra }
+    if not is_longer and (fate is :extra or is_under_extra) {
+      paths.push(none)
+      continue
+    }
+
+    (section, letter) = match level {
+      :clause => (section + 1, 0)
+      :sub_clause => (section, letter + 1)
+      :paragraph => (section, letter)
+    }
+
+    bracketed = "({"-abcdefgh"[letter..letter + 1]})"
+    paths.push(if level is :sub_clause { "{section}{bracketed}" } else { "{section}" })
+    label = if level is :clause {
+      "{section}."
+    } else if level is :sub_clause {
+      bracketed
+    } else {
+      ""
+    }
+
+    last = if fate is :reworded and is_longer { "long" } else { "short" }
+    lines.push("{label} A{at} b{at} c{at} d{at} {last}{at}")
+  }
+
+  (paths, lines.join("\n"))
+}
+
+// This knows each line by its place in the plan, and not by the comparison or the outline.
+test "a change is picked just when it's about a line of the clause" (plan: Plan, grows: Bool) {
+  ((old_paths, earlier), (new_paths, released)) = (written(plan, not grows), written(plan, grows))
+  listed = account.of_changes(earlier, released, []).changes
+  for number in Set.of((old_paths + new_paths).filter_map(it => it)) {
+    var had: List<Text> = [number]
+    for at, (level, _) in plan {
+      if level is not :paragraph and new_paths[at] == number and old_paths[at] is some(path) {
+        had.push(path)
+      }
+    }
+
+    touches = touching(earlier, released, listed, number) else panic("the clause has a line")
+    for i, change in listed {
+      expect touches[i] == change.edits.any(made => {
+        at = planned_line(made, earlier)
+        is_in = new_paths[at]?.starts_with(number) else false
+        was_in = old_paths[at] is some(path) and had.any(it => path.starts_with(it))
+        match change.kind {
+          :reworded | :added => is_in
+          :removed => was_in
+          else => is_in
+            or was_in
+            or (plan[at].0 is :clause
+              and is_renumbered_with(at, number, plan, old_paths, new_paths))
+        }
+      })
+    }
+  }
+}
+
+fn planned_line(made: Edit, earlier: Str) -> Int {
+  text = match made {
+    :add(it) => it.text[..]
+    :remove(it) => it.text[..]
+    :rewrite(it) => earlier.lines()[it.line]
+    :move(_) => panic("no line was planned to move")
+  }
+
+  text.cut('A').1?.cut(' ').0.to_int() else panic("the line has its place in the plan")
+}
+
+// Whether the number is, or was, that of a sub-clause which is under the `parent` in both versions.
+fn is_renumbered_with(
+  parent: Int,
+  number: Str,
+  plan: [(Level, Fate)],
+  old_paths: [Text?],
+  new_paths: [Text?],
+) -> Bool {
+  for at in parent + 1..plan.size {
+    if plan[at].0 is :clause { break }
+    if (old_paths[at], new_paths[at]) is (some(was), some(now))
+        and (was == number or now == number) {
+      return true
+    }
+  }
+
+  false
+}
