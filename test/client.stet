@@ -99,6 +99,15 @@ pub fn expect_summary(client: web.Client, id: Str, summary: Str, ending: Str = "
   if not script.any(line => line.ends_with(ending)) { panic("no line ends with {ending}") }
 }
 
+pub fn expect_clause_summary(client: web.Client, id: Str, clause: Str, summary: Str) {
+  reply = client.request(
+    "/contracts/{id}/changes/spoken?clause={clause}",
+    web.Request { max_body: 64 << 20, timeout: max_wait },
+  )
+  heard = reply.body.utf8_lossy().lines()[1]
+  if heard != summary { panic("the account of clause {clause} begins with {heard}") }
+}
+
 // The largest text, with the most words.
 pub fn random_marks(edit rng: random.Rng) -> Text {
   var text = ""
