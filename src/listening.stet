@@ -111,6 +111,10 @@ pub fn spoken_script(
   wanted: Wanted,
   clause: Text?,
 ) -> List<Text> {
+  claim if succeeds and clause is none {
+    result == compare_versions(state, caller, id, wanted).script()
+  }
+
   compared = compare_versions(state, caller, id, wanted)
   number = clause else return compared.script()
   if compared.to == 0 or compared.account.is_only_announced() { return compared.script() }

@@ -100,10 +100,11 @@ pub fn expect_summary(client: web.Client, id: Str, summary: Str, ending: Str = "
 }
 
 pub fn expect_clause_summary(client: web.Client, id: Str, clause: Str, summary: Str) {
-  reply = client.request(
-    "/contracts/{id}/changes/spoken?clause={clause}",
-    web.Request { max_body: 64 << 20, timeout: max_wait },
-  )
+  reply = client.request("/contracts/{id}/changes/spoken?clause={clause}", web.Request {
+    max_body: 64 << 20,
+    timeout: max_wait,
+  })
+
   heard = reply.body.utf8_lossy().lines()[1]
   if heard != summary { panic("the account of clause {clause} begins with {heard}") }
 }

@@ -263,21 +263,46 @@ pub fn Account.script(self) -> List<Text> {
 pub fn Account.script_of_clause(self, clause: Str, touches: [Bool]) -> List<Text> {
   require touches.size == @changes.size
 
-  all = List.filled_by(@changes.size, at => at)
-  (inside, outside) = (all.filter(at => touches[at]), all.filter(at => not touches[at]))
+  // The marked changes are read in their order, and there's no line for any other.
+  claim every at, change in @changes {
+    if touches[at] {
+      reads_out(result[touches[..at].count(it => it) + 1], at + 1, change)
+    }
+  }
+
+  claim result.size
+    == touches.count(it => it) + @remarks.size + if touches.has(false) { 3 } else { 2 }
+
+  var heard = List<Text>(), undeclared = 0, undeclared_elsewhere = 0
+  for at, change in @changes {
+    invariant heard.size == touches[..at].count(it => it)
+    invariant every done in 0..at {
+      if touches[done] {
+        heard.get(touches[..done].count(it => it)) is some(line)
+          and reads_out(line, done + 1, @changes[done])
+      }
+    }
+
+    if touches[at] {
+      heard.push(line_for(at + 1, change))
+      undeclared += Int(change.is_undeclared)
+    } else {
+      undeclared_elsewhere += Int(change.is_undeclared)
+    }
+  }
+
   var lines: List<Text> = [
-    if inside.is_empty() {
+    if heard.is_empty() {
       "No changes in clause {clause}."
     } else {
-      summary(inside.size, inside.count(at => @changes[at].is_undeclared), " in clause {clause}")
+      summary(heard.size, undeclared, " in clause {clause}")
     },
   ]
 
-  lines.append(inside.map(at => line_for(at + 1, @changes[at])))
-  if not outside.is_empty() {
-    lines.push(
-      "Elsewhere, {summary(outside.size, outside.count(at => @changes[at].is_undeclared))}"
-    )
+  elsewhere = @changes.size - heard.size
+  lines.append(heard)
+  if elsewhere > 0 {
+    lines.push("Elsewhere, {summary(elsewhere, undeclared_elsewhere)}")
   }
 
   lines.extend(@remarks)

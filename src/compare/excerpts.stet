@@ -8,6 +8,21 @@ import ./undoing
 // Says whether each of the changes from `earlier` to `released` touches the clause of this number.
 // Returns none if that clause has no line in either version.
 pub fn touching(earlier: Str, released: Str, listed: [Change], number: Str) -> List<Bool>? {
+  spec compared = Versions(earlier, released, listed)
+  claim (result is none)
+    == every place in outline.read(earlier) + outline.read(released) { not place.is_in(number) }
+
+  // No change to one of the clause's own lines is left out, and a change of spacing always is.
+  claim if result is some(touches) {
+    touches.size == listed.size and every at, change in listed {
+      if change.kind is :respaced {
+        not touches[at]
+      } else {
+        touches[at] or every made in change.edits { not compared.is_at(number, change.kind, made) }
+      }
+    }
+  }
+
   versions = Versions(earlier, released, listed)
   if not versions.has_clause(number) { return none }
 
@@ -45,6 +60,24 @@ fn Versions.has_clause(self, number: Str) -> Bool {
   @before.any(it => it.is_in(number)) or @after.any(it => it.is_in(number))
 }
 
+// Whether the edit is to a line that's in the clause now, or removes, moves or renumbers one that
+// was.
+spec fn Versions.is_at(self, number: Str, kind: Kind, made: Edit) -> Bool {
+  match made {
+    :add(it) => is_line_of(number, @after, it.to_line)
+    :remove(it) => is_line_of(number, @before, it.line)
+    :move(it) => is_line_of(number, @before, it.line) or is_line_of(number, @after, it.to_line)
+    :rewrite(it) => (kind is :renumbered and is_line_of(number, @before, it.line))
+      or (it.line < @before.size
+        and @became.get(it.line) is some(some(to_line))
+        and is_line_of(number, @after, to_line))
+  }
+}
+
+spec fn is_line_of(number: Str, places: [Place], line: Int) -> Bool {
+  places.get(line) is some(place) and any part in place.parts { part.number == number }
+}
+
 // The lines at which each kind of edit touches a clause. `arriving` are lines of the released text,
 // and the rest are lines of the earlier one.
 data Scope {
@@ -65,14 +98,35 @@ fn Scope.has(self, kind: Kind, made: Edit) -> Bool {
   }
 }
 
+spec fn Scope.includes(self, other: Scope) -> Bool {
+  (every line in other.reworded { @reworded.has(line) })
+    and (every line in other.renumbered { @renumbered.has(line) })
+    and (every line in other.leaving { @leaving.has(line) })
+    and (every line in other.arriving { @arriving.has(line) })
+}
+
 fn Versions.scope_of(self, number: Str) -> Scope {
+  claim every to_line in 0..@after.size {
+    if is_line_of(number, @after, to_line) { result.arriving.has(to_line) }
+  }
+
+  claim every line in 0..@before.size { @is_covered(result, number, line) }
+
   var scope = Scope {}
   for to_line, place in @after {
+    invariant every done in 0..to_line {
+      if is_line_of(number, @after, done) { scope.arriving.has(done) }
+    }
+
     if place.is_in(number) { scope.arriving.add(to_line) }
   }
 
+  spec own = scope
   former = @renumbered_as(number).union(@carried_over_to(number))
   for line, place in @before {
+    invariant scope.includes(own)
+    invariant every done in 0..line { @is_covered(scope, number, done) }
+
     was_in = place.is_in(number) or place.parts.any(it => former.has(it))
     if was_in {
       scope.renumbered.add(line)
@@ -96,9 +150,18 @@ fn Versions.scope_of(self, number: Str) -> Scope {
   scope
 }
 
+spec fn Versions.is_covered(self, scope: Scope, number: Str, line: Size) -> Bool {
+  is_in = @became.get(line) is some(some(to_line)) and is_line_of(number, @after, to_line)
+  (not is_in or scope.reworded.has(line))
+    and (not is_line_of(number, @before, line)
+      or (scope.renumbered.has(line) and scope.leaving.has(line)))
+}
+
 // A line can pass into or out of a clause with no edit of its own, when a line that it's under is
 // renumbered, or comes or goes. One that moved is under other lines just because of that.
 fn Versions.add_causes(self, edit scope: Scope, line: Size, to_line: Size) {
+  claim scope.includes(old scope)
+
   (old_lines, new_lines) = (@before[line].under, @after[to_line].under)
   has_stayed = not @moved.has(line)
   for above in old_lines {
