@@ -95,7 +95,8 @@
 - An answer that's repeated with its `idempotency-key` gets a 409 `already_done` if its reply was over 1 MB.
   The draft was saved once, and a preview gives its script and declarations again.
 - A `clause` has to be the number exactly as it's spoken, so "3.", "clause 3" and "3(A)" don't find 3 or 3(a).
-  If several clauses have that number, it means them all. A bad `from` or `to` is refused first.
+  If several clauses have that number, it means them all. A bad `from` or `to` is refused first. A `clause`
+  that's sent twice, or isn't UTF-8, gets a 400.
 - A line such as "2. Fees. (a) Rent" is wholly in 2(a), as well as in 2. A line with no label is a paragraph of
   the numbered clause, and isn't in the sub-clause above it.
 - A clause has taken a number if the line that began it now begins the clause of that number. If neither has

@@ -3,8 +3,8 @@
 An HTTP service for negotiating a contract by ear. Each side drafts in private, and releases a
 version with a list of the changes that it admits to. The other side gets short sentences about what
 changed since the version it last read. Undeclared edits, amounts, dates and negations come first,
-moved clauses are recognized, and repeated replacements are folded together. The listener can answer by
-rejecting changes by their numbers, and have the declarations for that written.
+moved clauses are recognized, and repeated replacements are folded together. The listener can hear just
+one clause's changes, answer by rejecting changes by their numbers, and have the declarations for that written.
 
 ## Running it
 
@@ -40,6 +40,15 @@ Bo hears:
     Change 1. Undeclared. Negation. In clause 2, “not” is added. It now reads “2. Vendor is not liable for delay.”
     Change 2. Amount. In clause 1, “900” becomes “950”. It now reads “pays Vendor $950.”
     Change 3. “Seller” becomes “Vendor” everywhere, 2 times.
+    End of changes.
+
+With `$sale/changes/spoken?clause=1`, he hears only what touched that clause:
+
+    Version 2, compared with version 1.
+    2 changes in clause 1, none undeclared.
+    Change 2. Amount. In clause 1, “900” becomes “950”. It now reads “pays Vendor $950.”
+    Change 3. “Seller” becomes “Vendor” everywhere, 2 times.
+    Elsewhere, 1 change, 1 undeclared.
     End of changes.
 
 He rejects the new price, and whatever was undeclared. That saves his draft, which he releases with the
@@ -83,8 +92,8 @@ and `from` with the last page's `next`.
 | `POST /contracts/:id/versions` | Releases the draft's `revision`, with what's `declared` |
 | `GET /contracts/:id/versions/:version` | A released text, and what was declared with it |
 | `PUT /contracts/:id/last-read` | Records the `version` that you've read |
-| `GET /contracts/:id/changes/spoken` | The account as plain text, from your last read version to the latest, or `?from=1&to=2` |
-| `GET /contracts/:id/changes` | The same as JSON: the `script`, and the `changes` with their `edits` |
+| `GET /contracts/:id/changes/spoken` | The account as plain text, from your last read version to the latest, or `?from=1&to=2`. `?clause=3` reads one clause's changes |
+| `GET /contracts/:id/changes` | The whole account as JSON: the `script`, and the `changes` with their `edits` |
 
 A contract is plain text with **one clause on each line**, so don't wrap its lines.
 
@@ -213,6 +222,33 @@ Work)" or "Schedule 5 Hours of Work" is called a date. After a singular or a plu
 **A quotation's ends** are shown only by its marks, which a screen reader may skip. So a new clause that
 says "End of changes." can sound like the account's own words.
 
+### Hearing one clause
+
+The spoken account takes a `clause`, as in `?clause=3` or `?clause=3(a)`, with or without `from` and `to`.
+The JSON account and previews ignore it. A clause takes in its sub-clauses and paragraphs, so 3 has 3(a), 3.1
+and paragraph 2 of clause 3, but not 30. That goes by the names above, so "Article IV" doesn't take in 4.1.
+
+A change is read if it:
+
+- rewords, adds, moves or renumbers a line that's in the clause in `to`.
+- removes, moves or renumbers a line that, in `from`, was in the clause of that number, or in the clause
+  that has since taken that number.
+- brings a line into the clause, or takes one out, by changing a line above it. So 3(a) has the renumbering
+  of clause 2 as 3, and clause 1 has the removal of "2. Fees" if the lines below that now fall under it.
+
+Each is read once, with the order, the sentences and the number that it has in the whole account, even if it
+also touches other clauses. So the numbers can skip, and an answer rejects a change by the one that you heard.
+
+The heading is followed by "2 changes in clause 3, 1 undeclared." or "No changes in clause 3." After the
+changes, "Elsewhere, 1 change, none undeclared." counts any that were left out, as a change of spacing always
+is. The remarks on the declarations are those of the whole account.
+
+A clause that has no line in either version gets a 404 `no_such_clause`, as does an empty `clause`. A text
+that's only announced, or a contract with no release, sounds the same whatever the `clause`.
+
+A line whose label depends on its neighbors, such as "(i)" after "(h)" or "3.2 Annual Fee" after 3.1, can be
+named differently once a neighbor goes. That alone isn't read as a change to it.
+
 ### Declaring changes
 
 Each entry of `declared` quotes from one clause, and covers one place. To say which place, quote
@@ -330,6 +366,12 @@ Split the earlier text at each `\n`. Lines and UTF-8 bytes count from 0. Take al
 - **Honest releases.** Several releases are found honest only if each one's own declarations stand behind
   every difference from the text just before it, in the ways above. Nothing in their account is then
   called undeclared. That all honest releases are found so is only tested, as are the remarks on them.
+- **One clause.** Its changes include each one that rewords, adds, moves or renumbers a line that's in it in
+  `to`, or that removes, moves or renumbers a line that had its number in `from`, and never one of spacing.
+  The changes that are picked are read once each, in order, with their lines from the whole account, and no
+  others are. Without `clause`, the script is the whole account's. Finding which clauses a line is in and
+  which line it became is only tested. So are following a clause that took the number, the changes to lines
+  above, that nothing else is picked, and the counts.
 - **Privacy.** Saving, changing or deleting a draft or a comment makes no difference to another member's
   reply or refusal on any route under /contracts, or to what their writes store. The exception is their
   list of comments: it's proved to ignore drafts and to hold only their own comments, but its paging is

@@ -36,7 +36,7 @@ data Versions {
   became: List<Size?>,         // The released line of each earlier one, unless it was removed.
   came_from: Map<Size, Size>,  // The same the other way.
 
-  // The earlier lines that the account says so of.
+  // The earlier lines that are heard as moved, and as renumbered.
   moved: Set<Size>,
   renumbered: Set<Size>,
 }
