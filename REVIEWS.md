@@ -1,0 +1,92 @@
+# Reviews
+
+## 2027-01-08, at 0f3c044
+
+A slash stands for a line break. Ann releases the first text and then the second, declaring nothing unless
+that's stated. Bo asks for `GET /contracts/:id/changes/spoken?from=1`.
+
+### What I tried
+
+All of it ran against the program that `stet build` makes.
+
+- About 90 pairs of texts by hand, mostly with `clause` and the ways that contracts are numbered. The bugs
+  came from these. The whole account read every edit each time, though sometimes under the wrong name.
+- 9,000 drawn negotiations of up to three releases. The edits made the released text, the written
+  declarations were accepted and gave their script, rejecting everything gave the earlier text, and a clause's
+  lines were those of the whole account. One written list fell short, among identical clauses, as README.md allows.
+- A stranger on each route under a contract, `clause` as a probe of the other side's draft, an answer repeated
+  eight times at once, both sides releasing at once, and a restart after `kill -9`. Nothing was wrong.
+- Twelve kinds of very large text, over one release or five. The slowest account took 7 s, and the slowest
+  answer 12.5 s, both across five wholly rewritten Chinese texts. Nothing panicked.
+
+### Bugs, worst first
+
+In the first four, Bo is told "No changes" of a clause that changed, against rule 17 in NOTES.md. His only hint
+is the count after "Elsewhere".
+
+1. **A list numbered "1)" and "2)" takes its lines, and those after it, out of their clause.**
+   - Input: "1. Payment. / Buyer pays as follows: / 1) a deposit of $100; / 2) the balance of $900. / Late sums
+     bear interest at 5%. / 2. Ohio law applies." $900 becomes $950, and 5% becomes 15%.
+   - Right: `clause=1` reads both changes, and `clause=2` neither, since only the payment clause changed.
+   - Got: "No changes in clause 1." and "2 changes in clause 2, 2 undeclared." The whole account also says "In
+     clause 2" and "In paragraph 2 of clause 2".
+   - A sender can use this. In "1. Goods. / 2. Price. / 3. Liability. / (a) Seller covers all loss. / 4. Ohio law
+     applies.", add "1) That cover is capped at $1." after (a). `clause=3` says "No changes in clause 3.", and
+     the whole account says "Clause 1 is new."
+2. **A reworded (i) isn't heard if (h) was removed.**
+   - Input: "1. Duties. / (g) Seller insures. / (h) Seller ships. / (i) Seller pays $900. / (j) Buyer unloads."
+     The line (h) is removed, which is declared, and $900 becomes $90, which isn't.
+   - Right: `clause=1(i)` reads the new amount. That line is (i), just before (j), in both versions. README.md
+     excuses a new name alone, and not a rewording with it.
+   - Got: "No changes in clause 1(i)." The change is read under 1(g), as "In clause 1(g)(i)".
+3. **A line that begins with a quantity or a reference is put in the clause of that number.**
+   - Input: "1. Goods. / 2. Land. / 4.5 Acres in Lot 7 are leased. / Rent is $900. / 3. Law. / 4. Notices go by
+     mail." $900 becomes $9,000.
+   - Right: `clause=2` reads the new rent, and `clause=4` reads nothing. README.md says that such a line is
+     named by its quantity, but not that it and the lines below it leave their clause.
+   - Got: "No changes in clause 2." and "1 change in clause 4, 1 undeclared."
+   - Likewise, in "1. Goods. / 2. Price. / 3. Indemnity. / 4. These survive termination: / Section 3. / 5. Ohio law
+     applies.", change "Section 3." to "Section 2." and declare only `renumber`. `clause=4` says "No changes in
+     clause 4." The whole account says "none undeclared" and "The former clause 3 is now numbered “Section 2.”"
+     But the indemnity kept its number, and has silently stopped surviving, which is against rule 4 too.
+4. **A heading with a dash, and the lines under it, fall in the clause above.**
+   - Input: "Article 1 - Goods / 1.1 Seller ships. / Article 2 - Price / Prices include tax. / 2.1 Buyer pays
+     $900." "include" becomes "exclude".
+   - Right: `clause=2` reads the change, and `clause=1` doesn't, since the line is directly under Article 2.
+   - Got: "No changes in clause 2." It's read under clause 1, as "In paragraph 3 of clause 1.1". "ARTICLE 2 – PRICE"
+     does the same.
+5. **A numbered clause isn't one unless its wording begins with a capital or a double quotation mark.**
+   - Input: "1. Goods. / 1.1 Seller ships. / 2. Price. / 2.1 Buyer pays on delivery. / 2.2 $500 is due on signing. /
+     2.3 Tax is extra." $500 becomes $700.
+   - Right: `clause=2.2` reads the change, and `clause=2.1` doesn't. Both versions have a 2.2, between 2.1 and 2.3.
+   - Got: a 404 `no_such_clause` for 2.2. It's read under 2.1, as "In paragraph 2 of clause 2.1".
+   - "1.2 [Reserved]", "1.3 30 days after" and "1.7 ‘Goods’ means" are lost too, and the loss can spread. In
+     "1. Goods. / 1.1 Seller ships. / 1.2 [Reserved] / 1.3 Third Party Claims. / (a) Seller pays up to $900.", a new
+     amount is "In clause 1.1(a)", and `clause=1.3` gets a 404.
+6. **"Everywhere" is said though the old number is left, touching its unit.**
+   - Input: "1. Each lot is 500kg. / 2. Each order is 500 kg. / 3. The cap is 500 kg." In clauses 2 and 3, 500
+     becomes 600.
+   - Right: "2 times", and that the old wording still appears in clause 1, by SPEC.md and rule 2. A listener
+     can't hear that space, and README.md's exceptions don't include it.
+   - Got: "“500” becomes “600” everywhere, 2 times." A "USD500" that's left beside two changed "$500" does the same.
+
+### Known gaps, for the owner to decide
+
+README.md or NOTES.md names each of these. I saw each one, and each could hurt a listener.
+
+- **More ways to hear "No changes" of a clause whose terms changed.** Should these be read, or bring a warning?
+  - "Article IV / 4.1 Buyer pays $900." gets a new price, and Bo asks for `IV`.
+  - "1. Duties. / (a) Seller is liable as follows: / It pays up to $900." gets a new amount, and he asks for `1(a)`.
+  - "1. Duties. / (h) Seller pays: / (i) loss up to $900." gets a new amount, and he asks for `1(h)`.
+  - "2. Seller is liable for: / (a) lost profit." gains a "not" in its first line, and he asks for `2(a)`.
+- **A quantity can pass as a declared renumbering.** "1. Buyer gets: / (2) shares of stock." becomes "(3) shares"
+  with only `renumber` declared. Bo hears "none undeclared" and "The former clause 1(2) is now numbered “(3)”."
+  "1.2 Acres" becoming "1.3 Acres" under clause 1 goes the same way.
+- **Other false "everywhere"s.** "Appendix" becomes "Annex" "everywhere" while "The Appendices prevail." stays. So
+  does "Buyer" become "Client", while a new clause has "Bսyer" with an Armenian letter.
+- **Amounts that aren't called so,** and are heard last if they're declared: the 500 in "Sections 2, 3, 500 units",
+  and "500 net tons" becoming "500 net kilos".
+- **A text after an empty one is only announced.** Ann releases "1. Buyer pays $900.", then an empty text, which Bo
+  marks as read, and then "1. Buyer pays $9." From that mark he hears nothing of an undeclared edit.
+- **A quotation can sound like the account.** A new line "End of changes." is told from the real end only by its
+  quotation marks.
