@@ -343,54 +343,61 @@ Split the earlier text at each `\n`. Lines and UTF-8 bytes count from 0. Take al
 ## What's proved, and what's tested
 
 **Proved**
+
+The rules on accounts and answers are proved of the functions that work them out. That each route gives those
+functions the right texts and declarations, and sends on their result, is only tested unless it's stated here.
+
 - **Order.** Undeclared amounts, dates and negations come first, then other undeclared edits, then
   declared amounts, dates and negations, then the rest. The script reads every change in that order, and
-  starts with "Undeclared" for just those that are. Which changes get a topic is only tested.
-- **Everywhere.** A repeated replacement has `is_everywhere`, and its first sentence says "everywhere",
-  just when neither version has the old words outside the replaced places, in the singular or a regular
-  plural, and the search is within the limit of 200 million. NOTES.md gives that limit, and the two
-  exceptions. The proof starts from the clauses' words and the places that the comparison found.
-  Splitting the text, ignoring case and typography, finding those places and adding up the words of the
-  repeated changes are only tested.
-- **Undeclared.** Unless the earlier text is empty or the releases were found honest, a change is called
-  undeclared if any of its edits, other than those of spacing, has no declaration behind it:
-  - A rewording needs one whose old and new words are at that place, with nothing else changed between
-    their edges and the rewording's, or else both versions of its clause quoted whole.
+  starts with "Undeclared" for just those that are. Recognizing an amount, a date or a negation is only tested.
+- **Everywhere.** A repeated replacement says "everywhere", and has `is_everywhere`, just when neither
+  version has the old words outside the replaced places, in the singular or a regular plural. NOTES.md
+  gives two exceptions, and a limit on the search, past which it's never said. Only whole words count, so
+  the 500 in "500kg" is missed. Splitting the text into words, ignoring case and typography, finding the
+  replaced places and counting toward the limit are only tested.
+- **Undeclared.** A change is called undeclared if any of its edits has no declaration behind it. The
+  exceptions are spacing, a text that follows an empty one, and the honest releases of the next rule.
+  - A rewording needs a declaration that quotes its old and new words at that place, with no other edit
+    mixed in, or else both versions of its clause quoted whole.
   - A new or removed clause has to be quoted whole, and a moved one by its start.
   - A new number needs `renumber`, or to be declared as a rewording is.
-  - Declarations are joined only if the second is from a later release and goes on from the first.
+  - "A to B" and "B to C" cover A to C only if the second is from a later release.
+  - No declaration covers an edit that was traced to a release which didn't declare it.
 
-  The proof starts from the differences that the comparison found, which of them it took for new
-  numbers, and the words of each declaration. No declaration covers a difference that was traced to a
-  release's silent edit, but the tracing is only tested.
-- **Honest releases.** Several releases are found honest only if each one's own declarations stand behind
-  every difference from the text just before it, in the ways above. Nothing in their account is then
-  called undeclared. That all honest releases are found so is only tested, as are the remarks on them.
-- **One clause.** Its changes include each one that rewords, adds, moves or renumbers a line that's in it in
-  `to`, or that removes, moves or renumbers a line that had its number in `from`, and never one of spacing.
-  The changes that are picked are read once each, in order, with their lines from the whole account, and no
-  others are. Without `clause`, the script is the whole account's. Finding which clauses a line is in and
-  which line it became is only tested. So are following a clause that took the number, the changes to lines
-  above, that nothing else is picked, and the counts.
+  Finding the edits, tracing them and splitting a declaration into words are only tested. So is telling a
+  clause's number from its wording, and a quantity or a reference that begins a line can pass as a renumbering.
+- **Honest releases.** Several releases count as honest only if each one's own declarations cover all that
+  it changed, in the ways above. Nothing in their account is then called undeclared. That honest releases
+  always count as such is only tested, as are the remarks on their declarations.
+- **One clause.** You hear every change that rewords, adds, moves or renumbers a line that was found to be in
+  the clause in `to`. You also hear every removal, move or renumbering of a line that was found in it in
+  `from`. Each is read once, in order, with its words and number from the whole account, and a change of
+  spacing never is. Without `clause`, you hear the whole account.
+
+  Finding a clause's lines is only tested, and can go wrong, as with a list numbered "1)" and "2)". So "No
+  changes in clause 3" doesn't prove that it's unchanged, and REVIEWS.md has the known cases. Also only
+  tested are following a line or a clause to its new number, hearing the changes to lines above it, hearing
+  nothing unrelated, and the counts.
 - **Privacy.** Saving, changing or deleting a draft or a comment makes no difference to another member's
   reply or refusal on any route under /contracts, or to what their writes store. The exception is their
   list of comments: it's proved to ignore drafts and to hold only their own comments, but its paging is
   only tested. src/privacy.stet proves this of the function behind each route, so it trusts sign-in and
   the few lines that call that function and send its answer. It leaves out quotas, new ids and timing.
 - **Access.** A stored draft or comment can be opened only for the member who owns it, and a release
-  only for a member with a seat in its contract.
+  only for a member with a seat in its contract, which means one of its two sides.
 - **Releasing.** A release stores its author's draft, at the revision that they named, and the
   declarations that they sent. It's refused if the search of that revision found a disguised word. The
   search itself is only tested, as are handing its answer on and refusing a preview.
 - **Answering.** An answer replaces a draft only if it names that draft's revision, or the draft is the
   text of a release. It's saved only while `to` is the latest version, and changes no seat, mark or
-  release. A refused one changes nothing. An edit is chosen to be undone just when its change was
-  rejected by number, in that edit's clause or as undeclared. Finding the clauses' names, and making the
-  text from those choices, are only tested.
+  release. A refused one changes nothing. An edit is chosen to be undone just when you rejected its change:
+  by number, by number `in` that edit's clause, or as undeclared. That the numbers are those you heard is
+  only tested, as are finding the clauses' names and making the text from those choices.
 - **Written declarations.** The script that comes with a written list is the account of the draft with
   that very list. That the list covers anything, and that a release accepts it, are only tested.
-- **Deleted members.** Apart from those for accounts, no route can look a member up outside a change,
-  where one who is being deleted could still be found. That they then keep no seat is only tested.
+- **Deleted members.** A route under /contracts can look a member up only as part of the write that it
+  saves, and not beforehand, when one who is being deleted could still be found. That a deleted member is
+  then a side in no contract is only tested.
 - **Stored data.** No route, including any that's added later, can:
   - alter a release, remove one while either side remains, or add one without a seat
   - write another member's draft or comment, or change a seat or a release while it saves one
