@@ -90,3 +90,99 @@ README.md or NOTES.md names each of these. I saw each one, and each could hurt a
   marks as read, and then "1. Buyer pays $9." From that mark he hears nothing of an undeclared edit.
 - **A quotation can sound like the account.** A new line "End of changes." is told from the real end only by its
   quotation marks.
+
+## 2027-01-08, second review, at 64cd0f1
+
+This one looked where the first didn't, and is written the same way. The code hasn't changed since, so the
+bugs above still stand.
+
+### What I tried
+
+All of it ran against the program that `stet build` makes.
+
+- About 80 cases by hand, mostly on signs, punctuation, typography, moves and declarations as a person writes them.
+- About 4,200 drawn releases of real license text, with up to three edits in a clause, each declared by quoting
+  it or left silent. Every release with a silent edit was exposed, but 18 of 2,738 honest ones were accused (bug 3).
+- 3,000 drawn runs of two or three releases, of which one was silent (bug 2).
+- Nothing was wrong with extreme numbers, malformed JSON, reused keys, another member's cursor, the quota on
+  text, a deleted member's name taken again, or private wording in the log.
+- Nor with the data folder reached through a link, opened by two servers or replaced while in use, or with a
+  journal that was cut short or altered. The program either worked or refused, and lost nothing silently.
+- Seventeen kinds of large input, including runs of 51 releases. The slowest account took 4 s, and the slowest
+  answer 9.5 s. Nothing panicked.
+
+### Bugs, worst first
+
+1. **A decimal point or a minus sign that follows a symbol isn't part of its number.**
+   - Input: "1. Interest is prime +.5%." becomes "1. Interest is prime +. 5%."
+   - Right: an undeclared amount. NOTES.md says that ".5" to ". 5" is one.
+   - Got: "1 change, none undeclared." and "The spacing has changed in clause 1." Bo hears no figure at all.
+   - Also, in "1. Notices go by mail. / 2. Interest is prime +.5%.", change "mail" to "email" and "+.5%" to "+5%",
+     both declared. The tenfold rate should come first, as an amount, by rule 5. It comes last, with no topic, as
+     "a period is removed". "±5%" to "±.5%", "<.5%" to "<5%", "[.5]%" to "[5]%" and "≤-18°C" to "≤18°C" get no
+     topic either.
+2. **A silent move is hidden when another release adds or rewrites that clause openly.**
+   - Input: "1. Seller shall: / Ship the goods. / 2. Buyer shall: / Unload them. / 3. Ohio law applies." Version 2
+     adds "Pay all import duty." to clause 1, and declares the `add`. Version 3 moves it to clause 2, and declares
+     nothing.
+   - Right: the new line is undeclared, by rule 4. README.md says that a change is, "if any release had a part in
+     it without declaring that", and `from=2` does call the move undeclared.
+   - Got: "1 change, none undeclared." and "Paragraph 3 of clause 2 is new." An answer with `reject_undeclared`
+     leaves the duty with Buyer.
+   - It also happens in the other order. Start from that version 2, move the line silently, and then declare a
+     `replace` of it with "Bear every customs charge." Bo hears "2 changes, none undeclared."
+3. **An edit that's declared word for word is called undeclared, and its declaration "not found".**
+   - Input: "1. Buyer may terminate on notice." becomes "1. Buyer may at any time and for any reason terminate
+     this Agreement or any order under it on notice." Ann declares an `add` of "at any time and for any reason",
+     and one of "this Agreement or any order under it".
+   - Right: "none undeclared", by rule 10. There's one clause, so README.md's excuse about pairing doesn't apply.
+     Adding just "at any time" and "this Agreement" is accepted.
+   - Got: "1 change, 1 undeclared.", and "Declared, but not found" of both.
+   - One edit is enough. In "1. If Seller fails to deliver the goods by the delivery date, Buyer may cancel.", put
+     "If Seller fails to deliver the goods by the delivery date, Buyer may withhold payment." before that
+     sentence, and declare that `add`. The same is said, and `reject_undeclared` takes the declared sentence out.
+4. **"Everywhere" is said though the old wording is left, with other punctuation.**
+   - Input: "1. Acme Inc. ships. / 2. Acme Inc. insures. / 3. Acme Inc pays." In clauses 1 and 2, "Acme Inc."
+     becomes "Beta LLC".
+   - Right: "2 times", and that the old wording still appears in clause 3, by SPEC.md and rule 2. The two sound
+     alike, and README.md's exceptions don't include this.
+   - Got: "“Acme Inc.” becomes “Beta LLC” everywhere, 2 times."
+   - So too with "Acme, Inc." left, "Third-Party" left of "Third Party", "ten-business-day" of "ten business",
+     "+.5%" of ".5%", and "Sellerʼs", with U+02BC as its apostrophe, of "Seller".
+5. **A date that begins its line passes as a declared renumbering,** much as in the first review's bug 3.
+   - Input: "1. Delivery is due on: / 15. March 2027" becomes "31. March 2027", with only `renumber` declared.
+   - Right: an undeclared date. By README.md, a number is renumbered only if it fits the numbering in both
+     versions, and neither goes on from 1.
+   - Got: "none undeclared" and "The former clause 15 is now numbered “31.”" March isn't mentioned.
+6. **An invisible character before a clause's number takes the line out of its clause.**
+   - Input: a byte order mark (U+FEFF), as a file from Windows can have, and then "1. Buyer pays $900. / 1.1 Tax is
+     extra. / 2. Law." $900 becomes $950.
+   - Right: `clause=1` reads the new amount, by rule 17.
+   - Got: "No changes in clause 1." Without the 1.1, it's a 404. A zero-width space before a "3." does the same to
+     clause 3, and that text is released without complaint.
+7. **A change of typography is said to be one of case.**
+   - Input: "1. Seller can't assign." becomes "1. Seller can’t assign.", as a word processor would make it.
+   - Right: that the apostrophe changed. The word was in lower case already.
+   - Got: "Negation. In clause 1, “can't” becomes “can’t”. It is now in lower case." That's also said of "ﬁnal"
+     becoming "final", and of a "900" that gains an invisible character.
+
+### Known gaps, for the owner to decide
+
+These follow from what README.md or NOTES.md says. I saw each one, and each could hurt a listener.
+
+- **Two like clauses that swap their figures are heard as moves, with no figure spoken.** Take "1. Seller. /
+  (a) Total liability is capped at the sum of $900,000. / 2. Buyer. / (a) Total liability is capped at the sum of
+  $100. / 3. Ohio law applies.", and swap the sums. Bo hears that clauses 2 and 1(a) moved, and no "Amount". With
+  the written declarations, it's "none undeclared". He never hears that Seller's cap is now $100.
+- **A rejected removal can come back under another clause, with no warning.** Ann openly moves "2. Buyer's duties. /
+  (a) Unload them." to the end, past two other clauses, and silently drops its "(b) Pay all import duty." Bo's
+  `reject_undeclared` puts that line under "1. Seller's duties." The script says only "Clause 1(b) is new."
+- **Spacing can carry meaning, and is never undeclared.** In a table with tabs, "Duty⇥⇥$900" becomes "Duty⇥$900⇥",
+  which takes the sum from the column "Seller pays" to "Buyer pays". Bo hears only that the spacing changed.
+- **A `move` doesn't cover a clause's sub-clauses.** Move "2. Liability." and its (a) to (c) past two clauses, and
+  declare that clause's `move` and `renumber`. The two that it passed are called undeclared moves, and the true
+  move is "not found".
+- **Topics can be wrong.** "2000 units" to "2100 units" is a "Date", "the 1st" to "the 15th" is an "Amount", and so is
+  a renamed "Third Party". "5 p.m. EST" to "5 p.m. PST" has no topic.
+- **A member's name can be imitated.** "bо" with a Cyrillic "о" can join beside "bo", and anyone can take a deleted
+  member's name. Neither gets an existing contract, but a name is all that says who the other side of a new one is.
