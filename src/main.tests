@@ -897,6 +897,57 @@ test "a clause makes no difference to a text that's only announced, or to no rel
   })
 }
 
+const duties =
+  "1. Seller shall: / Ship the goods. / 2. Buyer shall: / Unload them. / 3. Ohio law applies."
+
+const import_duty = "Pay all import duty."
+
+fn duties_with(line: Str, after: Str) -> Text { duties.replace(after, "{after} / {line}") }
+
+fn quoting(kind: Str, text: Str) -> Text {
+  "[{json.object().put("type", kind).put("text", text).finish()}]"
+}
+
+test "a line that's added openly is undeclared once it has moved silently" with scenarios {
+  (sellers, buyers) = (duties_with(import_duty, "goods."), duties_with(import_duty, "them."))
+  after_two_releases(duties, sellers, quoting("add", import_duty), (ann, bo, sale) => {
+    _ = release(ann, sale, in_lines(buyers))
+    expect heard(bo, sale)[1..] == [
+      "1 change, 1 undeclared.",
+      "Change 1. Undeclared. Paragraph 3 of clause 2 is new. It reads “Pay all import duty.”",
+      "End of changes.",
+    ]
+
+    expect answer(bo, sale, "[]", `,"reject_undeclared":true`, to: 3).status() == 200
+    expect draft_of(bo, sale) == duties
+  })
+}
+
+test "a line that's added openly stays declared if it moves openly" with scenarios {
+  (sellers, buyers) = (duties_with(import_duty, "goods."), duties_with(import_duty, "them."))
+  after_two_releases(duties, sellers, quoting("add", import_duty), (ann, bo, sale) => {
+    _ = release(ann, sale, in_lines(buyers), quoting("move", import_duty))
+    expect heard(bo, sale)[1] == "1 change, none undeclared."
+  })
+}
+
+test "a line that moved silently is undeclared after it's rewritten openly" with scenarios {
+  (sellers, buyers) = (duties_with(import_duty, "goods."), duties_with(import_duty, "them."))
+  after_two_releases(sellers, buyers, "[]", (ann, bo, sale) => {
+    charges = "Bear every customs charge."
+    _ = release(ann, sale, in_lines(duties_with(charges, "them.")), replacing(import_duty, charges))
+    expect heard(bo, sale)[1..] == [
+      "2 changes, 2 undeclared.",
+      "Change 1. Undeclared. Paragraph 3 of clause 2 is new. It reads “Bear every customs charge.”",
+      "Change 2. Undeclared. The former paragraph 3 of clause 1 is removed. It read “Pay all import duty.”",
+      "End of changes.",
+    ]
+
+    expect answer(bo, sale, "[]", `,"reject_undeclared":true`, to: 3).status() == 200
+    expect draft_of(bo, sale) == sellers
+  })
+}
+
 test "a draft with a disguised word can be saved, but not previewed or released" with scenarios {
   with_server(() => {
     (ann, bo) = (sign_up("ann"), sign_up("bo"))
