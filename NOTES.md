@@ -64,7 +64,7 @@
   says so.
 - Wording that one release changed silently stays undeclared in every account that spans that release,
   even if a later one owns up to it, or changes it again with a declaration. If one of several identical
-  clauses came or went silently, all that did so are called undeclared.
+  clauses came, went or moved silently, all that came or went are called undeclared.
 - The order is: undeclared amounts, dates and negations; other undeclared edits; declared amounts,
   dates and negations; the rest. A length of time counts as a date. The vocabulary is English.
 - Changes to spacing and blank lines are one last change, and never count as undeclared. But a minus

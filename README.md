@@ -270,6 +270,10 @@ and last texts, and also each release with the text just before it.
 - Otherwise each word is followed through the releases, and a change is undeclared if any release had a
   part in it without declaring that, whatever the others declared. An honest correction in such an
   account can be called undeclared too, as when a clause is added and then edited.
+- A line's place is followed too. After a silent move, the line is undeclared whether it's heard as moved,
+  new, removed or in another's place, even if it was openly rewritten. Only an open rewording of it stays
+  declared. A new or removed line that it passed is undeclared if the line that moved now seems to have
+  stayed, or if the two just changed places, since either may have been the one that moved.
 
 An account can follow 50 texts between its first and last, and 2 MB of them, which is 51 small releases
 or 5 of the largest. Past that, it calls every edit undeclared, and says why. It also says so if there

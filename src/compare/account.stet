@@ -158,7 +158,7 @@ fn trace_releases(
     (earlier, released) = (versions.get(at - 1) else before, versions.get(at) else after)
     var release = differences_between(earlier, released, own)
     unfound = declarations.mark(edit release, own, edit effort)
-    trail.follow(release)
+    trail.follow(release, own)
     is_honest = is_honest and release.is_all_declared()
     if is_honest { remarks.append(changes.not_found(unfound)) }
   }

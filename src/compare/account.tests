@@ -388,6 +388,42 @@ test "whatever is heard of a line that moved silently is undeclared, unless it's
   }
 }
 
+fn undeclared_kinds(found: Account) -> List<Text> {
+  found.changes.filter(it => it.is_undeclared).map(it => copy it.kind.name)
+}
+
+test "a new line that a silent move passes stays declared, if that move is heard" {
+  found = of_history("Rent.\nPets.\nKeys.\nLaw.", [
+    ("Rent.\nPets.\nTax is extra.\nKeys.\nLaw.", [adding("Tax is extra.")]),
+    ("Pets.\nTax is extra.\nKeys.\nLaw.\nRent.", []),
+  ])
+  expect found.changes.size == 2 and undeclared_kinds(found) == ["moved"]
+}
+
+test "new lines that silently pass one old line are undeclared, though it seems the one that moved" {
+  found = of_history("Seller pays:\nBuyer pays:", [
+    ("Seller pays:\nAll duty.\nAny tax.\nBuyer pays:", [adding("All duty."), adding("Any tax.")]),
+    ("Seller pays:\nBuyer pays:\nAll duty.\nAny tax.", []),
+  ])
+  expect undeclared_kinds(found) == ["added", "added"]
+}
+
+test "an open rewording stays declared in a line that's heard to have moved silently" {
+  found = of_history("Rent is $900 a month.\nPets.\nKeys.", [
+    ("Pets.\nKeys.\nRent is $900 a month.", []),
+    ("Pets.\nKeys.\nRent is $950 a month.", [replacing("900", "950")]),
+  ])
+  expect found.changes.size == 2 and undeclared_kinds(found) == ["moved"]
+}
+
+test "a copy that moved silently is undeclared, whichever of the two is taken for the copy" {
+  found = of_history("Terms\nPay duty.\nKeys.\nLaw.", [
+    ("Terms\nPay duty.\nKeys.\nLaw.\nPay duty.", [adding("Pay duty.")]),
+    ("Terms\nPay duty.\nPay duty.\nKeys.\nLaw.", []),
+  ])
+  expect undeclared_kinds(found) == ["added"]
+}
+
 test "a silent copy of a clause is undeclared, whichever of the two is taken for the copy" {
   (once, twice) = (
     "Terms\nPay the rent in full.\nNotices\nEnd",

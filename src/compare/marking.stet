@@ -258,7 +258,7 @@ spec fn is_index_of(index: Map<Text, List<Size>>, lone: [LoneClause]) -> Bool {
   }
 }
 
-fn by_wording(lone: [LoneClause]) -> Map<Text, List<Size>> {
+pub fn by_wording(lone: [LoneClause]) -> Map<Text, List<Size>> {
   claim is_index_of(result, lone)
 
   var index = Map<Text, List<Size>>()

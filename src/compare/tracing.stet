@@ -2,7 +2,9 @@
 // tell which release made an edit, and so whether that one declared it.
 import ./clauses { Clause }
 import ./comparison { Comparison, Rewording }
+import ./declarations { Statement }
 import ./hunks { Span }
+import ./marking
 import ./words
 
 // Each release takes a comparison of its own, so these limit the texts between the first and last.
@@ -15,12 +17,24 @@ pub fn can_follow(between: [Text]) -> Bool {
 
 // An `origin` is a position in the first version. What an undeclared edit touched is silent.
 data WordTrace { origin: Int? = none, is_silent: Bool = false }
-data ClauseTrace { origin: Size?, words: List<WordTrace>, is_placed_silently: Bool = false }
+data ClauseTrace { birth: Birth, words: List<WordTrace>, is_placed_silently: Bool = false }
+
+// Where a clause first appeared, which names it in every later version. The first version is 0.
+data Birth { version: Int = 0, line: Size }
+
+fn ClauseTrace.origin(self) -> Size? {
+  if @birth.version == 0 { @birth.line } else { none }
+}
+
+// A clause that's in both texts of a release, with its `line` in the earlier one.
+data Kept { birth: Birth, line: Size, motion: Motion }
+type Motion = stayed | moved_openly | moved_silently
 
 // The maps are by line. `lost` says which of the first version's words went silently.
 pub type Trail {
   latest: Map<Size, ClauseTrace>,
   lost: Map<Size, List<Bool>>,
+  releases: List<List<Kept>> = [],  // What each one kept, in its released order.
 
   // Another comparison may take any clause with the same wording for the one that came or went.
   added_silently: Set<Text> = Set(),
@@ -34,7 +48,7 @@ pub fn Trail.new(first: [Clause]) -> Trail {
       clause => (
         clause.line,
         ClauseTrace {
-          origin: clause.line,
+          birth: Birth { line: clause.line },
           words: List.filled_by(clause.words.size, at => WordTrace { origin: at }),
         },
       ),
@@ -51,8 +65,8 @@ fn Trail.lost_at(self, line: Size) -> edit List<Bool> {
   @lost.get(line) else panic("each clause of the first version is listed")
 }
 
-// Takes the next release's differences, marked by its own declarations.
-pub fn Trail.follow(edit self, release: Comparison) {
+// Takes the next release's differences, marked by its `own` declarations.
+pub fn Trail.follow(edit self, release: Comparison, own: [Statement]) {
   for places in release.rewordings.chunks_by(place => place.after.line) { @reword(places) }
   for lone in release.removed {
     line = lone.clause.line
@@ -63,13 +77,25 @@ pub fn Trail.follow(edit self, release: Comparison) {
     }
   }
 
-  for line in reordered_silently(release) { @trace_at(line).is_placed_silently = true }
+  for moved in release.moves.filter(it => not it.is_declared) {
+    @removed_silently.add(wording_of(moved.before))
+    @added_silently.add(wording_of(moved.after))
+  }
+
+  kept = @kept_by(release)
+  for it in reordered(kept, it => it.motion is :moved_silently) {
+    @trace_at(it.line).is_placed_silently = true
+  }
+
+  @releases.push(kept)
+  inherited = @births_of_replacements(release, own)
   @latest = Map.of(release.kept_lines, ((line, to_line)) => (to_line, copy @trace_at(line)))
   for lone in release.added {
     is_silent = not lone.is_declared
     if is_silent { @added_silently.add(wording_of(lone.clause)) }
     @latest[lone.clause.line] = ClauseTrace {
-      origin: none,
+      birth: inherited.get(lone.clause.line)
+        else Birth { version: @releases.size, line: lone.clause.line },
       words: List.filled(lone.clause.words.size, WordTrace { is_silent }),
       is_placed_silently: is_silent,
     }
@@ -113,7 +139,7 @@ fn Trail.reword(edit self, places: [Rewording]) {
 
 // Takes two neighbors, or none for an edge of the clause.
 fn Trail.lose_between(edit self, line: Size, left: WordTrace?, right: WordTrace?) {
-  origin = @trace_at(line).origin else return
+  origin = @trace_at(line).origin() else return
   edit is_lost = @lost_at(origin)
   before_gap = if left is some(word) { word.origin else return } else { -1 }
   after_gap = if right is some(word) { word.origin else return } else { is_lost.size }
@@ -121,51 +147,117 @@ fn Trail.lose_between(edit self, line: Size, left: WordTrace?, right: WordTrace?
 }
 
 fn Trail.lose(edit self, line: Size, gone: [WordTrace]) {
-  origin = @trace_at(line).origin else return
+  origin = @trace_at(line).origin() else return
   edit is_lost = @lost_at(origin)
   for word in gone {
     if word.origin is some(at) { is_lost[at] = true }
   }
 }
 
-// The earlier lines of the clauses that moved undeclared, and of those that they passed, since
-// another comparison may take either for the one that moved. One whose own move was declared is let
-// off.
-fn reordered_silently(release: Comparison) -> List<Size> {
-  moved = Set.of(release.moves.filter(it => not it.is_declared).map(it => it.before.line))
-  var found = List<Size>(), highest = -1, lowest = Int.max_value()
-  for (line, _) in release.kept_lines {
-    if moved.has(line) { highest = max(highest, line) }
-    if line <= highest { found.push(line) }
+// A clause that's declared to replace another whole is that clause, rewritten. Returns the births
+// that are handed on so, by the released line.
+fn Trail.births_of_replacements(self, release: Comparison, own: [Statement]) -> Map<Size, Birth> {
+  var births = Map<Size, Birth>()
+  if release.removed.is_empty() or release.added.is_empty() { return births }
+
+  (removed, added) = (marking.by_wording(release.removed), marking.by_wording(release.added))
+  for statement in own {
+    :replace(it) = statement.declaration else continue
+    gone = removed.get(words.phrase(words.split(it.before))) else continue
+    come = added.get(words.phrase(words.split(it.after))) else continue
+    births[release.added[come[0]].clause.line] =
+      @trace_at(release.removed[gone[0]].clause.line).birth
   }
 
-  for (line, _) in reverse release.kept_lines {
-    if moved.has(line) { lowest = min(lowest, line) }
-    if line >= lowest { found.push(line) }
+  births
+}
+
+fn Trail.kept_by(self, release: Comparison) -> List<Kept> {
+  motions = Map.of(
+    release.moves,
+    it => (it.before.line, if it.is_declared { Motion.moved_openly } else { :moved_silently }),
+  )
+  var kept = release.kept_lines.map(((line, _)) => Kept {
+    birth: @trace_at(line).birth,
+    line,
+    motion: motions.get(line) else :stayed,
+  })
+
+  // Where two neighbors changed places silently, either may be the one that was moved.
+  earlier = kept.map(it => it.line).sorted()
+  for at in 1..kept.size {
+    (first, second) = (kept[at - 1], kept[at])
+    is_swap = earlier.get(earlier.partition_point(line => line <= second.line)) == first.line
+    if is_swap
+        and (first.motion, second.motion) is (:moved_silently, :stayed)
+          | (:stayed, :moved_silently) {
+      kept[at - 1].motion = :moved_silently
+      kept[at].motion = :moved_silently
+    }
   }
 
-  declared = Set.of(release.moves.filter(it => it.is_declared).map(it => it.before.line))
-  found.filter(line => not declared.has(line))
+  kept
+}
+
+// The clauses that are movers, and those that they passed, since another comparison may take either
+// for the one that moved. One whose own move was declared is let off.
+fn reordered(kept: [Kept], is_mover: fn(Kept) -> Bool) -> List<Kept> {
+  var found = List<Kept>(), highest = -1, lowest = Int.max_value()
+  for it in kept {
+    if is_mover(it) { highest = max(highest, it.line) }
+    if it.line <= highest { found.push(it) }
+  }
+
+  for it in reverse kept {
+    if is_mover(it) { lowest = min(lowest, it.line) }
+    if it.line >= lowest { found.push(it) }
+  }
+
+  found.filter(it => it.motion is not :moved_openly)
+}
+
+// The clauses whose coming or going would hide a silent move. Those that it passed are among them
+// if the clause that moved is `found` to have stayed, since then nothing else shows the move.
+fn Trail.slipped(self, found: Comparison) -> Set<Birth> {
+  moved = Set.of(found.moves.map(it => it.after.line))
+  stayed =
+    Set.of(found.kept_lines.filter(it => not moved.has(it.1)).map(it => @trace_at(it.1).birth))
+  var births = Set<Birth>()
+  for kept in @releases {
+    hidden = reordered(kept, it => it.motion is :moved_silently and stayed.has(it.birth))
+    births.extend((kept.filter(it => it.motion is :moved_silently) + hidden).map(it => it.birth))
+  }
+
+  births
 }
 
 // Sets `is_silent` in the differences between the first version and the latest.
 pub fn Trail.flag(self, edit found: Comparison) {
+  slipped = @slipped(found)
   for edit it in found.rewordings {
-    it.is_silent =
-      @went_silently(it.before, it.hunk.before) or @came_silently(it.after, it.hunk.after)
+    // Two different clauses can be heard as one that's reworded, and then one went and one came.
+    (gone, come) = (Birth { line: it.before.line }, @trace_at(it.after.line).birth)
+    it.is_silent = @went_silently(it.before, it.hunk.before)
+      or @came_silently(it.after, it.hunk.after)
+      or (gone != come and (slipped.has(gone) or slipped.has(come)))
   }
 
   for edit it in found.added {
-    it.is_silent =
-      @came_silently(it.clause, to_declare(it.clause)) or @added_silently.has(wording_of(it.clause))
+    it.is_silent = @came_silently(it.clause, to_declare(it.clause))
+      or @added_silently.has(wording_of(it.clause))
+      or slipped.has(@trace_at(it.clause.line).birth)
   }
 
   for edit it in found.removed {
     it.is_silent = @went_silently(it.clause, to_declare(it.clause))
       or @removed_silently.has(wording_of(it.clause))
+      or slipped.has(Birth { line: it.clause.line })
   }
 
-  for edit it in found.moves { it.is_silent = @trace_at(it.after.line).is_placed_silently }
+  for edit it in found.moves {
+    it.is_silent =
+      @trace_at(it.after.line).is_placed_silently or slipped.has(Birth { line: it.before.line })
+  }
 }
 
 fn Trail.went_silently(self, clause: Clause, span: Span) -> Bool {
