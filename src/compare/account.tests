@@ -851,6 +851,53 @@ test "no wording is replaced everywhere while it's there in another typography" 
   }
 }
 
+const marks = ". , ; : ! ? - – — − / ( ) [ ] ' ’ ‘ \u{2bc} \" “ ” « … _ * · ® ，"
+
+data Mark { which: u8, is_spaced: Bool }
+type Marks = List<Mark> where it.size <= 2
+type Punctuation = (Marks, Marks, Marks)
+
+// The first words of one name, with some marks after each.
+fn punctuated_name(count: Int, punctuation: Punctuation) -> Text {
+  choices = marks.words().list()
+  var name = ""
+  for at, following in [punctuation.0, punctuation.1, punctuation.2][..count] {
+    name.add(["Acme", "Box", "Ltd"][at])
+    if following.is_empty() { name.push(' ') }
+    for mark in following {
+      name.add("{choices[mark.which % choices.size]}{if mark.is_spaced { " " } else { "" }}")
+    }
+  }
+
+  name
+}
+
+fn naming(twice: Str, once: Str) -> Text {
+  """
+    1. From now on {twice} ships all the goods by rail to the main dock
+    2. At all times {twice} insures each load against loss by fire or flood
+    3. On arrival {once} pays the whole price in cash and without delay
+    """
+}
+
+test "no words are replaced everywhere while they're left, however either is punctuated" (
+  count: Near,
+  replaced: Punctuation,
+  left: Punctuation,
+) {
+  (before, other) = (punctuated_name(count, replaced), punctuated_name(count, left))
+  (earlier, released) = (naming(before, other), naming("Vendor", other))
+  kept = of_changes(earlier, released, []).changes[0]
+  expect kept.sentences[0]
+    == "“{before.trim()}” becomes “Vendor” 2 times, in clause 1 and clause 2."
+  expect not kept.is_everywhere
+    and kept.sentences.last() == "The old wording still appears in clause 3."
+
+  without = naming("Vendor", "Buyer")
+  expect not of_changes(earlier, without, []).changes.any(it => it.is_everywhere)
+  expect of_changes(naming(before, "Buyer"), without, []).changes[0].is_everywhere
+}
+
 test "a word that merely begins alike, or an irregular plural, doesn't stop it" {
   (before, left) = each(
     ("Tax", "Taxpayers"),
