@@ -769,6 +769,13 @@ test "a replacement that left nothing alone is heard once, as everywhere" {
     == "“Seller” becomes “Vendor” everywhere, 2 times."
 }
 
+test "a replacement reaches a possessive, whichever apostrophe that has" {
+  terms = sale.replace("'", each("'", "’", "\u{2bc}"))
+  declared = [replacing("Seller", "Vendor", everywhere: true)]
+  expect of_changes(terms, terms.replace("Seller", "Vendor"), declared).script()[..2]
+    == ["1 change, none undeclared.", "Change 1. “Seller” becomes “Vendor” everywhere, 3 times."]
+}
+
 test "an edit beside a repeated replacement is heard apart from it" {
   expect heard(sale, sale.replace("Seller ships", "Seller never ships").replace("Seller", "Vendor"))
     == [

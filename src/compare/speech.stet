@@ -167,6 +167,7 @@ fn mark_name(mark: Str) -> Text {
     "”" => "a closing quotation mark"
     "'" => "a straight apostrophe"
     "’" => "a curly apostrophe"
+    "\u{2bc}" => "an apostrophe"
     "$" => "a dollar sign"
     "€" => "a euro sign"
     "£" => "a pound sign"

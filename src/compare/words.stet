@@ -2,6 +2,9 @@
 // that all of a text but its spacing is in some word.
 import unicode
 
+// Unicode calls this a letter, but it looks and sounds like any other apostrophe.
+const letter_apostrophe = '\u{2bc}'
+
 // `start` is a byte offset in the text that was split.
 pub data Word { text: Str, start: Size }
 
@@ -76,6 +79,7 @@ fn is_space(c: Char) -> Bool {
 // Scripts of wide characters are written without spaces, so each of those stands alone.
 fn is_word_part(c: Char) -> Bool {
   if Int(c) < 128 { return c is 'a'..='z' | 'A'..='Z' | '0'..='9' }
+  if c == letter_apostrophe { return false }
   if unicode.is_default_ignorable(c) or unicode.category(c) is :nonspacing_mark | :spacing_mark {
     return true
   }
@@ -87,7 +91,7 @@ fn is_word_part(c: Char) -> Bool {
 fn continues_word(text: Str, at: Int) -> Bool {
   match char_at(text, at) {
     '.' | ',' => text[at - 1].is_digit() and text.get(at + 1) is some('0'..='9')
-    '\'' | '’' => {
+    '\'' | '’' | '\u{2bc}' => {
       text[at - 1] is 'n' | 'N' and text.get(at + char_at(text, at).utf8_size()) is some('t' | 'T')
     }
     c => is_word_part(c)
@@ -98,7 +102,7 @@ fn continues_word(text: Str, at: Int) -> Bool {
 pub fn is_mark(word: Str) -> Bool {
   word.decode_char(0) is some((c, size))
     and size == word.size
-    and unicode.is_punctuation_or_symbol(c)
+    and (unicode.is_punctuation_or_symbol(c) or c == letter_apostrophe)
 }
 
 pub fn is_capitalized(word: Str) -> Bool {
@@ -174,6 +178,7 @@ expect phrase(split("Seller's fee (US$10,000.50) can’t\u{a0}rise."))
 expect phrase(split("-2 $.50 (-.5) -$.5 5-10 5%-6% No.5 - 2"))
   == "-2 $ .50 ( -.5 ) -$ .5 5 - 10 5 % - 6 % No . 5 - 2"
 
+expect phrase(split("Sellerʼs agent canʼt")) == "Seller ʼ s agent canʼt"
 expect phrase(split("卖方 café")) == "卖 方 café"
 expect plain("Ｎo\u{200b}T") == "not"
 
