@@ -14,7 +14,7 @@
 1. The changes that I'm given, applied to the version that I last read, make the released text
    exactly.
 2. I'm told that a replacement happened everywhere only when no occurrence was left alone, in the
-   singular or in a regular plural.
+   singular or in a regular plural, however it's punctuated.
 3. The other side never sees my comments, or wording that I haven't released.
 4. An edit that the other side didn't admit to is called undeclared, whatever their other releases
    declared. A declaration counts only for its own release.
@@ -71,10 +71,11 @@
   sign or a decimal point is part of the number that it touches, so ".5" to ". 5" is a changed amount.
 - "Everywhere" needs two places or more. The old words stop it if they're still there, even in a new
   clause, or if they were changed another way. A removed clause doesn't stop it. Nor, when only a
-  word's case, number or typography was changed, does a place that already has the new wording.
+  word's case, number, typography or punctuation was changed, does a place that already has the new words.
 - A phrase isn't searched for if its rarest word's occurrences in both versions, times the old words of
   all the repeated changes, come to over 200 million. The account then says that the old wording may
-  still appear. A single word is always searched for.
+  still appear. A single word is always searched for. A mark counts among the old words, but is the rarest
+  only in a phrase that's all punctuation.
 - A bracketed number that's alone on its line, or before an amount or a date, begins a sub-clause only
   if it's (1) or the next in its list. So "(2) $500" can, and "(30) days" seldom does.
 - A new or removed clause is read in full, however long. A first version is only announced, as is any

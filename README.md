@@ -129,6 +129,12 @@ one, in "os" and "oes" or in "ys" and "ies", count as each other too. Other plur
 dash counts for any other, a curly quote for a straight one, and "1,500.00" or "-1500" for "1500", and so
 "1.10" for "1.1" too.
 
+Within a line, the old words count whatever punctuation comes before, between or after them. So "Acme Inc"
+and "Acme, Inc." count for "Acme Inc.", "Third-Party" for "Third Party", and "Sellerʼs" for "Seller", since
+U+02BC is an apostrophe. Across a line break, the punctuation has to be the same. A currency sign and
+% ‰ & § ° + ± = < > ≤ ≥ are words, and any other mark is punctuation. The words have to be the same ones, so
+"1.5" doesn't count for "15", nor "L.L.C." for "LLC", nor "Sub-Lease" for "Sublease".
+
 **A disguised word** wouldn't be found, so a draft that has one can be saved, but not previewed or
 released. The refusal is a 422 with the error `disguised`, whose message names the first such clause and
 word. Releases that were stored before this rule can still be read and compared. A word is disguised if:
@@ -355,10 +361,11 @@ functions the right texts and declarations, and sends on their result, is only t
   declared amounts, dates and negations, then the rest. The script reads every change in that order, and
   starts with "Undeclared" for just those that are. Recognizing an amount, a date or a negation is only tested.
 - **Everywhere.** A repeated replacement says "everywhere", and has `is_everywhere`, just when neither
-  version has the old words outside the replaced places, in the singular or a regular plural. NOTES.md
-  gives two exceptions, and a limit on the search, past which it's never said. Only whole words count, so
-  the 500 in "500kg" is missed. Splitting the text into words, ignoring case and typography, finding the
-  replaced places and counting toward the limit are only tested.
+  version has the old words outside the replaced places, in the singular or a regular plural, either as written
+  or with any punctuation within a line. NOTES.md gives two exceptions, and a limit on the search, past which
+  it's never said. Only whole words count, so the 500 in "500kg" is missed. Splitting the text into words,
+  telling which are punctuation, ignoring case and typography, finding the replaced places among the words and
+  counting toward the limit are only tested.
 - **Undeclared.** A change is called undeclared if any of its edits has no declaration behind it. The
   exceptions are spacing, a text that follows an empty one, and the honest releases of the next rule.
   - A rewording needs a declaration that quotes its old and new words at that place, with no other edit

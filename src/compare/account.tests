@@ -905,6 +905,32 @@ test "no words are replaced everywhere while they're left, however either is pun
   expect of_changes(naming(before, "Buyer"), without, []).changes[0].is_everywhere
 }
 
+test "a point in a number, a sign that's spoken, and a line's end aren't just punctuation" {
+  (before, left) = each(
+    ("1.5", "15"),
+    ("15", "1.5"),
+    ("Lot 15", "Lot 1.5"),
+    ("$500", "500"),
+    ("50%", "50"),
+    ("Box & Crate", "Box, Crate"),
+    ("Net Price", "Net.\nPrice"),
+  )
+  expect changes_leaving(before, "Fee", left)[0].is_everywhere
+}
+
+test "when only punctuation is changed, a place that has the new wording doesn't stop it" {
+  expect changes_leaving("(Seller)", "Seller", "Seller")[0].is_everywhere
+  expect not changes_leaving("(Seller)", "Seller", "(Seller)")[0].is_everywhere
+  expect not changes_leaving("Net Price", "net price", "Net-Price")[0].is_everywhere
+}
+
+test "an occurrence that's left is counted once, whatever it begins with" {
+  (count, ending) =
+    each((10, "appears in clause 3."), (11, "more than 10 times, first in clause 3."))
+  left = "“Net” Price, ".repeat(count - 1) + "net-price"
+  expect changes_leaving("“Net” Price", "Fee", left)[0].sentences.any(it => it.ends_with(ending))
+}
+
 test "a word that merely begins alike, or an irregular plural, doesn't stop it" {
   (before, left) = each(
     ("Tax", "Taxpayers"),

@@ -3,20 +3,22 @@ import ./plurals
 import ./words
 
 // The words of a text, with the places at which each one's key occurs. By its key, "SELLER" is
-// found as "Seller" is.
+// found as "Seller" is. It may leave some words out, so `positions` says where each is in the text.
 pub type Concordance {
   pub readonly texts: List<Text>,
   pub readonly keys: List<Text>,
+  pub readonly positions: List<Size>,
   places: Map<Text, List<Size>>,
 }
-  claim @keys.size == @texts.size
+  claim @keys.size == @texts.size and @positions.size == @texts.size
   claim every at in 0..@keys.size { @places.get(@keys[at]) is some(found) and found.has(at) }
   claim every key: Text {
     (@places.get(key)?.size else 0) == @keys.count(it => it == key)
   }
 
-pub fn Concordance.new(take texts: List<Text>) -> Concordance {
-  claim result.texts == old texts
+pub fn Concordance.new(take texts: List<Text>, take positions: List<Size>) -> Concordance {
+  require positions.size == texts.size
+  claim result.texts == old texts and result.positions == old positions
   claim every at in 0..result.texts.size { result.keys[at] == words.key(result.texts[at]) }
 
   keys = texts.map(text => words.key(text))
@@ -30,7 +32,7 @@ pub fn Concordance.new(take texts: List<Text>) -> Concordance {
     places.get_or_insert(word, []).push(at)
   }
 
-  Concordance { texts, keys, places }
+  Concordance { texts, keys, positions, places }
 }
 
 spec fn is_at(text: [Text], at: Int, phrase: [Text]) -> Bool {
@@ -75,7 +77,7 @@ pub spec fn Concordance.has_old_wording(
     and not (replacement.size == sought.size and is_at(@texts, at, replacement))
 }
 
-// Whether it's here, and isn't wholly among the `replaced` words.
+// Whether it's here, and isn't wholly among the `replaced` positions.
 spec fn Concordance.is_left_alone(
   self,
   at: Int,
@@ -84,7 +86,7 @@ spec fn Concordance.is_left_alone(
   replaced: Set<Int>,
 ) -> Bool {
   @has_old_wording(at, sought, replacement)
-    and any word in at..at + sought.size { not replaced.has(word) }
+    and any word in at..at + sought.size { not replaced.has(@positions[word]) }
 }
 
 // How often the phrase's rarest word occurs, in the singular or the plural.
@@ -146,7 +148,10 @@ pub fn Concordance.left_alone(
       }
 
       at = Size.of(spot - rarest) else continue
-      if not has_forms_at(@keys, at, forms) or has_all(replaced, at, at + sought.size) { continue }
+      if not has_forms_at(@keys, at, forms) or @is_among(replaced, at, at + sought.size) {
+        continue
+      }
+
       if replacement.size == sought.size and has_at(@texts, at, replacement) { continue }
       of_form.push(at)
       if of_form.size == limit { break }
@@ -160,23 +165,24 @@ pub fn Concordance.left_alone(
   found
 }
 
-fn has_all(replaced: Set<Int>, start: Int, end: Int) -> Bool {
-  claim result == every word in start..end { replaced.has(word) }
+fn Concordance.is_among(self, replaced: Set<Int>, start: Size, end: Int) -> Bool {
+  require end <= @positions.size
+  claim result == every word in start..end { replaced.has(@positions[word]) }
 
   for word in start..end {
-    if not replaced.has(word) { return false }
+    if not replaced.has(@positions[word]) { return false }
   }
 
   true
 }
 
 test "an occurrence is found in any case, and in the plural" {
-  text = Concordance(["Seller", "pays", "SELLER", "and", "Sellers", "reseller"])
+  text = Concordance(["Seller", "pays", "SELLER", "and", "Sellers", "reseller"], [0, 1, 2, 3, 4, 5])
   expect text.left_alone(["seller"], ["Vendor"], Set.of([0]), 9) == [2, 4]
   expect text.left_alone(["seller"], ["SELLER"], Set.of([0]), 9) == [4]
 }
 
 test "the first occurrences are found in the text's order, whichever form they have" {
-  text = Concordance(["Taxes", "Tax", "Taxes", "Tax", "Tax", "Tax"])
+  text = Concordance(["Taxes", "Tax", "Taxes", "Tax", "Tax", "Tax"], [0, 1, 2, 3, 4, 5])
   expect text.left_alone([each("tax", "taxes")], ["Levy"], Set(), 3) == [0, 1, 2]
 }

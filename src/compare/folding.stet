@@ -62,18 +62,18 @@ pub spec fn can_search(
 ) -> Bool {
   (earlier, released) = (Searched(before, removed_lines(found)), Searched(after, Set()))
   first = places.first() else return false
-  is_within_limit(old_keys(first), earlier, released, repeated_words(grouped(found.rewordings)))
+  is_within_limit(first, earlier, released, repeated_words(grouped(found.rewordings)))
 }
 
 // The limit in NOTES.md. It has its own number and its own count, so that the code can't lower it.
 spec fn is_within_limit(
-  sought: [Text],
+  place: Rewording,
   earlier: Searched,
   released: Searched,
   repeated: Int,
 ) -> Bool {
-  occurrences = earlier.all.count_of_rarest(sought) + released.all.count_of_rarest(sought)
-  sought.size == 1 or occurrences * repeated <= 200_000_000
+  occurrences = earlier.count_of_rarest(place) + released.count_of_rarest(place)
+  place.old_words().size == 1 or occurrences * repeated <= 200_000_000
 }
 
 // How many old words the repeated changes have in all.
@@ -82,12 +82,11 @@ fn repeated_words(groups: [List<Rewording>]) -> Int {
 }
 
 // The search for one word always is, since it stops after the first few that it finds.
-fn is_cheap(sought: [Text], earlier: Searched, released: Searched, repeated: Int) -> Bool {
-  claim result == is_within_limit(sought, earlier, released, repeated)
+fn is_cheap(place: Rewording, earlier: Searched, released: Searched, repeated: Int) -> Bool {
+  claim result == is_within_limit(place, earlier, released, repeated)
 
-  if sought.size == 1 { return true }
-  tries = earlier.all.places_to_try(sought) + released.all.places_to_try(sought)
-  tries * repeated <= max_search_steps
+  if place.old_words().size == 1 { return true }
+  (earlier.places_to_try(place) + released.places_to_try(place)) * repeated <= max_search_steps
 }
 
 fn grouped(rewordings: [Rewording]) -> List<List<Rewording>> {
@@ -141,45 +140,74 @@ pub spec fn are_among(places: [Rewording], all: [Rewording]) -> Bool {
 spec fn leaves_nothing(places: [Rewording], earlier: Searched, released: Searched) -> Bool {
   if places.size < 2 { return false }
 
-  (sought, replacement) = (old_keys(places[0]), new_texts(places[0]))
-  sought.size > 0
-    and replacement.size > 0
-    and released.has_only(sought, replacement, places.map(it => (it.after.line, it.hunk.after)))
-    and earlier.has_only(sought, replacement, places.map(it => (it.before.line, it.hunk.before)))
+  first = places[0]
+  first.old_words().size > 0
+    and first.new_words().size > 0
+    and released.has_only(first, places.map(it => (it.after.line, it.hunk.after)))
+    and earlier.has_only(first, places.map(it => (it.before.line, it.hunk.before)))
 }
 
 fn reach_of(places: [Rewording], earlier: Searched, released: Searched, repeated: Int) -> Reach {
   claim (result is :everywhere)
     == (leaves_nothing(places, earlier, released)
-      and is_within_limit(old_keys(places[0]), earlier, released, repeated))
+      and is_within_limit(places[0], earlier, released, repeated))
 
   if places.size == 1 { return :not_repeated_replacement }
-  (sought, replacement) = (old_keys(places[0]), new_texts(places[0]))
-  if sought.is_empty() or replacement.is_empty() { return :not_repeated_replacement }
-  if not is_cheap(sought, earlier, released, repeated) { return :unsearched }
+  first = places[0]
+  if first.old_words().is_empty() or first.new_words().is_empty() {
+    return :not_repeated_replacement
+  }
 
-  left = released.whereabouts(sought, replacement, places.map(it => (it.after.line, it.hunk.after)))
+  if not is_cheap(first, earlier, released, repeated) { return :unsearched }
+
+  left = released.whereabouts(first, places.map(it => (it.after.line, it.hunk.after)))
   if left is some(where_left) { return :left(where_left) }
 
-  changed =
-    earlier.whereabouts(sought, replacement, places.map(it => (it.before.line, it.hunk.before)))
+  changed = earlier.whereabouts(first, places.map(it => (it.before.line, it.hunk.before)))
   if changed is some(where_changed) { :changed_otherwise(where_changed) } else { :everywhere }
 }
 
-fn old_keys(place: Rewording) -> List<Text> {
-  claim result.size == place.old_words().size
-  claim every at, word in place.old_words() { result[at] == words.key(word.text) }
+// The keys of a rewording's old words, and its new words.
+data Sought { keys: List<Text>, replacement: List<Text> }
 
-  place.old_words().map(word => words.key(word.text))
+fn Sought.new(before: [Word], after: [Word]) -> Sought {
+  claim result.keys.size == before.size
+  claim every at, word in before { result.keys[at] == words.key(word.text) }
+
+  Sought {
+    keys: before.map(word => words.key(word.text)),
+    replacement: after.map(word => copy word.text),
+  }
 }
 
-fn new_texts(place: Rewording) -> List<Text> { place.new_words().map(word => copy word.text) }
+fn as_written(place: Rewording) -> Sought { Sought(place.old_words(), place.new_words()) }
 
-// A version's words as one run, so that a phrase is found even across a line break.
+fn as_bare(place: Rewording) -> Sought {
+  Sought(unpunctuated(place.old_words()), unpunctuated(place.new_words()))
+}
+
+fn unpunctuated(passage: [Word]) -> List<Word> {
+  passage.filter(word => not words.is_punctuation(word.text))
+}
+
+// A phrase is searched for in two ways. In `all` a version's words are one run, so that it's found
+// as written even across a line break. In `bare` it's found within a line, however it's punctuated.
 type Searched {
   all: Concordance,
+  bare: Concordance,
   starts: Map<Size, Size>,  // Where each line's words start.
   names: List<Str>,         // The clause that each word is in.
+}
+
+// This is in no phrase, so in `bare` it keeps the lines apart.
+const line_break = "\n"
+
+spec fn bare_texts(version: [Clause], skipped_lines: Set<Size>) -> [Text] {
+  version.filter(clause => not skipped_lines.has(clause.line)).flat_map(clause => bare_line(clause))
+}
+
+fn bare_line(clause: Clause) -> List<Text> {
+  unpunctuated(clause.words).map(word => copy word.text) + [line_break]
 }
 
 spec fn words_of(version: [Clause], skipped_lines: Set<Size>) -> [Word] {
@@ -194,6 +222,8 @@ fn Searched.new(version: [Clause], skipped_lines: Set<Size>) -> Searched {
   from version
   claim spells(result.all.texts, words_of(version, skipped_lines))
   claim every at, text in result.all.texts { result.all.keys[at] == words.key(text) }
+  claim result.bare.texts == bare_texts(version, skipped_lines)
+  claim every at, text in result.bare.texts { result.bare.keys[at] == words.key(text) }
   claim every line, start in result.starts {
     any at, clause in version {
       clause.line == line and start == words_of(version[..at], skipped_lines).size
@@ -201,16 +231,41 @@ fn Searched.new(version: [Clause], skipped_lines: Set<Size>) -> Searched {
   }
 
   var texts = List<Text>(), starts = Map<Size, Size>(), names = List<Str>()
+  var bare = List<Text>(), bare_positions = List<Size>()
   for done, clause in version {
     invariant spells(texts, words_of(version[..done], skipped_lines))
+    invariant bare == bare_texts(version[..done], skipped_lines)
 
     if skipped_lines.has(clause.line) { continue }
     starts[clause.line] = texts.size
+    bare.append(bare_line(clause))
+    for at, word in clause.words {
+      if not words.is_punctuation(word.text) { bare_positions.push(texts.size + at) }
+    }
+
     texts.append(clause.words.map(word => copy word.text))
+    bare_positions.push(texts.size)
     names.grow_by(clause.words.size, clause.name)
   }
 
-  Searched { all: Concordance(texts), starts, names }
+  positions = List<Size>.filled_by(texts.size, at => at)
+  Searched {
+    all: Concordance(texts, positions),
+    bare: Concordance(bare, bare_positions),
+    starts,
+    names,
+  }
+}
+
+// How often the rarest of the old words occurs. That's a mark only if they all are.
+spec fn Searched.count_of_rarest(self, place: Rewording) -> Int {
+  max(@all.count_of_rarest(as_written(place).keys), @bare.count_of_rarest(as_bare(place).keys))
+}
+
+fn Searched.places_to_try(self, place: Rewording) -> Int {
+  claim result == @count_of_rarest(place)
+
+  max(@all.places_to_try(as_written(place).keys), @bare.places_to_try(as_bare(place).keys))
 }
 
 spec fn Searched.is_within(self, word: Int, spans: [(Size, Span)]) -> Bool {
@@ -237,30 +292,49 @@ fn Searched.positions(self, spans: [(Size, Span)]) -> Set<Int> {
   positions
 }
 
-// Whether every word of every occurrence of the phrase is within the `replaced` spans.
-spec fn Searched.has_only(
+// Whether every occurrence of the place's old words, however punctuated, is within the `replaced`
+// spans.
+spec fn Searched.has_only(self, place: Rewording, replaced: [(Size, Span)]) -> Bool {
+  @has_only_in(@all, as_written(place), replaced) and @has_only_in(@bare, as_bare(place), replaced)
+}
+
+spec fn Searched.has_only_in(
   self,
-  sought: [Text],
-  replacement: [Text],
+  run: Concordance,
+  sought: Sought,
   replaced: [(Size, Span)],
 ) -> Bool {
-  every at in 0..@all.keys.size {
-    if @all.has_old_wording(at, sought, replacement) {
-      every word in at..at + sought.size { @is_within(word, replaced) }
+  every at in 0..run.keys.size {
+    if run.has_old_wording(at, sought.keys, sought.replacement) {
+      every word in at..at + sought.keys.size { @is_within(run.positions[word], replaced) }
     }
   }
 }
 
-// Says where the phrase occurs outside the `replaced` spans, which are given by line.
-fn Searched.whereabouts(
+// The positions of the first few occurrences outside the `replaced` spans, which are given by line.
+fn Searched.left_in(
   self,
-  sought: [Text],
-  replacement: [Text],
+  run: Concordance,
+  sought: Sought,
   replaced: [(Size, Span)],
-) -> Text? {
-  claim (result is none) == @has_only(sought, replacement, replaced)
+) -> List<Size> {
+  claim result.is_empty() == @has_only_in(run, sought, replaced)
 
-  found = @all.left_alone(sought, replacement, @positions(replaced), max_named_occurrences + 1)
+  if sought.keys.is_empty() { return [] }
+  run.left_alone(sought.keys, sought.replacement, @positions(replaced), max_named_occurrences + 1)
+    .map(at => run.positions[at])
+}
+
+// Says where the place's old words occur outside the `replaced` spans.
+fn Searched.whereabouts(self, place: Rewording, replaced: [(Size, Span)]) -> Text? {
+  claim (result is none) == @has_only(place, replaced)
+
+  // An occurrence that both searches find counts once, at its first word that isn't punctuation.
+  lead = place.old_words().find_where(word => not words.is_punctuation(word.text)) else 0
+  var found = @left_in(@bare, as_bare(place), replaced)
+    + @left_in(@all, as_written(place), replaced).map(at => at + lead)
+  found.sort()
+  found.dedup()
   if found.is_empty() { return none }
   if found.size > max_named_occurrences {
     "more than {max_named_occurrences} times, first in {@names[found[0]]}"

@@ -105,6 +105,13 @@ pub fn is_mark(word: Str) -> Bool {
     and (unicode.is_punctuation_or_symbol(c) or c == letter_apostrophe)
 }
 
+// Whether it's a mark that doesn't stand for a word, as "$" and "%" do.
+pub fn is_punctuation(word: Str) -> Bool {
+  is_mark(word)
+    and not is_currency(word)
+    and plain(word)[..] is not "%" | "‰" | "&" | "§" | "°" | "+" | "±" | "=" | "<" | ">" | "≤" | "≥"
+}
+
 pub fn is_capitalized(word: Str) -> Bool {
   not word.is_empty() and unicode.is_upper(char_at(word, 0))
 }
