@@ -982,6 +982,34 @@ test "a name with punctuation is replaced everywhere if it isn't left" with scen
   })
 }
 
+// The account of one clause, without its heading or its end.
+fn heard_of(side: TestClient, contract: Str, clause: Str) -> List<Text> {
+  script = heard(side, contract, "?clause={clause}")
+  expect script.first() == second_heading and script.last() == "End of changes."
+  script[1..script.size - 1]
+}
+
+test "a list that's numbered 1) and 2) stays in its clause" with scenarios {
+  first = "1. Payment. / Buyer pays as follows: / 1) a deposit of $100; / 2) the balance of $900. / Late sums bear interest at 5%. / 2. Ohio law applies."
+  second = first.replace("900", "950").replace("5%", "15%")
+  after_two_releases(first, second, "[]", (_, bo, sale) => {
+    expect heard_of(bo, sale, "2")
+      == ["No changes in clause 2.", "Elsewhere, 2 changes, 2 undeclared."]
+    expect heard_of(bo, sale, "1") == [
+      "2 changes in clause 1, 2 undeclared.",
+      "Change 1. Undeclared. Amount. In clause 1(2), “900” becomes “950”. It now reads “balance of $950.”",
+      "Change 2. Undeclared. Amount. In paragraph 5 of clause 1, “5” becomes “15”. It now reads “bear interest at 15%.”",
+    ]
+  })
+}
+
+test "clauses can be numbered 1) and 2) if the first one is" with scenarios {
+  first = "SALE / 1) Goods. / 1.1 Seller ships. / 2) Buyer pays $900."
+  after_two_releases(first, first.replace("900", "950"), "[]", (_, bo, sale) => {
+    expect heard(bo, sale)[2].starts_with("Change 1. Undeclared. Amount. In clause 2, “900”")
+  })
+}
+
 test "a draft with a disguised word can be saved, but not previewed or released" with scenarios {
   with_server(() => {
     (ann, bo) = (sign_up("ann"), sign_up("bo"))
