@@ -31,3 +31,42 @@ test "a line takes what it doesn't write of its number from the lines above" {
     "(c) under [5]",
   ]
 }
+
+// A line begins with an item's number, which stands at the #, or with something else.
+table Opening   | text: Str {
+  item          | "#"
+  letter        | "(a)"
+  clause        | "2."
+  after_number  | "2. #"
+  after_heading | "2. Fees. #"
+  after_letter  | "(b) #"
+  above_letter  | "# (a)"
+}
+
+table Sequel | text: Str {
+  wording    | " a deposit"
+  price      | " $500 now"
+  quantity   | " days later"
+  title      | " Hours of Work"
+  nothing    | ""
+}
+
+type ItemNumber = Int where 1 <= it <= 6
+type Items = List<(Opening, ItemNumber, Sequel)> where it.size <= 12
+
+fn listing(first_clause: Str, items: Items, label: Str) -> Text {
+  lines = items.map(
+    ((opening, number, sequel)) => opening.text.replace("#", label.replace("#", "{number}"))
+      + sequel.text
+  )
+  "SALE\n{first_clause} Terms\n{lines.join("\n")}"
+}
+
+test "below a numbered clause, 2) is read just as (2) is" (items: Items) {
+  for first_clause in ["1.", "1.1", "1(a)", "Section 1", "ARTICLE I"] {
+    (closed, bracketed) = (listing(first_clause, items, "#)"), listing(first_clause, items, "(#)"))
+    expect read(closed) == read(bracketed)
+    expect clauses.read(closed).map(it => (copy it.name, it.label().is_empty()))
+      == clauses.read(bracketed).map(it => (copy it.name, it.label().is_empty()))
+  }
+}
