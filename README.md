@@ -176,6 +176,11 @@ level deeper, and one that is replaces that level and ends those below. A number
 path. (i), (v) and (x) are letters just when the path holds (h), (u) or (w), and capitals go likewise.
 So a Roman (i) under 1(h) is misnamed "clause 1(i)".
 
+**A number such as "2)"** is a sub-clause's label just as "(2)" is, and is named so, as in "clause 1(2)". That
+begins below a text's first numbered clause. If that clause is itself written like "1)", such lines are all
+clauses, even in a list. So the first numbered clause decides for the whole text, and a heading "Article I"
+makes sub-clauses of a "1)" and "2)" below it. "2.1)" is always a clause, and "a)" is wording.
+
 **A doubled letter** is a label when it's the next after the path's letter: (aa) after (z), (bb) after
 (aa), and so on to (zz). It takes that letter's place, a change to it is a renumbering, and capitals go
 likewise. That goes for "3(aa)" within clause 3 too, and for "3(aa)(i)" under it. (ii), (vv) and (xx) are
@@ -385,7 +390,7 @@ functions the right texts and declarations, and sends on their result, is only t
   `from`. Each is read once, in order, with its words and number from the whole account, and a change of
   spacing never is. Without `clause`, you hear the whole account.
 
-  Finding a clause's lines is only tested, and can go wrong, as with a list numbered "1)" and "2)". So "No
+  Finding a clause's lines is only tested, and can go wrong, as with a line that begins "4.5 Acres". So "No
   changes in clause 3" doesn't prove that it's unchanged, and REVIEWS.md has the known cases. Also only
   tested are following a line or a clause to its new number, hearing the changes to lines above it, hearing
   nothing unrelated, and the counts.

@@ -1445,6 +1445,7 @@ test "a number that doesn't fit the numbering is an amount, whatever it counts o
     "#.1 Metric Tons",
     "{clause}.# Times the rent",
     "(#) common shares",
+    "#) common shares",
   ] {
     if far == other { continue }
     (odd, plain) = (above + form.replace("#", "{far}"), above + form.replace("#", "{other}"))
@@ -1490,12 +1491,13 @@ test "a declared renumbering covers the (2) before an amount" {
 
 // A parent, and the label and name of a line under it. # counts the lines, and so does @, in
 // letters.
-table Outline | parent: Str | label: Str     | cited: Str {
-  dotted      | "3. Terms"  | "3.#"          | "3.#"
-  deep        | "3.1 Terms" | "3.1.#"        | "3.1.#"
-  bracketed   | "3. Terms"  | "(#)"          | "3(#)"
-  lettered    | "3. Terms"  | "(@)"          | "3(@)"
-  headed      | "3. Terms"  | "Section 3(@)" | "3(@)"
+table Outline    | parent: Str | label: Str     | cited: Str {
+  dotted         | "3. Terms"  | "3.#"          | "3.#"
+  deep           | "3.1 Terms" | "3.1.#"        | "3.1.#"
+  bracketed      | "3. Terms"  | "(#)"          | "3(#)"
+  half_bracketed | "3. Terms"  | "#)"           | "3(#)"
+  lettered       | "3. Terms"  | "(@)"          | "3(@)"
+  headed         | "3. Terms"  | "Section 3(@)" | "3(@)"
 }
 
 fn counted(form: Str, at: Int) -> Text {

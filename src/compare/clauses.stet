@@ -15,7 +15,8 @@ pub data Clause {
   words: List<Word>,
   label_size: Size,  // How many of the words are its number, such as "3.1", "(a)" or "3(a)".
   wording_start: Size,
-  name: Text,  // What a listener hears it called.
+  name: Text,     // What a listener hears it called.
+  is_item: Bool,  // Whether it's a sub-clause that doesn't repeat its clause's number, as "(a)" is.
 
   // The number of the innermost clause that it's in. That's "2" for a paragraph of clause 2, and
   // "2(a)" for "2. Fees. (a) Rent", though that line is called clause 2.
@@ -54,8 +55,13 @@ pub fn read(text: Str) -> List<Clause> {
     citation =
       citation_at(line_words, 0, section, path) else repeated_heading(line_words, section, path)
     label_size =
-      citation?.end else max(label_size_of(line_words), awaited_size(line_words, count, path))
+      citation?.end else max(label_size_of(line_words, path), awaited_size(line_words, count, path))
     may_be_quantity = label_size > 0 and is_out_of_place(line_words, count, path)
+    item = path.item_at(line_words)
+    if section.is_empty() and label_size > 0 and item is none {
+      path.has_half_brackets = first_two(line_words).1 != ")"
+    }
+
     paragraph += 1
     var name = if section.is_empty() {
       "paragraph {paragraph}"
@@ -63,27 +69,27 @@ pub fn read(text: Str) -> List<Clause> {
       "paragraph {paragraph} of clause {section}"
     }
 
-    var wording_start: Size = 0, is_paragraph = false
+    var wording_start: Size = 0, is_paragraph = false, is_item = false
     if citation is some(cited) {
       if cited.number != section {
         section = copy cited.number
         paragraph = 1
-        path = SubClausePath {}
+        path.levels.clear()
       }
 
       path.enter_whole(cited.labels)
       name = "clause {section}{path.text()}"
       wording_start = path.enter_shared(line_words, cited.end)
-    } else if bracketed_start(line_words) is some(label)
-        and (label_size > 0 or path.expects_number(label)) {
+    } else if item is some(it) and (label_size > 0 or path.expects_number(it.label)) {
       // "(2) days" is compared as wording, but it's a sub-clause all the same.
-      path.enter(label)
+      path.enter(it.label)
+      is_item = true
       name = "clause {section}{path.text()}"
-      wording_start = path.enter_shared(line_words, 3)
+      wording_start = path.enter_shared(line_words, it.size)
     } else if label_size > 0 {
       section = copy line_words[if is_heading(line_words[0].text) { 1 } else { 0 }].text
       paragraph = 1
-      path = SubClausePath {}
+      path.levels.clear()
       name = "clause {section}"
       wording_start = path.enter_shared(line_words, label_size)
     } else {
@@ -98,6 +104,7 @@ pub fn read(text: Str) -> List<Clause> {
       label_size: if may_be_quantity { 0 } else { label_size },
       wording_start,
       name,
+      is_item,
       innermost: if is_paragraph { section } else { "{section}{path.text()}" },
       doubled_letters: path.doubled_letters(),
       listed_references: topics.listed_references(line_words),
@@ -110,7 +117,7 @@ pub fn read(text: Str) -> List<Clause> {
 // "2.5 Acres" and "(500) shares" begin just as clauses do. Unless the number fits those above it,
 // it's compared as wording, so that a renumbering can't cover a new quantity.
 fn is_out_of_place(line: [Word], count: Count, path: SubClausePath) -> Bool {
-  if bracketed_start(line) is some(label) { return is_numeral(label) and not path.fits(label) }
+  if path.item_at(line) is some(it) { return is_numeral(it.label) and not path.fits(it.label) }
 
   (number, next) = first_two(line)
   is_numeral(number) and next is not "." | ")" | "(" and not count.fits(number)
@@ -179,23 +186,37 @@ fn Level.goes_on_to(self, word: Str) -> Bool {
   }
 }
 
-// The level that the words begin with, if its label is the first of a list.
-fn list_start(line: [Word]) -> Level? {
-  label = try bracketed_start(line)
-  kind: LabelKind = match label {
-    "a" => :small_letter
-    "i" => :small_roman
-    "A" => :capital_letter
-    "I" => :capital_roman
-    "1" => :number
-    else => return none
-  }
-
-  Level { kind, label }
+// The kind of list that the label is the first of.
+table list_begun_by(label: Str) -> LabelKind? {
+  "a"  => :small_letter
+  "i"  => :small_roman
+  "A"  => :capital_letter
+  "I"  => :capital_roman
+  "1"  => :number
+  else => none
 }
 
-// The bracketed labels from a numbered clause down to a sub-clause, as in "(a)(i)".
-type SubClausePath { levels: List<Level> = [] }
+fn starts_list(line: [Word]) -> Bool {
+  bracketed_start(line) is some(label) and list_begun_by(label) is not none
+}
+
+// The bracketed labels from a numbered clause down to a sub-clause, as in "(a)(i)". With
+// `has_half_brackets`, "2)" is one. That's so below the first numbered clause, unless it's like
+// "1)".
+type SubClausePath { levels: List<Level> = [], has_half_brackets: Bool = false }
+
+// What may be a sub-clause's label, and how many words that takes with its brackets.
+data Item { label: Str, size: Size }
+
+fn SubClausePath.item_at(self, line: [Word]) -> Item? {
+  from line
+
+  if bracketed_start(line) is some(label) { return Item { label, size: 3 } }
+  if not @has_half_brackets or line.get(1)?.text != ")" { return none }
+
+  label = line[0].text
+  if is_numeral(label) and not label.has('.') { Item { label, size: 2 } } else { none }
+}
 
 fn SubClausePath.text(self) -> Text { @levels.map(level => "({level.label})").join("") }
 
@@ -228,7 +249,10 @@ fn SubClausePath.enter_whole(edit self, labels: [Str]) {
 fn SubClausePath.enter_shared(edit self, line: [Word], start: Size) -> Size {
   end = @open_lists(line, start)
   if line[end..].find_where(word => word.text == ".") is some(stop) {
-    _ = @open_lists(line, end + stop + 1)
+    // In "(see cl. 1)", the bracket is only the end of another.
+    (heading, next) = (line[end..end + stop], end + stop + 1)
+    is_in_brackets = heading.count(it => it.text == "(") > heading.count(it => it.text == ")")
+    if not is_in_brackets or starts_list(line[next..]) { _ = @open_lists(line, next) }
   }
 
   end
@@ -236,9 +260,11 @@ fn SubClausePath.enter_shared(edit self, line: [Word], start: Size) -> Size {
 
 fn SubClausePath.open_lists(edit self, line: [Word], start: Size) -> Size {
   var end = start
-  while list_start(line[end..]) is some(level) and not @levels.any(it => it.kind == level.kind) {
-    @levels.push(level)
-    end += 3
+  while @item_at(line[end..]) is some(item)
+      and list_begun_by(item.label) is some(kind)
+      and not @levels.any(it => it.kind == kind) {
+    @levels.push(Level { kind, label: item.label })
+    end += item.size
   }
 
   end
@@ -287,11 +313,15 @@ fn SubClausePath.fits(self, word: Str) -> Bool {
 
 // A change to a label is reported as renumbering, so a line that may begin with an amount, as in
 // "1.5 Million Shares" or "(30) days", has none.
-fn label_size_of(line: [Word]) -> Size {
+fn label_size_of(line: [Word], path: SubClausePath) -> Size {
+  if path.item_at(line) is some(it) {
+    is_label = is_letters(it.label)
+      or (is_numeral(it.label) and it.size < line.size and not measures(line, it.size))
+    return if is_label { it.size } else { 0 }
+  }
+
   texts = line.first_items(4).map(word => word.text)
   match texts[..] {
-    ["(", item, ")", ..] if is_letters(item) => 3
-    ["(", item, ")", _] if is_numeral(item) and not measures(line, 3) => 3
     [heading, number] if is_heading(heading) and (is_numeral(number) or is_letters(number)) => 2
     [heading, number, next, ..]
         if is_heading(heading) and (is_numeral(number) or is_letters(number)) => {
@@ -300,7 +330,7 @@ fn label_size_of(line: [Word]) -> Size {
     [number, "." | ")", _, ..] if is_numeral(number) => 2
     [number, next, ..] if is_numeral(number) and number.has('.') => {
       begins_wording = (words.is_capitalized(next) or next is "\"" | "“") and not measures(line, 1)
-      if begins_wording or list_start(line[1..]) is not none { 1 } else { 0 }
+      if begins_wording or starts_list(line[1..]) { 1 } else { 0 }
     }
     else => 0
   }
@@ -309,13 +339,13 @@ fn label_size_of(line: [Word]) -> Size {
 // The next number in a list is a label even in "3.2 Annual Fee", "3.2.1 if late" or "(2) $500". So
 // is the next doubled letter.
 fn awaited_size(line: [Word], count: Count, path: SubClausePath) -> Size {
-  if bracketed_start(line) is some(label) {
-    if path.expects_letter(label) { return 3 }
+  if path.item_at(line) is some(it) {
+    if path.expects_letter(it.label) { return it.size }
 
-    is_label = path.expects_number(label)
-      and not is_quantity(line, 1)
-      and not topics.is_denomination(line, 3)
-    return if is_label { 3 } else { 0 }
+    is_label = path.expects_number(it.label)
+      and not is_quantity(line, it.size - 2)
+      and not topics.is_denomination(line, it.size)
+    return if is_label { it.size } else { 0 }
   }
 
   (number, next) = first_two(line)
@@ -330,7 +360,7 @@ fn awaited_size(line: [Word], count: Count, path: SubClausePath) -> Size {
 // Tells "Section 2 (a) Buyer pays" from "Section 2(a) applies", by the words after the number.
 fn begins_clause(after_number: [Word]) -> Bool {
   var rest = after_number
-  while list_start(rest) is not none { rest = rest[3..] }
+  while starts_list(rest) { rest = rest[3..] }
   rest.is_empty() or words.is_capitalized(rest[0].text)
 }
 

@@ -199,6 +199,11 @@ test "a bracketed number before an amount is a sub-clause if it begins or contin
     == ["clause 1(1)", "clause 1(2)", "clause 1(2)(A)", "paragraph 5 of clause 1", "clause 1(2)(B)"]
 }
 
+test "a text whose first numbered clause is like 1) keeps such lines as clauses" {
+  expect read("(a) Recitals\n1) Goods. 1) Coal\n2. Price\n(1) Cash\n3) Law").map(it => it.name)
+    == ["clause (a)", "clause 1", "clause 2", "clause 2(1)", "clause 3"]
+}
+
 test "a long word never joins a path, where it would be repeated in each name" {
   expect last_name("{each("0".repeat(30) + "1", "i".repeat(30))} a") == "clause 1(a)"
 }
@@ -242,6 +247,9 @@ test name_under {
   "Section 1(b) Rent"                   => "clause 1(b)(II)"
   "Section 1(b) applies."               => "clause 1(II)"
   "Section 83(b) Election"              => "clause 1(II)"
+  "2. Fees. 1) Rent"                    => "clause 2(1)(II)"
+  "2. Fees (see cl. 1) are due"         => "clause 2(II)"
+  "2.1) Rent"                           => "clause 2.1(II)"
   "1(z) Rent\n1(aa) Tax"                => "clause 1(aa)(II)"
   "1(z) Rent\n1(aa) Tax\n1(aa)(i) Duty" => "clause 1(aa)(i)(II)"
   "1(z) Rent\n2(aa) Tax"                => "clause 1(z)(II)"

@@ -26,7 +26,7 @@ pub fn read(text: Str) -> List<Place> {
   for clause in clauses.read(text) {
     edit place = places[clause.line]
     place.label = clause.innermost
-    has_whole_number = clause.number() is not none and clause.words[0].text != "("
+    has_whole_number = clause.number() is not none and not clause.is_item
     section = clause.innermost.cut('(').0
     for number in numbers_down_to(clause.innermost) {
       begins = clause.number() is some(own) and number.size >= own.size
