@@ -1010,6 +1010,37 @@ test "clauses can be numbered 1) and 2) if the first one is" with scenarios {
   })
 }
 
+test "a heading with a dash has the lines under it" with scenarios {
+  heading = each("Article 2 - Price", "ARTICLE 2—PRICE")
+  first =
+    "Article 1 - Goods / 1.1 Seller ships. / {heading} / Prices include tax. / 2.1 Buyer pays $900."
+  after_two_releases(first, first.replace("include", "exclude"), "[]", (_, bo, sale) => {
+    expect heard_of(bo, sale, "1")
+      == ["No changes in clause 1.", "Elsewhere, 1 change, 1 undeclared."]
+    expect heard_of(bo, sale, "2") == [
+      "1 change in clause 2, 1 undeclared.",
+      "Change 1. Undeclared. Negation. In paragraph 2 of clause 2, “include” becomes “exclude”. It now reads “Prices exclude tax.”",
+    ]
+  })
+}
+
+test "an article with a Roman number has the clauses under it, which keep their names"
+    with scenarios {
+  first = "ARTICLE III / GOODS / 3.1 Seller ships by rail. / ARTICLE IV / LIABILITY / 4.1 Seller is liable for delay. / ARTICLE V / GENERAL / 5.1 Notices go by mail."
+  second = first.replace("is liable", "is not liable").replace("mail", "email")
+  after_two_releases(first, second, replacing("mail", "email"), (_, bo, sale) => {
+    expect heard_of(bo, sale, "III")
+      == ["No changes in clause III.", "Elsewhere, 2 changes, 1 undeclared."]
+    for clause in ["IV", "4", "4.1"] {
+      expect heard_of(bo, sale, clause) == [
+        "1 change in clause {clause}, 1 undeclared.",
+        "Change 1. Undeclared. Negation. In clause 4.1, “not” is added. It now reads “4.1 Seller is not liable for delay.”",
+        "Elsewhere, 1 change, none undeclared.",
+      ]
+    }
+  })
+}
+
 test "a draft with a disguised word can be saved, but not previewed or released" with scenarios {
   with_server(() => {
     (ann, bo) = (sign_up("ann"), sign_up("bo"))
