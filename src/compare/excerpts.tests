@@ -262,3 +262,67 @@ fn is_renumbered_with(
 
   false
 }
+
+// A drafter's way of writing an article's heading. # is its number.
+table Heading | text: Str {
+  alone       | "ARTICLE #"
+  titled      | "Article # Terms"
+  colon       | "Article #: terms"
+  hyphen      | "Article # - terms"
+  tight       | "Article #-Terms"
+  short_dash  | "Article # –Terms"
+  long_dash   | "ARTICLE #—TERMS"
+}
+
+// What a drafter writes under one. # is the article's number in figures, and @ counts its sections.
+table Entry | text: Str {
+  prose     | ""
+  lettered  | "(a)"
+  numbered  | "1)"
+  dotted    | "#.@"
+  section   | "Section #.@"
+  dashed    | "Section #.@ –"
+}
+
+type Entries = List<Entry> where it.size <= 4
+data Article { heading: Heading, is_roman: Bool, entries: Entries }
+type Articles = List<Article> where 1 <= it.size <= 4
+
+// The lines, each with the numbers that its drafter would ask for it by.
+fn drafted(articles: [Article], is_late: Bool) -> List<(Text, List<Text>)> {
+  var lines = List<(Text, List<Text>)>()
+  for at, article in articles {
+    figure = "{at + if is_late { 38 } else { 1 }}"
+    roman = (if is_late { "XXXVIII XXXIX XL XLI" } else { "I II III IV" }).words().list()[at]
+    own: Text = if article.is_roman { roman } else { figure }
+    var numbers: List<Text> = [own], sections = 0
+    lines.push((article.heading.text.replace("#", own), numbers))
+    for entry in article.entries {
+      if entry.text.has('@') {
+        sections += 1
+        numbers = [own, figure, "{figure}.{sections}"]
+      }
+
+      label = entry.text.replace("#", figure).replace("@", "{sections}")
+      lines.push(("{label} Goods of lot{lines.size} are red.", numbers))
+    }
+  }
+
+  lines
+}
+
+test "a change to a line is heard under just the article and the section that it was written in" (
+  articles: Articles,
+  is_late: Bool,
+) {
+  lines = drafted(articles, is_late)
+  earlier = lines.map(it => copy it.0).join(" / ")
+  for at, (line, own) in lines {
+    if not line.ends_with("red.") { continue }
+    released = earlier.replace("lot{at} are red", "lot{at} are blue")
+    for number in Set.of(lines.flat_map(it => it.1)) {
+      expect (number, heard(earlier, released, number).map(it => it.ends_with("“blue”.")))
+        == (number, List.filled(Int(own.has(number)), true))
+    }
+  }
+}
