@@ -176,6 +176,12 @@ level deeper, and one that is replaces that level and ends those below. A number
 path. (i), (v) and (x) are letters just when the path holds (h), (u) or (w), and capitals go likewise.
 So a Roman (i) under 1(h) is misnamed "clause 1(i)".
 
+**A heading** is "Section", "Clause" or "Article" and a number. A colon, a full stop, a hyphen or a dash can
+come before its title, with or without spaces, as in "Article 2 - Price". So "Section 2-related costs" is
+taken for one too. A range isn't, as in "Section 2-5" or "Article II - IV apply". A second number is a range's end,
+unless there's a space before it and a capital after it, as in "Article 2 - 30 Day Notice". So the title in
+"Article 2—30 Day Notice" or "Article 2 - 30 days' notice" hides its heading.
+
 **A number such as "2)"** is a sub-clause's label just as "(2)" is, and is named so, as in "clause 1(2)". That
 begins below a text's first numbered clause. If that clause is itself written like "1)", such lines are all
 clauses, even in a list. So the first numbered clause decides for the whole text, and a heading "Article I"

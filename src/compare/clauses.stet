@@ -325,7 +325,8 @@ fn label_size_of(line: [Word], path: SubClausePath) -> Size {
     [heading, number] if is_heading(heading) and (is_numeral(number) or is_letters(number)) => 2
     [heading, number, next, ..]
         if is_heading(heading) and (is_numeral(number) or is_letters(number)) => {
-      if next is "." | ":" { 3 } else if begins_clause(line[2..]) { 2 } else { 0 }
+      has_separator = next is "." | ":" or (words.is_dash(next) and not is_range(number, line[2..]))
+      if has_separator { 3 } else if begins_clause(line[2..]) { 2 } else { 0 }
     }
     [number, "." | ")", _, ..] if is_numeral(number) => 2
     [number, next, ..] if is_numeral(number) and number.has('.') => {
@@ -334,6 +335,20 @@ fn label_size_of(line: [Word], path: SubClausePath) -> Size {
     }
     else => 0
   }
+}
+
+// Whether a heading's number, and the words from a dash on, are like "2-5" or "II - IV apply". In
+// "2 - 30 Day Notice", the second number begins a title.
+fn is_range(start: Str, from_dash: [Word]) -> Bool {
+  end = from_dash.get(1)?.text else return false
+  are_alike = if is_numeral(start) {
+    end[0].is_digit()
+  } else {
+    (is_roman(start) and is_roman(end)) or (start.size == 1 and is_letters(end) and start < end)
+  }
+
+  following = from_dash[2..].first_where(word => not words.is_mark(word.text))?.text else ""
+  are_alike and (words.touches_previous(from_dash, 1) or not words.is_capitalized(following))
 }
 
 // The next number in a list is a label even in "3.2 Annual Fee", "3.2.1 if late" or "(2) $500". So

@@ -204,6 +204,44 @@ test "a text whose first numbered clause is like 1) keeps such lines as clauses"
     == ["clause (a)", "clause 1", "clause 2", "clause 2(1)", "clause 3"]
 }
 
+test "a dash after a heading's number is read as a colon is" {
+  for heading in ["Article 2", "Section 2.1", "CLAUSE IV", "Article I"] {
+    for title in [
+      "Rent", "rent is due", "(a) Rent", "A fair price", "Hours of Work", "“Goods”", "",
+    ] {
+      with_colon = read("1. Terms\n{heading}: {title}\n(i) Cash")
+      for dash in ["-", " - ", " -", "- ", "–", " – ", "—", " — ", " − ", "\u{2011}", " ― "] {
+        with_dash = read("1. Terms\n{heading}{dash}{title}\n(i) Cash")
+        expect with_dash.map(it => (copy it.name, it.label_size))
+          == with_colon.map(it => (copy it.name, it.label_size))
+      }
+    }
+  }
+}
+
+fn name_below_terms(line: Str) -> Text { read("1. Terms\n{line}")[1].name }
+
+test "a range is no heading" {
+  line = each(
+    "Section 2-5",
+    "Section 2-5 Rent",
+    "Section 2 - 5",
+    "Section 2 -5 apply",
+    "Section 2 – 5 of the Act apply.",
+    "Section 2.1–2.5 apply",
+    "Section 2-201 of the Code applies.",
+    "Article II-IV",
+    "Article II — IV apply",
+    "Section A-C",
+  )
+  expect name_below_terms(line) == "paragraph 2 of clause 1"
+}
+
+test "a title after a dash can begin with a number" {
+  expect name_below_terms("Article 2 - {each("30 Day Notice", "30-Day Notice", "5% Discount")}")
+    == "clause 2"
+}
+
 test "a long word never joins a path, where it would be repeated in each name" {
   expect last_name("{each("0".repeat(30) + "1", "i".repeat(30))} a") == "clause 1(a)"
 }

@@ -112,6 +112,11 @@ pub fn is_punctuation(word: Str) -> Bool {
     and plain(word)[..] is not "%" | "‰" | "&" | "§" | "°" | "+" | "±" | "=" | "<" | ">" | "≤" | "≥"
 }
 
+// Whether the word is a hyphen or a dash, or a minus sign in place of one.
+pub fn is_dash(word: Str) -> Bool {
+  word == "−" or (is_mark(word) and unicode.category(char_at(word, 0)) is :dash_punctuation)
+}
+
 pub fn is_capitalized(word: Str) -> Bool {
   not word.is_empty() and unicode.is_upper(char_at(word, 0))
 }
