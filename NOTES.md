@@ -1,14 +1,8 @@
 # Notes
 
 ## Open questions about the spec
-- **Should one clause's changes keep their numbers from the whole account?** They do, so the first one that's
-  read may be "Change 7". An answer rejects changes by those numbers, so counting from 1 again would have it
-  undo the wrong ones, against rule 13. The ticket's cases fit either way.
-- **Is a change to another line read, when it gives the clause's lines a new number?** It is, for rule 17. So
-  `?clause=3(a)` reads that clause 2 is now numbered 3, and `?clause=1` reads that the line "2. Fees" is removed
-  if its sub-clauses now fall under clause 1. The ticket's list might mean only the lines that were edited.
-- **Should "Article IV" take in 4.1?** It doesn't, since clauses go by the names that are spoken. `?clause=IV`
-  has the heading and its paragraphs, and `?clause=4` has 4.1.
+- **Should "L.L.C." stop "LLC" from being replaced everywhere?** It doesn't, nor does "Sub-Lease" stop "Sublease".
+  Punctuation is ignored between and after the old words, but here it makes other words, as in "re-sign".
 
 ## What must always hold
 1. The changes that I'm given, applied to the version that I last read, make the released text

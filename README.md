@@ -243,7 +243,12 @@ says "End of changes." can sound like the account's own words.
 
 The spoken account takes a `clause`, as in `?clause=3` or `?clause=3(a)`, with or without `from` and `to`.
 The JSON account and previews ignore it. A clause takes in its sub-clauses and paragraphs, so 3 has 3(a), 3.1
-and paragraph 2 of clause 3, but not 30. That goes by the names above, so "Article IV" doesn't take in 4.1.
+and paragraph 2 of clause 3, but not 30. That goes by the names above.
+
+An article with a Roman number, up to XCIX, also takes in every line below it, up to the next article, however
+that one is numbered. Those lines keep their names, so 4.1 is found by `IV`, `4` and `4.1`. The last article
+goes on to the end, through any signatures and schedules. "Section IV" takes in only what's named after it, and
+"Article 4.1" doesn't end an article. A line that only cites one does, if it reads as a heading, like "Article V."
 
 A change is read if it:
 
@@ -252,6 +257,7 @@ A change is read if it:
   that has since taken that number.
 - brings a line into the clause, or takes one out, by changing a line above it. So 3(a) has the renumbering
   of clause 2 as 3, and clause 1 has the removal of "2. Fees" if the lines below that now fall under it.
+  Likewise IV has the removal of "Article V".
 
 Each is read once, with the order, the sentences and the number that it has in the whole account, even if it
 also touches other clauses. So the numbers can skip, and an answer rejects a change by the one that you heard.

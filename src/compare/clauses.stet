@@ -44,6 +44,15 @@ pub fn Clause.wording(self) -> [Word] {
 // Whether its label is a number and the labels that touch it, as in "3(a)".
 pub fn Clause.has_whole_path(self) -> Bool { @label_size > 3 }
 
+// Whether it's the heading of an article, and not of a part such as "Article 3.1" or "Article
+// 3(b)".
+pub fn Clause.begins_article(self) -> Bool {
+  @label() is [heading, number, ..]
+    and is_article(heading.text)
+    and not number.text.has('.')
+    and not @has_whole_path()
+}
+
 pub fn read(text: Str) -> List<Clause> {
   var found = List<Clause>()
   var section = "", paragraph = 0  // The last numbered clause, and how far into it this one is.
@@ -322,9 +331,8 @@ fn label_size_of(line: [Word], path: SubClausePath) -> Size {
 
   texts = line.first_items(4).map(word => word.text)
   match texts[..] {
-    [heading, number] if is_heading(heading) and (is_numeral(number) or is_letters(number)) => 2
-    [heading, number, next, ..]
-        if is_heading(heading) and (is_numeral(number) or is_letters(number)) => {
+    [heading, number] if is_numbered_heading(heading, number) => 2
+    [heading, number, next, ..] if is_numbered_heading(heading, number) => {
       has_separator = next is "." | ":" or (words.is_dash(next) and not is_range(number, line[2..]))
       if has_separator { 3 } else if begins_clause(line[2..]) { 2 } else { 0 }
     }
@@ -344,7 +352,8 @@ fn is_range(start: Str, from_dash: [Word]) -> Bool {
   are_alike = if is_numeral(start) {
     end[0].is_digit()
   } else {
-    (is_roman(start) and is_roman(end)) or (start.size == 1 and is_letters(end) and start < end)
+    (is_long_roman(start) and is_long_roman(end))
+      or (start.size == 1 and is_letters(end) and start < end)
   }
 
   following = from_dash[2..].first_where(word => not words.is_mark(word.text))?.text else ""
@@ -383,6 +392,13 @@ fn measures(line: [Word], at: Int) -> Bool { topics.topic_at(line, at) is some(:
 
 fn is_heading(word: Str) -> Bool { word.lower_ascii() is "section" | "clause" | "article" }
 
+fn is_article(word: Str) -> Bool { word.equals_no_case_ascii("article") }
+
+fn is_numbered_heading(word: Str, number: Str) -> Bool {
+  (is_heading(word) and (is_numeral(number) or is_letters(number)))
+    or (is_article(word) and is_long_roman(number))
+}
+
 // Such as "3" or "12.4.1".
 fn is_numeral(word: Str) -> Bool {
   word.size <= max_label_bytes
@@ -394,6 +410,12 @@ fn is_letters(word: Str) -> Bool { (word.size == 1 and word[0].is_letter()) or i
 
 fn is_roman(word: Str) -> Bool {
   word.size <= max_label_bytes and word.lower_ascii().bytes.all(c => c is 'i' | 'v' | 'x')
+}
+
+// An article's Roman number can go on from XL to XCIX. In brackets, "l" and "c" are only letters.
+pub fn is_long_roman(word: Str) -> Bool {
+  lower = word.lower_ascii()
+  ["", "xl", "l", "xc"].any(tens => lower.strip_prefix(tens) is some(rest) and is_roman(rest))
 }
 
 test "clauses are named as the contract numbers them" {

@@ -122,6 +122,26 @@ test "a clause that gains or loses lines to a heading is changed by it" {
   expect heard(apart, joined, "3") == []
 }
 
+test "an article that gains or loses clauses to a heading is changed by it, but they aren't" {
+  (heading, number) = each(("ARTICLE V", "V"), ("Article 6 - Waivers", "6"))
+  apart = "ARTICLE IV / 4.1 Rent is due. / {heading} / 5.1 Tax is extra. / ARTICLE X / 10.1 Law"
+  joined = apart.replace("{heading} / ", "")
+  expect heard(apart, joined, "IV") == ["The former clause {number} is removed."]
+  expect heard(joined, apart, "IV") == ["Clause {number} is new."]
+  for other in ["4", "5", "5.1", "X"] {
+    expect heard(apart, joined, other) == [] and heard(joined, apart, other) == []
+  }
+}
+
+test "a renumbered article is heard with what it lost, even if its heading was replaced" {
+  rest = "3.1 Rent is due. / 3.2 Tax is extra. / 3.3 Keys go back."
+  earlier = "ARTICLE III: Fees and other sums / {rest} / 3.4 No pets are allowed."
+  heading =
+    each("ARTICLE IV: Fees and other sums", "Preamble / ARTICLE IV: What the tenant has to pay")
+  expect heard(earlier, "{heading} / {rest}", "IV").has("The former clause 3.4 is removed.")
+  expect heard(earlier, "{heading} / {rest}", "3.1") == []
+}
+
 test "a line that moves under a new clause doesn't bring that clause's news" {
   earlier = "1. Fees / (a) Rent is due. / 2. Law / 3. Notices"
   expect heard(earlier, "1. Fees / 2. Law / 3. Notices / 4. Dues / (a) Rent is due.", "1")
@@ -151,10 +171,23 @@ fn reads_a_line_two_ways(earlier: Str, released: Str) -> Bool {
   labels_of(earlier).any(one => after.any(other => one.0 == other.0 and one.1 != other.1))
 }
 
+// The text with articles in place of some of its clauses.
+fn in_articles(text: Str) -> Text {
+  "\n{text}"
+    .replace("\n1. ", "\nArticle I: ")
+    .replace("\n3. ", "\nArticle III: ")
+    .replace("\n(b) ", "\nArticle 2: ")
+}
+
 test "a clause with no changes has the same words in both versions" (seed: u64) {
   (earlier, released) = samples.pair(seed)
+  expect_unchanged_if_unheard(earlier, released)
+  expect_unchanged_if_unheard(in_articles(earlier), in_articles(released))
+}
+
+fn expect_unchanged_if_unheard(earlier: Str, released: Str) {
   listed = account.of_changes(earlier, released, []).changes
-  for number in ["1", "2", "3", "(a)", "1(a)", "2(a)", "2(b)", "2.1", "2.1(a)"] {
+  for number in ["1", "2", "3", "(a)", "1(a)", "2(a)", "2(b)", "2.1", "2.1(a)", "I", "III"] {
     touches = touching(earlier, released, listed, number) else continue
     expect touches.has(true)
       or wording_of(earlier, number) == wording_of(released, number)

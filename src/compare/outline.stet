@@ -12,9 +12,23 @@ pub data Place {
   // lines that it's `under`.
   label: Text = "",
   under: List<Size> = [],
+
+  // An `article` with a Roman number takes in the line whatever it's called, as IV does 4.1. It
+  // goes on to the next article, however that's numbered. The latest one began at `article_start`.
+  article: Part? = none,
+  article_start: Size? = none,
 }
 
-pub fn Place.is_in(self, number: Str) -> Bool { @parts.any(it => it.number == number) }
+pub fn Place.is_in(self, number: Str) -> Bool {
+  @parts.any(it => it.number == number) or @article?.number == number
+}
+
+// Its parts, with any article that isn't one of them.
+pub fn Place.all_parts(self) -> List<Part> {
+  var all = copy @parts
+  if @article is some(part) { all.push_unique(part) }
+  all
+}
 
 // The clauses that begin on this place's `line`. There are two in "2. Fees. (a) Rent".
 pub fn Place.begun(self, line: Size) -> List<Part> { @parts.filter(it => it.start == line) }
@@ -23,8 +37,22 @@ pub fn Place.begun(self, line: Size) -> List<Part> { @parts.filter(it => it.star
 pub fn read(text: Str) -> List<Place> {
   var places = List.filled(text.count("\n") + 1, Place {})
   var starts = Map<Text, Size>(), written_at = Map<Text, Size>()
+  var article: Part? = none, article_start: Size? = none
   for clause in clauses.read(text) {
+    if clause.begins_article() {
+      is_roman = clauses.is_long_roman(clause.words[1].text)
+      article = if is_roman {
+        Part { number: clause.words[1].text, start: clause.line }
+      } else {
+        none
+      }
+
+      article_start = clause.line
+    }
+
     edit place = places[clause.line]
+    place.article = article
+    place.article_start = article_start
     place.label = clause.innermost
     has_whole_number = clause.number() is not none and not clause.is_item
     section = clause.innermost.cut('(').0
