@@ -1041,6 +1041,36 @@ test "an article with a Roman number has the clauses under it, which keep their 
   })
 }
 
+test "a numbered clause can begin with a sum" with scenarios {
+  first = "1. Goods. / 1.1 Seller ships. / 2. Price. / 2.1 Buyer pays on delivery. / 2.2 $500 is due on signing. / 2.3 Tax is extra."
+  after_two_releases(first, first.replace("500", "700"), "[]", (_, bo, sale) => {
+    expect heard_of(bo, sale, "2.1")
+      == ["No changes in clause 2.1.", "Elsewhere, 1 change, 1 undeclared."]
+    [summary, change] = heard_of(bo, sale, "2.2")[..] else panic("there's one change")
+    expect summary == "1 change in clause 2.2, 1 undeclared."
+    expect change.starts_with("Change 1. Undeclared. Amount. In clause 2.2, “500” becomes “700”.")
+  })
+}
+
+test "a numbered clause can be the thousandth" with scenarios {
+  first = "998. Goods. / 999. Seller ships. / 1000. Buyer pays $900."
+  after_two_releases(first, first.replace("900", "950"), "[]", (_, bo, sale) => {
+    expect heard(bo, sale)[2].starts_with("Change 1. Undeclared. Amount. In clause 1000, “900”")
+  })
+}
+
+test "a numbered clause can be reserved, and those below it keep their numbers" with scenarios {
+  first = "1. Goods. / 1.1 Seller ships. / 1.2 [Reserved] / 1.3 Third Party Claims. / (a) Seller pays up to $900."
+  after_two_releases(first, first.replace("900", "90"), "[]", (_, bo, sale) => {
+    expect heard_of(bo, sale, "1.2")
+      == ["No changes in clause 1.2.", "Elsewhere, 1 change, 1 undeclared."]
+    expect heard_of(bo, sale, "1.3") == [
+      "1 change in clause 1.3, 1 undeclared.",
+      "Change 1. Undeclared. Amount. In clause 1.3(a), “900” becomes “90”. It now reads “up to $90.”",
+    ]
+  })
+}
+
 test "a draft with a disguised word can be saved, but not previewed or released" with scenarios {
   with_server(() => {
     (ann, bo) = (sign_up("ann"), sign_up("bo"))
