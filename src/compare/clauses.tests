@@ -294,3 +294,59 @@ test name_under {
   "1(z) Rent\n1(z)(aa) Tax"             => "clause 1(z)(II)"
   "1(1)(z) Rent\n1(2)(aa) Tax"          => "clause 1(2)(II)"
 }
+
+// How a clause's wording can begin. None of these says what a number before it counts.
+const openings: List<Text> = [
+  "Goods",
+  "$500 is due",
+  "€ 5 is due",
+  "£[sum] is due",
+  "30 days after",
+  "1,000 tons",
+  "5% is due",
+  "thirty days after",
+  "[Reserved]",
+  "(Omitted)",
+  "(b) Rent",
+  "\{Blank\}",
+  "‘Goods’ means",
+  "'Goods' means",
+  "“Goods” means",
+  "\"Goods\" means",
+  "«Goods» means",
+  "„Goods“ means",
+  "”Goods” means",
+]
+
+// How far a drafter counts on: 0 repeats the number, and 3 skips two.
+type Stride = Int where 0 <= it <= 3
+data Numbered { stride: Stride, is_new_parent: Bool, has_heading: Bool, opening: u8 }
+type Numbering = List<Numbered> where it.size <= 12
+
+test "a number that fits is its clause's, before anything that it couldn't be counting" (
+  numbering: Numbering,
+  is_late: Bool,
+) {
+  var parent = if is_late { 998 } else { 1 }, child = 0
+  var text = "{parent}. Terms"
+  var labels: List<Text> = ["{parent} ."]
+  var numbers: List<Text> = ["{parent}"]
+  for it in numbering {
+    if it.is_new_parent { (parent, child) = (parent + it.stride, 0) } else { child += it.stride }
+    number = if it.is_new_parent { "{parent}" } else { "{parent}.{child}" }
+    label = if it.has_heading {
+      "Section {number}"
+    } else if it.is_new_parent {
+      "{number} ."
+    } else {
+      number
+    }
+
+    text.add("\n{label.replace(" .", ".")} {openings[it.opening % openings.size]}")
+    labels.push(label)
+    numbers.push(number)
+  }
+
+  expect read(text).map(it => words.phrase(it.label())) == labels
+  expect read(text).map(it => it.name) == numbers.map(number => "clause {number}")
+}
