@@ -210,8 +210,8 @@ heading with a full stop inside it hides the label after it, as in "2. U.S. Taxe
 after a second heading doesn't join, like the (i) in "2. Fees. (a) Rent. (i) Cash".
 
 A number such as "3.2" that begins a line is the clause's number when one of those five labels
-follows after a space, and a change to it is a renumbering. After "Section 3.2 (a)", any
-wording has to begin with a capital, since "Section 3.2(a) applies" only cites a clause.
+follows after a space, and a change to it is a renumbering. "Section 3.2(a) applies" only cites a clause.
+So does "Section 3.2 (a) applies", unless its number fits the numbering, as below.
 
 **A quantity can look like a clause's number,** as in a line that begins "2.5 Acres" or "(500) shares".
 A change to such a number is a renumbering only if it fits the numbering in both versions: it starts a
@@ -221,6 +221,19 @@ shares" becomes "(3) shares", is heard as a renumbering, with none of its wordin
 in a list is a label even before wording that sounds like an amount or a date, as in "3.2 Annual Fee" or
 "(2) $500", but not in "3.2 Million" or "(2) days". Before a small letter, a dotted number needs three
 parts, as in "3.2.1 if".
+
+**A number that fits** in that way, such as "2.2", "Section 2.2" or "Section 2", is also its clause's before a
+currency sign, a figure, an opening bracket or any quotation mark. So "2.2 $500", "1.3 30 days", "1.3 thirty
+days", "1.2 [Reserved]" and "1.7 ‘Goods’" are clauses, and "2.2 million" is wording. A number from 1000 up, as
+in "1000.", "1000.1" or "Section 1000", is a clause's only if it repeats or goes on from the one above.
+Numbering can't always be told from wording, so these rules have limits:
+
+- Wording that happens to fit is taken for a clause, and the lines below go with it. That includes "Section 2
+  (Price) applies" and a table's row "1.1 2.5". A list can start anywhere at 1, 2 or 3, and the text's first
+  number can be any below 1000. "1.2 € per unit" is named as a clause, but a change to its number is an amount.
+- Such a clause that skips three numbers or more is wording, and so are those like it that go on from it. So
+  is a text's first "1000.", a "1000(a)", and "Article IV [Reserved]", since a Roman number isn't counted.
+- A round bracket or an apostrophe that touches the number doesn't count, as in "Section 2.2's terms".
 
 **A list of references** follows "Sections", "Clauses", "Articles", "Paragraphs", "Schedules" or
 "Exhibits", and its numbers aren't called amounts. They're joined by commas, up to the one after the
@@ -270,7 +283,8 @@ A clause that has no line in either version gets a 404 `no_such_clause`, as does
 that's only announced, or a contract with no release, sounds the same whatever the `clause`.
 
 A line whose label depends on its neighbors, such as "(i)" after "(h)" or "3.2 Annual Fee" after 3.1, can be
-named differently once a neighbor goes. That alone isn't read as a change to it.
+named differently once a neighbor goes. So can every "2)", if the text's first numbered clause changes its form.
+That alone isn't read as a change to it, and a rewording is read under its new name.
 
 ### Declaring changes
 

@@ -1423,6 +1423,7 @@ test "a quantity that begins its line doesn't pass for a renumbering" {
   (terms, before, after) = each(
     ("1. Land\n2.5 Acres are sold.", "2.5", "7.5"),
     ("1. Buyer gets:\n(500) shares of stock.", "500", "100"),
+    ("1. The price is:\n1.2 € per unit.", "1.2", "1.3"),
   )
   expect of_changes(terms, terms.replace(before, after), [:renumber])
     .script()[1]
@@ -1526,7 +1527,8 @@ test "a number that's next in its list names its line and is renumbered, whateve
   var released = "{outline.parent}\n{counted(outline.label, 0)} No pets."
   for at, start in starts {
     // Without a capital, "3.2" may be a quantity, and "Section 3(b)" a citation.
-    needs_capital = outline is :dotted | :headed and start is :priced | :lower | :alone
+    needs_capital = (outline is :dotted | :headed and start is :lower | :alone)
+      or (outline is :headed and start is :priced)
     wording = "{if needs_capital { Start.plain.text } else { start.text }} of lot{at}"
     earlier.add("\n{counted(outline.label, at)}{wording}")
     released.add("\n{counted(outline.label, at + 1)}{wording}")

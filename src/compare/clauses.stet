@@ -1,4 +1,5 @@
 // Reads a contract as clauses. Each line that isn't blank is one.
+import unicode
 import ./counting { Count }
 import ./topics
 import ./words { Word }
@@ -63,8 +64,10 @@ pub fn read(text: Str) -> List<Clause> {
 
     citation =
       citation_at(line_words, 0, section, path) else repeated_heading(line_words, section, path)
-    label_size =
-      citation?.end else max(label_size_of(line_words, path), awaited_size(line_words, count, path))
+    label_size = citation?.end else max(
+      label_size_of(line_words, count, path),
+      max(awaited_size(line_words, count, path), fitting_size(line_words, count)),
+    )
     may_be_quantity = label_size > 0 and is_out_of_place(line_words, count, path)
     item = path.item_at(line_words)
     if section.is_empty() and label_size > 0 and item is none {
@@ -129,7 +132,11 @@ fn is_out_of_place(line: [Word], count: Count, path: SubClausePath) -> Bool {
   if path.item_at(line) is some(it) { return is_numeral(it.label) and not path.fits(it.label) }
 
   (number, next) = first_two(line)
-  is_numeral(number) and next is not "." | ")" | "(" and not count.fits(number)
+  if not is_clause_number(number, count) { return false }
+
+  // Unlike in "1.2 € 500", the sign in "1.2 € per unit" may be the number's own.
+  (words.is_currency(next) and not opens_wording(line, 2))
+    or (next is not "." | ")" | "(" and not count.fits(number))
 }
 
 fn first_two(line: [Word]) -> (Str, Str) { (line[0].text, line.get(1)?.text else "") }
@@ -322,7 +329,7 @@ fn SubClausePath.fits(self, word: Str) -> Bool {
 
 // A change to a label is reported as renumbering, so a line that may begin with an amount, as in
 // "1.5 Million Shares" or "(30) days", has none.
-fn label_size_of(line: [Word], path: SubClausePath) -> Size {
+fn label_size_of(line: [Word], count: Count, path: SubClausePath) -> Size {
   if path.item_at(line) is some(it) {
     is_label = is_letters(it.label)
       or (is_numeral(it.label) and it.size < line.size and not measures(line, it.size))
@@ -331,13 +338,13 @@ fn label_size_of(line: [Word], path: SubClausePath) -> Size {
 
   texts = line.first_items(4).map(word => word.text)
   match texts[..] {
-    [heading, number] if is_numbered_heading(heading, number) => 2
-    [heading, number, next, ..] if is_numbered_heading(heading, number) => {
+    [heading, number] if is_numbered_heading(heading, number, count) => 2
+    [heading, number, next, ..] if is_numbered_heading(heading, number, count) => {
       has_separator = next is "." | ":" or (words.is_dash(next) and not is_range(number, line[2..]))
       if has_separator { 3 } else if begins_clause(line[2..]) { 2 } else { 0 }
     }
-    [number, "." | ")", _, ..] if is_numeral(number) => 2
-    [number, next, ..] if is_numeral(number) and number.has('.') => {
+    [number, "." | ")", _, ..] if is_clause_number(number, count) => 2
+    [number, next, ..] if is_clause_number(number, count) and number.has('.') => {
       begins_wording = (words.is_capitalized(next) or next is "\"" | "“") and not measures(line, 1)
       if begins_wording or starts_list(line[1..]) { 1 } else { 0 }
     }
@@ -349,7 +356,7 @@ fn label_size_of(line: [Word], path: SubClausePath) -> Size {
 // "2 - 30 Day Notice", the second number begins a title.
 fn is_range(start: Str, from_dash: [Word]) -> Bool {
   end = from_dash.get(1)?.text else return false
-  are_alike = if is_numeral(start) {
+  are_alike = if start[0].is_digit() {
     end[0].is_digit()
   } else {
     (is_long_roman(start) and is_long_roman(end))
@@ -374,11 +381,37 @@ fn awaited_size(line: [Word], count: Count, path: SubClausePath) -> Size {
 
   (number, next) = first_two(line)
   dots = number.count(".")
-  is_label = is_numeral(number)
+  is_label = is_clause_number(number, count)
     and (dots > 1 or (dots == 1 and words.is_capitalized(next)))
     and count.is_next(number)
     and not topics.is_denomination(line, 1)
   if is_label { 1 } else { 0 }
+}
+
+// A number that fits needs no capital after it in "2.2 $500" or "Section 4 [Reserved]".
+fn fitting_size(line: [Word], count: Count) -> Size {
+  size: Size = if is_heading(line[0].text) { 2 } else { 1 }
+  [number, next, ..] = line[size - 1..] else return 0
+
+  // "Section 2.2(a) applies" and "Section 2.2's terms" only cite a clause.
+  is_cited = words.touches_previous(line, size) and next.text is "(" | "'" | "’" | "\u{2bc}"
+  is_label = is_clause_number(number.text, count)
+    and (size == 2 or number.text.has('.'))
+    and opens_wording(line, size)
+    and not is_cited
+    and count.fits(number.text)
+  if is_label { size } else { 0 }
+}
+
+// Whether the word at `at` is a currency sign, a figure, an opening bracket or a quotation mark.
+fn opens_wording(line: [Word], at: Size) -> Bool {
+  word = words.plain(line.get(at)?.text else return false)
+  words.is_currency(word)
+    or topics.begins_figure(word)
+    or word[..] is "\"" | "'" | "`"
+    or word.char_list().any(
+      c => unicode.category(c) is :open_punctuation | :initial_punctuation | :final_punctuation
+    )
 }
 
 // Tells "Section 2 (a) Buyer pays" from "Section 2(a) applies", by the words after the number.
@@ -394,8 +427,8 @@ fn is_heading(word: Str) -> Bool { word.lower_ascii() is "section" | "clause" | 
 
 fn is_article(word: Str) -> Bool { word.equals_no_case_ascii("article") }
 
-fn is_numbered_heading(word: Str, number: Str) -> Bool {
-  (is_heading(word) and (is_numeral(number) or is_letters(number)))
+fn is_numbered_heading(word: Str, number: Str, count: Count) -> Bool {
+  (is_heading(word) and (is_clause_number(number, count) or is_letters(number)))
     or (is_article(word) and is_long_roman(number))
 }
 
@@ -403,6 +436,18 @@ fn is_numbered_heading(word: Str, number: Str) -> Bool {
 fn is_numeral(word: Str) -> Bool {
   word.size <= max_label_bytes
     and word.split('.').all(part => 1 <= part.size <= 3 and part.bytes.all(c => c.is_digit()))
+}
+
+// A longer number is often a year or an amount, so it has to go on from the one above.
+fn is_clause_number(word: Str, count: Count) -> Bool {
+  is_numeral(word)
+    or (word.size <= max_label_bytes
+      and word.split('.').all(part => is_numeral(part) or is_long_numeral(part))
+      and count.goes_on_to(word))
+}
+
+fn is_long_numeral(part: Str) -> Bool {
+  part.get(0) is some('1'..='9') and part.to_int() is not none
 }
 
 // A single letter, or a Roman numeral.

@@ -237,6 +237,31 @@ test "a range is no heading" {
   expect name_below_terms(line) == "paragraph 2 of clause 1"
 }
 
+test "a number stays wording if it doesn't fit, counts what follows, or only cites a clause" {
+  line = each(
+    "1.4 $500 is due",
+    "5.1 [Reserved]",
+    "Section 5 “Goods” means",
+    "1.1 million",
+    "1.1 tons",
+    "1.1%",
+    "1.1' of pipe",
+    "2 $500 is due",
+    "2027. Buyer pays",
+    "1.0001 Acres",
+    "99999999999999999999. Buyer pays",
+    "Section 1.1(a) applies",
+    "Section 1.1’s terms apply",
+    "Section II (Price) applies",
+  )
+  expect name_below_terms(line) == "paragraph 2 of clause 1"
+}
+
+test "a number from 1000 up has to go on from the one above" {
+  expect read("2027. Recitals\n999. Rent\n1003. Tax\n1002. Law").map(it => it.name)
+    == ["paragraph 1", "clause 999", "paragraph 2 of clause 999", "clause 1002"]
+}
+
 test "a title after a dash can begin with a number" {
   expect name_below_terms("Article 2 - {each("30 Day Notice", "30-Day Notice", "5% Discount")}")
     == "clause 2"
@@ -279,7 +304,8 @@ test name_under {
   "99(b) if late"                       => "clause 99(b)(II)"
   "100(b) Rent"                         => "clause 1(II)"
   "100.1(b) Rent"                       => "clause 100.1(b)(II)"
-  "2.1 (b) Rent"                        => "clause 1(II)"
+  "2.1 (b) Rent"                        => "clause 2.1(II)"
+  "5.1 (b) Rent"                        => "clause 1(II)"
   "2(b) (i) Rent"                       => "clause 2(b)(i)(II)"
   "2(b) (ii) Rent"                      => "clause 2(b)(II)"
   "Section 1(b) Rent"                   => "clause 1(b)(II)"

@@ -20,7 +20,12 @@ pub fn Count.enter(edit self, number: Str) {
 pub fn Count.fits(self, number: Str) -> Bool {
   parts = parts_of(number)
   start = if @latest.is_empty() { parts.first_items(1) } else { parts[..0] }
-  is_near(start, parts) or is_near(@latest, parts) or is_near(@fitting, parts)
+  is_near(start, parts) or @goes_on_to(number)
+}
+
+pub fn Count.goes_on_to(self, number: Str) -> Bool {
+  parts = parts_of(number)
+  is_near(@latest, parts) or is_near(@fitting, parts)
 }
 
 pub fn Count.is_next(self, number: Str) -> Bool {

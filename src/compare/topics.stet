@@ -8,15 +8,18 @@ pub Topic is Json
 
 fn word_set(list: Str) -> Set<Text> { Set.of(list.words().map(word => copy word)) }
 
-const number_words = word_set("""
+const counting_words = word_set("""
   zero one two three four five six seven eight nine ten eleven twelve thirteen fourteen fifteen
-  sixteen seventeen eighteen nineteen twenty thirty forty fifty sixty seventy eighty ninety hundred
-  thousand million billion trillion half quarter first second third fourth fifth sixth seventh eighth
-  ninth tenth eleventh twelfth thirteenth fourteenth fifteenth sixteenth seventeenth eighteenth
+  sixteen seventeen eighteen nineteen twenty thirty forty fifty sixty seventy eighty ninety
+  """)
+
+const number_words = counting_words.union(word_set("""
+  hundred thousand million billion trillion half quarter first second third fourth fifth sixth seventh
+  eighth ninth tenth eleventh twelfth thirteenth fourteenth fifteenth sixteenth seventeenth eighteenth
   nineteenth twentieth thirtieth fortieth fiftieth sixtieth seventieth eightieth ninetieth hundredth
   thousandth double triple once twice dozen dozens hundreds thousands millions billions
   halves thirds quarters fourths fifths sixths sevenths eighths ninths tenths hundredths
-  """)
+  """))
 
 // These number words never stand for a section.
 const scale_words = word_set("hundred thousand million billion trillion")
@@ -286,6 +289,12 @@ pub fn is_figure(clause: [Word], at: Int) -> Bool {
 
   following = plain_at(clause, at + 1)
   word.has(',') or (following.size > 3 and following.ends_with("s")) or has_measure(clause, at)
+}
+
+// Whether the plain word begins a number of its own, as "30", ".5" and "thirty" do. "Million"
+// doesn't.
+pub fn begins_figure(word: Str) -> Bool {
+  word.trim_prefix(".").get(0) is some('0'..='9') or counting_words.has(word)
 }
 
 // As each word does before the digits in "forty-five dollars ($45)".
