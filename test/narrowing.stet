@@ -22,6 +22,13 @@ fn main() {
   )
   expect_clause_summary(bo, merged, "1", "39,979 changes in clause 1, 39,979 undeclared.")
 
+  // The longest article, whose clauses count past 999 and all leave it for a new one.
+  counted = List.filled_by(19_998, i => "{i + 1}.1 $5 for lot{i}").join("\n")
+  parted =
+    negotiate(ann, bo, "Article I - Fees\n{counted}", "Article I - Fees\nArticle II\n{counted}", [])
+  expect_clause_summary(bo, parted, "I", "1 change in clause I, 1 undeclared.")
+  expect_clause_summary(bo, parted, "19998.1", "No changes in clause 19998.1.")
+
   // The most words, and so the most memory.
   var rng = random.new(1)
   (first, second) = ("1. A\n2. {random_marks(edit rng)}", "1. A\n2. {random_marks(edit rng)}")

@@ -90,6 +90,11 @@ fn main() {
     [],
   )
 
+  // The longest search for a phrase that's nearly everywhere, with its punctuation and without.
+  (phrase, padding) = ("{"a,b,".repeat(199)}b,b", List.filled_by(900, i => "w{i}").join(" "))
+  twice = "Buyer {padding} # now\nSeller {padding} # late\n{"a,b,".repeat(120_000)}"
+  nearly = negotiate(ann, bo, twice.replace("#", phrase), twice.replace("#", "Fee"), [])
+
   // The most units, each as far from its number as it can be, and the longest lists past (z).
   weighing = "1 cu cu cu cu cu cu cu m ".repeat(20_000)
   weighed = negotiate(ann, bo, weighing, weighing.replace("cu", "sq"), [])
@@ -116,6 +121,7 @@ fn main() {
   expect_summary(bo, stepped, "20,000 changes, 20,000 undeclared.")
   expect_summary(bo, repriced, "20,000 changes, 20,000 undeclared.")
   expect_summary(bo, searched, "9,001 changes, 9,001 undeclared.", "may still appear.")
+  expect_summary(bo, nearly, "1 change, 1 undeclared.", "everywhere, 2 times.")
   expect_summary(bo, weighed, "1 change, 1 undeclared.")
   expect_summary(bo, relettered, "1 change, 1 undeclared.")
   if script_of(bo, disguised)[0] != "Version 2, compared with version 1." {
