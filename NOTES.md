@@ -11,7 +11,7 @@
    singular or in a regular plural, however it's punctuated.
 3. The other side never sees my comments, or wording that I haven't released.
 4. An edit that the other side didn't admit to is called undeclared, whatever their other releases
-   declared. A declaration counts only for its own release.
+   declared, and that goes for a move too. A declaration counts only for its own release.
 5. I hear changed amounts, dates, negations and undeclared edits before anything else, even right after
    a list of references.
 6. A release never changes, and only the contract's two sides can see it.
@@ -31,7 +31,7 @@
 16. I can release the declarations that were written for me unchanged, and the other side then hears just
     the script that came with them.
 17. I hear every change to the wording, number or place of the clause that I ask for, and none that doesn't
-    touch it.
+    touch it, in each way of numbering that README.md gives.
 18. An account without `clause` is the whole account.
 
 ## Other rules

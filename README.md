@@ -178,9 +178,9 @@ So a Roman (i) under 1(h) is misnamed "clause 1(i)".
 
 **A heading** is "Section", "Clause" or "Article" and a number. A colon, a full stop, a hyphen or a dash can
 come before its title, with or without spaces, as in "Article 2 - Price". So "Section 2-related costs" is
-taken for one too. A range isn't, as in "Section 2-5" or "Article II - IV apply". A second number is a range's end,
-unless there's a space before it and a capital after it, as in "Article 2 - 30 Day Notice". So the title in
-"Article 2—30 Day Notice" or "Article 2 - 30 days' notice" hides its heading.
+taken for one too. A range isn't, as in "Section 2-5" or "Article II - IV apply". A second number of the same
+kind ends a range, unless there's a space before it and a capital after it, as in "Article 2 - 30 Day Notice".
+So the title in "Article 2—30 Day Notice" or "Article 2 - 30 days' notice" hides its heading.
 
 **A number such as "2)"** is a sub-clause's label just as "(2)" is, and is named so, as in "clause 1(2)". That
 begins below a text's first numbered clause. If that clause is itself written like "1)", such lines are all
@@ -455,12 +455,14 @@ functions the right texts and declarations, and sends on their result, is only t
 
 **Only tested**
 - That an edit which was declared truly is called declared, that a declaration covers only one place,
-  that one which was taken back covers none, and that each counts only for its own release.
+  that one which was taken back covers none, and that each counts only for its own release. Drawn releases
+  check that a line which moved silently is undeclared, however it's heard.
 - That a change of spacing touches no word and is heard last.
 - The other sentences, and that every word that comes or goes is spoken, apart from the numbers that a
   renumbering counts straight through.
 - The naming and pairing of clauses, telling references from amounts and dates, and recognizing units.
-  Drawn outlines check the names, and drawn runs and figures check that clauses stay in place.
+  Drawn outlines, numberings and articles check the names, and drawn runs and figures check that clauses stay
+  in place.
 - That an answer has just the words that were kept or brought back, with its lines in the order above. Drawn
   texts check that against a plain model. Its warnings and the order of its refusals are tested by example.
 - That the steps under "Applying the edits" make the released text.

@@ -1,5 +1,8 @@
 # Reviews
 
+Since fixed: bugs 1, 4 and 5 of the first review, its gap on "Article IV", and bugs 2 and 4 of the second. The
+"+.5%" in that last one is still missed, because of the second review's bug 1.
+
 ## 2027-01-08, at 0f3c044
 
 A slash stands for a line break. Ann releases the first text and then the second, declaring nothing unless
