@@ -1,38 +1,32 @@
 # Notes
 
-## Open questions about the spec
-- **Should "L.L.C." stop "LLC" from being replaced everywhere?** It doesn't, nor does "Sub-Lease" stop "Sublease".
-  Punctuation is ignored between and after the old words, but here it makes other words, as in "re-sign".
-
 ## What must always hold
 1. The changes that I'm given, applied to the version that I last read, make the released text
    exactly.
 2. I'm told that a replacement happened everywhere only when no occurrence was left alone, in the
    singular or in a regular plural, however it's punctuated.
-3. The other side never sees my comments, or wording that I haven't released.
+3. The other side never sees my comments or wording that I haven't released, and learns nothing of my
+   answer until I release it.
 4. An edit that the other side didn't admit to is called undeclared, whatever their other releases
    declared, and that goes for a move too. A declaration counts only for its own release.
-5. I hear changed amounts, dates, negations and undeclared edits before anything else, even right after
-   a list of references.
-6. A release never changes, and only the contract's two sides can see it.
-7. A sub-clause that begins a line is named by its whole path, even when a level above it shares a line
+5. When the other side declared every edit in every release that an account follows, nothing in it is
+   called undeclared, within the limits on declarations and work that README.md gives.
+6. I hear changed amounts, dates, negations and undeclared edits before anything else, even right after
+   a list of references. A number with a currency, a percent or a unit of time is never taken for a reference.
+7. A release never changes, and only the contract's two sides can see it.
+8. A sub-clause that begins a line is named by its whole path, even when a level above it shares a line
    with its own parent, and when that line, or one above it, repeats the clause's number.
-8. A number with a currency, a percent or a unit of time is never taken for a reference.
 9. When like clauses keep their order and each gets a new figure, I hear each one's own old and new
    figure, even if the new figure used to be its neighbor's. README.md says which clauses are alike.
-10. When the other side declared every edit in every release that an account follows, nothing in it is
-    called undeclared, within the limits on declarations and work that are given below.
-11. No new release has a word that's disguised by mixing alphabets, or by an invisible character between
+10. No new release has a word that's disguised by mixing alphabets, or by an invisible character between
     its Latin letters. README.md says just which.
-12. A deleted member keeps no seat, even in a contract that was being opened with them.
-13. An answer undoes just the changes that I rejected, and keeps all the others.
-14. An answer never replaces unreleased wording of mine, unless I name its revision.
-15. The other side learns nothing of my answer until I release it.
-16. I can release the declarations that were written for me unchanged, and the other side then hears just
+11. A deleted member keeps no seat, even in a contract that was being opened with them.
+12. An answer undoes just the changes that I rejected, and keeps all the others.
+13. An answer never replaces unreleased wording of mine, unless I name its revision.
+14. I can release the declarations that were written for me unchanged, and the other side then hears just
     the script that came with them.
-17. I hear every change to the wording, number or place of the clause that I ask for, and none that doesn't
+15. I hear every change to the wording, number or place of the clause that I ask for, and none that doesn't
     touch it, in each way of numbering that README.md gives.
-18. An account without `clause` is the whole account.
 
 ## Other rules
 - Each side is one account.
