@@ -1,24 +1,10 @@
 import ./clauses
-import ./declarations { Quotation, Replacement }
+import ./helpers {
+  Far, Near, UnderHundred, adding, headlines, heard, lease, moving, of_history, removing, replacing,
+  text_in, where_prices_rise,
+}
 import ./topics { Topic }
 import ./words
-
-const lease = """
-  1. Tenant shall pay $900 to Landlord within 10 days of each invoice.
-  2. Tenant shall keep the garden tidy.
-  3. Landlord is liable for damage from leaks.
-  4. All keys are returned when the lease ends.
-  """
-
-fn replacing(before: Str, after: Str, everywhere: Bool = false) -> Declaration {
-  :replace(Replacement { before, after, everywhere })
-}
-
-// The lines of the script that are about a change, without their numbers or "Undeclared".
-fn heard(earlier: Str, released: Str) -> List<Text> {
-  of_changes(earlier, released, []).changes
-    .map(change => topic_names(change) + change.sentences.join(" "))
-}
 
 test "undeclared edits are heard first, then declared amounts, and then the rest" {
   released = lease
@@ -26,11 +12,7 @@ test "undeclared edits are heard first, then declared amounts, and then the rest
     .replace("garden", "yard")
     .replace("is liable", "is not liable")
     .replace("are returned", "are kept")
-  declared = [
-    replacing("garden", "yard"),
-    replacing("$900", "$950"),
-    :remove(Quotation { text: "tidy" }),
-  ]
+  declared = [replacing("garden", "yard"), replacing("$900", "$950"), removing("tidy")]
   expect of_changes(lease, released, declared).script() == [
     "4 changes, 2 undeclared.",
     "Change 1. Undeclared. Negation. In clause 3, “not” is added. It now reads “3. Landlord is not liable for damage”.",
@@ -58,21 +40,6 @@ test "declarations that are too much to check cover nothing, and the account say
     expect account.changes[0].is_undeclared and account.remarks == [unchecked_remark]
   }
 }
-
-// The account of some releases after `first`, each with its own declarations.
-fn of_history(first: Str, releases: [(Text, List<Declaration>)]) -> Account {
-  last = releases.size - 1
-  var declared = List<Statement>()
-  for at, (_, own) in releases {
-    declared.append(own.map(declaration => Statement { declaration, age: last - at }))
-  }
-
-  of_releases(first, releases[last].0, declared, releases[..last].map(it => copy it.0))
-}
-
-fn adding(text: Str) -> Declaration { :add(Quotation { text }) }
-
-fn removing(text: Str) -> Declaration { :remove(Quotation { text }) }
 
 const payment = "1. Pay $5."
 const shipping = "2. Ship in 5 days."
@@ -151,7 +118,7 @@ fn Drafter.revise(edit self, lot: Int, revision: Revision) -> Declaration {
     :moved_down if at + 1 < @lines.size => {
       _ = @lines.remove(at)
       @lines.push(line)
-      :move(Quotation { text: "Lot{lot}" })
+      moving("Lot{lot}")
     }
     :extended | :moved_down => {
       @lines[at] = "{line} {fresh}"
@@ -309,7 +276,7 @@ test "a renumbering in one release doesn't cover a new number in the next" {
 test "a declared move stays declared when a silent one passes it in the same release" {
   released = "Rent.\nPets.\nKeys.\nLaw.\nTax."
   found = of_history("Tax.\nPets.\nKeys.\nLaw.\nRent.", [
-    (released, [:move(Quotation { text: "Tax" })]),
+    (released, [moving("Tax")]),
     ("{released} ", []),
   ])
   expect found.script()[0] == "3 changes, 1 undeclared."
@@ -343,7 +310,7 @@ fn played(first: Str, rounds: [Round]) -> (List<(Text, List<Declaration>)>, Set<
         :moved(is_silent) => {
           to = round.to % (lines.size + 1)
           lines.insert(to, line)
-          if not is_silent { own.push(:move(Quotation { text: line })) }
+          if not is_silent { own.push(moving(line)) }
           if is_silent and to != at { slipped.add(born) }
         }
         :rewritten(with_new_lines) => {
@@ -429,10 +396,9 @@ test "a silent copy of a clause is undeclared, whichever of the two is taken for
     "Terms\nPay the rent in full.\nNotices\nEnd",
     "Terms\nNotices\nPay the rent in cash.\nNotices\nEnd",
   )
-  quoted = Quotation { text: "Notices" }
   for (earlier, released, early) in [
-    (once, twice, Declaration.add(quoted)),
-    (twice, once, Declaration.remove(quoted)),
+    (once, twice, adding("Notices")),
+    (twice, once, removing("Notices")),
   ] {
     found = of_history(earlier, [("{earlier} ", [early]), (released, [])]).changes
     expect found.all(change => change.is_undeclared)
@@ -441,7 +407,7 @@ test "a silent copy of a clause is undeclared, whichever of the two is taken for
 
 test "a word that's silently cut from new wording makes the rest undeclared" {
   terms = "Buyer is liable.{each(" ", "\n")}"
-  added = ["is not liable.", "is liable."].map(text => Declaration.add(Quotation { text }))
+  added = ["is not liable.", "is liable."].map(text => adding(text))
   found = of_history(terms, [("{terms}is not liable.", added), ("{terms}is liable.", [])])
   expect found.changes[0].is_undeclared
 }
@@ -462,7 +428,7 @@ test "honest releases are declared for as long as they can be followed, and then
 }
 
 test "when two clauses change places, declaring either as the one that moved is enough" {
-  moved = Declaration.move(Quotation { text: each("No pets", "Keys are") })
+  moved = moving(each("No pets", "Keys are"))
   expect of_changes("No pets.\nKeys are returned.", "Keys are returned.\nNo pets.", [moved])
       .script()[0]
     == "1 change, none undeclared."
@@ -646,10 +612,7 @@ test topics_in {
 }
 
 test "a negation isn't lost by declaring it as a removal and an addition" {
-  declared = [
-    Declaration.remove(Quotation { text: "limited" }),
-    :add(Quotation { text: "unlimited" }),
-  ]
+  declared = [removing("limited"), adding("unlimited")]
   found = of_changes("Liability is limited.", "Liability is unlimited.", declared).changes
   expect found.map(it => it.topics) == [[:negation], [:negation]]
 }
@@ -668,7 +631,7 @@ test "a word that gains or loses a negating prefix is a negation, wherever it go
   var earlier = "Seller is in all cases hereby".words().list(), released = copy earlier
   earlier.insert(slots.0, before)
   released.insert(slots.1, after)
-  apart = [Declaration.remove(Quotation { text: before }), :add(Quotation { text: after })]
+  apart = [removing(before), adding(after)]
   found =
     of_changes(earlier.join(" "), released.join(" "), apart[..2 * Int(is_declared_apart)]).changes
   expect not found.is_empty() and found.all(it => it.topics == [:negation])
@@ -834,7 +797,7 @@ test "the old wording stops it with another hyphen, and so does the same sum wit
 }
 
 test "no wording is replaced everywhere while it's there in another typography" (
-  thousands: ClauseNumber,
+  thousands: UnderHundred,
 ) {
   families: List<List<Text>> = [
     "- \u{2010} \u{2011} ‒ – — − －".words().map(dash => "Sub{dash}Lease"),
@@ -1081,11 +1044,6 @@ fn declaring_rents(before: Str, after: Str) -> List<Declaration> {
   List.filled_by(old_rents.size, at => replacing("${old_rents[at]}", "${new_rents[at]}"))
 }
 
-// The script, without the context that each change is read in.
-fn headlines(earlier: Str, released: Str, declared: [Declaration]) -> List<Text> {
-  of_changes(earlier, released, declared).script().map(line => copy line.cut_text(" It now").0)
-}
-
 test "each step of a rent is heard with its own old and new figure" {
   expect headlines(stepped(steps), stepped(raised_steps), declaring_rents(steps, raised_steps)) == [
     "3 changes, none undeclared.",
@@ -1106,7 +1064,7 @@ test "the one step that wasn't declared is heard first" {
 
 test "steps stay in their places under a new clause" {
   pets = "4. Pets are allowed."
-  declared = declaring_rents(steps, raised_steps) + [:add(Quotation { text: pets }), :renumber]
+  declared = declaring_rents(steps, raised_steps) + [adding(pets), :renumber]
   expect headlines(stepped(steps), "{pets}\n{stepped(raised_steps, 5)}", declared)[..4] == [
     "5 changes, none undeclared.",
     "Change 1. Amount. In clause 5(a), “1,000” becomes “1,100”.",
@@ -1163,8 +1121,7 @@ test "a step that moves with its wording unchanged is heard as moved" {
 }
 
 test "a clause that's declared as new isn't taken for a revision of its neighbor" {
-  added =
-    ["No smoking.", ", except for guide dogs"].map(text => Declaration.add(Quotation { text }))
+  added = ["No smoking.", ", except for guide dogs"].map(text => adding(text))
   expect headlines("No pets.", "No pets, except for guide dogs.\nNo smoking.", added)[0]
     == "2 changes, none undeclared."
 }
@@ -1187,10 +1144,7 @@ test "so do deadlines that are only spelled out" {
 }
 
 test "like clauses aren't given new figures if the sender says that one went and one came" {
-  declared = [
-    Declaration.remove(Quotation { text: "Pay $100." }),
-    :add(Quotation { text: "Pay $300." }),
-  ]
+  declared = [removing("Pay $100."), adding("Pay $300.")]
   expect headlines("Pay $100.\nPay $200.", "Pay $200.\nPay $300.", declared)[0]
     == "2 changes, none undeclared."
 }
@@ -1332,12 +1286,6 @@ test "a new item anywhere in a long list reletters the rest, as one declared cha
   }
 }
 
-// Where each change is said to be, when $10, $11 and $12 become $20, $21 and $22.
-fn where_prices_rise(terms: Str) -> List<Text> {
-  heard(terms, terms.replace("$1", "$2"))
-    .map(line => copy line.cut(',').0.trim_prefix("Amount. In "))
-}
-
 test "a label after its parent's heading joins the path" {
   terms = """
     Section 2.1 Payment. (a) Buyer shall pay:
@@ -1395,10 +1343,9 @@ test "a change to a repeated number is a renumbering, and no amount" {
   ]
 }
 
-type ClauseNumber = Int where 1 <= it <= 99
 type Label = a | b | i | iv | z
 type Labels = List<Label> where 1 <= it.size <= 3
-data Cite { number: ClauseNumber, part: ClauseNumber?, labels: Labels, item: ClauseNumber? }
+data Cite { number: UnderHundred, part: UnderHundred?, labels: Labels, item: UnderHundred? }
 
 fn Cite.text(self) -> Text {
   labels = @labels.map(label => "({label.name})").join("") + (@item.map(n => "({n})") else "")
@@ -1430,14 +1377,11 @@ test "a quantity that begins its line doesn't pass for a renumbering" {
     .starts_with("Change 1. Undeclared. Amount.")
 }
 
-type Near = Int where 1 <= it <= 3
-type Far = Int where 7 <= it <= 999
-
 test "a number that doesn't fit the numbering is an amount, whatever it counts or becomes" (
   clause: Near,
   item: Near,
   far: Far,
-  other: ClauseNumber,
+  other: UnderHundred,
 ) {
   above = "{clause}. Terms\n{clause}.{item} Goods\n(1) Land\n"
   for form in [
@@ -1484,7 +1428,7 @@ test "a clause whose heading sounds like a date or an amount keeps its number" {
 }
 
 test "a declared renumbering covers the (2) before an amount" {
-  declared = [Declaration.renumber, :add(Quotation { text: "A deposit;" })]
+  declared = [Declaration.renumber, adding("A deposit;")]
   released = "(1) A deposit;\n(2) $500 now;\n(3) $600 later."
   expect of_changes("(1) $500 now;\n(2) $600 later.", released, declared).script()[0]
     == "2 changes, none undeclared."
@@ -1535,7 +1479,7 @@ test "a number that's next in its list names its line and is renumbered, whateve
     expect clauses.read(earlier).any(it => it.name == "clause {counted(outline.cited, at)}")
   }
 
-  found = of_changes(earlier, released, [:renumber, :add(Quotation { text: "No pets." })]).changes
+  found = of_changes(earlier, released, [:renumber, adding("No pets.")]).changes
   expect found.all(it => not it.is_undeclared)
   expect all_edits(found.filter(it => it.kind is :renumbered)).size == starts.size
 }
@@ -1689,13 +1633,7 @@ test "whatever is declared, the changes make the released text" (
     (old_words, new_words) = (copy text_of([from_piece]).trim(), copy text_of([to_piece]).trim())
     if old_words.is_empty() or new_words.is_empty() { continue }  // The server refuses a blank one.
     declared.push(replacing(old_words, new_words, everywhere))
-    declared.push(
-      if everywhere {
-        :add(Quotation { text: new_words })
-      } else {
-        :remove(Quotation { text: old_words })
-      }
-    )
+    declared.push(if everywhere { adding(new_words) } else { removing(old_words) })
   }
 
   (earlier, released) = (text_of(before), text_of(after))
@@ -1709,15 +1647,6 @@ test "a change of spacing touches no word" (before: List<Piece>, after: List<Pie
   for released in ["Terms {text_of(after)}", earlier.replace(" ", "  ") + text_of(after)] {
     spacing = of_changes(earlier, released, []).changes.filter(change => change.kind is :respaced)
     expect all_edits(spacing).all(made => made is not :move(_) and text_in(made).is_blank())
-  }
-}
-
-fn text_in(made: Edit) -> Text {
-  match made {
-    :rewrite(it) => "{it.before} {it.after}"
-    :add(it) => it.text
-    :remove(it) => it.text
-    :move(_) => ""
   }
 }
 
@@ -1823,27 +1752,24 @@ fn Negotiation.note(
 fn Negotiation.add_clause(edit self, n: Int, history: History) {
   (start, end) = ("Lot{n} goods{n} ship{n}", "route{n} port{n} dock{n}")
   (body, fixed) = ("{start} slowly{n} {end}", "\nFirst{n} stays{n}\nSecond{n} remains{n}")
-  (whole, part) = (Quotation { text: body }, Quotation { text: start })
   line = "\n{2 * n}. {body}"
   match history {
     :added(deed) => {
       @earlier.add(fixed)
       @released.add(line + fixed)
-      @note("added {n}", deed, :add(whole), :add(part))
+      @note("added {n}", deed, adding(body), adding(start))
     }
     :removed(deed) => {
       @earlier.add(line + fixed)
       @released.add(fixed)
-      @note("removed {n}", deed, :remove(whole), :remove(part))
+      @note("removed {n}", deed, removing(body), removing(start))
     }
     :kept(reworded, moved, renumbered) => {
       middle = if reworded is some((how, deed)) { @reword(n, how, deed) } else { "slowly{n} " }
       revised = "\n{if renumbered is none { 2 * n } else { 2 * n + 1 }}. {start} {middle}{end}"
       @earlier.add(line + fixed)
       @released.add(if moved is none { revised + fixed } else { fixed + revised })
-      if moved is some(deed) {
-        @note("moved {n}", deed, :move(part), :move(Quotation { text: end }))
-      }
+      if moved is some(deed) { @note("moved {n}", deed, moving(start), moving(end)) }
 
       if renumbered is some(deed) {
         @note(
@@ -1859,19 +1785,19 @@ fn Negotiation.add_clause(edit self, n: Int, history: History) {
 
 // Returns what takes the place of the clause's middle word.
 fn Negotiation.reword(edit self, n: Int, how: WordEdit, deed: Deed) -> Text {
-  (before, after, other) = ("slowly{n}", "fast{n}", Quotation { text: "dock{n}" })
+  (before, after, other) = ("slowly{n}", "fast{n}", "dock{n}")
   name = "reworded {n}"
   match how {
     :replaced => {
-      @note(name, deed, replacing(before, after), replacing(before, other.text))
+      @note(name, deed, replacing(before, after), replacing(before, other))
       "{after} "
     }
     :inserted => {
-      @note(name, deed, :add(Quotation { text: after }), :add(other))
+      @note(name, deed, adding(after), adding(other))
       "{before} {after} "
     }
     :deleted => {
-      @note(name, deed, :remove(Quotation { text: before }), :remove(other))
+      @note(name, deed, removing(before), removing(other))
       ""
     }
   }

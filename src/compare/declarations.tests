@@ -1,14 +1,5 @@
 import ./comparison { Version }
-
-fn replacing(before: Str, after: Str, everywhere: Bool = false) -> Declaration {
-  :replace(Replacement { before, after, everywhere })
-}
-
-fn adding(text: Str) -> Declaration { :add(Quotation { text }) }
-
-fn removing(text: Str) -> Declaration { :remove(Quotation { text }) }
-
-fn moving(text: Str) -> Declaration { :move(Quotation { text }) }
+import ./helpers { adding, moving, removing, replacing }
 
 // Lists what's left undeclared, a rewording by its line and new words, and then what wasn't found.
 fn left_over(earlier: Str, released: Str, declared: [Declaration]) -> List<Text> {
@@ -109,8 +100,7 @@ test "moving and renumbering are declared apart, and neither covers a rewording"
   earlier = "1. Rent is $900 a month.\n2. No pets.\n3. Keys are returned."
   released = "1. No pets.\n2. Keys are returned.\n3. Rent is $950 a month."
   expect left_over(earlier, released, [:renumber]) == ["2:950", "moved"]
-  expect left_over(earlier, released, [:renumber, :move(Quotation { text: "Rent is" })])
-    == ["2:950"]
+  expect left_over(earlier, released, [:renumber, moving("Rent is")]) == ["2:950"]
 }
 
 test "declarations from successive releases are chained, but can't then be used twice" {

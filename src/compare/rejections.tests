@@ -1,5 +1,6 @@
 import random
-import ./declarations { Declaration, Replacement }
+import ./declarations { Declaration }
+import ./helpers { replacing }
 import ./samples
 
 fn whole(change: Int) -> Rejection { Rejection { change } }
@@ -59,8 +60,8 @@ test "a number that isn't spoken can't be rejected" {
 
 test "a change that's undeclared in one of its places is rejected in all of them" {
   declared: List<Declaration> = [
-    :replace(Replacement { before: "pays in 30", after: "pays in 45" }),
-    :replace(Replacement { before: "Seller", after: "Vendor" }),
+    replacing("pays in 30", "pays in 45"),
+    replacing("Seller", "Vendor"),
   ]
 
   expect answered(

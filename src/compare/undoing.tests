@@ -1,7 +1,7 @@
 import random
 import ./account
 import ./changes { Change }
-import ./declarations { Declaration, Replacement }
+import ./helpers { replacing }
 import ./disclosing
 import ./samples
 import ./words
@@ -56,8 +56,9 @@ fn drawn_decisions(seed: u64) -> (Text, List<Decision>) {
   (earlier, decisions)
 }
 
-// The ticket's rule, as a sort: by how many lines that stayed put are above, then those that come
-// back, those that arrive and the one that stayed, and then by position.
+// The order that README.md gives for an answer's lines, as a sort: by how many lines that stayed
+// put are above, then those that come back, those that arrive and the one that stayed, and then by
+// position.
 fn model_order(lines: [Text], decisions: [Decision]) -> List<Text> {
   var left = List<Size>(), came = List<Size>(), placed = List<((Int, Int, Int), Text)>()
   for it in decisions {
@@ -111,7 +112,7 @@ table Seam   | earlier: Str     | released: Str      | first: Str         | seco
 
 test "a change that touches another is undone with the right spacing" {
   seam = each(Seam.all)
-  renaming = Declaration.replace(Replacement { before: "Seller", after: "Vendor" })
+  renaming = replacing("Seller", "Vendor")
   rewrites = account.all_edits(account.of_changes(seam.earlier, seam.released, [renaming]).changes)
     .sorted_by(made => if made is :rewrite(it) { (it.at, it.to_at) } else { (0, 0) })
   expect rewrites.size == 2
