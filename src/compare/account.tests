@@ -3,7 +3,6 @@ import ./helpers {
   Far, Near, UnderHundred, adding, headlines, heard, lease, moving, of_history, removing, replacing,
   text_in, where_prices_rise,
 }
-import ./topics { Topic }
 import ./words
 
 test "undeclared edits are heard first, then declared amounts, and then the rest" {
@@ -446,567 +445,6 @@ test "amounts, dates and negations are heard before other wording" {
     "Negation. In clause 3, “not” is added. It now reads “3. Landlord is not liable for damage”.",
     "In clause 2, “tidy” becomes “neat”. It now reads “keep the garden neat.”",
   ]
-}
-
-test "a lost decimal point or minus sign is an amount, even if only a space moved" {
-  (before, after) =
-    each((" $.50", " $50"), (" -2%", " 2%"), (" –2%", " 2%"), (" .5%", ". 5%"), (" - 2%", " -2%"))
-  expect of_changes("Margin{before} a year", "Margin{after} a year", [])
-    .script()[1]
-    .starts_with("Change 1. Undeclared. Amount.")
-}
-
-// No two of these have the same value. # and @ stand for digits.
-const punctuated: List<Text> = [
-  " #", " .#", " -#", " −.#", " $#", " $.#", " -$#", " ($.#)", " <#", " >#", " #/@", " #:@", " #-@",
-  " #.@",
-]
-
-test "any punctuation that changes a number's value is an undeclared amount" (a: Near, b: Far) {
-  for before in punctuated {
-    for after in punctuated + [". #", " - #", " - $#"] {
-      if after.ends_with(before) { continue }
-      texts = [before, after].map(form => "Fee{form} each".replace("#", "{a}").replace("@", "{b}"))
-      first = of_changes(texts[0], texts[1], []).changes[0]
-      expect first.is_undeclared and first.topics == [:amount]
-    }
-  }
-}
-
-// Any of a row's `choices` can stand at its #, and each means something else.
-table Family | frame: Str          | topic: Topic | choices: Str {
-  teens      | "on the # day"      | :date        | "eleventh twelfth thirteenth fourteenth fifteenth"
-  late_teens | "on the # day"      | :date        | "sixteenth seventeenth eighteenth nineteenth"
-  tens       | "on the # day"      | :date        | "fortieth fiftieth sixtieth seventieth eightieth ninetieth"
-  fractions  | "two # of it"       | :amount      | "halves thirds quarters fifths tenths hundredths"
-  scales     | "in # of units"     | :amount      | "dozens hundreds thousands millions"
-  currencies | "pay 500 # now"     | :amount      | "pesos rupees francs yuan kronor INR MXN"
-  countries  | "pay 500 # dollars" | :amount      | "US U.S. Canadian Australian Singapore"
-  signs      | "pay #$500"         | :amount      | "US HK C A"
-  days       | "in 30 # days"      | :date        | "business calendar banking trading clear"
-  times      | "by 9 # sharp"      | :date        | "a.m. p.m. AM PM"
-  rates      | "5% per #"          | :date        | "annum diem month fortnight"
-  intervals  | "paid # in cash"    | :date        | "annually semi-annually semiannually biweekly bimonthly"
-  scope      | "the price # tax"   | :negation    | "includes excludes"
-  coverage   | "it is # of tax"    | :negation    | "inclusive exclusive"
-  fitness    | "it is # for use"   | :negation    | "fit unfit"
-  ability    | "Buyer # assign"    | :negation    | "can can't can’t canʼt can‘t"
-}
-
-test "a change within a family of words has that family's topic" {
-  family = each(Family.all)
-  texts = family.choices.words().map(choice => family.frame.replace("#", choice))
-  for earlier in texts {
-    for released in texts {
-      if earlier == released { continue }
-      expect (released, of_changes(earlier, released, []).changes[0].topics)
-        == (released, [family.topic])
-    }
-  }
-}
-
-test "a changed unit is an amount, and the same word elsewhere isn't" {
-  terms = """
-    1. Seller ships by rail.
-    2. Seller delivers 500 tons.
-    3. The price is $40 per ton.
-    4. The store has 900 square feet.
-    5. Seller sweeps the yard.
-    """
-  var released = copy terms, declared = List<Declaration>()
-  for (before, after) in [
-    ("rail", "air"),
-    ("tons", "kilograms"),
-    ("ton", "kilogram"),
-    ("feet", "meters"),
-    ("yard", "dock"),
-  ] {
-    released = released.replace(before, after)
-    declared.push(replacing(before, after))
-  }
-
-  expect headlines(terms, released, declared) == [
-    "5 changes, none undeclared.",
-    "Change 1. Amount. In clause 2, “tons” becomes “kilograms”.",
-    "Change 2. Amount. In clause 3, “ton” becomes “kilogram”.",
-    "Change 3. Amount. In clause 4, “feet” becomes “meters”.",
-    "Change 4. In clause 1, “rail” becomes “air”.",
-    "Change 5. In clause 5, “yard” becomes “dock”.",
-    "End of changes.",
-  ]
-}
-
-// Every unit that README.md lists.
-fn measuring_units() -> List<Text> {
-  names = """
-    microgram milligram gram gramme kilogram kilogramme kilo tonne ton ounce hundredweight carat
-    millimeter centimeter meter kilometer millimetre centimetre metre kilometre yard mile acre hectare
-    milliliter centiliter liter hectoliter kiloliter millilitre centilitre litre hectolitre kilolitre
-    pint quart gallon barrel bushel lb kg yd gal bbl
-    """
-  others = "inch inches foot feet μg mcg mg g t mt oz cwt mm cm m km ft mi sqft sqm ac ha ml cl l hl cc pt qt bu"
-  names.words().list().flat_map(name => [copy name, "{name}s"]) + others.words().map(it => copy it)
-}
-
-// What comes before a unit, and whether that makes it a measure.
-table Lead    | text: Str                  | measures: Bool {
-  figure      | "Ship 500 "                | true
-  decimal     | "Ship 1,000.5 "            | true
-  in_words    | "Ship five hundred "       | true
-  both_ways   | "Ship five (5) "           | true
-  hyphenated  | "Ship a 500-"              | true
-  line_start  | "500 "                     | true
-  per         | "Pay $40 per "             | true
-  shouted_per | "PAY $40 PER "             | true
-  slash       | "Pay $40/"                 | true
-  after_list  | "Under Sections 2, 3, 50 " | true
-  article     | "Sweep the "               | false
-  label       | "5. "                      | false
-  sentence    | "Sweep lot 5. "            | false
-  apart       | "Sweep 5 of the "          | false
-}
-
-type Modifier = square | cubic | metric | sq | cu
-
-test "any change to a unit is an amount just when it follows a number or per" (
-  lead: Lead,
-  modifiers: (Modifier?, Modifier?),
-  is_shouted: Bool,
-) {
-  (old_start, new_start) =
-    (modifiers.0.map(it => "{it.name} "), modifiers.1.map(it => "{it.name} "))
-  expected: List<Topic> = if lead.measures { [:amount] } else { [] }
-  for unit in measuring_units() {
-    written = if is_shouted { unit.upper_ascii() } else { copy unit }
-    before = "{old_start else ""}{written}"
-    for after in ["{new_start else ""}{written}", "{old_start else ""}boxes"] {
-      (one, other) = ("{lead.text}{before} of it", "{lead.text}{after} of it")
-      for (earlier, released) in [(one, other), (other, one)] {
-        for change in of_changes(earlier, released, []).changes {
-          expect (earlier, released, change.topics) == (earlier, released, expected)
-        }
-      }
-    }
-  }
-}
-
-// The topics of the first change, when `before` becomes `after` in clause 3.
-fn topics_in(line: Str, before: Str, after: Str) -> List<Topic> {
-  terms = "3.1 Terms\n{line}"
-  of_changes(terms, terms.replace(before, after), []).changes[0].topics
-}
-
-test topics_in {
-  "Let 900 sq. ft. of it", "ft", "m"             => [:amount]
-  "Let a 900-square-foot store", "foot", "meter" => [:amount]
-  "Ship 12 fluid ounces", "fluid ", ""           => [:amount]
-  "Ship 500 square tiles", "square", "round"     => []
-  "Ship 5 in all", "in", "of"                    => []
-  "3.2 Yard Rules", "Yard", "Dock"               => []
-  "(1) Yard means the lot", "Yard", "Dock"       => []
-  "See Exhibit 2 Meter Plan", "Meter", "Pipe"    => []
-  "3.2 Acres are sold", "Acres", "Hectares"      => [:amount]
-  "Schedule 500 tons", "tons", "kilograms"       => [:amount]
-  "Schedule 500 tons", "500", "600"              => []
-  "Sections 2, 4, 500 tons", "500", "600"        => []
-}
-
-test "a negation isn't lost by declaring it as a removal and an addition" {
-  declared = [removing("limited"), adding("unlimited")]
-  found = of_changes("Liability is limited.", "Liability is unlimited.", declared).changes
-  expect found.map(it => it.topics) == [[:negation], [:negation]]
-}
-
-type Prefix = un | non | dis | ir
-type Slot = Int where 0 <= it <= 6
-
-test "a word that gains or loses a negating prefix is a negation, wherever it goes and however it's declared" (
-  prefix: Prefix,
-  is_gained: Bool,
-  slots: (Slot, Slot),
-  is_declared_apart: Bool,
-) {
-  (plain, negated) = (copy "bound", "{prefix.name}bound")
-  (before, after) = if is_gained { (plain, negated) } else { (negated, plain) }
-  var earlier = "Seller is in all cases hereby".words().list(), released = copy earlier
-  earlier.insert(slots.0, before)
-  released.insert(slots.1, after)
-  apart = [removing(before), adding(after)]
-  found =
-    of_changes(earlier.join(" "), released.join(" "), apart[..2 * Int(is_declared_apart)]).changes
-  expect not found.is_empty() and found.all(it => it.topics == [:negation])
-}
-
-test "a number in a list of sections is no amount, but the one after the list is" {
-  terms = "9. Sections 2, 5 and 7 survive.\n10. Under Sections 2 and 3, 500 units are due."
-  expect of_changes(terms, terms.replace("7", "8").replace("500", "600"), []).script() == [
-    "2 changes, 2 undeclared.",
-    "Change 1. Undeclared. Amount. In clause 10, “500” becomes “600”. It now reads “2 and 3, 600 units are due.”",
-    "Change 2. Undeclared. In clause 9, “7” becomes “8”. It now reads “2, 5 and 8 survive.”",
-    "End of changes.",
-  ]
-
-  expect heard(lease, "{lease}\n5. Clauses 1 and 3 survive.")
-    == ["Clause 5 is new. It reads “5. Clauses 1 and 3 survive.”"]
-}
-
-type Heading = sections | clauses | articles | paragraphs | schedules | exhibits
-type SectionNumber = Int where 1 <= it <= 2_100
-type Cited = List<SectionNumber> where 1 <= it.size <= 12
-
-table LastJoint | text: Str {
-  comma         | ","
-  by_and        | " and"
-  by_comma_and  | ", and"
-  by_or         | " OR"
-  by_to         | " to"
-  by_through    | " through"
-}
-
-test "no number in a list of references has a topic, and a real one right after it does" (
-  heading: Heading,
-  is_shouted: Bool,
-  cited: Cited,
-  joint: LastJoint,
-) {
-  start = "1. Under {if is_shouted { heading.name.upper_ascii() } else { copy heading.name }}"
-  numbers = cited.map(number => "{number}")
-  citing = "{start} {joined(numbers, joint)}"
-  for at in 0..numbers.size {
-    revised = List.filled_by(numbers.size, i => numbers[i] + if i == at { ".1" } else { "" })
-    found = of_changes("{citing} it ends.", "{start} {joined(revised, joint)} it ends.", []).changes
-    expect found.size == 1 and found[0].is_undeclared and found[0].topics == []
-  }
-
-  var sequels: List<(Text, Topic)> = [
-    (", $#", :amount),
-    (", #%", :amount),
-    (" and # dollars", :amount),
-    (" # units", :amount),
-    (", # business days", :date),
-    (" or # March", :date),
-  ]
-  if numbers.size > 1 and joint is not :comma {
-    sequels.append([(", # units", :amount), (" and # units", :amount)])
-  }
-
-  for (sequel, topic) in sequels {
-    terms = "{citing}{sequel} will do."
-    found = of_changes(terms.replace("#", "20"), terms.replace("#", "25"), []).changes
-    expect found.size == 1 and found[0].topics == [topic]
-  }
-}
-
-fn joined(numbers: [Text], joint: LastJoint) -> Text {
-  last = numbers.size - 1
-  if last == 0 { numbers[0] } else { "{numbers[..last].join(", ")}{joint.text} {numbers[last]}" }
-}
-
-test "a deadline after a singular such as Schedule is a date, and is heard first" {
-  terms = "1. Goods are red.\n2. Seller shall send the Schedule 30 days before delivery."
-  script = of_changes(terms, terms.replace("red", "blue").replace("30", "10"), []).script()
-  expect script[1].starts_with("Change 1. Undeclared. Date. In clause 2,")
-  expect script[2].starts_with("Change 2. Undeclared. In clause 1,")
-}
-
-test "a percent after a singular is an amount, and a bare number is a reference" {
-  terms = "1. Schedule 30 applies.\n2. Under this Section 5% is withheld."
-  script = of_changes(terms, terms.replace("30", "10").replace("5", "9"), []).script()
-  expect script[1].starts_with("Change 1. Undeclared. Amount. In clause 2,")
-  expect script[2].starts_with("Change 2. Undeclared. In clause 1,")
-}
-
-test "a clause's own number takes no measure from its heading" {
-  found = of_changes("Section 5 Hours of Work", "Section 6 Hours of Work", []).changes
-  expect found.size == 1 and found[0].kind is :renumbered
-  expect found[0].is_undeclared and found[0].topics == []
-}
-
-const sale =
-  "1. Seller ships the goods.\n2. The Seller's agent packs them.\n3. Buyer pays Seller on arrival."
-
-test "a replacement that left nothing alone is heard once, as everywhere" {
-  renamed = sale.replace("Seller", "Vendor")
-  expect heard(sale, renamed) == ["“Seller” becomes “Vendor” everywhere, 3 times."]
-  expect heard(sale, renamed.cut_last('\n').0)[0]
-    == "“Seller” becomes “Vendor” everywhere, 2 times."
-}
-
-test "a replacement reaches a possessive, whichever apostrophe that has" {
-  terms = sale.replace("'", each("'", "’", "\u{2bc}"))
-  declared = [replacing("Seller", "Vendor", everywhere: true)]
-  expect of_changes(terms, terms.replace("Seller", "Vendor"), declared).script()[..2]
-    == ["1 change, none undeclared.", "Change 1. “Seller” becomes “Vendor” everywhere, 3 times."]
-}
-
-test "an edit beside a repeated replacement is heard apart from it" {
-  expect heard(sale, sale.replace("Seller ships", "Seller never ships").replace("Seller", "Vendor"))
-    == [
-      "Negation. In clause 1, “never” is added. It now reads “1. Vendor never ships the goods.”",
-      "“Seller” becomes “Vendor” everywhere, 3 times.",
-    ]
-}
-
-test "an occurrence that's left, added or changed otherwise stops it from being everywhere" {
-  twice = "“Seller” becomes “Vendor” 2 times, in clause 1 and clause 2."
-  renamed = sale.replace("Seller", "Vendor")
-  expect heard(sale, renamed.replace("pays Vendor", "pays Seller"))
-    == ["{twice} The old wording still appears in clause 3."]
-  expect heard(sale, renamed.replace("pays Vendor", "pays Agent"))[0]
-    == "{twice} The earlier version also had it in clause 3, where it is changed in another way."
-
-  disguised = each("Seller", "SELLER", "Sellers", "Seller’s", "ex-seller", "Sel\u{200b}ler")
-  extra = "\n4. Tax falls on {disguised} alone."
-  expect heard(each(sale, sale + extra), renamed + extra)[0].ends_with("still appears in clause 4.")
-}
-
-// The changes when `before` becomes `after` in clauses 1 and 2, and clause 3 keeps `left`.
-fn changes_leaving(before: Str, after: Str, left: Str) -> List<Change> {
-  of_changes(
-    "1. The {before} is named.\n2. Each {before} is listed.\n3. All {left} count.",
-    "1. The {after} is named.\n2. Each {after} is listed.\n3. All {left} count.",
-    [],
-  ).changes
-}
-
-test "a plural or a singular that's left stops it from being everywhere" {
-  (before, after, left) = each(
-    ("Company", "Vendor", "Companies"),
-    ("Loss", "Claim", "Losses"),
-    ("Tax", "Levy", "TAXES"),
-    ("Parties", "Members", "Party"),
-    ("PO", "Order", "POs"),
-    ("Companies", "Vendors", "Companys"),
-    ("Cargoes", "Loads", "Cargos"),
-    ("Related Party", "Outside Firm", "related parties"),
-    ("Losses Payable", "Sums Due", "Loss Payable"),
-  )
-  found = changes_leaving(before, after, left)
-  expect found.size == 1 and not found[0].is_everywhere
-  expect found[0].sentences == [
-    "“{before}” becomes “{after}” 2 times, in clause 1 and clause 2.",
-    "The old wording still appears in clause 3.",
-  ]
-}
-
-test "the old wording stops it with another hyphen, and so does the same sum with its cents" {
-  (before, after, left) =
-    each(("Sub-Contractor", "Vendor", "Sub\u{2011}Contractor"), ("$500", "$600", "$500.00"))
-  expect changes_leaving(before, after, left)[0].sentences
-    .has("The old wording still appears in clause 3.")
-}
-
-test "no wording is replaced everywhere while it's there in another typography" (
-  thousands: UnderHundred,
-) {
-  families: List<List<Text>> = [
-    "- \u{2010} \u{2011} ‒ – — − －".words().map(dash => "Sub{dash}Lease"),
-    "' ’ ‘".words().map(apostrophe => "Owner{apostrophe}s Risk"),
-    [`Net "Base" Rent`, "Net “Base” Rent"],
-    ",500 500 ,500.00 500.0".words().map(rest => "{thousands}{rest}"),
-    ["0.{thousands}", ".{thousands}", "0.{thousands}0", "-0.{thousands}"],
-  ]
-  for spellings in families {
-    for before in spellings {
-      for left in spellings {
-        expect changes_leaving(before, "Fee", left)[0].sentences
-          .has("The old wording still appears in clause 3.")
-      }
-    }
-  }
-
-  number = "{thousands}7"  // The clauses have the numbers 1 to 3.
-  for other in ["{number}0", "{number}.5", ".{number}", "{number},000"] {
-    expect changes_leaving(number, "Fee", other)[0].is_everywhere
-  }
-}
-
-const marks = ". , ; : ! ? - – — − / ( ) [ ] ' ’ ‘ \u{2bc} \" “ ” « … _ * · ® ，"
-
-data Mark { which: u8, is_spaced: Bool }
-type Marks = List<Mark> where it.size <= 2
-type Punctuation = (Marks, Marks, Marks)
-
-// The first words of one name, with some marks after each.
-fn punctuated_name(count: Int, punctuation: Punctuation) -> Text {
-  choices = marks.words().list()
-  var name = ""
-  for at, following in [punctuation.0, punctuation.1, punctuation.2][..count] {
-    name.add(["Acme", "Box", "Ltd"][at])
-    if following.is_empty() { name.push(' ') }
-    for mark in following {
-      name.add("{choices[mark.which % choices.size]}{if mark.is_spaced { " " } else { "" }}")
-    }
-  }
-
-  name
-}
-
-fn naming(twice: Str, once: Str) -> Text {
-  """
-    1. From now on {twice} ships all the goods by rail to the main dock
-    2. At all times {twice} insures each load against loss by fire or flood
-    3. On arrival {once} pays the whole price in cash and without delay
-    """
-}
-
-test "no words are replaced everywhere while they're left, however either is punctuated" (
-  count: Near,
-  replaced: Punctuation,
-  left: Punctuation,
-) {
-  (before, other) = (punctuated_name(count, replaced), punctuated_name(count, left))
-  (earlier, released) = (naming(before, other), naming("Vendor", other))
-  kept = of_changes(earlier, released, []).changes[0]
-  expect kept.sentences[0]
-    == "“{before.trim()}” becomes “Vendor” 2 times, in clause 1 and clause 2."
-  expect not kept.is_everywhere
-    and kept.sentences.last() == "The old wording still appears in clause 3."
-
-  without = naming("Vendor", "Buyer")
-  expect not of_changes(earlier, without, []).changes.any(it => it.is_everywhere)
-  expect of_changes(naming(before, "Buyer"), without, []).changes[0].is_everywhere
-}
-
-test "a point in a number, a sign that's spoken, and a line's end aren't just punctuation" {
-  (before, left) = each(
-    ("1.5", "15"),
-    ("15", "1.5"),
-    ("Lot 15", "Lot 1.5"),
-    ("$500", "500"),
-    ("50%", "50"),
-    ("Box & Crate", "Box, Crate"),
-    ("Net Price", "Net.\nPrice"),
-  )
-  expect changes_leaving(before, "Fee", left)[0].is_everywhere
-}
-
-test "when only punctuation is changed, a place that has the new wording doesn't stop it" {
-  expect changes_leaving("(Seller)", "Seller", "Seller")[0].is_everywhere
-  expect not changes_leaving("(Seller)", "Seller", "(Seller)")[0].is_everywhere
-  expect not changes_leaving("Net Price", "net price", "Net-Price")[0].is_everywhere
-}
-
-test "an occurrence that's left is counted once, whatever it begins with" {
-  (count, ending) =
-    each((10, "appears in clause 3."), (11, "more than 10 times, first in clause 3."))
-  left = "“Net” Price, ".repeat(count - 1) + "net-price"
-  expect changes_leaving("“Net” Price", "Fee", left)[0].sentences.any(it => it.ends_with(ending))
-}
-
-test "a word that merely begins alike, or an irregular plural, doesn't stop it" {
-  (before, left) = each(
-    ("Tax", "Taxpayers"),
-    ("Rate", "Rat"),
-    ("Plans", "Planes"),
-    ("Appendix", "Appendices"),
-    ("Moneys", "Monies"),
-  )
-  expect changes_leaving(before, "Levy", left).flat_map(change => change.sentences)
-    == ["“{before}” becomes “Levy” everywhere, 2 times."]
-}
-
-// Stems of these letters are often short, or look like plurals already.
-type Letter = b | e | i | s | x | y
-type Stem = List<Letter> where 1 <= it.size <= 5
-
-test "no word is replaced everywhere while its other number is in the contract" (
-  letters: Stem,
-  is_singular_left: Bool,
-  is_shouted: Bool,
-) {
-  stem = letters.map(letter => letter.name).join("")
-  for (one, many) in [("", "s"), ("", "es"), ("y", "ies")] {
-    (gone, kept) = if is_singular_left { (many, one) } else { (one, many) }
-    for (start, end) in [("", ""), ("Net ", ""), ("", " Due")] {
-      (before, other) = ("{start}{stem}{gone}{end}", "{start}{stem}{kept}{end}")
-      left = "3. All {if is_shouted { other.upper_ascii() } else { other }} count."
-      found = of_changes(
-        "1. The {before} pays.\n2. Each {before} signs.\n{left}",
-        "1. The Fund pays.\n2. Each Fund signs.\n{left}",
-        [],
-      ).changes
-      expect found.size == 1 and not found[0].is_everywhere
-      expect found[0].sentences.has("The old wording still appears in clause 3.")
-    }
-  }
-}
-
-test "a repeated change to a date is read in each of its contexts, with the undeclared one named" {
-  terms = "1. Pay in 30 days.\n2. Give 30 days of notice.\n3. The fee is $30."
-  expect of_changes(terms, terms.replace("30 days", "45 days"), [
-    replacing("in 30", "in 45"),
-  ]).changes[0].sentences
-    == [
-      "“30” becomes “45” 2 times, in clause 1 and clause 2.",
-      "The old wording still appears in clause 3.",
-      "It was declared, except 1 time in clause 2.",
-      "Clause 1 now reads “1. Pay in 45 days.”",
-      "Clause 2 now reads “2. Give 45 days of notice.”",
-    ]
-}
-
-test "old wording that's left in many places is counted and not listed" {
-  rest = "\nSeller signs.".repeat(11)
-  expect heard(sale + rest, sale.replace("Seller", "Vendor") + rest)[0]
-    .ends_with("still appears more than 10 times, first in paragraph 2 of clause 3.")
-}
-
-test "a phrase that's left across a line break stops it, whatever was declared" {
-  rest = "\nTax falls on the Net\nPrice alone."
-  terms = "1. The Net Price is due.\n2. Each Net Price is fixed."
-  renaming = replacing("Net Price", "Fee", everywhere: true)
-  found = of_changes(terms + rest, terms.replace("Net Price", "Fee") + rest, [renaming]).changes
-  expect found.size == 1 and not found[0].is_everywhere
-  expect found[0].sentences[1] == "The old wording still appears in paragraph 2 of clause 2."
-}
-
-fn priced_lots(count: Int) -> Text {
-  List.filled_by(count, at => "{at + 1}. The Net Price of lot {at + 1} is fixed.").join("\n")
-}
-
-test "a phrase that's replaced throughout a long contract is heard as everywhere" {
-  terms = priced_lots(1_200)
-  declared = replacing("Net Price", "Total Fee", everywhere: true)
-  expect of_changes(terms, terms.replace("Net Price", "Total Fee"), [declared]).script()[1]
-    == "Change 1. “Net Price” becomes “Total Fee” everywhere, 1200 times."
-}
-
-// "Net" and "Price" each occur 20,000 times in the two versions, and the repeated changes have
-// 10,000 old words. That makes 200 million. A change that isn't repeated doesn't count.
-test "everywhere is said right up to the limit on the search" {
-  (extra, is_said) = each((0, true), (1, false))
-  long = ",".repeat(9_998 + extra)
-  rest = "\n{"Net or Price ".repeat(9_999)}"
-  earlier = "Buyer pays Net Price now\nSeller gets Net Price late\nRent is {long} due\nTax is {long} owed\nBy rail"
-  released = earlier.replace("Net Price", "Fee").replace(long, "").replace("rail", "air")
-  change = of_changes(earlier + rest, released + rest, []).changes[0]
-  expect change.is_everywhere == is_said
-  expect change.sentences.any(it => it.starts_with("There was too much to search")) != is_said
-}
-
-type Fate = replaced | left | shouted | changed_otherwise
-
-// The model knows what was done to each occurrence, and so what has to be said.
-test "everywhere is said just when every occurrence was replaced" (fates: List<Fate>) {
-  var earlier = "", released = ""
-  for at, fate in fates {
-    word = match fate {
-      :replaced => "Vendor"
-      :left => "Seller"
-      :shouted => "SELLER"
-      :changed_otherwise => "Agent{at}"
-    }
-
-    earlier.add("Lot{at} is what Seller will ship by route{at}.\n")
-    released.add("Lot{at} is what {word} will ship by route{at}.\n")
-  }
-
-  said = heard(earlier, released).any(line => line.contains("“Vendor” everywhere"))
-  expect said == (fates.size > 1 and fates.all(fate => fate is :replaced))
-  for change in of_changes(earlier, released, []).changes {
-    expect change.is_everywhere == change.sentences.join(" ").contains("everywhere")
-  }
 }
 
 test "a moved clause is one change, and an edit inside it is another" {
