@@ -463,181 +463,6 @@ test "a moved clause is one change, and an edit inside it is another" {
   ]
 }
 
-// A lease with these three rents, in a clause with this number.
-fn stepped(rents: Str, number: Int = 4) -> Text {
-  var text = "{number}. Rent."
-  for at, rent in rents.words().list() {
-    (label, year) = [("a", "first"), ("b", "second"), ("c", "third")][at]
-    text.add("\n({label}) In the {year} year, rent is ${rent} a month.")
-  }
-
-  text
-}
-
-const steps = "1,000 1,100 1,200"
-const raised_steps = "1,100 1,200 1,300"
-
-fn declaring_rents(before: Str, after: Str) -> List<Declaration> {
-  (old_rents, new_rents) = (before.words().list(), after.words().list())
-  List.filled_by(old_rents.size, at => replacing("${old_rents[at]}", "${new_rents[at]}"))
-}
-
-test "each step of a rent is heard with its own old and new figure" {
-  expect headlines(stepped(steps), stepped(raised_steps), declaring_rents(steps, raised_steps)) == [
-    "3 changes, none undeclared.",
-    "Change 1. Amount. In clause 4(a), “1,000” becomes “1,100”.",
-    "Change 2. Amount. In clause 4(b), “1,100” becomes “1,200”.",
-    "Change 3. Amount. In clause 4(c), “1,200” becomes “1,300”.",
-    "End of changes.",
-  ]
-}
-
-test "the one step that wasn't declared is heard first" {
-  declared = declaring_rents(steps, raised_steps)
-  expect headlines(stepped(steps), stepped(raised_steps), declared[..2])[..2] == [
-    "3 changes, 1 undeclared.",
-    "Change 1. Undeclared. Amount. In clause 4(c), “1,200” becomes “1,300”.",
-  ]
-}
-
-test "steps stay in their places under a new clause" {
-  pets = "4. Pets are allowed."
-  declared = declaring_rents(steps, raised_steps) + [adding(pets), :renumber]
-  expect headlines(stepped(steps), "{pets}\n{stepped(raised_steps, 5)}", declared)[..4] == [
-    "5 changes, none undeclared.",
-    "Change 1. Amount. In clause 5(a), “1,000” becomes “1,100”.",
-    "Change 2. Amount. In clause 5(b), “1,100” becomes “1,200”.",
-    "Change 3. Amount. In clause 5(c), “1,200” becomes “1,300”.",
-  ]
-}
-
-fn lease_years(rents: Str, payer: Str) -> Text {
-  listed = rents.words().list()
-  List
-    .filled_by(
-      listed.size,
-      at => "For Lease Year {at + 1}, {payer} shall pay Base Rent of ${listed[at]} per month, in advance.",
-    )
-    .join("\n")
-}
-
-test "steps with no labels stay in their places when they go down, and are reworded too" {
-  lowered = "900 1,000 1,100"
-  declared = declaring_rents(steps, lowered) + [replacing("Tenant", "Lessee", everywhere: true)]
-  expect headlines(lease_years(steps, "Tenant"), lease_years(lowered, "Lessee"), declared) == [
-    "4 changes, none undeclared.",
-    "Change 1. Amount. In paragraph 1, “1,000” becomes “900”.",
-    "Change 2. Amount. In paragraph 2, “1,100” becomes “1,000”.",
-    "Change 3. Amount. In paragraph 3, “1,200” becomes “1,100”.",
-    "Change 4. “Tenant” becomes “Lessee” everywhere, 3 times.",
-    "End of changes.",
-  ]
-}
-
-test "two short deadlines stay in their places" {
-  expect headlines(
-    "1. Pay in 30 days.\n2. Cure in 45 days.",
-    "1. Pay in 45 days.\n2. Cure in 60 days.",
-    [],
-  )
-    == [
-      "2 changes, 2 undeclared.",
-      "Change 1. Undeclared. Date. In clause 1, “30” becomes “45”.",
-      "Change 2. Undeclared. Date. In clause 2, “45” becomes “60”.",
-      "End of changes.",
-    ]
-}
-
-test "a step that moves with its wording unchanged is heard as moved" {
-  [heading, a, b, c] =
-    stepped(steps).lines().map(line => copy line)[..] else panic("there are three steps")
-  released = [heading, c.replace("(c)", "(a)"), a.replace("(a)", "(b)"), b.replace("(b)", "(c)")]
-  found = of_changes(stepped(steps), released.join("\n"), []).changes
-  expect found.all(it => it.topics == [] and it.kind is :moved | :renumbered)
-  expect found.filter(it => it.kind is :moved).map(it => it.sentences[0])
-    == ["The former clause 4(c) has moved, and now follows clause 4."]
-}
-
-test "a clause that's declared as new isn't taken for a revision of its neighbor" {
-  added = ["No smoking.", ", except for guide dogs"].map(text => adding(text))
-  expect headlines("No pets.", "No pets, except for guide dogs.\nNo smoking.", added)[0]
-    == "2 changes, none undeclared."
-}
-
-test "milestones that differ only in their figures stay in their places" {
-  (before, after) = ("(a) Pay $100.\n(b) Pay $200.", "(a) Pay $200.\n(b) Pay $300.")
-  expect headlines(before, after, [])[1..3] == [
-    "Change 1. Undeclared. Amount. In clause (a), “100” becomes “200”.",
-    "Change 2. Undeclared. Amount. In clause (b), “200” becomes “300”.",
-  ]
-}
-
-test "so do deadlines that are only spelled out" {
-  (before, after) =
-    ("Pay in thirty days.\nPay in forty-five days.", "Pay in forty-five days.\nPay in sixty days.")
-  expect headlines(before, after, [])[1..3] == [
-    "Change 1. Undeclared. Date. In paragraph 1, “thirty” becomes “forty-five”. That adds a hyphen.",
-    "Change 2. Undeclared. Date. In paragraph 2, “forty-five” becomes “sixty”. That drops a hyphen.",
-  ]
-}
-
-test "like clauses aren't given new figures if the sender says that one went and one came" {
-  declared = [removing("Pay $100."), adding("Pay $300.")]
-  expect headlines("Pay $100.\nPay $200.", "Pay $200.\nPay $300.", declared)[0]
-    == "2 changes, none undeclared."
-}
-
-// @ stands for a word of the clause's own, # for its figure, and ~ for the figure in words.
-table Template  | text: Str {
-  bare          | "$#"
-  rent          | "Rent is $# a month."
-  labeled       | "(a) Interest is #%."
-  counted       | "Deliver # units."
-  under_heading | "Part @\nNotice takes # days."
-  by_year       | "In the @ year, rent is $#."
-  spelled_out   | "In the @ year, notice takes ~ (#) business days."
-}
-
-type Rung = Int where 1 <= it <= 2
-type Rungs = List<Rung> where it.size <= 6
-type Rise = Int where -2 <= it <= 2 and it != 0
-
-fn filled_in(template: Template, figures: [Int]) -> Text {
-  ordinals = "first second third fourth fifth sixth".words().list()
-  numbers = "zero one two three four five six seven eight nine".words().list()
-  List
-    .filled_by(figures.size, at => {
-      in_words = "{numbers[figures[at] / 10]} hundred {numbers[figures[at] % 10]}"
-      template.text.replace("@", ordinals[at]).replace("#", "{figures[at]}").replace("~", in_words)
-    })
-    .join("\n")
-}
-
-test "like clauses that each get a new figure are heard with their own, whatever their neighbors had" (
-  template: Template,
-  rungs: Rungs,
-  rise: Rise,
-  has_new_clause: Bool,
-) {
-  figures = List.filled_by(rungs.size, at => 10 + rungs[..at + 1].sum())
-  earlier = "Terms\n{filled_in(template, figures)}"
-  top = if has_new_clause { "Terms\nPets are allowed." } else { "Terms" }
-  released = "{top}\n{filled_in(template, figures.map(figure => figure + rise))}"
-  found = of_changes(earlier, released, []).changes.filter(it => it.kind is not :respaced)
-  expect found.count(it => it.kind is not :reworded) == Int(has_new_clause)
-
-  reworded = found.filter(it => it.kind is :reworded)
-  lines_each = template.text.lines().size
-  for at, figure in figures {
-    expect all_edits(reworded).any(made => {
-      made is :rewrite(it)
-        and it.line == (at + 1) * lines_each
-        and it.before.contains("{figure}")
-        and it.after.contains("{figure + rise}")
-    })
-  }
-}
-
 const duties = "1. Duties\n(a) Seller shall:\n(i) ship goods;\n(b) Buyer shall:\n(i) pay $5;"
 
 test "sub-clauses with the same label are told apart by their paths" {

@@ -1,4 +1,7 @@
+import ./account { of_changes }
+import ./declarations { Declaration }
 import ./distance
+import ./helpers { adding, headlines, replacing }
 
 const rent = "Tenant pays the rent on the first day of each month."
 const pets = "No animals may be kept in the flat."
@@ -219,4 +222,114 @@ test "a run is paired in place if none of its clauses is closer to another" (
   for at in 0..size {
     expect found.words().has("{old_top.size + at}-{new_top.size + at}")
   }
+}
+
+// The rest are about how the pairs are heard in a whole account.
+
+// A lease with these three rents, in a clause with this number.
+fn stepped(rents: Str, number: Int = 4) -> Text {
+  var text = "{number}. Rent."
+  for at, figure in rents.words().list() {
+    (label, year) = [("a", "first"), ("b", "second"), ("c", "third")][at]
+    text.add("\n({label}) In the {year} year, rent is ${figure} a month.")
+  }
+
+  text
+}
+
+const rent_steps = "1,000 1,100 1,200"
+const raised_steps = "1,100 1,200 1,300"
+
+fn declaring_rents(before: Str, after: Str) -> List<Declaration> {
+  (old_rents, new_rents) = (before.words().list(), after.words().list())
+  List.filled_by(old_rents.size, at => replacing("${old_rents[at]}", "${new_rents[at]}"))
+}
+
+test "each step of a rent is heard with its own old and new figure" {
+  expect headlines(
+    stepped(rent_steps),
+    stepped(raised_steps),
+    declaring_rents(rent_steps, raised_steps),
+  )
+    == [
+      "3 changes, none undeclared.",
+      "Change 1. Amount. In clause 4(a), “1,000” becomes “1,100”.",
+      "Change 2. Amount. In clause 4(b), “1,100” becomes “1,200”.",
+      "Change 3. Amount. In clause 4(c), “1,200” becomes “1,300”.",
+      "End of changes.",
+    ]
+}
+
+test "the one step that wasn't declared is heard first" {
+  declared = declaring_rents(rent_steps, raised_steps)
+  expect headlines(stepped(rent_steps), stepped(raised_steps), declared[..2])[..2] == [
+    "3 changes, 1 undeclared.",
+    "Change 1. Undeclared. Amount. In clause 4(c), “1,200” becomes “1,300”.",
+  ]
+}
+
+test "steps stay in their places under a new clause" {
+  new_clause = "4. Pets are allowed."
+  declared = declaring_rents(rent_steps, raised_steps) + [adding(new_clause), :renumber]
+  expect headlines(stepped(rent_steps), "{new_clause}\n{stepped(raised_steps, 5)}", declared)[..4]
+    == [
+      "5 changes, none undeclared.",
+      "Change 1. Amount. In clause 5(a), “1,000” becomes “1,100”.",
+      "Change 2. Amount. In clause 5(b), “1,100” becomes “1,200”.",
+      "Change 3. Amount. In clause 5(c), “1,200” becomes “1,300”.",
+    ]
+}
+
+fn lease_years(rents: Str, payer: Str) -> Text {
+  listed = rents.words().list()
+  List
+    .filled_by(
+      listed.size,
+      at => "For Lease Year {at + 1}, {payer} shall pay Base Rent of ${listed[at]} per month, in advance.",
+    )
+    .join("\n")
+}
+
+test "steps with no labels stay in their places when they go down, and are reworded too" {
+  lowered = "900 1,000 1,100"
+  declared =
+    declaring_rents(rent_steps, lowered) + [replacing("Tenant", "Lessee", everywhere: true)]
+  expect headlines(lease_years(rent_steps, "Tenant"), lease_years(lowered, "Lessee"), declared) == [
+    "4 changes, none undeclared.",
+    "Change 1. Amount. In paragraph 1, “1,000” becomes “900”.",
+    "Change 2. Amount. In paragraph 2, “1,100” becomes “1,000”.",
+    "Change 3. Amount. In paragraph 3, “1,200” becomes “1,100”.",
+    "Change 4. “Tenant” becomes “Lessee” everywhere, 3 times.",
+    "End of changes.",
+  ]
+}
+
+test "two short deadlines stay in their places" {
+  expect headlines(
+    "1. Pay in 30 days.\n2. Cure in 45 days.",
+    "1. Pay in 45 days.\n2. Cure in 60 days.",
+    [],
+  )
+    == [
+      "2 changes, 2 undeclared.",
+      "Change 1. Undeclared. Date. In clause 1, “30” becomes “45”.",
+      "Change 2. Undeclared. Date. In clause 2, “45” becomes “60”.",
+      "End of changes.",
+    ]
+}
+
+test "a step that moves with its wording unchanged is heard as moved" {
+  [heading, a, b, c] =
+    stepped(rent_steps).lines().map(line => copy line)[..] else panic("there are three steps")
+  released = [heading, c.replace("(c)", "(a)"), a.replace("(a)", "(b)"), b.replace("(b)", "(c)")]
+  found = of_changes(stepped(rent_steps), released.join("\n"), []).changes
+  expect found.all(it => it.topics == [] and it.kind is :moved | :renumbered)
+  expect found.filter(it => it.kind is :moved).map(it => it.sentences[0])
+    == ["The former clause 4(c) has moved, and now follows clause 4."]
+}
+
+test "a clause that's declared as new isn't taken for a revision of its neighbor" {
+  added = ["No smoking.", ", except for guide dogs"].map(text => adding(text))
+  expect headlines("No pets.", "No pets, except for guide dogs.\nNo smoking.", added)[0]
+    == "2 changes, none undeclared."
 }
