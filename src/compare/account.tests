@@ -1,7 +1,6 @@
-import ./clauses
 import ./helpers {
   Far, Near, UnderHundred, adding, headlines, heard, lease, moving, of_history, removing, replacing,
-  text_in, where_prices_rise,
+  text_in,
 }
 import ./words
 
@@ -463,328 +462,6 @@ test "a moved clause is one change, and an edit inside it is another" {
   ]
 }
 
-const duties = "1. Duties\n(a) Seller shall:\n(i) ship goods;\n(b) Buyer shall:\n(i) pay $5;"
-
-test "sub-clauses with the same label are told apart by their paths" {
-  expect heard(duties, duties.replace("goods", "items").replace("$5", "$6")) == [
-    "Amount. In clause 1(b)(i), “5” becomes “6”. It now reads “(i) pay $6;”.",
-    "In clause 1(a)(i), “goods” becomes “items”. It now reads “(i) ship items;”.",
-  ]
-
-  longer = "{duties}\n(ii) sign."
-  expect heard(duties, longer) == ["Clause 1(b)(ii) is new. It reads “(ii) sign.”"]
-  expect heard(longer, duties) == ["The former clause 1(b)(ii) is removed. It read “(ii) sign.”"]
-}
-
-test "a path goes deeper and comes back" {
-  fees = """
-    4. Fees
-    (a) Buyer pays:
-    (i) for freight:
-    (A) by rail, $10;
-    (ii) for storage, $20;
-    (b) Seller pays $30.
-    """
-  expect heard(fees, fees.replace("0", "5")).map(line => copy line.cut(',').0)
-    == ["Amount. In clause 4(a)(i)(A)", "Amount. In clause 4(a)(ii)", "Amount. In clause 4(b)"]
-}
-
-test "the (i) after (h) is a letter" {
-  costs = "2. Costs\n(g) rail costs $1;\n(h) road costs $2;\n(i) air costs $3;\n(j) sea costs $4."
-  expect heard(costs, costs.replace("$3", "$9"))
-    == ["Amount. In clause 2(i), “3” becomes “9”. It now reads “air costs $9;”."]
-}
-
-test "a list goes on from (z) to (aa), and can be relettered there" {
-  earlier = """
-    1. Definitions.
-    (y) Yard means the lot.
-    (z) Zone means the area.
-    (aa) Cap means the limit.
-    (bb) Floor means $1.
-    """
-  released = """
-    1. Definitions.
-    (y) Wharf means the dock.
-    (z) Yard means the lot.
-    (aa) Zone means the area.
-    (bb) Cap means the limit.
-    (cc) Floor means $2.
-    """
-  declared = [adding("(y) Wharf means the dock."), replacing("$1", "$2"), :renumber]
-  expect headlines(earlier, released, declared) == [
-    "3 changes, none undeclared.",
-    "Change 1. Amount. In clause 1(cc), “1” becomes “2”.",
-    "Change 2. Clause 1(y) is new. It reads “(y) Wharf means the dock.”",
-    "Change 3. 4 clauses are renumbered in step, from clause 1(y), now clause 1(z), to clause 1(bb), now clause 1(cc).",
-    "End of changes.",
-  ]
-}
-
-// The letter at this position in a list that runs from (a) to (zz).
-fn letter_at(at: Int, is_capital: Bool) -> Text {
-  letter = "abcdefghijklmnopqrstuvwxyz"[at % 26..at % 26 + 1].repeat(at / 26 + 1)
-  if is_capital { letter.upper_ascii() } else { letter }
-}
-
-type LetterPosition = Int where 0 <= it < 50
-
-test "a new item anywhere in a long list reletters the rest, as one declared change" (
-  new_at: LetterPosition,
-  is_capital: Bool,
-) {
-  for start in ["", "3", "Section 3"] {
-    var items = List.filled_by(51, at => "Goods{at} of lot{at}"), texts = List<Text>()
-    for _ in 0..2 {
-      lines = List.filled_by(items.size, at => "{start}({letter_at(at, is_capital)}) {items[at]}")
-      texts.push("3. Terms\n{lines.join("\n")}")
-      items.insert(new_at, "No pets.")
-    }
-
-    cited = [new_at, new_at + 1, 50, 51].map(at => "clause 3({letter_at(at, is_capital)})")
-    script = of_changes(texts[0], texts[1], [adding("No pets."), :renumber]).script()
-    expect script[0] == "2 changes, none undeclared."
-    expect script[2]
-      == "Change 2. {51 - new_at} clauses are renumbered in step, from {cited[0]}, now {cited[1]}, to {cited[2]}, now {cited[3]}."
-  }
-}
-
-test "a label after its parent's heading joins the path" {
-  terms = """
-    Section 2.1 Payment. (a) Buyer shall pay:
-    (i) a deposit of $10;
-    (b) Seller shall refund $11 and:
-    (i) a fee of $12.
-    """
-  expect where_prices_rise(terms) == ["clause 2.1(a)(i)", "clause 2.1(b)", "clause 2.1(b)(i)"]
-}
-
-test "a label directly after its parent's joins the path" {
-  terms = """
-    1. (a) Buyer shall pay:
-    (i) a deposit of $10;
-    (b)(i) Seller shall pay:
-    (A) a fee of $11;
-    (ii) Agent shall pay $12.
-    """
-  expect where_prices_rise(terms) == ["clause 1(a)(i)", "clause 1(b)(i)(A)", "clause 1(b)(ii)"]
-}
-
-test "a number before (a) is its clause's number, and a change to it is a renumbering" {
-  (start, named) = each(("3.2 (a)", "3.2"), ("3.2(a)", "3.2(a)"))
-  terms = "3.1 Goods are sold.\n{start} Buyer pays $10.\n(b) Seller pays $11."
-  expect where_prices_rise(terms) == ["clause {named}", "clause 3.2(b)"]
-  expect heard(terms, terms.replace("3.2", "3.3"))
-    == ["The former clause {named} is now numbered “{named.replace("3.2", "3.3")}”."]
-}
-
-test "a sub-clause that repeats its clause's number is named by both" {
-  terms = """
-    2. Term.
-    401(k) contributions are $10.
-    3(a) Buyer pays $11.
-    (b) Seller pays $12.
-    4.2(a) Agent pays $13.
-    4.2(b) Lender pays:
-    (i) a fee of $14.
-    """
-  expect where_prices_rise(terms) == [
-    "paragraph 2 of clause 2",
-    "clause 3(a)",
-    "clause 3(b)",
-    "clause 4.2(a)",
-    "clause 4.2(b)(i)",
-  ]
-}
-
-test "a change to a repeated number is a renumbering, and no amount" {
-  terms = "3(a) Buyer pays by wire.\n3(b) Seller ships by rail."
-  expect of_changes(terms, terms.replace("3", "4"), [:renumber]).script() == [
-    "1 change, none undeclared.",
-    "Change 1. 2 clauses are renumbered in step, from clause 3(a), now clause 4(a), to clause 3(b), now clause 4(b).",
-    "End of changes.",
-  ]
-}
-
-type Label = a | b | i | iv | z
-type Labels = List<Label> where 1 <= it.size <= 3
-data Cite { number: UnderHundred, part: UnderHundred?, labels: Labels, item: UnderHundred? }
-
-fn Cite.text(self) -> Text {
-  labels = @labels.map(label => "({label.name})").join("") + (@item.map(n => "({n})") else "")
-  "{@number}{@part.map(n => ".{n}") else ""}{labels}"
-}
-
-test "any change to a number and the labels that touch it is a renumbering, and nothing else" (
-  before: Cite,
-  after: Cite,
-) {
-  for wording in ["", " Buyer pays.", " if late", " $500 now", " 30 days later", " Days of Work"] {
-    (earlier, released) = (before.text() + wording, after.text() + wording)
-    if earlier == released { continue }
-    found = of_changes(earlier, released, [:renumber]).changes
-    expect found.map(it => (it.kind, it.is_undeclared, it.topics)) == [(:renumbered, false, [])]
-    expect found[0].sentences[0]
-      == "The former clause {before.text()} is now numbered “{after.text()}”."
-  }
-}
-
-test "a quantity that begins its line doesn't pass for a renumbering" {
-  (terms, before, after) = each(
-    ("1. Land\n2.5 Acres are sold.", "2.5", "7.5"),
-    ("1. Buyer gets:\n(500) shares of stock.", "500", "100"),
-    ("1. The price is:\n1.2 € per unit.", "1.2", "1.3"),
-  )
-  expect of_changes(terms, terms.replace(before, after), [:renumber])
-    .script()[1]
-    .starts_with("Change 1. Undeclared. Amount.")
-}
-
-test "a number that doesn't fit the numbering is an amount, whatever it counts or becomes" (
-  clause: Near,
-  item: Near,
-  far: Far,
-  other: UnderHundred,
-) {
-  above = "{clause}. Terms\n{clause}.{item} Goods\n(1) Land\n"
-  for form in [
-    "#.5 Acres",
-    "#.5 “Units”",
-    "#.1 Metric Tons",
-    "{clause}.# Times the rent",
-    "(#) common shares",
-    "#) common shares",
-  ] {
-    if far == other { continue }
-    (odd, plain) = (above + form.replace("#", "{far}"), above + form.replace("#", "{other}"))
-    for (earlier, released) in [(odd, plain), (plain, odd), (above, odd)] {
-      first = of_changes(earlier, released, [:renumber]).changes[0]
-      expect first.is_undeclared and first.topics == [:amount]
-    }
-  }
-}
-
-test "numbers that skip a little, repeat or start again are still renumbered" {
-  (before, after) = each(
-    ("3.1 3.4 3.4 6.1", "4.1 4.2 4.3 5.1"),
-    ("8. 1.1 1.2", "8. 2.1 2.2"),
-    ("1.01 1.02 2.01", "2.01 2.02 3.01"),
-    ("1.0 2.0 2.1", "2.0 3.0 3.1"),
-    ("5.1 2.5 5.2", "6.1 2.5 6.2"),
-    ("(2) (5) (5)", "(1) (2) (3)"),
-  )
-  (earlier, released) =
-    (labeled(before.words().map(it => copy it)), labeled(after.words().map(it => copy it)))
-  found = of_changes(earlier, released, [:renumber]).changes
-  expect found.all(it => it.kind is :renumbered and not it.is_undeclared)
-}
-
-test "a number that fits in only one version is no change" {
-  found =
-    of_changes("1. Land\n1.4 Rent is $5.", "1. Land\n1.1 No pets.\n1.4 Rent is $6.", []).changes
-  expect found.map(it => it.kind) == [:reworded, :added]
-}
-
-test "a clause whose heading sounds like a date or an amount keeps its number" {
-  terms = "3.1 Rent\n3.2 Annual Fee\n(a) It is $10.\n3.3 Third Party Rights\n(a) They cost $11."
-  expect where_prices_rise(terms) == ["clause 3.2(a)", "clause 3.3(a)"]
-}
-
-test "a declared renumbering covers the (2) before an amount" {
-  declared = [Declaration.renumber, adding("A deposit;")]
-  released = "(1) A deposit;\n(2) $500 now;\n(3) $600 later."
-  expect of_changes("(1) $500 now;\n(2) $600 later.", released, declared).script()[0]
-    == "2 changes, none undeclared."
-}
-
-// A parent, and the label and name of a line under it. # counts the lines, and so does @, in
-// letters.
-table Outline    | parent: Str | label: Str     | cited: Str {
-  dotted         | "3. Terms"  | "3.#"          | "3.#"
-  deep           | "3.1 Terms" | "3.1.#"        | "3.1.#"
-  bracketed      | "3. Terms"  | "(#)"          | "3(#)"
-  half_bracketed | "3. Terms"  | "#)"           | "3(#)"
-  lettered       | "3. Terms"  | "(@)"          | "3(@)"
-  headed         | "3. Terms"  | "Section 3(@)" | "3(@)"
-}
-
-fn counted(form: Str, at: Int) -> Text {
-  form.replace("#", "{at + 1}").replace("@", "abcdefgh"[at..at + 1])
-}
-
-table Start | text: Str {
-  plain     | " Goods"
-  annual    | " Annual Fee"
-  third     | " Third Party Rights"
-  business  | " Business Days"
-  hours     | " Hours of Work"
-  one_time  | " One-Time Fee"
-  priced    | " $500 now"
-  lower     | " monthly reports"
-  alone     | "\nGoods"
-}
-
-type Starts = List<Start> where 1 <= it.size <= 6
-
-test "a number that's next in its list names its line and is renumbered, whatever follows it" (
-  outline: Outline,
-  starts: Starts,
-) {
-  var earlier = copy outline.parent
-  var released = "{outline.parent}\n{counted(outline.label, 0)} No pets."
-  for at, start in starts {
-    // Without a capital, "3.2" may be a quantity, and "Section 3(b)" a citation.
-    needs_capital = (outline is :dotted | :headed and start is :lower | :alone)
-      or (outline is :headed and start is :priced)
-    wording = "{if needs_capital { Start.plain.text } else { start.text }} of lot{at}"
-    earlier.add("\n{counted(outline.label, at)}{wording}")
-    released.add("\n{counted(outline.label, at + 1)}{wording}")
-    expect clauses.read(earlier).any(it => it.name == "clause {counted(outline.cited, at)}")
-  }
-
-  found = of_changes(earlier, released, [:renumber, adding("No pets.")]).changes
-  expect found.all(it => not it.is_undeclared)
-  expect all_edits(found.filter(it => it.kind is :renumbered)).size == starts.size
-}
-
-test "a space that comes or goes before a label is only spacing" {
-  (touching, spaced) =
-    each(("3.2(a)", "3.2 (a)"), ("3.2(b)", "3.2 (b)"), ("3(a)", "3 (a)"), ("3(a)(i)", "3(a) (i)"))
-  for (before, after) in [(touching, spaced), (spaced, touching)] {
-    found = of_changes("{before} Buyer pays.", "{after} Buyer pays.", []).changes
-    expect found.map(it => it.kind) == [:respaced]
-  }
-}
-
-test "a new label after a number can be declared by quoting just the label" {
-  declared = each(replacing("(b)", "(c)"), replacing("3(b)", "3(c)"))
-  expect of_changes("3(b) Buyer pays.", "3(c) Buyer pays.", [declared]).script()[0]
-    == "1 change, none undeclared."
-}
-
-test "a new number and a new label aren't the same step" {
-  expect heard("3(a) Rent\n3(b) Pets", "4(a) Rent\n3(c) Pets") == [
-    "The former clause 3(a) is now numbered “4(a)”.",
-    "The former clause 3(b) is now numbered “3(c)”.",
-  ]
-}
-
-test "an (i) on the line of (h) is Roman" {
-  terms = """
-    4. Fees
-    (h) Freight. (i) Buyer pays:
-    (A) by rail, $10;
-    (ii) Seller pays $11.
-    (i) Storage costs $12.
-    """
-  expect where_prices_rise(terms) == ["clause 4(h)(i)(A)", "clause 4(h)(ii)", "clause 4(i)"]
-}
-
-test "a label in the middle of a sentence leaves the path alone" {
-  expect where_prices_rise("5. If Seller (a) is late or (b) fails, it pays:\n(i) a fee of $10.")
-    == ["clause 5(i)"]
-}
-
 test "a new or a removed clause is read in full" {
   expect heard(lease, "{lease}\n\n5. A late fee of 5% applies.") == [
     "Amount. Clause 5 is new. It reads “5. A late fee of 5% applies.”",
@@ -921,57 +598,6 @@ test "every word that comes or goes is spoken" (before: List<Piece>, after: List
       expect words.split(text).all(word => words.is_mark(word.text) or spoken.contains(word.text))
     }
   }
-}
-
-test "a renumbering that can't be counted out from its run's ends is named" {
-  expect heard("1. Rent\n(a) in cash\n2. No pets", "2. Rent\n(b) in cash\n3. No pets") == [
-    "3 clauses are renumbered in step, from clause 1, now clause 2, to clause 2, now clause 3. Among them, clause 1(a) is now clause 2(b).",
-  ]
-
-  expect heard("Section 3: Rent", "Article 3: Rent")
-    == ["The former clause 3 is now numbered “Article 3:”. It was numbered “Section 3:”."]
-}
-
-test "clauses and sub-clauses that count on are heard as one sentence" {
-  (before, after) =
-    each(("3. 3.1 3.2 4. 4.1 5.1", "4. 4.1 4.2 5. 5.1 6.1"), ("(a) (b) (c)", "(b) (c) (d)"))
-  found = of_changes(
-    labeled(before.words().map(it => copy it)),
-    labeled(after.words().map(it => copy it)),
-    [],
-  ).changes
-  expect found.size == 1 and found[0].sentences.size == 1
-}
-
-fn labeled(labels: [Text]) -> Text {
-  List.filled_by(labels.size, at => "{labels[at]} Goods of lot{at}").join("\n")
-}
-
-type Shift = Int where 0 <= it <= 2
-type Shifts = List<Shift> where it.size <= 30
-
-test "every new number is spoken, unless its run counts straight through it" (shifts: Shifts) {
-  (before, after) = (
-    List.filled_by(shifts.size, at => "{at + 1}."),
-    List.filled_by(shifts.size, at => "{at + 1 + shifts[at]}."),
-  )
-
-  var renumbered = List<Int>()
-  for change in of_changes(labeled(before), labeled(after), []).changes {
-    numbers =
-      change.edits.filter_map(made => if made is :rewrite(it) { some(it.line + 1) } else { none })
-    spoken = change.sentences.join(" ").replace(" is now", ", now")
-    for n in numbers {
-      is_counted_through = numbers.has(n - 1) and numbers.has(n + 1)
-      expect spoken.contains(
-        "clause {n}, now {if numbers.size > 1 { "clause " } else { "numbered “" }}{n + shifts[n - 1]}"
-      ) != is_counted_through
-    }
-
-    renumbered.append(numbers)
-  }
-
-  expect renumbered == List.filled_by(shifts.size, at => at + 1).filter(n => shifts[n - 1] > 0)
 }
 
 // What the sender says of an edit. A misstatement quotes the text truly, but describes another

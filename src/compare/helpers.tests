@@ -43,12 +43,6 @@ pub fn headlines(earlier: Str, released: Str, declared: [Declaration]) -> List<T
     .map(line => copy line.cut_text(" It now").0)
 }
 
-// Where each change is said to be, when $10, $11 and $12 become $20, $21 and $22.
-pub fn where_prices_rise(terms: Str) -> List<Text> {
-  heard(terms, terms.replace("$1", "$2"))
-    .map(line => copy line.cut(',').0.trim_prefix("Amount. In "))
-}
-
 // The wording that an edit takes out or puts in.
 pub fn text_in(made: Edit) -> Text {
   match made {
