@@ -1,7 +1,7 @@
 import ./account { of_changes }
 import ./declarations { Declaration }
 import ./distance
-import ./helpers { adding, headlines, replacing }
+import ./helpers { adding, headlines, moving, replacing }
 
 const rent = "Tenant pays the rent on the first day of each month."
 const pets = "No animals may be kept in the flat."
@@ -332,4 +332,11 @@ test "a clause that's declared as new isn't taken for a revision of its neighbor
   added = ["No smoking.", ", except for guide dogs"].map(text => adding(text))
   expect headlines("No pets.", "No pets, except for guide dogs.\nNo smoking.", added)[0]
     == "2 changes, none undeclared."
+}
+
+test "when two clauses change places, declaring either as the one that moved is enough" {
+  moved = moving(each("No pets", "Keys are"))
+  expect of_changes("No pets.\nKeys are returned.", "Keys are returned.\nNo pets.", [moved])
+      .script()[0]
+    == "1 change, none undeclared."
 }
