@@ -1,34 +1,17 @@
 // These tests run the real server on a simulated network, disk and clock.
-import json
 import tasks
 import server/access_test { Customer }
 import server/request_search
 import server/scenarios { Reply, TestClient, anonymous, as_user, day, kill, start, wait }
 import server/two_worlds
-
-fn with_server(scenario: fn()) { scenarios.run(main, scenario) }
-
-fn sign_up(name: Str) -> TestClient {
-  as_user(name).with_login(anonymous().post("/join", "name={name}&password={name}+password", :form))
+import ./scenes/steps {
+  add_comment, adding, after_offer, after_two_releases, all_but_the_negation, answer, draft_of,
+  expect_heard_as, heard, heard_of, in_lines, log_in, mark_read, moving, negotiate, numbers, offer,
+  open, preview, refusal, release, release_revision, removing, renumbering, replacing,
+  revised_offer, save_draft, second_heading, sign_up, texts_at, try_to_open,
 }
 
-fn log_in(name: Str) -> TestClient {
-  as_user(name)
-    .with_login(anonymous().post("/login", "name={name}&password={name}+password", :form))
-}
-
-fn try_to_open(opener: TestClient, other_side: Str) -> Reply {
-  title = "Lease of {opener.name}"
-  opener.post(
-    "/contracts",
-    json.object().put("title", title).put("other_side", other_side).finish(),
-  )
-}
-
-// Returns the new contract's path.
-fn open(opener: TestClient, other: TestClient) -> Text {
-  "/contracts/{try_to_open(opener, other.name).text_at("id")}"
-}
+pub fn with_server(scenario: fn()) { scenarios.run(main, scenario) }
 
 test "a contract is seen by its two sides alone, and survives a crash" with scenarios {
   with_server(() => {
@@ -41,14 +24,6 @@ test "a contract is seen by its two sides alone, and survives a crash" with scen
     expect cy.get(lease).status() == 404 and cy.get("/contracts").int_at("contracts.size") == 0
     expect try_to_open(ann, "ann").status() == 400 and try_to_open(ann, "nobody").status() == 400
   })
-}
-
-fn save_draft(side: TestClient, contract: Str, text: Str) -> Reply {
-  side.put("{contract}/draft", json.object().put("text", text).finish())
-}
-
-fn add_comment(side: TestClient, contract: Str, text: Str) -> Reply {
-  side.post("{contract}/comments", json.object().put("text", text).finish())
 }
 
 test "each side has its own draft and comments" with scenarios {
@@ -107,23 +82,11 @@ test "a side's own comments and draft don't show what the other has written or r
     _ = add_comment(bo, lease, "Or even $850.")
 
     // Bo guesses Ann's wording, in a declaration and then in a release.
-    expect release(bo, lease, "Rent is $750.", replacing("700", "850")).status() == 422
+    expect release(bo, lease, "Rent is $750.", [replacing("700", "850")]).status() == 422
     expect bo.post("{lease}/draft/preview", "\{\}").status() == 200
-    expect release(bo, lease, "Rent is $850.", replacing("700", "850")).status() == 201
+    expect release(bo, lease, "Rent is $850.", [replacing("700", "850")]).status() == 201
     worlds.also_get(["{lease}/comments?limit=1", "{lease}/comments?limit=2"])
   })
-}
-
-fn release_revision(side: TestClient, contract: Str, revision: Int, declared: Str = "[]") -> Reply {
-  side.post("{contract}/versions", "\{\"revision\":{revision},\"declared\":{declared}\}")
-}
-
-fn release(side: TestClient, contract: Str, text: Str, declared: Str = "[]") -> Reply {
-  release_revision(side, contract, save_draft(side, contract, text).int_at("revision"), declared)
-}
-
-fn mark_read(side: TestClient, contract: Str, version: Int) -> Reply {
-  side.put("{contract}/last-read", json.object().put("version", version).finish())
 }
 
 test "a release has the wording that its author approved, and no later one" with scenarios {
@@ -235,10 +198,6 @@ test "a side that leaves can't take back what it released" with scenarios {
   })
 }
 
-fn heard(side: TestClient, contract: Str, query: Str = "") -> List<Text> {
-  side.get("{contract}/changes/spoken{query}").body.lines().map(line => copy line)
-}
-
 test "the changes are counted from the version that the recipient last read" with scenarios {
   with_server(() => {
     (ann, bo) = (sign_up("ann"), sign_up("bo"))
@@ -267,21 +226,17 @@ test "the changes are counted from the version that the recipient last read" wit
   })
 }
 
-fn replacing(before: Str, after: Str) -> Text {
-  "[{json.object().put("type", "replace").put("before", before).put("after", after).finish()}]"
-}
-
 test "what was declared in each unread release counts, and nothing older does" with scenarios {
   with_server(() => {
     (ann, bo) = (sign_up("ann"), sign_up("bo"))
     lease = open(ann, bo)
     _ = release(ann, lease, "Rent is $900.")
-    _ = release(ann, lease, "Rent is $925.", replacing("$900", "$925"))
-    _ = release(ann, lease, "Rent is $950.", replacing("$925", "$950"))
+    _ = release(ann, lease, "Rent is $925.", [replacing("$900", "$925")])
+    _ = release(ann, lease, "Rent is $950.", [replacing("$925", "$950")])
     _ = mark_read(bo, lease, 1)
     expect heard(bo, lease)[1] == "1 change, none undeclared."
 
-    _ = release(ann, lease, "Rent is $925.", replacing("$950", "$925"))
+    _ = release(ann, lease, "Rent is $925.", [replacing("$950", "$925")])
     _ = mark_read(bo, lease, 4)
     _ = release(ann, lease, "Rent is $950.")
     expect heard(bo, lease)[1] == "1 change, 1 undeclared."
@@ -295,8 +250,8 @@ test "a rise that was declared and taken back is undeclared when it's slipped in
     lease = open(ann, bo)
     _ = release(ann, lease, "Rent is $900.")
     _ = mark_read(bo, lease, 1)
-    _ = release(ann, lease, "Rent is $950.", replacing("$900", "$950"))
-    _ = release(ann, lease, "Rent is $900.", replacing("$950", "$900"))
+    _ = release(ann, lease, "Rent is $950.", [replacing("$900", "$950")])
+    _ = release(ann, lease, "Rent is $900.", [replacing("$950", "$900")])
     _ = release(ann, lease, "Rent is $950.")
     expect heard(bo, lease)[1] == "1 change, 1 undeclared."
   })
@@ -308,28 +263,33 @@ test "a declaration in one unread release doesn't cover a silent edit in the nex
     sale = open(ann, bo)
     _ = release(ann, sale, "Seller is liable.\nGoods are not red.")
     _ = mark_read(bo, sale, 1)
-    _ = release(
-      ann,
-      sale,
-      "Seller is liable.\nGoods are  not red.",
-      `[{"type":"add","text":"not"}]`,
-    )
+    _ = release(ann, sale, "Seller is liable.\nGoods are  not red.", [adding("not")])
     _ = release(ann, sale, "Seller is not liable.\nGoods are not red.")
     expect heard(bo, sale)[1] == "1 change, 1 undeclared."
   })
 }
 
-// Each kind of edit, and its declaration. # is a number that keeps its clauses apart from others.
-table Slip     | before: Str     | after: Str      | declared: Str {
-  replaced     | "a# b# old# c#" | "a# b# new# c#" | `"replace","before":"old#","after":"new#"`
-  inserted     | "a# b# c#"      | "a# b# new# c#" | `"add","text":"new#"`
-  deleted      | "a# b# old# c#" | "a# b# c#"      | `"remove","text":"old#"`
-  added        | "a# b#"         | "a# b#\nnew#"   | `"add","text":"new#"`
-  removed      | "a# b#\nold#"   | "a# b#"         | `"remove","text":"old#"`
-  moved        | "old#\na#\nb#"  | "a#\nb#\nold#"  | `"move","text":"old#"`
-  swapped_down | "old#\na#"      | "a#\nold#"      | `"move","text":"old#"`
-  swapped_up   | "a#\nold#"      | "old#\na#"      | `"move","text":"old#"`
-  renumbered   | "1#. a# b#"     | "2#0. a# b#"    | `"replace","before":"1#.","after":"2#0."`
+// Each kind of edit. # is a number that keeps its clauses apart from others.
+table Slip     | before: Str     | after: Str {
+  replaced     | "a# b# old# c#" | "a# b# new# c#"
+  inserted     | "a# b# c#"      | "a# b# new# c#"
+  deleted      | "a# b# old# c#" | "a# b# c#"
+  added        | "a# b#"         | "a# b#\nnew#"
+  removed      | "a# b#\nold#"   | "a# b#"
+  moved        | "old#\na#\nb#"  | "a#\nb#\nold#"
+  swapped_down | "old#\na#"      | "a#\nold#"
+  swapped_up   | "a#\nold#"      | "old#\na#"
+  renumbered   | "1#. a# b#"     | "2#0. a# b#"
+}
+
+fn Slip.declaration(self, n: Int) -> Text {
+  match self {
+    :replaced => replacing("old{n}", "new{n}")
+    :inserted | :added => adding("new{n}")
+    :deleted | :removed => removing("old{n}")
+    :moved | :swapped_down | :swapped_up => moving("old{n}")
+    :renumbered => replacing("1{n}.", "2{n}0.")
+  }
 }
 
 type Turn = Int where 0 <= it < 3
@@ -356,11 +316,10 @@ test "an edit of any kind is undeclared just when its own release didn't declare
     for turn in 0..3 {
       var declared = List<Text>()
       for at, deed in deeds {
-        entry = "\{\"type\":{deed.slip.declared}\}".replace("#", "{at}")
-        if deed.declared_in == turn { declared.push(entry) }
+        if deed.declared_in == turn { declared.push(deed.slip.declaration(at)) }
       }
 
-      expect release(ann, sale, text_after(deeds, turn), "[{declared.join(",")}]").status() == 201
+      expect release(ann, sale, text_after(deeds, turn), declared).status() == 201
     }
 
     // The one other change is the spacing, which makes each release differ.
@@ -376,15 +335,11 @@ test "a declaration can't give away wording that wasn't released" with scenarios
     (ann, bo) = (sign_up("ann"), sign_up("bo"))
     lease = open(ann, bo)
     _ = release(ann, lease, "Rent is $900.")
-    for stale in [
-      replacing("900", "910"),
-      replacing("910", "950"),
-      `[{"type":"add","text":"95"}]`,
-    ] {
-      expect release(ann, lease, "Rent is $950.", stale).text_at("error") == "misquoted"
+    for stale in [replacing("900", "910"), replacing("910", "950"), adding("95")] {
+      expect release(ann, lease, "Rent is $950.", [stale]).text_at("error") == "misquoted"
     }
 
-    expect release(ann, lease, "Rent is $950.", `[{"type":"add","text":" "}]`).status() == 400
+    expect release(ann, lease, "Rent is $950.", [adding(" ")]).status() == 400
     expect bo.get(lease).int_at("latest") == 1
   })
 }
@@ -395,50 +350,10 @@ test "a side can hear its draft before it releases it" with scenarios {
     lease = open(ann, bo)
     _ = release(ann, lease, "Rent is $900.")
     _ = save_draft(ann, lease, "Rent is $950.")
-    body = "\{\"declared\":{replacing("900", "950")}\}"
-    expect ann.post("{lease}/draft/preview", body).text_at("script.0")
-      == "1 change, none undeclared."
-    expect bo.post("{lease}/draft/preview", body).status() == 404
+    declared = [replacing("900", "950")]
+    expect preview(ann, lease, declared).text_at("script.0") == "1 change, none undeclared."
+    expect preview(bo, lease, declared).status() == 404
   })
-}
-
-fn preview(side: TestClient, contract: Str) -> Reply {
-  side.post("{contract}/draft/preview", `{"declared":[]}`)
-}
-
-// The texts of the cases for answers. A slash stands for a line break.
-const offer = "1. Buyer pays Seller $900. / 2. Seller is liable for delay. / 3. Notices go by mail."
-
-const revised_offer =
-  "1. Buyer pays Vendor $950. / 2. Vendor is not liable for delay. / 3. Notices go by email."
-
-const all_but_the_negation = """
-  [\{"type":"replace","before":"Seller","after":"Vendor","everywhere":true\},
-   \{"type":"replace","before":"$900","after":"$950"\},
-   \{"type":"replace","before":"mail","after":"email"\}]
-  """
-
-fn in_lines(text: Str) -> Text { text.replace(" / ", "\n") }
-
-// Ann releases the first text, Bo reads it, and Ann releases the second.
-fn negotiate(ann: TestClient, bo: TestClient, first: Str, second: Str, declared: Str) -> Text {
-  sale = open(ann, bo)
-  expect release(ann, sale, in_lines(first)).status() == 201
-  _ = mark_read(bo, sale, 1)
-  expect release(ann, sale, in_lines(second), declared).status() == 201
-  sale
-}
-
-fn texts_at(reply: Reply, field: Str) -> List<Text> {
-  json.decode<List<Text>>(reply.json_at(field))
-}
-
-// Bo releases what he previewed, and after the heading Ann hears its script.
-fn expect_heard_as(previewed: Reply, ann: TestClient, bo: TestClient, sale: Str) {
-  _ = mark_read(bo, sale, 2)
-  released = release_revision(bo, sale, previewed.int_at("revision"), previewed.json_at("declared"))
-  expect released.status() == 201
-  expect heard(ann, sale)[1..] == texts_at(previewed, "script")
 }
 
 test "a preview that leaves out the declarations has them written, ready to release"
@@ -474,38 +389,6 @@ test "nothing is declared for a first version" with scenarios {
     expect written.json_at("declared") == "[]"
     expect written.text_at("script.0").starts_with("The whole text is new to you.")
   })
-}
-
-// `more` is the rest of the body's fields, each after a comma.
-fn answer(side: TestClient, contract: Str, reject: Str, more: Str = "", to: Int = 2) -> Reply {
-  side.post("{contract}/draft/answer", "\{\"from\":1,\"to\":{to},\"reject\":{reject}{more}\}")
-}
-
-fn numbers(changes: [Int]) -> Text {
-  "[{changes.map(it => json.object().put("change", it).finish()).join(",")}]"
-}
-
-fn draft_of(side: TestClient, contract: Str) -> Text {
-  side.get("{contract}/draft").text_at("text").replace("\n", " / ")
-}
-
-fn refusal(reply: Reply) -> Text { "{reply.status()} {reply.text_at("error")}" }
-
-// Runs a scene with Ann, Bo and a contract in which she has released both texts.
-fn after_two_releases(
-  first: Str,
-  second: Str,
-  declared: Str,
-  scene: fn(TestClient, TestClient, Text),
-) {
-  with_server(() => {
-    (ann, bo) = (sign_up("ann"), sign_up("bo"))
-    scene(ann, bo, negotiate(ann, bo, first, second, declared))
-  })
-}
-
-fn after_offer(scene: fn(TestClient, TestClient, Text)) {
-  after_two_releases(offer, revised_offer, all_but_the_negation, scene)
 }
 
 test "an answer undoes what's rejected, and is heard as it was previewed" with scenarios {
@@ -544,7 +427,7 @@ test "rejecting nothing gives the later text, and rejecting everything the earli
 
 test "a repeated change can be rejected in one clause" with scenarios {
   first = "1. Buyer pays in 30 days. / 2. Seller cures in 30 days."
-  after_two_releases(first, first.replace("30", "45"), "[]", (_, bo, sale) => {
+  after_two_releases(first, first.replace("30", "45"), [], (_, bo, sale) => {
     expect refusal(answer(bo, sale, `[{"change":1,"in":"clause 3"}]`)) == "422 no_such_change"
     expect answer(bo, sale, `[{"change":1,"in":"clause 2"}]`).status() == 200
     expect draft_of(bo, sale) == "1. Buyer pays in 45 days. / 2. Seller cures in 30 days."
@@ -553,7 +436,7 @@ test "a repeated change can be rejected in one clause" with scenarios {
 
 test "a clause that comes back isn't renumbered, and the answer warns of its name" with scenarios {
   first = "1. Seller ships the goods. / 2. Seller insures the cargo. / 3. Ohio law applies."
-  declared = `[{"type":"remove","text":"2. Seller insures the cargo."},{"type":"renumber"}]`
+  declared = [removing("2. Seller insures the cargo."), renumbering()]
   after_two_releases(
     first,
     "1. Seller ships the goods. / 2. Ohio law applies.",
@@ -570,10 +453,7 @@ test "a clause that comes back isn't renumbered, and the answer warns of its nam
 
 test "a clause that moves back goes before a new one that's kept" with scenarios {
   middle = "Seller ships by rail. / Title passes on delivery. / Ohio law applies."
-  declared = """
-    [\{"type":"add","text":"Time is of the essence."\}, \{"type":"move","text":"Buyer pays"\},
-     \{"type":"replace","before":"$5","after":"$6"\}]
-    """
+  declared = [adding("Time is of the essence."), moving("Buyer pays"), replacing("$5", "$6")]
   second = "Time is of the essence. / {middle} / Buyer pays $6 for each crate."
   after_two_releases(
     "Buyer pays $5 for each crate. / {middle}",
@@ -615,10 +495,7 @@ test "a renaming of 900 places is rejected, and declared, beside a new clause th
     with scenarios {
   first = List.filled_by(900, at => "{at + 1}. The Net Price of lot {at + 1} is fixed.").join(" / ")
   audit = "901. Buyer may audit the Total Fee."
-  declared = """
-    [\{"type":"replace","before":"Net Price","after":"Total Fee","everywhere":true\},
-     \{"type":"add","text":"{audit}"\}]
-    """
+  declared = [replacing("Net Price", "Total Fee", everywhere: true), adding(audit)]
   second = "{first.replace("Net Price", "Total Fee")} / {audit}"
   after_two_releases(first, second, declared, (ann, bo, sale) => {
     reply = answer(bo, sale, numbers([1]))
@@ -632,7 +509,7 @@ test "a renaming of 900 places is rejected, and declared, beside a new clause th
 test "an answer goes by the numbers in the account of several releases" with scenarios {
   after_offer((ann, bo, sale) => {
     third = revised_offer.replace("950", "990")
-    _ = release(ann, sale, in_lines(third), replacing("$950", "$990"))
+    _ = release(ann, sale, in_lines(third), [replacing("$950", "$990")])
     expect bo.get("{sale}/changes")
       .text_at("script.3")
       .starts_with("Change 2. Amount. In clause 1, “900”")
@@ -646,7 +523,7 @@ test "an answer that's over a text's limits is refused" with scenarios {
     ("Terms / {"a".repeat(250_000)} / Law / End", "Terms / Law / End / {"b".repeat(250_000)}"),
     ("Terms / Rent is due. / Law / End", "Terms / Law / End{"\n".repeat(19_997)}"),
   )
-  after_two_releases(first, second, "[]", (_, bo, sale) => {
+  after_two_releases(first, second, [], (_, bo, sale) => {
     removal = if bo.get("{sale}/changes").text_at("changes.0.kind") == "removed" { 1 } else { 2 }
     expect refusal(answer(bo, sale, numbers([removal]))) == "422 too_large"
     expect refusal(answer(bo, sale, numbers([removal, 3]))) == "422 no_such_change"
@@ -656,7 +533,7 @@ test "an answer that's over a text's limits is refused" with scenarios {
 
 // The comparison reads a control character as a word of its own, so it can be heard as a change.
 test "an answer whose two halves make a disguised word is refused" with scenarios {
-  declared = replacing("5", "Net")
+  declared = [replacing("5", "Net")]
   after_two_releases("Pay 5\u{1}Price", "Pay Net\u{1}6", declared, (_, bo, sale) => {
     expect refusal(answer(bo, sale, numbers([1]))) == "422 disguised"
     expect bo.get("{sale}/draft").status() == 404
@@ -715,7 +592,7 @@ test "the other side can't tell that there's an answer" with scenarios {
   set_time_limit(3m)
   two_worlds.run(with_server, worlds => {
     (ann, bo) = (sign_up("ann"), sign_up("bo"))
-    lease = negotiate(ann, bo, "Rent is $900.", "Rent is $950.", "[]")
+    lease = negotiate(ann, bo, "Rent is $900.", "Rent is $950.", [])
     _ = preview(ann, lease)
     _ = worlds.secretly(owner: bo, outsiders: [ann], () => answer(bo, lease, numbers([1])))
     expect answer(ann, lease, numbers([1])).status() == 200
@@ -726,14 +603,9 @@ const payment_terms = "1. Payment. / (a) Buyer pays $900 on delivery. / (b) Buye
 
 fn after_new_payment_terms(scene: fn(TestClient, TestClient, Text)) {
   revised = payment_terms.replace("900", "950").replace("may", "may not").replace("mail", "email")
-  declared = """
-    [\{"type":"replace","before":"$900","after":"$950"\},
-     \{"type":"replace","before":"mail","after":"email"\}]
-    """
+  declared = [replacing("$900", "$950"), replacing("mail", "email")]
   after_two_releases(payment_terms, revised, declared, scene)
 }
-
-const second_heading = "Version 2, compared with version 1."
 
 test "one clause's changes are heard, and the others are counted" with scenarios {
   after_new_payment_terms((_, bo, sale) => {
@@ -771,11 +643,7 @@ test "one clause's changes are heard, and the others are counted" with scenarios
 test "a clause has its paragraphs and dotted sub-clauses, but not a longer number" with scenarios {
   first = "1. Delivery. / Seller ships by rail. / 1.1 Buyer unloads at its dock. / 10. Notices go by mail."
   second = first.replace("rail", "road").replace("dock", "depot").replace("mail", "email")
-  declared = """
-    [\{"type":"replace","before":"rail","after":"road"\},
-     \{"type":"replace","before":"dock","after":"depot"\},
-     \{"type":"replace","before":"mail","after":"email"\}]
-    """
+  declared = [replacing("rail", "road"), replacing("dock", "depot"), replacing("mail", "email")]
   after_two_releases(first, second, declared, (_, bo, sale) => {
     expect heard(bo, sale, "?clause=1")[1..] == [
       "2 changes in clause 1, none undeclared.",
@@ -790,10 +658,7 @@ test "a clause has its paragraphs and dotted sub-clauses, but not a longer numbe
 test "a change that also touches other clauses is read whole" with scenarios {
   first = "1. Seller ships the goods. / 2. Seller insures the cargo. / 3. Notices go by mail."
   second = first.replace("Seller", "Vendor").replace("mail", "email")
-  declared = """
-    [\{"type":"replace","before":"Seller","after":"Vendor","everywhere":true\},
-     \{"type":"replace","before":"mail","after":"email"\}]
-    """
+  declared = [replacing("Seller", "Vendor", everywhere: true), replacing("mail", "email")]
   after_two_releases(first, second, declared, (_, bo, sale) => {
     expect heard(bo, sale, "?clause=2")[1..] == [
       "1 change in clause 2, none undeclared.",
@@ -808,7 +673,7 @@ test "a renumbered clause is heard with what it lost under its old number" with 
   after_two_releases(
     "1. Seller ships the goods. / 2. Liability is as follows. / (a) Seller covers direct loss. / (b) Lost profit is recoverable too.",
     "1. Seller ships the goods. / 2. Buyer may inspect on arrival. / 3. Liability is as follows. / (a) Seller covers direct loss.",
-    `[{"type":"add","text":"2. Buyer may inspect on arrival."}]`,
+    [adding("2. Buyer may inspect on arrival.")],
     (_, bo, sale) => {
       expect heard(bo, sale, "?clause=3") == [
         second_heading,
@@ -826,7 +691,7 @@ test "a clause that was removed can be asked for" with scenarios {
   after_two_releases(
     "1. Seller ships the goods. / 2. Seller insures the cargo.",
     "1. Seller ships the goods.",
-    `[{"type":"remove","text":"2. Seller insures the cargo."}]`,
+    [removing("2. Seller insures the cargo.")],
     (_, bo, sale) => {
       expect heard(bo, sale, "?clause=2") == [
         second_heading,
@@ -848,7 +713,7 @@ test "an answer undoes the change that was heard by that number in one clause" w
 
 test "spacing is counted as elsewhere, and the remarks come last" with scenarios {
   first = "1. Rent is due. / 2. No pets."
-  declared = `[{"type":"remove","text":"pets"}]`
+  declared = [removing("pets")]
   after_two_releases(first, first.replace("is ", "is  "), declared, (_, bo, sale) => {
     expect heard(bo, sale, "?clause=1")[1..] == [
       "No changes in clause 1.",
@@ -904,13 +769,9 @@ const import_duty = "Pay all import duty."
 
 fn duties_with(line: Str, after: Str) -> Text { duties.replace(after, "{after} / {line}") }
 
-fn quoting(kind: Str, text: Str) -> Text {
-  "[{json.object().put("type", kind).put("text", text).finish()}]"
-}
-
 test "a line that's added openly is undeclared once it has moved silently" with scenarios {
   (sellers, buyers) = (duties_with(import_duty, "goods."), duties_with(import_duty, "them."))
-  after_two_releases(duties, sellers, quoting("add", import_duty), (ann, bo, sale) => {
+  after_two_releases(duties, sellers, [adding(import_duty)], (ann, bo, sale) => {
     _ = release(ann, sale, in_lines(buyers))
     expect heard(bo, sale)[1..] == [
       "1 change, 1 undeclared.",
@@ -925,17 +786,19 @@ test "a line that's added openly is undeclared once it has moved silently" with 
 
 test "a line that's added openly stays declared if it moves openly" with scenarios {
   (sellers, buyers) = (duties_with(import_duty, "goods."), duties_with(import_duty, "them."))
-  after_two_releases(duties, sellers, quoting("add", import_duty), (ann, bo, sale) => {
-    _ = release(ann, sale, in_lines(buyers), quoting("move", import_duty))
+  after_two_releases(duties, sellers, [adding(import_duty)], (ann, bo, sale) => {
+    _ = release(ann, sale, in_lines(buyers), [moving(import_duty)])
     expect heard(bo, sale)[1] == "1 change, none undeclared."
   })
 }
 
 test "a line that moved silently is undeclared after it's rewritten openly" with scenarios {
   (sellers, buyers) = (duties_with(import_duty, "goods."), duties_with(import_duty, "them."))
-  after_two_releases(sellers, buyers, "[]", (ann, bo, sale) => {
+  after_two_releases(sellers, buyers, [], (ann, bo, sale) => {
     charges = "Bear every customs charge."
-    _ = release(ann, sale, in_lines(duties_with(charges, "them.")), replacing(import_duty, charges))
+    _ = release(ann, sale, in_lines(duties_with(charges, "them.")), [
+      replacing(import_duty, charges),
+    ])
     expect heard(bo, sale)[1..] == [
       "2 changes, 2 undeclared.",
       "Change 1. Undeclared. Paragraph 3 of clause 2 is new. It reads “Bear every customs charge.”",
@@ -950,11 +813,10 @@ test "a line that moved silently is undeclared after it's rewritten openly" with
 
 // Clauses 1 and 2 have `after` for `before`, declared with `everywhere`. Clause 3 keeps `left`.
 fn after_renaming(before: Str, after: Str, left: Str, scene: fn(List<Text>)) {
-  declared = json.object().put("type", "replace").put("before", before).put("after", after)
   after_two_releases(
     "1. {before} ships. / 2. {before} insures. / 3. {left} pays.",
     "1. {after} ships. / 2. {after} insures. / 3. {left} pays.",
-    "[{declared.put("everywhere", true).finish()}]",
+    [replacing(before, after, everywhere: true)],
     (_, bo, sale) => scene(heard(bo, sale)),
   )
 }
@@ -982,17 +844,10 @@ test "a name with punctuation is replaced everywhere if it isn't left" with scen
   })
 }
 
-// The account of one clause, without its heading or its end.
-fn heard_of(side: TestClient, contract: Str, clause: Str) -> List<Text> {
-  script = heard(side, contract, "?clause={clause}")
-  expect script.first() == second_heading and script.last() == "End of changes."
-  script[1..script.size - 1]
-}
-
 test "a list that's numbered 1) and 2) stays in its clause" with scenarios {
   first = "1. Payment. / Buyer pays as follows: / 1) a deposit of $100; / 2) the balance of $900. / Late sums bear interest at 5%. / 2. Ohio law applies."
   second = first.replace("900", "950").replace("5%", "15%")
-  after_two_releases(first, second, "[]", (_, bo, sale) => {
+  after_two_releases(first, second, [], (_, bo, sale) => {
     expect heard_of(bo, sale, "2")
       == ["No changes in clause 2.", "Elsewhere, 2 changes, 2 undeclared."]
     expect heard_of(bo, sale, "1") == [
@@ -1005,7 +860,7 @@ test "a list that's numbered 1) and 2) stays in its clause" with scenarios {
 
 test "clauses can be numbered 1) and 2) if the first one is" with scenarios {
   first = "SALE / 1) Goods. / 1.1 Seller ships. / 2) Buyer pays $900."
-  after_two_releases(first, first.replace("900", "950"), "[]", (_, bo, sale) => {
+  after_two_releases(first, first.replace("900", "950"), [], (_, bo, sale) => {
     expect heard(bo, sale)[2].starts_with("Change 1. Undeclared. Amount. In clause 2, “900”")
   })
 }
@@ -1014,7 +869,7 @@ test "a heading with a dash has the lines under it" with scenarios {
   heading = each("Article 2 - Price", "ARTICLE 2—PRICE")
   first =
     "Article 1 - Goods / 1.1 Seller ships. / {heading} / Prices include tax. / 2.1 Buyer pays $900."
-  after_two_releases(first, first.replace("include", "exclude"), "[]", (_, bo, sale) => {
+  after_two_releases(first, first.replace("include", "exclude"), [], (_, bo, sale) => {
     expect heard_of(bo, sale, "1")
       == ["No changes in clause 1.", "Elsewhere, 1 change, 1 undeclared."]
     expect heard_of(bo, sale, "2") == [
@@ -1028,7 +883,7 @@ test "an article with a Roman number has the clauses under it, which keep their 
     with scenarios {
   first = "ARTICLE III / GOODS / 3.1 Seller ships by rail. / ARTICLE IV / LIABILITY / 4.1 Seller is liable for delay. / ARTICLE V / GENERAL / 5.1 Notices go by mail."
   second = first.replace("is liable", "is not liable").replace("mail", "email")
-  after_two_releases(first, second, replacing("mail", "email"), (_, bo, sale) => {
+  after_two_releases(first, second, [replacing("mail", "email")], (_, bo, sale) => {
     expect heard_of(bo, sale, "III")
       == ["No changes in clause III.", "Elsewhere, 2 changes, 1 undeclared."]
     for clause in ["IV", "4", "4.1"] {
@@ -1043,7 +898,7 @@ test "an article with a Roman number has the clauses under it, which keep their 
 
 test "a numbered clause can begin with a sum" with scenarios {
   first = "1. Goods. / 1.1 Seller ships. / 2. Price. / 2.1 Buyer pays on delivery. / 2.2 $500 is due on signing. / 2.3 Tax is extra."
-  after_two_releases(first, first.replace("500", "700"), "[]", (_, bo, sale) => {
+  after_two_releases(first, first.replace("500", "700"), [], (_, bo, sale) => {
     expect heard_of(bo, sale, "2.1")
       == ["No changes in clause 2.1.", "Elsewhere, 1 change, 1 undeclared."]
     [summary, change] = heard_of(bo, sale, "2.2")[..] else panic("there's one change")
@@ -1054,14 +909,14 @@ test "a numbered clause can begin with a sum" with scenarios {
 
 test "a numbered clause can be the thousandth" with scenarios {
   first = "998. Goods. / 999. Seller ships. / 1000. Buyer pays $900."
-  after_two_releases(first, first.replace("900", "950"), "[]", (_, bo, sale) => {
+  after_two_releases(first, first.replace("900", "950"), [], (_, bo, sale) => {
     expect heard(bo, sale)[2].starts_with("Change 1. Undeclared. Amount. In clause 1000, “900”")
   })
 }
 
 test "a numbered clause can be reserved, and those below it keep their numbers" with scenarios {
   first = "1. Goods. / 1.1 Seller ships. / 1.2 [Reserved] / 1.3 Third Party Claims. / (a) Seller pays up to $900."
-  after_two_releases(first, first.replace("900", "90"), "[]", (_, bo, sale) => {
+  after_two_releases(first, first.replace("900", "90"), [], (_, bo, sale) => {
     expect heard_of(bo, sale, "1.2")
       == ["No changes in clause 1.2.", "Elsewhere, 1 change, 1 undeclared."]
     expect heard_of(bo, sale, "1.3") == [
@@ -1117,7 +972,7 @@ table Glyph   | examples: Str {
 type Spelling = List<(Glyph, u8)> where it.size <= 6
 type Spellings = List<Spelling> where it.size <= 20
 
-// The ticket's two rules, tried on every stretch of the characters.
+// README.md's two rules on disguised words, tried on every stretch of the characters.
 fn has_disguise(glyphs: [Glyph]) -> Bool {
   for end in 0..glyphs.size {
     for start in 0..end {
@@ -1161,17 +1016,15 @@ fn set_up_customer(name: Str) -> Customer {
   lease = open(owner, partner)
   _ = release(partner, lease, "{name} pays $950.\n1. Title passes to {name}.")
   _ = mark_read(owner, lease, 1)
-  _ = release(
-    owner,
-    lease,
-    "{name} pays $900.\n1. Title passes to {name}.",
-    """
-      [\{"type":"replace","before":"950","after":"900","everywhere":true\}, \{"type":"renumber"\},
-       \{"type":"add","text":"900"\}, \{"type":"remove","text":"950"\}, \{"type":"move","text":"pays"\}]
-      """,
-  )
+  _ = release(owner, lease, "{name} pays $900.\n1. Title passes to {name}.", [
+    replacing("950", "900", everywhere: true),
+    renumbering(),
+    adding("900"),
+    removing("950"),
+    moving("pays"),
+  ])
   _ = save_draft(owner, lease, "{name} pays $925.")
-  _ = owner.post("{lease}/draft/preview", `{"declared":[]}`)
+  _ = preview(owner, lease)
   _ = answer(partner, lease, `[{"change":1,"in":"paragraph 1"},{"change":1}]`)
   for route in ["changes", "changes/spoken"] { _ = owner.get("{lease}/{route}?from=1&to=2") }
   expect owner.get("{lease}/changes/spoken?from=1&to=2&clause=1").status() == 200

@@ -21,7 +21,7 @@ fn post(side: web.Client, path: Url, body: Str) -> Preview {
   json.decode<Preview>(reply.body)
 }
 
-// Bo rejects all but the second change, and releases that. Returns how Ann's account of it begins.
+// Bo rejects all but the second change, and releases that. Returns the first line of its script.
 fn answer(ann: web.Client, bo: web.Client, earlier: Str, released: Str) -> Text {
   id = negotiate(ann, bo, earlier, released, [])
   heard = script_of(bo, id).count(line => line.starts_with("Change "))
@@ -42,8 +42,8 @@ fn answer(ann: web.Client, bo: web.Client, earlier: Str, released: Str) -> Text 
   reply.script[0]
 }
 
-fn expect_start(said: Str, expected: Str) {
-  if said != expected { panic("the account begins with {said}") }
+fn expect_first_line(said: Str, expected: Str) {
+  if said != expected { panic("the first line is {said}") }
 }
 
 fn lots(line: Str) -> Text {
@@ -56,27 +56,27 @@ fn main() {
 
   // One declaration covers every line.
   longest = lots("Seller ships lot #.")
-  expect_start(
+  expect_first_line(
     answer(ann, bo, longest, longest.replace("Seller", "Vendor")),
     "1 change, none undeclared.",
   )
-  expect_start(
+  expect_first_line(
     answer(ann, bo, lots("Lot # is due."), lots("Lot # is not due.")),
     "1 change, none undeclared.",
   )
 
   // One line has the most places, of which every other one is kept.
-  expect_start(
+  expect_first_line(
     answer(ann, bo, "a,,c,,".repeat(83_000), "b,,d,,".repeat(83_000)),
     "1 change, none undeclared.",
   )
 
   // There are more moves, or more rewordings, than a release can declare.
-  expect_start(
+  expect_first_line(
     answer(ann, bo, longest, longest.lines().reversed().join("\n")),
     "19,998 changes, 19,498 undeclared.",
   )
-  expect_start(
+  expect_first_line(
     answer(ann, bo, lots("k# is at m#"), lots("k# is at n#")),
     "19,999 changes, 19,499 undeclared.",
   )
