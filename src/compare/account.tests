@@ -1,5 +1,5 @@
 // An account as a whole: its order, its sentences, and that its edits make the released text.
-import ./helpers { adding, heard, lease, removing, replacing, text_in }
+import ./helpers { adding, heard, lease, moving, removing, replacing, text_in }
 import ./words
 
 test "undeclared edits are heard first, then declared amounts, and then the rest" {
@@ -53,6 +53,27 @@ test "a moved clause is one change, and an edit inside it is another" {
     "The former clause 1 has moved, and now follows clause 3. It begins “Tenant shall pay $990 to”.",
     "3 clauses are renumbered in step, from clause 2, now clause 1, to clause 4, now clause 3.",
     "The former clause 1 is now numbered “4.”",
+  ]
+}
+
+test "a move isn't covered by declaring that another line moved" {
+  earlier = "Rent is due.\nNo pets.\nKeys are returned.\nOhio law applies."
+  released = "Keys are returned.\nRent is due.\nNo pets.\nOhio law applies."
+  expect of_changes(earlier, released, [moving("Ohio law")]).script() == [
+    "1 change, 1 undeclared.",
+    "Change 1. Undeclared. The former paragraph 3 has moved, and now comes first. It begins “Keys are returned.”",
+    "Declared, but not found: “Ohio law” moves.",
+    "End of changes.",
+  ]
+}
+
+test "a change of spacing names up to five clauses, or else four and a count" {
+  (count, ending) = each((5, "clause 5"), (6, "2 other clauses"))
+  terms = List.filled_by(count, at => "{at + 1}. Lot {at + 1} is sold.").join("\n")
+  expect of_changes(terms, terms.replace(" is", "  is"), []).script() == [
+    "1 change, none undeclared.",
+    "Change 1. The spacing has changed in clause 1, clause 2, clause 3, clause 4 and {ending}.",
+    "End of changes.",
   ]
 }
 

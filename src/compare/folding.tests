@@ -227,6 +227,23 @@ test "a repeated change to a date is read in each of its contexts, with the unde
     ]
 }
 
+test "a date that's replaced everywhere is read in context, unless it's in over three places" {
+  three = "1. Pay in 30 days.\n2. Cure in 30 days.\n3. Ship in 30 days."
+  four = "{three}\n4. Sign in 30 days."
+  declared = [replacing("30", "45", everywhere: true)]
+  expect of_changes(three, three.replace("30", "45"), declared).script() == [
+    "1 change, none undeclared.",
+    "Change 1. Date. “30” becomes “45” everywhere, 3 times. Clause 1 now reads “1. Pay in 45 days.” Clause 2 now reads “2. Cure in 45 days.” Clause 3 now reads “3. Ship in 45 days.”",
+    "End of changes.",
+  ]
+
+  expect of_changes(four, four.replace("30", "45"), declared).script() == [
+    "1 change, none undeclared.",
+    "Change 1. Date. “30” becomes “45” everywhere, 4 times.",
+    "End of changes.",
+  ]
+}
+
 test "old wording that's left in many places is counted and not listed" {
   rest = "\nSeller signs.".repeat(11)
   expect heard(sale + rest, sale.replace("Seller", "Vendor") + rest)[0]

@@ -275,3 +275,20 @@ test "every new number is spoken, unless its run counts straight through it" (sh
 
   expect renumbered == List.filled_by(shifts.size, at => at + 1).filter(n => shifts[n - 1] > 0)
 }
+
+test "a number that ends in 0 is named, since a listener wouldn't count through it" {
+  earlier = "1.0 Goods\n1.1 Seller ships.\n2.0 Price\n2.1 Buyer pays."
+  released = "2.0 Goods\n2.1 Seller ships.\n3.0 Price\n3.1 Buyer pays."
+  expect of_changes(earlier, released, [:renumber]).script() == [
+    "1 change, none undeclared.",
+    "Change 1. 4 clauses are renumbered in step, from clause 1.0, now clause 2.0, to clause 2.1, now clause 3.1. Among them, clause 1.1 is now clause 2.1 and clause 2.0 is now clause 3.0.",
+    "End of changes.",
+  ]
+
+  expect of_changes(earlier.replace(".0", "."), released.replace(".0", "."), [:renumber]).script()
+    == [
+      "1 change, none undeclared.",
+      "Change 1. 4 clauses are renumbered in step, from clause 1, now clause 2, to clause 2.1, now clause 3.1.",
+      "End of changes.",
+    ]
+}

@@ -34,3 +34,13 @@ test "a name with punctuation is replaced everywhere if it isn't left" with scen
       == "Change 1. “Acme Inc.” becomes “Beta LLC” everywhere, 2 times. That drops a period."
   })
 }
+
+test "punctuation that makes other words, as in L.L.C., doesn't stop it" with scenarios {
+  after_renaming("Acme LLC", "Beta Inc", "Acme L.L.C.", script => {
+    expect script[1..] == [
+      "1 change, none undeclared.",
+      "Change 1. “Acme LLC” becomes “Beta Inc” everywhere, 2 times.",
+      "End of changes.",
+    ]
+  })
+}

@@ -54,6 +54,26 @@ test "an article with a Roman number has the clauses under it, which keep their 
   })
 }
 
+test "an article has its list, and the last one goes on through a schedule" with scenarios {
+  first = "Article I / 1) Seller ships. / 2) Buyer pays $900. / Article II / 2.1 Ohio law applies. / SCHEDULE / The fee is $50."
+  after_two_releases(
+    first,
+    first.replace("$900", "$950").replace("$50", "$60"),
+    [],
+    (_, bo, sale) => {
+      price = "Change 1. Undeclared. Amount. In clause I(2), “900” becomes “950”. It now reads “Buyer pays $950.”"
+      fee = "Change 2. Undeclared. Amount. In paragraph 3 of clause 2.1, “50” becomes “60”. It now reads “fee is $60.”"
+      for (clause, change) in [("I", price), ("I(2)", price), ("II", fee), ("2", fee)] {
+        expect heard_of(bo, sale, clause) == [
+          "1 change in clause {clause}, 1 undeclared.",
+          change,
+          "Elsewhere, 1 change, 1 undeclared.",
+        ]
+      }
+    },
+  )
+}
+
 test "a numbered clause can begin with a sum" with scenarios {
   first = "1. Goods. / 1.1 Seller ships. / 2. Price. / 2.1 Buyer pays on delivery. / 2.2 $500 is due on signing. / 2.3 Tax is extra."
   after_two_releases(first, first.replace("500", "700"), [], (_, bo, sale) => {
