@@ -77,7 +77,8 @@ pub fn read(text: Str) -> List<Place> {
 fn numbers_down_to(innermost: Str) -> List<Str> {
   var found = List<Str>()
   for end in 1..=innermost.size {
-    if innermost.get(end) is none | some('.' | '(') { found.push(innermost[..end]) }
+    is_whole = not innermost[..end].has('(') or innermost[end - 1] == ')'
+    if is_whole and innermost.get(end) is none | some('.' | '(') { found.push(innermost[..end]) }
   }
 
   found

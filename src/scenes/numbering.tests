@@ -74,6 +74,20 @@ test "an article has its list, and the last one goes on through a schedule" with
   )
 }
 
+test "a bracketed label with a dot in it is one sub-clause" with scenarios {
+  first = "3. Terms / {each("(1.2)", "3(1.2)")} Buyer pays $900."
+  after_two_releases(first, first.replace("900", "950"), [], (_, bo, sale) => {
+    for clause in ["3", "3(1.2)"] {
+      expect heard_of(bo, sale, clause) == [
+        "1 change in clause {clause}, 1 undeclared.",
+        "Change 1. Undeclared. Amount. In clause 3(1.2), “900” becomes “950”. It now reads “Buyer pays $950.”",
+      ]
+    }
+
+    expect bo.get("{sale}/changes/spoken?clause=3(1").status() == 404
+  })
+}
+
 test "a numbered clause can begin with a sum" with scenarios {
   first = "1. Goods. / 1.1 Seller ships. / 2. Price. / 2.1 Buyer pays on delivery. / 2.2 $500 is due on signing. / 2.3 Tax is extra."
   after_two_releases(first, first.replace("500", "700"), [], (_, bo, sale) => {
