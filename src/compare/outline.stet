@@ -1,5 +1,6 @@
 // Says which clauses each line of a text is in. They go by the numbers that a listener hears.
 import ./clauses
+import ./numbering
 
 // One clause, with all that's under it. `start` is the line that begins it, which tells it from
 // another of that number. There may be none, as when 2.1 has no "2." above it.
@@ -40,7 +41,7 @@ pub fn read(text: Str) -> List<Place> {
   var article: Part? = none, article_start: Size? = none
   for clause in clauses.read(text) {
     if clause.begins_article() {
-      is_roman = clauses.is_long_roman(clause.words[1].text)
+      is_roman = numbering.is_long_roman(clause.words[1].text)
       article = if is_roman {
         Part { number: clause.words[1].text, start: clause.line }
       } else {
