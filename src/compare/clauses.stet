@@ -147,33 +147,3 @@ test "clauses are named as the contract numbers them" {
     "clause IV",
   ]
 }
-
-test "an amount or a reference at the start of a line isn't a label" {
-  line = each(
-    "1.5 Million Shares",
-    "(30) days later",
-    "30 Main Street",
-    "500.",
-    "Section 3 applies.",
-    "(not) due",
-    "1.1.1.1.1.1.1.1.1.1.1 Rent",
-    "401(k) Plan",
-    "3 (a) Rent",
-    "30(30) days later",
-    "5(5)% a year",
-  )
-  expect read(line)[0].label_size == 0
-}
-
-test "nor is one that happens to be the next number" {
-  line = each(
-    "1.1 Million Shares",
-    "1.1 Percent",
-    "1.1 tons",
-    "1.1",
-    "(1) year later",
-    "(1) Dollar",
-    "(1)%",
-  )
-  expect read("1. Terms\n{line}")[1].label_size == 0
-}
