@@ -240,24 +240,19 @@ fn step_of(place: Rewording) -> List<Int>? {
   (before, after) = (place.old_words(), place.new_words())
   if before.size != after.size { return none }
 
+  (old_number, new_number) = (place.before.number, place.after.number)
   var step = List<Int>()
   for at, word in before {
     (old_parts, new_parts) = (word.text.split('.').list(), after[at].text.split('.').list())
-    if word.text == after[at].text and position(old_parts[0], place.before) is none { continue }
+    if word.text == after[at].text and old_number.position(old_parts[0]) is none { continue }
     if old_parts.size != new_parts.size { return none }
     for i, part in old_parts {
-      step.push((try position(new_parts[i], place.after)) - (try position(part, place.before)))
+      step.push((try new_number.position(new_parts[i])) - (try old_number.position(part)))
     }
   }
 
   while step.last() == 0 { _ = step.pop() }
   step
-}
-
-// The "3" in "3.1", or the "c" in "(c)". "(aa)" is one more than "(z)".
-fn position(part: Str, clause: Clause) -> Int? {
-  if clause.doubled_letters.has(part) { return Int(part[0]) + 26 }
-  if part.size == 1 and part[0].is_letter() { Int(part[0]) } else { part.to_int() }
 }
 
 fn renumbered(run: [Rewording]) -> Change {
@@ -305,24 +300,9 @@ fn unsaid_labels(run: [Rewording]) -> List<Text> {
   if named.is_empty() { [] } else { ["Among them, {speech.list(named)}."] }
 }
 
-// As 3.3, 3.2.1, 4 and 4.1 each do from 3.2, and 3(c) does from 3(b).
 fn counts_on(previous: Clause, next: Clause) -> Bool {
-  (parent, counted) = numbering(previous) else return false
-  (next_parent, parts) = numbering(next) else return false
-  var shared = 0
-  while shared < parts.size - 1 and counted.get(shared) == parts[shared] { shared += 1 }
-  parent == next_parent
-    and parts[shared] == (counted.get(shared) else 0) + 1
-    and parts[shared + 1..].all(part => part == 1)
-}
-
-// Splits a clause's name into its parent's, and the positions in its own label.
-fn numbering(clause: Clause) -> (Str, List<Int>)? {
-  (parent, label) =
-    clause.name.trim_suffix(")").cut_last(if clause.name.ends_with(")") { '(' } else { ' ' })
-  var parts = List<Int>()
-  for part in (try label).split('.') { parts.push(try position(part, clause)) }
-  (parent, parts)
+  (previous.own_number(), next.own_number()) is (some(counted), some(number))
+    and number.counts_on_from(counted)
 }
 
 // Spacing changes no words, so it needs no declaration.

@@ -11,22 +11,38 @@ pub data Clause {
   words: List<Word>,
   label_size: Size,  // How many of the words are its number, such as "3.1", "(a)" or "3(a)".
   wording_start: Size,
-  name: Text,     // What a listener hears it called.
-  is_item: Bool,  // Whether it's a sub-clause that doesn't repeat its clause's number, as "(a)" is.
+  name: Text,  // What a listener hears it called.
+  role: Role,
 
-  // The number of the innermost clause that it's in. That's "2" for a paragraph of clause 2, and
-  // "2(a)" for "2. Fees. (a) Rent", though that line is called clause 2.
-  innermost: Text,
-
-  // The labels in its path that are letters past (z), which "ii" can be as well as a numeral.
-  doubled_letters: List<Text>,
+  // The number of the innermost clause that it's in. That's 2 for a paragraph of clause 2, and 2(a)
+  // for "2. Fees. (a) Rent", though that line is called clause 2.
+  number: ClauseNumber,
 
   // Which of the words are the numbers of a list such as "Sections 2 and 5".
   listed_references: Set<Int>,
 }
 
-// The number in its name, such as "3(a)". A paragraph has none.
-pub fn Clause.number(self) -> Str? { @name.strip_prefix("clause ") }
+// How much of its number a line writes. `depth` is how many bracketed labels are in its name.
+pub type Role =
+  | paragraph              // None of it.
+  | item(depth: Size)      // From its own label on, as "(a)" does.
+  | numbered(depth: Size)  // All of it, as "3." and "3(a)" do.
+
+// The number in its name, such as 3(a). A paragraph has none.
+pub fn Clause.own_number(self) -> ClauseNumber? {
+  match @role {
+    :paragraph => none
+    :item(depth) | :numbered(depth) => @number.down_to(depth)
+  }
+}
+
+// Whether the line begins the clause that its number has at this depth.
+pub fn Clause.begins(self, depth: Size) -> Bool {
+  @role is :item(own) | :numbered(own) and depth >= own
+}
+
+// Whether it writes that part of its number, and doesn't take it from a line above.
+pub fn Clause.writes(self, depth: Size) -> Bool { @role is :numbered(_) or @begins(depth) }
 
 pub fn Clause.label(self) -> [Word] { @words[..@label_size] }
 
@@ -57,7 +73,7 @@ pub fn read(text: Str) -> List<Clause> {
 
     label = labels.find(line_words, reader.above)
     reader.enter(line_words, label)
-    name = reader.name(label)
+    (name, role) = (reader.name(label), reader.role(label))
     wording_start = if label is some(it) { reader.enter_shared(line_words, it.size) } else { 0 }
     number = reader.above.number
     found.push(Clause {
@@ -67,9 +83,8 @@ pub fn read(text: Str) -> List<Clause> {
       label_size: if label is some(it) and not it.may_be_quantity { it.size } else { 0 },
       wording_start,
       name,
-      is_item: label?.form is some(:item(_)),
-      innermost: if label is none { number.section } else { number.text() },
-      doubled_letters: number.doubled_letters(),
+      role,
+      number: if label is none { number.down_to(0) } else { number },
       listed_references: topics.listed_references(line_words),
     })
   }
@@ -112,6 +127,14 @@ fn Reader.name(self, label: Label?) -> Text {
   if label is not none { return "clause {number.text()}" }
   if number.section.is_empty() { return "paragraph {@paragraph}" }
   "paragraph {@paragraph} of clause {number.section}"
+}
+
+fn Reader.role(self, label: Label?) -> Role {
+  depth = @above.number.levels.size
+  match (label else return :paragraph).form {
+    :item(_) => :item(depth)
+    :section(_) | :whole_path(_, _) => :numbered(depth)
+  }
 }
 
 // Enters the sub-clauses that begin on their parent's line, as in "2. (a)" or "2. Payment. (a)".

@@ -30,22 +30,32 @@ pub fn Count.goes_on_to(self, number: Str) -> Bool {
 
 pub fn Count.is_next(self, number: Str) -> Bool {
   parts = parts_of(number)
-  step(@latest, parts) == 1 or step(@fitting, parts) == 1
+  step(@latest, parts)?.by == 1 or step(@fitting, parts)?.by == 1
 }
 
 fn parts_of(number: Str) -> List<Int> { number.split('.').filter_map(part => part.to_int()) }
 
 pub fn is_near(previous: [Int], next: [Int]) -> Bool {
-  step(previous, next) is some(by) and 0 <= by <= max_step
+  step(previous, next) is some(it) and 0 <= it.by <= max_step
 }
 
-// From 3.2, each of 3.3, 3.2.1, 4 and 4.1 is a step of 1. There's none to 4.2, whose lower level
-// doesn't start afresh.
-fn step(previous: [Int], next: [Int]) -> Int? {
+// Whether a listener who counts on from `previous` would get to `next`. A drafter can go from 1.1
+// to 2.0, so that fits a numbering, but a listener would expect 2 or 2.1.
+pub fn counts_on(previous: [Int], next: [Int]) -> Bool {
+  step(previous, next) is some(it) and it.by == 1 and not it.starts_from_zero
+}
+
+// One level of a number goes up `by` so much, and those below it start afresh, from 1 or from 0.
+data Step { by: Int, starts_from_zero: Bool }
+
+// From 3.2, each of 3.3, 3.2.1, 4, 4.0 and 4.1 is a step of 1. There's none to 4.2, whose lower
+// level doesn't start afresh.
+fn step(previous: [Int], next: [Int]) -> Step? {
   require not next.is_empty()
 
   var shared = 0
   while shared < next.size - 1 and previous.get(shared) == next[shared] { shared += 1 }
-  if next[shared + 1..].any(part => part > 1) { return none }
-  next[shared] - (previous.get(shared) else 0)
+  lower = next[shared + 1..]
+  if lower.any(part => part > 1) { return none }
+  Step { by: next[shared] - (previous.get(shared) else 0), starts_from_zero: lower.has(0) }
 }

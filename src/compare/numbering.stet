@@ -12,14 +12,56 @@ pub data ClauseNumber { section: Str = "", levels: List<Level> = [] }
 pub data Level { kind: LabelKind, label: Str }
 pub type LabelKind = small_letter | small_roman | capital_letter | capital_roman | number
 
-pub fn ClauseNumber.text(self) -> Text {
-  @section + @levels.map(level => "({level.label})").join("")
+pub fn ClauseNumber.text(self) -> Text { @pieces().join("") }
+
+// For 3.1(a), these are "3.1" and "(a)". Each one's position is its depth.
+pub fn ClauseNumber.pieces(self) -> List<Text> {
+  var found: List<Text> = [@section]
+  for level in @levels { found.push("({level.label})") }
+  found
 }
 
-pub fn ClauseNumber.doubled_letters(self) -> List<Text> {
-  @levels
-    .filter(level => level.is_letter() and level.label.size == 2)
-    .map(level => copy level.label)
+// The number with just its first `depth` bracketed labels.
+pub fn ClauseNumber.down_to(self, depth: Size) -> ClauseNumber {
+  ClauseNumber { section: @section, levels: @levels[..depth] }
+}
+
+// The clauses that its section is in. For 3.1.2, those are "3" and "3.1".
+pub fn ClauseNumber.outer_sections(self) -> List<Str> {
+  var found = List<Str>()
+  for end, c in @section.bytes {
+    if c == '.' { found.push(@section[..end]) }
+  }
+
+  found
+}
+
+// How far along its list one of the number's parts is, such as the "3" in 3.1 or the "c" in (c).
+// (aa) is one more than (z), though "ii" has no position where it's a numeral.
+pub fn ClauseNumber.position(self, part: Str) -> Int? {
+  is_doubled = part.size == 2 and @levels.any(level => level.is_letter() and level.label == part)
+  if is_doubled { return Int(part[0]) + 26 }
+  if part.size == 1 and part[0].is_letter() { Int(part[0]) } else { part.to_int() }
+}
+
+// Whether a listener who counts on from `previous` would get to this, as from 3.2 to 3.3 or from
+// 3(b) to 3(c).
+pub fn ClauseNumber.counts_on_from(self, previous: ClauseNumber) -> Bool {
+  @parent() == previous.parent()
+    and (previous.last_positions(), @last_positions()) is (some(counted), some(next))
+    and counting.counts_on(counted, next)
+}
+
+// The clause whose list its last label is in.
+fn ClauseNumber.parent(self) -> Text? {
+  if @levels.is_empty() { none } else { @down_to(@levels.size - 1).text() }
+}
+
+// The positions in its last label, or in its section if it has no labels.
+fn ClauseNumber.last_positions(self) -> List<Int>? {
+  var found = List<Int>()
+  for part in (@levels.last()?.label else @section).split('.') { found.push(try @position(part)) }
+  found
 }
 
 // A kind of label that isn't in the number goes a level deeper. One that is replaces that level,

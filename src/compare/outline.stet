@@ -41,9 +41,9 @@ pub fn read(text: Str) -> List<Place> {
   var article: Part? = none, article_start: Size? = none
   for clause in clauses.read(text) {
     if clause.begins_article() {
-      is_roman = numbering.is_long_roman(clause.words[1].text)
+      is_roman = numbering.is_long_roman(clause.number.section)
       article = if is_roman {
-        Part { number: clause.words[1].text, start: clause.line }
+        Part { number: clause.number.section, start: clause.line }
       } else {
         none
       }
@@ -54,33 +54,25 @@ pub fn read(text: Str) -> List<Place> {
     edit place = places[clause.line]
     place.article = article
     place.article_start = article_start
-    place.label = clause.innermost
-    has_whole_number = clause.number() is not none and not clause.is_item
-    section = clause.innermost.cut('(').0
-    for number in numbers_down_to(clause.innermost) {
-      begins = clause.number() is some(own) and number.size >= own.size
-      if begins { starts[number] = clause.line }
+    for number in clause.number.outer_sections() {
       place.parts.push(Part { number, start: starts.get(number) })
+    }
 
-      if begins or has_whole_number {
+    var number = ""
+    for depth, piece in clause.number.pieces() {
+      if piece.is_empty() { continue }  // There's no numbered clause above it.
+
+      number.add(piece)
+      if clause.begins(depth) { starts[number] = clause.line }
+      place.parts.push(Part { number, start: starts.get(number) })
+      if clause.writes(depth) {
         written_at[number] = clause.line
-      } else if number.size >= section.size {
+        place.label.add(piece)
+      } else {
         place.under.push(written_at.get(number) else panic("a line above began the path"))
-        place.label = clause.innermost[number.size..]
       }
     }
   }
 
   places
-}
-
-// For "3.1(a)", these are "3", "3.1" and "3.1(a)".
-fn numbers_down_to(innermost: Str) -> List<Str> {
-  var found = List<Str>()
-  for end in 1..=innermost.size {
-    is_whole = not innermost[..end].has('(') or innermost[end - 1] == ')'
-    if is_whole and innermost.get(end) is none | some('.' | '(') { found.push(innermost[..end]) }
-  }
-
-  found
 }
