@@ -75,8 +75,9 @@ spec fn Versions.is_at(self, number: Str, kind: Kind, made: Edit) -> Bool {
 }
 
 spec fn is_line_of(number: Str, places: [Place], line: Int) -> Bool {
-  places.get(line) is some(place)
-    and (place.article?.number == number or any part in place.parts { part.number == number })
+  places.get(line) is some(place) and any nesting in place.nestings {
+    any part in nesting.parts { part.number == number }
+  }
 }
 
 // The lines at which each kind of edit touches a clause. `arriving` are lines of the released text,
@@ -128,22 +129,21 @@ fn Versions.scope_of(self, number: Str) -> Scope {
     invariant scope.includes(own)
     invariant every done in 0..line { @is_covered(scope, number, done) }
 
-    was_in = place.is_in(number) or place.all_parts().any(it => former.has(it))
-    if was_in {
+    old_rung = place.find(it => it.number == number or former.has(it))
+    if old_rung is not none {
       scope.renumbered.add(line)
       scope.leaving.add(line)
     }
 
     to_line = @became[line] else continue
-    is_in = @after[to_line].is_in(number)
-    if is_in { scope.reworded.add(line) }
+    new_rung = @after[to_line].find(it => it.number == number)
+    if new_rung is not none { scope.reworded.add(line) }
 
-    keeps_number = is_in and place.is_in(number)
-    if keeps_number or not (was_in or is_in) { continue }
+    keeps_number = new_rung is not none and place.is_in(number)
+    if keeps_number { continue }
 
-    is_by_article = @after[to_line].article?.number == number
-      or (place.article is some(it) and (it.number == number or former.has(it)))
-    @add_causes(edit scope, line, to_line, is_by_article)
+    nesting = [old_rung, new_rung].filter_map(it => it?.nesting).min() else continue
+    @add_causes(edit scope, line, to_line, nesting)
   }
 
   // A new number that could be a quantity, or isn't the first on its line, is heard as a rewording.
@@ -163,13 +163,13 @@ spec fn Versions.is_covered(self, scope: Scope, number: Str, line: Size) -> Bool
 }
 
 // A line can pass into or out of a clause with no edit of its own, when a line that it's under is
-// renumbered, or comes or goes. One that moved is under other lines just because of that. In
-// an article with a Roman number, only the articles' headings decide.
-fn Versions.add_causes(self, edit scope: Scope, line: Size, to_line: Size, is_by_article: Bool) {
+// renumbered, or comes or goes. One that moved is under other lines just because of that. Only
+// the outermost `nesting` that has it in the clause, in either version, decides.
+fn Versions.add_causes(self, edit scope: Scope, line: Size, to_line: Size, nesting: Size) {
   claim scope.includes(old scope)
 
-  (old_lines, new_lines) =
-    (deciding(@before[line], is_by_article), deciding(@after[to_line], is_by_article))
+  old_lines = @before[line].nestings[nesting].under
+  new_lines = @after[to_line].nestings[nesting].under
   has_stayed = not @moved.has(line)
   for above in old_lines {
     is_still_above = @became[above] is some(now) and new_lines.has(now)
@@ -183,11 +183,6 @@ fn Versions.add_causes(self, edit scope: Scope, line: Size, to_line: Size, is_by
     scope.arriving.add(above)
     if origin is some(it) { scope.renumbered.add(it) }
   }
-}
-
-fn deciding(place: Place, is_by_article: Bool) -> List<Size> {
-  if not is_by_article { return place.under }
-  if place.article_start is some(line) { [line] } else { [] }
 }
 
 // The earlier clauses whose first line now begins a clause of this number.
@@ -208,17 +203,12 @@ fn Versions.carried_over_to(self, number: Str) -> Set<Part> {
   var old_sizes = Map<Part, Int>(), new_sizes = Map<Part, Int>(), shared = Map<(Part, Part), Int>()
   for line, place in @before {
     now = @after[@became[line] else continue]
-    for part in place.all_parts() { old_sizes.increment(part) }
+    for part in place.parts() { old_sizes.increment(part) }
 
-    (was, taken) = if now.article is some(article) and article.number == number {
-      (place.article else copy place.parts.first(), article)
-    } else {
-      depth = now.parts.find_where(it => it.number == number) else continue
-      (copy place.parts.get(depth), now.parts[depth])
-    }
-
+    rung = now.find(it => it.number == number) else continue
+    taken = now.nestings[rung.nesting].parts[rung.depth]
     new_sizes.increment(taken)
-    if was is some(part) { shared.increment((part, taken)) }
+    if place.part_at(rung) is some(part) { shared.increment((part, taken)) }
   }
 
   var found = Set<Part>()
