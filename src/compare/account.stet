@@ -1,10 +1,13 @@
 // The account of what changed from one version of a contract to another.
+part script
+
 import ./changes { Change }
 import ./comparison { Comparison, Version }
 import ./covering { Effort }
 import ./declarations { Declaration, Statement }
 import ./edits { Edit }
 import ./folding
+import ./ordering
 import ./speech
 import ./tracing { Trail }
 
@@ -14,7 +17,7 @@ pub data Account { changes: List<Change>, remarks: List<Text> }
 // The account of one release.
 pub fn of_changes(earlier: Str, released: Str, declared: [Declaration]) -> Account {
   claim edits.apply(earlier, all_edits(result.changes)) is some(text) and text == released
-  claim has_urgent_first(result.changes)
+  claim ordering.is_in_tiers(result.changes)
 
   of_releases(earlier, released, declared.map(declaration => Statement { declaration }))
 }
@@ -29,7 +32,7 @@ pub fn of_releases(
   max_word_comparisons: Int = declarations.max_word_comparisons,
 ) -> Account {
   claim edits.apply(earlier, all_edits(result.changes)) is some(text) and text == released
-  claim has_urgent_first(result.changes) and is_in_tiers(result.changes)
+  claim ordering.is_in_tiers(result.changes)
 
   // A change says "everywhere" just when its edits replace every occurrence of the old words, and
   // there was room to search for them.
@@ -75,7 +78,7 @@ pub fn of_releases(
   (before, after) = (Version(earlier), Version(released))
   (found, remarks) = examine(before, after, declared, between, max_word_comparisons)
   is_first = earlier.is_empty() and not released.is_empty()
-  listed = urgent_first(
+  listed = ordering.urgent_first(
     if is_first {
       [changes.first_version(found)]
     } else {
@@ -198,138 +201,4 @@ const untraced_remark = "There were too many releases to check their declaration
 
 pub fn all_edits(listed: [Change]) -> List<Edit> { listed.flat_map(change => change.edits) }
 
-spec fn is_urgent(change: Change) -> Bool { change.is_undeclared or change.topics.size > 0 }
-
-spec fn has_urgent_first(listed: [Change]) -> Bool {
-  every later in 0..listed.size {
-    every sooner in 0..later {
-      if is_urgent(listed[later]) { is_urgent(listed[sooner]) }
-    }
-  }
-}
-
-// Undeclared changes come before declared ones, and within each, those that have a topic are first.
-spec fn may_precede(sooner: Change, later: Change) -> Bool {
-  if sooner.is_undeclared != later.is_undeclared { return sooner.is_undeclared }
-  sooner.topics.size > 0 or later.topics.size == 0
-}
-
-spec fn is_in_tiers(listed: [Change]) -> Bool {
-  every later in 0..listed.size {
-    every sooner in 0..later { may_precede(listed[sooner], listed[later]) }
-  }
-}
-
-fn urgent_first(listed: [Change]) -> List<Change> {
-  claim is_permutation(result, listed) and has_urgent_first(result) and is_in_tiers(result)
-
-  listed.sorted_by(change => rank(change.is_undeclared, not change.topics.is_empty()))
-}
-
-table rank(is_undeclared: Bool, has_topic: Bool) -> Int {
-  true  | true  => 0
-  true  | false => 1
-  false | true  => 2
-  false | false => 3
-}
-
 pub fn Account.is_only_announced(self) -> Bool { @changes.first()?.kind is some(:first_version) }
-
-// The account as it's read aloud, with a line for each change.
-pub fn Account.script(self) -> List<Text> {
-  // After the summary, the changes are all read in their order.
-  claim @changes.first()?.kind is some(:first_version) or every at, change in @changes {
-    at + 1 < result.size and reads_out(result[at + 1], at + 1, change)
-  }
-
-  if @changes.is_empty() { return ["Nothing has changed."] + @remarks }
-  if @is_only_announced() { return [@changes[0].sentences.join(" ")] }
-
-  var lines: List<Text> = [summary(@changes.size, @changes.count(change => change.is_undeclared))]
-  for at, change in @changes {
-    invariant lines.size == at + 1
-    invariant every done in 0..at { reads_out(lines[done + 1], done + 1, @changes[done]) }
-
-    lines.push(line_for(at + 1, change))
-  }
-
-  lines.extend(@remarks)
-  lines.push("End of changes.")
-  lines
-}
-
-// The same for one clause, whose changes are those that `touches` marks. Each keeps its number in
-// the whole account, since that's what an answer rejects it by.
-pub fn Account.script_of_clause(self, clause: Str, touches: [Bool]) -> List<Text> {
-  require touches.size == @changes.size
-
-  // The marked changes are read in their order, and there's no line for any other.
-  claim every at, change in @changes {
-    if touches[at] {
-      reads_out(result[touches[..at].count(it => it) + 1], at + 1, change)
-    }
-  }
-
-  claim result.size
-    == touches.count(it => it) + @remarks.size + if touches.has(false) { 3 } else { 2 }
-
-  var heard = List<Text>(), undeclared = 0, undeclared_elsewhere = 0
-  for at, change in @changes {
-    invariant heard.size == touches[..at].count(it => it)
-    invariant every done in 0..at {
-      if touches[done] {
-        heard.get(touches[..done].count(it => it)) is some(line)
-          and reads_out(line, done + 1, @changes[done])
-      }
-    }
-
-    if touches[at] {
-      heard.push(line_for(at + 1, change))
-      undeclared += Int(change.is_undeclared)
-    } else {
-      undeclared_elsewhere += Int(change.is_undeclared)
-    }
-  }
-
-  var lines: List<Text> = [
-    if heard.is_empty() {
-      "No changes in clause {clause}."
-    } else {
-      summary(heard.size, undeclared, " in clause {clause}")
-    },
-  ]
-
-  elsewhere = @changes.size - heard.size
-  lines.append(heard)
-  if elsewhere > 0 {
-    lines.push("Elsewhere, {summary(elsewhere, undeclared_elsewhere)}")
-  }
-
-  lines.extend(@remarks)
-  lines.push("End of changes.")
-  lines
-}
-
-fn summary(count: Int, undeclared: Int, whereabouts: Str = "") -> Text {
-  how_many = if undeclared == 0 { "none" } else { undeclared.with_commas() }
-  "{count.with_noun("change", "changes")}{whereabouts}, {how_many} undeclared."
-}
-
-fn line_for(number: Int, change: Change) -> Text {
-  warning = if change.is_undeclared { "Undeclared. " } else { "" }
-  "Change {number}. {warning}{topic_names(change)}{change.sentences.join(" ")}"
-}
-
-// A change's line says "Undeclared" just when it is, and before anything else about it.
-spec fn reads_out(line: Str, number: Int, change: Change) -> Bool {
-  if change.is_undeclared {
-    line == "Change {number}. Undeclared. {topic_names(change)}{change.sentences.join(" ")}"
-  } else {
-    line == "Change {number}. {topic_names(change)}{change.sentences.join(" ")}"
-  }
-}
-
-fn topic_names(change: Change) -> Text {
-  if change.topics.is_empty() { return "" }
-  "{speech.capitalized(speech.list(change.topics.map(topic => copy topic.name)))}. "
-}
