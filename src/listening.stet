@@ -12,7 +12,7 @@ import ./compare/disclosing
 import ./compare/disguises { Disguise }
 import ./compare/edits
 import ./compare/excerpts
-import ./compare/tracing
+import ./compare/following
 import ./state { State, database, Declared, Version }
 
 // Comparing two of the largest texts takes more time and memory than a request is usually given,
@@ -58,7 +58,7 @@ pub fn compare_versions(state: State, caller: SignedIn<Text>, id: Str, wanted: W
     declared.append(release.declared.map(declaration => Statement { declaration, age }))
 
     // One text too many shows that they can't be followed, so the rest aren't kept.
-    if age > 0 and tracing.can_follow(between) { between.push(release.text) }
+    if age > 0 and following.can_follow(between) { between.push(release.text) }
   }
 
   Compared {

@@ -7,14 +7,6 @@ import ./hunks { Span }
 import ./marking
 import ./words
 
-// Each release takes a comparison of its own, so these limit the texts between the first and last.
-const max_texts = 50
-const max_bytes = 2_000_000
-
-pub fn can_follow(between: [Text]) -> Bool {
-  between.size <= max_texts and between.sum(text => text.size) <= max_bytes
-}
-
 // An `origin` is a position in the first version. What an undeclared edit touched is silent.
 data WordTrace { origin: Int? = none, is_silent: Bool = false }
 data ClauseTrace { birth: Birth, words: List<WordTrace>, is_placed_silently: Bool = false }
