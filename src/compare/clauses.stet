@@ -53,6 +53,14 @@ pub fn Clause.wording(self) -> [Word] {
   if @wording_start < @words.size { @words[@wording_start..] } else { @body() }
 }
 
+// Where the least that quotes it whole begins. That leaves out its label, unless it has nothing
+// else.
+pub fn Clause.least_start(self) -> Size {
+  if @body().is_empty() { 0 } else { @label_size }
+}
+
+pub fn Clause.least_phrase(self) -> Text { words.phrase(@words[@least_start()..]) }
+
 // Whether its label is a number and the labels that touch it, as in "3(a)".
 pub fn Clause.has_whole_path(self) -> Bool { @label_size > 3 }
 

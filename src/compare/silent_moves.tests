@@ -1,4 +1,3 @@
-// Lines that one of several releases moved silently.
 import ./account { Account }
 import ./declarations { Declaration }
 import ./helpers { Near, adding, moving, of_history, removing, replacing, text_in }
