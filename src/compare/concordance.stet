@@ -3,22 +3,20 @@ import ./plurals
 import ./words
 
 // The words of a text, with the places at which each one's key occurs. By its key, "SELLER" is
-// found as "Seller" is. It may leave some words out, so `positions` says where each is in the text.
+// found as "Seller" is.
 pub type Concordance {
   pub readonly texts: List<Text>,
   pub readonly keys: List<Text>,
-  pub readonly positions: List<Size>,
   places: Map<Text, List<Size>>,
 }
-  claim @keys.size == @texts.size and @positions.size == @texts.size
+  claim @keys.size == @texts.size
   claim every at in 0..@keys.size { @places.get(@keys[at]) is some(found) and found.has(at) }
   claim every key: Text {
     (@places.get(key)?.size else 0) == @keys.count(it => it == key)
   }
 
-pub fn Concordance.new(take texts: List<Text>, take positions: List<Size>) -> Concordance {
-  require positions.size == texts.size
-  claim result.texts == old texts and result.positions == old positions
+pub fn Concordance.new(take texts: List<Text>) -> Concordance {
+  claim result.texts == old texts
   claim every at in 0..result.texts.size { result.keys[at] == words.key(result.texts[at]) }
 
   keys = texts.map(text => words.key(text))
@@ -32,7 +30,7 @@ pub fn Concordance.new(take texts: List<Text>, take positions: List<Size>) -> Co
     places.get_or_insert(word, []).push(at)
   }
 
-  Concordance { texts, keys, positions, places }
+  Concordance { texts, keys, places }
 }
 
 spec fn is_at(text: [Text], at: Int, phrase: [Text]) -> Bool {
@@ -77,16 +75,16 @@ pub spec fn Concordance.has_old_wording(
     and not (replacement.size == sought.size and is_at(@texts, at, replacement))
 }
 
-// Whether it's here, and isn't wholly among the `replaced` positions.
+// Whether it's here, and has a word that wasn't replaced.
 spec fn Concordance.is_left_alone(
   self,
   at: Int,
   sought: [Text],
   replacement: [Text],
-  replaced: Set<Int>,
+  is_replaced: pure fn(Int) -> Bool,
 ) -> Bool {
   @has_old_wording(at, sought, replacement)
-    and any word in at..at + sought.size { not replaced.has(@positions[word]) }
+    and any word in at..at + sought.size { not is_replaced(word) }
 }
 
 // How often the phrase's rarest word occurs, in the singular or the plural.
@@ -107,18 +105,19 @@ fn Concordance.occurrences(self, forms: [Text]) -> Int {
   forms.sum(form => @places.get(form)?.size else 0)
 }
 
-// Returns the first `limit` places where the phrase was left alone.
+// Returns the first `limit` places where the phrase was left alone. `is_replaced` takes the place
+// of one word.
 pub fn Concordance.left_alone(
   self,
   sought: [Text],
   replacement: [Text],
-  replaced: Set<Int>,
   limit: Int,
+  is_replaced: pure fn(Int) -> Bool,
 ) -> List<Size> {
   require not sought.is_empty() and limit > 0
-  claim every at in result { @is_left_alone(at, sought, replacement, replaced) }
+  claim every at in result { @is_left_alone(at, sought, replacement, is_replaced) }
   claim result.size == limit or every at in 0..@keys.size {
-    if @is_left_alone(at, sought, replacement, replaced) { result.has(at) }
+    if @is_left_alone(at, sought, replacement, is_replaced) { result.has(at) }
   }
 
   forms = sought.map(word => plurals.forms(word))
@@ -128,9 +127,9 @@ pub fn Concordance.left_alone(
 
   var found = List<Size>()
   for done, form in forms[rarest] {
-    invariant every at in found { @is_left_alone(at, sought, replacement, replaced) }
+    invariant every at in found { @is_left_alone(at, sought, replacement, is_replaced) }
     invariant found.size >= limit or every at in 0..@keys.size {
-      if @is_left_alone(at, sought, replacement, replaced)
+      if @is_left_alone(at, sought, replacement, is_replaced)
           and forms[rarest][..done].has(@keys[at + rarest]) {
         found.has(at)
       }
@@ -140,15 +139,15 @@ pub fn Concordance.left_alone(
     var of_form = List<Size>()
     for i, spot in spots {
       // `of_form` has only places that were left alone, and all of those among the spots so far.
-      invariant every seen in of_form { @is_left_alone(seen, sought, replacement, replaced) }
+      invariant every seen in of_form { @is_left_alone(seen, sought, replacement, is_replaced) }
       invariant every seen in spots[..i] {
-        if @is_left_alone(seen - rarest, sought, replacement, replaced) {
+        if @is_left_alone(seen - rarest, sought, replacement, is_replaced) {
           of_form.has(seen - rarest)
         }
       }
 
       at = Size.of(spot - rarest) else continue
-      if not has_forms_at(@keys, at, forms) or @is_among(replaced, at, at + sought.size) {
+      if not has_forms_at(@keys, at, forms) or are_all_replaced(at, at + sought.size, is_replaced) {
         continue
       }
 
@@ -165,24 +164,23 @@ pub fn Concordance.left_alone(
   found
 }
 
-fn Concordance.is_among(self, replaced: Set<Int>, start: Size, end: Int) -> Bool {
-  require end <= @positions.size
-  claim result == every word in start..end { replaced.has(@positions[word]) }
+fn are_all_replaced(start: Size, end: Int, is_replaced: pure fn(Int) -> Bool) -> Bool {
+  claim result == every word in start..end { is_replaced(word) }
 
   for word in start..end {
-    if not replaced.has(@positions[word]) { return false }
+    if not is_replaced(word) { return false }
   }
 
   true
 }
 
 test "an occurrence is found in any case, and in the plural" {
-  text = Concordance(["Seller", "pays", "SELLER", "and", "Sellers", "reseller"], [0, 1, 2, 3, 4, 5])
-  expect text.left_alone(["seller"], ["Vendor"], Set.of([0]), 9) == [2, 4]
-  expect text.left_alone(["seller"], ["SELLER"], Set.of([0]), 9) == [4]
+  text = Concordance(["Seller", "pays", "SELLER", "and", "Sellers", "reseller"])
+  expect text.left_alone(["seller"], ["Vendor"], 9, word => word == 0) == [2, 4]
+  expect text.left_alone(["seller"], ["SELLER"], 9, word => word == 0) == [4]
 }
 
 test "the first occurrences are found in the text's order, whichever form they have" {
-  text = Concordance(["Taxes", "Tax", "Taxes", "Tax", "Tax", "Tax"], [0, 1, 2, 3, 4, 5])
-  expect text.left_alone([each("tax", "taxes")], ["Levy"], Set(), 3) == [0, 1, 2]
+  text = Concordance(["Taxes", "Tax", "Taxes", "Tax", "Tax", "Tax"])
+  expect text.left_alone([each("tax", "taxes")], ["Levy"], 3, _ => false) == [0, 1, 2]
 }
