@@ -2,7 +2,7 @@
 part script
 
 import ./changes { Change }
-import ./comparison { Version }
+import ./comparison { Document }
 import ./declarations { Declaration, Statement }
 import ./edits { Edit }
 import ./folding
@@ -35,8 +35,8 @@ pub fn of_releases(
 
   // A change says "everywhere" just when its edits replace every occurrence of the old words, and
   // there was room to search for them.
-  spec old_version = Version(earlier)
-  spec new_version = Version(released)
+  spec old_version = Document(earlier)
+  spec new_version = Document(released)
   spec differences =
     following.examine(old_version, new_version, declared, between, max_word_comparisons).0
   spec folds = folding.fold(differences, old_version.clauses, new_version.clauses)
@@ -76,7 +76,7 @@ pub fn of_releases(
     every change in result.changes { not change.is_undeclared }
   }
 
-  (before, after) = (Version(earlier), Version(released))
+  (before, after) = (Document(earlier), Document(released))
   (found, remarks) = following.examine(before, after, declared, between, max_word_comparisons)
   is_first = earlier.is_empty() and not released.is_empty()
   listed = ordering.urgent_first(

@@ -53,6 +53,9 @@ pub fn Clause.wording(self) -> [Word] {
   if @wording_start < @words.size { @words[@wording_start..] } else { @body() }
 }
 
+// It can be quoted whole with its label or without.
+pub fn Clause.whole_phrases(self) -> List<Text> { [words.phrase(@words), words.phrase(@body())] }
+
 // Where the least that quotes it whole begins. That leaves out its label, unless it has nothing
 // else.
 pub fn Clause.least_start(self) -> Size {

@@ -36,15 +36,15 @@ pub data Close { pair: Pair, gap: Gap, is_alike: Bool }
 
 // One version's clauses, each as a phrase and as the words that count. Those have numbers that both
 // versions share, which are quicker to compare.
-pub data Wordings { phrases: List<Text>, counted: List<List<Int>> }
+pub data Profiles { phrases: List<Text>, counted: List<List<Int>> }
 
-pub fn wordings(before: [Clause], after: [Clause]) -> (Wordings, Wordings) {
+pub fn profiles(before: [Clause], after: [Clause]) -> (Profiles, Profiles) {
   var numbers = Map<Text, Int>()
-  (Wordings(before, edit numbers), Wordings(after, edit numbers))
+  (Profiles(before, edit numbers), Profiles(after, edit numbers))
 }
 
-fn Wordings.new(version: [Clause], edit numbers: Map<Text, Int>) -> Wordings {
-  Wordings {
+fn Profiles.new(version: [Clause], edit numbers: Map<Text, Int>) -> Profiles {
+  Profiles {
     phrases: version.map(clause => words.phrase(clause.wording())),
     counted: version.map(clause => distance.counted_words(clause).map(word => {
       unused = numbers.size
@@ -56,8 +56,8 @@ fn Wordings.new(version: [Clause], edit numbers: Map<Text, Int>) -> Wordings {
 // `unchanged` are pairs in order with the same wording. `likely` are tried however far apart they
 // are.
 pub fn closest_pairs(
-  before: Wordings,
-  after: Wordings,
+  before: Profiles,
+  after: Profiles,
   unchanged: [Pair],
   likely: [Pair],
 ) -> List<Close> {
@@ -89,7 +89,7 @@ pub fn closest_pairs(
   found
 }
 
-fn copies(version: Wordings) -> Map<Str, Int> {
+fn copies(version: Profiles) -> Map<Str, Int> {
   var counts = Map<Str, Int>()
   for phrase in version.phrases { counts.increment(phrase) }
   counts
@@ -101,8 +101,8 @@ type Seeker { gap: Gap, changed: Int, closest: List<Size> = [] }
 // Tries the `other` clauses for each of `own`, outward from the two places that its gap's edges
 // give.
 fn search(
-  own: Wordings,
-  other: Wordings,
+  own: Profiles,
+  other: Profiles,
   other_copies: Map<Str, Int>,
   bounds: [Pair],
   likely: [Pair],
@@ -140,7 +140,7 @@ fn search(
   seekers
 }
 
-fn Seeker.consider(edit self, own: Wordings, i: Size, other: Wordings, j: Int, edit steps: Int) {
+fn Seeker.consider(edit self, own: Profiles, i: Size, other: Profiles, j: Int, edit steps: Int) {
   steps += steps_to_try
   if j < 0 or j >= other.phrases.size or @closest.first() == j { return }
 

@@ -2,7 +2,6 @@
 import ./clauses { Clause }
 import ./edits { Addition, Edit, Removal }
 import ./hunks { Hunk }
-import ./marking
 import ./matching { Pair, Said }
 import ./splitting { Known }
 import ./topics
@@ -38,6 +37,8 @@ pub data Rewording {
 pub fn Rewording.old_words(self) -> [Word] { @hunk.before.of(@before) }
 
 pub fn Rewording.new_words(self) -> [Word] { @hunk.after.of(@after) }
+
+pub fn Rewording.phrases(self) -> (Text, Text) { words.phrases(@old_words(), @new_words()) }
 
 // `follows` is the name of the clause that's now before it.
 pub data MovedClause {
@@ -94,20 +95,21 @@ pub fn Comparison.declare_all(edit self) {
   for edit it in @moves { it.is_declared = true }
 }
 
-pub data Version { lines: List<Str>, clauses: List<Clause> }
+// A version's text, read as lines and as clauses.
+pub data Document { lines: List<Str>, clauses: List<Clause> }
 
-pub fn Version.new(text: Str) -> Version {
-  Version { lines: text.split('\n').list(), clauses: clauses.read(text) }
+pub fn Document.new(text: Str) -> Document {
+  Document { lines: text.split('\n').list(), clauses: clauses.read(text) }
 }
 
-pub fn Version.has_words_of(self, other: Version) -> Bool {
+pub fn Document.has_words_of(self, other: Document) -> Bool {
   @clauses.map(it => words.phrase(it.words)) == other.clauses.map(it => words.phrase(it.words))
 }
 
 // What the sender declared. Where a difference can be described in several ways, this picks theirs.
 pub data Hints { was_said_to_move: List<Bool>, replacements: List<(List<Word>, List<Word>)> = [] }
 
-pub fn compare(earlier: Version, released: Version, hints: Hints) -> Comparison {
+pub fn compare(earlier: Document, released: Document, hints: Hints) -> Comparison {
   from earlier, released
 
   said = Said {
@@ -173,7 +175,7 @@ pub fn compare(earlier: Version, released: Version, hints: Hints) -> Comparison 
 
 fn quoted_whole(all: [Clause], quotations: [Text]) -> List<Bool> {
   quoted = Set.of(quotations)
-  all.map(clause => not quoted.is_empty() and marking.wordings(clause).any(it => quoted.has(it)))
+  all.map(clause => not quoted.is_empty() and clause.whole_phrases().any(it => quoted.has(it)))
 }
 
 fn unpaired(all: [Clause], paired: Set<Size>) -> List<LoneClause> {
@@ -188,7 +190,7 @@ fn unpaired(all: [Clause], paired: Set<Size>) -> List<LoneClause> {
 }
 
 // Between each two clauses that stayed put, the blank lines are kept for as long as they match.
-fn blank_line_edits(earlier: Version, released: Version, pairs: [Pair]) -> List<Edit> {
+fn blank_line_edits(earlier: Document, released: Document, pairs: [Pair]) -> List<Edit> {
   var ends = pairs
     .filter(pair => not pair.is_moved)
     .map(pair => (earlier.clauses[pair.before].line, released.clauses[pair.after].line))
@@ -217,7 +219,7 @@ fn blank_line_edits(earlier: Version, released: Version, pairs: [Pair]) -> List<
   found
 }
 
-fn Version.blanks(self, start: Size, end: Size) -> List<Size> {
+fn Document.blanks(self, start: Size, end: Size) -> List<Size> {
   var found = List<Size>(), next = @clauses.partition_point(clause => clause.line < start)
   for line in start..end {
     if @clauses.get(next)?.line == line { next += 1 } else { found.push(line) }
@@ -227,11 +229,11 @@ fn Version.blanks(self, start: Size, end: Size) -> List<Size> {
 }
 
 test "each kind of difference is found" {
-  earlier = Version(
+  earlier = Document(
     "Rent is $900 a month.\n\nNo pets.\nKeys are returned.\nThe tenant may not smoke indoors."
   )
   released =
-    Version("No  pets.\nKeys are returned.\nRent is $950 a month.\nLaw of Ohio applies here.")
+    Document("No  pets.\nKeys are returned.\nRent is $950 a month.\nLaw of Ohio applies here.")
   found = compare(earlier, released, Hints { was_said_to_move: List.filled(4, false) })
   expect found.rewordings.map(it => words.phrase(it.new_words())) == ["950"]
   expect found.moves.map(it => (it.before.line, it.after.line)) == [(0, 2)]

@@ -128,7 +128,7 @@ fn opened_by(openings: [Opening], version: [Clause]) -> List<Bool> {
   var is_opened = List.filled(version.size, false)
   if openings.is_empty() { return is_opened }
 
-  index = Beginnings(version.map(clause => marking.wordings(clause)))
+  index = Beginnings(version.map(clause => clause.whole_phrases()))
   var seen = Set<Text>()
   for opening in openings {
     if not seen.add(words.phrase(opening.words)) { continue }
@@ -267,8 +267,8 @@ fn place_moves(moved: [MovedClause], openings: [Opening]) -> (List<Bool>, List<L
     if result.0.get(at) == true { admit_moving(openings, it.before, it.after) }
   }
 
-  earlier = Beginnings(moved.map(it => marking.wordings(it.before)))
-  released = Beginnings(moved.map(it => marking.wordings(it.after)))
+  earlier = Beginnings(moved.map(it => it.before.whole_phrases()))
+  released = Beginnings(moved.map(it => it.after.whole_phrases()))
   var is_marked = List.filled(moved.size, false), unfound = List<List<Word>>()
   for opening in openings {
     invariant every at, it in moved {

@@ -1,4 +1,4 @@
-import ./comparison { Version }
+import ./comparison { Document }
 import ./helpers { adding, moving, removing, replacing }
 
 // Lists what's left undeclared, a rewording by its line and new words, and then what wasn't found.
@@ -17,7 +17,7 @@ fn left_over_in_turn(earlier: Str, released: Str, declared: [Declaration]) -> Li
 }
 
 fn left_over_by(earlier: Str, released: Str, declared: [Statement]) -> List<Text> {
-  (before, after) = (Version(earlier), Version(released))
+  (before, after) = (Document(earlier), Document(released))
   var found = comparison.compare(before, after, hints(declared, after.clauses))
   var effort = Effort(max_word_comparisons)
   unfound = mark(edit found, declared, edit effort)

@@ -1,7 +1,7 @@
 // Finds a list of declarations that admits to all of a draft's changes. What's declared steers the
 // comparison, so a list is tried as the other side's account would try it, and mended until it
 // fits.
-import ./comparison { Comparison, Version }
+import ./comparison { Comparison, Document }
 import ./covering { Effort }
 import ./declarations { Declaration, Statement, Unfound }
 import ./quoting { Style }
@@ -14,7 +14,7 @@ const long_text_bytes = 100_000
 
 // Returns the list that left the least undeclared, of those that were found in full.
 pub fn declarations_for(earlier: Str, draft: Str) -> List<Declaration> {
-  (before, after) = (Version(earlier), Version(draft))
+  (before, after) = (Document(earlier), Document(draft))
   is_long = max(earlier.size, draft.size) > long_text_bytes
   mendings = if is_long { max_mendings_if_long } else { max_mendings }
   var declared = List<Declaration>(), best = List<Declaration>(), fewest_left = Int.max_value()
@@ -46,8 +46,8 @@ pub fn declarations_for(earlier: Str, draft: Str) -> List<Declaration> {
 
 // Returns the differences with the declared ones marked, and the declarations that were found.
 fn tried(
-  before: Version,
-  after: Version,
+  before: Document,
+  after: Document,
   declared: [Declaration],
   edit effort: Effort,
 ) -> (Comparison, List<Declaration>) {

@@ -153,7 +153,7 @@ test "a new clause isn't left out when another with a label takes its declaratio
 }
 
 fn has_identical_clauses(text: Str) -> Bool {
-  wordings = Version(text).clauses.map(it => words.phrase(it.wording()))
+  wordings = Document(text).clauses.map(it => words.phrase(it.wording()))
   Set.of(wordings).size < wordings.size
 }
 

@@ -91,10 +91,10 @@ fn grouped(rewordings: [Rewording]) -> List<List<Rewording>> {
     place.hunk.is_label or any places in result { is_among(place, places) }
   }
 
-  var groups = List<List<Rewording>>(), by_wordings = Map<(Text, Text), Size>()
+  var groups = List<List<Rewording>>(), by_phrases = Map<(Text, Text), Size>()
   for done, place in rewordings {
-    invariant every key, at in by_wordings {
-      at < groups.size and groups[at].size > 0 and wordings(groups[at][0]) == key
+    invariant every key, at in by_phrases {
+      at < groups.size and groups[at].size > 0 and groups[at][0].phrases() == key
     }
 
     invariant every i in 0..done {
@@ -102,11 +102,11 @@ fn grouped(rewordings: [Rewording]) -> List<List<Rewording>> {
     }
 
     if place.hunk.is_label { continue }
-    key = wordings(place)
-    if by_wordings.get(key) is some(at) {
+    key = place.phrases()
+    if by_phrases.get(key) is some(at) {
       groups[at].push(place)
     } else {
-      by_wordings[key] = groups.size
+      by_phrases[key] = groups.size
       groups.push([place])
     }
   }
@@ -116,12 +116,11 @@ fn grouped(rewordings: [Rewording]) -> List<List<Rewording>> {
 
 fn removed_lines(found: Comparison) -> Set<Size> { Set.of(found.removed.map(it => it.clause.line)) }
 
-fn wordings(place: Rewording) -> (Text, Text) {
-  (words.phrase(place.old_words()), words.phrase(place.new_words()))
-}
-
 spec fn are_alike(places: [Rewording]) -> Bool {
-  every place in places { wordings(place) == wordings(places[0]) }
+  every place in places {
+    words.phrase(place.old_words()) == words.phrase(places[0].old_words())
+      and words.phrase(place.new_words()) == words.phrase(places[0].new_words())
+  }
 }
 
 pub spec fn is_among(place: Rewording, places: [Rewording]) -> Bool {

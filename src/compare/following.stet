@@ -1,7 +1,7 @@
 // Finds the differences between two versions, and which of them were declared. If there were
 // several releases, it follows each one, since a declaration counts only for its own.
 import ./changes
-import ./comparison { Comparison, Version }
+import ./comparison { Comparison, Document }
 import ./covering { Effort }
 import ./declarations { Statement }
 import ./tracing { Trail }
@@ -19,8 +19,8 @@ pub fn can_follow(between: [Text]) -> Bool {
 
 // Returns the differences, with the declared ones marked, and the remarks on the declarations.
 pub fn examine(
-  before: Version,
-  after: Version,
+  before: Document,
+  after: Document,
   declared: [Statement],
   between: [Text],
   max_word_comparisons: Int,
@@ -58,8 +58,8 @@ pub spec fn checkable(declared: [Statement], between: [Text]) -> [Statement] {
 }
 
 pub fn trace_releases(
-  before: Version,
-  after: Version,
+  before: Document,
+  after: Document,
   declared: [Statement],
   between: [Text],
   max_word_comparisons: Int,
@@ -81,7 +81,7 @@ pub fn trace_releases(
   is_silent = declared.is_empty() and not before.has_words_of(after)
   if between.is_empty() or is_silent { return Traced { found, effort, checked } }
 
-  versions = between.map(text => Version(text))
+  versions = between.map(text => Document(text))
   var trail = Trail(before.clauses), remarks = List<Text>()
   var is_honest = declarations.can_check_each_release(declared)
   for at in 0..versions.size + 1 {
@@ -106,13 +106,13 @@ pub fn trace_releases(
 // That goes for one after an empty text too.
 pub spec fn is_honest_release(
   at: Int,
-  before: Version,
-  after: Version,
+  before: Document,
+  after: Document,
   declared: [Statement],
   between: [Text],
 ) -> Bool {
-  earlier = if between.get(at - 1) is some(text) { Version(text) } else { before }
-  released = if between.get(at) is some(text) { Version(text) } else { after }
+  earlier = if between.get(at - 1) is some(text) { Document(text) } else { before }
+  released = if between.get(at) is some(text) { Document(text) } else { after }
   own = made_at(declared, between.size - at)
   declarations.account_for_all(own, differences_between(earlier, released, own))
 }
@@ -122,7 +122,7 @@ fn made_at(declared: [Statement], age: Int) -> List<Statement> {
   declared.filter(it => it.age == age).map(it => Statement { declaration: it.declaration })
 }
 
-fn differences_between(before: Version, after: Version, declared: [Statement]) -> Comparison {
+fn differences_between(before: Document, after: Document, declared: [Statement]) -> Comparison {
   from before, after
 
   comparison.compare(before, after, declarations.hints(declared, after.clauses))

@@ -239,17 +239,12 @@ fn Marks.place_whole_clauses(edit self, found: Comparison, admitted: [Admission]
   is_placed
 }
 
-// A clause can be quoted with its label or without.
-pub fn wordings(clause: Clause) -> List<Text> {
-  [words.phrase(clause.words), words.phrase(clause.body())]
-}
-
 fn quoting(admitted: Map<Text, Size>, clause: Clause) -> Size? {
   claim if result is not none {
     any phrase, _ in admitted { is_wording_of(phrase, clause) }
   }
 
-  wordings(clause).filter_map(wording => admitted.get(wording)).first()
+  clause.whole_phrases().filter_map(wording => admitted.get(wording)).first()
 }
 
 spec fn is_index_of(index: Map<Text, List<Size>>, lone: [LoneClause]) -> Bool {
@@ -265,7 +260,7 @@ pub fn by_wording(lone: [LoneClause]) -> Map<Text, List<Size>> {
   for at, it in lone {
     invariant is_index_of(index, lone)
 
-    for wording in wordings(it.clause) {
+    for wording in it.clause.whole_phrases() {
       invariant is_index_of(index, lone)
 
       index.get_or_insert(wording, []).push(at)

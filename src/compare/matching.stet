@@ -23,21 +23,21 @@ const candidates_per_clause = 3
 // Returns the pairs in the released order. Where the texts can be read in two ways, as when two
 // clauses change places, what was `said` decides.
 pub fn pair_clauses(before: [Clause], after: [Clause], said: Said) -> List<Pair> {
-  (old_wordings, new_wordings) = closeness.wordings(before, after)
-  unchanged = diff.items(old_wordings.phrases, new_wordings.phrases).filter_map(change => {
+  (old_profiles, new_profiles) = closeness.profiles(before, after)
+  unchanged = diff.items(old_profiles.phrases, new_profiles.phrases).filter_map(change => {
     if change is :same(i, j) { some(Pair { before: i, after: j }) } else { none }
   })
 
   var rough = Matcher(before.size, after.size)
-  rough.pair_identical(old_wordings.phrases, new_wordings.phrases, unchanged)
+  rough.pair_identical(old_profiles.phrases, new_profiles.phrases, unchanged)
   similar = rough.similar_pairs(before, after)
-  close = closeness.closest_pairs(old_wordings, new_wordings, unchanged, similar.map(it => it.1))
+  close = closeness.closest_pairs(old_profiles, new_profiles, unchanged, similar.map(it => it.1))
   repriced = figures.repriced_pairs(before, after, said)
 
   var matcher = Matcher(before.size, after.size)
   matcher.pair_runs(unchanged + repriced, close, said)
   matcher.add_free(repriced)
-  matcher.pair_identical(old_wordings.phrases, new_wordings.phrases, unchanged)
+  matcher.pair_identical(old_profiles.phrases, new_profiles.phrases, unchanged)
   matcher.pair_similar(similar)
   mark_moves(edit matcher.pairs, before.size, said.to_move)
   matcher.pair_in_place(before, after)

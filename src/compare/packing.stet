@@ -4,18 +4,18 @@ import ./hunks { Hunk, Span }
 import ./words { Word }
 
 // The old words and the new that one declaration quotes, and how many rewordings it covers.
-pub data Passage { before: [Word], after: [Word], covered: Int }
+pub data QuotedChange { before: [Word], after: [Word], covered: Int }
 
-fn passage(place: Rewording, hunk: Hunk, covered: Int = 1) -> Passage {
+fn quoted_change(place: Rewording, hunk: Hunk, covered: Int = 1) -> QuotedChange {
   from place
 
-  Passage { before: hunk.before.of(place.before), after: hunk.after.of(place.after), covered }
+  QuotedChange { before: hunk.before.of(place.before), after: hunk.after.of(place.after), covered }
 }
 
-fn Passage.wording(self) -> (Text, Text) { (words.phrase(@before), words.phrase(@after)) }
+fn QuotedChange.phrases(self) -> (Text, Text) { words.phrases(@before, @after) }
 
 // A replacement that's made in several places, and their positions.
-pub data Repeat { passage: Passage, positions: List<Size> }
+pub data Repeat { change: QuotedChange, positions: List<Size> }
 
 // Only a replacement can say "everywhere". So words that come or go are quoted with the word before
 // them or the word after, whichever more places have.
@@ -25,32 +25,32 @@ pub fn repeats(places: [Rewording]) -> List<Repeat> {
   choices = places.map(place => as_replacements(place))
   var uses = Map<(Text, Text), Int>(), found = Map<(Text, Text), Repeat>()
   for of_place in choices {
-    for choice in of_place { uses.increment(choice.wording()) }
+    for choice in of_place { uses.increment(choice.phrases()) }
   }
 
   for at, of_place in choices {
-    chosen = of_place.max_by(it => uses.get(it.wording()) else 0) else continue
-    edit repeat = found.get_or_insert(chosen.wording(), Repeat { passage: chosen, positions: [] })
+    chosen = of_place.max_by(it => uses.get(it.phrases()) else 0) else continue
+    edit repeat = found.get_or_insert(chosen.phrases(), Repeat { change: chosen, positions: [] })
     repeat.positions.push(at)
-    repeat.passage.covered = repeat.positions.size
+    repeat.change.covered = repeat.positions.size
   }
 
   found.values().filter(it => it.positions.size > 1)
 }
 
-fn as_replacements(place: Rewording) -> List<Passage> {
+fn as_replacements(place: Rewording) -> List<QuotedChange> {
   from place
 
   Hunk { before, after, .. } = place.hunk
-  if before.size() > 0 and after.size() > 0 { return [passage(place, place.hunk)] }
+  if before.size() > 0 and after.size() > 0 { return [quoted_change(place, place.hunk)] }
 
-  var found = List<Passage>()
+  var found = List<QuotedChange>()
   if is_same_word(place, before.start - 1, after.start - 1) {
-    found.push(passage(place, widened(place.hunk, 1, 0)))
+    found.push(quoted_change(place, widened(place.hunk, 1, 0)))
   }
 
   if is_same_word(place, before.end, after.end) {
-    found.push(passage(place, widened(place.hunk, 0, 1)))
+    found.push(quoted_change(place, widened(place.hunk, 0, 1)))
   }
 
   found
@@ -67,10 +67,10 @@ fn widened(hunk: Hunk, left: Int, right: Int) -> Hunk {
   }
 }
 
-// Joins the places in a clause, the nearest first, until there are `count` passages. It goes on
-// while half of the `bytes` are spare, to leave room for mending the list. If the passages would
+// Joins the places in a clause, the nearest first, until there are `count` quoted changes. It goes
+// on while half of the `bytes` are spare, to leave room for mending the list. If those would
 // quote more than `bytes`, some will have to be left out, so none grows past `fair_bytes`.
-pub fn joined(places: [Rewording], count: Int, bytes: Int, fair_bytes: Int) -> List<Passage> {
+pub fn joined(places: [Rewording], count: Int, bytes: Int, fair_bytes: Int) -> List<QuotedChange> {
   from places
 
   var gaps = List<(Int, Size)>(), total = places.sum(it => bytes_from(it, it))
@@ -88,14 +88,14 @@ pub fn joined(places: [Rewording], count: Int, bytes: Int, fair_bytes: Int) -> L
   }
 
   is_too_long = total > bytes
-  var found = List<Passage>(), start = 0
+  var found = List<QuotedChange>(), start = 0
   for end in 1..=places.size {
     if goes_on.has(end)
         and not (is_too_long and bytes_from(places[start], places[end]) > fair_bytes) {
       continue
     }
 
-    found.push(passage(places[start], spanning(places[start], places[end - 1]), end - start))
+    found.push(quoted_change(places[start], spanning(places[start], places[end - 1]), end - start))
     start = end
   }
 
@@ -111,7 +111,7 @@ fn spanning(first: Rewording, last: Rewording) -> Hunk {
 
 // How much is quoted from one place through a later one in its clause.
 fn bytes_from(first: Rewording, last: Rewording) -> Int {
-  whole = passage(first, spanning(first, last))
+  whole = quoted_change(first, spanning(first, last))
   bytes_in(whole.before) + bytes_in(whole.after)
 }
 

@@ -3,8 +3,7 @@ import ./beginnings { Beginnings }
 import ./clauses { Clause }
 import ./comparison { Comparison, MovedClause, Rewording }
 import ./declarations { Declaration, Quotation, Replacement }
-import ./marking
-import ./packing { Passage }
+import ./packing { QuotedChange }
 import ./words { Word }
 
 // The limits of a release's `Declared`.
@@ -82,12 +81,12 @@ fn exchanges(gone: [[Word]], come: [[Word]]) -> List<Entry> {
 fn packed(places: [Rewording], others: [Entry], room: Room) -> List<Entry> {
   var repeats = packing.repeats(places), best = List<Entry>()
   loop {
-    var entries = others + repeats.map(it => for_passage(it.passage, everywhere: true))
+    var entries = others + repeats.map(it => entry_for(it.change, everywhere: true))
     (taken, left) = (Set.of(repeats.flat_map(it => it.positions)), room.after(entries))
     rest =
       List.filled_by(places.size, at => at).filter(at => not taken.has(at)).map(at => places[at])
     joined = packing.joined(rest, left.count, left.bytes, whole_room.bytes / whole_room.count)
-    entries.append(joined.map(it => for_passage(it)))
+    entries.append(joined.map(it => entry_for(it)))
 
     chosen = most_useful(entries, room)
     if worth(chosen) > worth(best) { best = chosen }
@@ -99,8 +98,8 @@ fn packed(places: [Rewording], others: [Entry], room: Room) -> List<Entry> {
 // Of two lists that cover as much, the shorter leaves more room to be mended.
 fn worth(entries: [Entry]) -> (Int, Int) { (entries.sum(it => it.covered), -entries.size) }
 
-fn for_passage(passage: Passage, everywhere: Bool = false) -> Entry {
-  replacing(passage.before, passage.after, passage.covered, everywhere)
+fn entry_for(change: QuotedChange, everywhere: Bool = false) -> Entry {
+  replacing(change.before, change.after, change.covered, everywhere)
 }
 
 // All of the entries if there's room, or else those that cover the most.
@@ -130,7 +129,7 @@ fn moves(found: Comparison, released: [Clause], style: Style) -> List<Entry> {
   moved = found.moves.filter(it => not it.is_declared)
   if moved.is_empty() { return [] }
 
-  index = Beginnings(released.map(clause => marking.wordings(clause)))
+  index = Beginnings(released.map(clause => clause.whole_phrases()))
   moved.map(it => {
     line = if style.moves_neighbor { passed_by(it, found) } else { it.after.line }
     all = released[released.partition_point(clause => clause.line < line)].words[..]
@@ -142,7 +141,7 @@ fn moves(found: Comparison, released: [Clause], style: Style) -> List<Entry> {
 
 // A replacement that's made in several places is declared once.
 fn rewordings(places: [Rewording]) -> List<Entry> {
-  groups = places.group_by(it => (words.phrase(it.old_words()), words.phrase(it.new_words())))
+  groups = places.group_by(it => it.phrases())
   var entries = List<Entry>()
   for _, alike in groups {
     (before, after) = (alike[0].old_words(), alike[0].new_words())

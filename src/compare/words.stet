@@ -124,6 +124,9 @@ pub fn is_capitalized(word: Str) -> Bool {
 // The words with one space between each two, so that equal phrases differ at most in spacing.
 pub fn phrase(words: [Word]) -> Text { words.map(word => word.text).join(" ") }
 
+// A change's old phrase and its new one. Changes that have the same two are repeats of each other.
+pub fn phrases(before: [Word], after: [Word]) -> (Text, Text) { (phrase(before), phrase(after)) }
+
 // How many words the two begin with in common.
 pub fn shared_start(a: [Word], b: [Word]) -> Size {
   claim result <= min(a.size, b.size) and every at in 0..result { a[at].text == b[at].text }
