@@ -3,7 +3,7 @@
 import server/private_rows { Private }
 import server/saved_state { Tx }
 import server/store
-import ./compare/declarations { Declaration }
+import ./compare/declarations { Declaration, max_declared, max_declared_bytes }
 
 const max_opened_contracts = 5_000
 const max_comments = 10_000
@@ -35,7 +35,7 @@ pub data Draft { revision: Int, text: ContractText }
 pub data Comment { text: CommentText, written_at: Moment }
 
 pub type Declared = List<Declaration>
-  where it.size <= 500 and it.sum(each_one => each_one.size()) <= 500_000,
+  where it.size <= max_declared and it.sum(each_one => each_one.size()) <= max_declared_bytes,
     "must be at most 500 changes, which quote at most 500,000 bytes"
 
 pub data Release { author: Text, text: ContractText, declared: Declared, released_at: Moment }

@@ -9,6 +9,10 @@ import ./edits { Edit }
 import ./marking { Marks }
 import ./words { Word }
 
+// How many declarations one release can have, and how many bytes they can quote in all.
+pub const max_declared = 500
+pub const max_declared_bytes = 500_000
+
 // Limits on the work for one account. Each is several times what one release can declare.
 const max_checked = 2_000
 const max_checked_bytes = 2_000_000

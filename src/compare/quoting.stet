@@ -6,8 +6,7 @@ import ./declarations { Declaration, Quotation, Replacement }
 import ./packing { QuotedChange }
 import ./words { Word }
 
-// The limits of a release's `Declared`.
-const whole_room = Room { count: 500, bytes: 500_000 }
+const whole_room = Room { count: declarations.max_declared, bytes: declarations.max_declared_bytes }
 
 // A moved clause is quoted by at least this many words, so that a reader can recognize it.
 const min_opening_words = 8
