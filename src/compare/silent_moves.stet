@@ -29,10 +29,15 @@ pub fn MoveLog.new() -> MoveLog { MoveLog { releases: [] } }
 pub fn MoveLog.record(edit self, release: Comparison, identities: [Identity]) {
   require identities.size == release.kept_lines.size
 
-  motions = Map.of(release.moves, it => (it.before.line, motion_of(it)))
+  moves =
+    Map.of_pairs(List.filled_by(release.moves.size, at => (release.moves[at].before.line, at)))
   var kept = List.filled_by(identities.size, at => {
     line = release.kept_lines[at].0
-    Kept { identity: identities[at], line, motion: motions.get(line) else :stayed }
+    Kept {
+      identity: identities[at],
+      line,
+      motion: moves.get(line).map(i => motion_of(release.moves[i])) else :stayed,
+    }
   })
 
   // Where two neighbors changed places silently, either may be the one that was moved.
@@ -70,8 +75,8 @@ pub data Suspects {
   // 3. It's heard as the going or the coming of an identical clause, which was taken for the one
   //    that
   // moved. These are the words that each had when it did.
-  old_phrases: Set<Text> = Set(),
-  new_phrases: Set<Text> = Set(),
+  old_phrases: Set<Str> = Set(),
+  new_phrases: Set<Str> = Set(),
 }
 
 // `stayed` are the clauses that seem to have stayed put from the first text to the last.
@@ -99,15 +104,18 @@ pub fn MoveLog.suspects(self, stayed: Set<Birth>) -> Suspects {
 // The clauses that are movers, and those that they passed, since another comparison may take either
 // for the one that moved. One whose own move was declared is let off.
 fn reordered(kept: [Kept], is_mover: fn(Kept) -> Bool) -> List<Identity> {
-  var found = List<Identity>(), highest = -1, lowest = Int.max_value()
-  for it in kept {
+  var is_passed = List.filled(kept.size, false), highest = -1, lowest = Int.max_value()
+  for at, it in kept {
     if is_mover(it) { highest = max(highest, it.line) }
-    if it.line <= highest and it.motion is not :moved_openly { found.push(it.identity) }
+    is_passed[at] = it.line <= highest
   }
 
-  for it in reverse kept {
+  var found = List<Identity>()
+  for at, it in reverse kept {
     if is_mover(it) { lowest = min(lowest, it.line) }
-    if it.line >= lowest and it.motion is not :moved_openly { found.push(it.identity) }
+    if (is_passed[at] or it.line >= lowest) and it.motion is not :moved_openly {
+      found.push(it.identity)
+    }
   }
 
   found
