@@ -41,33 +41,17 @@
   first and last texts. A to B and then B to C cover A to C, if B is quoted alike in both and the second
   is in a later release. So B to A takes back A to B, and a removal and an addition of the same words
   cancel. Two that each cover an edit aren't joined. Where unrelated ones are joined by mistake, a
-  declared edit is called undeclared, and so is a clause that was added and then edited.
+  declared edit is called undeclared.
 - Clauses that differ by more than 300 words all count as equally far apart.
 - Clauses that are renumbered by the same step are one change, which is undeclared if any of them is.
   It names the first, the last, and each other one whose neighbors in the run don't count straight
   through it.
-- An account finds out whether every release declared all its edits if they have at most 5 MB of
-  declarations in all. If they have more, or one didn't, it checks at most the latest 2,000 declarations
-  and 2 MB of them. Either way the work is bounded. Past that, changes stay undeclared and the account
-  says so.
-- Wording that one release changed silently stays undeclared in every account that spans that release,
-  even if a later one owns up to it, or changes it again with a declaration. If one of several identical
-  clauses came, went or moved silently, all that came or went are called undeclared.
-- The order is: undeclared amounts, dates and negations; other undeclared edits; declared amounts,
-  dates and negations; the rest. A length of time counts as a date. The vocabulary is English.
-- Changes to spacing and blank lines are one last change, and never count as undeclared. But a minus
-  sign or a decimal point is part of the number that it touches, so ".5" to ". 5" is a changed amount.
-- "Everywhere" needs two places or more. The old words stop it if they're still there, even in a new
-  clause, or if they were changed another way. A removed clause doesn't stop it. Nor, when only a
-  word's case, number, typography or punctuation was changed, does a place that already has the new words.
-- A phrase isn't searched for if its rarest word's occurrences in both versions, times the old words of
-  all the repeated changes, come to over 200 million. The account then says that the old wording may
-  still appear. A single word is always searched for. A mark counts among the old words, but is the rarest
-  only in a phrase that's all punctuation.
+- If one of several identical clauses came, went or moved silently in a release, all that came or went in the
+  account are called undeclared.
+- A length of time counts as a date.
 - A bracketed number that's alone on its line, or before an amount or a date, begins a sub-clause only
   if it's (1) or the next in its list. So "(2) $500" can, and "(30) days" seldom does.
-- A new or removed clause is read in full, however long. A first version is only announced, as is any
-  version that's compared with an empty text.
+- A new or removed clause is read in full, however long.
 - Leaving a contract, or deleting an account, deletes that side's draft and comments. Releases stay
   until both sides have left.
 - An answer needs `reject`, even if it's empty. An `in` has to be the clause's name exactly, as in "clause
@@ -86,12 +70,7 @@
 - A `clause` has to be the number exactly as it's spoken, so "3.", "clause 3" and "3(A)" don't find 3 or 3(a).
   If several clauses have that number, it means them all. A bad `from` or `to` is refused first. A `clause`
   that's sent twice, or isn't UTF-8, gets a 400.
-- A line such as "2. Fees. (a) Rent" is wholly in 2(a), as well as in 2. A line with no label is a paragraph of
-  the numbered clause, and isn't in the sub-clause above it.
+- A line such as "2. Fees. (a) Rent" is wholly in 2(a), as well as in 2.
 - A clause has taken a number if the line that began it now begins the clause of that number. If neither has
   such a line in both versions, as with 2.1 and 2.2 under no "2.", they have to be at the same level, and each
   has to have over half of the other's remaining lines.
-- An account of one release of the largest texts takes at most 10 seconds.
-- A text has at most 500,000 bytes and 20,000 lines, a release 500 declarations of 500,000 bytes in
-  all, a comment 8,000 bytes and a contract 1,000 versions. A member can open 5,000 contracts, and
-  keep 10,000 comments and 100 MB of drafts and releases.

@@ -61,7 +61,7 @@ pub spec fn can_search(
   is_within_limit(first, earlier, released, repeated_words(grouped(found.rewordings)))
 }
 
-// The limit in NOTES.md. It has its own number and its own count, so that the code can't lower it.
+// The limit in README.md. It has its own number and its own count, so that the code can't lower it.
 spec fn is_within_limit(
   place: Rewording,
   earlier: Searched,
