@@ -38,7 +38,11 @@ pub fn Rewording.old_words(self) -> [Word] { @hunk.before.of(@before) }
 
 pub fn Rewording.new_words(self) -> [Word] { @hunk.after.of(@after) }
 
-pub fn Rewording.phrases(self) -> (Text, Text) { words.phrases(@old_words(), @new_words()) }
+pub fn Rewording.phrases(self) -> (Text, Text) {
+  claim result.0 == words.phrase(@old_words()) and result.1 == words.phrase(@new_words())
+
+  words.phrases(@old_words(), @new_words())
+}
 
 // `follows` is the name of the clause that's now before it.
 pub data MovedClause {

@@ -2,7 +2,6 @@
 import ./clauses { Clause }
 import ./comparison { Comparison, Rewording }
 import ./searching { Searched }
-import ./words
 
 // How many words the searches for one account's phrases may compare in all.
 const max_search_steps = 200_000_000
@@ -117,10 +116,7 @@ fn grouped(rewordings: [Rewording]) -> List<List<Rewording>> {
 fn removed_lines(found: Comparison) -> Set<Size> { Set.of(found.removed.map(it => it.clause.line)) }
 
 spec fn are_alike(places: [Rewording]) -> Bool {
-  every place in places {
-    words.phrase(place.old_words()) == words.phrase(places[0].old_words())
-      and words.phrase(place.new_words()) == words.phrase(places[0].new_words())
-  }
+  every place in places { place.phrases() == places[0].phrases() }
 }
 
 pub spec fn is_among(place: Rewording, places: [Rewording]) -> Bool {
