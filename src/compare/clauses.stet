@@ -56,8 +56,7 @@ pub fn Clause.wording(self) -> [Word] {
 // It can be quoted whole with its label or without.
 pub fn Clause.whole_phrases(self) -> List<Text> { [words.phrase(@words), words.phrase(@body())] }
 
-// Where the least that quotes it whole begins. That leaves out its label, unless it has nothing
-// else.
+// Where its shortest whole quotation begins: after its label, unless that's all that it has.
 pub fn Clause.least_start(self) -> Size {
   if @body().is_empty() { 0 } else { @label_size }
 }

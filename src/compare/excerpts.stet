@@ -123,6 +123,7 @@ fn Versions.scope_of(self, number: Str) -> Scope {
     if place.is_in(number) { scope.arriving.add(to_line) }
   }
 
+  // The second loop only adds to the scope, so the lines that arrive stay in it.
   spec own = scope
   former = @renumbered_as(number).union(@carried_over_to(number))
   for line, place in @before {

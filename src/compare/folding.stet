@@ -96,6 +96,7 @@ fn grouped(rewordings: [Rewording]) -> List<List<Rewording>> {
       at < groups.size and groups[at].size > 0 and groups[at][0].phrases() == key
     }
 
+    // Each place so far is in some group, unless it's a label.
     invariant every i in 0..done {
       rewordings[i].hunk.is_label or any places in groups { is_among(rewordings[i], places) }
     }
