@@ -303,7 +303,7 @@ declarations, which quote at most 500,000 bytes in all. A contract has at most 1
 An account of one release of the largest texts has to take at most 10 seconds, and the scripts in test/ fail
 one that takes longer. These times were measured on four cores, with the program that `stet build` makes.
 Each answer rejected every change but the second. The slowest of 18 kinds of large input was the random
-marks, and the server used up to 440 MB.
+marks, and the server used up to 450 MB. The longest times varied by about 15% from run to run.
 
 | Texts of about 500,000 bytes | Account | Answer |
 |-|-|-|
